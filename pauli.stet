@@ -1,0 +1,87 @@
+// Products of Pauli operators, packed at two bits for each qubit. These are a tableau's rows.
+
+pub const qubits_per_word = 64
+
+// A power of i: 0 is +1, 1 is +i, 2 is -1 and 3 is -i.
+pub type Phase = Int where 0 <= it < 4
+
+// The X bits and the Z bits of 64 qubits. The first of them has the lowest bit.
+pub data Word { x: u64, z: u64 }
+
+// The operator i^phase X^x Z^z, in which each qubit's X stands to the left of its Z.
+//
+// Textbooks read a qubit with both bits set as Y, which is iXZ. Keeping that i in the phase instead
+// lets a product find its sign with one mask for each word, and one bit count for the whole row.
+pub data Pauli { words: List<Word>, phase: Phase }
+
+pub fn Pauli.identity(qubit_count: Size) -> Pauli {
+  Pauli { words: List.filled(qubit_count.ceil_div(qubits_per_word), Word { x: 0, z: 0 }), phase: 0 }
+}
+
+pub fn Pauli.x_on(qubit: Size, qubit_count: Size) -> Pauli {
+  require qubit < qubit_count
+
+  var pauli = Pauli.identity(qubit_count)
+  pauli.words[qubit / qubits_per_word].x = bit_of(qubit)
+  pauli
+}
+
+pub fn Pauli.z_on(qubit: Size, qubit_count: Size) -> Pauli {
+  require qubit < qubit_count
+
+  var pauli = Pauli.identity(qubit_count)
+  pauli.words[qubit / qubits_per_word].z = bit_of(qubit)
+  pauli
+}
+
+fn bit_of(qubit: Size) -> u64 { u64(1) << (qubit % qubits_per_word) }
+
+pub fn Pauli.has_x(self, qubit: Size) -> Bool {
+  (@words[qubit / qubits_per_word].x & bit_of(qubit)) != 0
+}
+
+fn Pauli.has_z(self, qubit: Size) -> Bool {
+  (@words[qubit / qubits_per_word].z & bit_of(qubit)) != 0
+}
+
+// Multiplies the operator by i^phase.
+pub fn Pauli.add_phase(edit self, phase: Phase) { @phase = (@phase + phase) % 4 }
+
+// Replaces this operator with its product with `right`, in that order.
+pub simd fn Pauli.multiply(edit self, right: Pauli) {
+  require right.words.size == @words.size
+
+  // Each X on the right has to move past the Z that its qubit has on the left, and each such swap
+  // flips the sign. Only the parity of their number matters, which an xor of the masks preserves.
+  var swaps: u64 = 0
+  for at, factor in right.words {
+    word = @words[at]
+    swaps ^= word.z & factor.x
+    @words[at] = Word { x: word.x ^ factor.x, z: word.z ^ factor.z }
+  }
+
+  @phase = (@phase + right.phase + 2 * swaps.count_ones()) % 4
+}
+
+// Writes the operator as a textbook would, with qubit 0 first, as in "-XIZY".
+pub fn Pauli.spell(self, qubit_count: Size) -> Text {
+  // Each Y takes one factor of i back from the phase.
+  y_count = @words.sum(word => (word.x & word.z).count_ones())
+  var text: Text = sign_text((@phase - y_count).floor_mod(4))
+  for qubit in 0..qubit_count { text.add(letter(@has_x(qubit), @has_z(qubit))) }
+  text
+}
+
+table sign_text(phase: Phase) -> Str {
+  0 => "+"
+  1 => "+i"
+  2 => "-"
+  3 => "-i"
+}
+
+table letter(has_x: Bool, has_z: Bool) -> Str {
+  false | false => "I"
+  true  | false => "X"
+  true  | true  => "Y"
+  false | true  => "Z"
+}
