@@ -44,6 +44,12 @@ fn Pauli.has_z(self, qubit: Size) -> Bool {
   (@words[qubit / qubits_per_word].z & bit_of(qubit)) != 0
 }
 
+// Returns the lowest qubit whose X bit is set.
+pub fn Pauli.first_x(self) -> Size? {
+  at = try @words.find_where(word => word.x != 0)
+  at * qubits_per_word + @words[at].x.trailing_zeros()
+}
+
 // Multiplies the operator by i^phase.
 pub fn Pauli.add_phase(edit self, phase: Phase) { @phase = (@phase + phase) % 4 }
 

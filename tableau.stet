@@ -1,0 +1,66 @@
+// The stabilizer tableau, kept for the inverse of the circuit.
+//
+// A state is U|0…0⟩ for some circuit U. For each qubit the table has the rows U†XU and U†ZU, which
+// say what that qubit's X and Z amount to on the starting state. So a gate only swaps or multiplies
+// the rows of its own qubits, and whether a measurement is certain can be read from one row. The
+// idea is from Gidney's "Stim: a fast stabilizer circuit simulator" (2021).
+
+import ./pauli { Pauli, Phase }
+
+pub type Bit = Int where 0 <= it <= 1
+
+pub type Tableau { x_rows: List<Pauli>, z_rows: List<Pauli> }
+
+pub fn Tableau.new(qubit_count: Size) -> Tableau {
+  Tableau {
+    x_rows: List.filled_by(qubit_count, qubit => Pauli.x_on(qubit, qubit_count)),
+    z_rows: List.filled_by(qubit_count, qubit => Pauli.z_on(qubit, qubit_count)),
+  }
+}
+
+pub fn Tableau.qubit_count(self) -> Size { @x_rows.size }
+
+// H exchanges X and Z.
+pub fn Tableau.hadamard(edit self, qubit: Size) {
+  require qubit < @qubit_count()
+
+  swap(edit @x_rows[qubit], edit @z_rows[qubit])
+}
+
+// S†XS is -iXZ.
+pub fn Tableau.phase(edit self, qubit: Size) {
+  require qubit < @qubit_count()
+
+  @turn_x_into_xz(qubit, 3)
+}
+
+// SXS† is +iXZ.
+pub fn Tableau.inverse_phase(edit self, qubit: Size) {
+  require qubit < @qubit_count()
+
+  @turn_x_into_xz(qubit, 1)
+}
+
+fn Tableau.turn_x_into_xz(edit self, qubit: Size, phase: Phase) {
+  require qubit < @qubit_count()
+
+  @x_rows[qubit].multiply(@z_rows[qubit])
+  @x_rows[qubit].add_phase(phase)
+}
+
+// An X spreads from the control to the target, and a Z from the target to the control.
+pub fn Tableau.cnot(edit self, control: Size, target: Size) {
+  require control < @qubit_count(), target < @qubit_count(), control != target
+
+  @x_rows.edit_two(control, target, (edit row, edit factor) => row.multiply(factor))
+  @z_rows.edit_two(target, control, (edit row, edit factor) => row.multiply(factor))
+}
+
+// Every Z is +1 on |0…0⟩, so a row of Zs alone gives its own sign. With an X in it, it gives either
+// answer half of the time.
+pub fn Tableau.certain_outcome(self, qubit: Size) -> Bit? {
+  require qubit < @qubit_count()
+
+  row = @z_rows[qubit]
+  if row.first_x() is none { row.phase / 2 } else { none }
+}

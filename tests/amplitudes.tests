@@ -1,0 +1,86 @@
+// Compares the package with quantum mechanics itself: a list of all 2^n amplitudes, which knows
+// nothing of tableaus. It's never normalized, so its numbers stay whole and the tests are exact.
+import random
+import stabilizer { Bit, Gate, State }
+import ./circuits { random_gate }
+
+data Complex { re: Int, im: Int }
+
+const zero = Complex { re: 0, im: 0 }
+
+fn Complex.plus(self, other: Complex) -> Complex {
+  Complex { re: @re + other.re, im: @im + other.im }
+}
+
+fn Complex.minus(self, other: Complex) -> Complex {
+  Complex { re: @re - other.re, im: @im - other.im }
+}
+
+fn Complex.times(self, other: Complex) -> Complex {
+  Complex { re: @re * other.re - @im * other.im, im: @re * other.im + @im * other.re }
+}
+
+// Bit q of an amplitude's index is the value of qubit q.
+type Wave { amplitudes: List<Complex> }
+
+fn Wave.new(qubit_count: Size) -> Wave {
+  Wave { amplitudes: List.filled_by(1 << qubit_count, at => Complex { re: Int(at == 0), im: 0 }) }
+}
+
+fn value_of(qubit: Int, index: Int) -> Bit { (index >> qubit) & 1 }
+
+fn Wave.amplitude_after(self, gate: Gate, at: Size) -> Complex {
+  here = @amplitudes[at]
+  match gate {
+    :hadamard(qubit) => {
+      low = @amplitudes[at & ~(1 << qubit)]
+      high = @amplitudes[at | (1 << qubit)]
+      if value_of(qubit, at) == 0 { low.plus(high) } else { low.minus(high) }
+    }
+    :phase(qubit) | :inverse_phase(qubit) if value_of(qubit, at) == 0 => here
+    :phase(_) => here.times(Complex { re: 0, im: 1 })
+    :inverse_phase(_) => here.times(Complex { re: 0, im: -1 })
+    :cnot(control, target) => @amplitudes[at ^ (value_of(control, at) << target)]
+  }
+}
+
+fn Wave.apply(edit self, gate: Gate) {
+  @amplitudes = List.filled_by(@amplitudes.size, at => @amplitude_after(gate, at))
+
+  // This keeps a long circuit's numbers small.
+  if @amplitudes.all(item => item.re % 2 == 0 and item.im % 2 == 0) {
+    @amplitudes = @amplitudes.map(item => Complex { re: item.re / 2, im: item.im / 2 })
+  }
+}
+
+// This is in proportion to the outcome's probability.
+fn Wave.weight(self, qubit: Int, outcome: Bit) -> Int {
+  var total = 0
+  for at, item in @amplitudes {
+    if value_of(qubit, at) == outcome { total += item.re * item.re + item.im * item.im }
+  }
+
+  total
+}
+
+fn expect_same_odds(state: State, wave: Wave) {
+  for qubit in 0..state.qubit_count() {
+    if state.peek(qubit) is some(outcome) {
+      expect wave.weight(qubit, outcome) > 0 and wave.weight(qubit, 1 - outcome) == 0
+    } else {
+      expect wave.weight(qubit, 0) == wave.weight(qubit, 1)
+    }
+  }
+}
+
+type FewQubits = Int where 1 <= it <= 5
+
+test "random circuits agree with the amplitudes" (qubit_count: FewQubits, seed: Int) {
+  var rng = random.new(seed), state = State.new(qubit_count), wave = Wave.new(qubit_count)
+  for _ in 0..100 {
+    gate = random_gate(qubit_count, edit rng)
+    state.apply(gate)
+    wave.apply(gate)
+    expect_same_odds(state, wave)
+  }
+}
