@@ -56,6 +56,17 @@ pub fn State.peek(self, qubit: Int) -> Bit? fails QubitError {
   @table.certain_outcome(qubit)
 }
 
+// Measures a qubit, and collapses the state to match. If the outcome is undetermined, it calls
+// flip_coin once and returns what that gave. Otherwise it doesn't call it at all. If the coin
+// fails, the state is unchanged.
+pub fn State.measure<E>(edit self, qubit: Int, flip_coin: fn() -> Bit fails E) -> Bit
+    fails QubitError | E {
+  if @peek(qubit) is some(outcome) { return outcome }
+  outcome = flip_coin()
+  @table.collapse(qubit, outcome)
+  outcome
+}
+
 fn State.check_qubit(self, qubit: Int) fails QubitError {
   if not 0 <= qubit < @qubit_count() { fail :no_such_qubit(qubit) }
 }

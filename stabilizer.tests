@@ -4,6 +4,8 @@ fn prepared(qubit_count: Size, circuit: [Gate]) -> State {
   state
 }
 
+fn no_coin() -> Bit { panic("the coin was flipped for a certain outcome") }
+
 expect State.new(0).qubit_count() == 0
 expect State.new(65).peek(64) == 0
 expect prepared(1, [:hadamard(0)]).peek(0) is none
@@ -29,6 +31,7 @@ test "a qubit that doesn't exist is refused, even if its word has room for it" {
   }
 
   expect state.peek(qubit) fails :no_such_qubit(_)
+  expect state.measure(qubit, no_coin) fails :no_such_qubit(_)
   expect state == State.new(3)
 }
 
@@ -36,4 +39,26 @@ test "a circuit with a bad gate changes nothing" {
   var state = State.new(2)
   expect state.run([:hadamard(0), :cnot(1, 1)]) fails :controls_itself(1)
   expect state == State.new(2)
+}
+
+test "one flip settles both halves of a Bell pair" {
+  coin: Bit = each(0, 1)
+  var state = prepared(130, [:hadamard(3), :cnot(3, 129)]), flips = 0
+  outcome = state.measure(129, () => {
+    flips += 1
+    coin
+  })
+
+  expect outcome == coin and flips == 1
+  expect state.measure(129, no_coin) == coin
+  expect state.measure(3, no_coin) == coin
+  expect state.measure(4, no_coin) == 0
+}
+
+data OutOfCoins {}
+
+test "a coin that fails changes nothing" {
+  var state = prepared(1, [:hadamard(0)]), coins = List<Bit>()
+  expect state.measure(0, () => coins.pop() else fail OutOfCoins {}) fails OutOfCoins {}
+  expect state == prepared(1, [:hadamard(0)])
 }

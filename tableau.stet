@@ -64,3 +64,28 @@ pub fn Tableau.certain_outcome(self, qubit: Size) -> Bit? {
   row = @z_rows[qubit]
   if row.first_x() is none { row.phase / 2 } else { none }
 }
+
+// Leaves the state that follows a measurement whose outcome wasn't certain.
+//
+// Call the qubit's Z row P, negated if the outcome is 1. The new state is U(1 + P)|0…0⟩/√2. Take a
+// pivot qubit on which P has an X, and let G be P times the pivot's Z. That Z does nothing to
+// |0…0⟩, so the state is also UV|0…0⟩ for V = (1 + G)/√2, and this V is unitary. Putting it before U
+// multiplies by G each row that anticommutes with G, and leaves the others alone.
+pub fn Tableau.collapse(edit self, qubit: Size, outcome: Bit) {
+  require qubit < @qubit_count()
+
+  pivot = @z_rows[qubit].first_x() else panic("only an uncertain qubit can collapse")
+  var factor = copy @z_rows[qubit]
+  factor.multiply(Pauli.z_on(pivot, @qubit_count()))
+  factor.add_phase(2 * outcome)
+
+  // A row anticommutes with the pivot's Z if it has an X there. The only one that anticommutes with
+  // P is the measured qubit's X row.
+  for at, edit row in @x_rows {
+    if row.has_x(pivot) != (at == qubit) { row.multiply(factor) }
+  }
+
+  for edit row in @z_rows {
+    if row.has_x(pivot) { row.multiply(factor) }
+  }
+}

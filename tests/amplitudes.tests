@@ -63,6 +63,12 @@ fn Wave.weight(self, qubit: Int, outcome: Bit) -> Int {
   total
 }
 
+fn Wave.collapse(edit self, qubit: Int, outcome: Bit) {
+  for at, edit item in @amplitudes {
+    if value_of(qubit, at) != outcome { item = zero }
+  }
+}
+
 fn expect_same_odds(state: State, wave: Wave) {
   for qubit in 0..state.qubit_count() {
     if state.peek(qubit) is some(outcome) {
@@ -73,14 +79,36 @@ fn expect_same_odds(state: State, wave: Wave) {
   }
 }
 
+fn measure_both(edit state: State, edit wave: Wave, qubit: Int, coin: Bit) {
+  is_undetermined = wave.weight(qubit, 0) > 0 and wave.weight(qubit, 1) > 0
+  var flips = 0
+  outcome = state.measure(qubit, () => {
+    flips += 1
+    coin
+  })
+
+  expect flips == Int(is_undetermined)
+  expect if is_undetermined { outcome == coin } else { wave.weight(qubit, outcome) > 0 }
+  expect state.measure(qubit, () => panic("a second measurement flipped the coin")) == outcome
+  wave.collapse(qubit, outcome)
+}
+
+fn take_random_step(edit state: State, edit wave: Wave, edit rng: random.Rng) {
+  if rng.below(8) == 0 {
+    measure_both(edit state, edit wave, rng.below(state.qubit_count()), rng.below(2))
+  } else {
+    gate = random_gate(state.qubit_count(), edit rng)
+    state.apply(gate)
+    wave.apply(gate)
+  }
+}
+
 type FewQubits = Int where 1 <= it <= 5
 
 test "random circuits agree with the amplitudes" (qubit_count: FewQubits, seed: Int) {
   var rng = random.new(seed), state = State.new(qubit_count), wave = Wave.new(qubit_count)
   for _ in 0..100 {
-    gate = random_gate(qubit_count, edit rng)
-    state.apply(gate)
-    wave.apply(gate)
+    take_random_step(edit state, edit wave, edit rng)
     expect_same_odds(state, wave)
   }
 }
