@@ -28,6 +28,12 @@ QubitError is Shown {
 // The joint state of some qubits. For n of them it takes about n²/2 bytes.
 pub type State { table: Tableau }
 
+// Two states are equal if no experiment could tell them apart, however each was made. So signs
+// count, as in |0⟩ + |1⟩ and |0⟩ - |1⟩, but a phase on the whole state doesn't.
+pub State is Equal {
+  fn equals(self, other: State) -> Bool { @table.is_same_state(other.table) }
+}
+
 // Every qubit starts as |0⟩.
 pub fn State.new(qubit_count: Size) -> State { State { table: Tableau.new(qubit_count) } }
 

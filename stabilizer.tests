@@ -62,3 +62,49 @@ test "a coin that fails changes nothing" {
   expect state.measure(0, () => coins.pop() else fail OutOfCoins {}) fails OutOfCoins {}
   expect state == prepared(1, [:hadamard(0)])
 }
+
+expect State.new(0) == State.new(0)
+expect State.new(1) != State.new(2)
+
+test "different circuits can make equal states" {
+  expect prepared(1, [:phase(0)]) == State.new(1)
+  expect prepared(2, [:cnot(0, 1)]) == State.new(2)
+  expect prepared(70, [:hadamard(0), :cnot(0, 69)]) == prepared(70, [:hadamard(69), :cnot(69, 0)])
+}
+
+test "a qubit's six states all differ, wherever it is in the row" {
+  qubit = each(0, 63, 64, 129)
+  (h, s) = (Gate.hadamard(qubit), Gate.phase(qubit))
+  circuits: List<List<Gate>> = [[], [h, s, s, h], [h], [h, s, s], [h, s], [h, s, s, s]]
+  states = circuits.map(circuit => prepared(130, circuit))
+  for i, left in states {
+    for j, right in states { expect (left == right) == (i == j) }
+  }
+}
+
+fn count_reachable_states(qubit_count: Size) -> Size {
+  var gates = List<Gate>()
+  for qubit in 0..qubit_count {
+    gates.extend([:hadamard(qubit), :phase(qubit)])
+    for target in 0..qubit { gates.push(:cnot(qubit, target)) }
+  }
+
+  var found: List<State> = [State.new(qubit_count)], explored = 0
+  while explored < found.size {
+    for gate in gates {
+      var next = found[explored]
+      next.apply(gate)
+      if not found.has(next) { found.push(next) }
+    }
+
+    explored += 1
+  }
+
+  found.size
+}
+
+// The counts are from Aaronson and Gottesman, "Improved simulation of stabilizer circuits" (2004).
+test count_reachable_states {
+  1 => 6
+  2 => 60
+}

@@ -5,7 +5,8 @@
 // the rows of its own qubits, and whether a measurement is certain can be read from one row. The
 // idea is from Gidney's "Stim: a fast stabilizer circuit simulator" (2021).
 
-import ./pauli { Pauli, Phase }
+import masks
+import ./pauli { Pauli, Phase, qubits_per_word }
 
 pub type Bit = Int where 0 <= it <= 1
 
@@ -87,5 +88,50 @@ pub fn Tableau.collapse(edit self, qubit: Size, outcome: Bit) {
 
   for edit row in @z_rows {
     if row.has_x(pivot) { row.multiply(factor) }
+  }
+}
+
+// A state has many tableaus, so this asks whether each of its stabilizers is just as certain in the
+// other state, and has the same sign there.
+pub fn Tableau.is_same_state(self, other: Tableau) -> Bool {
+  if @qubit_count() != other.qubit_count() { return false }
+
+  // Undoing a circuit restores the very same rows, so that common case needs no products.
+  if self == other { return true }
+
+  for group in 0..@qubit_count().ceil_div(qubits_per_word) {
+    theirs = other.stabilizer_images(self, group)
+    if theirs.any(image => image.first_x() is not none) { return false }
+    for at, ours in @stabilizer_images(self, group) {
+      if ours.phase != theirs[at].phase { return false }
+    }
+  }
+
+  true
+}
+
+// Returns U†SU, where U is this tableau's circuit, for each S in a group of 64 of source's
+// stabilizers. Each S is taken with phase 0, and any past the last qubit is the identity.
+//
+// Stabilizer k runs down column k of source's X bits. It has an X on each qubit whose Z row has
+// that bit, and a Z on each whose X row has it. Taking a word of columns at once reads each row
+// from memory once for all 64.
+fn Tableau.stabilizer_images(self, source: Tableau, group: Size) -> List<Pauli> {
+  var images = List.filled(qubits_per_word, Pauli.identity(@qubit_count()))
+  for qubit in 0..@qubit_count() {
+    multiply_chosen(edit images, source.z_rows[qubit].words[group].x, @x_rows[qubit])
+    multiply_chosen(edit images, source.x_rows[qubit].words[group].x, @z_rows[qubit])
+  }
+
+  images
+}
+
+simd fn multiply_chosen(edit rows: [Pauli], chosen: u64, factor: Pauli) {
+  var left = chosen
+  while left != 0 {
+    decreases left
+
+    rows[masks.first_set_bit(left)].multiply(factor)
+    left = masks.clear_first_set_bit(left)
   }
 }

@@ -112,3 +112,28 @@ test "random circuits agree with the amplitudes" (qubit_count: FewQubits, seed: 
     expect_same_odds(state, wave)
   }
 }
+
+// Two waves are the same state if one is a multiple of the other.
+fn Wave.is_same_state(self, other: Wave) -> Bool {
+  base = @amplitudes.find_where(item => item != zero) else panic("a wave has vanished")
+  for at, item in @amplitudes {
+    if item.times(other.amplitudes[base]) != other.amplitudes[at].times(@amplitudes[base]) {
+      return false
+    }
+  }
+
+  true
+}
+
+test "states are equal exactly when their amplitudes agree" (qubit_count: FewQubits, seed: Int) {
+  var rng = random.new(seed), state = State.new(qubit_count), wave = Wave.new(qubit_count)
+  var history = List<(State, Wave)>()
+  for _ in 0..60 {
+    history.push((state, wave))
+    take_random_step(edit state, edit wave, edit rng)
+    for (earlier_state, earlier_wave) in history.last_items(6) {
+      expect (state == earlier_state) == wave.is_same_state(earlier_wave)
+      expect (earlier_state == state) == wave.is_same_state(earlier_wave)
+    }
+  }
+}
