@@ -14,6 +14,14 @@ pub type Gate =
   | inverse_phase(Int)  // S†, which multiplies |1⟩ by -i.
   | cnot(Int, Int)      // The control, and then the target.
 
+pub fn Gate.inverse(self) -> Gate {
+  match self {
+    :phase(qubit) => :inverse_phase(qubit)
+    :inverse_phase(qubit) => :phase(qubit)
+    :hadamard(_) | :cnot(_, _) => self
+  }
+}
+
 pub type QubitError = no_such_qubit(Int) | controls_itself(Int)
 
 QubitError is Shown {
@@ -53,6 +61,12 @@ pub fn State.apply(edit self, gate: Gate) fails QubitError {
 pub fn State.run(edit self, circuit: [Gate]) fails QubitError {
   for gate in circuit { @check_gate(gate) }
   for gate in circuit { @apply(gate) }
+}
+
+// Runs the circuit backward, with each gate inverted. If any gate is refused, none is applied.
+pub fn State.undo(edit self, circuit: [Gate]) fails QubitError {
+  for gate in circuit { @check_gate(gate) }
+  for gate in reverse circuit { @apply(gate.inverse()) }
 }
 
 // Returns what measuring the qubit is certain to give, or none if 0 and 1 are equally likely, which

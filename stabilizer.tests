@@ -1,3 +1,6 @@
+import random
+import ./tests/circuits { random_circuit }
+
 fn prepared(qubit_count: Size, circuit: [Gate]) -> State {
   var state = State.new(qubit_count)
   state.run(circuit)
@@ -38,6 +41,7 @@ test "a qubit that doesn't exist is refused, even if its word has room for it" {
 test "a circuit with a bad gate changes nothing" {
   var state = State.new(2)
   expect state.run([:hadamard(0), :cnot(1, 1)]) fails :controls_itself(1)
+  expect state.undo([:phase(2), :hadamard(0)]) fails :no_such_qubit(2)
   expect state == State.new(2)
 }
 
@@ -107,4 +111,19 @@ fn count_reachable_states(qubit_count: Size) -> Size {
 test count_reachable_states {
   1 => 6
   2 => 60
+}
+
+test "undoing a circuit restores the state, signs and all" (seed: Int) {
+  var rng = random.new(seed)
+  qubit_count = 1 + rng.below(140)
+  var state = prepared(qubit_count, random_circuit(qubit_count, 500, edit rng))
+  for _ in 0..5 {
+    _ = state.measure(rng.below(qubit_count), () => rng.below(2))
+  }
+
+  start = state
+  circuit = random_circuit(qubit_count, 500, edit rng)
+  state.run(circuit)
+  state.undo(circuit)
+  expect state == start
 }

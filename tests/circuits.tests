@@ -11,3 +11,7 @@ pub fn random_gate(qubit_count: Size, edit rng: random.Rng) -> Gate {
     else => :cnot(qubit, (qubit + 1 + rng.below(qubit_count - 1)) % qubit_count)
   }
 }
+
+pub fn random_circuit(qubit_count: Size, gate_count: Size, edit rng: random.Rng) -> List<Gate> {
+  List.filled_by(gate_count, _ => random_gate(qubit_count, edit rng))
+}
