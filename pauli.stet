@@ -22,7 +22,7 @@ pub fn Pauli.x_on(qubit: Size, qubit_count: Size) -> Pauli {
   require qubit < qubit_count
 
   var pauli = Pauli.identity(qubit_count)
-  pauli.words[qubit / qubits_per_word].x = bit_of(qubit)
+  pauli.set_x(qubit)
   pauli
 }
 
@@ -30,11 +30,15 @@ pub fn Pauli.z_on(qubit: Size, qubit_count: Size) -> Pauli {
   require qubit < qubit_count
 
   var pauli = Pauli.identity(qubit_count)
-  pauli.words[qubit / qubits_per_word].z = bit_of(qubit)
+  pauli.set_z(qubit)
   pauli
 }
 
 fn bit_of(qubit: Size) -> u64 { u64(1) << (qubit % qubits_per_word) }
+
+pub fn Pauli.set_x(edit self, qubit: Size) { @words[qubit / qubits_per_word].x |= bit_of(qubit) }
+
+pub fn Pauli.set_z(edit self, qubit: Size) { @words[qubit / qubits_per_word].z |= bit_of(qubit) }
 
 pub fn Pauli.has_x(self, qubit: Size) -> Bool {
   (@words[qubit / qubits_per_word].x & bit_of(qubit)) != 0

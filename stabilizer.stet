@@ -87,6 +87,13 @@ pub fn State.measure<E>(edit self, qubit: Int, flip_coin: fn() -> Bit fails E) -
   outcome
 }
 
+// Returns as many operators as there are qubits, which together leave only this state unchanged.
+// Each is a sign and then a letter for each qubit, from qubit 0, as in "+XX" and "+ZZ". Equal
+// states can give different lists, so compare the states themselves.
+pub fn State.stabilizers(self) -> List<Text> {
+  @table.stabilizers().map(row => row.spell(@qubit_count()))
+}
+
 fn State.check_qubit(self, qubit: Int) fails QubitError {
   if not 0 <= qubit < @qubit_count() { fail :no_such_qubit(qubit) }
 }

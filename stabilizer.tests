@@ -127,3 +127,8 @@ test "undoing a circuit restores the state, signs and all" (seed: Int) {
   state.undo(circuit)
   expect state == start
 }
+
+expect State.new(0).stabilizers().is_empty()
+expect prepared(2, [:hadamard(0), :cnot(0, 1)]).stabilizers() == ["+XX", "+ZZ"]
+expect prepared(2, [:hadamard(0), :phase(0)]).stabilizers() == ["+YI", "+IZ"]
+expect prepared(2, [:hadamard(1), :inverse_phase(1)]).stabilizers() == ["+ZI", "-IY"]

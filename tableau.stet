@@ -110,6 +110,28 @@ pub fn Tableau.is_same_state(self, other: Tableau) -> Bool {
   true
 }
 
+// Returns the rows UZU†, one for each qubit's Z, which are those of a textbook's tableau.
+pub fn Tableau.stabilizers(self) -> List<Pauli> {
+  var stabilizers = List<Pauli>()
+  for group in 0..@qubit_count().ceil_div(qubits_per_word) {
+    images = @stabilizer_images(self, group)
+    for image in images.first_items(@qubit_count() - stabilizers.size) {
+      column = stabilizers.size
+      var stabilizer = Pauli.identity(@qubit_count())
+      for qubit in 0..@qubit_count() {
+        if @z_rows[qubit].has_x(column) { stabilizer.set_x(qubit) }
+        if @x_rows[qubit].has_x(column) { stabilizer.set_z(qubit) }
+      }
+
+      // The right phase is the one that makes the image a plain +Z.
+      stabilizer.add_phase((4 - image.phase) % 4)
+      stabilizers.push(stabilizer)
+    }
+  }
+
+  stabilizers
+}
+
 // Returns U†SU, where U is this tableau's circuit, for each S in a group of 64 of source's
 // stabilizers. Each S is taken with phase 0, and any past the last qubit is the identity.
 //

@@ -137,3 +137,32 @@ test "states are equal exactly when their amplitudes agree" (qubit_count: FewQub
     }
   }
 }
+
+// Applies an operator such as "-XIZY", by the matrices of its letters.
+fn Wave.after_operator(self, operator: Str) -> Wave {
+  var amplitudes = List.filled(@amplitudes.size, zero)
+  for from, item in @amplitudes {
+    var to = from, amplitude = if operator.starts_with("-") { zero.minus(item) } else { item }
+    for qubit, letter in operator.bytes[1..] {
+      if letter is 'X' | 'Y' { to ^= 1 << qubit }
+      if letter is 'Z' | 'Y' and value_of(qubit, from) == 1 { amplitude = zero.minus(amplitude) }
+      if letter == 'Y' { amplitude = amplitude.times(Complex { re: 0, im: 1 }) }
+    }
+
+    amplitudes[to] = amplitude
+  }
+
+  Wave { amplitudes }
+}
+
+test "each stabilizer leaves the amplitudes unchanged" (qubit_count: FewQubits, seed: Int) {
+  var rng = random.new(seed), state = State.new(qubit_count), wave = Wave.new(qubit_count)
+  for _ in 0..60 {
+    take_random_step(edit state, edit wave, edit rng)
+    operators = state.stabilizers()
+    expect Set.of(operators).size == qubit_count
+    for operator in operators {
+      expect operator.size == 1 + qubit_count and wave.after_operator(operator) == wave
+    }
+  }
+}
