@@ -1,0 +1,133 @@
+// Compares the package with the algorithm in Aaronson and Gottesman's "Improved simulation of
+// stabilizer circuits" (2004), written a bit at a time. Unlike a list of amplitudes, it can hold
+// enough qubits to fill several words.
+import random
+import stabilizer { Bit, Gate, State }
+import ./circuits { random_circuit }
+
+data Row { x: List<Bit>, z: List<Bit>, sign: Bit = 0 }
+
+fn Row.new(qubit_count: Size) -> Row {
+  Row { x: List.filled(qubit_count, 0), z: List.filled(qubit_count, 0) }
+}
+
+// The paper's g, which is the power of i in the product of two one-qubit operators.
+table power_of_i(x1: Bit, z1: Bit, x2: Bit, z2: Bit) -> Int {
+  0 | 0 | _ | _ => 0
+  1 | 1 | _ | _ => z2 - x2
+  1 | 0 | _ | _ => z2 * (2 * x2 - 1)
+  0 | 1 | _ | _ => x2 * (1 - 2 * z2)
+}
+
+// The paper's rowsum.
+fn Row.add(edit self, other: Row) {
+  var power = 2 * @sign + 2 * other.sign
+  for at in 0..@x.size {
+    power += power_of_i(other.x[at], other.z[at], @x[at], @z[at])
+    @x[at] ^= other.x[at]
+    @z[at] ^= other.z[at]
+  }
+
+  @sign = power.floor_mod(4) / 2
+}
+
+// The destabilizers come first, and then the stabilizers.
+type Textbook { qubit_count: Size, rows: List<Row> }
+
+fn Textbook.new(qubit_count: Size) -> Textbook {
+  var rows = List.filled(2 * qubit_count, Row.new(qubit_count))
+  for qubit in 0..qubit_count {
+    rows[qubit].x[qubit] = 1
+    rows[qubit_count + qubit].z[qubit] = 1
+  }
+
+  Textbook { qubit_count, rows }
+}
+
+fn Textbook.apply(edit self, gate: Gate) {
+  match gate {
+    :hadamard(qubit) => for edit row in @rows {
+      row.sign ^= row.x[qubit] & row.z[qubit]
+      swap(edit row.x[qubit], edit row.z[qubit])
+    }
+    :phase(qubit) => for edit row in @rows {
+      row.sign ^= row.x[qubit] & row.z[qubit]
+      row.z[qubit] ^= row.x[qubit]
+    }
+    :inverse_phase(qubit) => for _ in 0..3 { @apply(:phase(qubit)) }
+    :cnot(control, target) => for edit row in @rows {
+      row.sign ^= row.x[control] & row.z[target] & (row.x[target] ^ row.z[control] ^ 1)
+      row.x[target] ^= row.x[control]
+      row.z[control] ^= row.z[target]
+    }
+  }
+}
+
+// Returns the outcome, and whether it was the coin's.
+fn Textbook.measure(edit self, qubit: Int, coin: Bit) -> (Bit, Bool) {
+  pivot = @rows[@qubit_count..].find_where(row => row.x[qubit] == 1) else {
+    var product = Row.new(@qubit_count)
+    for at in 0..@qubit_count {
+      if @rows[at].x[qubit] == 1 { product.add(@rows[@qubit_count + at]) }
+    }
+
+    return (product.sign, false)
+  }
+
+  var measured = Row { ..Row.new(@qubit_count), sign: coin }
+  measured.z[qubit] = 1
+  replaced = replace(edit @rows[@qubit_count + pivot], measured)
+  for edit row in @rows {
+    if row.x[qubit] == 1 { row.add(replaced) }
+  }
+
+  @rows[pivot] = replaced
+  (coin, true)
+}
+
+fn Textbook.stabilizers(self) -> List<Text> {
+  @rows[@qubit_count..].map(row => {
+    letters = List.filled_by(@qubit_count, at => ["I", "X", "Z", "Y"][row.x[at] + 2 * row.z[at]])
+    "{["+", "-"][row.sign]}{letters.join("")}"
+  })
+}
+
+fn run_both(edit state: State, edit textbook: Textbook, circuit: [Gate]) {
+  state.run(circuit)
+  for gate in circuit { textbook.apply(gate) }
+}
+
+fn measure_both(edit state: State, edit textbook: Textbook, qubit: Int, coin: Bit) {
+  var was_flipped = false
+  outcome = state.measure(qubit, () => {
+    was_flipped = true
+    coin
+  })
+
+  expect (outcome, was_flipped) == textbook.measure(qubit, coin)
+}
+
+fn expect_agreement(qubit_count: Size, edit rng: random.Rng) {
+  var state = State.new(qubit_count), textbook = Textbook.new(qubit_count)
+  run_both(edit state, edit textbook, random_circuit(qubit_count, 20 * qubit_count, edit rng))
+
+  // The two choose different rows for a state once it has been measured, but not before.
+  expect state.stabilizers() == textbook.stabilizers()
+
+  // The first round is mostly undetermined. Much of the second is certain, and depends on the signs
+  // that the first left behind.
+  for _ in 0..2 {
+    for qubit in 0..qubit_count { measure_both(edit state, edit textbook, qubit, rng.below(2)) }
+    run_both(edit state, edit textbook, random_circuit(qubit_count, 2 * qubit_count, edit rng))
+  }
+}
+
+test "it agrees with the textbook on each side of a word's edge" {
+  var rng = random.new(1)
+  expect_agreement(each(63, 64, 65, 127, 128, 129, 257), edit rng)
+}
+
+test "it agrees with the textbook on random circuits" (seed: Int) {
+  var rng = random.new(seed)
+  expect_agreement(1 + rng.below(100), edit rng)
+}
