@@ -1,0 +1,60 @@
+// Times each operation on a thoroughly scrambled state, whose dense rows are the slowest case.
+import random
+import stabilizer { Gate, State }
+
+// Entanglement at least doubles with each layer or two, so this many fill every row.
+const layer_count = 40
+
+fn scrambling_circuit(qubit_count: Size, edit rng: random.Rng) -> List<Gate> {
+  var circuit = List<Gate>()
+  for _ in 0..layer_count {
+    for qubit in 0..qubit_count {
+      circuit.push(if rng.below(2) == 0 { :hadamard(qubit) } else { :phase(qubit) })
+      circuit.push(:cnot(qubit, (qubit + 1 + rng.below(qubit_count - 1)) % qubit_count))
+    }
+  }
+
+  circuit
+}
+
+// The work returns a description of what it did.
+fn time<E>(work: fn() -> Text fails E) fails E {
+  start = Clock.monotonic()
+  description = work()
+  Console.print("  {description}: {Clock.monotonic() - start}")
+}
+
+fn time_operations(qubit_count: Size) {
+  Console.print("{qubit_count} qubits")
+  var rng = random.new(1), state = State.new(qubit_count)
+  circuit = scrambling_circuit(qubit_count, edit rng)
+  time(() => {
+    state.run(circuit)
+    "{circuit.size} gates"
+  })
+
+  // A CNOT does nothing to |0…0⟩, so this is the same state with other rows.
+  var twin = State.new(qubit_count)
+  for qubit in 1..qubit_count { twin.apply(:cnot(qubit - 1, qubit)) }
+  twin.run(circuit)
+  time(() => "== is {state == twin}")
+  time(() => "{state.stabilizers().size} stabilizers")
+
+  for _ in 0..2 {
+    time(() => {
+      var flips = 0
+      for qubit in 0..qubit_count {
+        _ = state.measure(qubit, () => {
+          flips += 1
+          rng.below(2)
+        })
+      }
+
+      "{qubit_count} measurements, {flips} of them random"
+    })
+  }
+}
+
+fn main() {
+  for qubit_count in [1000, 2000, 5000, 10_000] { time_operations(qubit_count) }
+}
