@@ -22,7 +22,7 @@ pub fn Pauli.x_on(qubit: Size, qubit_count: Size) -> Pauli {
   require qubit < qubit_count
 
   var pauli = Pauli.identity(qubit_count)
-  pauli.set_x(qubit)
+  pauli.toggle(qubit, x: true, z: false)
   pauli
 }
 
@@ -30,15 +30,18 @@ pub fn Pauli.z_on(qubit: Size, qubit_count: Size) -> Pauli {
   require qubit < qubit_count
 
   var pauli = Pauli.identity(qubit_count)
-  pauli.set_z(qubit)
+  pauli.toggle(qubit, x: false, z: true)
   pauli
 }
 
 fn bit_of(qubit: Size) -> u64 { u64(1) << (qubit % qubits_per_word) }
 
-pub fn Pauli.set_x(edit self, qubit: Size) { @words[qubit / qubits_per_word].x |= bit_of(qubit) }
-
-pub fn Pauli.set_z(edit self, qubit: Size) { @words[qubit / qubits_per_word].z |= bit_of(qubit) }
+// Flips the chosen bits of one qubit, and leaves the phase alone.
+pub fn Pauli.toggle(edit self, qubit: Size, x: Bool, z: Bool) {
+  edit word = @words[qubit / qubits_per_word]
+  word.x ^= if x { bit_of(qubit) } else { 0 }
+  word.z ^= if z { bit_of(qubit) } else { 0 }
+}
 
 pub fn Pauli.has_x(self, qubit: Size) -> Bool {
   (@words[qubit / qubits_per_word].x & bit_of(qubit)) != 0

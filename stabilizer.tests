@@ -132,3 +132,28 @@ expect State.new(0).stabilizers().is_empty()
 expect prepared(2, [:hadamard(0), :cnot(0, 1)]).stabilizers() == ["+XX", "+ZZ"]
 expect prepared(2, [:hadamard(0), :phase(0)]).stabilizers() == ["+YI", "+IZ"]
 expect prepared(2, [:hadamard(1), :inverse_phase(1)]).stabilizers() == ["+ZI", "-IY"]
+
+fn Gate.moved_to(self, places: [Int]) -> Gate {
+  match self {
+    :hadamard(qubit) => :hadamard(places[qubit])
+    :phase(qubit) => :phase(places[qubit])
+    :inverse_phase(qubit) => :inverse_phase(places[qubit])
+    :cnot(control, target) => :cnot(places[control], places[target])
+  }
+}
+
+test "qubits behave the same in a state that threads share as they do alone" (seed: Int) {
+  qubit_count = 2560
+  second_chunk = 1639  // This is where a megabyte of rows ends.
+  places = [0, 700, second_chunk - 1, second_chunk, qubit_count - 1]
+  var rng = random.new(seed), small = State.new(places.size), large = State.new(qubit_count)
+  for _ in 0..30 {
+    circuit = random_circuit(places.size, 6, edit rng)
+    small.run(circuit)
+    large.run(circuit.map(gate => gate.moved_to(places)))
+
+    (measured, coin) = (rng.below(places.size), rng.below(2))
+    expect large.measure(places[measured], () => coin) == small.measure(measured, () => coin)
+    for qubit, place in places { expect large.peek(place) == small.peek(qubit) }
+  }
+}

@@ -6,6 +6,7 @@
 // idea is from Gidney's "Stim: a fast stabilizer circuit simulator" (2021).
 
 import masks
+import parallel
 import ./pauli { Pauli, Phase, qubits_per_word }
 
 pub type Bit = Int where 0 <= it <= 1
@@ -77,18 +78,27 @@ pub fn Tableau.collapse(edit self, qubit: Size, outcome: Bit) {
 
   pivot = @z_rows[qubit].first_x() else panic("only an uncertain qubit can collapse")
   var factor = copy @z_rows[qubit]
-  factor.multiply(Pauli.z_on(pivot, @qubit_count()))
+  factor.toggle(pivot, x: false, z: true)  // A Z on the right has no X to move past.
   factor.add_phase(2 * outcome)
 
   // A row anticommutes with the pivot's Z if it has an X there. The only one that anticommutes with
   // P is the measured qubit's X row.
-  for at, edit row in @x_rows {
-    if row.has_x(pivot) != (at == qubit) { row.multiply(factor) }
-  }
+  multiply_anticommuting(edit @x_rows, factor, pivot, qubit)
+  multiply_anticommuting(edit @z_rows, factor, pivot, none)
+}
 
-  for edit row in @z_rows {
-    if row.has_x(pivot) { row.multiply(factor) }
-  }
+// Threads take a megabyte of rows at a time, since less isn't worth waking one for. So a state of
+// up to 2,048 qubits is measured on the caller's own thread.
+const words_per_chunk = 1 << 16
+
+// Multiplies the rows that have an X on the pivot, apart from the exception, which is multiplied
+// only if it has none.
+fn multiply_anticommuting(edit rows: [Pauli], factor: Pauli, pivot: Size, exception: Size?) {
+  rows.parallel_chunks(words_per_chunk.ceil_div(factor.words.size), (start, edit chunk) => {
+    for at, edit row in chunk {
+      if row.has_x(pivot) != (exception == start + at) { row.multiply(factor) }
+    }
+  })
 }
 
 // A state has many tableaus, so this asks whether each of its stabilizers is just as certain in the
@@ -99,38 +109,35 @@ pub fn Tableau.is_same_state(self, other: Tableau) -> Bool {
   // Undoing a circuit restores the very same rows, so that common case needs no products.
   if self == other { return true }
 
-  for group in 0..@qubit_count().ceil_div(qubits_per_word) {
-    theirs = other.stabilizer_images(self, group)
-    if theirs.any(image => image.first_x() is not none) { return false }
-    for at, ours in @stabilizer_images(self, group) {
-      if ours.phase != theirs[at].phase { return false }
-    }
-  }
+  groups = List.filled_by(@group_count(), group => group)
+  parallel.find_where(groups, group => not @shares_stabilizers(other, group)) is none
+}
 
-  true
+// Stabilizers are worked out in groups of 64, which are independent of each other.
+fn Tableau.group_count(self) -> Size { @qubit_count().ceil_div(qubits_per_word) }
+
+fn Tableau.shares_stabilizers(self, other: Tableau, group: Size) -> Bool {
+  theirs = other.stabilizer_images(self, group)
+  theirs.all(image => image.first_x() is none)
+    and phases_of(theirs) == phases_of(@stabilizer_images(self, group))
 }
 
 // Returns the rows UZU†, one for each qubit's Z, which are those of a textbook's tableau.
 pub fn Tableau.stabilizers(self) -> List<Pauli> {
-  var stabilizers = List<Pauli>()
-  for group in 0..@qubit_count().ceil_div(qubits_per_word) {
-    images = @stabilizer_images(self, group)
-    for image in images.first_items(@qubit_count() - stabilizers.size) {
-      column = stabilizers.size
-      var stabilizer = Pauli.identity(@qubit_count())
-      for qubit in 0..@qubit_count() {
-        if @z_rows[qubit].has_x(column) { stabilizer.set_x(qubit) }
-        if @x_rows[qubit].has_x(column) { stabilizer.set_z(qubit) }
-      }
-
-      // The right phase is the one that makes the image a plain +Z.
-      stabilizer.add_phase((4 - image.phase) % 4)
-      stabilizers.push(stabilizer)
+  phases = parallel.filled_by(@group_count(), group => phases_of(@stabilizer_images(self, group)))
+  parallel.filled_by(@qubit_count(), column => {
+    var stabilizer = Pauli.identity(@qubit_count())
+    for qubit in 0..@qubit_count() {
+      stabilizer.toggle(qubit, x: @z_rows[qubit].has_x(column), z: @x_rows[qubit].has_x(column))
     }
-  }
 
-  stabilizers
+    // The right phase is the one that makes its image a plain +Z.
+    stabilizer.add_phase((4 - phases[column / qubits_per_word][column % qubits_per_word]) % 4)
+    stabilizer
+  })
 }
+
+fn phases_of(rows: [Pauli]) -> List<Phase> { rows.map(row => row.phase) }
 
 // Returns U†SU, where U is this tableau's circuit, for each S in a group of 64 of source's
 // stabilizers. Each S is taken with phase 0, and any past the last qubit is the identity.
