@@ -1,5 +1,7 @@
 // Products of Pauli operators, packed at two bits for each qubit. These are a tableau's rows.
 
+part proofs/pauli
+
 pub const qubits_per_word = 64
 
 // A power of i: 0 is +1, 1 is +i, 2 is -1 and 3 is -i.
@@ -64,11 +66,19 @@ pub fn Pauli.add_phase(edit self, phase: Phase) { @phase = (@phase + phase) % 4 
 pub simd fn Pauli.multiply(edit self, right: Pauli) {
   require right.words.size == @words.size
 
+  claim is_product(self, old self, right)
+
   // Each X on the right has to move past the Z that its qubit has on the left, and each such swap
   // flips the sign. Only the parity of their number matters, which an xor of the masks preserves.
   var swaps: u64 = 0
   for at, factor in right.words {
+    invariant @words.size == right.words.size and @phase == old @phase
+    invariant every i in 0..at { @words[i] == (old @words)[i].xor(right.words[i]) }
+    invariant every i in at..@words.size { @words[i] == (old @words)[i] }
+    invariant has_odd_count(swaps) == flips_sign_up_to(old @words, right.words, at)
+
     word = @words[at]
+    proof parity_of_xor(swaps, word.z & factor.x)
     swaps ^= word.z & factor.x
     @words[at] = Word { x: word.x ^ factor.x, z: word.z ^ factor.z }
   }
@@ -98,3 +108,33 @@ table letter(has_x: Bool, has_z: Bool) -> Str {
   true  | true  => "Y"
   false | true  => "Z"
 }
+
+// The claims are written in these terms.
+
+pub spec fn is_product(product: Pauli, left: Pauli, right: Pauli) -> Bool {
+  is_xor(product.words, left.words, right.words)
+    and product.phase
+      == (left.phase + right.phase + 2 * Int(flips_sign(left.words, right.words))) % 4
+}
+
+pub spec fn is_xor(sum: [Word], a: [Word], b: [Word]) -> Bool {
+  sum.size == a.size
+    and sum.size == b.size
+    and every at in 0..sum.size { sum[at] == a[at].xor(b[at]) }
+}
+
+spec fn Word.xor(self, other: Word) -> Word { Word { x: @x ^ other.x, z: @z ^ other.z } }
+
+// Whether an odd number of qubits have a Z on the left and an X on the right.
+pub spec fn flips_sign(left: [Word], right: [Word]) -> Bool {
+  opaque
+
+  flips_sign_up_to(left, right, left.size)
+}
+
+spec fn flips_sign_up_to(left: [Word], right: [Word], end: Int) -> Bool {
+  if end <= 0 or end > left.size or end > right.size { return false }
+  flips_sign_up_to(left, right, end - 1) != has_odd_count(left[end - 1].z & right[end - 1].x)
+}
+
+spec fn has_odd_count(mask: u64) -> Bool { mask.count_ones() % 2 == 1 }
