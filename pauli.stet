@@ -23,6 +23,9 @@ pub fn Pauli.identity(qubit_count: Size) -> Pauli {
 pub fn Pauli.x_on(qubit: Size, qubit_count: Size) -> Pauli {
   require qubit < qubit_count
 
+  claim is_single(result.words, qubit, x: true, z: false)
+  claim result.phase == 0 and result.words.size == qubit_count.ceil_div(qubits_per_word)
+
   var pauli = Pauli.identity(qubit_count)
   pauli.toggle(qubit, x: true, z: false)
   pauli
@@ -30,6 +33,9 @@ pub fn Pauli.x_on(qubit: Size, qubit_count: Size) -> Pauli {
 
 pub fn Pauli.z_on(qubit: Size, qubit_count: Size) -> Pauli {
   require qubit < qubit_count
+
+  claim is_single(result.words, qubit, x: false, z: true)
+  claim result.phase == 0 and result.words.size == qubit_count.ceil_div(qubits_per_word)
 
   var pauli = Pauli.identity(qubit_count)
   pauli.toggle(qubit, x: false, z: true)
@@ -55,6 +61,9 @@ fn Pauli.has_z(self, qubit: Size) -> Bool {
 
 // Returns the lowest qubit whose X bit is set.
 pub fn Pauli.first_x(self) -> Size? {
+  claim (result is none) == every word in @words { word.x == 0 }
+  claim if result is some(qubit) { qubit / qubits_per_word < @words.size and @has_x(qubit) }
+
   at = try @words.find_where(word => word.x != 0)
   at * qubits_per_word + @words[at].x.trailing_zeros()
 }
@@ -122,6 +131,21 @@ pub spec fn is_xor(sum: [Word], a: [Word], b: [Word]) -> Bool {
     and sum.size == b.size
     and every at in 0..sum.size { sum[at] == a[at].xor(b[at]) }
 }
+
+// Whether the words have the given bits for one qubit, and no others.
+pub spec fn is_single(words: [Word], qubit: Size, x: Bool, z: Bool) -> Bool {
+  qubit / qubits_per_word < words.size and every at in 0..words.size {
+    words[at].x == (if x and at == qubit / qubits_per_word { bit_of(qubit) } else { 0 })
+      and words[at].z == (if z and at == qubit / qubits_per_word { bit_of(qubit) } else { 0 })
+  }
+}
+
+pub spec fn anticommute(a: Pauli, b: Pauli) -> Bool {
+  flips_sign(a.words, b.words) != flips_sign(b.words, a.words)
+}
+
+// Whether a textbook would write its sign as + or -, and not as +i or -i.
+pub spec fn Pauli.is_hermitian(self) -> Bool { (@phase % 2 == 1) == flips_sign(@words, @words) }
 
 spec fn Word.xor(self, other: Word) -> Word { Word { x: @x ^ other.x, z: @z ^ other.z } }
 

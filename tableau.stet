@@ -7,17 +7,20 @@
 
 import masks
 import parallel
-import ./pauli { Pauli, Phase, qubits_per_word }
+import ./pauli { Pauli, Phase, anticommute, is_product, qubits_per_word }
+
+part proofs/tableau
 
 pub type Bit = Int where 0 <= it <= 1
 
 pub type Tableau { x_rows: List<Pauli>, z_rows: List<Pauli> }
+  claim is_tableau(@x_rows, @z_rows)
 
 pub fn Tableau.new(qubit_count: Size) -> Tableau {
-  Tableau {
-    x_rows: List.filled_by(qubit_count, qubit => Pauli.x_on(qubit, qubit_count)),
-    z_rows: List.filled_by(qubit_count, qubit => Pauli.z_on(qubit, qubit_count)),
-  }
+  x_rows = List.filled_by(qubit_count, qubit => Pauli.x_on(qubit, qubit_count))
+  z_rows = List.filled_by(qubit_count, qubit => Pauli.z_on(qubit, qubit_count))
+  proof start_is_tableau(x_rows, z_rows)
+  Tableau { x_rows, z_rows }
 }
 
 pub fn Tableau.qubit_count(self) -> Size { @x_rows.size }
@@ -44,7 +47,7 @@ pub fn Tableau.inverse_phase(edit self, qubit: Size) {
 }
 
 fn Tableau.turn_x_into_xz(edit self, qubit: Size, phase: Phase) {
-  require qubit < @qubit_count()
+  require qubit < @qubit_count(), phase % 2 == 1
 
   @x_rows[qubit].multiply(@z_rows[qubit])
   @x_rows[qubit].add_phase(phase)
@@ -76,15 +79,30 @@ pub fn Tableau.certain_outcome(self, qubit: Size) -> Bit? {
 pub fn Tableau.collapse(edit self, qubit: Size, outcome: Bit) {
   require qubit < @qubit_count()
 
+  claim @qubit_count() == (old self).qubit_count()
+  claim @certain_outcome(qubit) == outcome
+
   pivot = @z_rows[qubit].first_x() else panic("only an uncertain qubit can collapse")
+  var signed_z = Pauli.identity(@qubit_count())
+  signed_z.toggle(pivot, x: false, z: true)
+  signed_z.add_phase(2 * outcome)
   var factor = copy @z_rows[qubit]
-  factor.toggle(pivot, x: false, z: true)  // A Z on the right has no X to move past.
-  factor.add_phase(2 * outcome)
+  factor.multiply(signed_z)
 
   // A row anticommutes with the pivot's Z if it has an X there. The only one that anticommutes with
   // P is the measured qubit's X row.
   multiply_anticommuting(edit @x_rows, factor, pivot, qubit)
   multiply_anticommuting(edit @z_rows, factor, pivot, none)
+  proof collapse_is_sound(
+    old @x_rows,
+    old @z_rows,
+    @x_rows,
+    @z_rows,
+    qubit,
+    pivot,
+    signed_z,
+    factor,
+  )
 }
 
 // Threads take a megabyte of rows at a time, since less isn't worth waking one for. So a state of
@@ -94,8 +112,15 @@ const words_per_chunk = 1 << 16
 // Multiplies the rows that have an X on the pivot, apart from the exception, which is multiplied
 // only if it has none.
 fn multiply_anticommuting(edit rows: [Pauli], factor: Pauli, pivot: Size, exception: Size?) {
+  claim are_multiplied(rows, old rows, factor, pivot, exception)
+
   rows.parallel_chunks(words_per_chunk.ceil_div(factor.words.size), (start, edit chunk) => {
+    invariant is_multiplied_up_to(start, rows, old rows, factor, pivot, exception, 0)
+
+    spec before = chunk
     for at, edit row in chunk {
+      invariant is_multiplied_up_to(at, chunk, before, factor, pivot, exception, start)
+
       if row.has_x(pivot) != (exception == start + at) { row.multiply(factor) }
     }
   })
@@ -163,4 +188,29 @@ simd fn multiply_chosen(edit rows: [Pauli], chosen: u64, factor: Pauli) {
     rows[masks.first_set_bit(left)].multiply(factor)
     left = masks.clear_first_set_bit(left)
   }
+}
+
+// The rows relate to each other as the Xs and Zs that they came from do. Each has a real sign, and
+// anticommutes with its own qubit's other row and no others.
+spec fn is_tableau(x_rows: [Pauli], z_rows: [Pauli]) -> Bool {
+  has_shape(x_rows, z_rows)
+    and (every i in 0..x_rows.size { x_rows[i].is_hermitian() and z_rows[i].is_hermitian() })
+    and every i in 0..x_rows.size {
+      every j in 0..x_rows.size { commute_properly(x_rows, z_rows, i, j) }
+    }
+}
+
+spec fn has_shape(x_rows: [Pauli], z_rows: [Pauli]) -> Bool {
+  width = x_rows.size.ceil_div(qubits_per_word)
+  z_rows.size == x_rows.size and every i in 0..x_rows.size {
+    x_rows[i].words.size == width and z_rows[i].words.size == width
+  }
+}
+
+spec fn commute_properly(x_rows: [Pauli], z_rows: [Pauli], i: Int, j: Int) -> Bool {
+  require 0 <= i < x_rows.size, 0 <= j < x_rows.size, z_rows.size == x_rows.size
+
+  not anticommute(x_rows[i], x_rows[j])
+    and not anticommute(z_rows[i], z_rows[j])
+    and anticommute(x_rows[i], z_rows[j]) == (i == j)
 }

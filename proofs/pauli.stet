@@ -33,12 +33,66 @@ proof fn sign_is_linear_up_to(sum: [Word], a: [Word], b: [Word], other: [Word], 
   }
 }
 
-pub proof fn sign_is_linear(sum: [Word], a: [Word], b: [Word], other: [Word]) {
+pub proof fn sign_is_linear_on_left(sum: [Word], a: [Word], b: [Word], other: [Word]) {
   require is_xor(sum, a, b)
 
+  about is_xor(sum, a, b), flips_sign(sum, other)
+
   claim flips_sign(sum, other) == (flips_sign(a, other) != flips_sign(b, other))
-  claim flips_sign(other, sum) == (flips_sign(other, a) != flips_sign(other, b))
 
   sign_is_linear_up_to(sum, a, b, other, sum.size)
+}
+
+pub proof fn sign_is_linear_on_right(sum: [Word], a: [Word], b: [Word], other: [Word]) {
+  require is_xor(sum, a, b)
+
+  about is_xor(sum, a, b), flips_sign(other, sum)
+
+  claim flips_sign(other, sum) == (flips_sign(other, a) != flips_sign(other, b))
+
   sign_is_linear_up_to(sum, a, b, other, other.size)
+}
+
+proof fn parity_of_one_bit(qubit: Size, mask: u64) {
+  claim has_odd_count(bit_of(qubit) & mask) == ((mask & bit_of(qubit)) != 0) by bits
+}
+
+proof fn sign_of_single_up_to(
+  single: [Word],
+  qubit: Size,
+  x: Bool,
+  z: Bool,
+  other: [Word],
+  end: Int,
+) {
+  require is_single(single, qubit, x, z), other.size == single.size, 0 <= end <= single.size
+  decreases end
+
+  spec at = qubit / qubits_per_word
+
+  claim flips_sign_up_to(single, other, end)
+    == (z and at < end and (other[at].x & bit_of(qubit)) != 0)
+  claim if not x { not flips_sign_up_to(other, single, end) }
+
+  if end > 0 {
+    sign_of_single_up_to(single, qubit, x, z, other, end - 1)
+    parity_of_one_bit(qubit, other[end - 1].x)
+  }
+}
+
+pub proof fn sign_of_single(single: [Word], qubit: Size, x: Bool, z: Bool, other: Pauli) {
+  require is_single(single, qubit, x, z), other.words.size == single.size
+
+  claim flips_sign(single, other.words) == (z and other.has_x(qubit))
+  claim if not x { not flips_sign(other.words, single) }
+
+  sign_of_single_up_to(single, qubit, x, z, other.words, single.size)
+}
+
+pub proof fn bits_of_single(single: Pauli, qubit: Size, x: Bool, z: Bool, other_qubit: Size) {
+  require is_single(single.words, qubit, x, z), other_qubit / qubits_per_word < single.words.size
+
+  claim single.has_x(other_qubit) == (x and other_qubit == qubit)
+
+  prove ((bit_of(qubit) & bit_of(other_qubit)) != 0) == (qubit % 64 == other_qubit % 64) by bits
 }

@@ -1,0 +1,162 @@
+// Why the starting rows form a tableau, and still do after a measurement.
+
+part of tableau
+
+proof fn start_is_tableau(x_rows: List<Pauli>, z_rows: List<Pauli>) {
+  require has_shape(x_rows, z_rows), x_rows.size <= 1 << 56
+  require every i in 0..x_rows.size {
+    pauli.is_single(x_rows[i].words, i, true, false)
+      and x_rows[i].phase == 0
+      and pauli.is_single(z_rows[i].words, i, false, true)
+      and z_rows[i].phase == 0
+  }
+
+  claim is_tableau(x_rows, z_rows)
+
+  prove every i in 0..x_rows.size {
+    every j in 0..x_rows.size {
+      not pauli.flips_sign(x_rows[i].words, x_rows[j].words)
+        and not pauli.flips_sign(x_rows[i].words, z_rows[j].words)
+        and not pauli.flips_sign(z_rows[i].words, z_rows[j].words)
+        and pauli.flips_sign(z_rows[i].words, x_rows[j].words) == (i == j)
+    }
+  } by {
+    pauli.sign_of_single(x_rows[i].words, i, true, false, x_rows[j])
+    pauli.sign_of_single(x_rows[i].words, i, true, false, z_rows[j])
+    pauli.sign_of_single(z_rows[i].words, i, false, true, x_rows[j])
+    pauli.sign_of_single(z_rows[j].words, j, false, true, z_rows[i])
+    pauli.bits_of_single(x_rows[j], j, true, false, i)
+  }
+}
+
+spec fn are_multiplied(
+  after: [Pauli],
+  before: [Pauli],
+  factor: Pauli,
+  pivot: Size,
+  exception: Size?,
+) -> Bool {
+  after.size == before.size and every i in 0..after.size {
+    is_multiplied(after[i], before[i], factor, pivot, exception == i)
+  }
+}
+
+// The same, partway through a chunk of rows whose first is row number `start`.
+spec fn is_multiplied_up_to(
+  end: Int,
+  after: [Pauli],
+  before: [Pauli],
+  factor: Pauli,
+  pivot: Size,
+  exception: Size?,
+  start: Int,
+) -> Bool {
+  after.size == before.size and every i in 0..after.size {
+    if i < end {
+      is_multiplied(after[i], before[i], factor, pivot, exception is some(row) and row == start + i)
+    } else {
+      after[i] == before[i]
+    }
+  }
+}
+
+spec fn is_multiplied(
+  after: Pauli,
+  before: Pauli,
+  factor: Pauli,
+  pivot: Size,
+  is_exception: Bool,
+) -> Bool {
+  pivot / qubits_per_word < before.words.size
+    and if before.has_x(pivot) != is_exception {
+      is_product(after, before, factor)
+    } else {
+      after == before
+    }
+}
+
+// Whether a row was multiplied by the factor if they anticommute, and left alone if they don't.
+spec fn is_rotated(after: Pauli, before: Pauli, factor: Pauli) -> Bool {
+  if anticommute(before, factor) { is_product(after, before, factor) } else { after == before }
+}
+
+proof fn rotation_keeps_relations(new_a: Pauli, a: Pauli, new_b: Pauli, b: Pauli, factor: Pauli) {
+  require is_rotated(new_a, a, factor), is_rotated(new_b, b, factor)
+
+  claim anticommute(new_a, new_b) == anticommute(a, b)
+}
+
+proof fn rotation_keeps_real_sign(after: Pauli, before: Pauli, factor: Pauli) {
+  require is_rotated(after, before, factor), before.is_hermitian(), not factor.is_hermitian()
+
+  claim after.is_hermitian() and after.words.size == before.words.size
+}
+
+proof fn rotation_keeps_tableau(
+  xs: [Pauli],
+  zs: [Pauli],
+  new_xs: [Pauli],
+  new_zs: [Pauli],
+  factor: Pauli,
+) {
+  require is_tableau(xs, zs),
+    not factor.is_hermitian(),
+    new_xs.size == xs.size,
+    new_zs.size == xs.size
+  require every i in 0..xs.size {
+    is_rotated(new_xs[i], xs[i], factor) and is_rotated(new_zs[i], zs[i], factor)
+  }
+
+  claim is_tableau(new_xs, new_zs)
+
+  prove every i in 0..xs.size { new_xs[i].is_hermitian() and new_zs[i].is_hermitian() } by {
+    rotation_keeps_real_sign(new_xs[i], xs[i], factor)
+    rotation_keeps_real_sign(new_zs[i], zs[i], factor)
+  }
+
+  prove every i in 0..xs.size {
+    every j in 0..xs.size { commute_properly(new_xs, new_zs, i, j) }
+  } by {
+    prove commute_properly(xs, zs, i, j)
+    rotation_keeps_relations(new_xs[i], xs[i], new_xs[j], xs[j], factor)
+    rotation_keeps_relations(new_zs[i], zs[i], new_zs[j], zs[j], factor)
+    rotation_keeps_relations(new_xs[i], xs[i], new_zs[j], zs[j], factor)
+  }
+}
+
+proof fn collapse_is_sound(
+  xs: [Pauli],
+  zs: [Pauli],
+  new_xs: [Pauli],
+  new_zs: [Pauli],
+  qubit: Size,
+  pivot: Size,
+  signed_z: Pauli,
+  factor: Pauli,
+) {
+  require is_tableau(xs, zs), qubit < xs.size, is_product(factor, zs[qubit], signed_z)
+  require pauli.is_single(signed_z.words, pivot, false, true), signed_z.phase % 2 == 0
+  require zs[qubit].has_x(pivot)
+  require are_multiplied(new_xs, xs, factor, pivot, qubit)
+  require are_multiplied(new_zs, zs, factor, pivot, none)
+
+  claim is_tableau(new_xs, new_zs)
+  claim new_zs[qubit].phase == signed_z.phase
+  claim every word in new_zs[qubit].words { word.x == 0 }
+
+  pauli.sign_of_single(signed_z.words, pivot, false, true, zs[qubit])
+  pauli.sign_of_single(signed_z.words, pivot, false, true, signed_z)
+  prove not factor.is_hermitian()
+  prove every i in 0..xs.size {
+    is_rotated(new_xs[i], xs[i], factor) and is_rotated(new_zs[i], zs[i], factor)
+  } by {
+    prove commute_properly(xs, zs, i, qubit)
+    pauli.sign_of_single(signed_z.words, pivot, false, true, xs[i])
+    pauli.sign_of_single(signed_z.words, pivot, false, true, zs[i])
+    prove anticommute(xs[i], factor) == (xs[i].has_x(pivot) != (i == qubit))
+    prove anticommute(zs[i], factor) == zs[i].has_x(pivot)
+  }
+
+  rotation_keeps_tableau(xs, zs, new_xs, new_zs, factor)
+  prove is_product(new_zs[qubit], zs[qubit], factor)
+}
