@@ -22,6 +22,15 @@ pub fn Gate.inverse(self) -> Gate {
   }
 }
 
+// Whether a state of that many qubits accepts the gate.
+pub spec fn Gate.fits(self, qubit_count: Int) -> Bool {
+  match self {
+    :hadamard(qubit) | :phase(qubit) | :inverse_phase(qubit) => 0 <= qubit < qubit_count
+    :cnot(control, target) =>
+      0 <= control < qubit_count and 0 <= target < qubit_count and control != target
+  }
+}
+
 pub type QubitError = no_such_qubit(Int) | controls_itself(Int)
 
 QubitError is Shown {
@@ -48,6 +57,10 @@ pub fn State.new(qubit_count: Size) -> State { State { table: Tableau.new(qubit_
 pub fn State.qubit_count(self) -> Size { @table.qubit_count() }
 
 pub fn State.apply(edit self, gate: Gate) fails QubitError {
+  claim succeeds == gate.fits((old self).qubit_count())
+  claim if fails { identical(self, old self) }
+  claim @qubit_count() == (old self).qubit_count()
+
   @check_gate(gate)
   match gate {
     :hadamard(qubit) => @table.hadamard(qubit)
@@ -59,12 +72,18 @@ pub fn State.apply(edit self, gate: Gate) fails QubitError {
 
 // Applies the gates in order. If any of them is refused, none is applied.
 pub fn State.run(edit self, circuit: [Gate]) fails QubitError {
+  claim succeeds == every gate in circuit { gate.fits((old self).qubit_count()) }
+  claim if fails { identical(self, old self) }
+
   for gate in circuit { @check_gate(gate) }
   for gate in circuit { @apply(gate) }
 }
 
 // Runs the circuit backward, with each gate inverted. If any gate is refused, none is applied.
 pub fn State.undo(edit self, circuit: [Gate]) fails QubitError {
+  claim succeeds == every gate in circuit { gate.fits((old self).qubit_count()) }
+  claim if fails { identical(self, old self) }
+
   for gate in circuit { @check_gate(gate) }
   for gate in reverse circuit { @apply(gate.inverse()) }
 }
@@ -72,6 +91,8 @@ pub fn State.undo(edit self, circuit: [Gate]) fails QubitError {
 // Returns what measuring the qubit is certain to give, or none if 0 and 1 are equally likely, which
 // is the only other possibility. It doesn't disturb the state.
 pub fn State.peek(self, qubit: Int) -> Bit? fails QubitError {
+  claim succeeds == (0 <= qubit < @qubit_count())
+
   @check_qubit(qubit)
   @table.certain_outcome(qubit)
 }
@@ -81,6 +102,12 @@ pub fn State.peek(self, qubit: Int) -> Bit? fails QubitError {
 // fails, the state is unchanged.
 pub fn State.measure<E>(edit self, qubit: Int, flip_coin: fn() -> Bit fails E) -> Bit
     fails QubitError | E {
+  claim if fails { identical(self, old self) }
+  claim if succeeds { @peek(qubit) == result }
+  claim if 0 <= qubit < (old self).qubit_count() and (old self).peek(qubit) is some(certain) {
+    succeeds and result == certain and identical(self, old self)
+  }
+
   if @peek(qubit) is some(outcome) { return outcome }
   outcome = flip_coin()
   @table.collapse(qubit, outcome)

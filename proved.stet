@@ -1,0 +1,41 @@
+// The rules that span several calls. This file is only here for its proofs, and callers can't
+// import it.
+import ./stabilizer { Bit, State }
+
+// Measuring a qubit twice in succession gives the same answer, however the two coins fall.
+pub fn measure_twice(edit state: State, qubit: Int, coins: (Bit, Bit)) -> (Bit, Bit) {
+  claim succeeds == (0 <= qubit < (old state).qubit_count())
+  claim if succeeds { result.0 == result.1 }
+
+  first = state.measure(qubit, () => coins.0)
+  (first, state.measure(qubit, () => coins.1))
+}
+
+// The coin is flipped once if the outcome is undetermined, and then it decides. Otherwise it's left
+// alone.
+pub fn count_flips(edit state: State, qubit: Int, coin: Bit) -> Int {
+  claim if succeeds {
+    if (old state).peek(qubit) is none {
+      result == 1 and state.peek(qubit) == coin
+    } else {
+      result == 0
+    }
+  }
+
+  var flips = 0
+  _ = state.measure(qubit, () => {
+    flips += 1
+    coin
+  })
+
+  flips
+}
+
+pub data BrokenCoin {}
+
+// A measurement is proved for the coins that this package gives it, so here is one that fails.
+pub fn measure_with_broken_coin(edit state: State, qubit: Int) -> Bit {
+  claim identical(state, old state)
+
+  state.measure(qubit, () => fail BrokenCoin {})
+}
