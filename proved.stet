@@ -1,6 +1,6 @@
 // The rules that span several calls. This file is only here for its proofs, and callers can't
 // import it.
-import ./stabilizer { Bit, State }
+import ./stabilizer { Bit, Gate, State }
 
 // Measuring a qubit twice in succession gives the same answer, however the two coins fall.
 pub fn measure_twice(edit state: State, qubit: Int, coins: (Bit, Bit)) -> (Bit, Bit) {
@@ -38,4 +38,16 @@ pub fn measure_with_broken_coin(edit state: State, qubit: Int) -> Bit {
   claim identical(state, old state)
 
   state.measure(qubit, () => fail BrokenCoin {})
+}
+
+// Applying gates and then their inverses restores every bit and sign, and `==` agrees.
+pub fn run_and_undo(edit state: State, circuit: [Gate]) -> Bool {
+  claim succeeds == every gate in circuit { gate.fits((old state).qubit_count()) }
+  claim identical(state, old state)
+  claim if succeeds { result }
+
+  start = state
+  state.run(circuit)
+  state.undo(circuit)
+  state == start
 }

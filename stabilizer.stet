@@ -4,6 +4,8 @@ pub module
 
 import ./tableau { Tableau }
 
+part proofs/stabilizer
+
 // The outcome of a measurement, which is 0 or 1.
 pub type Bit = tableau.Bit
 
@@ -58,7 +60,7 @@ pub fn State.qubit_count(self) -> Size { @table.qubit_count() }
 
 pub fn State.apply(edit self, gate: Gate) fails QubitError {
   claim succeeds == gate.fits((old self).qubit_count())
-  claim if fails { identical(self, old self) }
+  claim if fails { identical(self, old self) } else { @follows_gate(old self, gate) }
   claim @qubit_count() == (old self).qubit_count()
 
   @check_gate(gate)
@@ -74,18 +76,41 @@ pub fn State.apply(edit self, gate: Gate) fails QubitError {
 pub fn State.run(edit self, circuit: [Gate]) fails QubitError {
   claim succeeds == every gate in circuit { gate.fits((old self).qubit_count()) }
   claim if fails { identical(self, old self) }
+  claim if succeeds { @follows_gates(old self, circuit, circuit.size) }
+  claim @qubit_count() == (old self).qubit_count()
 
-  for gate in circuit { @check_gate(gate) }
-  for gate in circuit { @apply(gate) }
+  @check_circuit(circuit)
+  for done, gate in circuit {
+    invariant @qubit_count() == (old self).qubit_count()
+    invariant @follows_gates(old self, circuit, done)
+
+    @apply(gate)
+  }
 }
 
 // Runs the circuit backward, with each gate inverted. If any gate is refused, none is applied.
 pub fn State.undo(edit self, circuit: [Gate]) fails QubitError {
   claim succeeds == every gate in circuit { gate.fits((old self).qubit_count()) }
   claim if fails { identical(self, old self) }
+  claim every start: State {
+    if succeeds and (old self).follows_gates(start, circuit, circuit.size) {
+      identical(self, start)
+    }
+  }
 
-  for gate in circuit { @check_gate(gate) }
-  for gate in reverse circuit { @apply(gate.inverse()) }
+  @check_circuit(circuit)
+  for left, gate in reverse circuit {
+    invariant @qubit_count() == (old self).qubit_count()
+    invariant every start: State {
+      if (old self).follows_gates(start, circuit, circuit.size) {
+        @follows_gates(start, circuit, left)
+      }
+    }
+
+    spec before = self
+    @apply(gate.inverse())
+    proof inverse_steps_back(before, self, circuit, left)
+  }
 }
 
 // Returns what measuring the qubit is certain to give, or none if 0 and 1 are equally likely, which
@@ -125,6 +150,12 @@ fn State.check_qubit(self, qubit: Int) fails QubitError {
   if not 0 <= qubit < @qubit_count() { fail :no_such_qubit(qubit) }
 }
 
+fn State.check_circuit(self, circuit: [Gate]) fails QubitError {
+  claim succeeds == every gate in circuit { gate.fits(@qubit_count()) }
+
+  for gate in circuit { @check_gate(gate) }
+}
+
 fn State.check_gate(self, gate: Gate) fails QubitError {
   match gate {
     :hadamard(qubit) | :phase(qubit) | :inverse_phase(qubit) => @check_qubit(qubit)
@@ -133,5 +164,27 @@ fn State.check_gate(self, gate: Gate) fails QubitError {
       @check_qubit(target)
       if control == target { fail :controls_itself(control) }
     }
+  }
+}
+
+// Whether this is what the gate makes of `before`, row for row.
+spec fn State.follows_gate(self, before: State, gate: Gate) -> Bool {
+  opaque
+
+  match gate {
+    :hadamard(qubit) => @table.follows_hadamard(before.table, qubit)
+    :phase(qubit) => @table.follows_turn(before.table, qubit, 3)
+    :inverse_phase(qubit) => @table.follows_turn(before.table, qubit, 1)
+    :cnot(control, target) => @table.follows_cnot(before.table, control, target)
+  }
+}
+
+// Whether this is what the circuit's first `count` gates make of `start`.
+pub spec fn State.follows_gates(self, start: State, circuit: [Gate], count: Int) -> Bool {
+  decreases count
+
+  if count <= 0 { return identical(self, start) }
+  count <= circuit.size and any before: State {
+    before.follows_gates(start, circuit, count - 1) and @follows_gate(before, circuit[count - 1])
   }
 }

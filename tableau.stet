@@ -29,12 +29,16 @@ pub fn Tableau.qubit_count(self) -> Size { @x_rows.size }
 pub fn Tableau.hadamard(edit self, qubit: Size) {
   require qubit < @qubit_count()
 
+  claim @follows_hadamard(old self, qubit)
+
   swap(edit @x_rows[qubit], edit @z_rows[qubit])
 }
 
 // S†XS is -iXZ.
 pub fn Tableau.phase(edit self, qubit: Size) {
   require qubit < @qubit_count()
+
+  claim @follows_turn(old self, qubit, 3)
 
   @turn_x_into_xz(qubit, 3)
 }
@@ -43,11 +47,15 @@ pub fn Tableau.phase(edit self, qubit: Size) {
 pub fn Tableau.inverse_phase(edit self, qubit: Size) {
   require qubit < @qubit_count()
 
+  claim @follows_turn(old self, qubit, 1)
+
   @turn_x_into_xz(qubit, 1)
 }
 
 fn Tableau.turn_x_into_xz(edit self, qubit: Size, phase: Phase) {
   require qubit < @qubit_count(), phase % 2 == 1
+
+  claim @follows_turn(old self, qubit, phase)
 
   @x_rows[qubit].multiply(@z_rows[qubit])
   @x_rows[qubit].add_phase(phase)
@@ -56,6 +64,8 @@ fn Tableau.turn_x_into_xz(edit self, qubit: Size, phase: Phase) {
 // An X spreads from the control to the target, and a Z from the target to the control.
 pub fn Tableau.cnot(edit self, control: Size, target: Size) {
   require control < @qubit_count(), target < @qubit_count(), control != target
+
+  claim @follows_cnot(old self, control, target)
 
   @x_rows.edit_two(control, target, (edit row, edit factor) => row.multiply(factor))
   @z_rows.edit_two(target, control, (edit row, edit factor) => row.multiply(factor))
@@ -213,4 +223,39 @@ spec fn commute_properly(x_rows: [Pauli], z_rows: [Pauli], i: Int, j: Int) -> Bo
   not anticommute(x_rows[i], x_rows[j])
     and not anticommute(z_rows[i], z_rows[j])
     and anticommute(x_rows[i], z_rows[j]) == (i == j)
+}
+
+// What each gate does to the rows.
+
+pub spec fn Tableau.follows_hadamard(self, before: Tableau, qubit: Int) -> Bool {
+  0 <= qubit < before.qubit_count()
+    and @x_rows == before.x_rows.with_item_at(qubit, before.z_rows[qubit])
+    and @z_rows == before.z_rows.with_item_at(qubit, before.x_rows[qubit])
+}
+
+pub spec fn Tableau.follows_turn(self, before: Tableau, qubit: Int, phase: Phase) -> Bool {
+  0 <= qubit < before.qubit_count()
+    and multiplies_one_row(@x_rows, before.x_rows, qubit, before.z_rows[qubit], phase)
+    and @z_rows == before.z_rows
+}
+
+pub spec fn Tableau.follows_cnot(self, before: Tableau, control: Int, target: Int) -> Bool {
+  0 <= control < before.qubit_count()
+    and 0 <= target < before.qubit_count()
+    and control != target
+    and multiplies_one_row(@x_rows, before.x_rows, control, before.x_rows[target], 0)
+    and multiplies_one_row(@z_rows, before.z_rows, target, before.z_rows[control], 0)
+}
+
+spec fn multiplies_one_row(
+  after: [Pauli],
+  before: [Pauli],
+  row: Int,
+  factor: Pauli,
+  phase: Phase,
+) -> Bool {
+  after.size == before.size
+    and 0 <= row < after.size
+    and is_product(after[row], before[row], Pauli { ..factor, phase: (factor.phase + phase) % 4 })
+    and every other in 0..after.size { other == row or after[other] == before[other] }
 }

@@ -1,4 +1,5 @@
-// Why the starting rows form a tableau, and still do after a measurement.
+// Why the starting rows form a tableau, why they still do after a measurement, and why each gate's
+// inverse restores them.
 
 part of tableau
 
@@ -159,4 +160,70 @@ proof fn collapse_is_sound(
 
   rotation_keeps_tableau(xs, zs, new_xs, new_zs, factor)
   prove is_product(new_zs[qubit], zs[qubit], factor)
+}
+
+// A row with a real sign is its own inverse.
+proof fn second_product_cancels(
+  start: [Pauli],
+  middle: [Pauli],
+  end: [Pauli],
+  row: Int,
+  factor: Pauli,
+  first: Phase,
+  second: Phase,
+) {
+  require factor.is_hermitian(), (first + second) % 4 == 0
+  require multiplies_one_row(middle, start, row, factor, first)
+  require multiplies_one_row(end, middle, row, factor, second)
+
+  claim end == start
+
+  prove end[row].words == start[row].words
+  prove end[row].phase == start[row].phase
+}
+
+pub proof fn hadamards_cancel(start: Tableau, middle: Tableau, end: Tableau, qubit: Int) {
+  require middle.follows_hadamard(start, qubit), end.follows_hadamard(middle, qubit)
+
+  claim identical(end, start)
+}
+
+pub proof fn turns_cancel(
+  start: Tableau,
+  middle: Tableau,
+  end: Tableau,
+  qubit: Int,
+  first: Phase,
+  second: Phase,
+) {
+  require middle.follows_turn(start, qubit, first), end.follows_turn(middle, qubit, second)
+  require first + second == 4
+
+  claim identical(end, start)
+
+  second_product_cancels(
+    start.x_rows,
+    middle.x_rows,
+    end.x_rows,
+    qubit,
+    start.z_rows[qubit],
+    first,
+    second,
+  )
+}
+
+pub proof fn cnots_cancel(
+  start: Tableau,
+  middle: Tableau,
+  end: Tableau,
+  control: Int,
+  target: Int,
+) {
+  require middle.follows_cnot(start, control, target), end.follows_cnot(middle, control, target)
+
+  claim identical(end, start)
+
+  (x, z) = (start.x_rows[target], start.z_rows[control])
+  second_product_cancels(start.x_rows, middle.x_rows, end.x_rows, control, x, 0, 0)
+  second_product_cancels(start.z_rows, middle.z_rows, end.z_rows, target, z, 0, 0)
 }
