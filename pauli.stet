@@ -81,9 +81,6 @@ pub simd fn Pauli.multiply(edit self, right: Pauli) {
   // flips the sign. Only the parity of their number matters, which an xor of the masks preserves.
   var swaps: u64 = 0
   for at, factor in right.words {
-    invariant @words.size == right.words.size and @phase == old @phase
-    invariant every i in 0..at { @words[i] == (old @words)[i].xor(right.words[i]) }
-    invariant every i in at..@words.size { @words[i] == (old @words)[i] }
     invariant has_odd_count(swaps) == flips_sign_up_to(old @words, right.words, at)
 
     word = @words[at]

@@ -80,12 +80,7 @@ pub fn State.run(edit self, circuit: [Gate]) fails QubitError {
   claim @qubit_count() == (old self).qubit_count()
 
   @check_circuit(circuit)
-  for done, gate in circuit {
-    invariant @qubit_count() == (old self).qubit_count()
-    invariant @follows_gates(old self, circuit, done)
-
-    @apply(gate)
-  }
+  for gate in circuit { @apply(gate) }
 }
 
 // Runs the circuit backward, with each gate inverted. If any gate is refused, none is applied.
@@ -100,7 +95,6 @@ pub fn State.undo(edit self, circuit: [Gate]) fails QubitError {
 
   @check_circuit(circuit)
   for left, gate in reverse circuit {
-    invariant @qubit_count() == (old self).qubit_count()
     invariant every start: State {
       if (old self).follows_gates(start, circuit, circuit.size) {
         @follows_gates(start, circuit, left)

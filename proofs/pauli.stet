@@ -1,4 +1,5 @@
-// A product's sign is linear in each of its factors.
+// A product's sign is linear in each of its factors, and a one-qubit factor reads just one bit of
+// the other.
 
 part of pauli
 
@@ -10,11 +11,7 @@ proof fn parity_of_masked_xor(a: u64, b: u64, mask: u64) {
   claim has_odd_count((a ^ b) & mask) == (has_odd_count(a & mask) != has_odd_count(b & mask))
   claim has_odd_count(mask & (a ^ b)) == (has_odd_count(mask & a) != has_odd_count(mask & b))
 
-  prove ((a ^ b) & mask) == ((a & mask) ^ (b & mask)) by bits
-  prove (mask & (a ^ b)) == ((mask & a) ^ (mask & b)) by bits
-
   parity_of_xor(a & mask, b & mask)
-  parity_of_xor(mask & a, mask & b)
 }
 
 proof fn sign_is_linear_up_to(sum: [Word], a: [Word], b: [Word], other: [Word], end: Int) {
@@ -87,12 +84,4 @@ pub proof fn sign_of_single(single: [Word], qubit: Size, x: Bool, z: Bool, other
   claim if not x { not flips_sign(other.words, single) }
 
   sign_of_single_up_to(single, qubit, x, z, other.words, single.size)
-}
-
-pub proof fn bits_of_single(single: Pauli, qubit: Size, x: Bool, z: Bool, other_qubit: Size) {
-  require is_single(single.words, qubit, x, z), other_qubit / qubits_per_word < single.words.size
-
-  claim single.has_x(other_qubit) == (x and other_qubit == qubit)
-
-  prove ((bit_of(qubit) & bit_of(other_qubit)) != 0) == (qubit % 64 == other_qubit % 64) by bits
 }

@@ -26,7 +26,6 @@ proof fn start_is_tableau(x_rows: List<Pauli>, z_rows: List<Pauli>) {
     pauli.sign_of_single(x_rows[i].words, i, true, false, z_rows[j])
     pauli.sign_of_single(z_rows[i].words, i, false, true, x_rows[j])
     pauli.sign_of_single(z_rows[j].words, j, false, true, z_rows[i])
-    pauli.bits_of_single(x_rows[j], j, true, false, i)
   }
 }
 
@@ -81,18 +80,6 @@ spec fn is_rotated(after: Pauli, before: Pauli, factor: Pauli) -> Bool {
   if anticommute(before, factor) { is_product(after, before, factor) } else { after == before }
 }
 
-proof fn rotation_keeps_relations(new_a: Pauli, a: Pauli, new_b: Pauli, b: Pauli, factor: Pauli) {
-  require is_rotated(new_a, a, factor), is_rotated(new_b, b, factor)
-
-  claim anticommute(new_a, new_b) == anticommute(a, b)
-}
-
-proof fn rotation_keeps_real_sign(after: Pauli, before: Pauli, factor: Pauli) {
-  require is_rotated(after, before, factor), before.is_hermitian(), not factor.is_hermitian()
-
-  claim after.is_hermitian() and after.words.size == before.words.size
-}
-
 proof fn rotation_keeps_tableau(
   xs: [Pauli],
   zs: [Pauli],
@@ -109,20 +96,6 @@ proof fn rotation_keeps_tableau(
   }
 
   claim is_tableau(new_xs, new_zs)
-
-  prove every i in 0..xs.size { new_xs[i].is_hermitian() and new_zs[i].is_hermitian() } by {
-    rotation_keeps_real_sign(new_xs[i], xs[i], factor)
-    rotation_keeps_real_sign(new_zs[i], zs[i], factor)
-  }
-
-  prove every i in 0..xs.size {
-    every j in 0..xs.size { commute_properly(new_xs, new_zs, i, j) }
-  } by {
-    prove commute_properly(xs, zs, i, j)
-    rotation_keeps_relations(new_xs[i], xs[i], new_xs[j], xs[j], factor)
-    rotation_keeps_relations(new_zs[i], zs[i], new_zs[j], zs[j], factor)
-    rotation_keeps_relations(new_xs[i], xs[i], new_zs[j], zs[j], factor)
-  }
 }
 
 proof fn collapse_is_sound(
@@ -147,15 +120,15 @@ proof fn collapse_is_sound(
 
   pauli.sign_of_single(signed_z.words, pivot, false, true, zs[qubit])
   pauli.sign_of_single(signed_z.words, pivot, false, true, signed_z)
-  prove not factor.is_hermitian()
   prove every i in 0..xs.size {
     is_rotated(new_xs[i], xs[i], factor) and is_rotated(new_zs[i], zs[i], factor)
   } by {
-    prove commute_properly(xs, zs, i, qubit)
     pauli.sign_of_single(signed_z.words, pivot, false, true, xs[i])
     pauli.sign_of_single(signed_z.words, pivot, false, true, zs[i])
+
+    // So one bit of a row says whether it anticommutes with the factor.
     prove anticommute(xs[i], factor) == (xs[i].has_x(pivot) != (i == qubit))
-    prove anticommute(zs[i], factor) == zs[i].has_x(pivot)
+      and anticommute(zs[i], factor) == zs[i].has_x(pivot)
   }
 
   rotation_keeps_tableau(xs, zs, new_xs, new_zs, factor)
