@@ -14,3 +14,8 @@
 4. If I apply operations and then their inverses, I get an equal state back, including its signs.
 5. Two states are equal exactly when no experiment could tell them apart, however each was made.
 6. A call that's refused leaves my state as it was.
+
+## Other rules
+- A state may have no qubits. There's no upper limit but memory.
+- States with different numbers of qubits are unequal, and comparing them isn't an error.
+- A refused circuit reports its first bad gate, in the order written, even when it's being undone.
