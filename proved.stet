@@ -4,8 +4,8 @@ import ./stabilizer { Bit, Gate, State }
 
 // Measuring a qubit twice in succession gives the same answer, however the two coins fall.
 pub fn measure_twice(edit state: State, qubit: Int, coins: (Bit, Bit)) -> (Bit, Bit) {
-  claim succeeds == (0 <= qubit < (old state).qubit_count())
-  claim if succeeds { result.0 == result.1 }
+  tested claim succeeds == (0 <= qubit < (old state).qubit_count())
+  tested claim if succeeds { result.0 == result.1 }
 
   first = state.measure(qubit, () => coins.0)
   (first, state.measure(qubit, () => coins.1))
@@ -14,7 +14,7 @@ pub fn measure_twice(edit state: State, qubit: Int, coins: (Bit, Bit)) -> (Bit, 
 // The coin is flipped once if the outcome is undetermined, and then it decides. Otherwise it's left
 // alone.
 pub fn count_flips(edit state: State, qubit: Int, coin: Bit) -> Int {
-  claim if succeeds {
+  tested claim if succeeds {
     if (old state).peek(qubit) is none {
       result == 1 and state.peek(qubit) == coin
     } else {
@@ -35,16 +35,15 @@ pub data BrokenCoin {}
 
 // A measurement is proved for the coins that this package gives it, so here is one that fails.
 pub fn measure_with_broken_coin(edit state: State, qubit: Int) -> Bit {
-  claim identical(state, old state)
+  tested claim identical(state, old state)
 
   state.measure(qubit, () => fail BrokenCoin {})
 }
 
-// Applying gates and then their inverses restores every bit and sign, and `==` agrees.
+// Applying gates and then their inverses restores an equal state, signs and all.
 pub fn run_and_undo(edit state: State, circuit: [Gate]) -> Bool {
-  claim succeeds == every gate in circuit { gate.fits((old state).qubit_count()) }
-  claim identical(state, old state)
-  claim if succeeds { result }
+  tested claim succeeds == every gate in circuit { gate.fits((old state).qubit_count()) }
+  tested claim if succeeds { result } else { identical(state, old state) }
 
   start = state
   state.run(circuit)

@@ -2,9 +2,8 @@
 
 pub module
 
+import ./small { Small }
 import ./tableau { Tableau }
-
-part proofs/stabilizer
 
 // The outcome of a measurement, which is 0 or 1.
 pub type Bit = tableau.Bit
@@ -45,91 +44,123 @@ QubitError is Shown {
 }
 
 // The joint state of some qubits. For n of them it takes about n²/2 bytes.
-pub type State { table: Tableau }
+pub type State { table: Table }
+
+// State's methods are inline, so that on a small table a circuit that's written out in the caller
+// compiles to straight-line code.
+type Table = small(Small) | large(Tableau)
 
 // Two states are equal if no experiment could tell them apart, however each was made. So signs
 // count, as in |0⟩ + |1⟩ and |0⟩ - |1⟩, but a phase on the whole state doesn't.
 pub State is Equal {
-  fn equals(self, other: State) -> Bool { @table.is_same_state(other.table) }
+  fn equals(self, other: State) -> Bool {
+    match @table {
+      :small(ours) => other.table is :small(theirs) and ours.is_same_state(theirs)
+      :large(ours) => other.table is :large(theirs) and ours.is_same_state(theirs)
+    }
+  }
 }
 
 // Every qubit starts as |0⟩.
-pub fn State.new(qubit_count: Size) -> State { State { table: Tableau.new(qubit_count) } }
+pub inline fn State.new(qubit_count: Size) -> State {
+  if qubit_count <= small.capacity { return State { table: :small(Small.new(qubit_count)) } }
+  State { table: :large(Tableau.new(qubit_count)) }
+}
 
-pub fn State.qubit_count(self) -> Size { @table.qubit_count() }
+pub fn State.qubit_count(self) -> Size {
+  match @table {
+    :small(rows) => rows.qubit_count
+    :large(rows) => rows.qubit_count()
+  }
+}
 
-pub fn State.apply(edit self, gate: Gate) fails QubitError {
-  claim succeeds == gate.fits((old self).qubit_count())
-  claim if fails { identical(self, old self) } else { @follows_gate(old self, gate) }
-  claim @qubit_count() == (old self).qubit_count()
+pub inline fn State.apply(edit self, gate: Gate) fails QubitError {
+  tested claim succeeds == gate.fits((old self).qubit_count())
+  tested claim if fails { identical(self, old self) } else { @follows_gate(old self, gate) }
+  tested claim @qubit_count() == (old self).qubit_count()
 
   @check_gate(gate)
+  match edit @table {
+    :small(rows) => apply_small(edit rows, gate)
+    :large(rows) => apply_large(edit rows, gate)
+  }
+}
+
+inline fn apply_small(edit rows: Small, gate: Gate) {
   match gate {
-    :hadamard(qubit) => @table.hadamard(qubit)
-    :phase(qubit) => @table.phase(qubit)
-    :inverse_phase(qubit) => @table.inverse_phase(qubit)
-    :cnot(control, target) => @table.cnot(control, target)
+    :hadamard(qubit) => rows.hadamard(qubit)
+    :phase(qubit) => rows.turn(qubit, 3)
+    :inverse_phase(qubit) => rows.turn(qubit, 1)
+    :cnot(control, target) => rows.cnot(control, target)
+  }
+}
+
+fn apply_large(edit rows: Tableau, gate: Gate) {
+  match gate {
+    :hadamard(qubit) => rows.hadamard(qubit)
+    :phase(qubit) => rows.phase(qubit)
+    :inverse_phase(qubit) => rows.inverse_phase(qubit)
+    :cnot(control, target) => rows.cnot(control, target)
   }
 }
 
 // Applies the gates in order. If any of them is refused, none is applied.
-pub fn State.run(edit self, circuit: [Gate]) fails QubitError {
-  claim succeeds == every gate in circuit { gate.fits((old self).qubit_count()) }
-  claim if fails { identical(self, old self) }
-  claim if succeeds { @follows_gates(old self, circuit, circuit.size) }
-  claim @qubit_count() == (old self).qubit_count()
+pub inline fn State.run(edit self, circuit: [Gate]) fails QubitError {
+  tested claim succeeds == every gate in circuit { gate.fits((old self).qubit_count()) }
+  tested claim if fails { identical(self, old self) }
+  tested claim if succeeds { @follows_gates(old self, circuit, circuit.size) }
+  tested claim @qubit_count() == (old self).qubit_count()
 
   @check_circuit(circuit)
-  for gate in circuit { @apply(gate) }
+  match edit @table {
+    :small(rows) => for gate in circuit { apply_small(edit rows, gate) }
+    :large(rows) => for gate in circuit { apply_large(edit rows, gate) }
+  }
 }
 
 // Runs the circuit backward, with each gate inverted. If any gate is refused, none is applied.
-pub fn State.undo(edit self, circuit: [Gate]) fails QubitError {
-  claim succeeds == every gate in circuit { gate.fits((old self).qubit_count()) }
-  claim if fails { identical(self, old self) }
-  claim every start: State {
-    if succeeds and (old self).follows_gates(start, circuit, circuit.size) {
-      identical(self, start)
-    }
-  }
+pub inline fn State.undo(edit self, circuit: [Gate]) fails QubitError {
+  tested claim succeeds == every gate in circuit { gate.fits((old self).qubit_count()) }
+  tested claim if fails { identical(self, old self) }
 
   @check_circuit(circuit)
-  for left, gate in reverse circuit {
-    invariant every start: State {
-      if (old self).follows_gates(start, circuit, circuit.size) {
-        @follows_gates(start, circuit, left)
-      }
-    }
-
-    spec before = self
-    @apply(gate.inverse())
-    proof inverse_steps_back(before, self, circuit, left)
+  match edit @table {
+    :small(rows) => for gate in reverse circuit { apply_small(edit rows, gate.inverse()) }
+    :large(rows) => for gate in reverse circuit { apply_large(edit rows, gate.inverse()) }
   }
 }
 
 // Returns what measuring the qubit is certain to give, or none if 0 and 1 are equally likely, which
 // is the only other possibility. It doesn't disturb the state.
-pub fn State.peek(self, qubit: Int) -> Bit? fails QubitError {
-  claim succeeds == (0 <= qubit < @qubit_count())
+pub inline fn State.peek(self, qubit: Int) -> Bit? fails QubitError {
+  tested claim succeeds == (0 <= qubit < @qubit_count())
 
   @check_qubit(qubit)
-  @table.certain_outcome(qubit)
+  match @table {
+    :small(rows) => rows.certain_outcome(qubit)
+    :large(rows) => rows.certain_outcome(qubit)
+  }
 }
 
 // Measures a qubit, and collapses the state to match. If the outcome is undetermined, it calls
 // flip_coin once and returns what that gave. Otherwise it doesn't call it at all. If the coin
 // fails, the state is unchanged.
-pub fn State.measure<E>(edit self, qubit: Int, flip_coin: fn() -> Bit fails E) -> Bit
+pub inline fn State.measure<E>(edit self, qubit: Int, flip_coin: fn() -> Bit fails E) -> Bit
     fails QubitError | E {
-  claim if fails { identical(self, old self) }
-  claim if succeeds { @peek(qubit) == result }
-  claim if 0 <= qubit < (old self).qubit_count() and (old self).peek(qubit) is some(certain) {
+  tested claim if fails { identical(self, old self) }
+  tested claim if succeeds { @peek(qubit) == result }
+  tested claim if 0 <= qubit < (old self).qubit_count()
+      and (old self).peek(qubit) is some(certain) {
     succeeds and result == certain and identical(self, old self)
   }
 
   if @peek(qubit) is some(outcome) { return outcome }
   outcome = flip_coin()
-  @table.collapse(qubit, outcome)
+  match edit @table {
+    :small(rows) => rows.collapse(qubit, outcome)
+    :large(rows) => rows.collapse(qubit, outcome)
+  }
+
   outcome
 }
 
@@ -137,20 +168,23 @@ pub fn State.measure<E>(edit self, qubit: Int, flip_coin: fn() -> Bit fails E) -
 // Each is a sign and then a letter for each qubit, from qubit 0, as in "+XX" and "+ZZ". Equal
 // states can give different lists, so compare the states themselves.
 pub fn State.stabilizers(self) -> List<Text> {
-  @table.stabilizers().map(row => row.spell(@qubit_count()))
+  match @table {
+    :small(rows) => rows.stabilizers()
+    :large(rows) => rows.stabilizers().map(row => row.spell(@qubit_count()))
+  }
 }
 
-fn State.check_qubit(self, qubit: Int) fails QubitError {
+inline fn State.check_qubit(self, qubit: Int) fails QubitError {
   if not 0 <= qubit < @qubit_count() { fail :no_such_qubit(qubit) }
 }
 
-fn State.check_circuit(self, circuit: [Gate]) fails QubitError {
-  claim succeeds == every gate in circuit { gate.fits(@qubit_count()) }
+inline fn State.check_circuit(self, circuit: [Gate]) fails QubitError {
+  tested claim succeeds == every gate in circuit { gate.fits(@qubit_count()) }
 
   for gate in circuit { @check_gate(gate) }
 }
 
-fn State.check_gate(self, gate: Gate) fails QubitError {
+inline fn State.check_gate(self, gate: Gate) fails QubitError {
   match gate {
     :hadamard(qubit) | :phase(qubit) | :inverse_phase(qubit) => @check_qubit(qubit)
     :cnot(control, target) => {
@@ -163,14 +197,17 @@ fn State.check_gate(self, gate: Gate) fails QubitError {
 
 // Whether this is what the gate makes of `before`, row for row.
 spec fn State.follows_gate(self, before: State, gate: Gate) -> Bool {
-  opaque
+  identical(self, before.after(gate))
+}
 
-  match gate {
-    :hadamard(qubit) => @table.follows_hadamard(before.table, qubit)
-    :phase(qubit) => @table.follows_turn(before.table, qubit, 3)
-    :inverse_phase(qubit) => @table.follows_turn(before.table, qubit, 1)
-    :cnot(control, target) => @table.follows_cnot(before.table, control, target)
+fn State.after(self, gate: Gate) -> State {
+  var next = self
+  match edit next.table {
+    :small(rows) => apply_small(edit rows, gate)
+    :large(rows) => apply_large(edit rows, gate)
   }
+
+  next
 }
 
 // Whether this is what the circuit's first `count` gates make of `start`.

@@ -125,7 +125,7 @@ test "undoing a circuit restores the state, signs and all" (seed: Int) {
   circuit = random_circuit(qubit_count, 500, edit rng)
   state.run(circuit)
   state.undo(circuit)
-  expect state == start
+  expect state == start and state.stabilizers() == start.stabilizers()
 }
 
 expect State.new(0).stabilizers().is_empty()

@@ -1,0 +1,49 @@
+// Compares the package with the plain tableau, which does everything a row at a time. They have to
+// agree even on which rows `stabilizers()` lists.
+import random
+import ./stabilizer { Bit, Gate, State }
+import ./tableau { Tableau }
+import ./tests/circuits { random_circuit }
+
+type Both { fast: State, plain: Tableau }
+
+fn Both.new(qubit_count: Size) -> Both {
+  Both { fast: State.new(qubit_count), plain: Tableau.new(qubit_count) }
+}
+
+fn Both.run(edit self, circuit: [Gate]) {
+  @fast.run(circuit)
+  for gate in circuit {
+    match gate {
+      :hadamard(qubit) => @plain.hadamard(qubit)
+      :phase(qubit) => @plain.phase(qubit)
+      :inverse_phase(qubit) => @plain.inverse_phase(qubit)
+      :cnot(control, target) => @plain.cnot(control, target)
+    }
+  }
+}
+
+fn Both.measure(edit self, qubit: Size, coin: Bit) {
+  certain = @plain.certain_outcome(qubit)
+  expect @fast.peek(qubit) == certain
+  expect @fast.measure(qubit, () => coin) == (certain else coin)
+  if certain is none { @plain.collapse(qubit, coin) }
+}
+
+fn Both.expect_same_stabilizers(self) {
+  expect @fast.stabilizers() == @plain.stabilizers().map(row => row.spell(@plain.qubit_count()))
+}
+
+test "a few qubits agree, on each side of the small tableau's limit" (seed: Int) {
+  var rng = random.new(seed)
+  for qubit_count in [16, 17, 1 + rng.below(20)] {
+    var both = Both.new(qubit_count)
+    for _ in 0..8 {
+      before = both
+      both.run(random_circuit(qubit_count, rng.below(1 << rng.below(7)), edit rng))
+      for _ in 0..rng.below(6) { both.measure(rng.below(qubit_count), rng.below(2)) }
+      both.expect_same_stabilizers()
+      expect (both.fast == before.fast) == both.plain.is_same_state(before.plain)
+    }
+  }
+}
