@@ -13,13 +13,15 @@ fn Both.new(qubit_count: Size) -> Both {
 
 fn Both.run(edit self, circuit: [Gate]) {
   @fast.run(circuit)
-  for gate in circuit {
-    match gate {
-      :hadamard(qubit) => @plain.hadamard(qubit)
-      :phase(qubit) => @plain.phase(qubit)
-      :inverse_phase(qubit) => @plain.inverse_phase(qubit)
-      :cnot(control, target) => @plain.cnot(control, target)
-    }
+  for gate in circuit { apply_plainly(edit @plain, gate) }
+}
+
+pub fn apply_plainly(edit plain: Tableau, gate: Gate) {
+  match gate {
+    :hadamard(qubit) => plain.hadamard(qubit)
+    :phase(qubit) => plain.phase(qubit)
+    :inverse_phase(qubit) => plain.inverse_phase(qubit)
+    :cnot(control, target) => plain.cnot(control, target)
   }
 }
 

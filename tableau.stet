@@ -13,7 +13,7 @@ part proofs/tableau
 
 pub type Bit = Int where 0 <= it <= 1
 
-pub type Tableau { x_rows: List<Pauli>, z_rows: List<Pauli> }
+pub type Tableau { pub readonly x_rows: List<Pauli>, pub readonly z_rows: List<Pauli> }
   claim is_tableau(@x_rows, @z_rows)
 
 pub fn Tableau.new(qubit_count: Size) -> Tableau {

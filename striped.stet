@@ -1,0 +1,83 @@
+// The stabilizer tableau of any number of qubits, kept for the inverse of the circuit.
+//
+// A state is U|0…0⟩ for some circuit U. For each qubit the table has the rows U†XU and U†ZU, which
+// say what that qubit's X and Z amount to on the starting state. So a gate only swaps or multiplies
+// the rows of its own qubits, and whether a measurement is certain can be read from one row. The
+// idea is from Gidney's "Stim: a fast stabilizer circuit simulator" (2021).
+//
+// The table is stored in stripes of 512 columns. A product of rows never mixes columns, so each
+// core can work through a stripe of its own, and a sparse row can skip the stripes that it's not
+// in.
+
+import masks
+import parallel
+import cpu/simd512
+import ./cell { Cell, Turns, bit_of, blank, cell_width, has_any, lane_of, no_bits, parity }
+import ./stabilizer { Gate }
+
+part striped/gates
+
+// A cell for each row.
+type Stripe = List<Cell>
+
+// A mask of the stripes in which a row may have bits. It says nothing of stripes past the 64th, so
+// those are never skipped.
+type Reach = u64
+
+// Qubit q has the rows 2q and 2q + 1. Its X row is the first of them, unless they're swapped.
+pub type Striped {
+  stripes: List<Stripe>,
+  turns: List<Turns>,
+  reaches: List<Reach>,
+  is_swapped: List<Bool>,
+}
+
+pub fn Striped.new(qubit_count: Size) -> Striped {
+  Striped {
+    stripes: parallel.filled_by(
+      qubit_count.ceil_div(cell_width),
+      at => new_stripe(at, qubit_count),
+    ),
+    turns: List.filled(2 * qubit_count, Turns(0)),
+    reaches: List.filled_by(2 * qubit_count, row => reach_of(row / 2 / cell_width)),
+    is_swapped: List.filled(qubit_count, false),
+  }
+}
+
+fn new_stripe(stripe: Size, qubit_count: Size) -> Stripe {
+  var cells = List.filled(2 * qubit_count, blank)
+  for qubit in stripe * cell_width..min((stripe + 1) * cell_width, qubit_count) {
+    cells[2 * qubit].x[lane_of(qubit)] = bit_of(qubit)
+    cells[2 * qubit + 1].z[lane_of(qubit)] = bit_of(qubit)
+  }
+
+  cells
+}
+
+pub fn Striped.qubit_count(self) -> Size { @is_swapped.size }
+
+fn Striped.x_row(self, qubit: Size) -> Int { 2 * qubit + Int(@is_swapped[qubit]) }
+
+fn Striped.z_row(self, qubit: Size) -> Int { partner(@x_row(qubit)) }
+
+// Returns the same qubit's other row.
+fn partner(row: Int) -> Int { row ^ 1 }
+
+fn reach_of(stripe: Size) -> Reach {
+  if stripe < 64 { bit_of(stripe) } else { 0 }
+}
+
+inline fn each_set_bit(mask: u64, visit: fn(masks.Lane64)) {
+  var left = mask
+  while left != 0 {
+    decreases left
+
+    visit(masks.first_set_bit(left))
+    left = masks.clear_first_set_bit(left)
+  }
+}
+
+inline fn each_stripe(reach: Reach, stripe_count: Size, visit: fn(Size)) {
+  each_set_bit(reach, stripe => visit(stripe))
+  for stripe in 64..stripe_count { visit(stripe) }
+}
