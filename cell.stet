@@ -1,6 +1,8 @@
 // One row's X and Z bits for 512 qubits. In a `simd fn`, each loop over the lanes is one
 // instruction with AVX-512, and two with AVX2.
 
+import masks
+
 pub const lanes = 8
 pub const cell_width = 64 * lanes
 
@@ -24,6 +26,16 @@ pub fn lane_of(column: Size) -> Int { column / 64 % lanes }
 
 pub fn bit_of(column: Size) -> u64 { u64(1) << (column % 64) }
 
+pub inline fn each_set_bit(mask: u64, visit: fn(masks.Lane64)) {
+  var left = mask
+  while left != 0 {
+    decreases left
+
+    visit(masks.first_set_bit(left))
+    left = masks.clear_first_set_bit(left)
+  }
+}
+
 pub inline fn xor_into(edit bits: Bits, other: Bits) {
   for lane in 0..lanes { bits[lane] ^= other[lane] }
 }
@@ -43,12 +55,16 @@ pub inline fn xor_of_lanes(bits: Bits) -> u64 {
 // Returns 1 if an odd number of the bits are set, and otherwise 0.
 pub inline fn parity(bits: Bits) -> u8 { u8(xor_of_lanes(bits).count_ones() % 2) }
 
+pub inline fn Cell.xor(edit self, other: Cell) {
+  xor_into(edit @x, other.x)
+  xor_into(edit @z, other.z)
+}
+
 // Replaces these bits with those of their product with `right`, in that order.
 //
 // Each X on the right has to move past the Z that its qubit has on the left, and each such swap
 // flips the sign. Only the parity of their number matters, so their mask is xored into `swaps`.
 pub inline fn Cell.multiply(edit self, right: Cell, edit swaps: Bits) {
   for lane in 0..lanes { swaps[lane] ^= @z[lane] & right.x[lane] }
-  xor_into(edit @x, right.x)
-  xor_into(edit @z, right.z)
+  @xor(right)
 }

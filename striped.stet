@@ -9,10 +9,11 @@
 // core can work through a stripe of its own, and a sparse row can skip the stripes that it's not
 // in.
 
-import masks
 import parallel
 import cpu/simd512
-import ./cell { Cell, Turns, bit_of, blank, cell_width, has_any, lane_of, no_bits, parity }
+import ./cell {
+  Cell, Turns, bit_of, blank, cell_width, each_set_bit, has_any, lane_of, no_bits, parity,
+}
 import ./stabilizer { Gate }
 
 part striped/gates
@@ -65,16 +66,6 @@ fn partner(row: Int) -> Int { row ^ 1 }
 
 fn reach_of(stripe: Size) -> Reach {
   if stripe < 64 { bit_of(stripe) } else { 0 }
-}
-
-inline fn each_set_bit(mask: u64, visit: fn(masks.Lane64)) {
-  var left = mask
-  while left != 0 {
-    decreases left
-
-    visit(masks.first_set_bit(left))
-    left = masks.clear_first_set_bit(left)
-  }
 }
 
 inline fn each_stripe(reach: Reach, stripe_count: Size, visit: fn(Size)) {
