@@ -46,6 +46,11 @@ pub inline fn has_any(bits: Bits) -> Bool {
   all != 0
 }
 
+pub inline fn first_set(bits: Bits) -> Size? {
+  lane = try bits.find_where(word => word != 0)
+  64 * lane + bits[lane].trailing_zeros()
+}
+
 pub inline fn xor_of_lanes(bits: Bits) -> u64 {
   var sum: u64 = 0
   for lane in 0..lanes { sum ^= bits[lane] }

@@ -9,14 +9,17 @@
 // core can work through a stripe of its own, and a sparse row can skip the stripes that it's not
 // in.
 
+import hint
+import masks
 import parallel
 import cpu/simd512
 import ./cell {
   Cell, Turns, bit_of, blank, cell_width, each_set_bit, has_any, lane_of, no_bits, parity,
 }
-import ./stabilizer { Gate }
+import ./products { Choices, Swaps, TurnRule, group_size, max_factors, no_swaps, no_words }
+import ./stabilizer { Bit, Gate }
 
-part striped/gates
+part striped/gates, striped/measuring
 
 // A cell for each row.
 type Stripe = List<Cell>
@@ -31,6 +34,7 @@ pub type Striped {
   turns: List<Turns>,
   reaches: List<Reach>,
   is_swapped: List<Bool>,
+  pending: List<Collapse> = [],
 }
 
 pub fn Striped.new(qubit_count: Size) -> Striped {
@@ -71,4 +75,23 @@ fn reach_of(stripe: Size) -> Reach {
 inline fn each_stripe(reach: Reach, stripe_count: Size, visit: fn(Size)) {
   each_set_bit(reach, stripe => visit(stripe))
   for stripe in 64..stripe_count { visit(stripe) }
+}
+
+fn is_within(reach: Reach, stripe: Size) -> Bool { stripe >= 64 or (reach & bit_of(stripe)) != 0 }
+
+// Returns the first stripe within reach that isn't before `from`. It may be past the table's last.
+fn next_stripe(reach: Reach, from: Size) -> Size {
+  if from >= 64 { from } else { masks.first_set_bit(reach >> from << from) }
+}
+
+fn Striped.joint_reach(self, rows: [Size]) -> Reach {
+  var reach: Reach = 0
+  for row in rows { reach |= @reaches[row] }
+  reach
+}
+
+fn xor_words(edit sums: [u64], words: [u64]) {
+  require words.size <= sums.size
+
+  for at, word in words { sums[at] ^= word }
 }

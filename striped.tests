@@ -28,3 +28,31 @@ test "gates leave the plain tableau's rows, on each side of a stripe's edge" {
     }
   }
 }
+
+test "collapses leave the plain tableau's bits and outcomes, on sparse rows and dense ones" {
+  qubit_count = each(1, 70, 513, 1100)
+  gates_per_qubit = each(2, 20)
+  var rng = random.new(1), fast = Striped.new(qubit_count), plain = Tableau.new(qubit_count)
+  for measurement_count in [1, 63, 64, 65, 2 * qubit_count] {
+    for gate in random_circuit(qubit_count, gates_per_qubit * qubit_count, edit rng) {
+      fast.apply(gate)
+      apply_plainly(edit plain, gate)
+    }
+
+    for _ in 0..measurement_count {
+      (qubit, coin) = (rng.below(qubit_count), rng.below(2))
+      certain = plain.certain_outcome(qubit)
+      expect fast.certain_outcome(qubit) == certain
+      expect fast.measure(qubit, () => coin) == (certain else coin)
+      if certain is none { plain.collapse(qubit, coin) }
+    }
+
+    var settled = copy fast
+    settled.settle()
+    for qubit in 0..qubit_count {
+      expect settled.plain_row(fast.x_row(qubit)).words == plain.x_rows[qubit].words
+      expect settled.plain_row(fast.z_row(qubit)).words == plain.z_rows[qubit].words
+      expect fast.certain_outcome(qubit) == plain.certain_outcome(qubit)
+    }
+  }
+}

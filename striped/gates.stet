@@ -4,6 +4,7 @@ part of striped
 
 pub simd fn Striped.apply(edit self, gate: Gate) {
   simd512.enable()
+  if not @pending.is_empty() { @settle() }
   @break_down(gate, (edit table, row, factor) => {
     var swaps = no_bits
     each_stripe(table.reaches[factor], table.stripes.size, stripe => {
