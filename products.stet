@@ -32,6 +32,30 @@ pub inline fn Choices.new(of_row: Words) -> Choices {
   Choices { of_row, rows: masks.bitmask_x64(row => of_row[row] != 0), factors, count }
 }
 
+// Makes a group's choices from a mask for each factor, of the rows that take it. That transposes a
+// square of bits, by exchanging the corners of ever smaller squares.
+pub simd fn Choices.of_takers(takers: [u64; max_factors]) -> Choices {
+  simd512.enable()
+  var words = takers
+  exchange_corners(edit words, 32, 0x0000_0000_ffff_ffff)
+  exchange_corners(edit words, 16, 0x0000_ffff_0000_ffff)
+  exchange_corners(edit words, 8, 0x00ff_00ff_00ff_00ff)
+  exchange_corners(edit words, 4, 0x0f0f_0f0f_0f0f_0f0f)
+  exchange_corners(edit words, 2, 0x3333_3333_3333_3333)
+  exchange_corners(edit words, 1, 0x5555_5555_5555_5555)
+  Choices.new(words)
+}
+
+inline fn exchange_corners(edit words: Words, side: masks.Lane64, low_columns: u64) {
+  before = words
+  for row in 0..group_size {
+    (own, other) = (before[row], before[row ^ side])
+    upper = (own & low_columns) | ((other & low_columns) <<% side)
+    lower = (own & ~low_columns) | ((other >> side) & low_columns)
+    words[row] = if (row & side) == 0 { upper } else { lower }
+  }
+}
+
 // Xors `value` into the sum of each row whose word has `bit`.
 pub inline fn xor_where(edit sums: Words, words: Words, bit: u64, value: u64) {
   for row in 0..group_size {

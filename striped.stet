@@ -14,12 +14,12 @@ import masks
 import parallel
 import cpu/simd512
 import ./cell {
-  Cell, Turns, bit_of, blank, cell_width, each_set_bit, has_any, lane_of, no_bits, parity,
+  Cell, Turns, bit_of, blank, cell_width, each_set_bit, has_any, lane_of, lanes, no_bits, parity,
 }
 import ./products { Choices, Swaps, TurnRule, group_size, max_factors, no_swaps, no_words }
 import ./stabilizer { Bit, Gate }
 
-part striped/gates, striped/measuring
+part striped/gates, striped/images, striped/measuring, striped/stabilizers
 
 // A cell for each row.
 type Stripe = List<Cell>

@@ -56,3 +56,18 @@ test "collapses leave the plain tableau's bits and outcomes, on sparse rows and 
     }
   }
 }
+
+test "it lists the plain tableau's stabilizers, and finds the same states equal" {
+  qubit_count = each(1, 70, 513)
+  var rng = random.new(1), fast = Striped.new(qubit_count), plain = Tableau.new(qubit_count)
+  for gate_count in [1, 1, 1, 20 * qubit_count] {
+    (fast_before, plain_before) = (fast, plain)
+    for gate in random_circuit(qubit_count, gate_count, edit rng) {
+      fast.apply(gate)
+      apply_plainly(edit plain, gate)
+    }
+
+    expect fast.stabilizers() == plain.stabilizers().map(row => row.spell(qubit_count))
+    expect fast.is_same_state(fast_before) == plain.is_same_state(plain_before)
+  }
+}

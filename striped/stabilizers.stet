@@ -1,0 +1,124 @@
+// Lists a state's stabilizers, and compares states by them.
+//
+// Stabilizer k runs down column k of the table's X bits. It has an X on each qubit whose Z row has
+// that bit, and a Z on each whose X row has it. Its image U†SU is a product of the table's rows,
+// and its sign is the one that makes that image a plain +Z.
+
+part of striped
+
+// A state has many tableaus, so this asks whether each of its stabilizers is just as certain in the
+// other state, and has the same sign there.
+pub fn Striped.is_same_state(self, other: Striped) -> Bool {
+  if @qubit_count() != other.qubit_count() { return false }
+  if @has_same_rows(other) { return true }
+  if not @pending.is_empty() { return @settled().is_same_state(other) }
+  if not other.pending.is_empty() { return @is_same_state(other.settled()) }
+
+  // Unequal states nearly always differ on these 64 products of stabilizers, which are quick to
+  // try.
+  (ours, theirs) = (@turn_rules(), other.turn_rules())
+  if @word_count() > words_per_round / 4 {
+    probes = @operators(1, (row, _) => @folded_xs(row))
+    if other.image_phases(probes, theirs) != @image_phases(probes, ours) { return false }
+  }
+
+  for first in 0..@word_count() by words_per_round {
+    operators = @unsigned_stabilizers(first)
+    if other.image_phases(operators, theirs) != @image_phases(operators, ours) { return false }
+  }
+
+  true
+}
+
+// Undoing a circuit restores the very same rows, so that common case needs no products.
+fn Striped.has_same_rows(self, other: Striped) -> Bool {
+  if @is_swapped != other.is_swapped or @pending != other.pending { return false }
+  for row, turns in @turns {
+    if turns % 4 != other.turns[row] % 4 { return false }
+  }
+
+  not parallel.filled_by(@stripes.size, at => @stripes[at] == other.stripes[at]).has(false)
+}
+
+fn Striped.settled(self) -> Striped {
+  var table = self
+  table.settle()
+  table
+}
+
+fn Striped.word_count(self) -> Size { @qubit_count().ceil_div(64) }
+
+fn Striped.x_word(self, row: Size, word: Size) -> u64 {
+  @stripes[word / lanes][row].x[word % lanes]
+}
+
+fn Striped.folded_xs(self, row: Size) -> u64 {
+  var sum = no_bits
+  each_stripe(
+    @reaches[row],
+    @stripes.size,
+    stripe => cell.xor_into(edit sum, @stripes[stripe][row].x),
+  )
+  cell.xor_of_lanes(sum)
+}
+
+// Stabilizers are worked out this many words at a time, so that a stripe of their images stays in a
+// core's cache.
+const words_per_round = 32
+
+fn Striped.unsigned_stabilizers(self, first_word: Size) -> Operators {
+  word_count = min(words_per_round, @word_count() - first_word)
+  @operators(word_count, (row, group) => @x_word(row, first_word + group))
+}
+
+pub fn Striped.stabilizers(self) -> List<Text> {
+  if not @pending.is_empty() { return @settled().stabilizers() }
+
+  var phases = List<Turns>(), lines = List.filled(@qubit_count(), Text())
+  rules = @turn_rules()
+  for first in 0..@word_count() by words_per_round {
+    found = @image_phases(@unsigned_stabilizers(first), rules)
+    phases.extend(found else panic("a state's own stabilizers are certain"))
+  }
+
+  lines.parallel_chunks(64, (first, edit chunk) => @spell(edit chunk, first / 64, phases[first..]))
+  lines
+}
+
+// Writes a word of stabilizers as a textbook would, with qubit 0 first, as in "-XIZY".
+simd fn Striped.spell(self, edit lines: [Text], word: Size, image_phases: [Turns]) {
+  require lines.size <= 64
+
+  simd512.enable()
+  xs = List.filled_by(@qubit_count(), qubit => @x_word(@z_row(qubit), word))
+  zs = List.filled_by(@qubit_count(), qubit => @x_word(@x_row(qubit), word))
+  for first in 0..lines.size by 8 {
+    x_bytes = xs.map(bits => u8.wrap(bits >> first))
+    z_bytes = zs.map(bits => u8.wrap(bits >> first))
+    for at in first..min(first + 8, lines.size) {
+      lines[at] = spell_one(x_bytes, z_bytes, u8(1) << (at % 8), image_phases[at])
+    }
+  }
+}
+
+simd fn spell_one(xs: [u8], zs: [u8], bit: u8, image_phase: Turns) -> Text {
+  require xs.size == zs.size
+
+  // Each Y takes one factor of i back from the sign.
+  var line = List.filled(1 + xs.size, u8(0)), turns = image_phase
+  for qubit in 0..xs.size {
+    (has_x, has_z) = ((xs[qubit] & bit) != 0, (zs[qubit] & bit) != 0)
+    line[1 + qubit] = if has_x {
+      if has_z { 'Y' } else { 'X' }
+    } else if has_z {
+      'Z'
+    } else {
+      'I'
+    }
+
+    turns +%= if has_x & has_z { 1 } else { 0 }
+  }
+
+  line[0] = if turns % 4 == 0 { '+' } else { '-' }
+  line.into_text() else panic("the letters are ASCII")
+}
