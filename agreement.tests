@@ -2,7 +2,7 @@
 // agree even on which rows `stabilizers()` lists.
 import random
 import ./stabilizer { Bit, Gate, State }
-import ./tableau { Tableau }
+import ./plain/tableau { Tableau }
 import ./tests/circuits { random_circuit }
 
 type Both { fast: State, plain: Tableau }

@@ -1,5 +1,5 @@
 import random
-import ./pauli { Pauli, Word }
+import ./plain/pauli { Pauli, Word }
 
 fn random_word(edit rng: random.Rng) -> u64 {
   (u64(rng.below(1 << 32)) << 32) | u64(rng.below(1 << 32))

@@ -1,10 +1,10 @@
 // The tableau of a few qubits, whose rows are one word each. It allocates nothing.
-import ./pauli { Phase }
-import ./tableau { Bit }
+import ./stabilizer { Bit }
 
 pub const capacity = 16
 
 pub type Count = Int where 0 <= it <= capacity
+type Phase = Int where 0 <= it < 4  // A power of i.
 type Qubit = Int where 0 <= it < capacity
 
 // The operator i^turns X^x Z^z, whose X bits are the low half of `bits`. Four turns make none, so
@@ -122,9 +122,18 @@ pub fn Small.stabilizers(self) -> List<Text> {
 
 fn Row.spell(self, qubit_count: Count) -> Text {
   y_count = (@bits & (@bits >> capacity)).count_ones()
-  var text: Text = pauli.sign_text((@phase() - y_count).floor_mod(4))
-  for qubit in 0..qubit_count { text.add(pauli.letter(@has(x_on(qubit)), @has(z_on(qubit)))) }
+
+  // Each Y takes one factor of i back from the phase.
+  var text: Text = if @phase() == y_count % 4 { "+" } else { "-" }
+  for qubit in 0..qubit_count { text.add(letter(@has(x_on(qubit)), @has(z_on(qubit)))) }
   text
+}
+
+table letter(has_x: Bool, has_z: Bool) -> Str {
+  false | false => "I"
+  true  | false => "X"
+  true  | true  => "Y"
+  false | true  => "Z"
 }
 
 // Each row has a real sign, and anticommutes with its own qubit's other row and no others.

@@ -3,10 +3,10 @@
 pub module
 
 import ./small { Small }
-import ./tableau { Tableau }
+import ./striped { Striped }
 
 // The outcome of a measurement, which is 0 or 1.
-pub type Bit = tableau.Bit
+pub type Bit = Int where 0 <= it <= 1
 
 // One step of a circuit. Qubits are numbered from 0.
 pub type Gate =
@@ -45,10 +45,11 @@ QubitError is Shown {
 
 // The joint state of some qubits. For n of them it takes about n²/2 bytes.
 pub type State { table: Table }
+  tested claim (@table is :small(_)) == (@qubit_count() <= small.capacity)
 
 // State's methods are inline, so that on a small table a circuit that's written out in the caller
 // compiles to straight-line code.
-type Table = small(Small) | large(Tableau)
+type Table = small(Small) | large(Striped)
 
 // Two states are equal if no experiment could tell them apart, however each was made. So signs
 // count, as in |0⟩ + |1⟩ and |0⟩ - |1⟩, but a phase on the whole state doesn't.
@@ -64,7 +65,7 @@ pub State is Equal {
 // Every qubit starts as |0⟩.
 pub inline fn State.new(qubit_count: Size) -> State {
   if qubit_count <= small.capacity { return State { table: :small(Small.new(qubit_count)) } }
-  State { table: :large(Tableau.new(qubit_count)) }
+  State { table: :large(Striped.new(qubit_count)) }
 }
 
 pub fn State.qubit_count(self) -> Size {
@@ -82,7 +83,7 @@ pub inline fn State.apply(edit self, gate: Gate) fails QubitError {
   @check_gate(gate)
   match edit @table {
     :small(rows) => apply_small(edit rows, gate)
-    :large(rows) => apply_large(edit rows, gate)
+    :large(rows) => rows.apply(gate)
   }
 }
 
@@ -91,15 +92,6 @@ inline fn apply_small(edit rows: Small, gate: Gate) {
     :hadamard(qubit) => rows.hadamard(qubit)
     :phase(qubit) => rows.turn(qubit, 3)
     :inverse_phase(qubit) => rows.turn(qubit, 1)
-    :cnot(control, target) => rows.cnot(control, target)
-  }
-}
-
-fn apply_large(edit rows: Tableau, gate: Gate) {
-  match gate {
-    :hadamard(qubit) => rows.hadamard(qubit)
-    :phase(qubit) => rows.phase(qubit)
-    :inverse_phase(qubit) => rows.inverse_phase(qubit)
     :cnot(control, target) => rows.cnot(control, target)
   }
 }
@@ -114,7 +106,7 @@ pub inline fn State.run(edit self, circuit: [Gate]) fails QubitError {
   @check_circuit(circuit)
   match edit @table {
     :small(rows) => for gate in circuit { apply_small(edit rows, gate) }
-    :large(rows) => for gate in circuit { apply_large(edit rows, gate) }
+    :large(rows) => for gate in circuit { rows.apply(gate) }
   }
 }
 
@@ -126,7 +118,7 @@ pub inline fn State.undo(edit self, circuit: [Gate]) fails QubitError {
   @check_circuit(circuit)
   match edit @table {
     :small(rows) => for gate in reverse circuit { apply_small(edit rows, gate.inverse()) }
-    :large(rows) => for gate in reverse circuit { apply_large(edit rows, gate.inverse()) }
+    :large(rows) => for gate in reverse circuit { rows.apply(gate.inverse()) }
   }
 }
 
@@ -154,14 +146,16 @@ pub inline fn State.measure<E>(edit self, qubit: Int, flip_coin: fn() -> Bit fai
     succeeds and result == certain and identical(self, old self)
   }
 
-  if @peek(qubit) is some(outcome) { return outcome }
-  outcome = flip_coin()
+  @check_qubit(qubit)
   match edit @table {
-    :small(rows) => rows.collapse(qubit, outcome)
-    :large(rows) => rows.collapse(qubit, outcome)
+    :small(rows) => {
+      if rows.certain_outcome(qubit) is some(outcome) { return outcome }
+      outcome = flip_coin()
+      rows.collapse(qubit, outcome)
+      outcome
+    }
+    :large(rows) => rows.measure(qubit, flip_coin)
   }
-
-  outcome
 }
 
 // Returns as many operators as there are qubits, which together leave only this state unchanged.
@@ -170,7 +164,7 @@ pub inline fn State.measure<E>(edit self, qubit: Int, flip_coin: fn() -> Bit fai
 pub fn State.stabilizers(self) -> List<Text> {
   match @table {
     :small(rows) => rows.stabilizers()
-    :large(rows) => rows.stabilizers().map(row => row.spell(@qubit_count()))
+    :large(rows) => rows.stabilizers()
   }
 }
 
@@ -204,7 +198,7 @@ fn State.after(self, gate: Gate) -> State {
   var next = self
   match edit next.table {
     :small(rows) => apply_small(edit rows, gate)
-    :large(rows) => apply_large(edit rows, gate)
+    :large(rows) => rows.apply(gate)
   }
 
   next

@@ -36,6 +36,9 @@ pub type Striped {
   is_swapped: List<Bool>,
   pending: List<Collapse> = [],
 }
+  tested claim @turns.size == 2 * @is_swapped.size and @reaches.size == @turns.size
+  tested claim @stripes.size == @is_swapped.size.ceil_div(cell_width)
+  tested claim every stripe in @stripes { stripe.size == @turns.size }
 
 pub fn Striped.new(qubit_count: Size) -> Striped {
   Striped {

@@ -1,6 +1,6 @@
 import random
-import ./pauli { Pauli, Word }
-import ./tableau { Tableau }
+import ./plain/pauli { Pauli, Word }
+import ./plain/tableau { Tableau }
 import ./agreement { apply_plainly }
 import ./tests/circuits { random_circuit }
 

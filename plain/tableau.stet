@@ -1,4 +1,5 @@
-// The stabilizer tableau, kept for the inverse of the circuit.
+// The plain stabilizer tableau, which the tests compare the fast ones with. Like them, it's kept
+// for the inverse of the circuit.
 //
 // A state is U|0…0⟩ for some circuit U. For each qubit the table has the rows U†XU and U†ZU, which
 // say what that qubit's X and Z amount to on the starting state. So a gate only swaps or multiplies

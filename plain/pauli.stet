@@ -101,14 +101,14 @@ pub fn Pauli.spell(self, qubit_count: Size) -> Text {
   text
 }
 
-pub table sign_text(phase: Phase) -> Str {
+table sign_text(phase: Phase) -> Str {
   0 => "+"
   1 => "+i"
   2 => "-"
   3 => "-i"
 }
 
-pub table letter(has_x: Bool, has_z: Bool) -> Str {
+table letter(has_x: Bool, has_z: Bool) -> Str {
   false | false => "I"
   true  | false => "X"
   true  | true  => "Y"

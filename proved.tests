@@ -1,0 +1,24 @@
+import random
+import ./tests/circuits { random_circuit }
+
+test "the rules hold on real states, both small and large" (seed: Int) {
+  var rng = random.new(seed)
+  qubit_count = 1 + rng.below(32)
+  var state = State.new(qubit_count)
+  state.run(random_circuit(qubit_count, 4 * qubit_count, edit rng))
+
+  (first, second) = measure_twice(edit state, rng.below(qubit_count), (rng.below(2), rng.below(2)))
+  expect first == second
+
+  qubit = rng.below(qubit_count)
+  certain = state.peek(qubit)
+  if certain is none {
+    expect measure_with_broken_coin(edit state, qubit) fails BrokenCoin {}
+  } else {
+    expect measure_with_broken_coin(edit state, qubit) == certain
+  }
+
+  expect count_flips(edit state, qubit, rng.below(2)) == Int(certain is none)
+  expect run_and_undo(edit state, [:hadamard(0), :phase(qubit_count)]) fails :no_such_qubit(_)
+  expect run_and_undo(edit state, random_circuit(qubit_count, 30, edit rng))
+}
