@@ -38,6 +38,9 @@ fn starting_rows() -> [Rows; capacity] {
 const start = starting_rows()
 
 pub type Small { pub readonly qubit_count: Count, rows: [Rows; capacity] }
+  tested claim every rows in @rows[..@qubit_count] {
+    is_within(rows.x, @qubit_count) and is_within(rows.z, @qubit_count)
+  }
   tested claim is_tableau(@rows[..@qubit_count])
 
 pub inline fn Small.new(qubit_count: Count) -> Small { Small { qubit_count, rows: start } }
@@ -134,6 +137,10 @@ table letter(has_x: Bool, has_z: Bool) -> Str {
   true  | false => "X"
   true  | true  => "Y"
   false | true  => "Z"
+}
+
+spec fn is_within(row: Row, qubit_count: Count) -> Bool {
+  ((row.bits | (row.bits >> capacity)) & x_mask) >> qubit_count == 0
 }
 
 // Each row has a real sign, and anticommutes with its own qubit's other row and no others.

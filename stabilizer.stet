@@ -106,7 +106,7 @@ pub inline fn State.run(edit self, circuit: [Gate]) fails QubitError {
   @check_circuit(circuit)
   match edit @table {
     :small(rows) => for gate in circuit { apply_small(edit rows, gate) }
-    :large(rows) => for gate in circuit { rows.apply(gate) }
+    :large(rows) => rows.run(circuit)
   }
 }
 
@@ -118,7 +118,7 @@ pub inline fn State.undo(edit self, circuit: [Gate]) fails QubitError {
   @check_circuit(circuit)
   match edit @table {
     :small(rows) => for gate in reverse circuit { apply_small(edit rows, gate.inverse()) }
-    :large(rows) => for gate in reverse circuit { rows.apply(gate.inverse()) }
+    :large(rows) => rows.undo(circuit)
   }
 }
 

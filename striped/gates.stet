@@ -16,6 +16,91 @@ pub simd fn Striped.apply(edit self, gate: Gate) {
   })
 }
 
+// A product that's yet to be done in the stripes.
+type Product { row: Size, factor: Size }
+
+// Sharing a circuit among the cores has a cost for each row, so it has to be this long, and have a
+// gate for every few qubits.
+const min_shared_gates = 512
+const max_qubits_per_shared_gate = 4
+
+// A longer circuit is planned in pieces, to save memory.
+const gates_per_plan = 1 << 16
+
+pub fn Striped.run(edit self, circuit: [Gate]) { @apply_each(circuit.size, at => circuit[at]) }
+
+pub fn Striped.undo(edit self, circuit: [Gate]) {
+  @apply_each(circuit.size, at => circuit[circuit.size - 1 - at].inverse())
+}
+
+inline fn Striped.apply_each(edit self, gate_count: Size, gate_at: fn(Size) -> Gate) {
+  if @stripes.size < 2
+      or gate_count < max(min_shared_gates, @qubit_count() / max_qubits_per_shared_gate) {
+    for at in 0..gate_count { @apply(gate_at(at)) }
+    return
+  }
+
+  if not @pending.is_empty() { @settle() }
+  var plan = List<Product>(), reaches = List<Reach>()
+  plan.reserve(2 * min(gate_count, gates_per_plan))
+  reaches.reserve(2 * min(gate_count, gates_per_plan) + 64)
+  for first in 0..gate_count by gates_per_plan {
+    plan.clear()
+    reaches.clear()
+    for at in first..min(first + gates_per_plan, gate_count) {
+      @break_down(gate_at(at), (edit table, row, factor) => {
+        plan.push(Product { row, factor })
+        reaches.push(table.reaches[factor])
+        table.note_product(row, factor, 0)
+      })
+    }
+
+    reaches.grow_to(reaches.size.round_up(64), 0)
+    @carry_out(plan, reaches)
+  }
+}
+
+simd fn Striped.carry_out(edit self, plan: [Product], reaches: [Reach]) {
+  var flips = List.filled(@stripes.size, List<u8>())
+  edit stripes = @stripes[..]
+  parallel.each_index(stripes.size, at => {
+    flips[at] = carry_out_in_stripe(edit stripes[at], at, plan, reaches)
+  })
+
+  for counts in flips { add_flips(edit @turns, counts) }
+}
+
+simd fn add_flips(edit turns: [Turns], flips: [u8]) {
+  require flips.size == turns.size
+
+  for row, count in flips { turns[row] +%= count +% count }
+}
+
+// Returns a count for each row, which is odd if this stripe flips its sign.
+simd fn carry_out_in_stripe(
+  edit cells: [Cell],
+  stripe: Size,
+  plan: [Product],
+  reaches: [Reach],
+) -> List<u8> {
+  simd512.enable()
+  var flips = List.filled(cells.size, u8(0))
+  needed = reach_of(stripe)
+  for first in 0..plan.size by 64 {
+    some_reaches = reaches[first..first + 64]
+    within = masks.bitmask_x64(at => (some_reaches[at] & needed) == needed)
+    each_set_bit(within & (u64.max_value() >> max(0, first + 64 - plan.size)), at => {
+      Product { row, factor } = plan[first + at]
+      right = cells[factor]
+      var swaps = no_bits
+      cells[row].multiply(right, edit swaps)
+      flips[row] ^= flips[factor] ^ parity(swaps)
+    })
+  }
+
+  flips
+}
+
 // Does all of a gate but its products, which are left to `multiply(row, factor)`.
 inline fn Striped.break_down(edit self, gate: Gate, multiply: fn(edit Striped, Int, Int)) {
   match gate {
