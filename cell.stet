@@ -40,15 +40,34 @@ pub inline fn xor_into(edit bits: Bits, other: Bits) {
   for lane in 0..lanes { bits[lane] ^= other[lane] }
 }
 
-pub inline fn has_any(bits: Bits) -> Bool {
-  var all: u64 = 0
-  for lane in 0..lanes { all |= bits[lane] }
-  all != 0
+pub inline fn or_into(edit bits: Bits, other: Bits) {
+  for lane in 0..lanes { bits[lane] |= other[lane] }
+}
+
+pub inline fn has_any(bits: Bits) -> Bool { busy_lanes(bits) != 0 }
+
+inline fn busy_lanes(bits: Bits) -> u64 {
+  var busy: u64 = 0
+  for lane in 0..lanes {
+    busy |= if bits[lane] != 0 { u64(1) << lane } else { 0 }
+  }
+
+  busy
 }
 
 pub inline fn first_set(bits: Bits) -> Size? {
-  lane = try bits.find_where(word => word != 0)
-  64 * lane + bits[lane].trailing_zeros()
+  lane = busy_lanes(bits).trailing_zeros()
+  64 * lane + (try bits.get(lane)).trailing_zeros()
+}
+
+pub inline fn each_set(bits: Bits, visit: fn(Size)) {
+  each_set_bit(busy_lanes(bits), lane => each_set_bit(bits[lane], bit => visit(64 * lane + bit)))
+}
+
+pub inline fn count_set(bits: Bits) -> Int {
+  var count = 0
+  for lane in 0..lanes { count += bits[lane].count_ones() }
+  count
 }
 
 pub inline fn xor_of_lanes(bits: Bits) -> u64 {
@@ -72,4 +91,29 @@ pub inline fn Cell.xor(edit self, other: Cell) {
 pub inline fn Cell.multiply(edit self, right: Cell, edit swaps: Bits) {
   for lane in 0..lanes { swaps[lane] ^= @z[lane] & right.x[lane] }
   @xor(right)
+}
+
+// 64 rows of 64 bits.
+pub type Square = [u64; 64]
+
+pub const empty_square: Square = [0; 64]
+
+// It exchanges the corners of ever smaller squares.
+pub inline fn transpose(edit square: Square) {
+  exchange_corners(edit square, 32, 0x0000_0000_ffff_ffff)
+  exchange_corners(edit square, 16, 0x0000_ffff_0000_ffff)
+  exchange_corners(edit square, 8, 0x00ff_00ff_00ff_00ff)
+  exchange_corners(edit square, 4, 0x0f0f_0f0f_0f0f_0f0f)
+  exchange_corners(edit square, 2, 0x3333_3333_3333_3333)
+  exchange_corners(edit square, 1, 0x5555_5555_5555_5555)
+}
+
+inline fn exchange_corners(edit square: Square, side: masks.Lane64, low_columns: u64) {
+  before = square
+  for row in 0..64 {
+    (own, other) = (before[row], before[row ^ side])
+    upper = (own & low_columns) | ((other & low_columns) <<% side)
+    lower = (own & ~low_columns) | ((other >> side) & low_columns)
+    square[row] = if (row & side) == 0 { upper } else { lower }
+  }
 }

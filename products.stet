@@ -1,86 +1,82 @@
 // Multiplies each of many rows by its own choice among up to 64 factors, in the factors' order.
 //
-// The job has two halves. `multiply_chosen` does the bits, in one stripe. A `TurnRule` adds up over
-// the stripes, and then gives the turns of the chosen factors' own product.
+// Rows are handled in bands of 512, so that one vector has a bit for each row of a band.
 
-import masks
 import cpu/simd512
-import ./cell { Cell, Turns, bit_of, blank, each_set_bit, has_any, lanes, no_bits, parity }
+import ./cell {
+  Bits, Cell, Square, Turns, bit_of, blank, cell_width, each_set_bit, has_any, lane_of, lanes,
+  no_bits, parity,
+}
 
 pub const max_factors = 64
+pub const band_size = cell_width
 
-// Rows are handled in groups, so that one word has a bit for each.
-pub const group_size = 64
+// Which factors a band's rows take. `takers` has a mask of rows for each factor, and `plan` says
+// the same in the form that's quickest to carry out.
+pub type Choices { takers: List<Bits>, plan: Plan }
 
-// A word for each row of a group.
-pub type Words = [u64; group_size]
+type Plan = sparse(List<Pick>) | dense(List<Group>)
+type Pick { row: u16, factor: u16 }
 
-pub const no_words: Words = [0; group_size]
+// A mask of factors for each of 64 rows, and a mask of the rows that take any.
+type Group { of_row: Square, rows: u64 }
 
-// Each row of a group has a mask of the factors that it takes.
-pub type Choices {
-  pub readonly of_row: Words,
-  pub readonly rows: u64,     // The rows that take any factor.
-  pub readonly factors: u64,  // The factors that any row takes.
-  count: Int,
-}
+// A trip through the tables costs about as much as this many single products.
+const picks_per_trip = 4
 
-pub inline fn Choices.new(of_row: Words) -> Choices {
-  var factors: u64 = 0, count = 0
-  for choice in of_row { factors |= choice }
-  for choice in of_row { count += choice.count_ones() }
-  Choices { of_row, rows: masks.bitmask_x64(row => of_row[row] != 0), factors, count }
-}
+pub simd fn Choices.new(take takers: List<Bits>) -> Choices {
+  require takers.size <= max_factors
 
-// Makes a group's choices from a mask for each factor, of the rows that take it. That transposes a
-// square of bits, by exchanging the corners of ever smaller squares.
-pub simd fn Choices.of_takers(takers: [u64; max_factors]) -> Choices {
   simd512.enable()
-  var words = takers
-  exchange_corners(edit words, 32, 0x0000_0000_ffff_ffff)
-  exchange_corners(edit words, 16, 0x0000_ffff_0000_ffff)
-  exchange_corners(edit words, 8, 0x00ff_00ff_00ff_00ff)
-  exchange_corners(edit words, 4, 0x0f0f_0f0f_0f0f_0f0f)
-  exchange_corners(edit words, 2, 0x3333_3333_3333_3333)
-  exchange_corners(edit words, 1, 0x5555_5555_5555_5555)
-  Choices.new(words)
-}
-
-inline fn exchange_corners(edit words: Words, side: masks.Lane64, low_columns: u64) {
-  before = words
-  for row in 0..group_size {
-    (own, other) = (before[row], before[row ^ side])
-    upper = (own & low_columns) | ((other & low_columns) <<% side)
-    lower = (own & ~low_columns) | ((other >> side) & low_columns)
-    words[row] = if (row & side) == 0 { upper } else { lower }
+  var rows = no_bits, pick_count = 0
+  for bits in takers {
+    cell.or_into(edit rows, bits)
+    pick_count += cell.count_set(bits)
   }
-}
 
-// Xors `value` into the sum of each row whose word has `bit`.
-pub inline fn xor_where(edit sums: Words, words: Words, bit: u64, value: u64) {
-  for row in 0..group_size {
-    sums[row] ^= if (words[row] & bit) != 0 { value } else { 0 }
+  if pick_count <= picks_per_trip * cell.count_set(rows) + max_factors {
+    var picks = List<Pick>()
+    picks.reserve(pick_count)
+    for factor, bits in takers {
+      cell.each_set(bits, row => picks.push(Pick { row: u16(row), factor: u16(factor) }))
+    }
+
+    return Choices { takers, plan: :sparse(picks) }
   }
-}
 
-// Each group's word in `flips` is toggled for the rows whose sign flips as the factors' Xs move
-// past the row's Zs.
-pub fn multiply_chosen(edit cells: [Cell], groups: [Choices], factors: [Cell], edit flips: [u64]) {
-  require factors.size <= max_factors, flips.size == groups.size
-
-  saving = groups.sum(group => group.count - table_count / 2 * group.rows.count_ones())
-  if saving > table_count * table_size {
-    multiply_by_tables(edit cells, groups, factors, edit flips)
-  } else {
-    multiply_singly(edit cells, groups, factors, edit flips)
-  }
-}
-
-simd fn multiply_singly(edit cells: [Cell], groups: [Choices], factors: [Cell], edit flips: [u64]) {
-  simd512.enable()
-  multiply_by_sums(edit cells, groups, edit flips, (choice, edit sum) => {
-    each_set_bit(choice, factor => sum.xor(factors[factor]))
+  groups = List.filled_by(lanes, lane => {
+    var square = cell.empty_square
+    for factor, bits in takers { square[factor] = bits[lane] }
+    cell.transpose(edit square)
+    Group { of_row: square, rows: rows[lane] }
   })
+
+  Choices { takers, plan: :dense(groups) }
+}
+
+// Does the products in one stripe, and toggles the flip of each row whose sign this stripe changes.
+// The factors' own turns are left to `Phases.add_chosen`.
+pub fn multiply_chosen(edit cells: [Cell], bands: [Choices], factors: [Cell], edit flips: [Bits]) {
+  require factors.size <= max_factors, flips.size == bands.size
+
+  multiply_sparse(edit cells, bands, factors, edit flips)
+  if bands.any(band => band.plan is :dense(_)) {
+    multiply_dense(edit cells, bands, factors, edit flips)
+  }
+}
+
+simd fn multiply_sparse(edit cells: [Cell], bands: [Choices], factors: [Cell], edit flips: [Bits]) {
+  simd512.enable()
+  for at, band in bands {
+    :sparse(picks) = band.plan else continue
+    edit rows = cells.chunk_up_to(at, band_size)
+    edit flipped = flips[at]
+    for pick in picks {
+      var swaps = no_bits
+      rows[pick.row].multiply(factors[pick.factor], edit swaps)
+      flipped[lane_of(pick.row)] ^= u64(parity(swaps)) << (pick.row % 64)
+    }
+  }
 }
 
 // This is the method of four Russians: with a table of every sum of 4 factors, a row takes 16
@@ -89,12 +85,13 @@ const factors_per_table = 4
 const table_size = 1 << factors_per_table
 const table_count = max_factors / factors_per_table
 
-simd fn multiply_by_tables(
-  edit cells: [Cell],
-  groups: [Choices],
-  factors: [Cell],
-  edit flips: [u64],
-) {
+// A row is multiplied by the sum of this many lookups at a time.
+const tables_per_step = 2
+const factors_per_step = tables_per_step * factors_per_table
+
+simd fn multiply_dense(edit cells: [Cell], bands: [Choices], factors: [Cell], edit flips: [Bits]) {
+  require factors.size <= max_factors
+
   simd512.enable()
 
   // With flat tables, finding an entry takes just a rotation and a mask.
@@ -112,102 +109,77 @@ simd fn multiply_by_tables(
     }
   }
 
-  multiply_by_sums(edit cells, groups, edit flips, (choice, edit sum) => {
-    scaled = choice.rotate_left(lanes.trailing_zeros())
-    for table in 0..table_count {
-      offset = Int(scaled.rotate_right(table * factors_per_table) & ((table_size - 1) * lanes))
-      for lane in 0..lanes {
-        sum.x[lane] ^= xs[table * table_size * lanes + offset + lane]
-      }
-
-      for lane in 0..lanes {
-        sum.z[lane] ^= zs[table * table_size * lanes + offset + lane]
-      }
+  crossings = crossings_within_steps(factors)
+  for at, band in bands {
+    :dense(groups) = band.plan else continue
+    for (left, right) in crossings {
+      var both = band.takers[left]
+      for lane in 0..lanes { both[lane] &= band.takers[right][lane] }
+      cell.xor_into(edit flips[at], both)
     }
-  })
-}
 
-inline fn multiply_by_sums(
-  edit cells: [Cell],
-  groups: [Choices],
-  edit flips: [u64],
-  add_chosen: fn(u64, edit Cell),
-) {
-  for at, group in groups {
-    var flipped: u64 = 0
-    each_set_bit(group.rows, row => {
-      var sum = blank, swaps = no_bits
-      add_chosen(group.of_row[row], edit sum)
-      cells[at * group_size + row].multiply(sum, edit swaps)
-      flipped |= u64(parity(swaps)) << row
-    })
+    for word, group in groups {
+      var flipped: u64 = 0
+      each_set_bit(group.rows, row => {
+        scaled = group.of_row[row].rotate_left(lanes.trailing_zeros())
+        var product = cells[at * band_size + word * 64 + row], swaps = no_bits
+        for step in 0..table_count / tables_per_step {
+          var sum = blank
+          for part in 0..tables_per_step {
+            table = step * tables_per_step + part
+            offset =
+              Int(scaled.rotate_right(table * factors_per_table) & ((table_size - 1) * lanes))
+            for lane in 0..lanes {
+              sum.x[lane] ^= xs[table * table_size * lanes + offset + lane]
+            }
 
-    flips[at] ^= flipped
-  }
-}
+            for lane in 0..lanes {
+              sum.z[lane] ^= zs[table * table_size * lanes + offset + lane]
+            }
+          }
 
-// Bit j of word i says whether factor j comes after factor i, and an odd number of its Xs meet
-// factor i's Zs.
-pub type Swaps = [u64; max_factors]
+          product.multiply(sum, edit swaps)
+        }
 
-pub const no_swaps: Swaps = [0; max_factors]
-
-pub simd fn swaps_among(factors: [Cell]) -> Swaps {
-  require factors.size <= max_factors
-
-  simd512.enable()
-  var with_x: u64 = 0, all = no_swaps
-  for at, left in reverse factors {
-    if has_any(left.z) {
-      var odd: u64 = 0
-      each_set_bit(with_x, later => {
-        var swaps = no_bits
-        for lane in 0..lanes { swaps[lane] = left.z[lane] & factors[later].x[lane] }
-        odd |= u64(parity(swaps)) << later
+        cells[at * band_size + word * 64 + row] = product
+        flipped |= u64(parity(swaps)) << row
       })
 
-      all[at] = odd
+      flips[at][word] ^= flipped
     }
+  }
+}
 
-    if has_any(left.x) { with_x |= bit_of(at) }
+// A step's sum leaves out the sign of its own factors' product. Each of these pairs flips that.
+inline fn crossings_within_steps(factors: [Cell]) -> List<(Int, Int)> {
+  var pairs = List.filled(factors.size * factors_per_step / 2, (0, 0)), count = 0
+  for right, factor in factors {
+    for left in right - right % factors_per_step..right {
+      var product = factors[left], swaps = no_bits
+      product.multiply(factor, edit swaps)
+      pairs[count] = (left, right)
+      count += parity(swaps)
+    }
   }
 
-  all
+  pairs.truncate(count)
+  pairs
 }
 
-// `ones` and `twos` are the two bits of each factor's own turns.
-pub type TurnRule { ones: u64 = 0, twos: u64 = 0, swaps: Swaps = no_swaps }
+// The two bits of a power of i, for each row of a band.
+pub data Phases { ones: Bits = no_bits, twos: Bits = no_bits }
 
-pub inline fn TurnRule.new(factor_count: Size, turns_of: fn(Size) -> Turns) -> TurnRule {
-  require factor_count <= max_factors
-
-  var rule = TurnRule {}
-  for factor in 0..factor_count {
-    turns = turns_of(factor)
-    rule.ones |= u64(turns % 2) << factor
-    rule.twos |= u64(turns / 2 % 2) << factor
-  }
-
-  rule
+pub fn Phases.at(self, row: Size) -> Turns {
+  u8((@ones[lane_of(row)] >> (row % 64)) % 2 + 2 * ((@twos[lane_of(row)] >> (row % 64)) % 2))
 }
 
-pub fn TurnRule.add_stripe(edit self, swaps: Swaps) {
-  for factor in 0..max_factors { @swaps[factor] ^= swaps[factor] }
+pub inline fn Phases.add(edit self, rows: Bits, turns: Turns) {
+  (one, two) = (u64(0) -% u64(turns % 2), u64(0) -% u64(turns / 2 % 2))
+  for lane in 0..lanes { @twos[lane] ^= rows[lane] & (two ^ (one & @ones[lane])) }
+  for lane in 0..lanes { @ones[lane] ^= rows[lane] & one }
 }
 
-// Brings the turns of a group's rows up to date, given its flips from all of the stripes.
-pub simd fn TurnRule.apply(self, edit turns: [Turns], group: Choices, flips: u64) {
-  require turns.size <= group_size
-
+pub simd fn Phases.add_chosen(edit self, band: Choices, factor_turns: [Turns]) {
   simd512.enable()
-  var signs = [@twos; group_size]
-  each_set_bit(group.factors, factor => {
-    xor_where(edit signs, group.of_row, bit_of(factor), @swaps[factor])
-  })
-
-  each_set_bit(group.rows, row => {
-    choice = group.of_row[row]
-    sign = (choice & signs[row]).count_ones() + Int((flips >> row) % 2)
-    turns[row] +%= u8((choice & @ones).count_ones() + 2 * sign)
-  })
+  for factor, rows in band.takers { @add(rows, factor_turns[factor]) }
 }

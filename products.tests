@@ -26,30 +26,31 @@ fn plain(bits: Cell, turns: Turns) -> Pauli {
   }
 }
 
-test "rows take their factors as they would one product at a time" (seed: Int) {
+test "rows take their factors as they would one product at a time, whether many or few" (
+  seed: Int,
+) {
   var rng = random.new(seed)
   for factor_count in [max_factors, rng.below(max_factors)] {
     factors = List.filled_by(factor_count, _ => random_cell(edit rng))
     factor_turns = List.filled_by(factor_count, _ => Turns(rng.below(256)))
-    var cells = List.filled_by(1 + rng.below(group_size), _ => random_cell(edit rng))
-    var turns = List.filled_by(cells.size, _ => Turns(rng.below(256)))
+    var cells = List.filled_by(1 + rng.below(130), _ => random_cell(edit rng))
 
-    var expected = List.filled_by(cells.size, row => plain(cells[row], turns[row]))
-    var of_row = no_words
+    odds = 2 << rng.below(6)
+    var expected = cells.map(bits => plain(bits, 0)), takers = List.filled(factor_count, no_bits)
     for at, factor in factors {
       right = plain(factor, factor_turns[at])
       for row, edit product in expected {
-        if rng.below(2) == 0 { continue }
-        of_row[row] |= bit_of(at)
+        if rng.below(odds) > 0 { continue }
+        takers[at][lane_of(row)] |= bit_of(row)
         product.multiply(right)
       }
     }
 
-    group = Choices.new(of_row)
-    var flips = [u64(0)], rule = TurnRule.new(factor_count, at => factor_turns[at])
-    multiply_chosen(edit cells, [group], factors, edit flips)
-    rule.add_stripe(swaps_among(factors))
-    rule.apply(edit turns, group, flips[0])
-    expect List.filled_by(cells.size, row => plain(cells[row], turns[row])) == expected
+    bands = [Choices.new(takers)]
+    var flips = [no_bits]
+    multiply_chosen(edit cells, bands, factors, edit flips)
+    var phases = Phases { twos: flips[0] }
+    phases.add_chosen(bands[0], factor_turns)
+    expect List.filled_by(cells.size, row => plain(cells[row], phases.at(row))) == expected
   }
 }

@@ -14,12 +14,13 @@ import masks
 import parallel
 import cpu/simd512
 import ./cell {
-  Cell, Turns, bit_of, blank, cell_width, each_set_bit, has_any, lane_of, lanes, no_bits, parity,
+  Bits, Cell, Turns, bit_of, blank, cell_width, each_set_bit, has_any, lane_of, lanes, no_bits,
+  parity,
 }
-import ./products { Choices, Swaps, TurnRule, group_size, max_factors, no_swaps, no_words }
+import ./products { Choices, Phases, band_size, max_factors }
 import ./stabilizer { Bit, Gate }
 
-part striped/gates, striped/images, striped/measuring, striped/stabilizers
+part striped/gates, striped/images, striped/measuring, striped/settling, striped/stabilizers
 
 // A cell for each row.
 type Stripe = List<Cell>
@@ -35,6 +36,7 @@ pub type Striped {
   reaches: List<Reach>,
   is_swapped: List<Bool>,
   pending: List<Collapse> = [],
+  pending_at: List<u32?>,  // For each column, the pending collapse whose pivot it is.
 }
   tested claim @turns.size == 2 * @is_swapped.size and @reaches.size == @turns.size
   tested claim @stripes.size == @is_swapped.size.ceil_div(cell_width)
@@ -49,6 +51,7 @@ pub fn Striped.new(qubit_count: Size) -> Striped {
     turns: List.filled(2 * qubit_count, Turns(0)),
     reaches: List.filled_by(2 * qubit_count, row => reach_of(row / 2 / cell_width)),
     is_swapped: List.filled(qubit_count, false),
+    pending_at: List.filled(qubit_count, none),
   }
 }
 
@@ -81,20 +84,3 @@ inline fn each_stripe(reach: Reach, stripe_count: Size, visit: fn(Size)) {
 }
 
 fn is_within(reach: Reach, stripe: Size) -> Bool { stripe >= 64 or (reach & bit_of(stripe)) != 0 }
-
-// Returns the first stripe within reach that isn't before `from`. It may be past the table's last.
-fn next_stripe(reach: Reach, from: Size) -> Size {
-  if from >= 64 { from } else { masks.first_set_bit(reach >> from << from) }
-}
-
-fn Striped.joint_reach(self, rows: [Size]) -> Reach {
-  var reach: Reach = 0
-  for row in rows { reach |= @reaches[row] }
-  reach
-}
-
-fn xor_words(edit sums: [u64], words: [u64]) {
-  require words.size <= sums.size
-
-  for at, word in words { sums[at] ^= word }
-}

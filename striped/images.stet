@@ -5,10 +5,8 @@
 
 part of striped
 
-// For each block, the rows that each group of operators takes from it.
-type Operators { group_count: Size, blocks: List<List<Choices>> }
-
-fn Striped.block_count(self) -> Size { @turns.size.ceil_div(max_factors) }
+// For each block, the rows that each band of 512 operators takes from it.
+type Operators { band_count: Size, blocks: List<List<Choices>> }
 
 // Each qubit's X row comes before its Z row.
 fn Striped.block_rows(self, block: Size) -> List<Size> {
@@ -16,61 +14,56 @@ fn Striped.block_rows(self, block: Size) -> List<Size> {
   List.filled_by(min(max_factors, @turns.size - first), at => @x_row((first + at) / 2) ^ (at % 2))
 }
 
-// An operator takes a row if it has its bit in the word that's given for that row's partner.
-fn Striped.operators(self, group_count: Size, word_of: pure fn(Size, Size) -> u64) -> Operators {
-  blocks = parallel.filled_by(@block_count(), block => {
+// An operator takes a row if it has its bit in the mask that's given for that row's partner.
+fn Striped.operators(self, band_count: Size, mask_of: pure fn(Size, Size) -> Bits) -> Operators {
+  blocks = parallel.filled_by(@turns.size.ceil_div(max_factors), block => {
     rows = @block_rows(block)
-    List.filled_by(group_count, group => {
-      var words = no_words
-      for at, row in rows { words[at] = word_of(partner(row), group) }
-      Choices.of_takers(words)
-    })
+    List.filled_by(band_count, band => Choices.new(rows.map(row => mask_of(partner(row), band))))
   })
 
-  Operators { group_count, blocks }
+  Operators { band_count, blocks }
 }
 
-fn Striped.turn_rules(self) -> List<TurnRule> {
-  parallel.filled_by(@block_count(), block => {
-    rows = @block_rows(block)
-    var rule = TurnRule.new(rows.size, at => @turns[rows[at]])
-    each_stripe(@joint_reach(rows), @stripes.size, stripe => {
-      rule.add_stripe(products.swaps_among(gather(@stripes[stripe], rows)))
-    })
+// Returns the power of i in each image, or none if any of the images has an X.
+fn Striped.image_phases(self, operators: Operators) -> List<Phases>? {
+  blocks = List.filled_by(operators.blocks.size, block => @block_rows(block))
+  var phases = parallel.filled_by(operators.band_count, band => {
+    var sum = Phases {}
+    for at, rows in blocks {
+      sum.add_chosen(operators.blocks[at][band], rows.map(row => @turns[row]))
+    }
 
-    rule
+    sum
   })
-}
 
-simd fn gather(cells: [Cell], rows: [Size]) -> List<Cell> {
-  simd512.enable()
-  rows.map(row => cells[row])
-}
-
-// Returns the power of i in each image, from 0 to 3, or none if any of the images has an X.
-fn Striped.image_phases(self, operators: Operators, rules: [TurnRule]) -> List<Turns>? {
-  var flips = List.filled(operators.group_count, u64(0))
-  for found in parallel.filled_by(@stripes.size, stripe => @image_flips(operators, stripe)) {
-    xor_words(edit flips, try found)
+  for found in parallel.filled_by(
+    @stripes.size,
+    stripe => @image_flips(operators, blocks, stripe),
+  ) {
+    for band, flips in try found { phases[band].add(flips, 2) }
   }
-
-  var phases = List.filled(operators.group_count * group_size, Turns(0))
-  phases.parallel_chunks(group_size, (first, edit turns) => {
-    group = first / group_size
-    for block, rule in rules { rule.apply(edit turns, operators.blocks[block][group], 0) }
-    for at, edit each in turns { each = (each +% 2 * u8((flips[group] >> at) % 2)) % 4 }
-  })
 
   phases
 }
 
-fn Striped.image_flips(self, operators: Operators, stripe: Size) -> List<u64>? {
-  var images = List.filled(operators.group_count * group_size, blank)
-  var flips = List.filled(operators.group_count, u64(0))
-  for block, groups in operators.blocks {
-    rows = @block_rows(block)
-    if not is_within(@joint_reach(rows), stripe) { continue }
-    products.multiply_chosen(edit images, groups, gather(@stripes[stripe], rows), edit flips)
+simd fn Striped.image_flips(
+  self,
+  operators: Operators,
+  blocks: [List<Size>],
+  stripe: Size,
+) -> List<Bits>? {
+  simd512.enable()
+  cells = @stripes[stripe][..]
+  var images = List.filled(min(operators.band_count * band_size, @qubit_count()), blank)
+  var flips = List.filled(operators.band_count, no_bits)
+  for at, rows in blocks {
+    if not rows.any(row => is_within(@reaches[row], stripe)) { continue }
+    products.multiply_chosen(
+      edit images,
+      operators.blocks[at],
+      rows.map(row => cells[row]),
+      edit flips,
+    )
   }
 
   if images.any(image => has_any(image.x)) { none } else { flips }

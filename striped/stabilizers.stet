@@ -10,29 +10,32 @@ part of striped
 // other state, and has the same sign there.
 pub fn Striped.is_same_state(self, other: Striped) -> Bool {
   if @qubit_count() != other.qubit_count() { return false }
+  @when_settled(ours => other.when_settled(theirs => ours.has_same_stabilizers(theirs)))
+}
+
+fn Striped.has_same_stabilizers(self, other: Striped) -> Bool {
   if @has_same_rows(other) { return true }
-  if not @pending.is_empty() { return @settled().is_same_state(other) }
-  if not other.pending.is_empty() { return @is_same_state(other.settled()) }
 
   // Unequal states nearly always differ on these 64 products of stabilizers, which are quick to
   // try.
-  (ours, theirs) = (@turn_rules(), other.turn_rules())
-  if @word_count() > words_per_round / 4 {
-    probes = @operators(1, (row, _) => @folded_xs(row))
-    if other.image_phases(probes, theirs) != @image_phases(probes, ours) { return false }
+  if @stripes.size > 1 and not @agrees_on(@operators(1, (row, _) => @folded_xs(row)), other) {
+    return false
   }
 
-  for first in 0..@word_count() by words_per_round {
-    operators = @unsigned_stabilizers(first)
-    if other.image_phases(operators, theirs) != @image_phases(operators, ours) { return false }
+  for first in 0..@stripes.size by stripes_per_round {
+    if not @agrees_on(@unsigned_stabilizers(first), other) { return false }
   }
 
   true
 }
 
+fn Striped.agrees_on(self, operators: Operators, other: Striped) -> Bool {
+  other.image_phases(operators) is some(theirs) and @image_phases(operators) == theirs
+}
+
 // Undoing a circuit restores the very same rows, so that common case needs no products.
 fn Striped.has_same_rows(self, other: Striped) -> Bool {
-  if @is_swapped != other.is_swapped or @pending != other.pending { return false }
+  if @is_swapped != other.is_swapped { return false }
   for row, turns in @turns {
     if turns % 4 != other.turns[row] % 4 { return false }
   }
@@ -40,53 +43,58 @@ fn Striped.has_same_rows(self, other: Striped) -> Bool {
   not parallel.filled_by(@stripes.size, at => @stripes[at] == other.stripes[at]).has(false)
 }
 
-fn Striped.settled(self) -> Striped {
-  var table = self
-  table.settle()
-  table
-}
+// A call that only reads the table has to settle a copy of it.
+fn Striped.when_settled<T: Owned>(self, look: fn(Striped) -> T) -> T {
+  if @pending.is_empty() { return look(self) }
 
-fn Striped.word_count(self) -> Size { @qubit_count().ceil_div(64) }
+  var table = copy self
+  table.settle()
+  look(table)
+}
 
 fn Striped.x_word(self, row: Size, word: Size) -> u64 {
   @stripes[word / lanes][row].x[word % lanes]
 }
 
-fn Striped.folded_xs(self, row: Size) -> u64 {
+fn Striped.folded_xs(self, row: Size) -> Bits {
   var sum = no_bits
   each_stripe(
     @reaches[row],
     @stripes.size,
     stripe => cell.xor_into(edit sum, @stripes[stripe][row].x),
   )
-  cell.xor_of_lanes(sum)
+  var folded = no_bits
+  folded[0] = cell.xor_of_lanes(sum)
+  folded
 }
 
-// Stabilizers are worked out this many words at a time, so that a stripe of their images stays in a
-// core's cache.
-const words_per_round = 32
+// This many stripes of stabilizers are worked out at a time, so that a stripe of their images stays
+// in a core's cache.
+const stripes_per_round = 4
 
-fn Striped.unsigned_stabilizers(self, first_word: Size) -> Operators {
-  word_count = min(words_per_round, @word_count() - first_word)
-  @operators(word_count, (row, group) => @x_word(row, first_word + group))
+fn Striped.unsigned_stabilizers(self, first_stripe: Size) -> Operators {
+  band_count = min(stripes_per_round, @stripes.size - first_stripe)
+  @operators(band_count, (row, band) => @stripes[first_stripe + band][row].x)
 }
 
-pub fn Striped.stabilizers(self) -> List<Text> {
-  if not @pending.is_empty() { return @settled().stabilizers() }
+pub fn Striped.stabilizers(self) -> List<Text> { @when_settled(table => table.spell_all()) }
 
-  var phases = List<Turns>(), lines = List.filled(@qubit_count(), Text())
-  rules = @turn_rules()
-  for first in 0..@word_count() by words_per_round {
-    found = @image_phases(@unsigned_stabilizers(first), rules)
+fn Striped.spell_all(self) -> List<Text> {
+  var phases = List<Phases>(), lines = List.filled(@qubit_count(), Text())
+  for first in 0..@stripes.size by stripes_per_round {
+    found = @image_phases(@unsigned_stabilizers(first))
     phases.extend(found else panic("a state's own stabilizers are certain"))
   }
 
-  lines.parallel_chunks(64, (first, edit chunk) => @spell(edit chunk, first / 64, phases[first..]))
+  lines.parallel_chunks(
+    64,
+    (first, edit chunk) => @spell(edit chunk, first / 64, phases[first / band_size]),
+  )
   lines
 }
 
 // Writes a word of stabilizers as a textbook would, with qubit 0 first, as in "-XIZY".
-simd fn Striped.spell(self, edit lines: [Text], word: Size, image_phases: [Turns]) {
+simd fn Striped.spell(self, edit lines: [Text], word: Size, image_phases: Phases) {
   require lines.size <= 64
 
   simd512.enable()
@@ -96,7 +104,7 @@ simd fn Striped.spell(self, edit lines: [Text], word: Size, image_phases: [Turns
     x_bytes = xs.map(bits => u8.wrap(bits >> first))
     z_bytes = zs.map(bits => u8.wrap(bits >> first))
     for at in first..min(first + 8, lines.size) {
-      lines[at] = spell_one(x_bytes, z_bytes, u8(1) << (at % 8), image_phases[at])
+      lines[at] = spell_one(x_bytes, z_bytes, u8(1) << (at % 8), image_phases.at(64 * word + at))
     }
   }
 }

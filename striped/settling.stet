@@ -1,0 +1,208 @@
+// Applies the pending collapses to the table. It's the elimination in measuring.stet, done for a
+// band of 512 rows at once, with a mask of the band's rows for each collapse.
+
+part of striped
+
+// For each collapse, the rows of a band that take its factor, and those that take its pivot's Z.
+type Takers { of_factor: List<Bits>, of_z: List<Bits> }
+
+// The collapses whose pivots are in the word that starts at `column`, lowest pivot first.
+type PivotWord { column: Size, pivots: List<Pivot> }
+type Pivot { collapse: Size, bit: masks.Lane64 }
+
+// Up to 64 collapses, and each band's choices among their factors.
+type Batch { collapses: List<Size>, bands: List<Choices> }
+
+// A core takes this many bands of a stripe through all of the batches, while they're in its cache.
+const bands_per_tile = 5
+
+fn Striped.settle(edit self) {
+  hint.no_inline()
+  words = @pivot_words()
+  later_pivots = @later_pivots(words)
+  takers = parallel.filled_by(@turns.size.ceil_div(band_size), band => {
+    @takers_in(band, words, later_pivots)
+  })
+
+  batches = batches_of(takers, @pending.size)
+  var flips = List.filled(@stripes.size * takers.size, no_bits)
+  edit stripes = @stripes[..]
+  parallel.each_index(stripes.size, stripe => {
+    edit cells = stripes[stripe][..]
+    edit stripe_flips = flips.chunk(stripe, takers.size)
+    parallel.each_index(takers.size.ceil_div(bands_per_tile), tile => {
+      edit tile_cells = cells.chunk_up_to(tile, bands_per_tile * band_size)
+      edit tile_flips = stripe_flips.chunk_up_to(tile, bands_per_tile)
+      for batch in batches {
+        if not batch.collapses.any(at => is_within(@pending[at].factor.reach, stripe)) { continue }
+        factors = batch.collapses.map(at => @pending[at].factor.cells[stripe])
+        bands = batch.bands.chunk_up_to(tile, bands_per_tile)
+        products.multiply_chosen(edit tile_cells, bands, factors, edit tile_flips)
+      }
+
+      add_pivot_zs(edit tile_cells, stripe, takers.chunk_up_to(tile, bands_per_tile), words)
+    })
+  })
+
+  factor_turns = @pending.map(collapse => collapse.factor.turns)
+  @turns.parallel_chunks(band_size, (first, edit turns) => {
+    band = first / band_size
+    var phases = Phases {}
+    for at in band..flips.size by takers.size { phases.add(flips[at], 2) }
+    for at, rows in takers[band].of_factor { phases.add(rows, factor_turns[at]) }
+    for row, edit each in turns { each +%= phases.at(row) }
+  })
+
+  factor_reaches = @pending.map(collapse => collapse.factor.reach)
+  @reaches.parallel_chunks(band_size, (first, edit reaches) => {
+    widen(edit reaches, takers[first / band_size].of_factor, factor_reaches)
+  })
+
+  for collapse in @pending { @pending_at[collapse.pivot] = none }
+  @pending.clear()
+}
+
+fn Striped.pivot_words(self) -> List<PivotWord> {
+  var order = List.filled_by(@pending.size, at => at), words = List<PivotWord>()
+  order.sort_by_int(at => @pending[at].pivot)
+  for run in order.chunks_by(at => @pending[at].pivot / 64) {
+    pivots = run.map(at => Pivot { collapse: at, bit: @pending[at].pivot % 64 })
+    words.push(PivotWord { column: @pending[run[0]].pivot / 64 * 64, pivots })
+  }
+
+  words
+}
+
+// Lists, for each collapse, the others on whose pivots its factor has an X.
+fn Striped.later_pivots(self, words: [PivotWord]) -> List<List<u32>> {
+  pivot_masks = words.map(word => word.pivots.sum(pivot => bit_of(pivot.bit)))
+  parallel.map(@pending, collapse => {
+    var found = List<u32>()
+    for at, word in words {
+      xs = collapse.factor.cells[word.column / cell_width].x[lane_of(word.column)]
+      each_set_bit(xs & pivot_masks[at], bit => {
+        column = word.column + bit
+        if column != collapse.pivot and @pending_at[column] is some(other) { found.push(other) }
+      })
+    }
+
+    found
+  })
+}
+
+simd fn Striped.takers_in(
+  self,
+  band: Size,
+  words: [PivotWord],
+  later_pivots: [List<u32>],
+) -> Takers {
+  simd512.enable()
+  var of_factor = @xs_on_pivots(band, words)
+
+  // A measured qubit's X row may get the opposite sign to the one that single collapses would
+  // leave. That amounts to a Z gate on a qubit that's now 0 or 1, which doesn't change the state.
+  for at, collapse in @pending {
+    exception = partner(collapse.row)
+    if exception / band_size == band { of_factor[at][lane_of(exception)] ^= bit_of(exception) }
+  }
+
+  for word in words {
+    for pivot in word.pivots {
+      pass_on(edit of_factor, pivot.collapse, later_pivots[pivot.collapse])
+    }
+  }
+
+  // A row that takes a factor takes each of the measured rows that it's made of.
+  var of_z = copy of_factor
+  for at, collapse in reverse @pending { pass_on(edit of_z, at, collapse.used) }
+  Takers { of_factor, of_z }
+}
+
+inline fn pass_on(edit takers: [Bits], from: Size, others: [u32]) {
+  rows = takers[from]
+  if not has_any(rows) { return }
+  for other in others { cell.xor_into(edit takers[other], rows) }
+}
+
+// Returns, for each collapse, the rows of the band that are stored with an X on its pivot.
+simd fn Striped.xs_on_pivots(self, band: Size, words: [PivotWord]) -> List<Bits> {
+  simd512.enable()
+  var found = List.filled(@pending.size, no_bits)
+  for group in band * lanes..min((band + 1) * lanes, @turns.size.ceil_div(64)) {
+    var reach: Reach = 0
+    for each in @reaches.chunk_up_to(group, 64) { reach |= each }
+    for word in words {
+      if not is_within(reach, word.column / cell_width) { continue }
+
+      var square = cell.empty_square, seen: u64 = 0
+      for row, bits in @stripes[word.column / cell_width].chunk_up_to(group, 64) {
+        square[row] = bits.x[lane_of(word.column)]
+        seen |= square[row]
+      }
+
+      if seen == 0 { continue }
+      cell.transpose(edit square)
+      for pivot in word.pivots { found[pivot.collapse][group % lanes] = square[pivot.bit] }
+    }
+  }
+
+  found
+}
+
+// The factors commute, so they're sorted to put those that many rows take in the same batches.
+simd fn batches_of(takers: [Takers], collapse_count: Size) -> List<Batch> {
+  simd512.enable()
+  var order: List<Size> = List.filled_by(collapse_count, at => at)
+  if collapse_count > max_factors {
+    var counts = List.filled(collapse_count, 0)
+    for band in takers {
+      for at, rows in band.of_factor { counts[at] += cell.count_set(rows) }
+    }
+
+    order.sort_by_int(at => -counts[at])
+  }
+
+  parallel.filled_by(collapse_count.ceil_div(max_factors), batch => {
+    collapses = copy order.chunk_up_to(batch, max_factors)
+    bands = parallel.map(takers, band => Choices.new(collapses.map(at => band.of_factor[at])))
+    Batch { collapses, bands }
+  })
+}
+
+// These come last in each row's product, so they don't change its sign.
+simd fn add_pivot_zs(edit cells: [Cell], stripe: Size, takers: [Takers], words: [PivotWord]) {
+  simd512.enable()
+  first = words.partition_point(word => word.column / cell_width < stripe)
+  end = words.partition_point(word => word.column / cell_width <= stripe)
+  for group in 0..cells.size.ceil_div(64) {
+    edit rows = cells.chunk_up_to(group, 64)
+    for word in words[first..end] {
+      var square = cell.empty_square, changed: u64 = 0
+      for pivot in word.pivots {
+        square[pivot.bit] = takers[group / lanes].of_z[pivot.collapse][group % lanes]
+        changed |= square[pivot.bit]
+      }
+
+      if changed == 0 { continue }
+      cell.transpose(edit square)
+      each_set_bit(changed, row => { rows[row].z[lane_of(word.column)] ^= square[row] })
+    }
+  }
+}
+
+// Adds each factor's reach to those of the band's rows that took it.
+simd fn widen(edit reaches: [Reach], takers: [Bits], factor_reaches: [Reach]) {
+  simd512.enable()
+  var common = Reach.max_value(), gained: Reach = 0, gainers = [no_bits; 64]
+  for reach in reaches { common &= reach }
+  for at, rows in takers {
+    added = factor_reaches[at] & ~common
+    if added == 0 or not has_any(rows) { continue }
+    gained |= added
+    each_set_bit(added, stripe => cell.or_into(edit gainers[stripe], rows))
+  }
+
+  each_set_bit(gained, stripe => {
+    cell.each_set(gainers[stripe], row => { reaches[row] |= reach_of(stripe) })
+  })
+}
