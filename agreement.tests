@@ -51,7 +51,7 @@ test "a few qubits agree, on each side of the small tableau's limit" (seed: Int)
 }
 
 test "circuits agree whether or not they're long enough to share among the cores" {
-  qubit_count = each(512, 513, 1100)
+  qubit_count = each(512, 513, 1100, 1540)
   var rng = random.new(1), both = Both.new(qubit_count)
   for gate_count in [511, 512, 3000, 70_000] {
     circuit = random_circuit(qubit_count, gate_count, edit rng)

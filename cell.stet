@@ -79,6 +79,11 @@ pub inline fn xor_of_lanes(bits: Bits) -> u64 {
 // Returns 1 if an odd number of the bits are set, and otherwise 0.
 pub inline fn parity(bits: Bits) -> u8 { u8(xor_of_lanes(bits).count_ones() % 2) }
 
+pub inline fn Cell.prefetch(self) {
+  @x.prefetch(0)
+  @z.prefetch(0)
+}
+
 pub inline fn Cell.xor(edit self, other: Cell) {
   xor_into(edit @x, other.x)
   xor_into(edit @z, other.z)

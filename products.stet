@@ -22,7 +22,7 @@ type Pick { row: u16, factor: u16 }
 type Group { of_row: Square, rows: u64 }
 
 // A trip through the tables costs about as much as this many single products.
-const picks_per_trip = 4
+const picks_per_trip = 3
 
 pub simd fn Choices.new(take takers: List<Bits>) -> Choices {
   require takers.size <= max_factors
@@ -54,15 +54,17 @@ pub simd fn Choices.new(take takers: List<Bits>) -> Choices {
   Choices { takers, plan: :dense(groups) }
 }
 
+pub fn Choices.is_dense(self) -> Bool { @plan is :dense(_) }
+
+pub fn Choices.is_empty(self) -> Bool { @plan is :sparse(picks) and picks.is_empty() }
+
 // Does the products in one stripe, and toggles the flip of each row whose sign this stripe changes.
 // The factors' own turns are left to `Phases.add_chosen`.
 pub fn multiply_chosen(edit cells: [Cell], bands: [Choices], factors: [Cell], edit flips: [Bits]) {
   require factors.size <= max_factors, flips.size == bands.size
 
   multiply_sparse(edit cells, bands, factors, edit flips)
-  if bands.any(band => band.plan is :dense(_)) {
-    multiply_dense(edit cells, bands, factors, edit flips)
-  }
+  if bands.any(band => band.is_dense()) { multiply_dense(edit cells, bands, factors, edit flips) }
 }
 
 simd fn multiply_sparse(edit cells: [Cell], bands: [Choices], factors: [Cell], edit flips: [Bits]) {
@@ -85,9 +87,7 @@ const factors_per_table = 4
 const table_size = 1 << factors_per_table
 const table_count = max_factors / factors_per_table
 
-// A row is multiplied by the sum of this many lookups at a time.
-const tables_per_step = 2
-const factors_per_step = tables_per_step * factors_per_table
+const rows_prefetched = 24
 
 simd fn multiply_dense(edit cells: [Cell], bands: [Choices], factors: [Cell], edit flips: [Bits]) {
   require factors.size <= max_factors
@@ -109,39 +109,22 @@ simd fn multiply_dense(edit cells: [Cell], bands: [Choices], factors: [Cell], ed
     }
   }
 
-  crossings = crossings_within_steps(factors)
   for at, band in bands {
     :dense(groups) = band.plan else continue
-    for (left, right) in crossings {
-      var both = band.takers[left]
-      for lane in 0..lanes { both[lane] &= band.takers[right][lane] }
-      cell.xor_into(edit flips[at], both)
-    }
-
     for word, group in groups {
+      first = at * band_size + word * 64
       var flipped: u64 = 0
       each_set_bit(group.rows, row => {
+        cells.prefetch(first + row + rows_prefetched)
         scaled = group.of_row[row].rotate_left(lanes.trailing_zeros())
-        var product = cells[at * band_size + word * 64 + row], swaps = no_bits
-        for step in 0..table_count / tables_per_step {
-          var sum = blank
-          for part in 0..tables_per_step {
-            table = step * tables_per_step + part
-            offset =
-              Int(scaled.rotate_right(table * factors_per_table) & ((table_size - 1) * lanes))
-            for lane in 0..lanes {
-              sum.x[lane] ^= xs[table * table_size * lanes + offset + lane]
-            }
-
-            for lane in 0..lanes {
-              sum.z[lane] ^= zs[table * table_size * lanes + offset + lane]
-            }
-          }
-
-          product.multiply(sum, edit swaps)
+        var sum = blank, swaps = no_bits
+        for table in 0..table_count {
+          entry = Int(scaled.rotate_right(table * factors_per_table) & ((table_size - 1) * lanes))
+          for lane in 0..lanes { sum.x[lane] ^= xs[table * table_size * lanes + entry + lane] }
+          for lane in 0..lanes { sum.z[lane] ^= zs[table * table_size * lanes + entry + lane] }
         }
 
-        cells[at * band_size + word * 64 + row] = product
+        cells[first + row].multiply(sum, edit swaps)
         flipped |= u64(parity(swaps)) << row
       })
 
@@ -150,20 +133,32 @@ simd fn multiply_dense(edit cells: [Cell], bands: [Choices], factors: [Cell], ed
   }
 }
 
-// A step's sum leaves out the sign of its own factors' product. Each of these pairs flips that.
-inline fn crossings_within_steps(factors: [Cell]) -> List<(Int, Int)> {
-  var pairs = List.filled(factors.size * factors_per_step / 2, (0, 0)), count = 0
-  for right, factor in factors {
-    for left in right - right % factors_per_step..right {
-      var product = factors[left], swaps = no_bits
-      product.multiply(factor, edit swaps)
-      pairs[count] = (left, right)
-      count += parity(swaps)
-    }
-  }
+// What the factors add to a product's phase by themselves. Bit j of `crossings[i]` says that factor
+// j comes after factor i, and that their product's sign flips, which a table's sum leaves out.
+pub type Signs { turns: List<Turns>, crossings: Square = cell.empty_square }
 
-  pairs.truncate(count)
-  pairs
+pub fn Signs.new(take turns: List<Turns>) -> Signs { Signs { turns } }
+
+// If any band is dense, call this for each stripe that the factors reach.
+pub simd fn Signs.add_stripe(edit self, factors: [Cell]) {
+  require factors.size <= max_factors
+
+  simd512.enable()
+  var with_x: u64 = 0
+  for at, left in reverse factors {
+    if has_any(left.z) {
+      var crossed: u64 = 0
+      each_set_bit(with_x, later => {
+        var product = left, swaps = no_bits
+        product.multiply(factors[later], edit swaps)
+        crossed |= u64(parity(swaps)) << later
+      })
+
+      @crossings[at] ^= crossed
+    }
+
+    if has_any(left.x) { with_x |= bit_of(at) }
+  }
 }
 
 // The two bits of a power of i, for each row of a band.
@@ -173,13 +168,32 @@ pub fn Phases.at(self, row: Size) -> Turns {
   u8((@ones[lane_of(row)] >> (row % 64)) % 2 + 2 * ((@twos[lane_of(row)] >> (row % 64)) % 2))
 }
 
+pub simd fn Phases.add_to(self, edit turns: [Turns]) {
+  simd512.enable()
+  for lane in 0..turns.size.ceil_div(64) {
+    (ones, twos) = (@ones[lane], @twos[lane])
+    if (ones | twos) == 0 { continue }
+
+    var added = [Turns(0); 64]
+    for row in 0..64 { added[row] = u8((ones >> row) % 2 + 2 * ((twos >> row) % 2)) }
+    for row, edit each in turns.chunk_up_to(lane, 64) { each +%= added[row] }
+  }
+}
+
 pub inline fn Phases.add(edit self, rows: Bits, turns: Turns) {
   (one, two) = (u64(0) -% u64(turns % 2), u64(0) -% u64(turns / 2 % 2))
   for lane in 0..lanes { @twos[lane] ^= rows[lane] & (two ^ (one & @ones[lane])) }
   for lane in 0..lanes { @ones[lane] ^= rows[lane] & one }
 }
 
-pub simd fn Phases.add_chosen(edit self, band: Choices, factor_turns: [Turns]) {
+pub simd fn Phases.add_chosen(edit self, band: Choices, signs: Signs) {
   simd512.enable()
-  for factor, rows in band.takers { @add(rows, factor_turns[factor]) }
+  for factor, rows in band.takers {
+    @add(rows, signs.turns[factor])
+    if not band.is_dense() { continue }
+
+    var crossed = no_bits
+    each_set_bit(signs.crossings[factor], later => cell.xor_into(edit crossed, band.takers[later]))
+    for lane in 0..lanes { @twos[lane] ^= rows[lane] & crossed[lane] }
+  }
 }

@@ -50,7 +50,9 @@ test "rows take their factors as they would one product at a time, whether many 
     var flips = [no_bits]
     multiply_chosen(edit cells, bands, factors, edit flips)
     var phases = Phases { twos: flips[0] }
-    phases.add_chosen(bands[0], factor_turns)
+    var signs = Signs.new(factor_turns)
+    signs.add_stripe(factors)
+    phases.add_chosen(bands[0], signs)
     expect List.filled_by(cells.size, row => plain(cells[row], phases.at(row))) == expected
   }
 }

@@ -17,7 +17,7 @@ import ./cell {
   Bits, Cell, Turns, bit_of, blank, cell_width, each_set_bit, has_any, lane_of, lanes, no_bits,
   parity,
 }
-import ./products { Choices, Phases, band_size, max_factors }
+import ./products { Choices, Phases, Signs, band_size, max_factors }
 import ./stabilizer { Bit, Gate }
 
 part striped/gates, striped/images, striped/measuring, striped/settling, striped/stabilizers
@@ -37,8 +37,7 @@ pub type Striped {
   is_swapped: List<Bool>,
   pending: List<Collapse> = [],
   pending_at: List<u32?>,  // For each column, the pending collapse whose pivot it is.
-}
-  tested claim @turns.size == 2 * @is_swapped.size and @reaches.size == @turns.size
+} where turns.size == 2 * is_swapped.size and reaches.size == turns.size
   tested claim @stripes.size == @is_swapped.size.ceil_div(cell_width)
   tested claim every stripe in @stripes { stripe.size == @turns.size }
 
@@ -69,7 +68,7 @@ pub fn Striped.qubit_count(self) -> Size { @is_swapped.size }
 
 fn Striped.x_row(self, qubit: Size) -> Int { 2 * qubit + Int(@is_swapped[qubit]) }
 
-fn Striped.z_row(self, qubit: Size) -> Int { partner(@x_row(qubit)) }
+fn Striped.z_row(self, qubit: Size) -> Int { 2 * qubit + 1 - Int(@is_swapped[qubit]) }
 
 // Returns the same qubit's other row.
 fn partner(row: Int) -> Int { row ^ 1 }

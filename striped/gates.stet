@@ -5,6 +5,10 @@ part of striped
 pub simd fn Striped.apply(edit self, gate: Gate) {
   simd512.enable()
   if not @pending.is_empty() { @settle() }
+  @apply_settled(gate)
+}
+
+inline fn Striped.apply_settled(edit self, gate: Gate) {
   @break_down(gate, (edit table, row, factor) => {
     var swaps = no_bits
     each_stripe(table.reaches[factor], table.stripes.size, stripe => {
@@ -17,30 +21,46 @@ pub simd fn Striped.apply(edit self, gate: Gate) {
 }
 
 // A product that's yet to be done in the stripes.
-type Product { row: Size, factor: Size }
+type Product { row: u32, factor: u32 }
 
-// Sharing a circuit among the cores has a cost for each row, so it has to be this long, and have a
-// gate for every few qubits.
-const min_shared_gates = 512
-const max_qubits_per_shared_gate = 4
+// Sharing a circuit among the cores moves the table between their caches, and planning it takes
+// about as long as a product in a few stripes does. So it only pays if the circuit is long, or the
+// rows are dense.
+fn Striped.is_worth_sharing(self, gate_count: Size) -> Bool {
+  if @stripes.size < 4 or gate_count < @qubit_count() { return false }
+  gate_count >= 8 * @qubit_count() or @mean_reach() >= 8
+}
+
+// It's estimated from a sample of the rows.
+fn Striped.mean_reach(self) -> Int {
+  step = 63
+  var total = 0
+  for row in 0..@reaches.size by step { total += @reaches[row].count_ones() }
+  total * step / @reaches.size + max(0, @stripes.size - 64)
+}
+
+const products_prefetched = 12
 
 // A longer circuit is planned in pieces, to save memory.
 const gates_per_plan = 1 << 16
 
-pub fn Striped.run(edit self, circuit: [Gate]) { @apply_each(circuit.size, at => circuit[at]) }
+pub simd fn Striped.run(edit self, circuit: [Gate]) {
+  simd512.enable()
+  @apply_each(circuit.size, at => circuit[at])
+}
 
-pub fn Striped.undo(edit self, circuit: [Gate]) {
+pub simd fn Striped.undo(edit self, circuit: [Gate]) {
+  simd512.enable()
   @apply_each(circuit.size, at => circuit[circuit.size - 1 - at].inverse())
 }
 
 inline fn Striped.apply_each(edit self, gate_count: Size, gate_at: fn(Size) -> Gate) {
-  if @stripes.size < 2
-      or gate_count < max(min_shared_gates, @qubit_count() / max_qubits_per_shared_gate) {
-    for at in 0..gate_count { @apply(gate_at(at)) }
+  if gate_count > 0 and not @pending.is_empty() { @settle() }
+  if not @is_worth_sharing(gate_count) {
+    for at in 0..gate_count { @apply_settled(gate_at(at)) }
     return
   }
 
-  if not @pending.is_empty() { @settle() }
   var plan = List<Product>(), reaches = List<Reach>()
   plan.reserve(2 * min(gate_count, gates_per_plan))
   reaches.reserve(2 * min(gate_count, gates_per_plan) + 64)
@@ -49,7 +69,7 @@ inline fn Striped.apply_each(edit self, gate_count: Size, gate_at: fn(Size) -> G
     reaches.clear()
     for at in first..min(first + gates_per_plan, gate_count) {
       @break_down(gate_at(at), (edit table, row, factor) => {
-        plan.push(Product { row, factor })
+        plan.push(Product { row: u32(row), factor: u32(factor) })
         reaches.push(table.reaches[factor])
         table.note_product(row, factor, 0)
       })
@@ -90,6 +110,10 @@ simd fn carry_out_in_stripe(
     some_reaches = reaches[first..first + 64]
     within = masks.bitmask_x64(at => (some_reaches[at] & needed) == needed)
     each_set_bit(within & (u64.max_value() >> max(0, first + 64 - plan.size)), at => {
+      ahead = plan[min(first + at + products_prefetched, plan.size - 1)]
+      cells[ahead.row].prefetch()
+      cells[ahead.factor].prefetch()
+
       Product { row, factor } = plan[first + at]
       right = cells[factor]
       var swaps = no_bits
@@ -111,14 +135,15 @@ inline fn Striped.break_down(edit self, gate: Gate, multiply: fn(edit Striped, I
     :phase(qubit) | :inverse_phase(qubit) => {
       x = @x_row(qubit)
       @turns[x] +%= if gate is :phase(_) { 3 } else { 1 }
-      multiply(edit self, x, partner(x))
+      multiply(edit self, x, @z_row(qubit))
     }
 
     // An X spreads from the control to the target, and a Z from the target to the control.
     :cnot(control, target) => {
       (control_x, target_x) = (@x_row(control), @x_row(target))
+      (control_z, target_z) = (@z_row(control), @z_row(target))
       multiply(edit self, control_x, target_x)
-      multiply(edit self, partner(target_x), partner(control_x))
+      multiply(edit self, target_z, control_z)
     }
   }
 }

@@ -14,6 +14,23 @@ fn Striped.block_rows(self, block: Size) -> List<Size> {
   List.filled_by(min(max_factors, @turns.size - first), at => @x_row((first + at) / 2) ^ (at % 2))
 }
 
+type Block { rows: List<Size>, reach: Reach, signs: Signs }
+
+fn Striped.blocks(self) -> List<Block> {
+  parallel.filled_by(@turns.size.ceil_div(max_factors), block => {
+    rows = @block_rows(block)
+    var reach: Reach = 0, signs = Signs.new(rows.map(row => @turns[row]))
+    for row in rows { reach |= @reaches[row] }
+    each_stripe(reach, @stripes.size, stripe => signs.add_stripe(gather(@stripes[stripe], rows)))
+    Block { rows, reach, signs }
+  })
+}
+
+simd fn gather(cells: [Cell], rows: [Size]) -> List<Cell> {
+  simd512.enable()
+  rows.map(row => cells[row])
+}
+
 // An operator takes a row if it has its bit in the mask that's given for that row's partner.
 fn Striped.operators(self, band_count: Size, mask_of: pure fn(Size, Size) -> Bits) -> Operators {
   blocks = parallel.filled_by(@turns.size.ceil_div(max_factors), block => {
@@ -25,46 +42,29 @@ fn Striped.operators(self, band_count: Size, mask_of: pure fn(Size, Size) -> Bit
 }
 
 // Returns the power of i in each image, or none if any of the images has an X.
-fn Striped.image_phases(self, operators: Operators) -> List<Phases>? {
-  blocks = List.filled_by(operators.blocks.size, block => @block_rows(block))
+fn Striped.image_phases(self, operators: Operators, blocks: [Block]) -> List<Phases>? {
   var phases = parallel.filled_by(operators.band_count, band => {
     var sum = Phases {}
-    for at, rows in blocks {
-      sum.add_chosen(operators.blocks[at][band], rows.map(row => @turns[row]))
-    }
-
+    for at, block in blocks { sum.add_chosen(operators.blocks[at][band], block.signs) }
     sum
   })
 
-  for found in parallel.filled_by(
-    @stripes.size,
-    stripe => @image_flips(operators, blocks, stripe),
-  ) {
+  of_stripe = parallel.filled_by(@stripes.size, stripe => @image_flips(operators, blocks, stripe))
+  for found in of_stripe {
     for band, flips in try found { phases[band].add(flips, 2) }
   }
 
   phases
 }
 
-simd fn Striped.image_flips(
-  self,
-  operators: Operators,
-  blocks: [List<Size>],
-  stripe: Size,
-) -> List<Bits>? {
-  simd512.enable()
-  cells = @stripes[stripe][..]
+fn Striped.image_flips(self, operators: Operators, blocks: [Block], stripe: Size) -> List<Bits>? {
   var images = List.filled(min(operators.band_count * band_size, @qubit_count()), blank)
   var flips = List.filled(operators.band_count, no_bits)
-  for at, rows in blocks {
-    if not rows.any(row => is_within(@reaches[row], stripe)) { continue }
-    products.multiply_chosen(
-      edit images,
-      operators.blocks[at],
-      rows.map(row => cells[row]),
-      edit flips,
-    )
+  for at, block in blocks {
+    bands = operators.blocks[at]
+    if not is_within(block.reach, stripe) or bands.all(band => band.is_empty()) { continue }
+    products.multiply_chosen(edit images, bands, gather(@stripes[stripe], block.rows), edit flips)
   }
 
-  if images.any(image => has_any(image.x)) { none } else { flips }
+  if images.all(image => image.x == no_bits) { flips } else { none }
 }

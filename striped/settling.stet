@@ -11,7 +11,7 @@ type PivotWord { column: Size, pivots: List<Pivot> }
 type Pivot { collapse: Size, bit: masks.Lane64 }
 
 // Up to 64 collapses, and each band's choices among their factors.
-type Batch { collapses: List<Size>, bands: List<Choices> }
+type Batch { collapses: List<Size>, bands: List<Choices>, signs: Signs }
 
 // A core takes this many bands of a stripe through all of the batches, while they're in its cache.
 const bands_per_tile = 5
@@ -24,7 +24,7 @@ fn Striped.settle(edit self) {
     @takers_in(band, words, later_pivots)
   })
 
-  batches = batches_of(takers, @pending.size)
+  batches = @batches(takers)
   var flips = List.filled(@stripes.size * takers.size, no_bits)
   edit stripes = @stripes[..]
   parallel.each_index(stripes.size, stripe => {
@@ -34,9 +34,9 @@ fn Striped.settle(edit self) {
       edit tile_cells = cells.chunk_up_to(tile, bands_per_tile * band_size)
       edit tile_flips = stripe_flips.chunk_up_to(tile, bands_per_tile)
       for batch in batches {
-        if not batch.collapses.any(at => is_within(@pending[at].factor.reach, stripe)) { continue }
-        factors = batch.collapses.map(at => @pending[at].factor.cells[stripe])
         bands = batch.bands.chunk_up_to(tile, bands_per_tile)
+        if bands.all(band => band.is_empty()) { continue }
+        factors = factors_in(stripe, @pending, batch.collapses) else continue
         products.multiply_chosen(edit tile_cells, bands, factors, edit tile_flips)
       }
 
@@ -44,18 +44,15 @@ fn Striped.settle(edit self) {
     })
   })
 
-  factor_turns = @pending.map(collapse => collapse.factor.turns)
-  @turns.parallel_chunks(band_size, (first, edit turns) => {
-    band = first / band_size
+  factor_reaches = @pending.map(collapse => collapse.factor.reach)
+  edit turns = @turns[..]
+  edit reaches = @reaches[..]
+  parallel.each_index(takers.size, band => {
     var phases = Phases {}
     for at in band..flips.size by takers.size { phases.add(flips[at], 2) }
-    for at, rows in takers[band].of_factor { phases.add(rows, factor_turns[at]) }
-    for row, edit each in turns { each +%= phases.at(row) }
-  })
-
-  factor_reaches = @pending.map(collapse => collapse.factor.reach)
-  @reaches.parallel_chunks(band_size, (first, edit reaches) => {
-    widen(edit reaches, takers[first / band_size].of_factor, factor_reaches)
+    for batch in batches { phases.add_chosen(batch.bands[band], batch.signs) }
+    phases.add_to(edit turns.chunk_up_to(band, band_size))
+    widen(edit reaches.chunk_up_to(band, band_size), takers[band].of_factor, factor_reaches)
   })
 
   for collapse in @pending { @pending_at[collapse.pivot] = none }
@@ -150,11 +147,11 @@ simd fn Striped.xs_on_pivots(self, band: Size, words: [PivotWord]) -> List<Bits>
 }
 
 // The factors commute, so they're sorted to put those that many rows take in the same batches.
-simd fn batches_of(takers: [Takers], collapse_count: Size) -> List<Batch> {
+simd fn Striped.batches(self, takers: [Takers]) -> List<Batch> {
   simd512.enable()
-  var order: List<Size> = List.filled_by(collapse_count, at => at)
-  if collapse_count > max_factors {
-    var counts = List.filled(collapse_count, 0)
+  var order: List<Size> = List.filled_by(@pending.size, at => at)
+  if @pending.size > max_factors {
+    var counts = List.filled(@pending.size, 0)
     for band in takers {
       for at, rows in band.of_factor { counts[at] += cell.count_set(rows) }
     }
@@ -162,11 +159,25 @@ simd fn batches_of(takers: [Takers], collapse_count: Size) -> List<Batch> {
     order.sort_by_int(at => -counts[at])
   }
 
-  parallel.filled_by(collapse_count.ceil_div(max_factors), batch => {
+  parallel.filled_by(@pending.size.ceil_div(max_factors), batch => {
     collapses = copy order.chunk_up_to(batch, max_factors)
     bands = parallel.map(takers, band => Choices.new(collapses.map(at => band.of_factor[at])))
-    Batch { collapses, bands }
+    var signs = Signs.new(collapses.map(at => @pending[at].factor.turns))
+    if bands.any(band => band.is_dense()) {
+      for stripe in 0..@stripes.size {
+        if factors_in(stripe, @pending, collapses) is some(factors) { signs.add_stripe(factors) }
+      }
+    }
+
+    Batch { collapses, bands, signs }
   })
+}
+
+// Returns none if none of the chosen collapses' factors reaches the stripe.
+simd fn factors_in(stripe: Size, pending: [Collapse], chosen: [Size]) -> List<Cell>? {
+  simd512.enable()
+  if not chosen.any(at => is_within(pending[at].factor.reach, stripe)) { return none }
+  chosen.map(at => pending[at].factor.cells[stripe])
 }
 
 // These come last in each row's product, so they don't change its sign.

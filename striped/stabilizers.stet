@@ -16,21 +16,21 @@ pub fn Striped.is_same_state(self, other: Striped) -> Bool {
 fn Striped.has_same_stabilizers(self, other: Striped) -> Bool {
   if @has_same_rows(other) { return true }
 
+  (ours, theirs) = (@blocks(), other.blocks())
+
   // Unequal states nearly always differ on these 64 products of stabilizers, which are quick to
   // try.
-  if @stripes.size > 1 and not @agrees_on(@operators(1, (row, _) => @folded_xs(row)), other) {
-    return false
+  if @stripes.size > 1 {
+    probes = @operators(1, (row, _) => @folded_xs(row))
+    if other.image_phases(probes, theirs) != @image_phases(probes, ours) { return false }
   }
 
   for first in 0..@stripes.size by stripes_per_round {
-    if not @agrees_on(@unsigned_stabilizers(first), other) { return false }
+    operators = @unsigned_stabilizers(first)
+    if other.image_phases(operators, theirs) != @image_phases(operators, ours) { return false }
   }
 
   true
-}
-
-fn Striped.agrees_on(self, operators: Operators, other: Striped) -> Bool {
-  other.image_phases(operators) is some(theirs) and @image_phases(operators) == theirs
 }
 
 // Undoing a circuit restores the very same rows, so that common case needs no products.
@@ -80,9 +80,10 @@ fn Striped.unsigned_stabilizers(self, first_stripe: Size) -> Operators {
 pub fn Striped.stabilizers(self) -> List<Text> { @when_settled(table => table.spell_all()) }
 
 fn Striped.spell_all(self) -> List<Text> {
+  blocks = @blocks()
   var phases = List<Phases>(), lines = List.filled(@qubit_count(), Text())
   for first in 0..@stripes.size by stripes_per_round {
-    found = @image_phases(@unsigned_stabilizers(first))
+    found = @image_phases(@unsigned_stabilizers(first), blocks)
     phases.extend(found else panic("a state's own stabilizers are certain"))
   }
 
