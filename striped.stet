@@ -20,7 +20,12 @@ import ./cell {
 import ./products { Choices, Phases, Signs, band_size, max_factors }
 import ./stabilizer { Bit, Gate }
 
-part striped/gates, striped/images, striped/measuring, striped/settling, striped/stabilizers
+part striped/gates
+part striped/images
+part striped/measuring
+part striped/settling
+part striped/sharing
+part striped/stabilizers
 
 // A cell for each row.
 type Stripe = List<Cell>
@@ -37,6 +42,10 @@ pub type Striped {
   is_swapped: List<Bool>,
   pending: List<Collapse> = [],
   pending_at: List<u32?>,  // For each column, the pending collapse whose pivot it is.
+
+  // For each stripe, the phases of its unsigned stabilizers' images (stabilizers.stet). They take
+  // cubic time to work out, but little to carry through gates. So they're kept until a collapse.
+  known_phases: List<Phases>?,
 } where turns.size == 2 * is_swapped.size and reaches.size == turns.size
   tested claim @stripes.size == @is_swapped.size.ceil_div(cell_width)
   tested claim every stripe in @stripes { stripe.size == @turns.size }
@@ -51,6 +60,7 @@ pub fn Striped.new(qubit_count: Size) -> Striped {
     reaches: List.filled_by(2 * qubit_count, row => reach_of(row / 2 / cell_width)),
     is_swapped: List.filled(qubit_count, false),
     pending_at: List.filled(qubit_count, none),
+    known_phases: List.filled(qubit_count.ceil_div(cell_width), Phases {}),
   }
 }
 

@@ -71,3 +71,11 @@ test "it lists the plain tableau's stabilizers, and finds the same states equal"
     expect fast.is_same_state(fast_before) == plain.is_same_state(plain_before)
   }
 }
+
+test "the phases that gates carry along are those that can be worked out" {
+  qubit_count = each(1, 70, 1540)
+  var rng = random.new(1), table = Striped.new(qubit_count)
+  table.run(random_circuit(qubit_count, 12 * qubit_count, edit rng))
+  table.undo(random_circuit(qubit_count, 500, edit rng))
+  expect table.known_phases == table.work_out_phases()
+}

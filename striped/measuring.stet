@@ -108,6 +108,7 @@ const max_mean_used = 40
 fn Striped.add_collapse(edit self, take collapse: Collapse) {
   @pending_at[collapse.pivot] = u32(@pending.size)
   @pending.push(collapse)
+  @known_phases = none
   if @pending.size % max_factors != 0 { return }
   if @pending.size * min_qubits_per_pending >= @qubit_count()
       or @pending.sum(each => each.used.size) > max_mean_used * @pending.size {

@@ -27,7 +27,12 @@ fn Striped.has_same_stabilizers(self, other: Striped) -> Bool {
 
   for first in 0..@stripes.size by stripes_per_round {
     operators = @unsigned_stabilizers(first)
-    if other.image_phases(operators, theirs) != @image_phases(operators, ours) { return false }
+    found = other.image_phases(operators, theirs) else return false
+    if @known_phases is some(known) {
+      if not known[first..].starts_with(found) { return false }
+    } else if @image_phases(operators, ours) != found {
+      return false
+    }
   }
 
   true
@@ -80,18 +85,24 @@ fn Striped.unsigned_stabilizers(self, first_stripe: Size) -> Operators {
 pub fn Striped.stabilizers(self) -> List<Text> { @when_settled(table => table.spell_all()) }
 
 fn Striped.spell_all(self) -> List<Text> {
+  phases = @known_phases else @work_out_phases()
+  var lines = List.filled(@qubit_count(), Text())
+  lines.parallel_chunks(64, (first, edit chunk) => {
+    @spell(edit chunk, first / 64, phases[first / band_size])
+  })
+
+  lines
+}
+
+fn Striped.work_out_phases(self) -> List<Phases> {
   blocks = @blocks()
-  var phases = List<Phases>(), lines = List.filled(@qubit_count(), Text())
+  var phases = List<Phases>()
   for first in 0..@stripes.size by stripes_per_round {
     found = @image_phases(@unsigned_stabilizers(first), blocks)
     phases.extend(found else panic("a state's own stabilizers are certain"))
   }
 
-  lines.parallel_chunks(
-    64,
-    (first, edit chunk) => @spell(edit chunk, first / 64, phases[first / band_size]),
-  )
-  lines
+  phases
 }
 
 // Writes a word of stabilizers as a textbook would, with qubit 0 first, as in "-XIZY".
