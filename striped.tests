@@ -30,7 +30,7 @@ test "gates leave the plain tableau's rows, on each side of a stripe's edge" {
 }
 
 test "collapses leave the plain tableau's bits and outcomes, on sparse rows and dense ones" {
-  qubit_count = each(1, 70, 513, 1100)
+  qubit_count = each(1, 70, 128, 513, 1100)
   gates_per_qubit = each(2, 20)
   var rng = random.new(1), fast = Striped.new(qubit_count), plain = Tableau.new(qubit_count)
   for measurement_count in [1, 63, 64, 65, 2 * qubit_count] {

@@ -105,13 +105,19 @@ simd fn Striped.factor_of(self, row: Size, outcome: Bit, used: [u32]) -> Factor 
 const min_qubits_per_pending = 8
 const max_mean_used = 40
 
+// A pass over a smaller table takes less time than setting up a shared one.
+const min_qubits_to_wait = 128
+
 fn Striped.add_collapse(edit self, take collapse: Collapse) {
   @pending_at[collapse.pivot] = u32(@pending.size)
   @pending.push(collapse)
   @known_phases = none
-  if @pending.size % max_factors != 0 { return }
-  if @pending.size * min_qubits_per_pending >= @qubit_count()
-      or @pending.sum(each => each.used.size) > max_mean_used * @pending.size {
-    @settle()
-  }
+  if not @can_wait() { @settle() }
+}
+
+fn Striped.can_wait(self) -> Bool {
+  if @qubit_count() < min_qubits_to_wait { return false }
+  if @pending.size % max_factors != 0 { return true }
+  @pending.size * min_qubits_per_pending < @qubit_count()
+    and @pending.sum(collapse => collapse.used.size) <= max_mean_used * @pending.size
 }

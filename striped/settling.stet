@@ -16,8 +16,45 @@ type Batch { collapses: List<Size>, bands: List<Choices>, signs: Signs }
 // A core takes this many bands of a stripe through all of the batches, while they're in its cache.
 const bands_per_tile = 5
 
+// In a larger table, even one collapse is worth sharing among the cores.
+const max_stripes_for_one_core = 6
+
 fn Striped.settle(edit self) {
   hint.no_inline()
+  if @pending.size == 1 and @stripes.size <= max_stripes_for_one_core {
+    Collapse { row, pivot, factor, .. } = @pending.remove(0)
+    @pending_at[pivot] = none
+    @settle_one(pivot, partner(row), factor)
+  } else {
+    @settle_many()
+    for collapse in @pending { @pending_at[collapse.pivot] = none }
+    @pending.clear()
+  }
+}
+
+simd fn Striped.settle_one(edit self, pivot: Size, exception: Size, take factor: Factor) {
+  simd512.enable()
+  factor.cells[pivot / cell_width].z[lane_of(pivot)] ^= bit_of(pivot)
+  for group in 0..@turns.size.ceil_div(64) {
+    var takers: u64 = if exception / 64 == group { bit_of(exception) } else { 0 }
+    for at, bits in @stripes[pivot / cell_width].chunk_up_to(group, 64) {
+      takers ^= ((bits.x[lane_of(pivot)] >> (pivot % 64)) % 2) << at
+    }
+
+    each_set_bit(takers, at => {
+      row = 64 * group + at
+      var swaps = no_bits
+      each_stripe(factor.reach, factor.cells.size, stripe => {
+        @stripes[stripe][row].multiply(factor.cells[stripe], edit swaps)
+      })
+
+      @turns[row] +%= factor.turns +% 2 * parity(swaps)
+      @reaches[row] |= factor.reach
+    })
+  }
+}
+
+fn Striped.settle_many(edit self) {
   words = @pivot_words()
   later_pivots = @later_pivots(words)
   takers = parallel.filled_by(@turns.size.ceil_div(band_size), band => {
@@ -54,9 +91,6 @@ fn Striped.settle(edit self) {
     phases.add_to(edit turns.chunk_up_to(band, band_size))
     widen(edit reaches.chunk_up_to(band, band_size), takers[band].of_factor, factor_reaches)
   })
-
-  for collapse in @pending { @pending_at[collapse.pivot] = none }
-  @pending.clear()
 }
 
 fn Striped.pivot_words(self) -> List<PivotWord> {
