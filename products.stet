@@ -63,17 +63,26 @@ pub fn Choices.is_empty(self) -> Bool { @plan is :sparse(picks) and picks.is_emp
 pub fn multiply_chosen(edit cells: [Cell], bands: [Choices], factors: [Cell], edit flips: [Bits]) {
   require factors.size <= max_factors, flips.size == bands.size
 
-  multiply_sparse(edit cells, bands, factors, edit flips)
+  if bands.any(band => not band.is_dense() and not band.is_empty()) {
+    multiply_sparse(edit cells, bands, factors, edit flips)
+  }
+
   if bands.any(band => band.is_dense()) { multiply_dense(edit cells, bands, factors, edit flips) }
 }
 
 simd fn multiply_sparse(edit cells: [Cell], bands: [Choices], factors: [Cell], edit flips: [Bits]) {
   simd512.enable()
+  var present: u64 = 0
+  for at, factor in factors {
+    present |= u64(Int(has_any(factor.x) | has_any(factor.z))) << at
+  }
+
   for at, band in bands {
     :sparse(picks) = band.plan else continue
     edit rows = cells.chunk_up_to(at, band_size)
     edit flipped = flips[at]
     for pick in picks {
+      if (present & bit_of(pick.factor)) == 0 { continue }
       var swaps = no_bits
       rows[pick.row].multiply(factors[pick.factor], edit swaps)
       flipped[lane_of(pick.row)] ^= u64(parity(swaps)) << (pick.row % 64)
@@ -86,6 +95,10 @@ simd fn multiply_sparse(edit cells: [Cell], bands: [Choices], factors: [Cell], e
 const factors_per_table = 4
 const table_size = 1 << factors_per_table
 const table_count = max_factors / factors_per_table
+const table_words = table_count * table_size * lanes
+
+// They're flat, so that finding an entry takes just a rotation and a mask.
+type Tables = [u64; table_words]
 
 const rows_prefetched = 24
 
@@ -93,10 +106,7 @@ simd fn multiply_dense(edit cells: [Cell], bands: [Choices], factors: [Cell], ed
   require factors.size <= max_factors
 
   simd512.enable()
-
-  // With flat tables, finding an entry takes just a rotation and a mask.
-  var xs = [u64(0); table_count * table_size * lanes]
-  var zs = [u64(0); table_count * table_size * lanes]
+  var xs: Tables = [0; table_words], zs: Tables = [0; table_words]
   for at, factor in factors {
     first = at / factors_per_table * table_size
     known = 1 << (at % factors_per_table)
@@ -109,19 +119,29 @@ simd fn multiply_dense(edit cells: [Cell], bands: [Choices], factors: [Cell], ed
     }
   }
 
+  // As a state's qubits are measured in turn, ever more stripes have no Xs in the factors.
+  has_xs = factors.any(factor => has_any(factor.x))
   for at, band in bands {
     :dense(groups) = band.plan else continue
     for word, group in groups {
       first = at * band_size + word * 64
+      if not has_xs {
+        each_set_bit(group.rows, row => {
+          if cells.get(first + row + rows_prefetched) is some(ahead) { ahead.z.prefetch(0) }
+          cell.xor_into(edit cells[first + row].z, sum_of(zs, group.of_row[row]))
+        })
+
+        continue
+      }
+
       var flipped: u64 = 0
       each_set_bit(group.rows, row => {
         cells.prefetch(first + row + rows_prefetched)
-        scaled = group.of_row[row].rotate_left(lanes.trailing_zeros())
+        choice = group.of_row[row]
         var sum = blank, swaps = no_bits
         for table in 0..table_count {
-          entry = Int(scaled.rotate_right(table * factors_per_table) & ((table_size - 1) * lanes))
-          for lane in 0..lanes { sum.x[lane] ^= xs[table * table_size * lanes + entry + lane] }
-          for lane in 0..lanes { sum.z[lane] ^= zs[table * table_size * lanes + entry + lane] }
+          add_entry(edit sum.x, xs, table, choice)
+          add_entry(edit sum.z, zs, table, choice)
         }
 
         cells[first + row].multiply(sum, edit swaps)
@@ -130,6 +150,22 @@ simd fn multiply_dense(edit cells: [Cell], bands: [Choices], factors: [Cell], ed
 
       flips[at][word] ^= flipped
     }
+  }
+}
+
+inline fn sum_of(tables: Tables, choice: u64) -> Bits {
+  var sum = no_bits
+  for table in 0..table_count { add_entry(edit sum, tables, table, choice) }
+  sum
+}
+
+inline fn add_entry(edit sum: Bits, tables: Tables, table: Size, choice: u64) {
+  require table < table_count
+
+  scaled = choice.rotate_left(lanes.trailing_zeros()).rotate_right(table * factors_per_table)
+  entry = Int(scaled & ((table_size - 1) * lanes))
+  for lane in 0..lanes {
+    sum[lane] ^= tables[table * table_size * lanes + entry + lane]
   }
 }
 

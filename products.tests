@@ -31,7 +31,11 @@ test "rows take their factors as they would one product at a time, whether many 
 ) {
   var rng = random.new(seed)
   for factor_count in [max_factors, rng.below(max_factors)] {
-    factors = List.filled_by(factor_count, _ => random_cell(edit rng))
+    var factors = List.filled_by(factor_count, _ => random_cell(edit rng))
+    if rng.below(4) == 0 {
+      for edit factor in factors { factor.x = no_bits }
+    }
+
     factor_turns = List.filled_by(factor_count, _ => Turns(rng.below(256)))
     var cells = List.filled_by(1 + rng.below(130), _ => random_cell(edit rng))
 

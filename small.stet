@@ -29,21 +29,20 @@ inline fn Row.multiply(edit self, right: Row) {
 
 data Rows { x: Row, z: Row }
 
-fn starting_rows() -> [Rows; capacity] {
-  var all = [Rows { x: Row { bits: 0 }, z: Row { bits: 0 } }; capacity]
-  for qubit, edit rows in all { (rows.x.bits, rows.z.bits) = (x_on(qubit), z_on(qubit)) }
-  all
-}
-
-const start = starting_rows()
-
 pub type Small { pub readonly qubit_count: Count, rows: [Rows; capacity] }
   tested claim every rows in @rows[..@qubit_count] {
     is_within(rows.x, @qubit_count) and is_within(rows.z, @qubit_count)
   }
   tested claim is_tableau(@rows[..@qubit_count])
 
-pub inline fn Small.new(qubit_count: Count) -> Small { Small { qubit_count, rows: start } }
+pub inline fn Small.new(qubit_count: Count) -> Small {
+  var rows = [Rows { x: Row { bits: 0 }, z: Row { bits: 0 } }; capacity]
+  for qubit in 0..qubit_count {
+    (rows[qubit].x.bits, rows[qubit].z.bits) = (x_on(qubit), z_on(qubit))
+  }
+
+  Small { qubit_count, rows }
+}
 
 pub inline fn Small.hadamard(edit self, qubit: Qubit) {
   require qubit < @qubit_count

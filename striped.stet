@@ -76,9 +76,9 @@ fn new_stripe(stripe: Size, qubit_count: Size) -> Stripe {
 
 pub fn Striped.qubit_count(self) -> Size { @is_swapped.size }
 
-fn Striped.x_row(self, qubit: Size) -> Int { 2 * qubit + Int(@is_swapped[qubit]) }
+fn Striped.x_row(self, qubit: Int) -> Int { Int(@is_swapped[qubit]) + 2 * qubit }
 
-fn Striped.z_row(self, qubit: Size) -> Int { 2 * qubit + 1 - Int(@is_swapped[qubit]) }
+fn Striped.z_row(self, qubit: Int) -> Int { Int(not @is_swapped[qubit]) + 2 * qubit }
 
 // Returns the same qubit's other row.
 fn partner(row: Int) -> Int { row ^ 1 }

@@ -48,10 +48,12 @@ inline fn Striped.apply_settled(edit self, gate: Gate) {
     }
 
     if action is :hadamard { return }
+    row_count = table.turns.size
     var swaps = no_bits
     each_stripe(reach, table.stripes.size, stripe => {
-      right = table.stripes[stripe][factor]
-      table.stripes[stripe][row].multiply(right, edit swaps)
+      edit cells = table.stripes[stripe][..row_count]
+      right = cells[factor]
+      cells[row].multiply(right, edit swaps)
     })
 
     table.note_product(row, factor, action.turns + 2 * parity(swaps))

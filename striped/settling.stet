@@ -219,18 +219,21 @@ simd fn add_pivot_zs(edit cells: [Cell], stripe: Size, takers: [Takers], words: 
   simd512.enable()
   first = words.partition_point(word => word.column / cell_width < stripe)
   end = words.partition_point(word => word.column / cell_width <= stripe)
-  for group in 0..cells.size.ceil_div(64) {
-    edit rows = cells.chunk_up_to(group, 64)
+  for band, of_band in takers {
+    edit rows = cells.chunk_up_to(band, band_size)
     for word in words[first..end] {
-      var square = cell.empty_square, changed: u64 = 0
-      for pivot in word.pivots {
-        square[pivot.bit] = takers[group / lanes].of_z[pivot.collapse][group % lanes]
-        changed |= square[pivot.bit]
-      }
+      var changed = no_bits
+      for pivot in word.pivots { cell.or_into(edit changed, of_band.of_z[pivot.collapse]) }
+      for group in 0..rows.size.ceil_div(64) {
+        if changed[group] == 0 { continue }
 
-      if changed == 0 { continue }
-      cell.transpose(edit square)
-      each_set_bit(changed, row => { rows[row].z[lane_of(word.column)] ^= square[row] })
+        var square = cell.empty_square
+        for pivot in word.pivots { square[pivot.bit] = of_band.of_z[pivot.collapse][group] }
+        cell.transpose(edit square)
+        each_set_bit(changed[group], row => {
+          rows[64 * group + row].z[lane_of(word.column)] ^= square[row]
+        })
+      }
     }
   }
 }

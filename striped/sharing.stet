@@ -15,8 +15,10 @@ const steps_prefetched = 12
 // doing it in a few stripes. So it only pays if the circuit is long, or the rows are dense.
 fn Striped.is_worth_sharing(self, gate_count: Size) -> Bool {
   if @stripes.size < 4 or gate_count < @qubit_count() { return false }
-  gate_count >= 8 * @qubit_count() or @mean_reach() >= 8
+  @is_long(gate_count) or @mean_reach() >= 8
 }
+
+fn Striped.is_long(self, gate_count: Size) -> Bool { gate_count >= 8 * @qubit_count() }
 
 // It's estimated from a sample of the rows.
 fn Striped.mean_reach(self) -> Int {
@@ -27,6 +29,8 @@ fn Striped.mean_reach(self) -> Int {
 }
 
 inline fn Striped.share_among_cores(edit self, gate_count: Size, gate_at: fn(Size) -> Gate) {
+  if @is_long(gate_count) { @touch_pages() }
+
   var plan = Plan {}
   plan.steps.reserve(2 * min(gate_count, gates_per_plan))
   plan.reaches.reserve(2 * min(gate_count, gates_per_plan))
@@ -45,6 +49,18 @@ inline fn Striped.share_among_cores(edit self, gate_count: Size, gate_at: fn(Siz
     plan.reaches.grow_to(plan.steps.size.round_up(64), 0)
     @carry_out(plan)
   }
+}
+
+// A page of zeros takes no memory until it's used. If a product then reads it before writing it, it
+// faults twice and interrupts the other cores, so this writes first.
+fn Striped.touch_pages(edit self) {
+  cells_per_page = 32
+  reaches = @reaches[..]
+  @stripes.parallel_each((stripe, edit cells) => {
+    for row in 0..cells.size by cells_per_page {
+      if not is_within(reaches[row], stripe) { cells[row] = blank }
+    }
+  })
 }
 
 fn Striped.carry_out(edit self, plan: Plan) {
