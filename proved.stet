@@ -4,7 +4,9 @@ import ./stabilizer { Bit, Gate, State }
 
 // Measuring a qubit twice in succession gives the same answer, however the two coins fall.
 pub fn measure_twice(edit state: State, qubit: Int, coins: (Bit, Bit)) -> (Bit, Bit) {
-  tested claim succeeds == (0 <= qubit < (old state).qubit_count())
+  claim succeeds == (0 <= qubit < (old state).qubit_count())
+  claim if succeeds { result.0 == ((old state).peek(qubit) else coins.0) }
+  claim if succeeds and state.qubit_count() <= 16 { result.0 == result.1 }
   tested claim if succeeds { result.0 == result.1 }
 
   first = state.measure(qubit, () => coins.0)
@@ -14,13 +16,8 @@ pub fn measure_twice(edit state: State, qubit: Int, coins: (Bit, Bit)) -> (Bit, 
 // The coin is flipped once if the outcome is undetermined, and then it decides. Otherwise it's left
 // alone.
 pub fn count_flips(edit state: State, qubit: Int, coin: Bit) -> Int {
-  tested claim if succeeds {
-    if (old state).peek(qubit) is none {
-      result == 1 and state.peek(qubit) == coin
-    } else {
-      result == 0
-    }
-  }
+  claim if succeeds { result == Int((old state).peek(qubit) is none) }
+  tested claim if succeeds and result == 1 { state.peek(qubit) == coin }
 
   var flips = 0
   _ = state.measure(qubit, () => {
@@ -35,15 +32,16 @@ pub data BrokenCoin {}
 
 // A measurement is proved for the coins that this package gives it, so here is one that fails.
 pub fn measure_with_broken_coin(edit state: State, qubit: Int) -> Bit {
-  tested claim identical(state, old state)
+  claim identical(state, old state)
 
   state.measure(qubit, () => fail BrokenCoin {})
 }
 
 // Applying gates and then their inverses restores an equal state, signs and all.
 pub fn run_and_undo(edit state: State, circuit: [Gate]) -> Bool {
-  tested claim succeeds == every gate in circuit { gate.fits((old state).qubit_count()) }
-  tested claim if succeeds { result } else { identical(state, old state) }
+  claim succeeds == every gate in circuit { gate.fits((old state).qubit_count()) }
+  claim if fails { identical(state, old state) }
+  tested claim if succeeds { result }
 
   start = state
   state.run(circuit)

@@ -1,6 +1,8 @@
 // The tableau of a few qubits, whose rows are one word each. It allocates nothing.
 import ./stabilizer { Bit }
 
+part proofs/small
+
 pub const capacity = 16
 
 pub type Count = Int where 0 <= it <= capacity
@@ -22,6 +24,8 @@ fn Row.has(self, mask: u32) -> Bool { (@bits & mask) != 0 }
 fn Row.phase(self) -> Phase { @turns % 4 }
 
 inline fn Row.multiply(edit self, right: Row) {
+  claim is_product(self, old self, right)
+
   swaps = ((@bits >> capacity) & right.bits).count_ones()
   @turns = @turns +% right.turns +% u32(2 * swaps)
   @bits ^= right.bits
@@ -30,18 +34,17 @@ inline fn Row.multiply(edit self, right: Row) {
 data Rows { x: Row, z: Row }
 
 pub type Small { pub readonly qubit_count: Count, rows: [Rows; capacity] }
-  tested claim every rows in @rows[..@qubit_count] {
-    is_within(rows.x, @qubit_count) and is_within(rows.z, @qubit_count)
-  }
-  tested claim is_tableau(@rows[..@qubit_count])
+  claim is_tableau(@rows[..@qubit_count])
 
 pub inline fn Small.new(qubit_count: Count) -> Small {
   var rows = [Rows { x: Row { bits: 0 }, z: Row { bits: 0 } }; capacity]
-  for qubit in 0..qubit_count {
-    (rows[qubit].x.bits, rows[qubit].z.bits) = (x_on(qubit), z_on(qubit))
-  }
-
+  for qubit in 0..qubit_count { rows[qubit] = starting_rows(qubit) }
+  proof start_is_tableau(rows[..qubit_count])
   Small { qubit_count, rows }
+}
+
+fn starting_rows(qubit: Qubit) -> Rows {
+  Rows { x: Row { bits: x_on(qubit) }, z: Row { bits: z_on(qubit) } }
 }
 
 pub inline fn Small.hadamard(edit self, qubit: Qubit) {
@@ -52,7 +55,7 @@ pub inline fn Small.hadamard(edit self, qubit: Qubit) {
 
 // Replaces the qubit's X with i^phase XZ.
 pub inline fn Small.turn(edit self, qubit: Qubit, phase: Phase) {
-  require qubit < @qubit_count
+  require qubit < @qubit_count, phase % 2 == 1
 
   z = @rows[qubit].z
   @rows[qubit].x.multiply(Row { ..z, turns: z.turns +% u32(phase) })
@@ -64,6 +67,7 @@ pub inline fn Small.cnot(edit self, control: Qubit, target: Qubit) {
   (x, z) = (@rows[target].x, @rows[control].z)
   @rows[control].x.multiply(x)
   @rows[target].z.multiply(z)
+  proof cnot_keeps_tableau(@rows[..@qubit_count], (old @rows)[..@qubit_count], control, target)
 }
 
 pub inline fn Small.certain_outcome(self, qubit: Qubit) -> Bit? {
@@ -75,13 +79,28 @@ pub inline fn Small.certain_outcome(self, qubit: Qubit) -> Bit? {
 pub inline fn Small.collapse(edit self, qubit: Qubit, outcome: Bit) {
   require qubit < @qubit_count, @certain_outcome(qubit) is none
 
+  claim @certain_outcome(qubit) == outcome
+
   measured = @rows[qubit].z
   pivot: Qubit = measured.bits.trailing_zeros()
   factor = Row { bits: measured.bits ^ z_on(pivot), turns: measured.turns +% u32(2 * outcome) }
+  proof factor_anticommutes(@rows[..@qubit_count], qubit, pivot, outcome, factor)
   for at, edit rows in @rows[..@qubit_count] {
+    invariant every i in 0..@qubit_count {
+      if i < at {
+        is_rotated(@rows[i].x, (old @rows)[i].x, factor)
+          and is_rotated(@rows[i].z, (old @rows)[i].z, factor)
+      } else {
+        @rows[i] == (old @rows)[i]
+      }
+    }
+
     if rows.x.has(x_on(pivot)) != (at == qubit) { rows.x.multiply(factor) }
     if rows.z.has(x_on(pivot)) { rows.z.multiply(factor) }
   }
+
+  proof rotation_keeps_tableau(@rows[..@qubit_count], (old @rows)[..@qubit_count], factor)
+  proof outcome_is_fixed(@rows[qubit].z, measured, pivot, outcome, factor)
 }
 
 // Returns U†PU, where U is this tableau's circuit and P is the operator.
@@ -138,22 +157,35 @@ table letter(has_x: Bool, has_z: Bool) -> Str {
   false | true  => "Z"
 }
 
-spec fn is_within(row: Row, qubit_count: Count) -> Bool {
-  ((row.bits | (row.bits >> capacity)) & x_mask) >> qubit_count == 0
-}
+pub spec fn Small.is_valid(self) -> Bool { is_tableau(@rows[..@qubit_count]) }
 
 // Each row has a real sign, and anticommutes with its own qubit's other row and no others.
 spec fn is_tableau(all: [Rows]) -> Bool {
-  every i in 0..all.size {
-    is_hermitian(all[i].x) and is_hermitian(all[i].z) and every j in 0..all.size {
-      not anticommute(all[i].x, all[j].x)
-        and not anticommute(all[i].z, all[j].z)
-        and anticommute(all[i].x, all[j].z) == (i == j)
-    }
+  require all.size <= capacity
+
+  (every i in 0..all.size { is_sound(all[i], all.size) }) and every i in 0..all.size {
+    every j in 0..all.size { commute_properly(all[i], all[j], i == j) }
   }
 }
 
-spec fn is_hermitian(row: Row) -> Bool { (row.turns % 2 == 1) == flips_sign(row.bits, row.bits) }
+spec fn is_sound(rows: Rows, qubit_count: Count) -> Bool {
+  is_hermitian(rows.x)
+    and is_hermitian(rows.z)
+    and is_within(rows.x.bits, qubit_count)
+    and is_within(rows.z.bits, qubit_count)
+}
+
+spec fn commute_properly(a: Rows, b: Rows, is_same_qubit: Bool) -> Bool {
+  not anticommute(a.x, b.x) and not anticommute(a.z, b.z) and anticommute(a.x, b.z) == is_same_qubit
+}
+
+spec fn is_within(bits: u32, qubit_count: Count) -> Bool {
+  opaque
+
+  ((bits | (bits >> capacity)) & x_mask) >> qubit_count == 0
+}
+
+spec fn is_hermitian(row: Row) -> Bool { (row.phase() % 2 == 1) == flips_sign(row.bits, row.bits) }
 
 spec fn anticommute(a: Row, b: Row) -> Bool {
   flips_sign(a.bits, b.bits) != flips_sign(b.bits, a.bits)
@@ -161,5 +193,7 @@ spec fn anticommute(a: Row, b: Row) -> Bool {
 
 // Whether an odd number of qubits have a Z on the left and an X on the right.
 spec fn flips_sign(left: u32, right: u32) -> Bool {
+  opaque
+
   ((left >> capacity) & right).count_ones() % 2 == 1
 }

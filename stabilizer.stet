@@ -45,7 +45,7 @@ QubitError is Shown {
 
 // The joint state of some qubits. For n of them it takes about n²/2 bytes.
 pub type State { table: Table }
-  tested claim (@table is :small(_)) == (@qubit_count() <= small.capacity)
+  claim (@table is :small(_)) == (@qubit_count() <= small.capacity)
 
 // State's methods are inline, so that on a small table a circuit that's written out in the caller
 // compiles to straight-line code.
@@ -76,9 +76,9 @@ pub fn State.qubit_count(self) -> Size {
 }
 
 pub inline fn State.apply(edit self, gate: Gate) fails QubitError {
-  tested claim succeeds == gate.fits((old self).qubit_count())
-  tested claim if fails { identical(self, old self) } else { @follows_gate(old self, gate) }
-  tested claim @qubit_count() == (old self).qubit_count()
+  claim succeeds == gate.fits((old self).qubit_count())
+  claim if fails { identical(self, old self) } else { @follows_gate(old self, gate) }
+  claim @qubit_count() == (old self).qubit_count()
 
   @check_gate(gate)
   match edit @table {
@@ -98,26 +98,34 @@ inline fn apply_small(edit rows: Small, gate: Gate) {
 
 // Applies the gates in order. If any of them is refused, none is applied.
 pub inline fn State.run(edit self, circuit: [Gate]) fails QubitError {
-  tested claim succeeds == every gate in circuit { gate.fits((old self).qubit_count()) }
-  tested claim if fails { identical(self, old self) }
+  claim succeeds == every gate in circuit { gate.fits((old self).qubit_count()) }
+  claim if fails { identical(self, old self) }
   tested claim if succeeds { @follows_gates(old self, circuit, circuit.size) }
-  tested claim @qubit_count() == (old self).qubit_count()
+  claim @qubit_count() == (old self).qubit_count()
 
   @check_circuit(circuit)
   match edit @table {
-    :small(rows) => for gate in circuit { apply_small(edit rows, gate) }
+    :small(rows) => for gate in circuit {
+      invariant rows.is_valid()
+
+      apply_small(edit rows, gate)
+    }
     :large(rows) => rows.run(circuit)
   }
 }
 
 // Runs the circuit backward, with each gate inverted. If any gate is refused, none is applied.
 pub inline fn State.undo(edit self, circuit: [Gate]) fails QubitError {
-  tested claim succeeds == every gate in circuit { gate.fits((old self).qubit_count()) }
-  tested claim if fails { identical(self, old self) }
+  claim succeeds == every gate in circuit { gate.fits((old self).qubit_count()) }
+  claim if fails { identical(self, old self) }
 
   @check_circuit(circuit)
   match edit @table {
-    :small(rows) => for gate in reverse circuit { apply_small(edit rows, gate.inverse()) }
+    :small(rows) => for gate in reverse circuit {
+      invariant rows.is_valid()
+
+      apply_small(edit rows, gate.inverse())
+    }
     :large(rows) => rows.undo(circuit)
   }
 }
@@ -125,7 +133,7 @@ pub inline fn State.undo(edit self, circuit: [Gate]) fails QubitError {
 // Returns what measuring the qubit is certain to give, or none if 0 and 1 are equally likely, which
 // is the only other possibility. It doesn't disturb the state.
 pub inline fn State.peek(self, qubit: Int) -> Bit? fails QubitError {
-  tested claim succeeds == (0 <= qubit < @qubit_count())
+  claim succeeds == (0 <= qubit < @qubit_count())
 
   @check_qubit(qubit)
   match @table {
@@ -139,10 +147,10 @@ pub inline fn State.peek(self, qubit: Int) -> Bit? fails QubitError {
 // fails, the state is unchanged.
 pub inline fn State.measure<E>(edit self, qubit: Int, flip_coin: fn() -> Bit fails E) -> Bit
     fails QubitError | E {
-  tested claim if fails { identical(self, old self) }
+  claim if fails { identical(self, old self) }
+  claim if succeeds and @qubit_count() <= small.capacity { @peek(qubit) == result }
   tested claim if succeeds { @peek(qubit) == result }
-  tested claim if 0 <= qubit < (old self).qubit_count()
-      and (old self).peek(qubit) is some(certain) {
+  claim if 0 <= qubit < (old self).qubit_count() and (old self).peek(qubit) is some(certain) {
     succeeds and result == certain and identical(self, old self)
   }
 
@@ -173,7 +181,7 @@ inline fn State.check_qubit(self, qubit: Int) fails QubitError {
 }
 
 inline fn State.check_circuit(self, circuit: [Gate]) fails QubitError {
-  tested claim succeeds == every gate in circuit { gate.fits(@qubit_count()) }
+  claim succeeds == every gate in circuit { gate.fits(@qubit_count()) }
 
   for gate in circuit { @check_gate(gate) }
 }

@@ -47,8 +47,8 @@ pub type Striped {
   // cubic time to work out, but little to carry through gates. So they're kept until a collapse.
   known_phases: List<Phases>?,
 } where turns.size == 2 * is_swapped.size and reaches.size == turns.size
-  tested claim @stripes.size == @is_swapped.size.ceil_div(cell_width)
-  tested claim every stripe in @stripes { stripe.size == @turns.size }
+  claim @stripes.size == @is_swapped.size.ceil_div(cell_width)
+  claim every stripe in @stripes { stripe.size == @turns.size }
 
 pub fn Striped.new(qubit_count: Size) -> Striped {
   Striped {
