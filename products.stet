@@ -2,7 +2,6 @@
 //
 // Rows are handled in bands of 512, so that one vector has a bit for each row of a band.
 
-import cpu/simd512
 import ./cell {
   Bits, Cell, Square, Turns, bit_of, blank, cell_width, each_set_bit, has_any, lane_of, lanes,
   no_bits, parity,
@@ -27,7 +26,6 @@ const picks_per_trip = 3
 pub simd fn Choices.new(take takers: List<Bits>) -> Choices {
   require takers.size <= max_factors
 
-  simd512.enable()
   var rows = no_bits, pick_count = 0
   for bits in takers {
     cell.or_into(edit rows, bits)
@@ -71,7 +69,6 @@ pub fn multiply_chosen(edit cells: [Cell], bands: [Choices], factors: [Cell], ed
 }
 
 simd fn multiply_sparse(edit cells: [Cell], bands: [Choices], factors: [Cell], edit flips: [Bits]) {
-  simd512.enable()
   var present: u64 = 0
   for at, factor in factors {
     present |= u64(Int(has_any(factor.x) | has_any(factor.z))) << at
@@ -105,7 +102,6 @@ const rows_prefetched = 24
 simd fn multiply_dense(edit cells: [Cell], bands: [Choices], factors: [Cell], edit flips: [Bits]) {
   require factors.size <= max_factors
 
-  simd512.enable()
   var xs: Tables = [0; table_words], zs: Tables = [0; table_words]
   for at, factor in factors {
     first = at / factors_per_table * table_size
@@ -179,7 +175,6 @@ pub fn Signs.new(take turns: List<Turns>) -> Signs { Signs { turns } }
 pub simd fn Signs.add_stripe(edit self, factors: [Cell]) {
   require factors.size <= max_factors
 
-  simd512.enable()
   var with_x: u64 = 0
   for at, left in reverse factors {
     if has_any(left.z) {
@@ -205,7 +200,6 @@ pub fn Phases.at(self, row: Size) -> Turns {
 }
 
 pub simd fn Phases.add_to(self, edit turns: [Turns]) {
-  simd512.enable()
   for lane in 0..turns.size.ceil_div(64) {
     (ones, twos) = (@ones[lane], @twos[lane])
     if (ones | twos) == 0 { continue }
@@ -223,7 +217,6 @@ pub inline fn Phases.add(edit self, rows: Bits, turns: Turns) {
 }
 
 pub simd fn Phases.add_chosen(edit self, band: Choices, signs: Signs) {
-  simd512.enable()
   for factor, rows in band.takers {
     @add(rows, signs.turns[factor])
     if not band.is_dense() { continue }

@@ -9,10 +9,8 @@
 // core can work through a stripe of its own, and a sparse row can skip the stripes that it's not
 // in.
 
-import hint
 import masks
 import parallel
-import cpu/simd512
 import ./cell {
   Bits, Cell, Turns, bit_of, blank, cell_width, each_set_bit, has_any, lane_of, lanes, no_bits,
   parity,

@@ -14,18 +14,13 @@ table Action    | turns: Turns {
 }
 
 pub simd fn Striped.apply(edit self, gate: Gate) {
-  simd512.enable()
   if not @pending.is_empty() { @settle() }
   @apply_settled(gate)
 }
 
-pub simd fn Striped.run(edit self, circuit: [Gate]) {
-  simd512.enable()
-  @apply_each(circuit.size, at => circuit[at])
-}
+pub simd fn Striped.run(edit self, circuit: [Gate]) { @apply_each(circuit.size, at => circuit[at]) }
 
 pub simd fn Striped.undo(edit self, circuit: [Gate]) {
-  simd512.enable()
   @apply_each(circuit.size, at => circuit[circuit.size - 1 - at].inverse())
 }
 

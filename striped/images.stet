@@ -26,10 +26,7 @@ fn Striped.blocks(self) -> List<Block> {
   })
 }
 
-simd fn gather(cells: [Cell], rows: [Size]) -> List<Cell> {
-  simd512.enable()
-  rows.map(row => cells[row])
-}
+simd fn gather(cells: [Cell], rows: [Size]) -> List<Cell> { rows.map(row => cells[row]) }
 
 // An operator takes a row if it has its bit in the mask that's given for that row's partner.
 fn Striped.operators(self, band_count: Size, mask_of: pure fn(Size, Size) -> Bits) -> Operators {

@@ -46,7 +46,6 @@ pub fn Striped.measure<E>(edit self, qubit: Size, flip_coin: fn() -> Bit fails E
 fn sign_of(turns: Turns) -> Bit { turns / 2 % 2 }
 
 simd fn Striped.has_xs(self, row: Size) -> Bool {
-  simd512.enable()
   var seen = no_bits
   each_stripe(@reaches[row], @stripes.size, stripe => {
     cell.or_into(edit seen, @stripes[stripe][row].x)
@@ -56,7 +55,6 @@ simd fn Striped.has_xs(self, row: Size) -> Bool {
 }
 
 simd fn Striped.eliminate(self, row: Size) -> Reading {
-  simd512.enable()
   var used = List<u32>(), reach = @reaches[row], turns = @turns[row], swaps = no_bits
   for stripe, cells in @stripes {
     if not is_within(reach, stripe) { continue }
@@ -83,7 +81,6 @@ simd fn Striped.eliminate(self, row: Size) -> Reading {
 }
 
 simd fn Striped.factor_of(self, row: Size, outcome: Bit, used: [u32]) -> Factor {
-  simd512.enable()
   var cells = List.filled(@stripes.size, blank), swaps = no_bits
   var reach = @reaches[row], turns = @turns[row] +% u8(2 * outcome)
   each_stripe(reach, @stripes.size, stripe => { cells[stripe] = @stripes[stripe][row] })

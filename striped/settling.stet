@@ -20,7 +20,6 @@ const bands_per_tile = 5
 const max_stripes_for_one_core = 6
 
 fn Striped.settle(edit self) {
-  hint.no_inline()
   if @pending.size == 1 and @stripes.size <= max_stripes_for_one_core {
     Collapse { row, pivot, factor, .. } = @pending.remove(0)
     @pending_at[pivot] = none
@@ -33,7 +32,6 @@ fn Striped.settle(edit self) {
 }
 
 simd fn Striped.settle_one(edit self, pivot: Size, exception: Size, take factor: Factor) {
-  simd512.enable()
   factor.cells[pivot / cell_width].z[lane_of(pivot)] ^= bit_of(pivot)
   for group in 0..@turns.size.ceil_div(64) {
     var takers: u64 = if exception / 64 == group { bit_of(exception) } else { 0 }
@@ -127,7 +125,6 @@ simd fn Striped.takers_in(
   words: [PivotWord],
   later_pivots: [List<u32>],
 ) -> Takers {
-  simd512.enable()
   var of_factor = @xs_on_pivots(band, words)
 
   // A measured qubit's X row may get the opposite sign to the one that single collapses would
@@ -157,7 +154,6 @@ inline fn pass_on(edit takers: [Bits], from: Size, others: [u32]) {
 
 // Returns, for each collapse, the rows of the band that are stored with an X on its pivot.
 simd fn Striped.xs_on_pivots(self, band: Size, words: [PivotWord]) -> List<Bits> {
-  simd512.enable()
   var found = List.filled(@pending.size, no_bits)
   for group in band * lanes..min((band + 1) * lanes, @turns.size.ceil_div(64)) {
     var reach: Reach = 0
@@ -182,7 +178,6 @@ simd fn Striped.xs_on_pivots(self, band: Size, words: [PivotWord]) -> List<Bits>
 
 // The factors commute, so they're sorted to put those that many rows take in the same batches.
 simd fn Striped.batches(self, takers: [Takers]) -> List<Batch> {
-  simd512.enable()
   var order: List<Size> = List.filled_by(@pending.size, at => at)
   if @pending.size > max_factors {
     var counts = List.filled(@pending.size, 0)
@@ -209,14 +204,12 @@ simd fn Striped.batches(self, takers: [Takers]) -> List<Batch> {
 
 // Returns none if none of the chosen collapses' factors reaches the stripe.
 simd fn factors_in(stripe: Size, pending: [Collapse], chosen: [Size]) -> List<Cell>? {
-  simd512.enable()
   if not chosen.any(at => is_within(pending[at].factor.reach, stripe)) { return none }
   chosen.map(at => pending[at].factor.cells[stripe])
 }
 
 // These come last in each row's product, so they don't change its sign.
 simd fn add_pivot_zs(edit cells: [Cell], stripe: Size, takers: [Takers], words: [PivotWord]) {
-  simd512.enable()
   first = words.partition_point(word => word.column / cell_width < stripe)
   end = words.partition_point(word => word.column / cell_width <= stripe)
   for band, of_band in takers {
@@ -240,7 +233,6 @@ simd fn add_pivot_zs(edit cells: [Cell], stripe: Size, takers: [Takers], words: 
 
 // Adds each factor's reach to those of the band's rows that took it.
 simd fn widen(edit reaches: [Reach], takers: [Bits], factor_reaches: [Reach]) {
-  simd512.enable()
   var common = Reach.max_value(), gained: Reach = 0, gainers = [no_bits; 64]
   for reach in reaches { common &= reach }
   for at, rows in takers {

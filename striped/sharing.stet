@@ -85,7 +85,6 @@ simd fn add_flips(edit turns: [Turns], flips: [u8]) {
 
 // These two return 1 for each row whose sign this stripe flips.
 simd fn follow(edit cells: [Cell], stripe: Size, plan: Plan) -> List<u8> {
-  simd512.enable()
   var flips = List.filled(cells.size, u8(0))
   each_step(edit cells, stripe, plan, (step, edit left, right) => {
     var swaps = no_bits
@@ -102,7 +101,6 @@ simd fn follow_carrying(
   plan: Plan,
   edit known: Phases,
 ) -> List<u8> {
-  simd512.enable()
   var flips = List.filled(cells.size, u8(0)), carried = known
   each_step(edit cells, stripe, plan, (step, edit left, right) => {
     carry(edit carried, step.action, left, right)

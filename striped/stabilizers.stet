@@ -109,7 +109,6 @@ fn Striped.work_out_phases(self) -> List<Phases> {
 simd fn Striped.spell(self, edit lines: [Text], word: Size, image_phases: Phases) {
   require lines.size <= 64
 
-  simd512.enable()
   xs = List.filled_by(@qubit_count(), qubit => @x_word(@z_row(qubit), word))
   zs = List.filled_by(@qubit_count(), qubit => @x_word(@x_row(qubit), word))
   for first in 0..lines.size by 8 {
