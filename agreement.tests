@@ -65,3 +65,15 @@ test "circuits agree whether or not they're long enough to share among the cores
 
   both.expect_same_stabilizers()
 }
+
+test "mixes of gates and measurements agree, sparse or dense" (seed: Int) {
+  var rng = random.new(seed)
+  qubit_count = 100 + rng.below(2 << rng.below(10))
+  var both = Both.new(qubit_count)
+  for _ in 0..3 {
+    both.run(random_circuit(qubit_count, rng.below(qubit_count << rng.below(4)), edit rng))
+    for _ in 0..rng.below(2 << rng.below(8)) { both.measure(rng.below(qubit_count), rng.below(2)) }
+  }
+
+  both.expect_same_stabilizers()
+}

@@ -143,8 +143,8 @@ fn Gate.moved_to(self, places: [Int]) -> Gate {
 }
 
 test "qubits behave the same in a state that threads share as they do alone" (seed: Int) {
-  qubit_count = 2560
-  second_chunk = 1639  // This is where a megabyte of rows ends.
+  qubit_count = 2600
+  second_chunk = 1280  // This is where a thread's tile of rows ends.
   places = [0, 700, second_chunk - 1, second_chunk, qubit_count - 1]
   var rng = random.new(seed), small = State.new(places.size), large = State.new(qubit_count)
   for _ in 0..30 {
@@ -156,4 +156,22 @@ test "qubits behave the same in a state that threads share as they do alone" (se
     expect large.measure(places[measured], () => coin) == small.measure(measured, () => coin)
     for qubit, place in places { expect large.peek(place) == small.peek(qubit) }
   }
+}
+
+test "flipped signs that cancel in the quick probes still make states differ" {
+  (qubit_count, is_measured) = (600, each(false, true))
+  var rng = random.new(1), flipped = State.new(qubit_count)
+  for qubit in [530, 594] {
+    flipped.run([:hadamard(qubit), :phase(qubit), :phase(qubit), :hadamard(qubit)])
+  }
+
+  circuit = random_circuit(qubit_count, 10 * qubit_count, edit rng)
+  var states = [State.new(qubit_count), flipped]
+  for edit state in states {
+    state.apply(:hadamard(0))
+    if is_measured { _ = state.measure(0, () => 1) }
+    state.run(circuit)
+  }
+
+  expect states[0] != states[1] and states[1] != states[0]
 }

@@ -24,7 +24,7 @@ fn dense_zeros(edit rng: random.Rng) -> State {
   state
 }
 
-fn try_equality_and_undo(edit rng: random.Rng) {
+fn scrambling_circuit(edit rng: random.Rng) -> List<Gate> {
   var circuit = List<Gate>()
   for _ in 0..30 {
     for qubit in 0..qubit_count {
@@ -33,6 +33,11 @@ fn try_equality_and_undo(edit rng: random.Rng) {
     }
   }
 
+  circuit
+}
+
+fn try_equality_and_undo(edit rng: random.Rng) {
+  circuit = scrambling_circuit(edit rng)
   last = qubit_count - 1
   var state = dense_zeros(edit rng), twin = State.new(qubit_count), flipped = State.new(qubit_count)
   flipped.run([:hadamard(last), :phase(last), :phase(last), :hadamard(last)])
@@ -66,8 +71,52 @@ fn try_measuring(edit rng: random.Rng) {
   check(state.measure(0, no_coin) == ones % 2, "the outcomes have even parity")
 }
 
+// After a collapse, the stabilizers' signs have to be worked out again. The flipped qubits are 64
+// apart, so that their signs cancel in the products that `==` tries first.
+fn try_equality_after_measuring(edit rng: random.Rng) {
+  var flipped = State.new(qubit_count)
+  for qubit in [qubit_count - 65, qubit_count - 1] {
+    flipped.run([:hadamard(qubit), :phase(qubit), :phase(qubit), :hadamard(qubit)])
+  }
+
+  circuit = scrambling_circuit(edit rng)
+  var states = [dense_zeros(edit rng), State.new(qubit_count), flipped]
+  for edit each in states { each.run(circuit) }
+  check(states[2] != states[0], "two flipped qubits make a different state")
+
+  for edit each in states {
+    for qubit in 0..3 { _ = each.measure(qubit, () => 1) }
+  }
+
+  check(states[0] == states[1], "equal states are still equal after the same outcomes")
+  check(states[2] != states[0], "a few measurements don't hide two flipped qubits")
+}
+
+// A row only notes which of the first 64 stripes it reaches, so these qubits lie around their end.
+fn try_many_stripes(edit rng: random.Rng) {
+  places = [0, 32_767, 32_768, 33_279, 33_280]
+  var small = State.new(places.size), large = State.new(33_281)
+  for _ in 0..200 {
+    for _ in 0..rng.below(3) {
+      a = rng.below(places.size)
+      b = (a + 1 + rng.below(places.size - 1)) % places.size
+      small.run([:hadamard(a), :phase(b), :cnot(a, b)])
+      large.run([:hadamard(places[a]), :phase(places[b]), :cnot(places[a], places[b])])
+    }
+
+    (measured, coin) = (rng.below(places.size), rng.below(2))
+    outcome = small.measure(measured, () => coin)
+    check(large.measure(places[measured], () => coin) == outcome, "idle qubits change no outcome")
+    for qubit, place in places {
+      check(large.peek(place) == small.peek(qubit), "idle qubits change no odds")
+    }
+  }
+}
+
 fn main() {
   var rng = random.new(1)
   try_equality_and_undo(edit rng)
   try_measuring(edit rng)
+  try_equality_after_measuring(edit rng)
+  try_many_stripes(edit rng)
 }
