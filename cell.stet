@@ -22,6 +22,9 @@ pub const blank = Cell { x: no_bits, z: no_bits }
 // product find its sign with one mask for each word, and one bit count for the whole row.
 pub type Turns = u8
 
+// A table stores its turns reduced, so that the same row is always the same bytes.
+pub fn add_turns(edit stored: Turns, more: Turns) { stored = (stored +% more) % 4 }
+
 pub fn lane_of(column: Size) -> Int { column / 64 % lanes }
 
 pub fn bit_of(column: Size) -> u64 { u64(1) << (column % 64) }

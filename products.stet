@@ -206,7 +206,7 @@ pub simd fn Phases.add_to(self, edit turns: [Turns]) {
 
     var added = [Turns(0); 64]
     for row in 0..64 { added[row] = u8((ones >> row) % 2 + 2 * ((twos >> row) % 2)) }
-    for row, edit each in turns.chunk_up_to(lane, 64) { each +%= added[row] }
+    for row, edit each in turns.chunk_up_to(lane, 64) { cell.add_turns(edit each, added[row]) }
   }
 }
 

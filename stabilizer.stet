@@ -202,22 +202,22 @@ spec fn State.follows_gate(self, before: State, gate: Gate) -> Bool {
   identical(self, before.after(gate))
 }
 
-fn State.after(self, gate: Gate) -> State {
-  var next = self
-  match edit next.table {
+fn State.after(take self, gate: Gate) -> State {
+  match edit @table {
     :small(rows) => apply_small(edit rows, gate)
     :large(rows) => rows.apply(gate)
   }
 
-  next
+  self
 }
 
 // Whether this is what the circuit's first `count` gates make of `start`.
 pub spec fn State.follows_gates(self, start: State, circuit: [Gate], count: Int) -> Bool {
-  decreases count
+  count <= circuit.size and identical(self, start.after_each(circuit[..max(count, 0)]))
+}
 
-  if count <= 0 { return identical(self, start) }
-  count <= circuit.size and any before: State {
-    before.follows_gates(start, circuit, count - 1) and @follows_gate(before, circuit[count - 1])
-  }
+fn State.after_each(self, circuit: [Gate]) -> State {
+  var next = self
+  for gate in circuit { next = next.after(gate) }
+  next
 }

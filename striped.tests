@@ -79,3 +79,17 @@ test "the phases that gates carry along are those that can be worked out" {
   table.undo(random_circuit(qubit_count, 500, edit rng))
   expect table.known_phases == table.work_out_phases()
 }
+
+test "a shared circuit leaves the very table that its gates leave one at a time" {
+  (qubit_count, is_measured) = (1540, each(false, true))
+  var rng = random.new(1), whole = Striped.new(qubit_count)
+  whole.apply(:hadamard(0))
+  if is_measured { _ = whole.measure(0, () => 1) }
+
+  var singly = copy whole
+  circuit = random_circuit(qubit_count, 12 * qubit_count, edit rng)
+  expect whole.is_worth_sharing(circuit.size)
+  whole.run(circuit)
+  for gate in circuit { singly.apply(gate) }
+  expect whole == singly
+}

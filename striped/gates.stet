@@ -75,7 +75,8 @@ inline fn Striped.break_down(edit self, gate: Gate, act: fn(edit Striped, Action
 
 // Does the part of a product that isn't in the stripes.
 inline fn Striped.note_product(edit self, row: Int, factor: Int, extra: Turns) {
-  @turns[row] +%= @turns[factor] +% extra
+  more = @turns[factor] +% extra
+  cell.add_turns(edit @turns[row], more)
   @reaches[row] |= @reaches[factor]
 }
 

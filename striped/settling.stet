@@ -46,7 +46,7 @@ simd fn Striped.settle_one(edit self, pivot: Size, exception: Size, take factor:
         @stripes[stripe][row].multiply(factor.cells[stripe], edit swaps)
       })
 
-      @turns[row] +%= factor.turns +% 2 * parity(swaps)
+      cell.add_turns(edit @turns[row], factor.turns +% 2 * parity(swaps))
       @reaches[row] |= factor.reach
     })
   }

@@ -80,7 +80,7 @@ fn Striped.carry_out(edit self, plan: Plan) {
 simd fn add_flips(edit turns: [Turns], flips: [u8]) {
   require flips.size == turns.size
 
-  for row, count in flips { turns[row] +%= count +% count }
+  for row, count in flips { cell.add_turns(edit turns[row], count +% count) }
 }
 
 // These two return 1 for each row whose sign this stripe flips.

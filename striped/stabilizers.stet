@@ -40,11 +40,7 @@ fn Striped.has_same_stabilizers(self, other: Striped) -> Bool {
 
 // Undoing a circuit restores the very same rows, so that common case needs no products.
 fn Striped.has_same_rows(self, other: Striped) -> Bool {
-  if @is_swapped != other.is_swapped { return false }
-  for row, turns in @turns {
-    if turns % 4 != other.turns[row] % 4 { return false }
-  }
-
+  if @is_swapped != other.is_swapped or @turns != other.turns { return false }
   not parallel.filled_by(@stripes.size, at => @stripes[at] == other.stripes[at]).has(false)
 }
 
@@ -61,13 +57,13 @@ fn Striped.x_word(self, row: Size, word: Size) -> u64 {
   @stripes[word / lanes][row].x[word % lanes]
 }
 
+// Probe k is the product of stabilizers k, k + 64, k + 128 and so on.
 fn Striped.folded_xs(self, row: Size) -> Bits {
   var sum = no_bits
-  each_stripe(
-    @reaches[row],
-    @stripes.size,
-    stripe => cell.xor_into(edit sum, @stripes[stripe][row].x),
-  )
+  each_stripe(@reaches[row], @stripes.size, stripe => {
+    cell.xor_into(edit sum, @stripes[stripe][row].x)
+  })
+
   var folded = no_bits
   folded[0] = cell.xor_of_lanes(sum)
   folded
