@@ -44,40 +44,66 @@ control is its target.
 
 ## How it works
 Each row of the tableau has an X bit and a Z bit for every qubit, and a sign. A product of two rows
-takes three xors and a mask for each 64 qubits, and then one bit count for its sign (pauli.stet). The
-tableau is kept for the circuit's inverse, so that a gate is at most two such products
-(tableau.stet). Large measurements and comparisons use all of the cores.
+takes three xors and a mask for each 64 qubits, and then one bit count for its sign (cell.stet). The
+tableau is kept for the circuit's inverse, so that a gate is at most two such products.
+- Up to 16 qubits fit in a tableau that allocates nothing (small.stet).
+- A larger one is stored in stripes of 512 columns (striped.stet). Sparse rows skip most stripes.
+- An undetermined measurement answers at once, but its collapse waits for the next gate, so that
+  hundreds can share one pass over the table (striped/measuring.stet).
+- Those passes and `==` multiply by 64 rows at a time, from tables of their sums (products.stet).
 
-These times are from bench/main.stet, on thoroughly scrambled states and four x86-64 cores.
+Large circuits, collapses and comparisons use all of the cores. So it's fastest to give `run` a whole
+circuit, and to take measurements together. Straight after a measurement, `==` and `stabilizers()`
+may need memory for a copy of the state.
+
+These times are from bench/main.stet, on thoroughly scrambled states and four cores with AVX-512.
 
 | | Word operations | 1,000 qubits | 5,000 | 10,000 |
 |-|-|-:|-:|-:|
-| A gate | n/64 | 20 ns | 100 ns | 450 ns |
-| A certain measurement | n/64 | 13 ns | 140 ns | 340 ns |
-| An undetermined measurement | n²/64 | 19 µs | 200 µs | 800 µs |
-| `==`, on equal states with different rows | n³/64 | 7 ms | 0.4 s | 3.2 s |
-| `stabilizers()` | n³/64 | 4 ms | 0.5 s | 1.9 s |
+| A gate, in a long circuit | n/64 | 16 ns | 42 ns | 82 ns |
+| A certain measurement | n/64 | 45 ns | 85 ns | 150 ns |
+| An undetermined measurement, among many | n²/64 | 2 µs | 7 µs | 16 µs |
+| `==`, on equal states with different rows | n³/64 | 1.3 ms | 26 ms | 160 ms |
+| `stabilizers()` | n² | 0.2 ms | 5 ms | 16 ms |
+
+Once a state has collapsed, the last two each take longer by about the time shown for `==`.
+
+bench/experiments/main.stet runs four whole experiments, and peaks at 175 MiB.
+
+| Experiment | Time |
+|-|-:|
+| 40 runs of a distance-51 surface code, of 51 rounds each | 0.75 s |
+| 200 random layers on 5,000 qubits, measuring a tenth of them after each | 0.5 s |
+| Scrambling, comparing, listing, undoing and measuring 10,000 qubits | 0.65 s |
+| Ten million teleportations | 0.19 s |
 
 ## What's proved
-These hold for any number of qubits and any circuit. The first three are stated in proved.stet.
-- Measuring a qubit twice in succession gives the same answer.
+These hold for any number of qubits and any circuit.
 - If `peek` says that an outcome is certain, `measure` returns it, flips no coin and changes nothing.
   Otherwise it flips the coin once, and returns what that gave.
-- Running gates and then undoing them restores every bit and sign, and `==` says so.
 - A gate or a qubit is refused exactly when it's invalid. A call that fails, even for a circuit's
   last gate or because the coin failed, leaves the state as it was.
+
+These are proved for up to 16 qubits, and only tested for more.
+- Measuring a qubit twice in succession gives the same answer.
 - The rows always form a valid tableau. Each has a real sign, and anticommutes with just the other
   row of its own qubit.
 
-The proofs cover calls that return. Some of the package's own indexes and row sizes are checked at
-run time.
+The rules that span several calls are stated in proved.stet. The proofs cover calls that return.
+Many of the package's own indexes and sizes are checked at run time.
 
 ## What's only tested
-That the answers are those of quantum mechanics is only tested. This covers what each gate and
-measurement does to the state, which outcomes `peek` calls certain, `stabilizers()`, and `==` between
-states whose rows differ. The tests compare:
+That running gates and then undoing them restores an equal state is only tested, and so is that `run`
+does what its gates would do one at a time.
+
+That the answers are those of quantum mechanics is only tested too. This covers what each gate and
+measurement does to the state, which outcomes `peek` calls certain, `stabilizers()` and `==`. The
+tests compare:
 - all of those with a full list of exact amplitudes, on up to 5 qubits
 - measurements and stabilizers with Aaronson and Gottesman's algorithm, written a bit at a time, on
   up to 257 qubits
-- row products with the Pauli multiplication table, on up to 1,500 qubits
-- measurements and `==` with known answers, on 5,000 qubits
+- rows, measurements, stabilizers and `==` with the tableau in plain/, which works a row at a time
+  and is proved to stay valid, on up to 1,540 qubits
+- that tableau's row products with the Pauli multiplication table, on up to 1,500 qubits
+- measurements and `==` with known answers, on 5,000 qubits, and measurements on 33,281
+- the four experiments' answers with those that the plain tableau gave
