@@ -86,6 +86,7 @@ pub inline fn Small.collapse(edit self, qubit: Qubit, outcome: Bit) {
   factor = Row { bits: measured.bits ^ z_on(pivot), turns: measured.turns +% u32(2 * outcome) }
   proof factor_anticommutes(@rows[..@qubit_count], qubit, pivot, outcome, factor)
   for at, edit rows in @rows[..@qubit_count] {
+    // The prover can find this by itself, but it says what the loop is for.
     invariant every i in 0..@qubit_count {
       if i < at {
         is_rotated(@rows[i].x, (old @rows)[i].x, factor)

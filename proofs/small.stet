@@ -25,7 +25,6 @@ proof fn sign_is_linear(a: u32, b: u32, other: u32) {
     == ((other >> capacity) & a) ^ ((other >> capacity) & b) by bits
 
   parity_of_xor((a >> capacity) & other, (b >> capacity) & other)
-  parity_of_xor((other >> capacity) & a, (other >> capacity) & b)
 }
 
 proof fn product_anticommutes(product: Row, left: Row, right: Row) {
@@ -36,8 +35,6 @@ proof fn product_anticommutes(product: Row, left: Row, right: Row) {
   claim every other: u32 {
     flips_sign(product.bits, other)
       == (flips_sign(left.bits, other) != flips_sign(right.bits, other))
-  } by {
-    sign_is_linear(left.bits, right.bits, other)
   }
 
   claim every other: u32 {
@@ -48,10 +45,6 @@ proof fn product_anticommutes(product: Row, left: Row, right: Row) {
   }
 }
 
-proof fn xor_stays_within(a: u32, b: u32, count: Count) {
-  claim if is_within(a, count) and is_within(b, count) { is_within(a ^ b, count) } by bits
-}
-
 proof fn product_stays_within(product: Row, left: Row, right: Row, count: Count) {
   require is_product(product, left, right),
     is_within(left.bits, count),
@@ -60,8 +53,6 @@ proof fn product_stays_within(product: Row, left: Row, right: Row, count: Count)
   about is_product(product, left, right), is_within(product.bits, count)
 
   claim is_within(product.bits, count)
-
-  xor_stays_within(left.bits, right.bits, count)
 }
 
 proof fn signs_of_singles(i: Qubit, j: Qubit, count: Count) {
@@ -140,8 +131,6 @@ proof fn outcome_is_fixed(after: Row, measured: Row, pivot: Qubit, outcome: Bit,
 
   sign_is_linear(measured.bits, z_on(pivot), measured.bits)
   sign_with_z(measured.bits, pivot, capacity)
-  bits = measured.bits
-  prove (bits ^ (bits ^ z_on(pivot))) & x_mask == 0 by bits
 }
 
 proof fn cnot_keeps_tableau(after: [Rows], before: [Rows], control: Qubit, target: Qubit) {
