@@ -53,8 +53,8 @@ tableau is kept for the circuit's inverse, so that a gate is at most two such pr
 - Those passes and `==` multiply by 64 rows at a time, from tables of their sums (products.stet).
 
 Large circuits, collapses and comparisons use all of the cores. So it's fastest to give `run` a whole
-circuit, and to take measurements together. Straight after a measurement, `==` and `stabilizers()`
-may need memory for a copy of the state.
+circuit, and to take measurements together. While collapses wait, `peek` and `measure` may take a row
+product for each, and `==` and `stabilizers()` need memory for a copy of the state.
 
 These times are from bench/main.stet, on thoroughly scrambled states and four cores with AVX-512.
 
