@@ -66,6 +66,40 @@ test "circuits agree whether or not they're long enough to share among the cores
   both.expect_same_stabilizers()
 }
 
+data OutOfCoins {}
+
+fn Both.expect_refusals(edit self, edit rng: random.Rng) {
+  qubit_count = @plain.qubit_count()
+  circuit = random_circuit(qubit_count, 20, edit rng)
+  expect @fast.run(circuit + [Gate.cnot(1, 1)]) fails :controls_itself(1)
+  expect @fast.undo([Gate.phase(-1)] + circuit) fails :no_such_qubit(-1)
+  expect @fast.apply(:cnot(0, qubit_count)) fails :no_such_qubit(_)
+  expect @fast.measure(qubit_count, () => 0) fails :no_such_qubit(_)
+  for qubit in 0..qubit_count by 7 {
+    if @plain.certain_outcome(qubit) is some(certain) {
+      expect @fast.measure(qubit, () => fail OutOfCoins {}) == certain
+    } else {
+      expect @fast.measure(qubit, () => fail OutOfCoins {}) fails OutOfCoins {}
+    }
+  }
+}
+
+test "refused calls and failed coins change nothing while collapses wait" {
+  (qubit_count, gates_per_qubit) = (each(128, 600), each(2, 12))
+  var rng = random.new(1), both = Both.new(qubit_count)
+  both.run(random_circuit(qubit_count, gates_per_qubit * qubit_count, edit rng))
+  for measurement_count in [1, 10, 60] {
+    for _ in 0..measurement_count { both.measure(rng.below(qubit_count), rng.below(2)) }
+    before = both.fast
+    both.expect_refusals(edit rng)
+    expect both.fast == before
+    both.expect_same_stabilizers()
+  }
+
+  both.run(random_circuit(qubit_count, qubit_count, edit rng))
+  for qubit in 0..qubit_count { both.measure(qubit, rng.below(2)) }
+}
+
 test "mixes of gates and measurements agree, sparse or dense" (seed: Int) {
   var rng = random.new(seed)
   qubit_count = 100 + rng.below(2 << rng.below(10))

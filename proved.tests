@@ -1,12 +1,8 @@
 import random
 import ./tests/circuits { random_circuit }
 
-test "the rules hold on real states, both small and large" (seed: Int) {
-  var rng = random.new(seed)
-  qubit_count = 1 + rng.below(32)
-  var state = State.new(qubit_count)
-  state.run(random_circuit(qubit_count, 4 * qubit_count, edit rng))
-
+fn expect_rules(edit state: State, edit rng: random.Rng) {
+  qubit_count = state.qubit_count()
   (first, second) = measure_twice(edit state, rng.below(qubit_count), (rng.below(2), rng.below(2)))
   expect first == second
 
@@ -21,4 +17,26 @@ test "the rules hold on real states, both small and large" (seed: Int) {
   expect count_flips(edit state, qubit, rng.below(2)) == Int(certain is none)
   expect run_and_undo(edit state, [:hadamard(0), :phase(qubit_count)]) fails :no_such_qubit(_)
   expect run_and_undo(edit state, random_circuit(qubit_count, 30, edit rng))
+}
+
+test "the rules hold on real states, both small and large" (seed: Int) {
+  var rng = random.new(seed)
+  qubit_count = 1 + rng.below(32)
+  var state = State.new(qubit_count)
+  state.run(random_circuit(qubit_count, 4 * qubit_count, edit rng))
+  expect_rules(edit state, edit rng)
+}
+
+// The 64th collapse makes a table of this size apply them all, so the counts lie on each side of
+// it.
+test "the rules hold while collapses wait, and as they're applied" {
+  (qubit_count, collapse_count) = (each(128, 200), each(1, 20, 62, 63, 64))
+  var rng = random.new(collapse_count), state = State.new(qubit_count), flips = 0
+  state.run(random_circuit(qubit_count, 10 * qubit_count, edit rng))
+  for qubit in 0..qubit_count {
+    if flips < collapse_count { flips += count_flips(edit state, qubit, rng.below(2)) }
+  }
+
+  expect flips == collapse_count
+  expect_rules(edit state, edit rng)
 }

@@ -45,6 +45,16 @@ test "a circuit with a bad gate changes nothing" {
   expect state == State.new(2)
 }
 
+test "a circuit with two bad gates reports the first as it's written, even when it's being undone" {
+  qubit_count = each(2, 17, 600)
+  var state = State.new(qubit_count)
+  circuit: List<Gate> = [:hadamard(0), :cnot(1, 1), :phase(0), :hadamard(qubit_count)]
+  expect state.run(circuit) fails :controls_itself(1)
+  expect state.undo(circuit) fails :controls_itself(1)
+  expect state.run(circuit.reversed()) fails :no_such_qubit(named) and named == qubit_count
+  expect state.undo(circuit.reversed()) fails :no_such_qubit(named) and named == qubit_count
+}
+
 test "one flip settles both halves of a Bell pair" {
   coin: Bit = each(0, 1)
   var state = prepared(130, [:hadamard(3), :cnot(3, 129)]), flips = 0
