@@ -3,6 +3,8 @@
 
 import masks
 
+part proofs/cell
+
 pub const lanes = 8
 pub const cell_width = 64 * lanes
 
@@ -40,16 +42,27 @@ pub inline fn each_set_bit(mask: u64, visit: fn(masks.Lane64)) {
 }
 
 pub inline fn xor_into(edit bits: Bits, other: Bits) {
+  claim bits == xor(old bits, other)
+
   for lane in 0..lanes { bits[lane] ^= other[lane] }
 }
 
 pub inline fn or_into(edit bits: Bits, other: Bits) {
+  claim bits == either(old bits, other)
+
   for lane in 0..lanes { bits[lane] |= other[lane] }
 }
 
-pub inline fn has_any(bits: Bits) -> Bool { busy_lanes(bits) != 0 }
+pub inline fn has_any(bits: Bits) -> Bool {
+  claim result == (bits != no_bits)
+
+  busy_lanes(bits) != 0
+}
 
 inline fn busy_lanes(bits: Bits) -> u64 {
+  claim result < 1 << lanes
+  claim every lane in 0..lanes { has_bit(result, lane) == (bits[lane] != 0) }
+
   var busy: u64 = 0
   for lane in 0..lanes {
     busy |= if bits[lane] != 0 { u64(1) << lane } else { 0 }
@@ -59,6 +72,11 @@ inline fn busy_lanes(bits: Bits) -> u64 {
 }
 
 pub inline fn first_set(bits: Bits) -> Size? {
+  claim (result is none) == (bits == no_bits)
+  claim if result is some(first) {
+    has(bits, first) and every at in 0..first { not has(bits, at) }
+  }
+
   lane = busy_lanes(bits).trailing_zeros()
   64 * lane + (try bits.get(lane)).trailing_zeros()
 }
@@ -80,7 +98,12 @@ pub inline fn xor_of_lanes(bits: Bits) -> u64 {
 }
 
 // Returns 1 if an odd number of the bits are set, and otherwise 0.
-pub inline fn parity(bits: Bits) -> u8 { u8(xor_of_lanes(bits).count_ones() % 2) }
+pub inline fn parity(bits: Bits) -> u8 {
+  claim result == Int(is_odd(bits))
+
+  proof parity_of_lanes(bits)
+  u8(xor_of_lanes(bits).count_ones() % 2)
+}
 
 pub inline fn Cell.prefetch(self) {
   @x.prefetch(0)
@@ -88,6 +111,8 @@ pub inline fn Cell.prefetch(self) {
 }
 
 pub inline fn Cell.xor(edit self, other: Cell) {
+  claim self == (old self).plus(other)
+
   xor_into(edit @x, other.x)
   xor_into(edit @z, other.z)
 }
@@ -97,7 +122,11 @@ pub inline fn Cell.xor(edit self, other: Cell) {
 // Each X on the right has to move past the Z that its qubit has on the left, and each such swap
 // flips the sign. Only the parity of their number matters, so their mask is xored into `swaps`.
 pub inline fn Cell.multiply(edit self, right: Cell, edit swaps: Bits) {
+  claim self == (old self).plus(right)
+  claim is_odd(swaps) == (is_odd(old swaps) != (old self).flips(right))
+
   for lane in 0..lanes { swaps[lane] ^= @z[lane] & right.x[lane] }
+  prove swaps == xor(old swaps, both(@z, right.x))
   @xor(right)
 }
 
@@ -108,20 +137,130 @@ pub const empty_square: Square = [0; 64]
 
 // It exchanges the corners of ever smaller squares.
 pub inline fn transpose(edit square: Square) {
+  claim every row in 0..64 {
+    every column in 0..64 {
+      has_bit(square[row], column) == has_bit((old square)[column], row)
+    }
+  }
+
   exchange_corners(edit square, 32, 0x0000_0000_ffff_ffff)
   exchange_corners(edit square, 16, 0x0000_ffff_0000_ffff)
   exchange_corners(edit square, 8, 0x00ff_00ff_00ff_00ff)
   exchange_corners(edit square, 4, 0x0f0f_0f0f_0f0f_0f0f)
   exchange_corners(edit square, 2, 0x3333_3333_3333_3333)
   exchange_corners(edit square, 1, 0x5555_5555_5555_5555)
+  proof all_digits_transpose(square, old square)
 }
 
 inline fn exchange_corners(edit square: Square, side: masks.Lane64, low_columns: u64) {
+  proved require are_low_columns(low_columns, side)
+  claim is_exchanged(square, old square, side)
+
   before = square
   for row in 0..64 {
-    (own, other) = (before[row], before[row ^ side])
-    upper = (own & low_columns) | ((other & low_columns) <<% side)
-    lower = (own & ~low_columns) | ((other >> side) & low_columns)
-    square[row] = if (row & side) == 0 { upper } else { lower }
+    invariant every done in 0..row {
+      square[done] == exchanged(before[done], before[done ^ side], done, side, low_columns)
+    }
+
+    square[row] = exchanged(before[row], before[row ^ side], row, side, low_columns)
   }
+
+  prove every row in 0..64 {
+    every column in 0..64 { is_exchanged_at(square, before, side, row, column) }
+  } by {
+    exchange_moves_bit(before[row], before[row ^ side], row, column, side, low_columns)
+  }
+}
+
+inline fn exchanged(own: u64, other: u64, row: Int, side: masks.Lane64, low_columns: u64) -> u64 {
+  upper = (own & low_columns) | ((other & low_columns) <<% side)
+  lower = (own & ~low_columns) | ((other >> side) & low_columns)
+  if (row & side) == 0 { upper } else { lower }
+}
+
+// The claims are written in these terms.
+
+pub spec fn has(bits: Bits, at: Int) -> Bool {
+  opaque
+
+  0 <= at < cell_width and has_bit(bits[at / 64], at % 64)
+}
+
+pub spec fn xor(a: Bits, b: Bits) -> Bits {
+  opaque
+
+  [
+    a[0] ^ b[0],
+    a[1] ^ b[1],
+    a[2] ^ b[2],
+    a[3] ^ b[3],
+    a[4] ^ b[4],
+    a[5] ^ b[5],
+    a[6] ^ b[6],
+    a[7] ^ b[7],
+  ]
+}
+
+pub spec fn both(a: Bits, b: Bits) -> Bits {
+  opaque
+
+  [
+    a[0] & b[0],
+    a[1] & b[1],
+    a[2] & b[2],
+    a[3] & b[3],
+    a[4] & b[4],
+    a[5] & b[5],
+    a[6] & b[6],
+    a[7] & b[7],
+  ]
+}
+
+pub spec fn either(a: Bits, b: Bits) -> Bits {
+  opaque
+
+  [
+    a[0] | b[0],
+    a[1] | b[1],
+    a[2] | b[2],
+    a[3] | b[3],
+    a[4] | b[4],
+    a[5] | b[5],
+    a[6] | b[6],
+    a[7] | b[7],
+  ]
+}
+
+// Whether an odd number of the bits are set.
+pub spec fn is_odd(bits: Bits) -> Bool {
+  opaque
+
+  is_odd_up_to(bits, lanes)
+}
+
+spec fn is_odd_up_to(bits: Bits, end: Int) -> Bool {
+  0 < end <= lanes and is_odd_up_to(bits, end - 1) != has_odd_count(bits[end - 1])
+}
+
+spec fn has_odd_count(word: u64) -> Bool {
+  opaque
+
+  word.count_ones() % 2 == 1
+}
+
+// The bits of a product.
+pub spec fn Cell.plus(self, other: Cell) -> Cell {
+  Cell { x: xor(@x, other.x), z: xor(@z, other.z) }
+}
+
+// Whether an odd number of qubits have a Z here and an X on the right.
+pub spec fn Cell.flips(self, right: Cell) -> Bool { is_odd(both(@z, right.x)) }
+
+// Just the bit that this column has in its cell.
+pub spec fn single(column: Size) -> Bits {
+  opaque
+
+  var bits = no_bits
+  bits[lane_of(column)] = bit_of(column)
+  bits
 }
