@@ -1,0 +1,197 @@
+// What a tableau's rows mean. It's only for claims, and shares no code with the tables that it
+// describes.
+//
+// A state is U|0…0⟩ for some circuit U. Its model is a list of operators, in which qubit q has
+// U†XU at 2q and U†ZU at 2q + 1.
+
+import ./cell { Cell, blank, cell_width, has, no_bits, single }
+import ./stabilizer { Bit, Gate }
+
+part proofs/model
+
+// The operator i^phase X^x Z^z, with a cell for each 512 columns.
+pub spec data Pauli { cells: List<Cell>, phase: Int }
+
+pub spec fn Pauli.cell(self, at: Int) -> Cell { @cells.get(at) else blank }
+
+pub spec fn Pauli.has_x(self, column: Int) -> Bool {
+  opaque
+
+  column >= 0 and has(@cell(column / cell_width).x, column % cell_width)
+}
+
+pub spec fn Pauli.has_z(self, column: Int) -> Bool {
+  opaque
+
+  column >= 0 and has(@cell(column / cell_width).z, column % cell_width)
+}
+
+pub spec fn Pauli.has_no_xs(self) -> Bool {
+  opaque
+
+  every at in 0..@cells.size { @cells[at].x == no_bits }
+}
+
+pub spec fn Pauli.has_width(self, width: Int) -> Bool { @cells.size == width and 0 <= @phase < 4 }
+
+pub spec fn identity(width: Int) -> Pauli {
+  opaque
+
+  claim width < 0 or result.has_width(width)
+  claim result.phase == 0 and every at in 0..result.cells.size { result.cells[at] == blank }
+
+  Pauli { cells: range_list(0, width).map(_ => blank), phase: 0 }
+}
+
+pub spec fn x_on(column: Size, width: Size) -> Pauli {
+  alone(Cell { x: single(column), z: no_bits }, column / cell_width, width)
+}
+
+pub spec fn z_on(column: Size, width: Size) -> Pauli {
+  alone(Cell { x: no_bits, z: single(column) }, column / cell_width, width)
+}
+
+pub spec fn alone(bits: Cell, place: Int, width: Size) -> Pauli {
+  opaque
+
+  claim result.has_width(width) and result.phase == 0
+  claim every at in 0..width {
+    result.cells[at] == if at == place { bits } else { blank }
+  }
+
+  Pauli { cells: range_list(0, width).map(at => if at == place { bits } else { blank }), phase: 0 }
+}
+
+// Multiplies by a power of i.
+pub spec fn Pauli.turned(self, turns: Int) -> Pauli {
+  Pauli { cells: @cells, phase: (@phase + turns).floor_mod(4) }
+}
+
+// Each X on the right moves past any Z that its qubit has on the left, which flips the sign.
+pub spec fn Pauli.times(self, right: Pauli) -> Pauli {
+  opaque
+
+  claim result.has_width(@cells.size)
+
+  Pauli {
+    cells: range_list(0, @cells.size).map(at => @cells[at].plus(right.cell(at))),
+    phase: (@phase + right.phase + 2 * Int(flips(@cells, right.cells))).floor_mod(4),
+  }
+}
+
+// Whether an odd number of qubits have a Z on the left and an X on the right.
+pub spec fn flips(left: [Cell], right: [Cell]) -> Bool {
+  opaque
+
+  flips_up_to(left, right, left.size)
+}
+
+pub spec fn flips_up_to(left: [Cell], right: [Cell], end: Int) -> Bool {
+  if end <= 0 or end > left.size or end > right.size { return false }
+  flips_up_to(left, right, end - 1) != left[end - 1].flips(right[end - 1])
+}
+
+pub spec fn anticommute(a: Pauli, b: Pauli) -> Bool {
+  flips(a.cells, b.cells) != flips(b.cells, a.cells)
+}
+
+// Whether a textbook would write its sign as + or -, and not as +i or -i.
+pub spec fn Pauli.is_hermitian(self) -> Bool { (@phase % 2 == 1) == flips(@cells, @cells) }
+
+// What measuring this operator gives on |0…0⟩. Every Z is +1 there, so a row of Zs gives its own
+// sign. With an X in it, it gives either answer half of the time.
+pub spec fn Pauli.outcome(self) -> Bit? {
+  if not @has_no_xs() { none } else if @phase < 2 { 0 } else { 1 }
+}
+
+pub spec fn width_for(qubit_count: Int) -> Int { (qubit_count + cell_width - 1) / cell_width }
+
+// Whether it has no bits but those of that many qubits.
+pub spec fn Pauli.acts_within(self, qubit_count: Int) -> Bool {
+  opaque
+
+  every column in qubit_count..cell_width * @cells.size {
+    not @has_x(column) and not @has_z(column)
+  }
+}
+
+pub spec fn Pauli.fits(self, qubit_count: Int) -> Bool {
+  @has_width(width_for(qubit_count)) and @acts_within(qubit_count)
+}
+
+// The same qubit's other row.
+pub spec fn partner_of(row: Int) -> Int {
+  if row % 2 == 0 { row + 1 } else { row - 1 }
+}
+
+// The rows relate to each other as the Xs and Zs that they came from do. Each has a real sign, and
+// anticommutes with its own qubit's other row and no others.
+pub spec fn is_tableau(rows: [Pauli]) -> Bool {
+  opaque
+
+  rows.size % 2 == 0
+    and (every i in 0..rows.size { rows[i].fits(rows.size / 2) and rows[i].is_hermitian() })
+    and every i in 0..rows.size {
+      every j in 0..rows.size { anticommute(rows[i], rows[j]) == (j == partner_of(i)) }
+    }
+}
+
+// The model of |0…0⟩, whose circuit does nothing.
+pub spec fn start(qubit_count: Size) -> [Pauli] {
+  range_list(0, 2 * qubit_count).map(row => starting_row(row, qubit_count))
+}
+
+pub spec fn starting_row(row: Int, qubit_count: Size) -> Pauli {
+  if not 0 <= row < 2 * qubit_count { return identity(0) }
+  if row % 2 == 0 {
+    x_on(row / 2, width_for(qubit_count))
+  } else {
+    z_on(row / 2, width_for(qubit_count))
+  }
+}
+
+// A gate G turns each row U†PU into U†(G†PG)U.
+pub spec fn after_gate(rows: [Pauli], gate: Gate) -> [Pauli] {
+  opaque
+
+  claim result.size == rows.size
+
+  if not gate.fits(rows.size / 2) { return rows }
+  match gate {
+    // H exchanges X and Z.
+    :hadamard(qubit) =>
+      rows.with_item_at(2 * qubit, rows[2 * qubit + 1]).with_item_at(2 * qubit + 1, rows[2 * qubit])
+
+    // S†XS is -iXZ, and SXS† is +iXZ.
+    :phase(qubit) => multiplied(rows, 2 * qubit, 2 * qubit + 1, 3)
+    :inverse_phase(qubit) => multiplied(rows, 2 * qubit, 2 * qubit + 1, 1)
+
+    // An X spreads from the control to the target, and a Z from the target to the control.
+    :cnot(control, target) =>
+      multiplied(multiplied(rows, 2 * control, 2 * target, 0), 2 * target + 1, 2 * control + 1, 0)
+  }
+}
+
+// Multiplies one row by another, and by a power of i.
+pub spec fn multiplied(rows: [Pauli], row: Int, factor: Int, turns: Int) -> [Pauli] {
+  claim result.size == rows.size
+
+  if not (0 <= row < rows.size and 0 <= factor < rows.size) { return rows }
+  rows.with_item_at(row, rows[row].times(rows[factor]).turned(turns))
+}
+
+// Applies the circuit's first `count` gates one at a time.
+pub spec fn after_gates(rows: [Pauli], circuit: [Gate], count: Int) -> [Pauli] {
+  claim result.size == rows.size
+
+  if not 0 < count <= circuit.size { return rows }
+  after_gate(after_gates(rows, circuit, count - 1), circuit[count - 1])
+}
+
+// Applies the inverses of the circuit's last `count` gates, from the last one back.
+pub spec fn after_inverses(rows: [Pauli], circuit: [Gate], count: Int) -> [Pauli] {
+  claim result.size == rows.size
+
+  if not 0 < count <= circuit.size { return rows }
+  after_gate(after_inverses(rows, circuit, count - 1), circuit[circuit.size - count].inverse())
+}
