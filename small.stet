@@ -1,7 +1,10 @@
 // The tableau of a few qubits, whose rows are one word each. It allocates nothing.
+import ./cell { Cell }
+import ./model { Pauli }
 import ./stabilizer { Bit }
 
 part proofs/small
+part proofs/small_model
 
 pub const capacity = 16
 
@@ -37,9 +40,12 @@ pub type Small { pub readonly qubit_count: Count, rows: [Rows; capacity] }
   claim is_tableau(@rows[..@qubit_count])
 
 pub inline fn Small.new(qubit_count: Count) -> Small {
+  claim result.qubit_count == qubit_count and result.model() == model.start(qubit_count)
+
   var rows = [Rows { x: Row { bits: 0 }, z: Row { bits: 0 } }; capacity]
   for qubit in 0..qubit_count { rows[qubit] = starting_rows(qubit) }
   proof start_is_tableau(rows[..qubit_count])
+  proof start_is_modeled(rows[..qubit_count])
   Small { qubit_count, rows }
 }
 
@@ -50,28 +56,41 @@ fn starting_rows(qubit: Qubit) -> Rows {
 pub inline fn Small.hadamard(edit self, qubit: Qubit) {
   require qubit < @qubit_count
 
+  claim @model() == model.after_gate((old self).model(), :hadamard(qubit))
+
   swap(edit @rows[qubit].x, edit @rows[qubit].z)
+  proof hadamard_is_modeled(@rows[..@qubit_count], (old @rows)[..@qubit_count], qubit)
 }
 
 // Replaces the qubit's X with i^phase XZ.
 pub inline fn Small.turn(edit self, qubit: Qubit, phase: Phase) {
   require qubit < @qubit_count, phase % 2 == 1
 
+  claim @model() == model.multiplied((old self).model(), 2 * qubit, 2 * qubit + 1, phase)
+
   z = @rows[qubit].z
-  @rows[qubit].x.multiply(Row { ..z, turns: z.turns +% u32(phase) })
+  factor = Row { ..z, turns: z.turns +% u32(phase) }
+  @rows[qubit].x.multiply(factor)
+  proof turn_is_modeled(@rows[..@qubit_count], (old @rows)[..@qubit_count], qubit, phase, factor)
 }
 
 pub inline fn Small.cnot(edit self, control: Qubit, target: Qubit) {
   require control < @qubit_count, target < @qubit_count, control != target
 
+  claim @model() == model.after_gate((old self).model(), :cnot(control, target))
+
   (x, z) = (@rows[target].x, @rows[control].z)
   @rows[control].x.multiply(x)
   @rows[target].z.multiply(z)
   proof cnot_keeps_tableau(@rows[..@qubit_count], (old @rows)[..@qubit_count], control, target)
+  proof cnot_is_modeled(@rows[..@qubit_count], (old @rows)[..@qubit_count], control, target)
 }
 
 pub inline fn Small.certain_outcome(self, qubit: Qubit) -> Bit? {
+  claim if qubit < @qubit_count { result == @model()[2 * qubit + 1].outcome() }
+
   row = @rows[qubit].z
+  proof xs_are_modeled(row)
   if row.has(x_mask) { none } else { row.phase() / 2 }
 }
 
@@ -156,6 +175,33 @@ table letter(has_x: Bool, has_z: Bool) -> Str {
   true  | false => "X"
   true  | true  => "Y"
   false | true  => "Z"
+}
+
+pub spec fn Small.model(self) -> [Pauli] { model_of(@rows[..@qubit_count]) }
+
+spec fn model_of(all: [Rows]) -> [Pauli] {
+  opaque
+
+  claim result.size == 2 * all.size
+  claim every row in 0..result.size { result[row] == row_at(all, row).model() }
+
+  range_list(0, 2 * all.size).map(row => row_at(all, row).model())
+}
+
+spec fn row_at(all: [Rows], row: Int) -> Row {
+  rows = all.get(row / 2) else return Row { bits: 0 }
+  if row % 2 == 0 { rows.x } else { rows.z }
+}
+
+spec fn Row.model(self) -> Pauli { Pauli { cells: [cell_of(@bits)], phase: @phase() } }
+
+spec fn cell_of(bits: u32) -> Cell {
+  opaque
+
+  Cell {
+    x: [u64(bits & x_mask), 0, 0, 0, 0, 0, 0, 0],
+    z: [u64(bits >> capacity), 0, 0, 0, 0, 0, 0, 0],
+  }
 }
 
 pub spec fn Small.is_valid(self) -> Bool { is_tableau(@rows[..@qubit_count]) }

@@ -251,3 +251,13 @@ pub proof fn single_reads_one_bit(column: Size, bits: Bits) {
   single_parity_up_to(column, bits, lanes)
   lane_has(bits, lane_of(column), column % 64)
 }
+
+pub proof fn parity_of_first_lane(left: Cell, right: Cell) {
+  require every lane in 1..lanes { left.z[lane] == 0 }
+
+  claim left.flips(right) == ((left.z[0] & right.x[0]).count_ones() % 2 == 1)
+
+  prove both(left.z, right.x) == [left.z[0] & right.x[0], 0, 0, 0, 0, 0, 0, 0]
+
+  parity_of_lanes(both(left.z, right.x))
+}

@@ -1,0 +1,166 @@
+// Why the small tableau does what the model says.
+
+part of small
+
+proof fn flips_are_modeled(left: Row, right: Row) {
+  claim model.flips(left.model().cells, right.model().cells) == flips_sign(left.bits, right.bits)
+
+  (a, b) = (left.bits, right.bits)
+  cell.parity_of_first_lane(cell_of(a), cell_of(b))
+  prove (u64(a >> capacity) & u64(b & x_mask)).count_ones() % 2
+    == ((a >> capacity) & b).count_ones() % 2 by bits
+  prove cell_of(a).flips(cell_of(b)) == flips_sign(a, b)
+  unfold model.flips_up_to([cell_of(a)], [cell_of(b)], 1) 2
+}
+
+proof fn product_is_modeled(product: Row, left: Row, right: Row) {
+  require is_product(product, left, right)
+
+  claim product.model() == left.model().times(right.model())
+
+  (a, b) = (left.bits, right.bits)
+  flips_are_modeled(left, right)
+  prove u64((a ^ b) & x_mask) == u64(a & x_mask) ^ u64(b & x_mask) by bits
+  prove u64((a ^ b) >> capacity) == u64(a >> capacity) ^ u64(b >> capacity) by bits
+  prove cell_of(a ^ b) == cell_of(a).plus(cell_of(b))
+  model.is_the_product(product.model(), left.model(), right.model(), 0)
+}
+
+proof fn xs_are_modeled(row: Row) {
+  claim row.model().has_no_xs() == not row.has(x_mask)
+
+  prove (row.model().cells[0].x == cell.no_bits) == not row.has(x_mask)
+}
+
+proof fn column_is_modeled(row: Row, column: Int) {
+  claim row.model().has_x(column) == (0 <= column < capacity and row.has(x_on(column)))
+  claim row.model().has_z(column) == (0 <= column < capacity and row.has(z_on(column)))
+
+  cell.no_bits_are_set()
+  if 0 <= column < cell.cell_width {
+    cell.lane_has(cell_of(row.bits).x, column / 64, column % 64)
+    cell.lane_has(cell_of(row.bits).z, column / 64, column % 64)
+    halves_have(row.bits, column % 64)
+  }
+}
+
+proof fn halves_have(bits: u32, at: Int) {
+  require 0 <= at < 64
+
+  claim has_bit(u64(bits & x_mask), at) == (at < capacity and (bits & x_on(at)) != 0) by bits
+  claim has_bit(u64(bits >> capacity), at) == (at < capacity and (bits & z_on(at)) != 0) by bits
+}
+
+proof fn singles_are_modeled(qubit: Qubit) {
+  claim Row { bits: x_on(qubit) }.model() == model.x_on(qubit, 1)
+  claim Row { bits: z_on(qubit) }.model() == model.z_on(qubit, 1)
+
+  prove cell_of(x_on(qubit)) == Cell { x: cell.single(qubit), z: cell.no_bits } by { cases qubit }
+  prove cell_of(z_on(qubit)) == Cell { x: cell.no_bits, z: cell.single(qubit) } by { cases qubit }
+  prove model.x_on(qubit, 1).cells == [cell_of(x_on(qubit))]
+  prove model.z_on(qubit, 1).cells == [cell_of(z_on(qubit))]
+}
+
+proof fn start_is_modeled(all: [Rows]) {
+  require all.size <= capacity
+  require every i in 0..all.size { all[i] == starting_rows(i) }
+
+  claim model_of(all) == model.start(all.size)
+
+  prove every row in 0..2 * all.size { model_of(all)[row] == model.start(all.size)[row] } by {
+    singles_are_modeled(row / 2)
+  }
+}
+
+proof fn hadamard_is_modeled(after: [Rows], before: [Rows], qubit: Qubit) {
+  require qubit < before.size
+  require after == before.with_item_at(qubit, Rows { x: before[qubit].z, z: before[qubit].x })
+
+  spec expected = model.after_gate(model_of(before), :hadamard(qubit))
+
+  claim model_of(after) == expected
+
+  prove every row in 0..expected.size { model_of(after)[row] == expected[row] }
+}
+
+proof fn turn_is_modeled(after: [Rows], before: [Rows], qubit: Qubit, phase: Phase, factor: Row) {
+  require qubit < before.size,
+    after.size == before.size,
+    is_product(after[qubit].x, before[qubit].x, factor)
+  require factor.bits == before[qubit].z.bits,
+    factor.phase() == (before[qubit].z.phase() + phase) % 4
+  require every i in 0..after.size {
+    (i == qubit or after[i].x == before[i].x) and after[i].z == before[i].z
+  }
+
+  spec expected = model.multiplied(model_of(before), 2 * qubit, 2 * qubit + 1, phase)
+
+  claim model_of(after) == expected
+
+  product_is_modeled(after[qubit].x, before[qubit].x, factor)
+  model.turn_moves_out(before[qubit].x.model(), before[qubit].z.model(), phase)
+  prove factor.model() == before[qubit].z.model().turned(phase)
+  prove every row in 0..expected.size { model_of(after)[row] == expected[row] }
+}
+
+proof fn cnot_is_modeled(after: [Rows], before: [Rows], control: Qubit, target: Qubit) {
+  require control < before.size, target < before.size, control != target, after.size == before.size
+  require is_product(after[control].x, before[control].x, before[target].x)
+  require is_product(after[target].z, before[target].z, before[control].z)
+  require every i in 0..after.size {
+    (i == control or after[i].x == before[i].x) and (i == target or after[i].z == before[i].z)
+  }
+
+  spec expected = model.after_gate(model_of(before), :cnot(control, target))
+
+  claim model_of(after) == expected
+
+  product_is_modeled(after[control].x, before[control].x, before[target].x)
+  product_is_modeled(after[target].z, before[target].z, before[control].z)
+  prove every row in 0..expected.size { model_of(after)[row] == expected[row] } by {
+    cases row == 2 * control, row == 2 * target + 1
+  }
+}
+
+proof fn unused_bits_are_clear(bits: u32, count: Count, column: Qubit) {
+  require is_within(bits, count), column >= count
+
+  claim (bits & x_on(column)) == 0 and (bits & z_on(column)) == 0 by bits
+}
+
+proof fn row_fits(row: Row, count: Count) {
+  require is_within(row.bits, count), count > 0
+
+  claim row.model().fits(count)
+
+  prove every column in count..cell.cell_width {
+    not row.model().has_x(column) and not row.model().has_z(column)
+  } by {
+    column_is_modeled(row, column)
+    if column < capacity { unused_bits_are_clear(row.bits, count, column) }
+  }
+}
+
+pub proof fn model_is_tableau(table: Small) {
+  claim model.is_tableau(table.model()) and table.model().size == 2 * table.qubit_count
+
+  (all, rows) = (table.rows[..table.qubit_count], table.model())
+  prove every i in 0..rows.size { rows[i].fits(all.size) and rows[i].is_hermitian() } by {
+    prove is_sound(all[i / 2], all.size)
+    row_fits(row_at(all, i), all.size)
+    flips_are_modeled(row_at(all, i), row_at(all, i))
+  }
+
+  prove every i in 0..rows.size {
+    every j in 0..rows.size {
+      model.anticommute(rows[i], rows[j]) == (j == model.partner_of(i))
+    }
+  } by {
+    prove commute_properly(all[i / 2], all[j / 2], i / 2 == j / 2)
+    prove commute_properly(all[j / 2], all[i / 2], i / 2 == j / 2)
+    flips_are_modeled(row_at(all, i), row_at(all, j))
+    flips_are_modeled(row_at(all, j), row_at(all, i))
+  }
+
+  model.rows_make_tableau(rows)
+}
