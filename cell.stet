@@ -34,6 +34,10 @@ pub fn bit_of(column: Size) -> u64 { u64(1) << (column % 64) }
 pub inline fn each_set_bit(mask: u64, visit: fn(masks.Lane64)) {
   var left = mask
   while left != 0 {
+    invariant every bit in 0..64 {
+      has_bit(left, bit) == (has_bit(mask, bit) and bit >= masks.first_set_bit(left))
+    }
+
     decreases left
 
     visit(masks.first_set_bit(left))
@@ -257,10 +261,10 @@ pub spec fn Cell.plus(self, other: Cell) -> Cell {
 pub spec fn Cell.flips(self, right: Cell) -> Bool { is_odd(both(@z, right.x)) }
 
 // Just the bit that this column has in its cell.
-pub spec fn single(column: Size) -> Bits {
+pub spec fn single(column: Int) -> Bits {
   opaque
 
   var bits = no_bits
-  bits[lane_of(column)] = bit_of(column)
+  if column >= 0 { bits[column / 64 % lanes] = u64(1) << (column % 64) }
   bits
 }

@@ -7,6 +7,9 @@
 import ./cell { Cell, blank, cell_width, has, no_bits, single }
 import ./stabilizer { Bit, Gate }
 
+part proofs/choices
+part proofs/images
+part proofs/pending
 part proofs/model
 
 // The operator i^phase X^x Z^z, with a cell for each 512 columns.
@@ -43,18 +46,18 @@ pub spec fn identity(width: Int) -> Pauli {
   Pauli { cells: range_list(0, width).map(_ => blank), phase: 0 }
 }
 
-pub spec fn x_on(column: Size, width: Size) -> Pauli {
+pub spec fn x_on(column: Int, width: Int) -> Pauli {
   alone(Cell { x: single(column), z: no_bits }, column / cell_width, width)
 }
 
-pub spec fn z_on(column: Size, width: Size) -> Pauli {
+pub spec fn z_on(column: Int, width: Int) -> Pauli {
   alone(Cell { x: no_bits, z: single(column) }, column / cell_width, width)
 }
 
-pub spec fn alone(bits: Cell, place: Int, width: Size) -> Pauli {
+pub spec fn alone(bits: Cell, place: Int, width: Int) -> Pauli {
   opaque
 
-  claim result.has_width(width) and result.phase == 0
+  claim (width < 0 or result.has_width(width)) and result.phase == 0
   claim every at in 0..width {
     result.cells[at] == if at == place { bits } else { blank }
   }
@@ -194,4 +197,55 @@ pub spec fn after_inverses(rows: [Pauli], circuit: [Gate], count: Int) -> [Pauli
 
   if not 0 < count <= circuit.size { return rows }
   after_gate(after_inverses(rows, circuit, count - 1), circuit[circuit.size - count].inverse())
+}
+
+pub spec fn is_picked(picks: [Bool], at: Int) -> Bool { 0 <= at < picks.size and picks[at] }
+
+// The product, in order, of the factors in `from..to` that are picked.
+pub spec fn chosen(factors: [Pauli], picks: [Bool], from: Int, to: Int, width: Int) -> Pauli {
+  decreases to - from
+  claim width < 0 or result.has_width(width)
+
+  if to <= from { return identity(width) }
+  before = chosen(factors, picks, from, to - 1, width)
+  if is_picked(picks, to - 1) and to <= factors.size {
+    before.times(factors[to - 1])
+  } else {
+    before
+  }
+}
+
+// An observable is a choice of Xs and Zs, with qubit q's X at 2q and its Z at 2q + 1. Its image
+// U†PU is the same choice of the rows.
+pub spec fn image(rows: [Pauli], observable: [Bool]) -> Pauli {
+  chosen(rows, observable, 0, rows.size, width_for(rows.size / 2))
+}
+
+// The observable whose image is a Z on just that column, apart from its phase. It has an X on each
+// qubit whose Z row has an X in the column, and a Z on each whose X row has one.
+pub spec fn stabilizer(rows: [Pauli], column: Int) -> [Bool] {
+  opaque
+
+  claim result.size == rows.size
+
+  range_list(0, rows.size)
+    .map(row => rows.get(partner_of(row)) is some(other) and other.has_x(column))
+}
+
+pub spec fn stabilizer_phase(rows: [Pauli], column: Int) -> Int {
+  image(rows, stabilizer(rows, column)).phase
+}
+
+// Whether every observable that was certain is still certain, and has the same value, unless it has
+// an X or a Y on the measured qubit. With the outcome, that decides the state after a collapse.
+pub spec fn keeps_certainties(after: [Pauli], before: [Pauli], qubit: Int) -> Bool {
+  opaque
+
+  every observable: List<Bool> {
+    is_picked(observable, 2 * qubit) or is_kept(image(after, observable), image(before, observable))
+  }
+}
+
+pub spec fn is_kept(after: Pauli, before: Pauli) -> Bool {
+  not before.has_no_xs() or (after.has_no_xs() and after.phase == before.phase)
 }

@@ -1,5 +1,5 @@
 import random
-import ./plain/pauli { Pauli, Word }
+import ./plain/pauli { Word }
 
 fn random_word(edit rng: random.Rng) -> u64 {
   (u64(rng.below(1 << 32)) << 32) | u64(rng.below(1 << 32))
@@ -19,8 +19,8 @@ fn random_cell(edit rng: random.Rng) -> Cell {
   made
 }
 
-fn plain(bits: Cell, turns: Turns) -> Pauli {
-  Pauli {
+fn plain(bits: Cell, turns: Turns) -> pauli.Pauli {
+  pauli.Pauli {
     words: List.filled_by(lanes, at => Word { x: bits.x[at], z: bits.z[at] }),
     phase: turns % 4,
   }

@@ -1,16 +1,16 @@
 import random
-import ./plain/pauli { Pauli, Word }
+import ./plain/pauli { Word }
 import ./plain/tableau { Tableau }
 import ./agreement { apply_plainly }
 import ./tests/circuits { random_circuit }
 
-fn Striped.plain_row(self, row: Size) -> Pauli {
+fn Striped.plain_row(self, row: Size) -> pauli.Pauli {
   words = List.filled_by(@qubit_count().ceil_div(64), at => {
     found = @stripes[at / cell.lanes][row]
     Word { x: found.x[at % cell.lanes], z: found.z[at % cell.lanes] }
   })
 
-  Pauli { words, phase: @turns[row] % 4 }
+  pauli.Pauli { words, phase: @turns[row] % 4 }
 }
 
 test "gates leave the plain tableau's rows, on each side of a stripe's edge" {

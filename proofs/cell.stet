@@ -220,36 +220,40 @@ pub proof fn flip_is_linear(a: Cell, b: Cell, other: Cell) {
   prove both(other.z, xor(a.x, b.x)) == xor(both(other.z, a.x), both(other.z, b.x))
 }
 
-pub proof fn single_has(column: Size, at: Int) {
+pub proof fn single_has(column: Int, at: Int) {
+  require column >= 0
+
   about has(single(column), at)
 
   claim has(single(column), at) == (at == column % cell_width)
 }
 
-proof fn parity_of_one_bit(column: Size, word: u64) {
-  claim has_odd_count(bit_of(column) & word) == has_bit(word, column % 64) by bits
+proof fn parity_of_one_bit(bit: masks.Lane64, word: u64) {
+  claim has_odd_count((u64(1) << bit) & word) == has_bit(word, bit) by bits
   claim not has_odd_count(0) by bits
 }
 
-proof fn single_parity_up_to(column: Size, bits: Bits, end: Int) {
-  require 0 <= end <= lanes
+proof fn single_parity_up_to(column: Int, bits: Bits, end: Int) {
+  require column >= 0, 0 <= end <= lanes
   decreases end
 
   claim is_odd_up_to(both(single(column), bits), end)
-    == (lane_of(column) < end and has_bit(bits[lane_of(column)], column % 64))
+    == (column / 64 % lanes < end and has_bit(bits[column / 64 % lanes], column % 64))
 
   if end > 0 {
     single_parity_up_to(column, bits, end - 1)
     prove both(single(column), bits)[end - 1] == single(column)[end - 1] & bits[end - 1]
-    parity_of_one_bit(column, bits[end - 1])
+    parity_of_one_bit(column % 64, bits[end - 1])
   }
 }
 
-pub proof fn single_reads_one_bit(column: Size, bits: Bits) {
+pub proof fn single_reads_one_bit(column: Int, bits: Bits) {
+  require column >= 0
+
   claim is_odd(both(single(column), bits)) == has(bits, column % cell_width)
 
   single_parity_up_to(column, bits, lanes)
-  lane_has(bits, lane_of(column), column % 64)
+  lane_has(bits, column / 64 % lanes, column % 64)
 }
 
 pub proof fn parity_of_first_lane(left: Cell, right: Cell) {

@@ -285,7 +285,7 @@ pub proof fn x_is_inside(a: Pauli, column: Int) {
   cell.no_bits_are_set()
 }
 
-pub proof fn lone_cell_flips(bits: Cell, place: Int, width: Size, other: Pauli) {
+pub proof fn lone_cell_flips(bits: Cell, place: Int, width: Int, other: Pauli) {
   require 0 <= place < width, other.cells.size == width
 
   spec lone = alone(bits, place, width)
@@ -301,8 +301,8 @@ pub proof fn lone_cell_flips(bits: Cell, place: Int, width: Size, other: Pauli) 
   prove flips_up_to(other.cells, lone.cells, place + 1) == other.cells[place].flips(bits)
 }
 
-pub proof fn single_flips(column: Size, width: Size, other: Pauli) {
-  require column / cell_width < width, other.cells.size == width
+pub proof fn single_flips(column: Int, width: Int, other: Pauli) {
+  require column >= 0, column / cell_width < width, other.cells.size == width
 
   claim flips(z_on(column, width).cells, other.cells) == other.has_x(column)
   claim not flips(x_on(column, width).cells, other.cells)
@@ -316,8 +316,8 @@ pub proof fn single_flips(column: Size, width: Size, other: Pauli) {
   cell.flip_needs_bits(other.cells[column / cell_width], z)
 }
 
-pub proof fn single_bits(column: Size, width: Size, at: Int) {
-  require column / cell_width < width
+pub proof fn single_bits(column: Int, width: Int, at: Int) {
+  require column >= 0, column / cell_width < width
 
   claim x_on(column, width).has_x(at) == (at == column) and not x_on(column, width).has_z(at)
   claim z_on(column, width).has_z(at) == (at == column) and not z_on(column, width).has_x(at)
@@ -325,8 +325,8 @@ pub proof fn single_bits(column: Size, width: Size, at: Int) {
   cell.no_bits_are_set()
 }
 
-pub proof fn single_fits(column: Size, qubit_count: Size) {
-  require column < qubit_count
+pub proof fn single_fits(column: Int, qubit_count: Int) {
+  require 0 <= column < qubit_count
 
   spec width = width_for(qubit_count)
 

@@ -34,28 +34,86 @@ inline fn Striped.apply_each(edit self, gate_count: Size, gate_at: fn(Size) -> G
 }
 
 inline fn Striped.apply_settled(edit self, gate: Gate) {
+  proved require @is_covered(), gate.fits(@qubit_count())
+  claim @is_covered()
+  claim in_order(@stored(), @is_swapped)
+    == model.after_gate(in_order((old self).stored(), old @is_swapped), gate)
+
   @break_down(gate, (edit table, action, row, factor) => {
-    reach = table.reaches[factor]
-    if action is not :product and edit table.known_phases is some(known) {
-      each_stripe(reach, table.stripes.size, stripe => {
-        carry(edit known[stripe], action, table.stripes[stripe][row], table.stripes[stripe][factor])
-      })
-    }
-
-    if action is :hadamard { return }
-    row_count = table.turns.size
-    var swaps = no_bits
-    each_stripe(reach, table.stripes.size, stripe => {
-      edit cells = table.stripes[stripe][..row_count]
-      right = cells[factor]
-      cells[row].multiply(right, edit swaps)
-    })
-
-    table.note_product(row, factor, action.turns + 2 * parity(swaps))
+    if action is not :product { table.carry_known(action, row, factor) }
+    if action is not :hadamard { table.multiply(row, factor, action.turns) }
   })
+
+  proof actions_make_gate((old self).stored(), old @is_swapped, gate)
 }
 
-inline fn Striped.break_down(edit self, gate: Gate, act: fn(edit Striped, Action, Int, Int)) {
+inline fn Striped.carry_known(edit self, action: Action, x_row: Size, z_row: Size) {
+  if edit @known_phases is some(known) {
+    each_stripe(@reaches[z_row], @stripes.size, stripe => {
+      carry(edit known[stripe], action, @stripes[stripe][x_row], @stripes[stripe][z_row])
+    })
+  }
+}
+
+inline fn Striped.multiply(edit self, row: Size, factor: Size, turns: Turns) {
+  proved require @is_covered(), row < @turns.size, factor < @turns.size, row != factor, turns < 4
+  claim @is_covered()
+  claim @stored() == model.multiplied((old self).stored(), row, factor, turns)
+
+  spec left = row_in(@stripes, @turns, row)
+  spec right = row_in(@stripes, @turns, factor)
+  proof row_is_covered(@stored(), @reaches, @stripes.size, factor)
+  flip = multiply_cells(
+    edit @stripes,
+    @turns.size,
+    row,
+    factor,
+    @reaches[factor],
+    proof_only(left),
+    proof_only(right),
+  )
+  @note_product(row, factor, turns + 2 * flip)
+  proof one_row_is_multiplied(@stripes, @turns, old @stripes, old @turns, row, right, turns)
+  proof product_is_covered((old self).stored(), old @reaches, @stripes.size, row, factor, turns)
+}
+
+// Returns 1 if the product's sign flips.
+inline fn multiply_cells(
+  edit stripes: [Stripe],
+  row_count: Size,
+  row: Size,
+  factor: Size,
+  reach: Reach,
+  left: ProofOnly<Pauli>,
+  right: ProofOnly<Pauli>,
+) -> u8 {
+  proved require has_shape(stripes, row_count), row < row_count, factor < row_count, row != factor
+  proved require is_row(left.cells, stripes, row),
+    is_row(right.cells, stripes, factor),
+    covers(reach, right.cells)
+  claim is_multiplied_up_to(stripes.size, stripes, old stripes, row, right.cells)
+  claim result == Int(model.flips_up_to(left.cells, right.cells, stripes.size))
+
+  var swaps = no_bits
+  spec var done = 0
+  proof cell.no_bits_are_set()
+  each_stripe(reach, stripes.size, stripe => {
+    invariant skips(reach, done, stripe) and done <= stripes.size
+    invariant is_multiplied_up_to(done, stripes, old stripes, row, right.cells)
+    invariant cell.is_odd(swaps) == model.flips_up_to(left.cells, right.cells, done)
+
+    proof skipped_cells_add_nothing(left.cells, right.cells, reach, done, stripe)
+    edit cells = stripes[stripe][..row_count]
+    bits = cells[factor]
+    cells[row].multiply(bits, edit swaps)
+    spec done = stripe + 1
+  })
+
+  proof skipped_cells_add_nothing(left.cells, right.cells, reach, done, stripes.size)
+  parity(swaps)
+}
+
+inline fn Striped.break_down(edit self, gate: Gate, act: fn(edit Striped, Action, Size, Size)) {
   match gate {
     :hadamard(qubit) => {
       act(edit self, :hadamard, @x_row(qubit), @z_row(qubit))
@@ -74,7 +132,7 @@ inline fn Striped.break_down(edit self, gate: Gate, act: fn(edit Striped, Action
 }
 
 // Does the part of a product that isn't in the stripes.
-inline fn Striped.note_product(edit self, row: Int, factor: Int, extra: Turns) {
+inline fn Striped.note_product(edit self, row: Size, factor: Size, extra: Turns) {
   more = @turns[factor] +% extra
   cell.add_turns(edit @turns[row], more)
   @reaches[row] |= @reaches[factor]

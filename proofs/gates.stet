@@ -1,0 +1,242 @@
+// Why a gate's products in the stripes are the ones that the model asks for.
+
+part of striped
+
+spec fn has_shape(stripes: [Stripe], row_count: Int) -> Bool {
+  every stripe in stripes { stripe.size == row_count }
+}
+
+spec fn is_row(cells: [Cell], stripes: [Stripe], row: Int) -> Bool {
+  cells.size == stripes.size
+    and every stripe in 0..stripes.size { cells[stripe] == cell_in(stripes, stripe, row) }
+}
+
+spec fn is_multiplied_up_to(
+  end: Int,
+  after: [Stripe],
+  before: [Stripe],
+  row: Int,
+  factor: [Cell],
+) -> Bool {
+  after.size == before.size and factor.size == before.size and every stripe in 0..after.size {
+    after[stripe].size == before[stripe].size and every at in 0..before[stripe].size {
+      after[stripe][at]
+        == if stripe < end and at == row {
+          before[stripe][at].plus(factor[stripe])
+        } else {
+          before[stripe][at]
+        }
+    }
+  }
+}
+
+proof fn row_is_covered(rows: [Pauli], reaches: [Reach], width: Int, row: Int) {
+  require are_covered(rows, reaches, width), 0 <= row < rows.size
+
+  claim rows.size == reaches.size
+    and rows[row].has_width(width)
+    and covers(reaches[row], rows[row].cells)
+}
+
+proof fn one_row_is_multiplied(
+  stripes: [Stripe],
+  turns: [Turns],
+  old_stripes: [Stripe],
+  old_turns: [Turns],
+  row: Int,
+  factor: Pauli,
+  extra: Int,
+) {
+  require 0 <= row < old_turns.size,
+    turns.size == old_turns.size,
+    has_shape(old_stripes, turns.size)
+  require is_multiplied_up_to(stripes.size, stripes, old_stripes, row, factor.cells)
+
+  spec left = row_in(old_stripes, old_turns, row)
+
+  require every other in 0..turns.size { other == row or turns[other] == old_turns[other] }
+  require turns[row]
+    == (
+      left.phase
+        + factor.phase
+        + extra
+        + 2 * Int(model.flips_up_to(left.cells, factor.cells, stripes.size))
+    ).floor_mod(4)
+
+  spec expected =
+    rows_in(old_stripes, old_turns).with_item_at(row, left.times(factor).turned(extra))
+
+  claim rows_in(stripes, turns) == expected
+
+  model.is_the_product(row_in(stripes, turns, row), left, factor, extra)
+  prove every other in 0..turns.size { rows_in(stripes, turns)[other] == expected[other] } by {
+    if other != row {
+      prove row_in(stripes, turns, other).cells == row_in(old_stripes, old_turns, other).cells
+    }
+  }
+}
+
+proof fn union_has(a: Reach, b: Reach) {
+  claim every bit in 0..64 { has_bit(a | b, bit) == (has_bit(a, bit) or has_bit(b, bit)) }
+}
+
+proof fn union_covers_product(a: Pauli, b: Pauli, a_reach: Reach, b_reach: Reach) {
+  require a.cells.size == b.cells.size, covers(a_reach, a.cells), covers(b_reach, b.cells)
+
+  claim covers(a_reach | b_reach, a.times(b).cells)
+
+  model.product_parts(a, b)
+  cell.blank_adds_nothing(blank)
+  union_has(a_reach, b_reach)
+}
+
+proof fn product_is_covered(
+  rows: [Pauli],
+  reaches: [Reach],
+  width: Int,
+  row: Int,
+  factor: Int,
+  turns: Int,
+) {
+  require are_covered(rows, reaches, width),
+    0 <= row < rows.size,
+    0 <= factor < rows.size,
+    reaches.size == rows.size
+
+  claim are_covered(
+    model.multiplied(rows, row, factor, turns),
+    reaches.with_item_at(row, reaches[row] | reaches[factor]),
+    width,
+  )
+
+  union_covers_product(rows[row], rows[factor], reaches[row], reaches[factor])
+}
+
+// What `break_down` has done to the stored rows.
+spec fn after_actions(rows: [Pauli], is_swapped: [Bool], gate: Gate) -> [Pauli] {
+  match gate {
+    :hadamard(_) => rows
+    :phase(qubit) => model.multiplied(
+      rows,
+      model.place_of(2 * qubit, is_swapped),
+      model.place_of(2 * qubit + 1, is_swapped),
+      3,
+    )
+    :inverse_phase(qubit) => model.multiplied(
+      rows,
+      model.place_of(2 * qubit, is_swapped),
+      model.place_of(2 * qubit + 1, is_swapped),
+      1,
+    )
+    :cnot(control, target) => model.multiplied(
+      model.multiplied(
+        rows,
+        model.place_of(2 * control, is_swapped),
+        model.place_of(2 * target, is_swapped),
+        0,
+      ),
+      model.place_of(2 * target + 1, is_swapped),
+      model.place_of(2 * control + 1, is_swapped),
+      0,
+    )
+  }
+}
+
+spec fn swaps_after(is_swapped: [Bool], gate: Gate) -> [Bool] {
+  if gate is :hadamard(qubit) and 0 <= qubit < is_swapped.size {
+    is_swapped.with_item_at(qubit, not is_swapped[qubit])
+  } else {
+    is_swapped
+  }
+}
+
+proof fn ordered_rows(rows: [Pauli], is_swapped: [Bool]) {
+  require rows.size == 2 * is_swapped.size
+
+  claim every row in 0..rows.size {
+    in_order(rows, is_swapped)[row] == rows[model.place_of(row, is_swapped)]
+  }
+}
+
+proof fn product_keeps_order(rows: [Pauli], is_swapped: [Bool], row: Int, factor: Int, turns: Int) {
+  require rows.size == 2 * is_swapped.size, 0 <= row < rows.size, 0 <= factor < rows.size
+
+  spec after = model.multiplied(
+    rows,
+    model.place_of(row, is_swapped),
+    model.place_of(factor, is_swapped),
+    turns,
+  )
+  spec expected = model.multiplied(in_order(rows, is_swapped), row, factor, turns)
+
+  claim in_order(after, is_swapped) == expected
+
+  ordered_rows(rows, is_swapped)
+  ordered_rows(after, is_swapped)
+  prove every at in 0..rows.size { in_order(after, is_swapped)[at] == expected[at] } by {
+    model.places_pair_up(at, row, is_swapped)
+  }
+}
+
+proof fn swap_is_hadamard(rows: [Pauli], is_swapped: [Bool], qubit: Int) {
+  require rows.size == 2 * is_swapped.size, 0 <= qubit < is_swapped.size
+
+  spec swaps = swaps_after(is_swapped, :hadamard(qubit))
+  spec expected = model.after_gate(in_order(rows, is_swapped), :hadamard(qubit))
+
+  claim in_order(rows, swaps) == expected
+
+  ordered_rows(rows, is_swapped)
+  ordered_rows(rows, swaps)
+  prove every at in 0..rows.size { in_order(rows, swaps)[at] == expected[at] } by {
+    prove model.place_of(at, swaps)
+      == model.place_of(if at / 2 == qubit { model.partner_of(at) } else { at }, is_swapped)
+    cases at == 2 * qubit, at == 2 * qubit + 1
+  }
+}
+
+proof fn actions_make_gate(rows: [Pauli], is_swapped: [Bool], gate: Gate) {
+  require rows.size == 2 * is_swapped.size, gate.fits(is_swapped.size)
+
+  claim in_order(after_actions(rows, is_swapped, gate), swaps_after(is_swapped, gate))
+    == model.after_gate(in_order(rows, is_swapped), gate)
+
+  if gate is :hadamard(qubit) { swap_is_hadamard(rows, is_swapped, qubit) }
+  if gate is :phase(qubit) {
+    product_keeps_order(rows, is_swapped, 2 * qubit, 2 * qubit + 1, 3)
+  }
+
+  if gate is :inverse_phase(qubit) {
+    product_keeps_order(rows, is_swapped, 2 * qubit, 2 * qubit + 1, 1)
+  }
+
+  if gate is :cnot(control, target) {
+    product_keeps_order(rows, is_swapped, 2 * control, 2 * target, 0)
+    middle = model.multiplied(
+      rows,
+      model.place_of(2 * control, is_swapped),
+      model.place_of(2 * target, is_swapped),
+      0,
+    )
+    product_keeps_order(middle, is_swapped, 2 * target + 1, 2 * control + 1, 0)
+  }
+}
+
+proof fn skipped_cells_add_nothing(
+  left: [Cell],
+  right: [Cell],
+  reach: Reach,
+  done: Int,
+  next: Int,
+) {
+  require left.size == right.size, covers(reach, right), skips(reach, done, next), next <= left.size
+
+  claim model.flips_up_to(left, right, next) == model.flips_up_to(left, right, done)
+  claim every stripe in done..next {
+    right[stripe] == blank and left[stripe].plus(right[stripe]) == left[stripe]
+  } by {
+    cell.blank_adds_nothing(left[stripe])
+  }
+
+  model.quiet_cells_flip_nothing(left, right, done, next)
+}
