@@ -31,7 +31,7 @@ pub fn lane_of(column: Size) -> Int { column / 64 % lanes }
 
 pub fn bit_of(column: Size) -> u64 { u64(1) << (column % 64) }
 
-pub inline fn each_set_bit(mask: u64, visit: fn(masks.Lane64)) {
+pub inline fn each_set_bit(mask: u64, visit: fn(Int)) {
   var left = mask
   while left != 0 {
     invariant every bit in 0..64 {
@@ -267,4 +267,9 @@ pub spec fn single(column: Int) -> Bits {
   var bits = no_bits
   if column >= 0 { bits[column / 64 % lanes] = u64(1) << (column % 64) }
   bits
+}
+
+// Whether `each_set_bit` goes straight from having done this many bits to that one.
+pub spec fn skips_bits(mask: u64, done: Int, next: Int) -> Bool {
+  0 <= done <= next and every bit in done..next { not has_bit(mask, bit) }
 }

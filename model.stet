@@ -107,6 +107,10 @@ pub spec fn Pauli.outcome(self) -> Bit? {
   if not @has_no_xs() { none } else if @phase < 2 { 0 } else { 1 }
 }
 
+pub spec fn outcome_of(rows: [Pauli], qubit: Int) -> Bit? {
+  if 0 <= qubit < rows.size / 2 { rows[2 * qubit + 1].outcome() } else { none }
+}
+
 pub spec fn width_for(qubit_count: Int) -> Int { (qubit_count + cell_width - 1) / cell_width }
 
 // Whether it has no bits but those of that many qubits.

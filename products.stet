@@ -195,6 +195,10 @@ pub simd fn Signs.add_stripe(edit self, factors: [Cell]) {
 // The two bits of a power of i, for each row of a band.
 pub data Phases { ones: Bits = no_bits, twos: Bits = no_bits }
 
+pub spec fn Phases.value(self, row: Int) -> Int {
+  Int(cell.has(@ones, row)) + 2 * Int(cell.has(@twos, row))
+}
+
 pub fn Phases.at(self, row: Size) -> Turns {
   u8((@ones[lane_of(row)] >> (row % 64)) % 2 + 2 * ((@twos[lane_of(row)] >> (row % 64)) % 2))
 }
@@ -211,9 +215,19 @@ pub simd fn Phases.add_to(self, edit turns: [Turns]) {
 }
 
 pub inline fn Phases.add(edit self, rows: Bits, turns: Turns) {
+  claim every row in 0..band_size {
+    @value(row) == ((old self).value(row) + if cell.has(rows, row) { turns } else { 0 }) % 4
+  }
+
   (one, two) = (u64(0) -% u64(turns % 2), u64(0) -% u64(turns / 2 % 2))
   for lane in 0..lanes { @twos[lane] ^= rows[lane] & (two ^ (one & @ones[lane])) }
   for lane in 0..lanes { @ones[lane] ^= rows[lane] & one }
+  prove @ones == cell.xor(old @ones, if turns % 2 == 1 { rows } else { no_bits })
+  prove @twos == cell.xor(
+    cell.xor(old @twos, if turns / 2 % 2 == 1 { rows } else { no_bits }),
+    if turns % 2 == 1 { cell.both(rows, old @ones) } else { no_bits },
+  )
+  proof cell.no_bits_are_set()
 }
 
 pub simd fn Phases.add_chosen(edit self, band: Choices, signs: Signs) {

@@ -1,13 +1,13 @@
 // The rules that span several calls. This file is only here for its proofs, and callers can't
 // import it.
+import ./model
 import ./stabilizer { Bit, Gate, State }
 
 // Measuring a qubit twice in succession gives the same answer, however the two coins fall.
 pub fn measure_twice(edit state: State, qubit: Int, coins: (Bit, Bit)) -> (Bit, Bit) {
   claim succeeds == (0 <= qubit < (old state).qubit_count())
   claim if succeeds { result.0 == ((old state).peek(qubit) else coins.0) }
-  claim if succeeds and state.qubit_count() <= 16 { result.0 == result.1 }
-  tested claim if succeeds { result.0 == result.1 }
+  claim if succeeds { result.0 == result.1 }
 
   first = state.measure(qubit, () => coins.0)
   (first, state.measure(qubit, () => coins.1))
@@ -17,7 +17,7 @@ pub fn measure_twice(edit state: State, qubit: Int, coins: (Bit, Bit)) -> (Bit, 
 // alone.
 pub fn count_flips(edit state: State, qubit: Int, coin: Bit) -> Int {
   claim if succeeds { result == Int((old state).peek(qubit) is none) }
-  tested claim if succeeds and result == 1 { state.peek(qubit) == coin }
+  claim if succeeds and result == 1 { state.peek(qubit) == coin }
 
   var flips = 0
   _ = state.measure(qubit, () => {
@@ -41,10 +41,13 @@ pub fn measure_with_broken_coin(edit state: State, qubit: Int) -> Bit {
 pub fn run_and_undo(edit state: State, circuit: [Gate]) -> Bool {
   claim succeeds == every gate in circuit { gate.fits((old state).qubit_count()) }
   claim if fails { identical(state, old state) }
+  claim state.model() == (old state).model()
   tested claim if succeeds { result }
 
   start = state
   state.run(circuit)
   state.undo(circuit)
+  proof stabilizer.model_is_tableau(start)
+  proof model.inverses_retrace(start.model(), circuit, circuit.size)
   state == start
 }

@@ -99,6 +99,7 @@ pub inline fn Small.collapse(edit self, qubit: Qubit, outcome: Bit) {
   require qubit < @qubit_count, @certain_outcome(qubit) is none
 
   claim @certain_outcome(qubit) == outcome
+  claim model.keeps_certainties(@model(), (old self).model(), qubit)
 
   measured = @rows[qubit].z
   pivot: Qubit = measured.bits.trailing_zeros()
@@ -121,6 +122,14 @@ pub inline fn Small.collapse(edit self, qubit: Qubit, outcome: Bit) {
 
   proof rotation_keeps_tableau(@rows[..@qubit_count], (old @rows)[..@qubit_count], factor)
   proof outcome_is_fixed(@rows[qubit].z, measured, pivot, outcome, factor)
+  proof collapse_is_modeled(
+    @rows[..@qubit_count],
+    (old @rows)[..@qubit_count],
+    qubit,
+    pivot,
+    outcome,
+    factor,
+  )
 }
 
 // Returns U†PU, where U is this tableau's circuit and P is the operator.

@@ -2,6 +2,7 @@
 
 pub module
 
+import ./model { Pauli }
 import ./small { Small }
 import ./striped { Striped }
 
@@ -46,6 +47,7 @@ QubitError is Shown {
 // The joint state of some qubits. For n of them it takes about n²/2 bytes.
 pub type State { table: Table }
   claim (@table is :small(_)) == (@qubit_count() <= small.capacity)
+  claim if @table is :large(rows) { rows.is_valid() }
 
 // State's methods are inline, so that on a small table a circuit that's written out in the caller
 // compiles to straight-line code.
@@ -64,6 +66,8 @@ pub State is Equal {
 
 // Every qubit starts as |0⟩.
 pub inline fn State.new(qubit_count: Size) -> State {
+  claim result.qubit_count() == qubit_count and result.model() == model.start(qubit_count)
+
   if qubit_count <= small.capacity { return State { table: :small(Small.new(qubit_count)) } }
   State { table: :large(Striped.new(qubit_count)) }
 }
@@ -77,7 +81,12 @@ pub fn State.qubit_count(self) -> Size {
 
 pub inline fn State.apply(edit self, gate: Gate) fails QubitError {
   claim succeeds == gate.fits((old self).qubit_count())
-  claim if fails { identical(self, old self) } else { @follows_gate(old self, gate) }
+  claim if fails {
+    identical(self, old self)
+  } else {
+    @model() == model.after_gate((old self).model(), gate)
+  }
+
   claim @qubit_count() == (old self).qubit_count()
 
   @check_gate(gate)
@@ -88,6 +97,10 @@ pub inline fn State.apply(edit self, gate: Gate) fails QubitError {
 }
 
 inline fn apply_small(edit rows: Small, gate: Gate) {
+  proved require gate.fits(rows.qubit_count)
+  claim rows.qubit_count == old rows.qubit_count
+    and rows.model() == model.after_gate((old rows).model(), gate)
+
   match gate {
     :hadamard(qubit) => rows.hadamard(qubit)
     :phase(qubit) => rows.turn(qubit, 3)
@@ -100,13 +113,14 @@ inline fn apply_small(edit rows: Small, gate: Gate) {
 pub inline fn State.run(edit self, circuit: [Gate]) fails QubitError {
   claim succeeds == every gate in circuit { gate.fits((old self).qubit_count()) }
   claim if fails { identical(self, old self) }
-  tested claim if succeeds { @follows_gates(old self, circuit, circuit.size) }
+  claim if succeeds { @follows_gates(old self, circuit, circuit.size) }
   claim @qubit_count() == (old self).qubit_count()
 
   @check_circuit(circuit)
   match edit @table {
-    :small(rows) => for gate in circuit {
-      invariant rows.is_valid()
+    :small(rows) => for done, gate in circuit {
+      invariant rows.is_valid() and rows.qubit_count == (old self).qubit_count()
+      invariant rows.model() == model.after_gates((old self).model(), circuit, done)
 
       apply_small(edit rows, gate)
     }
@@ -118,11 +132,18 @@ pub inline fn State.run(edit self, circuit: [Gate]) fails QubitError {
 pub inline fn State.undo(edit self, circuit: [Gate]) fails QubitError {
   claim succeeds == every gate in circuit { gate.fits((old self).qubit_count()) }
   claim if fails { identical(self, old self) }
+  claim if succeeds {
+    @model() == model.after_inverses((old self).model(), circuit, circuit.size)
+  }
+
+  claim @qubit_count() == (old self).qubit_count()
 
   @check_circuit(circuit)
   match edit @table {
-    :small(rows) => for gate in reverse circuit {
-      invariant rows.is_valid()
+    :small(rows) => for left, gate in reverse circuit {
+      invariant rows.is_valid() and rows.qubit_count == (old self).qubit_count()
+      invariant rows.model()
+        == model.after_inverses((old self).model(), circuit, circuit.size - left)
 
       apply_small(edit rows, gate.inverse())
     }
@@ -134,6 +155,7 @@ pub inline fn State.undo(edit self, circuit: [Gate]) fails QubitError {
 // is the only other possibility. It doesn't disturb the state.
 pub inline fn State.peek(self, qubit: Int) -> Bit? fails QubitError {
   claim succeeds == (0 <= qubit < @qubit_count())
+  claim if succeeds { result == model.outcome_of(@model(), qubit) }
 
   @check_qubit(qubit)
   match @table {
@@ -148,13 +170,18 @@ pub inline fn State.peek(self, qubit: Int) -> Bit? fails QubitError {
 pub inline fn State.measure<E>(edit self, qubit: Int, flip_coin: fn() -> Bit fails E) -> Bit
     fails QubitError | E {
   claim if fails { identical(self, old self) }
-  claim if succeeds and @qubit_count() <= small.capacity { @peek(qubit) == result }
-  tested claim if succeeds { @peek(qubit) == result }
+  claim if succeeds {
+    @peek(qubit) == result and model.outcome_of(@model(), qubit) == result
+  }
+
+  claim if succeeds { model.keeps_certainties(@model(), (old self).model(), qubit) }
+  claim @qubit_count() == (old self).qubit_count()
   claim if 0 <= qubit < (old self).qubit_count() and (old self).peek(qubit) is some(certain) {
     succeeds and result == certain and identical(self, old self)
   }
 
   @check_qubit(qubit)
+  proof model.nothing_is_lost(@model(), qubit)
   match edit @table {
     :small(rows) => {
       if rows.certain_outcome(qubit) is some(outcome) { return outcome }
@@ -197,27 +224,23 @@ inline fn State.check_gate(self, gate: Gate) fails QubitError {
   }
 }
 
-// Whether this is what the gate makes of `before`, row for row.
-spec fn State.follows_gate(self, before: State, gate: Gate) -> Bool {
-  identical(self, before.after(gate))
-}
-
-fn State.after(take self, gate: Gate) -> State {
-  match edit @table {
-    :small(rows) => apply_small(edit rows, gate)
-    :large(rows) => rows.apply(gate)
+// The tableau that the state stands for, as model.stet describes it.
+internal spec fn State.model(self) -> [Pauli] {
+  match @table {
+    :small(rows) => rows.model()
+    :large(rows) => rows.model()
   }
-
-  self
 }
 
-// Whether this is what the circuit's first `count` gates make of `start`.
+// Whether this is what the circuit's first `count` gates make of `start`, one at a time.
 pub spec fn State.follows_gates(self, start: State, circuit: [Gate], count: Int) -> Bool {
-  count <= circuit.size and identical(self, start.after_each(circuit[..max(count, 0)]))
+  count <= circuit.size and @model() == model.after_gates(start.model(), circuit, count)
 }
 
-fn State.after_each(self, circuit: [Gate]) -> State {
-  var next = self
-  for gate in circuit { next = next.after(gate) }
-  next
+// The rows always form a valid tableau.
+internal proof fn model_is_tableau(state: State) {
+  claim model.is_tableau(state.model()) and state.model().size == 2 * state.qubit_count()
+
+  if state.table is :small(rows) { small.model_is_tableau(rows) }
+  if state.table is :large(rows) { striped.model_is_tableau(rows) }
 }

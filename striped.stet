@@ -13,7 +13,7 @@ import masks
 import parallel
 import ./cell {
   Bits, Cell, Turns, bit_of, blank, cell_width, each_set_bit, has_any, lane_of, lanes, no_bits,
-  parity,
+  parity, skips_bits,
 }
 import ./model { Pauli }
 import ./products { Choices, Phases, Signs, band_size, max_factors }
@@ -26,6 +26,9 @@ part striped/settling
 part striped/sharing
 part striped/stabilizers
 part proofs/gates
+part proofs/measuring
+part proofs/sharing
+part proofs/valid
 
 // A cell for each row.
 type Stripe = List<Cell>
@@ -53,7 +56,10 @@ pub type Striped {
   claim if @known_phases is some(known) { known.size == @stripes.size }
 
 pub fn Striped.new(qubit_count: Size) -> Striped {
-  Striped {
+  claim result.qubit_count() == qubit_count
+  claim result.is_valid() and result.model() == model.start(qubit_count)
+
+  table = Striped {
     stripes: parallel.filled_by(
       qubit_count.ceil_div(cell_width),
       at => new_stripe(at, qubit_count),
@@ -64,13 +70,27 @@ pub fn Striped.new(qubit_count: Size) -> Striped {
     pending_at: List.filled(qubit_count, none),
     known_phases: List.filled(qubit_count.ceil_div(cell_width), Phases {}),
   }
+
+  proof new_table_is_valid(table)
+  table
 }
 
 fn new_stripe(stripe: Size, qubit_count: Size) -> Stripe {
+  require stripe * cell_width < qubit_count
+
+  claim result.size == 2 * qubit_count
+  claim every row in 0..result.size { result[row] == starting_cell(stripe, row) }
+
   var cells = List.filled(2 * qubit_count, blank)
   for qubit in stripe * cell_width..min((stripe + 1) * cell_width, qubit_count) {
+    invariant every row in 0..cells.size {
+      cells[row] == if row < 2 * qubit { starting_cell(stripe, row) } else { blank }
+    }
+
     cells[2 * qubit].x[lane_of(qubit)] = bit_of(qubit)
     cells[2 * qubit + 1].z[lane_of(qubit)] = bit_of(qubit)
+    prove cells[2 * qubit] == starting_cell(stripe, 2 * qubit)
+      and cells[2 * qubit + 1] == starting_cell(stripe, 2 * qubit + 1)
   }
 
   cells
@@ -102,6 +122,8 @@ fn partner(row: Int) -> Int {
 }
 
 fn reach_of(stripe: Size) -> Reach {
+  claim every bit in 0..64 { has_bit(result, bit) == (bit == stripe) }
+
   if stripe < 64 { bit_of(stripe) } else { 0 }
 }
 
@@ -116,72 +138,19 @@ fn is_within(reach: Reach, stripe: Size) -> Bool {
   stripe >= 64 or (reach & bit_of(stripe)) != 0
 }
 
-// The claims are written in these terms.
+// The tableau that the table stands for, with its pending collapses applied.
+pub spec fn Striped.model(self) -> [Pauli] { @waiting().model() }
 
-spec fn reaches_to(reach: Reach, stripe: Int) -> Bool { stripe >= 64 or has_bit(reach, stripe) }
+pub spec fn Striped.outcome(self, qubit: Int) -> Bit? { model.outcome_of(@model(), qubit) }
 
-// Whether `each_stripe` goes straight from having done this many stripes to that one.
-spec fn skips(reach: Reach, done: Int, next: Int) -> Bool {
-  0 <= done <= next and every stripe in done..next { not reaches_to(reach, stripe) }
-}
-
-// Whether the reach has all of the stripes in which these cells have bits, and none past the last.
-spec fn covers(reach: Reach, cells: [Cell]) -> Bool {
+// What the table's methods rely on, and keep true. proofs/valid.stet has the terms.
+pub spec fn Striped.is_valid(self) -> Bool {
   opaque
 
-  (every stripe in 0..cells.size { reaches_to(reach, stripe) or cells[stripe] == blank })
-    and every stripe in cells.size..64 { not has_bit(reach, stripe) }
+  @is_covered()
+    and @waiting().is_sound()
+    and are_recorded(@pending, @waiting(), @is_swapped)
+    and are_indexed(@pending, @pending_at)
+    and (@known_phases is none or @pending.is_empty())
+    and are_known(@known_phases, @ordered())
 }
-
-spec fn cell_in(stripes: [Stripe], stripe: Int, row: Int) -> Cell {
-  if 0 <= stripe < stripes.size and 0 <= row < stripes[stripe].size {
-    stripes[stripe][row]
-  } else {
-    blank
-  }
-}
-
-spec fn row_in(stripes: [Stripe], turns: [Turns], row: Int) -> Pauli {
-  opaque
-
-  claim result.cells.size == stripes.size and result.phase == (turns.get(row) else 0)
-  claim every stripe in 0..stripes.size { result.cells[stripe] == cell_in(stripes, stripe, row) }
-
-  Pauli {
-    cells: range_list(0, stripes.size).map(stripe => cell_in(stripes, stripe, row)),
-    phase: turns.get(row) else 0,
-  }
-}
-
-spec fn rows_in(stripes: [Stripe], turns: [Turns]) -> [Pauli] {
-  opaque
-
-  claim result.size == turns.size
-  claim every row in 0..turns.size { result[row] == row_in(stripes, turns, row) }
-
-  range_list(0, turns.size).map(row => row_in(stripes, turns, row))
-}
-
-// The rows as they're stored, without the pending collapses.
-spec fn Striped.stored(self) -> [Pauli] { rows_in(@stripes, @turns) }
-
-// Puts each qubit's X row before its Z row, as the model has them.
-spec fn in_order(rows: [Pauli], is_swapped: [Bool]) -> [Pauli] {
-  opaque
-
-  claim result.size == rows.size
-
-  range_list(0, rows.size)
-    .map(row => rows.get(model.place_of(row, is_swapped)) else model.identity(0))
-}
-
-// Whether each row has a cell for each stripe, a reduced phase, and a reach that covers it.
-spec fn are_covered(rows: [Pauli], reaches: [Reach], width: Int) -> Bool {
-  opaque
-
-  rows.size == reaches.size and every row in 0..rows.size {
-    rows[row].has_width(width) and covers(reaches[row], rows[row].cells)
-  }
-}
-
-spec fn Striped.is_covered(self) -> Bool { are_covered(@stored(), @reaches, @stripes.size) }

@@ -265,3 +265,7 @@ pub proof fn parity_of_first_lane(left: Cell, right: Cell) {
 
   parity_of_lanes(both(left.z, right.x))
 }
+
+pub proof fn either_is_empty(a: Bits, b: Bits) {
+  claim (either(a, b) == no_bits) == (a == no_bits and b == no_bits)
+}

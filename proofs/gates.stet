@@ -240,3 +240,221 @@ proof fn skipped_cells_add_nothing(
 
   model.quiet_cells_flip_nothing(left, right, done, next)
 }
+
+spec fn all_fit(circuit: [Gate], qubit_count: Int) -> Bool {
+  every gate in circuit { gate.fits(qubit_count) }
+}
+
+spec fn after_some(rows: [Pauli], circuit: [Gate], direction: Direction, count: Int) -> [Pauli] {
+  match direction {
+    :forward => model.after_gates(rows, circuit, count)
+    :backward => model.after_inverses(rows, circuit, count)
+  }
+}
+
+proof fn next_gate(
+  rows: [Pauli],
+  circuit: [Gate],
+  direction: Direction,
+  at: Size,
+  qubit_count: Int,
+) {
+  require at < circuit.size, all_fit(circuit, qubit_count)
+
+  spec gate = gate_at(circuit, direction, at)
+
+  claim gate.fits(qubit_count)
+  claim after_some(rows, circuit, direction, at + 1)
+    == model.after_gate(after_some(rows, circuit, direction, at), gate)
+
+  prove circuit[at].fits(qubit_count) and circuit[circuit.size - 1 - at].fits(qubit_count)
+}
+
+proof fn gate_rows_differ(is_swapped: [Bool], gate: Gate) {
+  require gate.fits(is_swapped.size)
+
+  claim match gate {
+    :hadamard(qubit) | :phase(qubit) | :inverse_phase(qubit) =>
+      model.place_of(2 * qubit, is_swapped) != model.place_of(2 * qubit + 1, is_swapped)
+    :cnot(control, target) => model.place_of(2 * control, is_swapped)
+        != model.place_of(2 * target, is_swapped)
+      and model.place_of(2 * target + 1, is_swapped) != model.place_of(2 * control + 1, is_swapped)
+  }
+}
+
+// What an action adds to the known phase of one of a stripe's stabilizers.
+spec fn carried_turns(action: Action, x_row: Cell, z_row: Cell, at: Int) -> Int {
+  if not cell.has(z_row.x, at) { return 0 }
+  if action is :hadamard and cell.has(x_row.x, at) { 2 } else { action.turns }
+}
+
+spec fn has_carried(
+  after: Phases,
+  before: Phases,
+  action: Action,
+  x_row: Cell,
+  z_row: Cell,
+) -> Bool {
+  opaque
+
+  every at in 0..cell_width {
+    after.value(at) == (before.value(at) + carried_turns(action, x_row, z_row, at)) % 4
+  }
+}
+
+spec fn is_carried_up_to(
+  end: Int,
+  after: [Phases],
+  before: [Phases],
+  action: Action,
+  x: Pauli,
+  z: Pauli,
+) -> Bool {
+  after.size == before.size and every stripe in 0..after.size {
+    if stripe < end {
+      has_carried(after[stripe], before[stripe], action, x.cell(stripe), z.cell(stripe))
+    } else {
+      after[stripe] == before[stripe]
+    }
+  }
+}
+
+spec fn is_carried(
+  after: List<Phases>?,
+  before: List<Phases>?,
+  action: Action,
+  x: Pauli,
+  z: Pauli,
+) -> Bool {
+  known = before else return after is none
+  after is some(now) and is_carried_up_to(now.size, now, known, action, x, z)
+}
+
+proof fn skipped_cells_carry_nothing(
+  after: [Phases],
+  before: [Phases],
+  action: Action,
+  x: Pauli,
+  z: Pauli,
+  reach: Reach,
+  done: Int,
+  next: Int,
+) {
+  require is_carried_up_to(done, after, before, action, x, z),
+    covers(reach, z.cells),
+    skips(reach, done, next),
+    next <= z.cells.size,
+    after.size == z.cells.size
+
+  claim is_carried_up_to(next, after, before, action, x, z)
+
+  cell.no_bits_are_set()
+  prove every stripe in done..next {
+    has_carried(after[stripe], before[stripe], action, x.cell(stripe), z.cell(stripe))
+  } by {
+    prove z.cell(stripe) == blank
+  }
+}
+
+// The action by which a gate changes the known phases, and its qubit. A CNOT has none.
+spec fn carrying_action(gate: Gate) -> (Action, Int)? {
+  match gate {
+    :hadamard(qubit) => (Action.hadamard, qubit)
+    :phase(qubit) => (Action.phase, qubit)
+    :inverse_phase(qubit) => (Action.inverse_phase, qubit)
+    :cnot(_, _) => none
+  }
+}
+
+spec fn stored_row(rows: [Pauli], is_swapped: [Bool], row: Int) -> Pauli {
+  rows.get(model.place_of(row, is_swapped)) else model.identity(0)
+}
+
+spec fn gate_carried(rows: [Pauli], is_swapped: [Bool], gate: Gate, stripe: Int, at: Int) -> Int {
+  (action, qubit) = carrying_action(gate) else return 0
+  carried_turns(
+    action,
+    stored_row(rows, is_swapped, 2 * qubit).cell(stripe),
+    stored_row(rows, is_swapped, 2 * qubit + 1).cell(stripe),
+    at,
+  )
+}
+
+proof fn carrying_follows_gate(
+  rows: [Pauli],
+  is_swapped: [Bool],
+  gate: Gate,
+  stripe: Int,
+  at: Int,
+) {
+  require rows.size == 2 * is_swapped.size,
+    gate.fits(is_swapped.size),
+    0 <= stripe <= 1 << 48,
+    rows.size <= 1 << 48,
+    0 <= at < cell_width
+
+  spec ordered = in_order(rows, is_swapped)
+
+  require model.is_tableau(ordered)
+
+  claim model.stabilizer_phase(model.after_gate(ordered, gate), cell_width * stripe + at)
+    == (
+      model.stabilizer_phase(ordered, cell_width * stripe + at)
+        + gate_carried(rows, is_swapped, gate, stripe, at)
+    ) % 4
+
+  ordered_rows(rows, is_swapped)
+  model.gate_carries(ordered, gate, cell_width * stripe + at)
+  if carrying_action(gate) is some((_, qubit)) {
+    model.column_is_in_cell(ordered[2 * qubit], stripe, at)
+    model.column_is_in_cell(ordered[2 * qubit + 1], stripe, at)
+  }
+
+  prove model.gate_turns(ordered, gate, cell_width * stripe + at)
+      == gate_carried(rows, is_swapped, gate, stripe, at) by {
+    cases gate
+  }
+}
+
+proof fn gate_keeps_known(
+  after: List<Phases>?,
+  before: List<Phases>?,
+  rows: [Pauli],
+  is_swapped: [Bool],
+  gate: Gate,
+) {
+  require rows.size == 2 * is_swapped.size, gate.fits(is_swapped.size)
+
+  spec ordered = in_order(rows, is_swapped)
+
+  require model.is_tableau(ordered), are_known(before, ordered)
+  require if carrying_action(gate) is some((action, qubit)) {
+    is_carried(
+      after,
+      before,
+      action,
+      stored_row(rows, is_swapped, 2 * qubit),
+      stored_row(rows, is_swapped, 2 * qubit + 1),
+    )
+  } else {
+    after == before
+  }
+
+  claim are_known(after, model.after_gate(ordered, gate))
+    and model.is_tableau(model.after_gate(ordered, gate))
+
+  model.gate_keeps_tableau(ordered, gate)
+  if after is some(now) and before is some(known) {
+    prove every stripe in 0..now.size {
+      every at in 0..cell_width {
+        now[stripe].value(at)
+          == model.stabilizer_phase(model.after_gate(ordered, gate), cell_width * stripe + at)
+      }
+    } by {
+      carrying_follows_gate(rows, is_swapped, gate, stripe, at)
+      prove known[stripe].value(at) == model.stabilizer_phase(ordered, cell_width * stripe + at)
+      prove now[stripe].value(at)
+        == (known[stripe].value(at) + gate_carried(rows, is_swapped, gate, stripe, at)) % 4
+    }
+  }
+}

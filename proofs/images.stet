@@ -318,7 +318,9 @@ pub proof fn gate_carries(rows: [Pauli], gate: Gate, column: Int) {
   if gate is :cnot(control, target) { cnot_carries(rows, control, target, column) }
 }
 
-pub proof fn starting_phases(qubit_count: Size, column: Size) {
+pub proof fn starting_phases(qubit_count: Size, column: Int) {
+  require column >= 0
+
   spec rows = start(qubit_count)
 
   claim stabilizer_phase(rows, column) == 0
@@ -354,3 +356,7 @@ pub proof fn row_is_image(rows: [Pauli], row: Int) {
 }
 
 pub spec fn only(place: Int, count: Int) -> [Bool] { range_list(0, count).map(at => at == place) }
+
+pub proof fn nothing_is_lost(rows: [Pauli], qubit: Int) {
+  claim keeps_certainties(rows, rows, qubit)
+}

@@ -600,3 +600,10 @@ pub proof fn inverses_retrace(rows: [Pauli], circuit: [Gate], count: Int) {
     inverse_cancels(after_gates(rows, circuit, circuit.size - count), circuit[circuit.size - count])
   }
 }
+
+pub proof fn column_is_in_cell(row: Pauli, stripe: Int, at: Int) {
+  require stripe >= 0, 0 <= at < cell_width
+
+  claim row.has_x(cell_width * stripe + at) == has(row.cell(stripe).x, at)
+  claim row.has_z(cell_width * stripe + at) == has(row.cell(stripe).z, at)
+}

@@ -141,10 +141,13 @@ proof fn row_fits(row: Row, count: Count) {
   }
 }
 
-pub proof fn model_is_tableau(table: Small) {
-  claim model.is_tableau(table.model()) and table.model().size == 2 * table.qubit_count
+proof fn rows_are_modeled(all: [Rows]) {
+  require all.size <= capacity, is_tableau(all)
 
-  (all, rows) = (table.rows[..table.qubit_count], table.model())
+  spec rows = model_of(all)
+
+  claim model.is_tableau(rows)
+
   prove every i in 0..rows.size { rows[i].fits(all.size) and rows[i].is_hermitian() } by {
     prove is_sound(all[i / 2], all.size)
     row_fits(row_at(all, i), all.size)
@@ -163,4 +166,75 @@ pub proof fn model_is_tableau(table: Small) {
   }
 
   model.rows_make_tableau(rows)
+}
+
+pub proof fn model_is_tableau(table: Small) {
+  claim model.is_tableau(table.model()) and table.model().size == 2 * table.qubit_count
+
+  rows_are_modeled(table.rows[..table.qubit_count])
+}
+
+proof fn lowest_x_is_pivot(bits: u32, column: Qubit) {
+  claim if column < bits.trailing_zeros() { (bits & x_on(column)) == 0 } by bits
+}
+
+// A small table's collapse is a lone pending one that's settled at once.
+proof fn collapse_is_modeled(
+  after: [Rows],
+  before: [Rows],
+  qubit: Qubit,
+  pivot: Qubit,
+  outcome: Bit,
+  factor: Row,
+) {
+  require before.size <= capacity,
+    is_tableau(before),
+    after.size == before.size,
+    qubit < before.size
+  require pivot == before[qubit].z.bits.trailing_zeros(), before[qubit].z.has(x_on(pivot))
+  require factor.bits == before[qubit].z.bits ^ z_on(pivot),
+    factor.phase() == (before[qubit].z.phase() + 2 * outcome) % 4
+  require every i in 0..after.size {
+    is_rotated(after[i].x, before[i].x, factor) and is_rotated(after[i].z, before[i].z, factor)
+  }
+
+  claim model.keeps_certainties(model_of(after), model_of(before), qubit)
+
+  (rows, one, z) = (model_of(before), model.identity(1), before[qubit].z)
+  start = model.nothing_pending(rows)
+  pending = start.and_collapse(qubit, outcome, pivot, one)
+  rows_are_modeled(before)
+  model.nothing_to_settle(rows)
+  model.identity_is_spanned(start, 0)
+  model.identity_is_neutral(z.model(), 1)
+  model.identity_is_neutral(z.model().turned(2 * outcome), 1)
+  prove rows[2 * qubit + 1] == z.model()
+  column_is_modeled(z, pivot)
+  prove every column in 0..pivot { not z.model().has_x(column) } by {
+    column_is_modeled(z, column)
+    lowest_x_is_pivot(z.bits, column)
+  }
+
+  prove start.is_open(qubit, pivot, one)
+  model.collapse_follows_model(start, qubit, outcome, pivot, one)
+  prove factor.model() == pending.factors[0].times(model.z_on(pivot, 1)) by {
+    signed = Row { bits: z.bits, turns: u32(factor.phase()) }
+    singles_are_modeled(pivot)
+    sign_with_z(z.bits, pivot, capacity)
+    product_is_modeled(factor, signed, Row { bits: z_on(pivot) })
+    prove signed.model() == z.model().turned(2 * outcome)
+  }
+
+  factor_anticommutes(before, qubit, pivot, outcome, factor)
+  prove every row in 0..rows.size { model_of(after)[row] == pending.model()[row] } by {
+    (was, now) = (row_at(before, row), row_at(after, row))
+    model.lone_collapse(pending, rows[row])
+    model.measured_anticommutes(pending, 0, row)
+    column_is_modeled(was, pivot)
+    prove is_rotated(now, was, factor)
+      and anticommute(was, factor) == (was.has(x_on(pivot)) != (row == 2 * qubit))
+    if anticommute(was, factor) { product_is_modeled(now, was, factor) }
+  }
+
+  prove model_of(after) == pending.model()
 }

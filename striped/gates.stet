@@ -14,44 +14,116 @@ table Action    | turns: Turns {
 }
 
 pub simd fn Striped.apply(edit self, gate: Gate) {
+  proved require @is_valid(), gate.fits(@qubit_count())
+  claim @is_valid() and @qubit_count() == (old self).qubit_count()
+  claim @model() == model.after_gate((old self).model(), gate)
+
   if not @pending.is_empty() { @settle() }
+  proof valid_table_is_ready(self)
   @apply_settled(gate)
+  proof settled_table_is_valid(self)
 }
 
-pub simd fn Striped.run(edit self, circuit: [Gate]) { @apply_each(circuit.size, at => circuit[at]) }
+pub simd fn Striped.run(edit self, circuit: [Gate]) {
+  proved require @is_valid(), every gate in circuit { gate.fits(@qubit_count()) }
+  claim @is_valid() and @qubit_count() == (old self).qubit_count()
+  claim @model() == model.after_gates((old self).model(), circuit, circuit.size)
+
+  @apply_each(circuit, :forward)
+}
 
 pub simd fn Striped.undo(edit self, circuit: [Gate]) {
-  @apply_each(circuit.size, at => circuit[circuit.size - 1 - at].inverse())
+  proved require @is_valid(), every gate in circuit { gate.fits(@qubit_count()) }
+  claim @is_valid() and @qubit_count() == (old self).qubit_count()
+  claim @model() == model.after_inverses((old self).model(), circuit, circuit.size)
+
+  @apply_each(circuit, :backward)
 }
 
-inline fn Striped.apply_each(edit self, gate_count: Size, gate_at: fn(Size) -> Gate) {
-  if gate_count > 0 and not @pending.is_empty() { @settle() }
-  if @is_worth_sharing(gate_count) {
-    @share_among_cores(gate_count, gate_at)
-  } else {
-    for at in 0..gate_count { @apply_settled(gate_at(at)) }
+type Direction = forward | backward
+
+inline fn gate_at(circuit: [Gate], direction: Direction, at: Size) -> Gate {
+  require at < circuit.size
+
+  match direction {
+    :forward => circuit[at]
+    :backward => circuit[circuit.size - 1 - at].inverse()
   }
 }
 
-inline fn Striped.apply_settled(edit self, gate: Gate) {
-  proved require @is_covered(), gate.fits(@qubit_count())
-  claim @is_covered()
-  claim in_order(@stored(), @is_swapped)
-    == model.after_gate(in_order((old self).stored(), old @is_swapped), gate)
+inline fn Striped.apply_each(edit self, circuit: [Gate], direction: Direction) {
+  proved require @is_valid(), all_fit(circuit, @qubit_count())
+  claim @is_valid() and @qubit_count() == (old self).qubit_count()
+  claim @model() == after_some((old self).model(), circuit, direction, circuit.size)
 
+  if circuit.is_empty() { return }
+  if not @pending.is_empty() { @settle() }
+  proof valid_table_is_ready(self)
+  spec start = @ordered()
+  if @is_worth_sharing(circuit.size) {
+    @share_among_cores(circuit, direction)
+  } else {
+    for at in 0..circuit.size {
+      invariant @is_ready() and @qubit_count() == (old self).qubit_count()
+      invariant @ordered() == after_some(start, circuit, direction, at)
+
+      proof next_gate(start, circuit, direction, at, @qubit_count())
+      @apply_settled(gate_at(circuit, direction, at))
+    }
+  }
+
+  proof settled_table_is_valid(self)
+}
+
+inline fn Striped.apply_settled(edit self, gate: Gate) {
+  proved require @is_ready(), gate.fits(@qubit_count())
+  claim @is_ready() and @qubit_count() == (old self).qubit_count()
+  claim @ordered() == model.after_gate((old self).ordered(), gate)
+
+  proof gate_rows_differ(@is_swapped, gate)
   @break_down(gate, (edit table, action, row, factor) => {
     if action is not :product { table.carry_known(action, row, factor) }
     if action is not :hadamard { table.multiply(row, factor, action.turns) }
   })
 
   proof actions_make_gate((old self).stored(), old @is_swapped, gate)
+  proof gate_keeps_known(
+    @known_phases,
+    old @known_phases,
+    (old self).stored(),
+    old @is_swapped,
+    gate,
+  )
 }
 
 inline fn Striped.carry_known(edit self, action: Action, x_row: Size, z_row: Size) {
+  proved require @is_covered(), x_row < @turns.size, z_row < @turns.size
+  claim is_carried(@known_phases, old @known_phases, action, @stored()[x_row], @stored()[z_row])
+
+  spec (x, z) = (@stored()[x_row], @stored()[z_row])
+  proof row_is_covered(@stored(), @reaches, @stripes.size, z_row)
   if edit @known_phases is some(known) {
+    spec before = known
+    spec var done = 0
     each_stripe(@reaches[z_row], @stripes.size, stripe => {
+      invariant skips(@reaches[z_row], done, stripe) and done <= @stripes.size
+      invariant is_carried_up_to(done, known, before, action, x, z)
+
+      proof skipped_cells_carry_nothing(known, before, action, x, z, @reaches[z_row], done, stripe)
       carry(edit known[stripe], action, @stripes[stripe][x_row], @stripes[stripe][z_row])
+      spec done = stripe + 1
     })
+
+    proof skipped_cells_carry_nothing(
+      known,
+      before,
+      action,
+      x,
+      z,
+      @reaches[z_row],
+      done,
+      known.size,
+    )
   }
 }
 
@@ -141,8 +213,17 @@ inline fn Striped.note_product(edit self, row: Size, factor: Size, extra: Turns)
 // Carries a stripe's known phases through an action. H negates each stabilizer that has both an X
 // and a Z on the qubit, and S turns each that has an X there.
 inline fn carry(edit known: Phases, action: Action, x_row: Cell, z_row: Cell) {
+  claim has_carried(known, old known, action, x_row, z_row)
+
   negates = all_if(action is :hadamard)
   for lane in 0..lanes { known.twos[lane] ^= x_row.x[lane] & z_row.x[lane] & negates }
+  prove known.twos
+    == if action is :hadamard {
+      cell.xor(old known.twos, cell.both(x_row.x, z_row.x))
+    } else {
+      old known.twos
+    }
+
   known.add(z_row.x, action.turns)
 }
 

@@ -22,13 +22,29 @@ type Factor { cells: List<Cell>, turns: Turns, reach: Reach }
 type Reading = certain(Bit) | open(Size, List<u32>)
 
 pub fn Striped.certain_outcome(self, qubit: Size) -> Bit? {
+  proved require @is_valid(), qubit < @qubit_count()
+  claim result == @outcome(qubit)
+
   row = @z_row(qubit)
+  proof z_row_is_read(self, qubit)
   if not @has_xs(row) { return sign_of(@turns[row]) }
   if @eliminate(row) is :certain(outcome) { outcome } else { none }
 }
 
 pub fn Striped.measure<E>(edit self, qubit: Size, flip_coin: fn() -> Bit fails E) -> Bit fails E {
+  proved require @is_valid(), qubit < @qubit_count()
+  claim @is_valid() and @qubit_count() == (old self).qubit_count()
+  claim if fails { identical(self, old self) }
+  claim if (old self).outcome(qubit) is some(certain) {
+    succeeds and result == certain and identical(self, old self)
+  }
+
+  claim if succeeds and (old self).outcome(qubit) is none {
+    @outcome(qubit) == result and model.keeps_certainties(@model(), (old self).model(), qubit)
+  }
+
   row = @z_row(qubit)
+  proof z_row_is_read(self, qubit)
   if not @has_xs(row) { return sign_of(@turns[row]) }
   match @eliminate(row) {
     :certain(outcome) => outcome
@@ -46,55 +62,187 @@ pub fn Striped.measure<E>(edit self, qubit: Size, flip_coin: fn() -> Bit fails E
 fn sign_of(turns: Turns) -> Bit { turns / 2 % 2 }
 
 simd fn Striped.has_xs(self, row: Size) -> Bool {
+  proved require @is_covered(), row < @turns.size
+  claim result == not @stored()[row].has_no_xs()
+
+  spec cells = @stored()[row].cells
+  proof row_is_covered(@stored(), @reaches, @stripes.size, row)
   var seen = no_bits
+  spec var done = 0
   each_stripe(@reaches[row], @stripes.size, stripe => {
+    invariant skips(@reaches[row], done, stripe) and done <= @stripes.size
+    invariant (seen == no_bits) == lack_xs(cells, done)
+
+    proof skipped_cells_add_nothing(cells, cells, @reaches[row], done, stripe)
+    proof cell.either_is_empty(seen, cells[stripe].x)
     cell.or_into(edit seen, @stripes[stripe][row].x)
+    spec done = stripe + 1
   })
 
+  proof skipped_cells_add_nothing(cells, cells, @reaches[row], done, @stripes.size)
   has_any(seen)
 }
 
 simd fn Striped.eliminate(self, row: Size) -> Reading {
-  var used = List<u32>(), reach = @reaches[row], turns = @turns[row], swaps = no_bits
-  for stripe, cells in @stripes {
-    if not is_within(reach, stripe) { continue }
+  proved require @is_valid(), @is_z_row(row)
+  claim match result {
+    :certain(outcome) => @outcome(row / 2) == outcome
+    :open(pivot, used) => @outcome(row / 2) is none and @is_open(row, pivot, used)
+  }
 
-    var product = cells[row]
-    for at in used {
-      product.multiply(@pending[at].factor.cells[stripe], edit swaps)
+  spec (start, factors) = (@stored()[row], @waiting().factors)
+  var used = List<u32>(), reach = @reaches[row], turns = @turns[row], swaps = no_bits
+  proof elimination_starts(self, row)
+  for stripe, cells in @stripes {
+    invariant is_eliminated(start, factors, used, turns, reach, stripe)
+    invariant cell.is_odd(swaps) == each_flips(start, factors, used, used.size, stripe)
+
+    if not is_within(reach, stripe) {
+      proof unreached_stripe_is_done(start, factors, used, turns, reach, stripe)
+      continue
     }
 
+    var product = @multiply_used(cells[row], used, stripe, edit swaps, proof_only(start))
     while cell.first_set(product.x) is some(offset) {
+      invariant is_eliminated(start, factors, used, turns, reach, stripe)
+      invariant product == times_each(start, factors, used, used.size).cell(stripe)
+      invariant cell.is_odd(swaps) == each_flips(start, factors, used, used.size, stripe + 1)
+      decreases cell_width - (cell.first_set(product.x) else cell_width)
+
       column = stripe * cell_width + offset
+      proof first_x_is_found(self, row, used, turns, reach, stripe, offset)
       at = @pending_at[column] else return :open(column, used)
       earlier = @pending[at]
+      proof if earlier.row == row { measured_qubit_is_certain(self, at) }
       if earlier.row == row { return :certain(earlier.outcome) }
 
+      proof factor_clears_column(self, start, used, turns, reach, stripe, offset, at)
       used.push(at)
       product.multiply(earlier.factor.cells[stripe], edit swaps)
       turns +%= earlier.factor.turns
       reach |= earlier.factor.reach
     }
+
+    proof clear_stripe_is_done(start, factors, used, turns, reach, stripe)
   }
 
+  proof elimination_ends(self, row, used, turns, reach)
   :certain(sign_of(turns +% 2 * parity(swaps)))
 }
 
-simd fn Striped.factor_of(self, row: Size, outcome: Bit, used: [u32]) -> Factor {
-  var cells = List.filled(@stripes.size, blank), swaps = no_bits
-  var reach = @reaches[row], turns = @turns[row] +% u8(2 * outcome)
-  each_stripe(reach, @stripes.size, stripe => { cells[stripe] = @stripes[stripe][row] })
-  for at in used {
-    earlier = @pending[at].factor
-    each_stripe(earlier.reach, @stripes.size, stripe => {
-      cells[stripe].multiply(earlier.cells[stripe], edit swaps)
-    })
+// Multiplies one stripe of a row by the factors of those collapses.
+inline fn Striped.multiply_used(
+  self,
+  bits: Cell,
+  used: [u32],
+  stripe: Size,
+  edit swaps: Bits,
+  row: ProofOnly<Pauli>,
+) -> Cell {
+  spec factors = @waiting().factors
 
+  proved require @is_valid(),
+    row.has_width(@stripes.size),
+    stripe < @stripes.size,
+    bits == row.cells[stripe],
+    are_below(used, @pending.size)
+  proved require cell.is_odd(swaps) == each_flips(row, factors, used, used.size, stripe)
+  claim result == times_each(row, factors, used, used.size).cell(stripe)
+  claim cell.is_odd(swaps) == each_flips(row, factors, used, used.size, stripe + 1)
+
+  var product = bits
+  for done, at in used {
+    invariant product == times_each(row, factors, used, done).cell(stripe)
+    invariant (cell.is_odd(swaps) != cell.is_odd(old swaps))
+      == (each_flips(row, factors, used, done, stripe + 1)
+        != each_flips(row, factors, used, done, stripe))
+
+    proof collapse_is_recorded(self, at)
+    proof next_factor(row, factors, used, done, stripe)
+    product.multiply(@pending[at].factor.cells[stripe], edit swaps)
+  }
+
+  product
+}
+
+simd fn Striped.factor_of(self, row: Size, outcome: Bit, used: [u32]) -> Factor {
+  spec measured = row_in(@stripes, @turns, row).turned(2 * outcome)
+  spec factors = @waiting().factors
+
+  proved require @is_valid(), row < @turns.size, are_below(used, @pending.size)
+  claim result.model() == times_each(measured, factors, used, used.size)
+    and covers(result.reach, result.cells)
+
+  proof valid_table_is_ready(self)
+  var cells = @cells_of(row), swaps = no_bits
+  var reach = @reaches[row], turns = @turns[row] +% u8(2 * outcome)
+  proof row_is_covered(@stored(), @reaches, @stripes.size, row)
+  proof cell.no_bits_are_set()
+  for done, at in used {
+    invariant cells.size == @stripes.size and covers(reach, cells)
+    invariant Pauli { cells, phase: (turns + 2 * Int(cell.is_odd(swaps))) % 4 }
+      == times_each(measured, factors, used, done)
+
+    earlier = @pending[at].factor
+    spec before = times_each(measured, factors, used, done)
+    proof collapse_is_recorded(self, at)
+    proof model.product_parts(before, earlier.model())
+    proof union_covers_product(before, earlier.model(), reach, earlier.reach)
+    multiply_by_factor(edit cells, earlier, edit swaps)
+    prove cells == before.times(earlier.model()).cells
     turns +%= earlier.turns
     reach |= earlier.reach
   }
 
   Factor { cells, turns: turns +% 2 * parity(swaps), reach }
+}
+
+inline fn Striped.cells_of(self, row: Size) -> List<Cell> {
+  proved require @is_covered(), row < @turns.size
+  claim result == @stored()[row].cells
+
+  spec wanted = @stored()[row].cells
+  proof row_is_covered(@stored(), @reaches, @stripes.size, row)
+  var cells = List.filled(@stripes.size, blank)
+  spec var done = 0
+  each_stripe(@reaches[row], @stripes.size, stripe => {
+    invariant skips(@reaches[row], done, stripe)
+      and done <= @stripes.size
+      and cells.size == wanted.size
+    invariant every at in 0..cells.size {
+      cells[at] == if at < done { wanted[at] } else { blank }
+    }
+
+    proof skipped_cells_add_nothing(wanted, wanted, @reaches[row], done, stripe)
+    cells[stripe] = @stripes[stripe][row]
+    spec done = stripe + 1
+  })
+
+  proof skipped_cells_add_nothing(wanted, wanted, @reaches[row], done, @stripes.size)
+  cells
+}
+
+inline fn multiply_by_factor(edit cells: [Cell], factor: Factor, edit swaps: Bits) {
+  proved require factor.cells.size == cells.size, covers(factor.reach, factor.cells)
+  claim every at in 0..cells.size { cells[at] == (old cells)[at].plus(factor.cells[at]) }
+  claim cell.is_odd(swaps) == (cell.is_odd(old swaps) != model.flips(old cells, factor.cells))
+
+  spec var done = 0
+  each_stripe(factor.reach, cells.size, stripe => {
+    invariant skips(factor.reach, done, stripe) and done <= cells.size
+    invariant every at in 0..cells.size {
+      cells[at] == if at < done { (old cells)[at].plus(factor.cells[at]) } else { (old cells)[at] }
+    }
+
+    invariant cell.is_odd(swaps)
+      == (cell.is_odd(old swaps) != model.flips_up_to(old cells, factor.cells, done))
+
+    proof skipped_cells_add_nothing(old cells, factor.cells, factor.reach, done, stripe)
+    cells[stripe].multiply(factor.cells[stripe], edit swaps)
+    spec done = stripe + 1
+  })
+
+  proof skipped_cells_add_nothing(old cells, factor.cells, factor.reach, done, cells.size)
 }
 
 // More pending collapses save passes over the table, but they take memory, and make elimination
@@ -106,9 +254,16 @@ const max_mean_used = 40
 const min_qubits_to_wait = 128
 
 fn Striped.add_collapse(edit self, take collapse: Collapse) {
+  proved require @is_valid(), @can_add(collapse)
+  claim @is_valid() and @qubit_count() == (old self).qubit_count()
+  claim @outcome(collapse.row / 2) == collapse.outcome
+  claim model.keeps_certainties(@model(), (old self).model(), collapse.row / 2)
+
+  spec added = collapse
   @pending_at[collapse.pivot] = u32(@pending.size)
   @pending.push(collapse)
   @known_phases = none
+  proof collapse_is_added(self, old self, added)
   if not @can_wait() { @settle() }
 }
 

@@ -20,6 +20,10 @@ const bands_per_tile = 5
 const max_stripes_for_one_core = 6
 
 fn Striped.settle(edit self) {
+  proved require @is_valid()
+  claim @is_valid() and @pending.is_empty() and @qubit_count() == (old self).qubit_count()
+  claim @model() == (old self).model()
+
   if @pending.size == 1 and @stripes.size <= max_stripes_for_one_core {
     Collapse { row, pivot, factor, .. } = @pending.remove(0)
     @pending_at[pivot] = none

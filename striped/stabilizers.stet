@@ -9,6 +9,8 @@ part of striped
 // A state has many tableaus, so this asks whether each of its stabilizers is just as certain in the
 // other state, and has the same sign there.
 pub fn Striped.is_same_state(self, other: Striped) -> Bool {
+  proved require @is_valid(), other.is_valid()
+
   if @qubit_count() != other.qubit_count() { return false }
   @when_settled(ours => other.when_settled(theirs => ours.has_same_stabilizers(theirs)))
 }
@@ -45,7 +47,7 @@ fn Striped.has_same_rows(self, other: Striped) -> Bool {
 }
 
 // A call that only reads the table has to settle a copy of it.
-fn Striped.when_settled<T: Owned>(self, look: fn(Striped) -> T) -> T {
+inline fn Striped.when_settled<T: Owned>(self, look: fn(Striped) -> T) -> T {
   if @pending.is_empty() { return look(self) }
 
   var table = copy self
@@ -78,7 +80,11 @@ fn Striped.unsigned_stabilizers(self, first_stripe: Size) -> Operators {
   @operators(band_count, (row, band) => @stripes[first_stripe + band][row].x)
 }
 
-pub fn Striped.stabilizers(self) -> List<Text> { @when_settled(table => table.spell_all()) }
+pub fn Striped.stabilizers(self) -> List<Text> {
+  proved require @is_valid()
+
+  @when_settled(table => table.spell_all())
+}
 
 fn Striped.spell_all(self) -> List<Text> {
   phases = @known_phases else @work_out_phases()
