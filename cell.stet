@@ -57,13 +57,23 @@ pub inline fn or_into(edit bits: Bits, other: Bits) {
   for lane in 0..lanes { bits[lane] |= other[lane] }
 }
 
+pub inline fn toggle_if(edit bits: Bits, at: Size, is_toggled: u8) {
+  proved require is_toggled <= 1
+  claim every other in 0..cell_width {
+    has(bits, other) == (has(old bits, other) != (is_toggled == 1 and other == at % cell_width))
+  }
+
+  bits[lane_of(at)] ^= u64(is_toggled) << (at % 64)
+  prove bits == if is_toggled == 1 { xor(old bits, single(at)) } else { old bits }
+}
+
 pub inline fn has_any(bits: Bits) -> Bool {
   claim result == (bits != no_bits)
 
   busy_lanes(bits) != 0
 }
 
-inline fn busy_lanes(bits: Bits) -> u64 {
+pub inline fn busy_lanes(bits: Bits) -> u64 {
   claim result < 1 << lanes
   claim every lane in 0..lanes { has_bit(result, lane) == (bits[lane] != 0) }
 
@@ -90,6 +100,8 @@ pub inline fn each_set(bits: Bits, visit: fn(Size)) {
 }
 
 pub inline fn count_set(bits: Bits) -> Int {
+  claim 0 <= result <= cell_width
+
   var count = 0
   for lane in 0..lanes { count += bits[lane].count_ones() }
   count

@@ -4,15 +4,19 @@
 
 import ./cell {
   Bits, Cell, Square, Turns, bit_of, blank, cell_width, each_set_bit, has_any, lane_of, lanes,
-  no_bits, parity,
+  no_bits, parity, has, skips_bits,
 }
+import ./model { Pauli }
+
+part proofs/products
 
 pub const max_factors = 64
 pub const band_size = cell_width
 
 // Which factors a band's rows take. `takers` has a mask of rows for each factor, and `plan` says
 // the same in the form that's quickest to carry out.
-pub type Choices { takers: List<Bits>, plan: Plan }
+pub type Choices { pub readonly takers: List<Bits>, plan: Plan }
+  claim @takers.size <= max_factors and is_plan_for(@plan, @takers)
 
 type Plan = sparse(List<Pick>) | dense(List<Group>)
 type Pick { row: u16, factor: u16 }
@@ -26,8 +30,14 @@ const picks_per_trip = 3
 pub simd fn Choices.new(take takers: List<Bits>) -> Choices {
   require takers.size <= max_factors
 
+  claim result.takers == takers
+
   var rows = no_bits, pick_count = 0
-  for bits in takers {
+  proof cell.no_bits_are_set()
+  for factor, bits in takers {
+    invariant 0 <= pick_count <= factor * band_size
+    invariant every row in 0..band_size { has(rows, row) == takes_any(takers, row, factor) }
+
     cell.or_into(edit rows, bits)
     pick_count += cell.count_set(bits)
   }
@@ -35,21 +45,78 @@ pub simd fn Choices.new(take takers: List<Bits>) -> Choices {
   if pick_count <= picks_per_trip * cell.count_set(rows) + max_factors {
     var picks = List<Pick>()
     picks.reserve(pick_count)
-    for factor, bits in takers {
-      cell.each_set(bits, row => picks.push(Pick { row: u16(row), factor: u16(factor) }))
+    for factor in 0..takers.size {
+      invariant are_listed(picks, takers, factor * band_size)
+
+      list_takers(edit picks, takers, factor)
     }
 
     return Choices { takers, plan: :sparse(picks) }
   }
 
-  groups = List.filled_by(lanes, lane => {
-    var square = cell.empty_square
-    for factor, bits in takers { square[factor] = bits[lane] }
-    cell.transpose(edit square)
-    Group { of_row: square, rows: rows[lane] }
+  groups = List.filled_by(lanes, lane => group_of(takers, rows, lane))
+  Choices { takers, plan: :dense(groups) }
+}
+
+inline fn list_takers(edit picks: List<Pick>, takers: [Bits], factor: Size) {
+  proved require factor < takers.size <= max_factors, are_listed(picks, takers, factor * band_size)
+  claim are_listed(picks, takers, (factor + 1) * band_size)
+
+  bits = takers[factor]
+  busy = cell.busy_lanes(bits)
+  spec var done = 0
+  each_set_bit(busy, lane => {
+    invariant skips_bits(busy, done, lane)
+      and done <= lanes
+      and are_listed(picks, takers, factor * band_size + 64 * done)
+
+    proof idle_lanes_are_listed(picks, takers, factor, done, lane)
+    list_lane(edit picks, takers, factor, lane)
+    spec done = lane + 1
   })
 
-  Choices { takers, plan: :dense(groups) }
+  proof idle_lanes_are_listed(picks, takers, factor, done, lanes)
+}
+
+inline fn list_lane(edit picks: List<Pick>, takers: [Bits], factor: Size, lane: Size) {
+  spec first = factor * band_size + 64 * lane
+
+  proved require factor < takers.size <= max_factors, lane < lanes, are_listed(picks, takers, first)
+  claim are_listed(picks, takers, first + 64)
+
+  word = takers[factor][lane]
+  spec var done = 0
+  each_set_bit(word, bit => {
+    invariant skips_bits(word, done, bit) and done <= 64 and are_listed(picks, takers, first + done)
+
+    proof idle_bits_are_listed(picks, takers, factor, lane, done, bit)
+    pick = Pick { row: u16(64 * lane + bit), factor: u16(factor) }
+    proof cell.lane_has(takers[factor], lane, bit)
+    proof pick_is_listed(picks, takers, pick)
+    picks.push(pick)
+    spec done = bit + 1
+  })
+
+  proof idle_bits_are_listed(picks, takers, factor, lane, done, 64)
+}
+
+inline fn group_of(takers: [Bits], rows: Bits, lane: Size) -> Group {
+  proved require takers.size <= max_factors, lane < lanes
+  proved require every row in 0..band_size { has(rows, row) == takes_any(takers, row, takers.size) }
+  claim is_group(result, takers, lane)
+
+  var square = cell.empty_square
+  for factor, bits in takers { square[factor] = bits[lane] }
+  spec by_factor = square
+  cell.transpose(edit square)
+  proof transposed_is_group(
+    Group { of_row: square, rows: rows[lane] },
+    by_factor,
+    takers,
+    rows,
+    lane,
+  )
+  Group { of_row: square, rows: rows[lane] }
 }
 
 pub fn Choices.is_dense(self) -> Bool { @plan is :dense(_) }
@@ -61,30 +128,144 @@ pub fn Choices.is_empty(self) -> Bool { @plan is :sparse(picks) and picks.is_emp
 pub fn multiply_chosen(edit cells: [Cell], bands: [Choices], factors: [Cell], edit flips: [Bits]) {
   require factors.size <= max_factors, flips.size == bands.size
 
+  proved require can_multiply(bands, cells.size, factors.size)
+  claim are_multiplied(cells, flips, old cells, old flips, bands, factors)
+
   if bands.any(band => not band.is_dense() and not band.is_empty()) {
     multiply_sparse(edit cells, bands, factors, edit flips)
+  } else {
+    proof sparse_bands_are_empty(cells, flips, bands, factors)
   }
 
+  spec (middle_cells, middle_flips) = (cells, flips)
   if bands.any(band => band.is_dense()) { multiply_dense(edit cells, bands, factors, edit flips) }
+  proof passes_add_up(
+    cells,
+    flips,
+    middle_cells,
+    middle_flips,
+    old cells,
+    old flips,
+    bands,
+    factors,
+  )
 }
 
 simd fn multiply_sparse(edit cells: [Cell], bands: [Choices], factors: [Cell], edit flips: [Bits]) {
+  proved require factors.size <= max_factors,
+    flips.size == bands.size,
+    can_multiply(bands, cells.size, factors.size)
+  claim is_pass_done(
+    cells,
+    flips,
+    old cells,
+    old flips,
+    bands,
+    factors,
+    bands.size,
+    is_dense: false,
+  )
+
   var present: u64 = 0
   for at, factor in factors {
+    invariant every bit in 0..64 {
+      has_bit(present, bit) == (bit < at and factors[bit] != blank)
+    }
+
     present |= u64(Int(has_any(factor.x) | has_any(factor.z))) << at
   }
 
   for at, band in bands {
+    invariant is_pass_done(cells, flips, old cells, old flips, bands, factors, at, is_dense: false)
+
     :sparse(picks) = band.plan else continue
-    edit rows = cells.chunk_up_to(at, band_size)
-    edit flipped = flips[at]
-    for pick in picks {
-      if (present & bit_of(pick.factor)) == 0 { continue }
-      var swaps = no_bits
-      rows[pick.row].multiply(factors[pick.factor], edit swaps)
-      flipped[lane_of(pick.row)] ^= u64(parity(swaps)) << (pick.row % 64)
-    }
+    spec (cells_before, flips_before) = (cells, flips)
+    multiply_picked(
+      edit cells,
+      at * band_size,
+      picks,
+      proof_only(band.takers),
+      factors,
+      present,
+      edit flips[at],
+    )
+    proof band_is_done(
+      cells,
+      flips,
+      cells_before,
+      flips_before,
+      old cells,
+      old flips,
+      bands,
+      factors,
+      at,
+      false,
+    )
   }
+}
+
+inline fn multiply_picked(
+  edit cells: [Cell],
+  first: Size,
+  picks: [Pick],
+  takers: ProofOnly<List<Bits>>,
+  factors: [Cell],
+  present: u64,
+  edit flipped: Bits,
+) {
+  proved require takers.size == factors.size <= max_factors,
+    are_listed(picks, takers, takers.size * band_size),
+    stay_within(takers, cells.size - first)
+  proved require every bit in 0..factors.size { has_bit(present, bit) == (factors[bit] != blank) }
+  claim is_band_done(
+    cells,
+    flipped,
+    old cells,
+    old flipped,
+    first,
+    takers,
+    factors,
+    is_dense: false,
+  )
+
+  proof picking_starts(cells, flipped, first, takers, factors)
+  for at, pick in picks {
+    invariant is_picked_up_to(
+      key_after(picks, at),
+      cells,
+      flipped,
+      old cells,
+      old flipped,
+      first,
+      takers,
+      factors,
+    )
+
+    proof next_pick(cells, flipped, old cells, old flipped, first, takers, factors, picks, at)
+    spec (cells_before, flipped_before) = (cells, flipped)
+    proof cell.blank_adds_nothing(cells[first + pick.row])
+    if (present & bit_of(pick.factor)) != 0 {
+      var swaps = no_bits
+      proof cell.no_bits_are_set()
+      cells[first + pick.row].multiply(factors[pick.factor], edit swaps)
+      cell.toggle_if(edit flipped, pick.row, parity(swaps))
+    }
+
+    proof pick_is_done(
+      cells,
+      flipped,
+      cells_before,
+      flipped_before,
+      old cells,
+      old flipped,
+      first,
+      takers,
+      factors,
+      pick,
+    )
+  }
+
+  proof picking_ends(cells, flipped, old cells, old flipped, first, takers, factors, picks)
 }
 
 // This is the method of four Russians: with a table of every sum of 4 factors, a row takes 16
@@ -102,94 +283,342 @@ const rows_prefetched = 24
 simd fn multiply_dense(edit cells: [Cell], bands: [Choices], factors: [Cell], edit flips: [Bits]) {
   require factors.size <= max_factors
 
+  proved require flips.size == bands.size, can_multiply(bands, cells.size, factors.size)
+  claim is_pass_done(cells, flips, old cells, old flips, bands, factors, bands.size, is_dense: true)
+
   var xs: Tables = [0; table_words], zs: Tables = [0; table_words]
-  for at, factor in factors {
-    first = at / factors_per_table * table_size
-    known = 1 << (at % factors_per_table)
-    for entry in first..first + known {
-      var sum = factor
-      for lane in 0..lanes { sum.x[lane] ^= xs[entry * lanes + lane] }
-      for lane in 0..lanes { sum.z[lane] ^= zs[entry * lanes + lane] }
-      for lane in 0..lanes { xs[(entry + known) * lanes + lane] = sum.x[lane] }
-      for lane in 0..lanes { zs[(entry + known) * lanes + lane] = sum.z[lane] }
-    }
+  proof tables_start(xs, zs, factors)
+  for at in 0..factors.size {
+    invariant are_tabled(xs, zs, factors, at)
+
+    add_to_tables(edit xs, edit zs, factors, at)
   }
 
   // As a state's qubits are measured in turn, ever more stripes have no Xs in the factors.
   has_xs = factors.any(factor => has_any(factor.x))
   for at, band in bands {
+    invariant is_pass_done(cells, flips, old cells, old flips, bands, factors, at, is_dense: true)
+
     :dense(groups) = band.plan else continue
-    for word, group in groups {
-      first = at * band_size + word * 64
-      if not has_xs {
-        each_set_bit(group.rows, row => {
-          if cells.get(first + row + rows_prefetched) is some(ahead) { ahead.z.prefetch(0) }
-          cell.xor_into(edit cells[first + row].z, sum_of(zs, group.of_row[row]))
-        })
-
-        continue
-      }
-
-      var flipped: u64 = 0
-      each_set_bit(group.rows, row => {
-        cells.prefetch(first + row + rows_prefetched)
-        choice = group.of_row[row]
-        var sum = blank, swaps = no_bits
-        for table in 0..table_count {
-          add_entry(edit sum.x, xs, table, choice)
-          add_entry(edit sum.z, zs, table, choice)
-        }
-
-        cells[first + row].multiply(sum, edit swaps)
-        flipped |= u64(parity(swaps)) << row
-      })
-
-      flips[at][word] ^= flipped
-    }
+    spec (cells_before, flips_before) = (cells, flips)
+    multiply_groups(
+      edit cells,
+      at * band_size,
+      groups,
+      proof_only(band.takers),
+      proof_only(factors),
+      xs,
+      zs,
+      has_xs,
+      edit flips[at],
+    )
+    proof band_is_done(
+      cells,
+      flips,
+      cells_before,
+      flips_before,
+      old cells,
+      old flips,
+      bands,
+      factors,
+      at,
+      true,
+    )
   }
 }
 
-inline fn sum_of(tables: Tables, choice: u64) -> Bits {
-  var sum = no_bits
-  for table in 0..table_count { add_entry(edit sum, tables, table, choice) }
+// Adds the factor to each of its table's sums so far.
+inline fn add_to_tables(edit xs: Tables, edit zs: Tables, factors: [Cell], at: Size) {
+  require at < factors.size <= max_factors
+
+  proved require are_tabled(xs, zs, factors, at)
+  claim are_tabled(xs, zs, factors, at + 1)
+
+  first = at / factors_per_table * table_size
+  known = 1 << (at % factors_per_table)
+  prove known == two_to(at % factors_per_table)
+  for entry in first..first + known {
+    invariant are_extended(xs, zs, old xs, old zs, factors[at], first, known, entry - first)
+
+    var sum = copy factors[at]
+    add_entry(edit sum.x, xs, entry)
+    add_entry(edit sum.z, zs, entry)
+    set_entry(edit xs, entry + known, sum.x)
+    set_entry(edit zs, entry + known, sum.z)
+  }
+
+  proof tables_grow(xs, zs, old xs, old zs, factors, at)
+}
+
+inline fn multiply_groups(
+  edit cells: [Cell],
+  first: Size,
+  groups: [Group],
+  takers: ProofOnly<List<Bits>>,
+  factors: ProofOnly<List<Cell>>,
+  xs: Tables,
+  zs: Tables,
+  has_xs: Bool,
+  edit flips: Bits,
+) {
+  proved require takers.size == factors.size <= max_factors,
+    are_groups(groups, takers),
+    stay_within(takers, cells.size - first),
+    first < cells.size
+  proved require are_tabled(xs, zs, factors, factors.size), has_xs or lack_xs(factors)
+  claim is_band_done(cells, flips, old cells, old flips, first, takers, factors, is_dense: true)
+
+  for word, group in groups {
+    invariant are_summed(cells, old cells, first, takers, factors, 0, 64 * word)
+    invariant every lane in 0..lanes {
+      if lane < word {
+        are_flipped(
+          flips[lane] ^ (old flips)[lane],
+          old cells,
+          first,
+          takers,
+          factors,
+          64 * lane,
+          64,
+        )
+      } else {
+        flips[lane] == (old flips)[lane]
+      }
+    }
+
+    spec before = cells
+    flipped = if has_xs {
+      multiply_group(edit cells, first, word, group, takers, factors, xs, zs, with_xs: true)
+    } else {
+      multiply_group(edit cells, first, word, group, takers, factors, xs, zs, with_xs: false)
+    }
+
+    proof group_is_done(cells, before, old cells, flipped, first, takers, factors, word)
+    prove (flips[word] ^ flipped) ^ (old flips)[word] == flipped
+    flips[word] ^= flipped
+  }
+
+  proof groups_are_done(cells, flips, old cells, old flips, first, takers, factors)
+}
+
+// Returns a mask of the group's rows whose signs flip.
+inline fn multiply_group(
+  edit cells: [Cell],
+  first: Size,
+  word: Size,
+  group: Group,
+  takers: ProofOnly<List<Bits>>,
+  factors: ProofOnly<List<Cell>>,
+  xs: Tables,
+  zs: Tables,
+  with_xs: Bool,
+) -> u64 {
+  proved require takers.size == factors.size <= max_factors,
+    word < lanes,
+    is_group(group, takers, word),
+    stay_within(takers, cells.size - first),
+    first < cells.size
+  proved require are_tabled(xs, zs, factors, factors.size), with_xs or lack_xs(factors)
+  claim are_summed(cells, old cells, first, takers, factors, 64 * word, 64 * word + 64)
+  claim are_flipped(result, old cells, first, takers, factors, 64 * word, 64)
+
+  var flipped: u64 = 0
+  spec var done = 0
+  proof summing_starts(cells, first, takers, factors, 64 * word)
+  each_set_bit(group.rows, bit => {
+    invariant skips_bits(group.rows, done, bit) and done <= 64
+    invariant are_summed(cells, old cells, first, takers, factors, 64 * word, 64 * word + done)
+    invariant are_flipped(flipped, old cells, first, takers, factors, 64 * word, done)
+
+    proof idle_rows_are_summed(
+      cells,
+      old cells,
+      flipped,
+      first,
+      takers,
+      factors,
+      group,
+      word,
+      done,
+      bit,
+    )
+    proof row_has_choice(group, takers, word, bit, cells.size - first)
+    spec (cells_before, flipped_before) = (cells, flipped)
+    row = first + 64 * word + bit
+    if with_xs {
+      cells.prefetch(row + rows_prefetched)
+      var swaps = no_bits
+      proof cell.no_bits_are_set()
+      cells[row].multiply(
+        look_up(xs, zs, group.of_row[bit], factors, takers, 64 * word + bit),
+        edit swaps,
+      )
+      flipped |= u64(parity(swaps)) << bit
+    } else {
+      if cells.get(row + rows_prefetched) is some(ahead) { ahead.z.prefetch(0) }
+      proof sum_lacks_xs(cells[row], factors, picks_of(takers, 64 * word + bit), factors.size)
+      cell.xor_into(
+        edit cells[row].z,
+        look_up(xs, zs, group.of_row[bit], factors, takers, 64 * word + bit).z,
+      )
+    }
+
+    proof row_is_summed(
+      cells,
+      flipped,
+      cells_before,
+      flipped_before,
+      old cells,
+      first,
+      takers,
+      factors,
+      64 * word,
+      bit,
+    )
+    spec done = bit + 1
+  })
+
+  proof idle_rows_are_summed(
+    cells,
+    old cells,
+    flipped,
+    first,
+    takers,
+    factors,
+    group,
+    word,
+    done,
+    64,
+  )
+  flipped
+}
+
+// Returns the sum of the factors in the choice.
+inline fn look_up(
+  xs: Tables,
+  zs: Tables,
+  choice: u64,
+  factors: ProofOnly<List<Cell>>,
+  takers: ProofOnly<List<Bits>>,
+  _row: Int,
+) -> Cell {
+  spec picks = picks_of(takers, _row)
+
+  proved require picks.size == factors.size <= max_factors,
+    are_tabled(xs, zs, factors, factors.size),
+    is_mask_of(choice, picks)
+  claim result == sum_up_to(factors, picks, factors.size)
+
+  var sum = blank
+  for table in 0..table_count {
+    invariant sum == sum_up_to(factors, picks, factors_per_table * table)
+
+    proof entry_extends_sum(xs, zs, factors, picks, choice, table)
+    add_chosen_entry(edit sum.x, xs, table, choice)
+    add_chosen_entry(edit sum.z, zs, table, choice)
+  }
+
+  proof unpicked_add_nothing(factors, picks, factors.size, max_factors)
   sum
 }
 
-inline fn add_entry(edit sum: Bits, tables: Tables, table: Size, choice: u64) {
+inline fn add_chosen_entry(edit sum: Bits, tables: Tables, table: Size, choice: u64) {
   require table < table_count
+
+  claim sum == cell.xor(old sum, entry_at(tables, table * table_size + digit_of(choice, table)))
 
   scaled = choice.rotate_left(lanes.trailing_zeros()).rotate_right(table * factors_per_table)
   entry = Int(scaled & ((table_size - 1) * lanes))
+  prove entry == digit_of(choice, table) * lanes by { rotation_finds_digit(choice, table) }
   for lane in 0..lanes {
     sum[lane] ^= tables[table * table_size * lanes + entry + lane]
   }
 }
 
+inline fn add_entry(edit sum: Bits, tables: Tables, entry: Size) {
+  require entry < table_count * table_size
+
+  claim sum == cell.xor(old sum, entry_at(tables, entry))
+
+  for lane in 0..lanes { sum[lane] ^= tables[entry * lanes + lane] }
+}
+
+inline fn set_entry(edit tables: Tables, entry: Size, bits: Bits) {
+  require entry < table_count * table_size
+
+  claim every other in 0..table_count * table_size {
+    entry_at(tables, other) == if other == entry { bits } else { entry_at(old tables, other) }
+  }
+
+  for lane in 0..lanes { tables[entry * lanes + lane] = bits[lane] }
+}
+
 // What the factors add to a product's phase by themselves. Bit j of `crossings[i]` says that factor
 // j comes after factor i, and that their product's sign flips, which a table's sum leaves out.
-pub type Signs { turns: List<Turns>, crossings: Square = cell.empty_square }
+pub type Signs {
+  pub readonly turns: List<Turns>,
+  pub readonly crossings: Square = cell.empty_square,
+  pub readonly factors: ProofOnly<List<Pauli>>,
+  pub readonly width: ProofOnly<Size>,
+}
 
-pub fn Signs.new(take turns: List<Turns>) -> Signs { Signs { turns } }
+pub fn Signs.new(
+  take turns: List<Turns>,
+  take factors: ProofOnly<List<Pauli>>,
+  take width: ProofOnly<Size>,
+) -> Signs {
+  claim result.turns == turns
+    and result.crossings == cell.empty_square
+    and result.factors == factors
+    and result.width == width
+
+  Signs { turns, factors, width }
+}
 
 // If any band is dense, call this for each stripe that the factors reach.
 pub simd fn Signs.add_stripe(edit self, factors: [Cell]) {
   require factors.size <= max_factors
 
+  claim @turns == old @turns and @factors == old @factors and @width == old @width
+  claim are_crossed(@crossings, old @crossings, factors, 0)
+
   var with_x: u64 = 0
   for at, left in reverse factors {
-    if has_any(left.z) {
-      var crossed: u64 = 0
-      each_set_bit(with_x, later => {
-        var product = left, swaps = no_bits
-        product.multiply(factors[later], edit swaps)
-        crossed |= u64(parity(swaps)) << later
-      })
-
-      @crossings[at] ^= crossed
+    invariant every bit in 0..64 {
+      has_bit(with_x, bit) == (at <= bit < factors.size and factors[bit].x != no_bits)
     }
 
+    invariant are_crossed(@crossings, old @crossings, factors, at)
+
+    spec before = @crossings
+    if has_any(left.z) { @crossings[at] ^= crossings_with(left, factors, with_x) }
+    proof factor_is_crossed(@crossings, before, old @crossings, factors, with_x, at)
     if has_any(left.x) { with_x |= bit_of(at) }
   }
+}
+
+// Returns a mask of the candidates whose product with `left` flips its sign.
+inline fn crossings_with(left: Cell, factors: [Cell], candidates: u64) -> u64 {
+  proved require every bit in factors.size..64 { not has_bit(candidates, bit) }
+  claim every bit in 0..64 {
+    has_bit(result, bit) == (has_bit(candidates, bit) and left.flips(cell_at(factors, bit)))
+  }
+
+  var crossed: u64 = 0
+  each_set_bit(candidates, later => {
+    invariant every bit in 0..64 {
+      has_bit(crossed, bit)
+        == (bit < later and has_bit(candidates, bit) and left.flips(cell_at(factors, bit)))
+    }
+
+    var product = left, swaps = no_bits
+    proof cell.no_bits_are_set()
+    product.multiply(factors[later], edit swaps)
+    proof bit_is_added(crossed, later, u8(Int(left.flips(factors[later]))))
+    crossed |= u64(parity(swaps)) << later
+  })
+
+  crossed
 }
 
 // The two bits of a power of i, for each row of a band.
@@ -200,17 +629,52 @@ pub spec fn Phases.value(self, row: Int) -> Int {
 }
 
 pub fn Phases.at(self, row: Size) -> Turns {
+  claim result == @value(row % band_size)
+
+  proof cell.lane_has(@ones, lane_of(row), row % 64)
+  proof cell.lane_has(@twos, lane_of(row), row % 64)
+  prove 64 * lane_of(row) + row % 64 == row % band_size
   u8((@ones[lane_of(row)] >> (row % 64)) % 2 + 2 * ((@twos[lane_of(row)] >> (row % 64)) % 2))
 }
 
 pub simd fn Phases.add_to(self, edit turns: [Turns]) {
+  require turns.size <= band_size
+
+  proved require every each in turns { each < 4 }
+  claim every row in 0..turns.size { turns[row] == ((old turns)[row] + @value(row)) % 4 }
+
   for lane in 0..turns.size.ceil_div(64) {
+    invariant every row in 0..turns.size {
+      turns[row]
+        == if row < 64 * lane { ((old turns)[row] + @value(row)) % 4 } else { (old turns)[row] }
+    }
+
     (ones, twos) = (@ones[lane], @twos[lane])
+    proof lane_values(self, lane)
     if (ones | twos) == 0 { continue }
 
     var added = [Turns(0); 64]
-    for row in 0..64 { added[row] = u8((ones >> row) % 2 + 2 * ((twos >> row) % 2)) }
-    for row, edit each in turns.chunk_up_to(lane, 64) { cell.add_turns(edit each, added[row]) }
+    for row in 0..64 {
+      invariant every done in 0..row {
+        added[done] == Int(has_bit(ones, done)) + 2 * Int(has_bit(twos, done))
+      }
+
+      added[row] = u8((ones >> row) % 2 + 2 * ((twos >> row) % 2))
+    }
+
+    spec before = turns
+    for row, edit each in turns.chunk_up_to(lane, 64) {
+      invariant every at in 0..turns.size {
+        turns[at]
+          == if 64 * lane <= at < 64 * lane + row {
+            (before[at] + added[at - 64 * lane]) % 4
+          } else {
+            before[at]
+          }
+      }
+
+      cell.add_turns(edit each, added[row])
+    }
   }
 }
 
@@ -231,12 +695,67 @@ pub inline fn Phases.add(edit self, rows: Bits, turns: Turns) {
 }
 
 pub simd fn Phases.add_chosen(edit self, band: Choices, signs: Signs) {
-  for factor, rows in band.takers {
-    @add(rows, signs.turns[factor])
-    if not band.is_dense() { continue }
+  spec factors = signs.factors
+  spec width = signs.width
 
-    var crossed = no_bits
-    each_set_bit(signs.crossings[factor], later => cell.xor_into(edit crossed, band.takers[later]))
-    for lane in 0..lanes { @twos[lane] ^= rows[lane] & crossed[lane] }
+  proved require signs.suit(band)
+  claim every row in 0..band_size {
+    @value(row) == ((old self).value(row) + band.own_turns(factors, row, width)) % 4
   }
+
+  proof turns_start(self, band, factors, width)
+  for factor, rows in band.takers {
+    invariant has_turns_before(self, old self, band, factors, factor, width)
+
+    spec before = self
+    @add(rows, signs.turns[factor])
+    spec turned = self
+    if band.is_dense() {
+      crossed = takers_of_odd_count(
+        band.takers,
+        signs.crossings[factor],
+        signs.factors,
+        proof_only(factor),
+        signs.width,
+      )
+      for lane in 0..lanes { @twos[lane] ^= rows[lane] & crossed[lane] }
+      prove @twos == cell.xor(turned.twos, cell.both(rows, crossed))
+    }
+
+    proof factor_turns_are_added(self, turned, before, old self, band, factors, factor, width)
+  }
+
+  proof turns_end(self, old self, band, factors, width)
+}
+
+// Returns the rows that take an odd number of the later factors that cross this one.
+inline fn takers_of_odd_count(
+  takers: [Bits],
+  crossings: u64,
+  factors: ProofOnly<List<Pauli>>,
+  factor: ProofOnly<Size>,
+  width: ProofOnly<Size>,
+) -> Bits {
+  proved require model.have_width(factors, width),
+    factor < takers.size,
+    takers.size == factors.size <= max_factors,
+    is_crossing(crossings, factors, factor, width)
+  claim are_crossing(result, takers, factors, factor, takers.size, width)
+
+  var crossed = no_bits
+  spec var done = 0
+  proof crossing_starts(takers, factors, factor, width)
+  each_set_bit(crossings, later => {
+    invariant skips_bits(crossings, done, later)
+      and done <= takers.size
+      and are_crossing(crossed, takers, factors, factor, done, width)
+
+    proof crossing_goes_on(crossed, takers, crossings, factors, factor, done, later, width)
+    proof next_crossing(crossed, takers, factors, factor, later, width)
+    cell.xor_into(edit crossed, takers[later])
+    spec done = later + 1
+  })
+
+  proof crossing_goes_on(crossed, takers, crossings, factors, factor, done, takers.size, width)
+  crossed
 }

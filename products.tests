@@ -54,7 +54,7 @@ test "rows take their factors as they would one product at a time, whether many 
     var flips = [no_bits]
     multiply_chosen(edit cells, bands, factors, edit flips)
     var phases = Phases { twos: flips[0] }
-    var signs = Signs.new(factor_turns)
+    var signs = Signs.new(factor_turns, proof_only([]), proof_only(1))
     signs.add_stripe(factors)
     phases.add_chosen(bands[0], signs)
     expect List.filled_by(cells.size, row => plain(cells[row], phases.at(row))) == expected

@@ -17,13 +17,16 @@ fn Striped.block_rows(self, block: Size) -> List<Size> {
 type Block { rows: List<Size>, reach: Reach, signs: Signs }
 
 fn Striped.blocks(self) -> List<Block> {
-  parallel.filled_by(@turns.size.ceil_div(max_factors), block => {
-    rows = @block_rows(block)
-    var reach: Reach = 0, signs = Signs.new(rows.map(row => @turns[row]))
-    for row in rows { reach |= @reaches[row] }
-    each_stripe(reach, @stripes.size, stripe => signs.add_stripe(gather(@stripes[stripe], rows)))
-    Block { rows, reach, signs }
-  })
+  parallel.filled_by(@turns.size.ceil_div(max_factors), block => @block(block))
+}
+
+fn Striped.block(self, block: Size) -> Block {
+  rows = @block_rows(block)
+  var reach: Reach = 0
+  var signs = Signs.new(rows.map(row => @turns[row]), proof_only([]), proof_only(@stripes.size))
+  for row in rows { reach |= @reaches[row] }
+  each_stripe(reach, @stripes.size, stripe => signs.add_stripe(gather(@stripes[stripe], rows)))
+  Block { rows, reach, signs }
 }
 
 simd fn gather(cells: [Cell], rows: [Size]) -> List<Cell> { rows.map(row => cells[row]) }

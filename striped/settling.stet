@@ -192,18 +192,26 @@ simd fn Striped.batches(self, takers: [Takers]) -> List<Batch> {
     order.sort_by_int(at => -counts[at])
   }
 
-  parallel.filled_by(@pending.size.ceil_div(max_factors), batch => {
-    collapses = copy order.chunk_up_to(batch, max_factors)
-    bands = parallel.map(takers, band => Choices.new(collapses.map(at => band.of_factor[at])))
-    var signs = Signs.new(collapses.map(at => @pending[at].factor.turns))
-    if bands.any(band => band.is_dense()) {
-      for stripe in 0..@stripes.size {
-        if factors_in(stripe, @pending, collapses) is some(factors) { signs.add_stripe(factors) }
-      }
-    }
+  parallel.filled_by(
+    @pending.size.ceil_div(max_factors),
+    batch => @batch_of(copy order.chunk_up_to(batch, max_factors), takers),
+  )
+}
 
-    Batch { collapses, bands, signs }
-  })
+fn Striped.batch_of(self, take collapses: List<Size>, takers: [Takers]) -> Batch {
+  bands = parallel.map(takers, band => Choices.new(collapses.map(at => band.of_factor[at])))
+  var signs = Signs.new(
+    collapses.map(at => @pending[at].factor.turns),
+    proof_only([]),
+    proof_only(@stripes.size),
+  )
+  if bands.any(band => band.is_dense()) {
+    for stripe in 0..@stripes.size {
+      if factors_in(stripe, @pending, collapses) is some(factors) { signs.add_stripe(factors) }
+    }
+  }
+
+  Batch { collapses, bands, signs }
 }
 
 // Returns none if none of the chosen collapses' factors reaches the stripe.
