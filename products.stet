@@ -8,6 +8,7 @@ import ./cell {
 }
 import ./model { Pauli }
 
+part proofs/jobs
 part proofs/products
 
 pub const max_factors = 64
