@@ -31,13 +31,12 @@ pub fn lane_of(column: Size) -> Int { column / 64 % lanes }
 
 pub fn bit_of(column: Size) -> u64 { u64(1) << (column % 64) }
 
+// A loop whose body has to meet a `proved require` is written out instead, since the prover would
+// ask this function to meet it for any mask.
 pub inline fn each_set_bit(mask: u64, visit: fn(Int)) {
   var left = mask
   while left != 0 {
-    invariant every bit in 0..64 {
-      has_bit(left, bit) == (has_bit(mask, bit) and bit >= masks.first_set_bit(left))
-    }
-
+    invariant are_left(left, mask, masks.first_set_bit(left))
     decreases left
 
     visit(masks.first_set_bit(left))
@@ -93,10 +92,6 @@ pub inline fn first_set(bits: Bits) -> Size? {
 
   lane = busy_lanes(bits).trailing_zeros()
   64 * lane + (try bits.get(lane)).trailing_zeros()
-}
-
-pub inline fn each_set(bits: Bits, visit: fn(Size)) {
-  each_set_bit(busy_lanes(bits), lane => each_set_bit(bits[lane], bit => visit(64 * lane + bit)))
 }
 
 pub inline fn count_set(bits: Bits) -> Int {
@@ -284,4 +279,10 @@ pub spec fn single(column: Int) -> Bits {
 // Whether `each_set_bit` goes straight from having done this many bits to that one.
 pub spec fn skips_bits(mask: u64, done: Int, next: Int) -> Bool {
   0 <= done <= next and every bit in done..next { not has_bit(mask, bit) }
+}
+
+// Whether these are the mask's bits from `done` on.
+pub spec fn are_left(left: u64, mask: u64, done: Int) -> Bool {
+  0 <= done <= 64
+    and every bit in 0..64 { has_bit(left, bit) == (has_bit(mask, bit) and bit >= done) }
 }

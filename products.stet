@@ -2,6 +2,7 @@
 //
 // Rows are handled in bands of 512, so that one vector has a bit for each row of a band.
 
+import masks
 import ./cell {
   Bits, Cell, Square, Turns, bit_of, blank, cell_width, each_set_bit, has_any, lane_of, lanes,
   no_bits, parity, has, skips_bits,
@@ -426,11 +427,15 @@ inline fn multiply_group(
   var flipped: u64 = 0
   spec var done = 0
   proof summing_starts(cells, first, takers, factors, 64 * word)
-  each_set_bit(group.rows, bit => {
-    invariant skips_bits(group.rows, done, bit) and done <= 64
+  var left = group.rows
+  while left != 0 {
+    invariant cell.are_left(left, group.rows, done)
     invariant are_summed(cells, old cells, first, takers, factors, 64 * word, 64 * word + done)
     invariant are_flipped(flipped, old cells, first, takers, factors, 64 * word, done)
+    decreases left
 
+    bit = masks.first_set_bit(left)
+    left = masks.clear_first_set_bit(left)
     proof idle_rows_are_summed(
       cells,
       old cells,
@@ -477,7 +482,7 @@ inline fn multiply_group(
       bit,
     )
     spec done = bit + 1
-  })
+  }
 
   proof idle_rows_are_summed(
     cells,

@@ -12,11 +12,11 @@
 import masks
 import parallel
 import ./cell {
-  Bits, Cell, Turns, bit_of, blank, cell_width, each_set_bit, has_any, lane_of, lanes, no_bits,
-  parity, skips_bits,
+  Bits, Cell, Square, Turns, bit_of, blank, cell_width, each_set_bit, has_any, lane_of, lanes,
+  no_bits, parity, skips_bits,
 }
 import ./model { Pauli }
-import ./products { Choices, Phases, Signs, band_size, max_factors }
+import ./products { Choices, Job, Phases, Signs, band_size, max_factors }
 import ./stabilizer { Bit, Gate }
 
 part striped/gates
@@ -25,9 +25,12 @@ part striped/measuring
 part striped/settling
 part striped/sharing
 part striped/stabilizers
+part striped/takers
 part proofs/gates
 part proofs/measuring
+part proofs/settling
 part proofs/sharing
+part proofs/takers
 part proofs/valid
 
 // A cell for each row.
@@ -151,6 +154,7 @@ pub spec fn Striped.is_valid(self) -> Bool {
     and @waiting().is_sound()
     and are_recorded(@pending, @waiting(), @is_swapped)
     and are_indexed(@pending, @pending_at)
+    and are_nested(@pending)
     and (@known_phases is none or @pending.is_empty())
     and are_known(@known_phases, @ordered())
 }

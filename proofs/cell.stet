@@ -269,3 +269,37 @@ pub proof fn parity_of_first_lane(left: Cell, right: Cell) {
 pub proof fn either_is_empty(a: Bits, b: Bits) {
   claim (either(a, b) == no_bits) == (a == no_bits and b == no_bits)
 }
+
+pub proof fn column_is_in_lane(bits: Bits, column: Int) {
+  require column >= 0
+
+  claim has(bits, column % cell_width) == has_bit(bits[column / 64 % lanes], column % 64)
+
+  prove column % cell_width == 64 * (column / 64 % lanes) + column % 64
+
+  lane_has(bits, column / 64 % lanes, column % 64)
+}
+
+pub proof fn lane_has_rows(bits: Bits, lane: Int) {
+  require 0 <= lane < lanes
+
+  claim every row in 64 * lane..64 * lane + 64 {
+    has(bits, row) == has_bit(bits[lane], row - 64 * lane)
+  } by {
+    lane_has(bits, lane, row - 64 * lane)
+  }
+}
+
+pub proof fn lane_is_within(bits: Bits, lane: Int, row_count: Int) {
+  require 0 <= lane < lanes, every row in row_count..cell_width { not has(bits, row) }
+
+  claim every row in 64 * lane..64 * lane + 64 {
+    has(bits, row) == has_bit(bits[lane], row - 64 * lane)
+  }
+
+  claim every bit in 0..64 { not has_bit(bits[lane], bit) or 64 * lane + bit < row_count } by {
+    lane_has(bits, lane, bit)
+  }
+
+  lane_has_rows(bits, lane)
+}

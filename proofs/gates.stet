@@ -80,6 +80,14 @@ proof fn union_has(a: Reach, b: Reach) {
   claim every bit in 0..64 { has_bit(a | b, bit) == (has_bit(a, bit) or has_bit(b, bit)) }
 }
 
+proof fn union_includes(a: Reach, b: Reach) {
+  claim includes(a | b, b) and every part: Reach {
+    if includes(a, part) { includes(a | b, part) }
+  }
+
+  union_has(a, b)
+}
+
 proof fn union_covers_product(a: Pauli, b: Pauli, a_reach: Reach, b_reach: Reach) {
   require a.cells.size == b.cells.size, covers(a_reach, a.cells), covers(b_reach, b.cells)
 

@@ -27,6 +27,7 @@ spec fn Striped.can_add(self, collapse: Collapse) -> Bool {
   @is_z_row(collapse.row)
     and @is_open(collapse.row, collapse.pivot, collapse.used)
     and covers(collapse.factor.reach, collapse.factor.cells)
+    and includes_all(collapse.factor.reach, @pending, collapse.used, collapse.used.size)
     and collapse.factor.model() == times_each(
       row_in(@stripes, @turns, collapse.row).turned(2 * collapse.outcome),
       @waiting().factors,
@@ -506,6 +507,8 @@ proof fn collapse_is_added(table: Striped, before: Striped, collapse: Collapse) 
     collapse_is_recorded(before, at)
   }
 
+  prove are_nested(before.pending)
+  prove are_nested(table.pending)
   prove are_indexed(before.pending, before.pending_at)
   prove are_indexed(table.pending, table.pending_at)
   prove are_recorded(table.pending, table.waiting(), table.is_swapped)

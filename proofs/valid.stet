@@ -140,6 +140,27 @@ spec fn are_indexed(collapses: [Collapse], pending_at: [u32?]) -> Bool {
     }
 }
 
+spec fn includes(reach: Reach, part: Reach) -> Bool {
+  opaque
+
+  every stripe in 0..64 { has_bit(reach, stripe) or not has_bit(part, stripe) }
+}
+
+spec fn includes_all(reach: Reach, collapses: [Collapse], listed: [u32], count: Int) -> Bool {
+  count <= listed.size and every at in 0..count {
+    listed[at] < collapses.size and includes(reach, collapses[listed[at]].factor.reach)
+  }
+}
+
+// A factor's reach includes those of the factors that it's made of, and so their pivots.
+spec fn are_nested(collapses: [Collapse]) -> Bool {
+  opaque
+
+  every collapse in collapses {
+    includes_all(collapse.factor.reach, collapses, collapse.used, collapse.used.size)
+  }
+}
+
 spec fn are_known(known_phases: List<Phases>?, rows: [Pauli]) -> Bool {
   opaque
 

@@ -172,6 +172,7 @@ simd fn Striped.factor_of(self, row: Size, outcome: Bit, used: [u32]) -> Factor 
   proved require @is_valid(), row < @turns.size, are_below(used, @pending.size)
   claim result.model() == times_each(measured, factors, used, used.size)
     and covers(result.reach, result.cells)
+  claim includes_all(result.reach, @pending, used, used.size)
 
   proof valid_table_is_ready(self)
   var cells = @cells_of(row), swaps = no_bits
@@ -180,6 +181,7 @@ simd fn Striped.factor_of(self, row: Size, outcome: Bit, used: [u32]) -> Factor 
   proof cell.no_bits_are_set()
   for done, at in used {
     invariant cells.size == @stripes.size and covers(reach, cells)
+    invariant includes_all(reach, @pending, used, done)
     invariant Pauli { cells, phase: (turns + 2 * Int(cell.is_odd(swaps))) % 4 }
       == times_each(measured, factors, used, done)
 
@@ -188,6 +190,7 @@ simd fn Striped.factor_of(self, row: Size, outcome: Bit, used: [u32]) -> Factor 
     proof collapse_is_recorded(self, at)
     proof model.product_parts(before, earlier.model())
     proof union_covers_product(before, earlier.model(), reach, earlier.reach)
+    proof union_includes(reach, earlier.reach)
     multiply_by_factor(edit cells, earlier, edit swaps)
     prove cells == before.times(earlier.model()).cells
     turns +%= earlier.turns
