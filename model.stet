@@ -8,6 +8,7 @@ import ./cell { Cell, blank, cell_width, has, no_bits, single }
 import ./stabilizer { Bit, Gate }
 
 part proofs/choices
+part proofs/equality
 part proofs/images
 part proofs/pending
 part proofs/model
@@ -252,4 +253,48 @@ pub spec fn keeps_certainties(after: [Pauli], before: [Pauli], qubit: Int) -> Bo
 
 pub spec fn is_kept(after: Pauli, before: Pauli) -> Bool {
   not before.has_no_xs() or (after.has_no_xs() and after.phase == before.phase)
+}
+
+// Whether no experiment could tell two states apart: each observable is either undetermined in
+// both, or certain in both with the same value.
+pub spec fn is_same_state(a: [Pauli], b: [Pauli]) -> Bool {
+  opaque
+
+  a.size == b.size
+    and every observable: List<Bool> { read_alike(image(a, observable), image(b, observable)) }
+}
+
+pub spec fn read_alike(a: Pauli, b: Pauli) -> Bool { is_kept(a, b) and is_kept(b, a) }
+
+// The observable that a line such as "-XIZY" stands for, without its sign.
+pub spec fn observable_in(line: [u8]) -> [Bool] {
+  range_list(0, 2 * (line.size - 1)).map(at => has_part(line[1 + at / 2], at % 2 == 0))
+}
+
+spec fn has_part(letter: u8, is_x: Bool) -> Bool {
+  letter == 'Y' or letter == if is_x { 'X' } else { 'Z' }
+}
+
+// How many of the first `count` qubits have both an X and a Z.
+pub spec fn y_count(observable: [Bool], count: Int) -> Int {
+  decreases count
+  claim result >= 0
+
+  if count <= 0 { return 0 }
+  y_count(observable, count - 1)
+    + Int(is_picked(observable, 2 * count - 2) and is_picked(observable, 2 * count - 1))
+}
+
+// Whether the line is a sign and a letter for each qubit, whose image is a plain +Z on that column.
+// So measuring it is certain to give +1, and no product of the other columns' lines makes it.
+pub spec fn spells_stabilizer(line: [u8], rows: [Pauli], column: Int) -> Bool {
+  opaque
+
+  if line.size != 1 + rows.size / 2 { return false }
+
+  // Each Y is iXZ.
+  turns = y_count(observable_in(line), rows.size / 2) + if line[0] == '-' { 2 } else { 0 }
+  line[0] is '+' | '-'
+    and (every at in 1..line.size { line[at] is 'I' | 'X' | 'Y' | 'Z' })
+    and image(rows, observable_in(line)).turned(turns) == z_on(column, width_for(rows.size / 2))
 }

@@ -303,3 +303,13 @@ pub proof fn lane_is_within(bits: Bits, lane: Int, row_count: Int) {
 
   lane_has_rows(bits, lane)
 }
+
+pub proof fn single_is_read(column: Int, bits: Bits) {
+  require column >= 0
+
+  claim is_odd(both(bits, single(column))) == has(bits, column % cell_width)
+
+  prove both(bits, single(column)) == both(single(column), bits)
+
+  single_reads_one_bit(column, bits)
+}

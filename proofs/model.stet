@@ -305,6 +305,7 @@ pub proof fn single_flips(column: Int, width: Int, other: Pauli) {
   require column >= 0, column / cell_width < width, other.cells.size == width
 
   claim flips(z_on(column, width).cells, other.cells) == other.has_x(column)
+  claim flips(other.cells, x_on(column, width).cells) == other.has_z(column)
   claim not flips(x_on(column, width).cells, other.cells)
   claim not flips(other.cells, z_on(column, width).cells)
 
@@ -312,6 +313,7 @@ pub proof fn single_flips(column: Int, width: Int, other: Pauli) {
   lone_cell_flips(x, column / cell_width, width, other)
   lone_cell_flips(z, column / cell_width, width, other)
   cell.single_reads_one_bit(column, other.cells[column / cell_width].x)
+  cell.single_is_read(column, other.cells[column / cell_width].z)
   cell.flip_needs_bits(x, other.cells[column / cell_width])
   cell.flip_needs_bits(other.cells[column / cell_width], z)
 }
