@@ -132,58 +132,113 @@ pub inline fn Small.collapse(edit self, qubit: Qubit, outcome: Bit) {
   )
 }
 
-// Returns U†PU, where U is this tableau's circuit and P is the operator.
-fn Small.image(self, operator: Row) -> Row {
-  var image = Row { ..operator, bits: 0 }
-  for qubit, rows in @rows[..@qubit_count] {
-    if operator.has(x_on(qubit)) { image.multiply(rows.x) }
-    if operator.has(z_on(qubit)) { image.multiply(rows.z) }
+// Returns U†PU, where U is this tableau's circuit and P is the operator with those bits.
+fn Small.image(self, bits: u32) -> Row {
+  spec rows = @model()
+  spec observable = observable_of(bits, @qubit_count)
+
+  claim if @qubit_count > 0 { result.model() == model.image(rows, observable) }
+
+  var image = Row { bits: 0 }
+  proof empty_row_is_identity()
+  for qubit, own in @rows[..@qubit_count] {
+    invariant image.model() == model.chosen(rows, observable, 0, 2 * qubit, 1)
+
+    spec start = image
+    if (bits & x_on(qubit)) != 0 { image.multiply(own.x) }
+    spec middle = image
+    if (bits & z_on(qubit)) != 0 { image.multiply(own.z) }
+    proof qubit_joins_image(image, middle, start, @rows[..@qubit_count], bits, qubit)
   }
 
   image
 }
 
-// Returns the operator whose image is a plain +Z on that column.
-fn Small.stabilizer(self, column: Qubit) -> Row {
+// Returns the bits of the operator whose image is a Z on just that column.
+fn Small.stabilizer(self, column: Qubit) -> u32 {
+  claim observable_of(result, @qubit_count) == model.stabilizer(@model(), column)
+  claim is_within(result, @qubit_count)
+
   var bits: u32 = 0
   for qubit, rows in @rows[..@qubit_count] {
+    invariant every other in 0..capacity {
+      ((bits & x_on(other)) != 0) == (other < qubit and @rows[other].z.has(x_on(column)))
+        and ((bits & z_on(other)) != 0) == (other < qubit and @rows[other].x.has(x_on(column)))
+    }
+
+    spec before = bits
     if rows.z.has(x_on(column)) { bits |= x_on(qubit) }
     if rows.x.has(x_on(column)) { bits |= z_on(qubit) }
+    proof qubit_bits_are_set(before, qubit, rows.z.has(x_on(column)), rows.x.has(x_on(column)))
   }
 
-  Row { bits, turns: u32(4 - @image(Row { bits }).phase()) }
+  proof stabilizer_is_modeled(@rows[..@qubit_count], bits, column)
+  bits
 }
 
 pub fn Small.is_same_state(self, other: Small) -> Bool {
+  claim result == model.is_same_state(@model(), other.model())
+
+  proof model.sameness_starts_with_rows(@model(), other.model())
   if @qubit_count != other.qubit_count { return false }
   if self == other { return true }
 
+  proof model_is_tableau(self)
+  proof model_is_tableau(other)
   for column in 0..@qubit_count {
-    image = other.image(@stabilizer(column))
-    if image.has(x_mask) or image.phase() != 0 { return false }
+    invariant model.shares_stabilizers(@model(), other.model(), column)
+
+    bits = @stabilizer(column)
+    image = other.image(bits)
+    proof xs_are_modeled(image)
+    proof model.same_states_share(@model(), other.model(), column)
+    if image.has(x_mask) or image.phase() != @image(bits).phase() { return false }
   }
 
+  proof model.stabilizers_decide(@model(), other.model())
   true
 }
 
 pub fn Small.stabilizers(self) -> List<Text> {
-  List.filled_by(@qubit_count, column => @stabilizer(column).spell(@qubit_count))
+  claim result.size == @qubit_count
+  claim every column in 0..result.size {
+    model.spells_stabilizer(result[column].bytes, @model(), column)
+  }
+
+  List.filled_by(@qubit_count, column => @spell(column))
 }
 
-fn Row.spell(self, qubit_count: Count) -> Text {
-  y_count = (@bits & (@bits >> capacity)).count_ones()
+fn Small.spell(self, column: Qubit) -> Text {
+  require column < @qubit_count
 
-  // Each Y takes one factor of i back from the phase.
-  var text: Text = if @phase() == y_count % 4 { "+" } else { "-" }
-  for qubit in 0..qubit_count { text.add(letter(@has(x_on(qubit)), @has(z_on(qubit)))) }
+  claim model.spells_stabilizer(result.bytes, @model(), column)
+
+  bits = @stabilizer(column)
+  spec observable = observable_of(bits, @qubit_count)
+  y_count = (bits & (bits >> capacity)).count_ones()
+  proof all_ys_are_low(bits, @qubit_count)
+  proof ys_are_counted(bits, @qubit_count, @qubit_count)
+
+  // Each Y takes one factor of i back from the sign.
+  var text: Text = if (@image(bits).phase() + y_count) % 4 == 0 { "+" } else { "-" }
+  spec sign = text[0]
+  for qubit in 0..@qubit_count {
+    invariant text.size == 1 + qubit and text[0] == sign
+    invariant every done in 0..qubit { text[1 + done] == model.letter_for(observable, done) }
+
+    text.push(letter((bits & x_on(qubit)) != 0, (bits & z_on(qubit)) != 0))
+  }
+
+  proof model_is_tableau(self)
+  proof model.stabilizer_is_spelled(text.bytes, @model(), column)
   text
 }
 
-table letter(has_x: Bool, has_z: Bool) -> Str {
-  false | false => "I"
-  true  | false => "X"
-  true  | true  => "Y"
-  false | true  => "Z"
+table letter(has_x: Bool, has_z: Bool) -> u8 {
+  false | false => 'I'
+  true  | false => 'X'
+  true  | true  => 'Y'
+  false | true  => 'Z'
 }
 
 pub spec fn Small.model(self) -> [Pauli] { model_of(@rows[..@qubit_count]) }

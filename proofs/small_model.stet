@@ -238,3 +238,121 @@ proof fn collapse_is_modeled(
 
   prove model_of(after) == pending.model()
 }
+
+spec fn observable_of(bits: u32, count: Count) -> [Bool] {
+  opaque
+
+  claim result.size == 2 * count
+  claim every qubit in 0..count {
+    result[2 * qubit] == ((bits & x_on(qubit)) != 0)
+      and result[2 * qubit + 1] == ((bits & z_on(qubit)) != 0)
+  }
+
+  range_list(0, 2 * count).map(
+    at => 0 <= at < 2 * capacity
+      and (bits & if at % 2 == 0 { x_on(at / 2) } else { z_on(at / 2) }) != 0
+  )
+}
+
+proof fn empty_row_is_identity() {
+  claim Row { bits: 0 }.model() == model.identity(1)
+
+  prove model.identity(1).cells == [cell_of(0)]
+}
+
+proof fn qubit_joins_image(
+  end: Row,
+  middle: Row,
+  start: Row,
+  all: [Rows],
+  bits: u32,
+  qubit: Qubit,
+) {
+  require qubit < all.size <= capacity
+
+  spec (rows, observable) = (model_of(all), observable_of(bits, all.size))
+
+  require start.model() == model.chosen(rows, observable, 0, 2 * qubit, 1)
+  require if (bits & x_on(qubit)) != 0 {
+    is_product(middle, start, all[qubit].x)
+  } else {
+    middle == start
+  }
+
+  require if (bits & z_on(qubit)) != 0 {
+    is_product(end, middle, all[qubit].z)
+  } else {
+    end == middle
+  }
+
+  claim end.model() == model.chosen(rows, observable, 0, 2 * qubit + 2, 1)
+
+  if (bits & x_on(qubit)) != 0 { product_is_modeled(middle, start, all[qubit].x) }
+  if (bits & z_on(qubit)) != 0 { product_is_modeled(end, middle, all[qubit].z) }
+  prove middle.model() == model.chosen(rows, observable, 0, 2 * qubit + 1, 1)
+}
+
+proof fn qubit_bits_are_set(bits: u32, qubit: Qubit, has_x: Bool, has_z: Bool) {
+  spec with_x = if has_x { bits | x_on(qubit) } else { bits }
+  spec after = if has_z { with_x | z_on(qubit) } else { with_x }
+
+  claim every other in 0..16 {
+    ((after & x_on(other)) != 0) == ((bits & x_on(other)) != 0 or (has_x and other == qubit))
+      and ((after & z_on(other)) != 0) == ((bits & z_on(other)) != 0 or (has_z and other == qubit))
+  } by bits
+}
+
+proof fn clear_bits_are_unused(bits: u32, count: Count) {
+  claim if every other in 0..16 {
+    other < count or ((bits & x_on(other)) == 0 and (bits & z_on(other)) == 0)
+  } {
+    is_within(bits, count)
+  } by bits
+}
+
+proof fn stabilizer_is_modeled(all: [Rows], bits: u32, column: Qubit) {
+  require all.size <= capacity,
+    every qubit in 0..capacity {
+      ((bits & x_on(qubit)) != 0) == (qubit < all.size and all[qubit].z.has(x_on(column)))
+        and ((bits & z_on(qubit)) != 0) == (qubit < all.size and all[qubit].x.has(x_on(column)))
+    }
+
+  spec expected = model.stabilizer(model_of(all), column)
+
+  claim observable_of(bits, all.size) == expected and is_within(bits, all.size)
+
+  clear_bits_are_unused(bits, all.size)
+  model.stabilizer_picks(model_of(all), column)
+  prove every row in 0..2 * all.size { observable_of(bits, all.size)[row] == expected[row] } by {
+    column_is_modeled(row_at(all, model.partner_of(row)), column)
+    prove row == 2 * (row / 2) or row == 2 * (row / 2) + 1
+    cases row % 2 == 0
+  }
+}
+
+spec fn low_ys(bits: u32, count: Count) -> Int {
+  (bits & (bits >> capacity) & ~(u32.max_value() <<% count)).count_ones()
+}
+
+proof fn next_y_is_counted(bits: u32, qubit: Qubit) {
+  claim low_ys(bits, qubit + 1)
+    == low_ys(bits, qubit) + Int((bits & x_on(qubit)) != 0 and (bits & z_on(qubit)) != 0) by bits
+}
+
+proof fn all_ys_are_low(bits: u32, count: Count) {
+  claim if is_within(bits, count) {
+    bits & (bits >> capacity) == bits & (bits >> capacity) & ~(u32.max_value() <<% count)
+  } by bits
+}
+
+proof fn ys_are_counted(bits: u32, qubit_count: Count, count: Count) {
+  require count <= qubit_count
+  decreases count
+
+  claim model.y_count(observable_of(bits, qubit_count), count) == low_ys(bits, count)
+
+  if count > 0 {
+    ys_are_counted(bits, qubit_count, count - 1)
+    next_y_is_counted(bits, count - 1)
+  }
+}
