@@ -42,12 +42,13 @@ pub fn run_and_undo(edit state: State, circuit: [Gate]) -> Bool {
   claim succeeds == every gate in circuit { gate.fits((old state).qubit_count()) }
   claim if fails { identical(state, old state) }
   claim state.model() == (old state).model()
-  tested claim if succeeds { result }
+  claim if succeeds { result }
 
   start = state
   state.run(circuit)
   state.undo(circuit)
   proof stabilizer.model_is_tableau(start)
   proof model.inverses_retrace(start.model(), circuit, circuit.size)
+  proof model.sameness_starts_with_rows(state.model(), start.model())
   state == start
 }

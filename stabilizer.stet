@@ -57,6 +57,9 @@ type Table = small(Small) | large(Striped)
 // count, as in |0⟩ + |1⟩ and |0⟩ - |1⟩, but a phase on the whole state doesn't.
 pub State is Equal {
   fn equals(self, other: State) -> Bool {
+    claim result == model.is_same_state(@model(), other.model())
+
+    proof model.sameness_starts_with_rows(@model(), other.model())
     match @table {
       :small(ours) => other.table is :small(theirs) and ours.is_same_state(theirs)
       :large(ours) => other.table is :large(theirs) and ours.is_same_state(theirs)
@@ -197,6 +200,11 @@ pub inline fn State.measure<E>(edit self, qubit: Int, flip_coin: fn() -> Bit fai
 // Each is a sign and then a letter for each qubit, from qubit 0, as in "+XX" and "+ZZ". Equal
 // states can give different lists, so compare the states themselves.
 pub fn State.stabilizers(self) -> List<Text> {
+  claim result.size == @qubit_count()
+  claim every column in 0..result.size {
+    model.spells_stabilizer(result[column].bytes, @model(), column)
+  }
+
   match @table {
     :small(rows) => rows.stabilizers()
     :large(rows) => rows.stabilizers()

@@ -28,6 +28,7 @@ part striped/stabilizers
 part striped/takers
 part proofs/gates
 part proofs/measuring
+part proofs/stabilizers
 part proofs/settling
 part proofs/sharing
 part proofs/takers

@@ -77,7 +77,8 @@ test "the phases that gates carry along are those that can be worked out" {
   var rng = random.new(1), table = Striped.new(qubit_count)
   table.run(random_circuit(qubit_count, 12 * qubit_count, edit rng))
   table.undo(random_circuit(qubit_count, 500, edit rng))
-  expect table.known_phases == table.work_out_phases()
+  carried = table.known_phases.take()
+  expect carried == table.work_out_phases()
 }
 
 test "a shared circuit leaves the very table that its gates leave one at a time" {

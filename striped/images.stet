@@ -10,61 +10,212 @@ type Operators { band_count: Size, blocks: List<List<Choices>> }
 
 // Each qubit's X row comes before its Z row.
 fn Striped.block_rows(self, block: Size) -> List<Size> {
+  require block * max_factors < @turns.size
+
+  claim @are_block_rows(result, block)
+
   first = block * max_factors
-  List.filled_by(min(max_factors, @turns.size - first), at => @x_row((first + at) / 2) ^ (at % 2))
+  List.filled_by(min(max_factors, @turns.size - first), at => {
+    qubit = (first + at) / 2
+    if at % 2 == 0 { @x_row(qubit) } else { @z_row(qubit) }
+  })
 }
 
 type Block { rows: List<Size>, reach: Reach, signs: Signs }
 
 fn Striped.blocks(self) -> List<Block> {
+  proved require @is_covered()
+  claim @are_blocks(result)
+
   parallel.filled_by(@turns.size.ceil_div(max_factors), block => @block(block))
 }
 
 fn Striped.block(self, block: Size) -> Block {
+  proved require @is_covered(), block * max_factors < @turns.size
+  claim @is_block(result, block)
+
   rows = @block_rows(block)
-  var reach: Reach = 0
-  var signs = Signs.new(rows.map(row => @turns[row]), proof_only([]), proof_only(@stripes.size))
-  for row in rows { reach |= @reaches[row] }
-  each_stripe(reach, @stripes.size, stripe => signs.add_stripe(gather(@stripes[stripe], rows)))
+  spec factors = @rows_at(rows)
+  reaches = rows.map(row => @reaches[row])
+  reach = union_of(reaches)
+  proof block_is_covered(self, rows, reaches, reach, block)
+  var signs =
+    Signs.new(rows.map(row => @turns[row]), proof_only(factors), proof_only(@stripes.size))
+  proof products.signs_start(signs, factors)
+  for stripe, cells in @stripes {
+    invariant signs.factors == factors
+      and signs.width == @stripes.size
+      and signs.has_turns_of(factors)
+      and signs.has_crossings_of(factors, stripe)
+
+    spec before = signs
+    if is_within(reach, stripe) {
+      gathered = gather(cells, rows)
+      signs.add_stripe(gathered)
+      proof products.stripe_is_crossed(signs, before, gathered, factors, stripe, @stripes.size)
+    } else {
+      proof products.blank_stripes_are_crossed(signs, factors, stripe, stripe + 1, @stripes.size)
+    }
+  }
+
   Block { rows, reach, signs }
 }
 
-simd fn gather(cells: [Cell], rows: [Size]) -> List<Cell> { rows.map(row => cells[row]) }
+simd fn gather(cells: [Cell], rows: [Size]) -> List<Cell> {
+  proved require every row in rows { row < cells.size }
+  claim result.size == rows.size and every at in 0..rows.size { result[at] == cells[rows[at]] }
 
-// An operator takes a row if it has its bit in the mask that's given for that row's partner.
-fn Striped.operators(self, band_count: Size, mask_of: pure fn(Size, Size) -> Bits) -> Operators {
-  blocks = parallel.filled_by(@turns.size.ceil_div(max_factors), block => {
-    rows = @block_rows(block)
-    List.filled_by(band_count, band => Choices.new(rows.map(row => mask_of(partner(row), band))))
-  })
+  rows.map(row => cells[row])
+}
 
+// Which operators to make: the stabilizers of some stripes, or 64 probes (stabilizers.stet).
+type Source = stripes_from(Size) | probes
+
+// An operator takes a row if it has its bit in the mask for that row's partner.
+fn Striped.operators(self, source: Source, band_count: Size) -> Operators {
+  proved require @is_covered(), @has_source(source, band_count)
+  claim result.band_count == band_count and @are_operators(result, source)
+
+  blocks = parallel.filled_by(
+    @turns.size.ceil_div(max_factors),
+    block => @block_choices(block, source, band_count),
+  )
   Operators { band_count, blocks }
+}
+
+fn Striped.block_choices(self, block: Size, source: Source, band_count: Size) -> List<Choices> {
+  proved require @is_covered(), @has_source(source, band_count), block * max_factors < @turns.size
+  claim result.size == band_count
+    and every band in 0..band_count { @are_choices(result[band], block, band, source) }
+
+  rows = @block_rows(block)
+  List.filled_by(band_count, band => @band_choices(rows, block, band, source))
+}
+
+inline fn Striped.band_choices(
+  self,
+  rows: [Size],
+  _block: Size,
+  band: Size,
+  source: Source,
+) -> Choices {
+  proved require @is_covered(), @has_source(source, band + 1), @are_block_rows(rows, _block)
+  claim @are_choices(result, _block, band, source)
+
+  match source {
+    :stripes_from(first) => Choices.new(rows.map(row => @stripes[first + band][partner(row)].x))
+    :probes => Choices.new(rows.map(row => @folded_xs(partner(row))))
+  }
 }
 
 // Returns the power of i in each image, or none if any of the images has an X.
 fn Striped.image_phases(self, operators: Operators, blocks: [Block]) -> List<Phases>? {
-  var phases = parallel.filled_by(operators.band_count, band => {
-    var sum = Phases {}
-    for at, block in blocks { sum.add_chosen(operators.blocks[at][band], block.signs) }
-    sum
-  })
+  proved require @is_ready(), @are_blocks(blocks), operators.suit(@turns.size)
+  claim are_read_off(result, @ordered(), operators)
 
+  spec job = @image_job(operators, blocks)
+  proof image_job_is_sound(self, operators, blocks)
   of_stripe = parallel.filled_by(@stripes.size, stripe => @image_flips(operators, blocks, stripe))
-  for found in of_stripe {
-    for band, flips in try found { phases[band].add(flips, 2) }
+  for stripe, found in of_stripe {
+    invariant every done in 0..stripe { of_stripe[done] is not none }
+
+    proof if found is none { stripe_has_xs(self, operators, blocks, stripe) }
+    if found is none { return none }
   }
 
+  phases = parallel.filled_by(
+    operators.band_count,
+    band => @band_phases(operators, blocks, of_stripe, band),
+  )
+  proof images_are_read_off(self, operators, blocks, phases)
   phases
 }
 
-fn Striped.image_flips(self, operators: Operators, blocks: [Block], stripe: Size) -> List<Bits>? {
-  var images = List.filled(min(operators.band_count * band_size, @qubit_count()), blank)
-  var flips = List.filled(operators.band_count, no_bits)
-  for at, block in blocks {
-    bands = operators.blocks[at]
-    if not is_within(block.reach, stripe) or bands.all(band => band.is_empty()) { continue }
-    products.multiply_chosen(edit images, bands, gather(@stripes[stripe], block.rows), edit flips)
+fn Striped.band_phases(
+  self,
+  operators: Operators,
+  blocks: [Block],
+  of_stripe: [List<Bits>?],
+  band: Size,
+) -> Phases {
+  spec job = @image_job(operators, blocks)
+
+  proved require @is_ready(),
+    @are_blocks(blocks),
+    operators.suit(@turns.size),
+    band < operators.band_count,
+    of_stripe.size == @stripes.size
+  proved require every stripe in 0..of_stripe.size {
+    of_stripe[stripe] is some(flips) and are_image_flips(flips, job, stripe)
   }
 
+  claim job.has_phases(result, band, @stripes.size, blocks.size)
+
+  proof image_job_is_sound(self, operators, blocks)
+  proof products.phases_start(job, band)
+  var sum = Phases {}
+  for at, block in blocks {
+    invariant job.has_phases(sum, band, 0, at)
+
+    spec before = sum
+    proof image_job_has_batch(self, operators, blocks, at)
+    sum.add_chosen(operators.blocks[at][band], block.signs)
+    proof products.turns_are_added(job, sum, before, band, 0, at)
+  }
+
+  for stripe, found in of_stripe {
+    invariant job.has_phases(sum, band, stripe, blocks.size)
+
+    spec before = sum
+    flips = found else never
+    sum.add(flips[band], 2)
+    proof products.flips_are_added(job, sum, before, flips[band], band, stripe, blocks.size)
+  }
+
+  sum
+}
+
+// Returns the images whose signs this stripe flips, or none if any of them has an X in it.
+fn Striped.image_flips(self, operators: Operators, blocks: [Block], stripe: Size) -> List<Bits>? {
+  spec job = @image_job(operators, blocks)
+
+  proved require @is_ready(),
+    @are_blocks(blocks),
+    operators.suit(@turns.size),
+    stripe < @stripes.size
+  claim (result is not none) == lacks_xs_in(job, stripe)
+  claim if result is some(flips) { are_image_flips(flips, job, stripe) }
+
+  var images = List.filled(min(operators.band_count * band_size, @qubit_count()), blank)
+  var flips = List.filled(operators.band_count, no_bits)
+  proof image_job_is_sound(self, operators, blocks)
+  proof products.job_starts(job, images, flips, 0, stripe)
+  for at, block in blocks {
+    invariant job.has_tile(images.size, flips.size, 0, stripe)
+      and flips.size == operators.band_count
+      and job.is_done(images, flips, 0, stripe, at)
+
+    bands = operators.blocks[at]
+    proof image_job_has_batch(self, operators, blocks, at)
+    proof products.batch_may_be_idle(job, images, flips, bands, 0, stripe, at)
+    if not is_within(block.reach, stripe) or bands.all(band => band.is_empty()) { continue }
+    factors = gather(@stripes[stripe], block.rows)
+    spec (images_before, flips_before) = (images, flips)
+    products.multiply_chosen(edit images, bands, factors, edit flips)
+    proof products.batch_is_done(
+      job,
+      images,
+      flips,
+      images_before,
+      flips_before,
+      bands,
+      factors,
+      0,
+      stripe,
+      at,
+    )
+  }
+
+  proof images_show_xs(job, images, flips, stripe)
   if images.all(image => image.x == no_bits) { flips } else { none }
 }
