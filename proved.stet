@@ -1,5 +1,6 @@
 // The rules that span several calls. This file is only here for its proofs, and callers can't
 // import it.
+
 import ./model
 import ./stabilizer { Bit, Gate, State }
 
@@ -51,4 +52,31 @@ pub fn run_and_undo(edit state: State, circuit: [Gate]) -> Bool {
   proof model.inverses_retrace(start.model(), circuit, circuit.size)
   proof model.sameness_starts_with_rows(state.model(), start.model())
   state == start
+}
+
+pub type Call =
+  | new(Size)
+  | apply(Gate)
+  | run(List<Gate>)
+  | undo(List<Gate>)
+  | peek(Int)
+  | measure(Int, Bit?)  // With none, the coin fails.
+  | compare(State)
+  | list_stabilizers
+
+// Every call ends, on any state, and none can panic.
+pub fn make_call(edit state: State, call: Call) {
+  claim never panics
+  claim terminates
+
+  match call {
+    :new(qubit_count) => state = State.new(qubit_count)
+    :apply(gate) => state.apply(gate)
+    :run(circuit) => state.run(circuit)
+    :undo(circuit) => state.undo(circuit)
+    :peek(qubit) => _ = state.peek(qubit)
+    :measure(qubit, coin) => _ = state.measure(qubit, () => coin else fail BrokenCoin {})
+    :compare(other) => _ = state == other
+    :list_stabilizers => _ = state.stabilizers()
+  }
 }

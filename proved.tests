@@ -40,3 +40,29 @@ test "the rules hold while collapses wait, and as they're applied" {
   expect flips == collapse_count
   expect_rules(edit state, edit rng)
 }
+
+test "every call returns or is refused, whatever it's given" (seed: Int) {
+  var rng = random.new(seed)
+  qubit_count = each(0, 1, 16, 17, 130)
+  var state = State.new(qubit_count)
+  circuit = if qubit_count == 0 { [] } else { random_circuit(qubit_count, 300, edit rng) }
+  calls: List<Call> = [
+    :run(circuit),
+    :list_stabilizers,
+    :compare(State.new(qubit_count)),
+    :undo(circuit),
+    :compare(State.new(600)),
+    :new(qubit_count),
+  ]
+
+  for call in calls {
+    make_call(edit state, call)
+    for qubit in [Int.min_value(), -1, qubit_count, Int.max_value()] {
+      expect make_call(edit state, :peek(qubit)) fails :no_such_qubit(_)
+      expect make_call(edit state, :measure(qubit, none)) fails :no_such_qubit(_)
+      expect make_call(edit state, :apply(:cnot(0, qubit))) fails :no_such_qubit(_)
+    }
+
+    for qubit in 0..qubit_count by 7 { make_call(edit state, :measure(qubit, rng.below(2))) }
+  }
+}

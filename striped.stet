@@ -41,6 +41,9 @@ type Stripe = List<Cell>
 // those are never skipped.
 type Reach = u64
 
+// A row's number fits in a u32. No machine has the 2^61 bytes that this many would take.
+const max_qubits = 1 << 31
+
 // Qubit q has the rows 2q and 2q + 1. Its X row is the first of them, unless they're swapped.
 pub type Striped {
   stripes: List<Stripe>,
@@ -56,13 +59,14 @@ pub type Striped {
 } where turns.size == 2 * is_swapped.size and reaches.size == turns.size
   claim @stripes.size == @is_swapped.size.ceil_div(cell_width)
   claim every stripe in @stripes { stripe.size == @turns.size }
-  claim @pending_at.size == @is_swapped.size
+  claim @pending_at.size == @is_swapped.size and @is_swapped.size <= max_qubits
   claim if @known_phases is some(known) { known.size == @stripes.size }
 
 pub fn Striped.new(qubit_count: Size) -> Striped {
   claim result.qubit_count() == qubit_count
   claim result.is_valid() and result.model() == model.start(qubit_count)
 
+  if qubit_count > max_qubits { out_of_memory() }
   table = Striped {
     stripes: parallel.filled_by(
       qubit_count.ceil_div(cell_width),

@@ -32,7 +32,8 @@ pub fn Striped.certain_outcome(self, qubit: Size) -> Bit? {
 }
 
 pub fn Striped.measure<E>(edit self, qubit: Size, flip_coin: fn() -> Bit fails E) -> Bit fails E {
-  proved require @is_valid(), qubit < @qubit_count()
+  require qubit < @qubit_count()
+  proved require @is_valid()
   claim @is_valid() and @qubit_count() == (old self).qubit_count()
   claim if fails { identical(self, old self) }
   claim if (old self).outcome(qubit) is some(certain) {
@@ -263,7 +264,7 @@ fn Striped.add_collapse(edit self, take collapse: Collapse) {
   claim model.keeps_certainties(@model(), (old self).model(), collapse.row / 2)
 
   spec added = collapse
-  @pending_at[collapse.pivot] = u32(@pending.size)
+  @pending_at[collapse.pivot] = u32.of(@pending.size) else out_of_memory()
   @pending.push(collapse)
   @known_phases = none
   proof collapse_is_added(self, old self, added)
@@ -274,5 +275,5 @@ fn Striped.can_wait(self) -> Bool {
   if @qubit_count() < min_qubits_to_wait { return false }
   if @pending.size % max_factors != 0 { return true }
   @pending.size * min_qubits_per_pending < @qubit_count()
-    and @pending.sum(collapse => collapse.used.size) <= max_mean_used * @pending.size
+    and @pending.sum(collapse => i128(collapse.used.size)) <= max_mean_used * @pending.size
 }

@@ -27,6 +27,8 @@ fn Striped.is_long(self, gate_count: Size) -> Bool { gate_count >= 8 * @qubit_co
 
 // It's estimated from a sample of the rows.
 fn Striped.mean_reach(self) -> Int {
+  require @reaches.size > 0
+
   gap = 63
   var total = 0
   for row in 0..@reaches.size by gap { total += @reaches[row].count_ones() }
