@@ -10,6 +10,7 @@ import ./stabilizer { Bit, Gate }
 part proofs/choices
 part proofs/equality
 part proofs/images
+part proofs/outcomes
 part proofs/pending
 part proofs/model
 

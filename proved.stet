@@ -38,6 +38,23 @@ pub fn measure_with_broken_coin(edit state: State, qubit: Int) -> Bit {
   state.measure(qubit, () => fail BrokenCoin {})
 }
 
+// Measuring one qubit never disturbs an outcome that was certain.
+pub fn measure_beside(edit state: State, measured: Int, coin: Bit, qubit: Int) -> (Bit?, Bit?) {
+  claim succeeds
+    == (0 <= measured < (old state).qubit_count() and 0 <= qubit < (old state).qubit_count())
+  claim if succeeds { result.0 is none or result.1 == result.0 }
+
+  before = state.peek(qubit)
+  _ = state.measure(measured, () => coin)
+  proof {
+    stabilizer.model_is_tableau(state)
+    stabilizer.model_is_tableau(old state)
+    model.certain_outcome_is_kept(state.model(), (old state).model(), measured, qubit)
+  }
+
+  (before, state.peek(qubit))
+}
+
 // Applying gates and then their inverses restores an equal state, signs and all.
 pub fn run_and_undo(edit state: State, circuit: [Gate]) -> Bool {
   claim succeeds == every gate in circuit { gate.fits((old state).qubit_count()) }
@@ -52,6 +69,115 @@ pub fn run_and_undo(edit state: State, circuit: [Gate]) -> Bool {
   proof model.inverses_retrace(start.model(), circuit, circuit.size)
   proof model.sameness_starts_with_rows(state.model(), start.model())
   state == start
+}
+
+// The next six are facts of physics. Their claims don't mention the model, so they check its
+// definitions too.
+
+// A new state's qubits are all certain to be 0.
+pub fn peek_at_new(qubit_count: Size, qubit: Int) -> Bit? {
+  claim succeeds == (0 <= qubit < qubit_count)
+  claim if succeeds { result == 0 }
+
+  proof model.start_is_tableau(qubit_count)
+  State.new(qubit_count).peek(qubit)
+}
+
+// A gate changes no outcome but that of a Hadamard's qubit or a controlled-not's target. A Hadamard
+// makes a certain outcome undetermined.
+pub fn peek_around_gate(edit state: State, gate: Gate, qubit: Int) -> (Bit?, Bit?) {
+  claim succeeds
+    == (gate.fits((old state).qubit_count()) and 0 <= qubit < (old state).qubit_count())
+  claim if succeeds and gate == :hadamard(qubit) { result.0 is none or result.1 is none }
+  claim if succeeds and (gate is not :hadamard(changed) | :cnot(_, changed) or changed != qubit) {
+    result.1 == result.0
+  }
+
+  before = state.peek(qubit)
+  state.apply(gate)
+  proof {
+    stabilizer.model_is_tableau(old state)
+    model.hadamard_unsettles((old state).model(), qubit)
+    if gate is not :hadamard(changed) | :cnot(_, changed) or changed != qubit {
+      model.other_outcomes_stay((old state).model(), gate, qubit)
+    }
+  }
+
+  (before, state.peek(qubit))
+}
+
+// H S S H is a not gate.
+pub fn peek_around_not(edit state: State, qubit: Int) -> (Bit?, Bit?) {
+  claim succeeds == (0 <= qubit < (old state).qubit_count())
+  claim if succeeds {
+    if result.0 is some(before) { result.1 == 1 - before } else { result.1 is none }
+  }
+
+  before = state.peek(qubit)
+  proof stabilizer.model_is_tableau(state)
+  proof model.not_gate_flips(state.model(), qubit)
+  state.apply(:hadamard(qubit))
+  state.apply(:phase(qubit))
+  state.apply(:phase(qubit))
+  state.apply(:hadamard(qubit))
+  (before, state.peek(qubit))
+}
+
+// A controlled-not adds its control to its target. If just one of them was undetermined, so is the
+// sum.
+pub fn peek_around_cnot(edit state: State, control: Int, target: Int) -> (Bit?, Bit?, Bit?) {
+  claim succeeds == Gate.cnot(control, target).fits((old state).qubit_count())
+  claim if succeeds and result.0 is some(ours) and result.1 is some(theirs) {
+    result.2 == (ours + theirs) % 2
+  }
+
+  claim if succeeds and (result.0 is none) != (result.1 is none) { result.2 is none }
+
+  (ours, theirs) = (state.peek(control), state.peek(target))
+  state.apply(:cnot(control, target))
+  proof stabilizer.model_is_tableau(old state)
+  proof model.cnot_adds((old state).model(), control, target)
+  (ours, theirs, state.peek(target))
+}
+
+// A controlled-not entangles a target that was certain, so that measuring the control decides it.
+pub fn measure_entangled(
+  edit state: State,
+  control: Int,
+  target: Int,
+  coin: Bit,
+) -> (Bit?, Bit, Bit?) {
+  claim succeeds == Gate.cnot(control, target).fits((old state).qubit_count())
+  claim if succeeds and result.0 is some(start) { result.2 == (result.1 + start) % 2 }
+
+  start = state.peek(target)
+  state.apply(:cnot(control, target))
+  measured = state.measure(control, () => coin)
+  proof {
+    stabilizer.model_is_tableau(old state)
+    stabilizer.model_is_tableau(state)
+    model.target_follows_control(state.model(), (old state).model(), control, target)
+  }
+
+  (start, measured, state.peek(target))
+}
+
+// States that differ in size, or in any qubit's outcome, are unequal.
+pub fn compare_and_peek(a: State, b: State, qubit: Int) -> (Bool, Bit?, Bit?) {
+  claim succeeds == (0 <= qubit < min(a.qubit_count(), b.qubit_count()))
+  claim if succeeds and result.0 { a.qubit_count() == b.qubit_count() and result.1 == result.2 }
+
+  is_equal = a == b
+  proof {
+    stabilizer.model_is_tableau(a)
+    stabilizer.model_is_tableau(b)
+    model.sameness_starts_with_rows(a.model(), b.model())
+    if is_equal {
+      model.same_states_have_same_outcome(a.model(), b.model(), qubit)
+    }
+  }
+
+  (is_equal, a.peek(qubit), b.peek(qubit))
 }
 
 pub type Call =

@@ -19,6 +19,34 @@ fn expect_rules(edit state: State, edit rng: random.Rng) {
   expect run_and_undo(edit state, random_circuit(qubit_count, 30, edit rng))
 }
 
+fn expect_physics(edit state: State, edit rng: random.Rng) {
+  qubit_count = state.qubit_count()
+  control = rng.below(qubit_count)
+  target = (control + 1 + rng.below(qubit_count - 1)) % qubit_count
+  expect peek_at_new(qubit_count, target) == 0
+
+  start = state.measure(target, () => rng.below(2))
+  expect measure_beside(edit state, control, rng.below(2), target) == (start, start)
+  expect peek_around_gate(edit state, :phase(target), target) == (start, start)
+
+  before = state
+  expect peek_around_not(edit state, target) == (start, 1 - start)
+  expect compare_and_peek(before, state, target) == (false, start, 1 - start)
+  expect peek_around_gate(edit state, :hadamard(control), control).1 is none
+
+  var joined = copy state
+  expect peek_around_cnot(edit joined, control, target) == (none, 1 - start, none)
+  coin = rng.below(2)
+  expect measure_entangled(edit state, control, target, coin)
+    == (1 - start, coin, (1 - start + coin) % 2)
+}
+
+test "the facts of physics hold on real states" (seed: Int) {
+  var rng = random.new(seed), state = State.new(each(2, 16, 17, 130))
+  state.run(random_circuit(state.qubit_count(), 4 * state.qubit_count(), edit rng))
+  expect_physics(edit state, edit rng)
+}
+
 test "the rules hold on real states, both small and large" (seed: Int) {
   var rng = random.new(seed)
   qubit_count = 1 + rng.below(32)
