@@ -78,32 +78,60 @@ bench/experiments/main.stet runs four whole experiments, and peaks at 175 MiB.
 | Ten million teleportations | 0.19 s |
 
 ## What's proved
-These hold for any number of qubits and any circuit.
+These hold for any number of qubits and any circuit, whether or not collapses are waiting.
+- Measuring a qubit twice in succession gives the same answer, and `peek` then gives it too.
 - If `peek` says that an outcome is certain, `measure` returns it, flips no coin and changes nothing.
   Otherwise it flips the coin once, and returns what that gave.
+- Running gates and then undoing them restores the same rows, signs included, and so an equal state.
 - A gate or a qubit is refused exactly when it's invalid. A call that fails, even for a circuit's
   last gate or because the coin failed, leaves the state as it was.
+- Every call ends, and none can panic, unless memory runs out.
 
-These are proved for up to 16 qubits, and only tested for more.
-- Measuring a qubit twice in succession gives the same answer.
+model.stet describes a state as a plain list of operators, with no stripes, tables or waiting. Both
+the small tableau and the striped one are proved to do what it says.
 - The rows always form a valid tableau. Each has a real sign, and anticommutes with just the other
   row of its own qubit.
+- Each gate changes the rows by the textbook's rule, and `run` does what its gates would do one at a
+  time. `undo` does the same with their inverses, from the last.
+- `peek` calls an outcome certain exactly when the qubit's Z row has no X, and reads the row's sign.
+- A collapse keeps the value of every product of Xs, Ys and Zs that was certain, unless it has an X
+  or a Y on the measured qubit.
+- `==` is true exactly when the states have as many qubits, and each such product is either
+  undetermined in both or certain in both, with the same value.
+- `stabilizers()` lists an operator for each qubit. Each is certain to give +1, and none is a
+  product of the others.
 
-The rules that span several calls are stated in proved.stet. The proofs cover calls that return.
-Many of the package's own indexes and sizes are checked at run time.
+These are stated without the model, so they check it too.
+- A new state's qubits are all 0, and H S S H is a not gate.
+- A Hadamard makes a certain outcome undetermined. No gate changes an outcome but that of a
+  Hadamard's qubit or a controlled-not's target.
+- A controlled-not adds a certain control to a certain target. If only the target was certain, then
+  measuring the control decides it.
+- Measuring one qubit never disturbs an outcome that was certain.
+- States that differ in any qubit's outcome are unequal.
+
+### Where the proofs stop
+- The claims to read are in stabilizer.stet and proved.stet, with the definitions in model.stet and
+  the few at the end of cell.stet that those use. The rest are steps toward them.
+- `measure` is proved for the coins that proved.stet gives it, which return either bit, count their
+  calls or fail. A coin of yours that panics or never returns is outside the proof.
+- The proofs take Stet's standard library at its word, including that parallel work has a plain
+  loop's result. They say nothing of time or memory.
+- A build doesn't use these proofs, so it still checks many indexes at run time, and `stet add`
+  still counts about 125 guards that could panic, and one loop that may not end. `stet prove` rules
+  those out.
 
 ## What's only tested
-That running gates and then undoing them restores an equal state is only tested, and so is that `run`
-does what its gates would do one at a time.
-
-That the answers are those of quantum mechanics is only tested too. This covers what each gate and
-measurement does to the state, which outcomes `peek` calls certain, `stabilizers()` and `==`. The
-tests compare:
-- all of those with a full list of exact amplitudes, on up to 5 qubits
+That the model is quantum mechanics is only tested, beyond the facts above. So is which error a
+refused call reports, such as the first of two bad gates. The tests compare:
+- each gate and measurement, `peek`, `stabilizers()` and `==` with a full list of exact amplitudes,
+  on up to 5 qubits
 - measurements and stabilizers with Aaronson and Gottesman's algorithm, written a bit at a time, on
   up to 257 qubits
 - rows, measurements, stabilizers and `==` with the tableau in plain/, which works a row at a time
   and is proved to stay valid, on up to 1,540 qubits
 - that tableau's row products with the Pauli multiplication table, on up to 1,500 qubits
-- measurements and `==` with known answers, on 5,000 qubits, and measurements on 33,281
+- measurements and `==` with known answers, on 5,000 qubits and real threads
+- long circuits, measurements, stabilizers and `==` on 33,281 qubits, which is past the 64 stripes
+  that a row can skip, with a state of just the qubits that they use
 - the four experiments' answers with those that the plain tableau gave
