@@ -63,7 +63,6 @@ pub inline fn toggle_if(edit bits: Bits, at: Size, is_toggled: u8) {
   }
 
   bits[lane_of(at)] ^= u64(is_toggled) << (at % 64)
-  prove bits == if is_toggled == 1 { xor(old bits, single(at)) } else { old bits }
 }
 
 pub inline fn has_any(bits: Bits) -> Bool {
@@ -169,10 +168,6 @@ inline fn exchange_corners(edit square: Square, side: masks.Lane64, low_columns:
 
   before = square
   for row in 0..64 {
-    invariant every done in 0..row {
-      square[done] == exchanged(before[done], before[done ^ side], done, side, low_columns)
-    }
-
     square[row] = exchanged(before[row], before[row ^ side], row, side, low_columns)
   }
 

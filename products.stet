@@ -35,11 +35,7 @@ pub simd fn Choices.new(take takers: List<Bits>) -> Choices {
   claim result.takers == takers
 
   var rows = no_bits, pick_count = 0
-  proof cell.no_bits_are_set()
-  for factor, bits in takers {
-    invariant 0 <= pick_count <= factor * band_size
-    invariant every row in 0..band_size { has(rows, row) == takes_any(takers, row, factor) }
-
+  for bits in takers {
     cell.or_into(edit rows, bits)
     pick_count += cell.count_set(bits)
   }
@@ -47,11 +43,7 @@ pub simd fn Choices.new(take takers: List<Bits>) -> Choices {
   if pick_count <= picks_per_trip * cell.count_set(rows) + max_factors {
     var picks = List<Pick>()
     picks.reserve(pick_count)
-    for factor in 0..takers.size {
-      invariant are_listed(picks, takers, factor * band_size)
-
-      list_takers(edit picks, takers, factor)
-    }
+    for factor in 0..takers.size { list_takers(edit picks, takers, factor) }
 
     return Choices { takers, plan: :sparse(picks) }
   }
@@ -93,7 +85,6 @@ inline fn list_lane(edit picks: List<Pick>, takers: [Bits], factor: Size, lane: 
 
     proof idle_bits_are_listed(picks, takers, factor, lane, done, bit)
     pick = Pick { row: u16(64 * lane + bit), factor: u16(factor) }
-    proof cell.lane_has(takers[factor], lane, bit)
     proof pick_is_listed(picks, takers, pick)
     picks.push(pick)
     spec done = bit + 1
@@ -181,7 +172,6 @@ simd fn multiply_sparse(edit cells: [Cell], bands: [Choices], factors: [Cell], e
     invariant is_pass_done(cells, flips, old cells, old flips, bands, factors, at, is_dense: false)
 
     :sparse(picks) = band.plan else continue
-    spec (cells_before, flips_before) = (cells, flips)
     multiply_picked(
       edit cells,
       at * band_size,
@@ -190,18 +180,6 @@ simd fn multiply_sparse(edit cells: [Cell], bands: [Choices], factors: [Cell], e
       factors,
       present,
       edit flips[at],
-    )
-    proof band_is_done(
-      cells,
-      flips,
-      cells_before,
-      flips_before,
-      old cells,
-      old flips,
-      bands,
-      factors,
-      at,
-      false,
     )
   }
 }
@@ -232,23 +210,11 @@ inline fn multiply_picked(
 
   proof picking_starts(cells, flipped, first, takers, factors)
   for at, pick in picks {
-    invariant is_picked_up_to(
-      key_after(picks, at),
-      cells,
-      flipped,
-      old cells,
-      old flipped,
-      first,
-      takers,
-      factors,
-    )
-
     proof next_pick(cells, flipped, old cells, old flipped, first, takers, factors, picks, at)
     spec (cells_before, flipped_before) = (cells, flipped)
     proof cell.blank_adds_nothing(cells[first + pick.row])
     if (present & bit_of(pick.factor)) != 0 {
       var swaps = no_bits
-      proof cell.no_bits_are_set()
       cells[first + pick.row].multiply(factors[pick.factor], edit swaps)
       cell.toggle_if(edit flipped, pick.row, parity(swaps))
     }
@@ -289,18 +255,11 @@ simd fn multiply_dense(edit cells: [Cell], bands: [Choices], factors: [Cell], ed
   claim is_pass_done(cells, flips, old cells, old flips, bands, factors, bands.size, is_dense: true)
 
   var xs: Tables = [0; table_words], zs: Tables = [0; table_words]
-  proof tables_start(xs, zs, factors)
-  for at in 0..factors.size {
-    invariant are_tabled(xs, zs, factors, at)
-
-    add_to_tables(edit xs, edit zs, factors, at)
-  }
+  for at in 0..factors.size { add_to_tables(edit xs, edit zs, factors, at) }
 
   // As a state's qubits are measured in turn, ever more stripes have no Xs in the factors.
   has_xs = factors.any(factor => has_any(factor.x))
   for at, band in bands {
-    invariant is_pass_done(cells, flips, old cells, old flips, bands, factors, at, is_dense: true)
-
     :dense(groups) = band.plan else continue
     spec (cells_before, flips_before) = (cells, flips)
     multiply_groups(
@@ -338,7 +297,6 @@ inline fn add_to_tables(edit xs: Tables, edit zs: Tables, factors: [Cell], at: S
 
   first = at / factors_per_table * table_size
   known = 1 << (at % factors_per_table)
-  prove known == two_to(at % factors_per_table)
   for entry in first..first + known {
     invariant are_extended(xs, zs, old xs, old zs, factors[at], first, known, entry - first)
 
@@ -372,21 +330,6 @@ inline fn multiply_groups(
 
   for word, group in groups {
     invariant are_summed(cells, old cells, first, takers, factors, 0, 64 * word)
-    invariant every lane in 0..lanes {
-      if lane < word {
-        are_flipped(
-          flips[lane] ^ (old flips)[lane],
-          old cells,
-          first,
-          takers,
-          factors,
-          64 * lane,
-          64,
-        )
-      } else {
-        flips[lane] == (old flips)[lane]
-      }
-    }
 
     spec before = cells
     flipped = if has_xs {
@@ -426,11 +369,9 @@ inline fn multiply_group(
 
   var flipped: u64 = 0
   spec var done = 0
-  proof summing_starts(cells, first, takers, factors, 64 * word)
   var left = group.rows
   while left != 0 {
     invariant cell.are_left(left, group.rows, done)
-    invariant are_summed(cells, old cells, first, takers, factors, 64 * word, 64 * word + done)
     invariant are_flipped(flipped, old cells, first, takers, factors, 64 * word, done)
     decreases left
 
@@ -590,12 +531,6 @@ pub simd fn Signs.add_stripe(edit self, factors: [Cell]) {
 
   var with_x: u64 = 0
   for at, left in reverse factors {
-    invariant every bit in 0..64 {
-      has_bit(with_x, bit) == (at <= bit < factors.size and factors[bit].x != no_bits)
-    }
-
-    invariant are_crossed(@crossings, old @crossings, factors, at)
-
     spec before = @crossings
     if has_any(left.z) { @crossings[at] ^= crossings_with(left, factors, with_x) }
     proof factor_is_crossed(@crossings, before, old @crossings, factors, with_x, at)
@@ -618,9 +553,7 @@ inline fn crossings_with(left: Cell, factors: [Cell], candidates: u64) -> u64 {
     }
 
     var product = left, swaps = no_bits
-    proof cell.no_bits_are_set()
     product.multiply(factors[later], edit swaps)
-    proof bit_is_added(crossed, later, u8(Int(left.flips(factors[later]))))
     crossed |= u64(parity(swaps)) << later
   })
 
@@ -638,8 +571,6 @@ pub fn Phases.at(self, row: Size) -> Turns {
   claim result == @value(row % band_size)
 
   proof cell.lane_has(@ones, lane_of(row), row % 64)
-  proof cell.lane_has(@twos, lane_of(row), row % 64)
-  prove 64 * lane_of(row) + row % 64 == row % band_size
   u8((@ones[lane_of(row)] >> (row % 64)) % 2 + 2 * ((@twos[lane_of(row)] >> (row % 64)) % 2))
 }
 
@@ -656,31 +587,12 @@ pub simd fn Phases.add_to(self, edit turns: [Turns]) {
     }
 
     (ones, twos) = (@ones[lane], @twos[lane])
-    proof lane_values(self, lane)
     if (ones | twos) == 0 { continue }
 
     var added = [Turns(0); 64]
-    for row in 0..64 {
-      invariant every done in 0..row {
-        added[done] == Int(has_bit(ones, done)) + 2 * Int(has_bit(twos, done))
-      }
+    for row in 0..64 { added[row] = u8((ones >> row) % 2 + 2 * ((twos >> row) % 2)) }
 
-      added[row] = u8((ones >> row) % 2 + 2 * ((twos >> row) % 2))
-    }
-
-    spec before = turns
-    for row, edit each in turns.chunk_up_to(lane, 64) {
-      invariant every at in 0..turns.size {
-        turns[at]
-          == if 64 * lane <= at < 64 * lane + row {
-            (before[at] + added[at - 64 * lane]) % 4
-          } else {
-            before[at]
-          }
-      }
-
-      cell.add_turns(edit each, added[row])
-    }
+    for row, edit each in turns.chunk_up_to(lane, 64) { cell.add_turns(edit each, added[row]) }
   }
 }
 
@@ -692,12 +604,6 @@ pub inline fn Phases.add(edit self, rows: Bits, turns: Turns) {
   (one, two) = (u64(0) -% u64(turns % 2), u64(0) -% u64(turns / 2 % 2))
   for lane in 0..lanes { @twos[lane] ^= rows[lane] & (two ^ (one & @ones[lane])) }
   for lane in 0..lanes { @ones[lane] ^= rows[lane] & one }
-  prove @ones == cell.xor(old @ones, if turns % 2 == 1 { rows } else { no_bits })
-  prove @twos == cell.xor(
-    cell.xor(old @twos, if turns / 2 % 2 == 1 { rows } else { no_bits }),
-    if turns % 2 == 1 { cell.both(rows, old @ones) } else { no_bits },
-  )
-  proof cell.no_bits_are_set()
 }
 
 pub simd fn Phases.add_chosen(edit self, band: Choices, signs: Signs) {
@@ -709,10 +615,7 @@ pub simd fn Phases.add_chosen(edit self, band: Choices, signs: Signs) {
     @value(row) == ((old self).value(row) + band.own_turns(factors, row, width)) % 4
   }
 
-  proof turns_start(self, band, factors, width)
   for factor, rows in band.takers {
-    invariant has_turns_before(self, old self, band, factors, factor, width)
-
     spec before = self
     @add(rows, signs.turns[factor])
     spec turned = self
@@ -730,8 +633,6 @@ pub simd fn Phases.add_chosen(edit self, band: Choices, signs: Signs) {
 
     proof factor_turns_are_added(self, turned, before, old self, band, factors, factor, width)
   }
-
-  proof turns_end(self, old self, band, factors, width)
 }
 
 // Returns the rows that take an odd number of the later factors that cross this one.

@@ -48,7 +48,6 @@ pub fn measure_beside(edit state: State, measured: Int, coin: Bit, qubit: Int) -
   _ = state.measure(measured, () => coin)
   proof {
     stabilizer.model_is_tableau(state)
-    stabilizer.model_is_tableau(old state)
     model.certain_outcome_is_kept(state.model(), (old state).model(), measured, qubit)
   }
 
@@ -67,7 +66,6 @@ pub fn run_and_undo(edit state: State, circuit: [Gate]) -> Bool {
   state.undo(circuit)
   proof stabilizer.model_is_tableau(start)
   proof model.inverses_retrace(start.model(), circuit, circuit.size)
-  proof model.sameness_starts_with_rows(state.model(), start.model())
   state == start
 }
 
@@ -79,6 +77,7 @@ pub fn peek_at_new(qubit_count: Size, qubit: Int) -> Bit? {
   claim succeeds == (0 <= qubit < qubit_count)
   claim if succeeds { result == 0 }
 
+  // Each qubit's Z row starts as a plain +Z.
   proof model.start_is_tableau(qubit_count)
   State.new(qubit_count).peek(qubit)
 }
@@ -98,9 +97,6 @@ pub fn peek_around_gate(edit state: State, gate: Gate, qubit: Int) -> (Bit?, Bit
   proof {
     stabilizer.model_is_tableau(old state)
     model.hadamard_unsettles((old state).model(), qubit)
-    if gate is not :hadamard(changed) | :cnot(_, changed) or changed != qubit {
-      model.other_outcomes_stay((old state).model(), gate, qubit)
-    }
   }
 
   (before, state.peek(qubit))
@@ -155,7 +151,6 @@ pub fn measure_entangled(
   measured = state.measure(control, () => coin)
   proof {
     stabilizer.model_is_tableau(old state)
-    stabilizer.model_is_tableau(state)
     model.target_follows_control(state.model(), (old state).model(), control, target)
   }
 
@@ -170,8 +165,6 @@ pub fn compare_and_peek(a: State, b: State, qubit: Int) -> (Bool, Bit?, Bit?) {
   is_equal = a == b
   proof {
     stabilizer.model_is_tableau(a)
-    stabilizer.model_is_tableau(b)
-    model.sameness_starts_with_rows(a.model(), b.model())
     if is_equal {
       model.same_states_have_same_outcome(a.model(), b.model(), qubit)
     }

@@ -59,7 +59,6 @@ pub inline fn Small.hadamard(edit self, qubit: Qubit) {
   claim @model() == model.after_gate((old self).model(), :hadamard(qubit))
 
   swap(edit @rows[qubit].x, edit @rows[qubit].z)
-  proof hadamard_is_modeled(@rows[..@qubit_count], (old @rows)[..@qubit_count], qubit)
 }
 
 // Replaces the qubit's X with i^phase XZ.
@@ -140,8 +139,8 @@ fn Small.image(self, bits: u32) -> Row {
   claim if @qubit_count > 0 { result.model() == model.image(rows, observable) }
 
   var image = Row { bits: 0 }
-  proof empty_row_is_identity()
   for qubit, own in @rows[..@qubit_count] {
+    // It's the product of the rows chosen from the earlier qubits.
     invariant image.model() == model.chosen(rows, observable, 0, 2 * qubit, 1)
 
     spec start = image
@@ -161,11 +160,6 @@ fn Small.stabilizer(self, column: Qubit) -> u32 {
 
   var bits: u32 = 0
   for qubit, rows in @rows[..@qubit_count] {
-    invariant every other in 0..capacity {
-      ((bits & x_on(other)) != 0) == (other < qubit and @rows[other].z.has(x_on(column)))
-        and ((bits & z_on(other)) != 0) == (other < qubit and @rows[other].x.has(x_on(column)))
-    }
-
     spec before = bits
     if rows.z.has(x_on(column)) { bits |= x_on(qubit) }
     if rows.x.has(x_on(column)) { bits |= z_on(qubit) }
@@ -179,12 +173,10 @@ fn Small.stabilizer(self, column: Qubit) -> u32 {
 pub fn Small.is_same_state(self, other: Small) -> Bool {
   claim result == model.is_same_state(@model(), other.model())
 
-  proof model.sameness_starts_with_rows(@model(), other.model())
   if @qubit_count != other.qubit_count { return false }
   if self == other { return true }
 
   proof model_is_tableau(self)
-  proof model_is_tableau(other)
   for column in 0..@qubit_count {
     invariant model.shares_stabilizers(@model(), other.model(), column)
 
@@ -214,7 +206,6 @@ fn Small.spell(self, column: Qubit) -> Text {
   claim model.spells_stabilizer(result.bytes, @model(), column)
 
   bits = @stabilizer(column)
-  spec observable = observable_of(bits, @qubit_count)
   y_count = (bits & (bits >> capacity)).count_ones()
   proof all_ys_are_low(bits, @qubit_count)
   proof ys_are_counted(bits, @qubit_count, @qubit_count)
@@ -224,7 +215,6 @@ fn Small.spell(self, column: Qubit) -> Text {
   spec sign = text[0]
   for qubit in 0..@qubit_count {
     invariant text.size == 1 + qubit and text[0] == sign
-    invariant every done in 0..qubit { text[1 + done] == model.letter_for(observable, done) }
 
     text.push(letter((bits & x_on(qubit)) != 0, (bits & z_on(qubit)) != 0))
   }

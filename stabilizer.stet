@@ -59,7 +59,6 @@ pub State is Equal {
   fn equals(self, other: State) -> Bool {
     claim result == model.is_same_state(@model(), other.model())
 
-    proof model.sameness_starts_with_rows(@model(), other.model())
     match @table {
       :small(ours) => other.table is :small(theirs) and ours.is_same_state(theirs)
       :large(ours) => other.table is :large(theirs) and ours.is_same_state(theirs)
@@ -122,7 +121,7 @@ pub inline fn State.run(edit self, circuit: [Gate]) fails QubitError {
   @check_circuit(circuit)
   match edit @table {
     :small(rows) => for done, gate in circuit {
-      invariant rows.is_valid() and rows.qubit_count == (old self).qubit_count()
+      // The rows are what the gates so far have made of them.
       invariant rows.model() == model.after_gates((old self).model(), circuit, done)
 
       apply_small(edit rows, gate)
@@ -144,7 +143,6 @@ pub inline fn State.undo(edit self, circuit: [Gate]) fails QubitError {
   @check_circuit(circuit)
   match edit @table {
     :small(rows) => for left, gate in reverse circuit {
-      invariant rows.is_valid() and rows.qubit_count == (old self).qubit_count()
       invariant rows.model()
         == model.after_inverses((old self).model(), circuit, circuit.size - left)
 
@@ -184,7 +182,6 @@ pub inline fn State.measure<E>(edit self, qubit: Int, flip_coin: fn() -> Bit fai
   }
 
   @check_qubit(qubit)
-  proof model.nothing_is_lost(@model(), qubit)
   match edit @table {
     :small(rows) => {
       if rows.certain_outcome(qubit) is some(outcome) { return outcome }

@@ -91,14 +91,8 @@ fn new_stripe(stripe: Size, qubit_count: Size) -> Stripe {
 
   var cells = List.filled(2 * qubit_count, blank)
   for qubit in stripe * cell_width..min((stripe + 1) * cell_width, qubit_count) {
-    invariant every row in 0..cells.size {
-      cells[row] == if row < 2 * qubit { starting_cell(stripe, row) } else { blank }
-    }
-
     cells[2 * qubit].x[lane_of(qubit)] = bit_of(qubit)
     cells[2 * qubit + 1].z[lane_of(qubit)] = bit_of(qubit)
-    prove cells[2 * qubit] == starting_cell(stripe, 2 * qubit)
-      and cells[2 * qubit + 1] == starting_cell(stripe, 2 * qubit + 1)
   }
 
   cells

@@ -42,14 +42,7 @@ pub proof fn bits_are_equal(a: Bits, b: Bits) {
 
   claim a == b
 
-  prove every lane in 0..lanes { a[lane] == b[lane] } by {
-    prove every bit in 0..64 { has_bit(a[lane], bit) == has_bit(b[lane], bit) } by {
-      lane_has(a, lane, bit)
-      lane_has(b, lane, bit)
-    }
-
-    words_are_equal(a[lane], b[lane])
-  }
+  prove every lane in 0..lanes { a[lane] == b[lane] } by { words_are_equal(a[lane], b[lane]) }
 }
 
 proof fn parity_of_xor(a: u64, b: u64) {
@@ -66,7 +59,6 @@ proof fn parity_is_linear_up_to(a: Bits, b: Bits, end: Int) {
 
   if end > 0 {
     parity_is_linear_up_to(a, b, end - 1)
-    prove xor(a, b)[end - 1] == a[end - 1] ^ b[end - 1]
     parity_of_xor(a[end - 1], b[end - 1])
   }
 }
@@ -79,9 +71,7 @@ pub proof fn parity_is_linear(a: Bits, b: Bits) {
   parity_is_linear_up_to(a, b, lanes)
 }
 
-proof fn parity_of_lanes(bits: Bits) {
-  claim has_odd_count(xor_of_lanes(bits)) == is_odd(bits) by { unfold is_odd_up_to(bits, lanes) 9 }
-}
+proof fn parity_of_lanes(bits: Bits) { claim has_odd_count(xor_of_lanes(bits)) == is_odd(bits) }
 
 spec fn are_low_columns(mask: u64, side: Int) -> Bool {
   (side == 32 and mask == 0x0000_0000_ffff_ffff)
@@ -165,13 +155,6 @@ proof fn exchanges_add_up(
     every column in 0..64 { is_exchanged_at(end, start, first | second, row, column) }
   } by {
     prove is_exchanged_at(end, middle, second, row, column)
-    prove is_exchanged_at(
-      middle,
-      start,
-      first,
-      mixed(row, column, second),
-      mixed(column, row, second),
-    )
     digits_mix_in_turn(row, column, first, second)
     digits_mix_in_turn(column, row, first, second)
   }
@@ -185,7 +168,6 @@ proof fn all_digits_transpose(after: Square, before: Square) {
   } by {
     prove is_exchanged_at(after, before, 63, row, column)
     digits_mix_in_turn(row, column, 0, 0)
-    digits_mix_in_turn(column, row, 0, 0)
   }
 }
 
@@ -198,18 +180,10 @@ pub proof fn sums_commute(a: Cell, b: Cell) { claim a.plus(b) == b.plus(a) }
 pub proof fn blank_adds_nothing(a: Cell) {
   claim a.plus(blank) == a and blank.plus(a) == a and a.plus(a) == blank
   claim not a.flips(blank) and not blank.flips(a)
-
-  prove both(a.z, no_bits) == no_bits and both(no_bits, a.x) == no_bits
-
-  no_bits_are_set()
 }
 
 pub proof fn flip_needs_bits(left: Cell, right: Cell) {
   claim if left.z == no_bits or right.x == no_bits { not left.flips(right) }
-
-  prove both(left.z, no_bits) == no_bits and both(no_bits, right.x) == no_bits
-
-  no_bits_are_set()
 }
 
 pub proof fn flip_is_linear(a: Cell, b: Cell, other: Cell) {
@@ -242,7 +216,6 @@ proof fn single_parity_up_to(column: Int, bits: Bits, end: Int) {
 
   if end > 0 {
     single_parity_up_to(column, bits, end - 1)
-    prove both(single(column), bits)[end - 1] == single(column)[end - 1] & bits[end - 1]
     parity_of_one_bit(column % 64, bits[end - 1])
   }
 }
@@ -253,7 +226,6 @@ pub proof fn single_reads_one_bit(column: Int, bits: Bits) {
   claim is_odd(both(single(column), bits)) == has(bits, column % cell_width)
 
   single_parity_up_to(column, bits, lanes)
-  lane_has(bits, column / 64 % lanes, column % 64)
 }
 
 pub proof fn parity_of_first_lane(left: Cell, right: Cell) {
@@ -270,26 +242,6 @@ pub proof fn either_is_empty(a: Bits, b: Bits) {
   claim (either(a, b) == no_bits) == (a == no_bits and b == no_bits)
 }
 
-pub proof fn column_is_in_lane(bits: Bits, column: Int) {
-  require column >= 0
-
-  claim has(bits, column % cell_width) == has_bit(bits[column / 64 % lanes], column % 64)
-
-  prove column % cell_width == 64 * (column / 64 % lanes) + column % 64
-
-  lane_has(bits, column / 64 % lanes, column % 64)
-}
-
-pub proof fn lane_has_rows(bits: Bits, lane: Int) {
-  require 0 <= lane < lanes
-
-  claim every row in 64 * lane..64 * lane + 64 {
-    has(bits, row) == has_bit(bits[lane], row - 64 * lane)
-  } by {
-    lane_has(bits, lane, row - 64 * lane)
-  }
-}
-
 pub proof fn lane_is_within(bits: Bits, lane: Int, row_count: Int) {
   require 0 <= lane < lanes, every row in row_count..cell_width { not has(bits, row) }
 
@@ -297,19 +249,13 @@ pub proof fn lane_is_within(bits: Bits, lane: Int, row_count: Int) {
     has(bits, row) == has_bit(bits[lane], row - 64 * lane)
   }
 
-  claim every bit in 0..64 { not has_bit(bits[lane], bit) or 64 * lane + bit < row_count } by {
-    lane_has(bits, lane, bit)
-  }
-
-  lane_has_rows(bits, lane)
+  claim every bit in 0..64 { not has_bit(bits[lane], bit) or 64 * lane + bit < row_count }
 }
 
 pub proof fn single_is_read(column: Int, bits: Bits) {
   require column >= 0
 
   claim is_odd(both(bits, single(column))) == has(bits, column % cell_width)
-
-  prove both(bits, single(column)) == both(single(column), bits)
 
   single_reads_one_bit(column, bits)
 }

@@ -98,8 +98,6 @@ pub proof fn first_factor_splits(factors: [Pauli], picks: [Bool], from: Int, to:
 
   choice_splits(factors, picks, from, from + 1, to, width)
   identity_is_neutral(factors[from], width)
-  identity_is_neutral(rest, width)
-  unfold chosen(factors, picks, from, from + 1, width) 2
 }
 
 // If just the factor at `place` anticommutes with the other, that says whether it was picked.
@@ -167,30 +165,13 @@ pub proof fn choice_fits(factors: [Pauli], picks: [Bool], to: Int, qubit_count: 
 
   claim chosen(factors, picks, 0, to, width_for(qubit_count)).fits(qubit_count)
 
-  if to <= 0 {
-    identity_is_plain(qubit_count)
-  } else {
+  if to > 0 {
     choice_fits(factors, picks, to - 1, qubit_count)
     product_fits(
       chosen(factors, picks, 0, to - 1, width_for(qubit_count)),
       factors[to - 1],
       qubit_count,
     )
-  }
-}
-
-pub proof fn choice_lacks_x(factors: [Pauli], picks: [Bool], to: Int, column: Int, width: Int) {
-  require have_width(factors, width), to <= factors.size
-  require every at in 0..to { not is_picked(picks, at) or not factors[at].has_x(column) }
-  decreases to
-
-  claim not chosen(factors, picks, 0, to, width).has_x(column)
-
-  if to <= 0 {
-    identity_has_no_x(width, column)
-  } else {
-    choice_lacks_x(factors, picks, to - 1, column, width)
-    product_has_x(chosen(factors, picks, 0, to - 1, width), factors[to - 1], column)
   }
 }
 
@@ -219,7 +200,6 @@ pub proof fn last_factors_commute(a: Pauli, b: Pauli, c: Pauli) {
   claim a.times(b).times(c) == a.times(c).times(b)
 
   products_regroup(a, b, c)
-  products_regroup(a, c, b)
   products_commute(b, c)
 }
 
@@ -244,7 +224,6 @@ pub proof fn choices_add(factors: [Pauli], a: [Bool], b: [Bool], sum: [Bool], to
     products_regroup(left, right, last)
     products_regroup(left.times(last), right, last)
     second_product_cancels(left.times(right), last, width)
-    cases is_picked(a, to - 1), is_picked(b, to - 1)
   }
 }
 
@@ -273,7 +252,6 @@ pub proof fn toggles_on_right(
 
   earlier = chosen(factors, before, 0, to - 1, width)
   if to - 1 == place {
-    same_choice(factors, before, 0, place, factors, after, 0, width)
     second_product_cancels(earlier, factors[place], width)
   } else {
     toggles_on_right(factors, before, after, place, to - 1, width)

@@ -21,13 +21,11 @@ proof fn empty_row_is_blank(row: Pauli) {
 
   claim row.cells == identity(row.cells.size).cells
 
-  cell.no_bits_are_set()
   prove every stripe in 0..row.cells.size { row.cells[stripe] == blank } by {
     prove every at in 0..cell_width {
       has(row.cells[stripe].x, at) == has(no_bits, at)
         and has(row.cells[stripe].z, at) == has(no_bits, at)
     } by {
-      column_is_in_cell(row, stripe, at)
       prove not row.has_part(2 * (cell_width * stripe + at))
         and not row.has_part(2 * (cell_width * stripe + at) + 1)
     }
@@ -68,8 +66,6 @@ proof fn part_is_removed(row: Pauli, pivot: Pauli, dual: Pauli, at: Int, width: 
   product_anticommutes(row, pivot, dual)
   prove every other in at..2 * cell_width * width { not after.has_part(other) } by {
     product_has_x(row, pivot, other / 2)
-    product_has_z(row, pivot, other / 2)
-    prove other == at or (not row.has_part(other) and not pivot.has_part(other))
   }
 }
 
@@ -100,32 +96,12 @@ proof fn independent_rows_are_few(rows: [Pauli], duals: [Pauli], end: Int, width
       }
     } by {
       (row, dual) = (if i == pivot { last } else { i }, if j == pivot { last } else { j })
-      prove not anticommute(rows[pivot], duals[dual])
-        and anticommute(rows[row], duals[dual]) == (i == j)
       part_is_removed(rows[row], rows[pivot], duals[dual], end - 1, width)
-    }
-
-    prove every i in 0..last { rest[i].has_width(width) and rest[i].ends_at(end - 1) } by {
-      prove anticommute(rest[i], rest_duals[i])
     }
 
     independent_rows_are_few(rest, rest_duals, end - 1, width)
   } else {
-    prove every at in 0..rows.size { rows[at].ends_at(end - 1) } by {
-      prove rows[at].ends_at(end) and not rows[at].has_part(end - 1)
-    }
-
     independent_rows_are_few(rows, duals, end - 1, width)
-  }
-}
-
-proof fn fitting_row_ends(row: Pauli, qubit_count: Int) {
-  require row.fits(qubit_count), qubit_count >= 0
-
-  claim row.ends_at(2 * qubit_count)
-
-  prove every at in 2 * qubit_count..2 * cell_width * row.cells.size { not row.has_part(at) } by {
-    prove not row.has_x(at / 2) and not row.has_z(at / 2)
   }
 }
 
@@ -164,27 +140,15 @@ proof fn tableau_is_complete(rows: [Pauli], operator: Pauli, other: Pauli) {
 
   prove every at in 0..more.size { more[at].ends_at(rows.size) } by {
     if at < rows.size { tableau_rows(rows, at, at) }
-    fitting_row_ends(more[at], rows.size / 2)
   }
 
-  if anticommute(operator, other) {
-    prove every i in 0..more.size {
-      every j in 0..more.size { anticommute(more[i], duals[j]) == (i == j) }
-    } by {
-      if i < rows.size and j < rows.size { tableau_rows(rows, i, partner_of(j)) }
-      cases i < rows.size, j < rows.size
-    }
-
-    independent_rows_are_few(more, duals, rows.size, width)
-  }
+  if anticommute(operator, other) { independent_rows_are_few(more, duals, rows.size, width) }
 }
 
 pub proof fn image_fits(rows: [Pauli], observable: [Bool]) {
   require is_tableau(rows)
 
   claim image(rows, observable).fits(rows.size / 2)
-
-  prove every at in 0..rows.size { rows[at].fits(rows.size / 2) } by { tableau_rows(rows, at, at) }
 
   choice_fits(rows, observable, rows.size, rows.size / 2)
 }
@@ -196,10 +160,6 @@ proof fn same_relations_mean_same_bits(rows: [Pauli], a: Pauli, b: Pauli) {
   claim a.cells == b.cells
 
   (gap, width) = (a.times(b), width_for(rows.size / 2))
-  product_fits(a, b, rows.size / 2)
-  prove every at in 0..rows.size { not anticommute(gap, rows[at]) } by {
-    product_anticommutes(a, b, rows[at])
-  }
 
   prove every stripe in 0..width { a.cells[stripe] == b.cells[stripe] } by {
     prove every at in 0..cell_width {
@@ -210,10 +170,6 @@ proof fn same_relations_mean_same_bits(rows: [Pauli], a: Pauli, b: Pauli) {
       tableau_is_complete(rows, gap, x_on(column, width))
       tableau_is_complete(rows, gap, z_on(column, width))
       single_flips(column, width, gap)
-      product_has_x(a, b, column)
-      product_has_z(a, b, column)
-      column_is_in_cell(a, stripe, at)
-      column_is_in_cell(b, stripe, at)
     }
 
     cell.bits_are_equal(a.cells[stripe].x, b.cells[stripe].x)
@@ -228,14 +184,11 @@ pub proof fn stabilizer_is_z(rows: [Pauli], column: Int) {
 
   claim found.cells == z.cells and found.has_no_xs()
 
-  tableau_has_width(rows)
   image_fits(rows, stabilizer(rows, column))
-  single_fits(column, rows.size / 2)
   stabilizer_picks(rows, column)
   prove every at in 0..rows.size { anticommute(found, rows[at]) == anticommute(z, rows[at]) } by {
     image_anticommutes(rows, stabilizer(rows, column), at)
     single_flips(column, width_for(rows.size / 2), rows[at])
-    prove partner_of(partner_of(at)) == at
   }
 
   same_relations_mean_same_bits(rows, found, z)
@@ -250,18 +203,10 @@ pub proof fn stabilizer_is_certain(rows: [Pauli], column: Int) {
     every at in 0..rows.size { not stabilizer(rows, column)[at] }
   }
 
-  tableau_has_width(rows)
   if column < rows.size / 2 {
     stabilizer_is_z(rows, column)
   } else {
-    stabilizer_picks(rows, column)
-    prove every at in 0..rows.size { not stabilizer(rows, column)[at] } by {
-      tableau_rows(rows, partner_of(at), at)
-      if rows[partner_of(at)].has_x(column) { x_is_inside(rows[partner_of(at)], column) }
-    }
-
     none_picked(rows, stabilizer(rows, column), 0, 0, rows.size, width_for(rows.size / 2))
-    identity_is_plain(rows.size / 2)
   }
 }
 
@@ -294,13 +239,6 @@ proof fn row_joins_image(rows: [Pauli], before: [Bool], after: [Bool], row: Int)
     == image(rows, after).turned(if row % 2 == 0 and is_picked(before, row + 1) { 2 } else { 0 })
 
   width = width_for(rows.size / 2)
-  tableau_has_width(rows)
-  tableau_rows(rows, row, row)
-  prove every at in 0..rows.size {
-    anticommute(rows[at], rows[row]) == (at == partner_of(row))
-  } by {
-    tableau_rows(rows, row, at)
-  }
 
   if row % 2 == 1 {
     toggles_on_right(rows, before, after, row, rows.size, width)
@@ -325,17 +263,12 @@ proof fn images_multiply(rows: [Pauli], a: [Bool], b: [Bool], count: Int) {
   now = merged(a, b, count, rows.size)
   if count == 0 {
     identity_is_neutral(image(rows, a), width)
-    same_choice(rows, a, 0, rows.size, rows, now, 0, width)
   } else {
     was = merged(a, b, count - 1, rows.size)
     images_multiply(rows, a, b, count - 1)
     if is_picked(b, count - 1) {
       row_joins_image(rows, was, now, count - 1)
       products_regroup(image(rows, a), chosen(rows, b, 0, count - 1, width), rows[count - 1])
-      turn_moves_out(image(rows, was), rows[count - 1], merging_turns(a, b, count - 1))
-      prove count % 2 == 0 or is_picked(was, count) == is_picked(a, count)
-    } else {
-      prove was == now
     }
   }
 }
@@ -359,8 +292,6 @@ proof fn certain_product(a: Pauli, b: Pauli, width: Int) {
   product_parts(a, b)
   xs_by_column(a)
   xs_by_column(b)
-  xs_by_column(a.times(b))
-  prove every column in 0..cell_width * width { a.times(b).has_x(column) == a.has_x(column) }
 }
 
 // What's certain in the first state is a product of its stabilizers.
@@ -378,42 +309,26 @@ proof fn stabilizers_carry_certainty(a: [Pauli], b: [Pauli], observable: [Bool],
 
   claim theirs.has_no_xs() and theirs.phase == ours.phase
 
-  tableau_has_width(a)
   image_fits(a, observable)
   if end == 0 {
-    xs_by_column(ours)
-    prove every at in 0..2 * cell_width * width { not ours.has_part(at) } by {
-      prove not ours.has_x(at / 2) and not ours.has_z(at / 2)
-    }
-
     empty_row_is_blank(ours)
     prove every at in 0..a.size { not is_picked(observable, at) } by {
       image_anticommutes(a, observable, partner_of(at))
       identity_is_neutral(a[partner_of(at)], width)
-      prove partner_of(partner_of(at)) == at
     }
-
-    none_picked(a, observable, 0, 0, a.size, width)
-    none_picked(b, observable, 0, 0, a.size, width)
   } else if not ours.has_z(end - 1) {
     stabilizers_carry_certainty(a, b, observable, end - 1)
   } else {
     last = stabilizer(a, end - 1)
-    (rest, turns) =
-      (merged(observable, last, a.size, a.size), merging_turns(observable, last, a.size))
-    prove shares_stabilizer(a, b, end - 1)
+    rest = merged(observable, last, a.size, a.size)
     stabilizer_is_z(a, end - 1)
     images_multiply(a, observable, last, a.size)
     images_multiply(b, observable, last, a.size)
     certain_product(ours, image(a, last), width)
     certain_product(theirs, image(b, last), width)
-    turn_keeps_bits(image(a, rest), turns)
-    turn_keeps_bits(image(b, rest), turns)
     prove every column in end - 1..a.size / 2 { not image(a, rest).has_z(column) } by {
       product_has_z(ours, image(a, last), column)
       single_bits(end - 1, width, column)
-      prove image(a, last).has_z(column) == (column == end - 1)
-      prove image(a, rest).has_z(column) == ours.times(image(a, last)).has_z(column)
     }
 
     stabilizers_carry_certainty(a, b, rest, end - 1)
@@ -431,15 +346,11 @@ proof fn certainty_comes_back(a: [Pauli], b: [Pauli], observable: [Bool]) {
   claim image(a, observable).has_no_xs()
 
   (ours, theirs, width) = (image(a, observable), image(b, observable), width_for(a.size / 2))
-  tableau_has_width(a)
-  tableau_has_width(b)
   image_fits(a, observable)
   prove every column in 0..a.size / 2 { not ours.has_x(column) } by {
     picks = stabilizer(a, column)
-    prove shares_stabilizer(a, b, column)
     prove every at in 0..a.size { anticommute(a[at], ours) == anticommute(b[at], theirs) } by {
       image_anticommutes(a, observable, at)
-      image_anticommutes(b, observable, at)
     }
 
     choices_anticommute_alike(a, b, picks, a.size, ours, theirs, width)
@@ -477,12 +388,6 @@ pub proof fn same_states_share(a: [Pauli], b: [Pauli], column: Int) {
   claim if is_same_state(a, b) { shares_stabilizer(a, b, column) }
 
   stabilizer_is_certain(a, column)
-  if is_same_state(a, b) { same_states_read_alike(a, b, stabilizer(a, column)) }
-}
-
-pub proof fn sameness_starts_with_rows(a: [Pauli], b: [Pauli]) {
-  claim if a == b { is_same_state(a, b) }
-  claim if is_same_state(a, b) { a.size == b.size }
 }
 
 // Spelling a stabilizer.
@@ -496,26 +401,14 @@ proof fn ys_decide_sign(rows: [Pauli], observable: [Bool], count: Int) {
   claim chosen(rows, observable, 0, 2 * count, width).is_hermitian()
     == (y_count(observable, count) % 2 == 0)
 
-  tableau_has_width(rows)
-  if count == 0 {
-    identity_is_plain(rows.size / 2)
-  } else {
+  if count > 0 {
     (x, z) = (2 * count - 2, 2 * count - 1)
     ys_decide_sign(rows, observable, count - 1)
-    tableau_rows(rows, x, z)
-    prove every at in 0..z {
-      anticommute(rows[at], rows[z]) == (at == x) and not anticommute(rows[at], rows[x])
-    } by {
-      tableau_rows(rows, at, x)
-      tableau_rows(rows, at, z)
-    }
 
     choice_anticommutes(rows, observable, 0, x, rows[x], -1, width)
     choice_anticommutes(rows, observable, 0, z, rows[z], x, width)
     product_is_hermitian(chosen(rows, observable, 0, x, width), rows[x], width)
     product_is_hermitian(chosen(rows, observable, 0, z, width), rows[z], width)
-    prove chosen(rows, observable, 0, z, width).is_hermitian()
-      == chosen(rows, observable, 0, x, width).is_hermitian()
   }
 }
 
@@ -542,16 +435,9 @@ pub proof fn stabilizer_is_spelled(line: [u8], rows: [Pauli], column: Int) {
   claim spells_stabilizer(line, rows, column)
 
   picks = stabilizer(rows, column)
-  tableau_has_width(rows)
-  prove line.size == 1 + rows.size / 2
-  prove every at in 1..line.size { line[at] == letter_for(picks, at - 1) }
-  prove every at in 0..rows.size { observable_in(line)[at] == picks[at] } by {
-    prove line[1 + at / 2] == letter_for(picks, at / 2)
-  }
+  prove every at in 0..rows.size { observable_in(line)[at] == picks[at] }
 
-  prove observable_in(line) == picks
   stabilizer_is_z(rows, column)
   ys_decide_sign(rows, picks, rows.size / 2)
   no_xs_flip_nothing(image(rows, picks), image(rows, picks))
-  prove (stabilizer_phase(rows, column) + y_count(picks, rows.size / 2)) % 2 == 0
 }

@@ -67,35 +67,18 @@ proof fn one_row_is_multiplied(
     rows_in(old_stripes, old_turns).with_item_at(row, left.times(factor).turned(extra))
 
   claim rows_in(stripes, turns) == expected
-
-  model.is_the_product(row_in(stripes, turns, row), left, factor, extra)
-  prove every other in 0..turns.size { rows_in(stripes, turns)[other] == expected[other] } by {
-    if other != row {
-      prove row_in(stripes, turns, other).cells == row_in(old_stripes, old_turns, other).cells
-    }
-  }
-}
-
-proof fn union_has(a: Reach, b: Reach) {
-  claim every bit in 0..64 { has_bit(a | b, bit) == (has_bit(a, bit) or has_bit(b, bit)) }
 }
 
 proof fn union_includes(a: Reach, b: Reach) {
   claim includes(a | b, b) and every part: Reach {
     if includes(a, part) { includes(a | b, part) }
   }
-
-  union_has(a, b)
 }
 
 proof fn union_covers_product(a: Pauli, b: Pauli, a_reach: Reach, b_reach: Reach) {
   require a.cells.size == b.cells.size, covers(a_reach, a.cells), covers(b_reach, b.cells)
 
   claim covers(a_reach | b_reach, a.times(b).cells)
-
-  model.product_parts(a, b)
-  cell.blank_adds_nothing(blank)
-  union_has(a_reach, b_reach)
 }
 
 proof fn product_is_covered(
@@ -180,27 +163,6 @@ proof fn product_keeps_order(rows: [Pauli], is_swapped: [Bool], row: Int, factor
   claim in_order(after, is_swapped) == expected
 
   ordered_rows(rows, is_swapped)
-  ordered_rows(after, is_swapped)
-  prove every at in 0..rows.size { in_order(after, is_swapped)[at] == expected[at] } by {
-    model.places_pair_up(at, row, is_swapped)
-  }
-}
-
-proof fn swap_is_hadamard(rows: [Pauli], is_swapped: [Bool], qubit: Int) {
-  require rows.size == 2 * is_swapped.size, 0 <= qubit < is_swapped.size
-
-  spec swaps = swaps_after(is_swapped, :hadamard(qubit))
-  spec expected = model.after_gate(in_order(rows, is_swapped), :hadamard(qubit))
-
-  claim in_order(rows, swaps) == expected
-
-  ordered_rows(rows, is_swapped)
-  ordered_rows(rows, swaps)
-  prove every at in 0..rows.size { in_order(rows, swaps)[at] == expected[at] } by {
-    prove model.place_of(at, swaps)
-      == model.place_of(if at / 2 == qubit { model.partner_of(at) } else { at }, is_swapped)
-    cases at == 2 * qubit, at == 2 * qubit + 1
-  }
 }
 
 proof fn actions_make_gate(rows: [Pauli], is_swapped: [Bool], gate: Gate) {
@@ -209,13 +171,8 @@ proof fn actions_make_gate(rows: [Pauli], is_swapped: [Bool], gate: Gate) {
   claim in_order(after_actions(rows, is_swapped, gate), swaps_after(is_swapped, gate))
     == model.after_gate(in_order(rows, is_swapped), gate)
 
-  if gate is :hadamard(qubit) { swap_is_hadamard(rows, is_swapped, qubit) }
   if gate is :phase(qubit) {
     product_keeps_order(rows, is_swapped, 2 * qubit, 2 * qubit + 1, 3)
-  }
-
-  if gate is :inverse_phase(qubit) {
-    product_keeps_order(rows, is_swapped, 2 * qubit, 2 * qubit + 1, 1)
   }
 
   if gate is :cnot(control, target) {
@@ -245,8 +202,6 @@ proof fn skipped_cells_add_nothing(
   } by {
     cell.blank_adds_nothing(left[stripe])
   }
-
-  model.quiet_cells_flip_nothing(left, right, done, next)
 }
 
 spec fn all_fit(circuit: [Gate], qubit_count: Int) -> Bool {
@@ -274,20 +229,6 @@ proof fn next_gate(
   claim gate.fits(qubit_count)
   claim after_some(rows, circuit, direction, at + 1)
     == model.after_gate(after_some(rows, circuit, direction, at), gate)
-
-  prove circuit[at].fits(qubit_count) and circuit[circuit.size - 1 - at].fits(qubit_count)
-}
-
-proof fn gate_rows_differ(is_swapped: [Bool], gate: Gate) {
-  require gate.fits(is_swapped.size)
-
-  claim match gate {
-    :hadamard(qubit) | :phase(qubit) | :inverse_phase(qubit) =>
-      model.place_of(2 * qubit, is_swapped) != model.place_of(2 * qubit + 1, is_swapped)
-    :cnot(control, target) => model.place_of(2 * control, is_swapped)
-        != model.place_of(2 * target, is_swapped)
-      and model.place_of(2 * target + 1, is_swapped) != model.place_of(2 * control + 1, is_swapped)
-  }
 }
 
 // What an action adds to the known phase of one of a stripe's stabilizers.
@@ -355,13 +296,6 @@ proof fn skipped_cells_carry_nothing(
     after.size == z.cells.size
 
   claim is_carried_up_to(next, after, before, action, x, z)
-
-  cell.no_bits_are_set()
-  prove every stripe in done..next {
-    has_carried(after[stripe], before[stripe], action, x.cell(stripe), z.cell(stripe))
-  } by {
-    prove z.cell(stripe) == blank
-  }
 }
 
 // The action by which a gate changes the known phases, and its qubit. A CNOT has none.
@@ -413,15 +347,6 @@ proof fn carrying_follows_gate(
 
   ordered_rows(rows, is_swapped)
   model.gate_carries(ordered, gate, cell_width * stripe + at)
-  if carrying_action(gate) is some((_, qubit)) {
-    model.column_is_in_cell(ordered[2 * qubit], stripe, at)
-    model.column_is_in_cell(ordered[2 * qubit + 1], stripe, at)
-  }
-
-  prove model.gate_turns(ordered, gate, cell_width * stripe + at)
-      == gate_carried(rows, is_swapped, gate, stripe, at) by {
-    cases gate
-  }
 }
 
 proof fn gate_keeps_known(
@@ -460,7 +385,6 @@ proof fn gate_keeps_known(
       }
     } by {
       carrying_follows_gate(rows, is_swapped, gate, stripe, at)
-      prove known[stripe].value(at) == model.stabilizer_phase(ordered, cell_width * stripe + at)
       prove now[stripe].value(at)
         == (known[stripe].value(at) + gate_carried(rows, is_swapped, gate, stripe, at)) % 4
     }

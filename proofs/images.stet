@@ -33,16 +33,8 @@ proof fn x_moves_left(rows: [Pauli], picks: [Bool], qubit: Int, is_toggled: Bool
   claim image(rows, picks)
     == if is_toggled { rows[2 * qubit].times(image(rows, after)) } else { image(rows, after) }
 
-  tableau_has_width(rows)
   if is_toggled {
-    tableau_rows(rows, 2 * qubit, 2 * qubit)
-    prove every at in 0..2 * qubit { not anticommute(rows[at], rows[2 * qubit]) } by {
-      tableau_rows(rows, at, 2 * qubit)
-    }
-
     toggles_on_left(rows, after, picks, 2 * qubit, rows.size, width_for(rows.size / 2))
-  } else {
-    prove after == picks
   }
 }
 
@@ -54,18 +46,8 @@ proof fn z_moves_right(rows: [Pauli], picks: [Bool], qubit: Int, is_toggled: Boo
   claim image(rows, picks)
     == if is_toggled { image(rows, after).times(rows[2 * qubit + 1]) } else { image(rows, after) }
 
-  tableau_has_width(rows)
   if is_toggled {
-    tableau_rows(rows, 2 * qubit + 1, 2 * qubit + 1)
-    prove every at in 2 * qubit + 2..rows.size {
-      not anticommute(rows[at], rows[2 * qubit + 1])
-    } by {
-      tableau_rows(rows, at, 2 * qubit + 1)
-    }
-
     toggles_on_right(rows, after, picks, 2 * qubit + 1, rows.size, width_for(rows.size / 2))
-  } else {
-    prove after == picks
   }
 }
 
@@ -73,13 +55,6 @@ pub proof fn image_anticommutes(rows: [Pauli], picks: [Bool], row: Int) {
   require is_tableau(rows), 0 <= row < rows.size
 
   claim anticommute(image(rows, picks), rows[row]) == is_picked(picks, partner_of(row))
-
-  tableau_has_width(rows)
-  prove every at in 0..rows.size {
-    anticommute(rows[at], rows[row]) == (at == partner_of(row))
-  } by {
-    tableau_rows(rows, row, at)
-  }
 
   choice_anticommutes(
     rows,
@@ -115,7 +90,6 @@ proof fn qubit_moves_right(rows: [Pauli], picks: [Bool], qubit: Int) {
     picks[2 * qubit + 1],
   )
 
-  tableau_rows(rows, 2 * qubit, 2 * qubit + 1)
   z_moves_right(rows, picks, qubit, picks[2 * qubit + 1])
   x_moves_left(
     rows,
@@ -141,7 +115,6 @@ proof fn qubit_splits_off(after: [Pauli], rows: [Pauli], qubit: Int, column: Int
   claim image(after, stabilizer(after, column))
     == times_if(times_if(rest, new_x, new_z.has_x(column)), new_z, new_x.has_x(column))
 
-  tableau_has_width(rows)
   stabilizer_picks(rows, column)
   stabilizer_picks(after, column)
   qubit_moves_right(rows, stabilizer(rows, column), qubit)
@@ -164,9 +137,6 @@ pub proof fn last_factors_anticommute(a: Pauli, b: Pauli, c: Pauli) {
 
   claim a.times(c).times(b).phase == (a.times(b).times(c).phase + 2) % 4
 
-  product_parts(a, b)
-  product_parts(a, c)
-  product_parts(a.times(b), c)
   product_parts(a.times(c), b)
 }
 
@@ -179,15 +149,12 @@ proof fn hadamard_carries(rows: [Pauli], qubit: Int, column: Int) {
     == (stabilizer_phase(rows, column) + gate_turns(rows, :hadamard(qubit), column)) % 4
 
   gate_keeps_tableau(rows, :hadamard(qubit))
-  tableau_rows(rows, 2 * qubit, 2 * qubit + 1)
-  prove after[2 * qubit] == rows[2 * qubit + 1] and after[2 * qubit + 1] == rows[2 * qubit]
   qubit_splits_off(after, rows, qubit, column)
   last_factors_anticommute(
     image(rows, without_qubit(stabilizer(rows, column), qubit)),
     rows[2 * qubit],
     rows[2 * qubit + 1],
   )
-  cases rows[2 * qubit].has_x(column), rows[2 * qubit + 1].has_x(column)
 }
 
 proof fn turn_moves_through(rest: Pauli, x: Pauli, z: Pauli, turns: Int, width: Int) {
@@ -215,7 +182,6 @@ proof fn turn_carries(rows: [Pauli], qubit: Int, turns: Int, column: Int) {
 
   (x, z) = (rows[2 * qubit], rows[2 * qubit + 1])
   turn_keeps_tableau(rows, qubit, turns)
-  tableau_rows(rows, 2 * qubit, 2 * qubit + 1)
   qubit_splits_off(after, rows, qubit, column)
   turn_moves_through(
     image(rows, without_qubit(stabilizer(rows, column), qubit)),
@@ -224,9 +190,7 @@ proof fn turn_carries(rows: [Pauli], qubit: Int, turns: Int, column: Int) {
     turns,
     width_for(rows.size / 2),
   )
-  product_has_x(x, z, column)
   prove after[2 * qubit].has_x(column) == x.times(z).has_x(column)
-  cases x.has_x(column), z.has_x(column)
 }
 
 pub proof fn cnot_rows(rows: [Pauli], control: Int, target: Int) {
@@ -264,8 +228,6 @@ proof fn cnot_carries(rows: [Pauli], control: Int, target: Int, column: Int) {
   (has_x, has_z) = (picks[xc], picks[zt])
   prove every row in 0..rows.size {
     new_picks[row] == (picks[row] != ((has_x and row == xt) or (has_z and row == zc)))
-  } by {
-    cases row == xt, row == zc
   }
 
   // Taking the control's X and the target's Z out of each image leaves the same product.
@@ -273,9 +235,6 @@ proof fn cnot_carries(rows: [Pauli], control: Int, target: Int, column: Int) {
   second = toggled_if(first, xt, has_x)
   third = toggled_if(second, zc, has_z)
   (rest, new_rest) = (toggled_if(third, zt, has_z), toggled_if(new_first, zt, has_z))
-  prove every row in 0..rows.size {
-    rest[row] == new_rest[row] and (not rest[row] or rows[row] == after[row])
-  }
 
   same_choice(rows, rest, 0, rows.size, after, new_rest, 0, width_for(rows.size / 2))
   prove image(rows, second) == image(after, new_first) by {
@@ -327,15 +286,12 @@ pub proof fn starting_phases(qubit_count: Size, column: Int) {
 
   (picks, width) = (stabilizer(rows, column), width_for(qubit_count))
   stabilizer_picks(rows, column)
-  prove every row in 0..rows.size { picks[row] == (row == 2 * column + 1) } by {
-    single_bits(row / 2, width, column)
-  }
+  prove every row in 0..rows.size { picks[row] == (row == 2 * column + 1) }
 
   if column < qubit_count {
     none_picked(rows, picks, 0, 0, 2 * column + 1, width)
     none_picked(rows, picks, 0, 2 * column + 2, rows.size, width)
     identity_is_neutral(rows[2 * column + 1], width)
-    prove chosen(rows, picks, 0, 2 * column + 2, width) == rows[2 * column + 1]
   } else {
     none_picked(rows, picks, 0, 0, rows.size, width)
   }
@@ -348,15 +304,9 @@ pub proof fn row_is_image(rows: [Pauli], row: Int) {
   claim image(rows, only(row, rows.size)) == rows[row]
 
   (picks, width) = (only(row, rows.size), width_for(rows.size / 2))
-  tableau_has_width(rows)
   none_picked(rows, picks, 0, 0, row, width)
   none_picked(rows, picks, 0, row + 1, rows.size, width)
   identity_is_neutral(rows[row], width)
-  prove chosen(rows, picks, 0, row + 1, width) == rows[row]
 }
 
 pub spec fn only(place: Int, count: Int) -> [Bool] { range_list(0, count).map(at => at == place) }
-
-pub proof fn nothing_is_lost(rows: [Pauli], qubit: Int) {
-  claim keeps_certainties(rows, rows, qubit)
-}

@@ -142,9 +142,6 @@ proof fn choice_in_stripe(
     before = model.chosen(factors, picks, 0, count - 1, width)
     choice_in_stripe(factors, cells, picks, count - 1, stripe, width)
     model.product_parts(before, factors[count - 1])
-    prove (model.flips_up_to(before.cells, factors[count - 1].cells, stripe + 1)
-        != model.flips_up_to(before.cells, factors[count - 1].cells, stripe))
-      == before.cell(stripe).flips(cells[count - 1])
   }
 }
 
@@ -156,16 +153,7 @@ proof fn choice_has_phase(factors: [Pauli], picks: [Bool], count: Int, width: In
     == (turn_sum(factors, picks, count) + 2 * Int(inner_flips(factors, picks, count, width, width)))
       % 4
 
-  if count > 0 {
-    before = model.chosen(factors, picks, 0, count - 1, width)
-    choice_has_phase(factors, picks, count - 1, width)
-    model.product_parts(before, factors[count - 1])
-    prove model.flips(before.cells, factors[count - 1].cells)
-      == model.flips_up_to(before.cells, factors[count - 1].cells, width)
-    cases model.is_picked(picks, count - 1),
-      inner_flips(factors, picks, count - 1, width, width),
-      model.flips(before.cells, factors[count - 1].cells)
-  }
+  if count > 0 { choice_has_phase(factors, picks, count - 1, width) }
 }
 
 proof fn job_has_phase(job: Job, band: Int, row: Int, count: Int) {
@@ -218,7 +206,6 @@ proof fn batch_in_stripe(job: Job, cells: [Cell], batch: Int, band: Int, row: In
   )
 
   (before, product) = (job.after(band, row, batch), job.product(batch, band, row))
-  job_has_batch(job, batch)
   job_keeps_width(job, band, row, batch)
   choice_in_stripe(
     job.factors[batch],
@@ -229,11 +216,6 @@ proof fn batch_in_stripe(job: Job, cells: [Cell], batch: Int, band: Int, row: In
     job.width,
   )
   model.product_parts(before, product)
-  prove (model.flips_up_to(before.cells, product.cells, stripe + 1)
-      != model.flips_up_to(before.cells, product.cells, stripe))
-    == before.cell(stripe).flips(product.cell(stripe))
-  unfold job.flips(band, row, batch + 1, stripe + 1) 1
-  unfold job.flips(band, row, batch + 1, stripe) 1
 }
 
 // Whether these are one stripe's flips for a band, after that many batches.
@@ -289,13 +271,6 @@ pub proof fn job_starts(job: Job, cells: [Cell], flips: [Bits], first: Int, stri
   }
 
   claim job.is_done(cells, flips, first, stripe, 0)
-
-  cell.no_bits_are_set()
-  prove every at in 0..flips.size { job.has_cells(cells, at, first + at, stripe, 0) } by {
-    prove every row in 0..band_size {
-      cell_at(cells, at * band_size + row) == job.start(first + at, row).cell(stripe)
-    }
-  }
 }
 
 pub proof fn tile_can_multiply(
@@ -311,14 +286,6 @@ pub proof fn tile_can_multiply(
     bands == job.bands[batch][first..first + bands.size]
 
   claim can_multiply(bands, row_count, job.factors[batch].size)
-
-  prove every at in 0..bands.size {
-    bands[at].takers.size == job.factors[batch].size
-      and stay_within(bands[at].takers, row_count - at * band_size)
-  } by {
-    prove bands[at] == job.bands[batch][first + at]
-      and stay_within(bands[at].takers, job.starts.size - (first + at) * band_size)
-  }
 }
 
 pub proof fn batch_is_done(
@@ -342,32 +309,16 @@ pub proof fn batch_is_done(
 
   claim job.is_done(cells, flips, first, stripe, batch + 1)
 
-  prove flips.size == bands.size and flips_before.size == bands.size
   prove every at in 0..flips.size {
     job.has_cells(cells, at, first + at, stripe, batch + 1)
       and job.has_flips(flips[at], first + at, stripe, batch + 1)
   } by {
     (band, is_dense) = (first + at, bands[at].plan is :dense(_))
-    prove bands[at] == job.bands[batch][band]
-    prove is_done_in(
-      cells,
-      flips[at],
-      before,
-      flips_before[at],
-      at * band_size,
-      bands[at].takers,
-      factors,
-      is_dense,
-    )
-    prove job.has_cells(before, at, band, stripe, batch)
-      and job.has_flips(flips_before[at], band, stripe, batch)
     prove every row in 0..band_size {
       cell_at(cells, at * band_size + row) == job.after(band, row, batch + 1).cell(stripe)
         and has(flips[at], row) == job.flips_in(band, row, batch + 1, stripe)
     } by {
       batch_in_stripe(job, factors, batch, band, row, stripe)
-      prove cell_at(before, at * band_size + row) == job.after(band, row, batch).cell(stripe)
-        and has(flips_before[at], row) == job.flips_in(band, row, batch, stripe)
       prove is_row_done(
         cell_at(cells, at * band_size + row),
         has(flips[at], row) != has(flips_before[at], row),
@@ -445,12 +396,6 @@ pub spec fn Job.has_phases(self, phases: Phases, band: Int, end: Int, count: Int
   }
 }
 
-pub proof fn phases_start(job: Job, band: Int) {
-  claim job.has_phases(Phases {}, band, 0, 0)
-
-  cell.no_bits_are_set()
-}
-
 pub proof fn flips_are_added(
   job: Job,
   after: Phases,
@@ -467,50 +412,6 @@ pub proof fn flips_are_added(
   }
 
   claim job.has_phases(after, band, stripe + 1, count)
-
-  prove every row in 0..band_size {
-    after.value(row)
-      == (
-        job.turns(band, row, count) + 2 * Int(job.flips(band, row, job.batch_count(), stripe + 1))
-      ) % 4
-  } by {
-    prove before.value(row)
-      == (job.turns(band, row, count) + 2 * Int(job.flips(band, row, job.batch_count(), stripe)))
-        % 4
-    prove has(flips, row) == job.flips_in(band, row, job.batch_count(), stripe)
-  }
-}
-
-pub proof fn turns_are_added(
-  job: Job,
-  after: Phases,
-  before: Phases,
-  band: Int,
-  end: Int,
-  batch: Int,
-) {
-  require job.has_phases(before, band, end, batch),
-    job.has_batch(batch),
-    0 <= band < job.bands[batch].size
-  require every row in 0..band_size {
-    after.value(row)
-      == (before.value(row) + job.bands[batch][band].own_turns(job.factors[batch], row, job.width))
-        % 4
-  }
-
-  claim job.has_phases(after, band, end, batch + 1)
-
-  prove every row in 0..band_size {
-    after.value(row)
-      == (job.turns(band, row, batch + 1) + 2 * Int(job.flips(band, row, job.batch_count(), end)))
-        % 4
-  } by {
-    prove before.value(row)
-      == (job.turns(band, row, batch) + 2 * Int(job.flips(band, row, job.batch_count(), end))) % 4
-    prove job.turns(band, row, batch + 1)
-      == job.turns(band, row, batch)
-        + job.bands[batch][band].own_turns(job.factors[batch], row, job.width)
-  }
 }
 
 pub proof fn phases_are_done(job: Job, phases: Phases, band: Int, row: Int) {
@@ -523,12 +424,6 @@ pub proof fn phases_are_done(job: Job, phases: Phases, band: Int, row: Int) {
     == (job.start(band, row).phase + phases.value(row)) % 4
 
   job_has_phase(job, band, row, job.batch_count())
-  job_keeps_width(job, band, row, 0)
-  prove phases.value(row)
-    == (
-      job.turns(band, row, job.batch_count())
-        + 2 * Int(job.flips(band, row, job.batch_count(), job.width))
-    ) % 4
 }
 
 // Whether the batch is its share of one long list of factors, with a row's picks among them.
@@ -560,12 +455,10 @@ pub proof fn pieces_add_up(job: Job, band: Int, row: Int, all: [Pauli], picks: [
   claim job.after(band, row, count)
     == job.start(band, row).times(model.chosen(all, picks, 0, end, job.width))
 
-  job_keeps_width(job, band, row, 0)
   if count == 0 {
     model.identity_is_neutral(job.start(band, row), job.width)
   } else {
     first = (count - 1) * max_factors
-    prove job.is_piece(count - 1, band, row, all, picks)
     pieces_add_up(job, band, row, all, picks, count - 1)
     model.same_choice(
       job.factors[count - 1],

@@ -61,11 +61,6 @@ proof fn collapse_is_recorded(table: Striped, at: Int) {
   claim collapse.pivot < table.qubit_count()
     and table.pending_at[collapse.pivot] is some(found)
     and found == at
-
-  table_has_shape(table)
-  pending_parts(table.ordered(), table.pending)
-  model.collapse_facts(pending, at, at)
-  model.factor_is_spanned(pending, at, at + 1)
 }
 
 proof fn pivots_are_indexed(table: Striped, column: Int) {
@@ -76,10 +71,6 @@ proof fn pivots_are_indexed(table: Striped, column: Int) {
   } else {
     not table.waiting().pivots.has(column)
   }
-
-  prove are_indexed(table.pending, table.pending_at)
-
-  if table.waiting().pivots.find(column) is some(at) { collapse_is_recorded(table, at) }
 }
 
 proof fn z_row_is_stored(table: Striped, row: Int) {
@@ -93,11 +84,7 @@ proof fn z_row_is_stored(table: Striped, row: Int) {
   claim table.outcome(row / 2) == pending.settled(stored).outcome()
   claim pending.is_sound() and model.have_width(pending.factors, table.stripes.size)
 
-  table_has_shape(table)
   valid_table_is_ready(table)
-  ordered_rows(table.stored(), table.is_swapped)
-  model.tableau_rows(table.ordered(), 2 * (row / 2) + 1, 0)
-  model.factors_commute(pending)
 }
 
 proof fn z_row_is_read(table: Striped, qubit: Size) {
@@ -109,12 +96,10 @@ proof fn z_row_is_read(table: Striped, qubit: Size) {
   claim if table.stored()[row].has_no_xs() { table.outcome(qubit) == sign_of(table.turns[row]) }
 
   (stored, pending) = (table.stored()[row], table.waiting())
-  prove row / 2 == qubit
   z_row_is_stored(table, row)
   if stored.has_no_xs() {
     model.identity_is_spanned(pending, pending.count())
     model.identity_is_neutral(stored, pending.width())
-    model.z_row_commutes(pending, qubit)
     model.settled_is_certain(pending, stored, model.identity(pending.width()))
   }
 }
@@ -124,8 +109,6 @@ proof fn measured_qubit_is_certain(table: Striped, at: Int) {
 
   claim table.outcome(table.pending[at].row / 2) == table.pending[at].outcome
 
-  collapse_is_recorded(table, at)
-  z_row_is_stored(table, table.pending[at].row)
   model.measured_row_is_certain(table.waiting(), at)
 }
 
@@ -140,7 +123,6 @@ proof fn listed_factors_regroup(pending: model.Pending, row: Pauli, listed: [u32
     == row.times(product_of(pending, listed, count))
   claim pending.spans(product_of(pending, listed, count), pending.count())
 
-  model.pending_shape(pending)
   if count == 0 {
     model.identity_is_neutral(row, pending.width())
     model.identity_is_spanned(pending, pending.count())
@@ -203,8 +185,6 @@ proof fn next_factor(row: Pauli, factors: [Pauli], listed: [u32], count: Int, st
     == ((each_flips(row, factors, listed, count, stripe + 1)
         != each_flips(row, factors, listed, count, stripe))
       != left.flips(right))
-
-  model.product_parts(times_each(row, factors, listed, count), factors[listed[count]])
 }
 
 // The product so far has no Xs before that stripe, and `turns` is its phase but for the flips.
@@ -243,23 +223,6 @@ spec fn has_eliminated(
     }
 }
 
-proof fn elimination_starts(table: Striped, row: Int) {
-  require table.is_valid(), table.is_z_row(row)
-
-  claim is_eliminated(
-    table.stored()[row],
-    table.waiting().factors,
-    [],
-    table.turns[row],
-    table.reaches[row],
-    0,
-  )
-  claim not cell.is_odd(no_bits)
-
-  row_is_covered(table.stored(), table.reaches, table.stripes.size, row)
-  cell.no_bits_are_set()
-}
-
 proof fn unreached_stripe_is_done(
   row: Pauli,
   factors: [Pauli],
@@ -275,22 +238,6 @@ proof fn unreached_stripe_is_done(
   claim is_eliminated(row, factors, used, turns, reach, stripe + 1)
   claim each_flips(row, factors, used, used.size, stripe + 1)
     == each_flips(row, factors, used, used.size, stripe)
-
-  prove times_each(row, factors, used, used.size).cells[stripe] == blank
-}
-
-proof fn clear_stripe_is_done(
-  row: Pauli,
-  factors: [Pauli],
-  used: [u32],
-  turns: Turns,
-  reach: Reach,
-  stripe: Int,
-) {
-  require is_eliminated(row, factors, used, turns, reach, stripe), 0 <= stripe < row.cells.size
-  require times_each(row, factors, used, used.size).cell(stripe).x == no_bits
-
-  claim is_eliminated(row, factors, used, turns, reach, stripe + 1)
 }
 
 spec fn is_first_set(bits: Bits, offset: Int) -> Bool {
@@ -305,8 +252,6 @@ proof fn start_is_in_cell(row: Pauli, stripe: Int, offset: Int) {
   claim row.starts_at(cell_width * stripe + offset)
     == (lack_xs(row.cells, stripe) and is_first_set(row.cells[stripe].x, offset))
 
-  cell.no_bits_are_set()
-  model.column_is_in_cell(row, stripe, offset)
   if row.starts_at(cell_width * stripe + offset) {
     prove every at in 0..offset { not cell.has(row.cells[stripe].x, at) } by {
       model.column_is_in_cell(row, stripe, at)
@@ -320,10 +265,6 @@ proof fn start_is_in_cell(row: Pauli, stripe: Int, offset: Int) {
       }
 
       cell.bits_are_equal(row.cells[earlier].x, no_bits)
-    }
-  } else if lack_xs(row.cells, stripe) and is_first_set(row.cells[stripe].x, offset) {
-    prove every column in 0..cell_width * stripe + offset { not row.has_x(column) } by {
-      model.column_is_in_cell(row, column / cell_width, column % cell_width)
     }
   }
 }
@@ -356,10 +297,7 @@ proof fn first_x_is_found(
   z_row_is_stored(table, row)
   listed_factors_regroup(pending, start, used, used.size)
   start_is_in_cell(start.times(product), stripe, offset)
-  prove start.times(product).starts_at(column)
   model.span_facts(pending, product, pending.count(), pending.count())
-  model.product_fits(start, product, table.qubit_count())
-  prove column < table.qubit_count()
   pivots_are_indexed(table, column)
   if table.pending_at[column] is none { model.settled_is_open(pending, start, product, column) }
 }
@@ -398,25 +336,15 @@ proof fn factor_clears_column(
   after = times_each(row, factors, longer, longer.size)
   collapse_is_recorded(table, at)
   start_is_in_cell(right, stripe, offset)
-  later_factors_are_ignored(row, factors, factors, longer, used, used.size, stripe)
   later_factors_are_ignored(row, factors, factors, longer, used, used.size, stripe + 1)
   later_factors_are_ignored(row, factors, factors, longer, used, used.size, width)
   next_factor(row, factors, longer, used.size, stripe)
   prove after == before.times(right)
   model.product_parts(before, right)
   model.quiet_cells_flip_nothing(before.cells, right.cells, 0, stripe)
-  prove each_flips(row, factors, longer, longer.size, stripe)
-    == each_flips(row, factors, used, used.size, stripe)
   union_covers_product(before, right, reach, factor.reach)
   cell.blank_adds_nothing(blank)
   prove lack_xs(after.cells, stripe)
-  prove after.phase
-      == ((turns +% factor.turns) + 2 * Int(each_flips(row, factors, longer, longer.size, width)))
-        % 4 by {
-    prove model.flips(before.cells, right.cells)
-      == model.flips_up_to(before.cells, right.cells, width)
-    prove (turns +% factor.turns) % 4 == (turns + right.phase) % 4
-  }
 
   prove every other in 0..width {
     reaches_to(reach | factor.reach, other)
@@ -426,9 +354,6 @@ proof fn factor_clears_column(
     later_factors_are_ignored(row, factors, factors, longer, used, used.size, other)
     later_factors_are_ignored(row, factors, factors, longer, used, used.size, other + 1)
     next_factor(row, factors, longer, used.size, other)
-    union_has(reach, factor.reach)
-    cell.blank_adds_nothing(before.cell(other))
-    prove reaches_to(factor.reach, other) or right.cell(other) == blank
   }
 }
 
@@ -444,8 +369,6 @@ proof fn elimination_ends(table: Striped, row: Int, used: [u32], turns: Turns, r
 
   z_row_is_stored(table, row)
   listed_factors_regroup(pending, start, used, used.size)
-  model.z_row_commutes(pending, row / 2)
-  prove times_each(start, pending.factors, used, used.size).has_no_xs()
   model.settled_is_certain(pending, start, product_of(pending, used, used.size))
 }
 
@@ -479,12 +402,8 @@ proof fn collapse_is_added(table: Striped, before: Striped, collapse: Collapse) 
   model.collapse_follows_model(pending, qubit, collapse.outcome, collapse.pivot, product)
   model.open_pivot_is_inside(pending, qubit, collapse.pivot, product)
   prove table.waiting() == after by {
-    pending_parts(before.ordered(), before.pending)
     pending_parts(before.ordered(), table.pending)
-    prove table.waiting().qubits == after.qubits
     prove table.waiting().pivots == after.pivots
-    prove table.waiting().measured == after.measured
-    prove table.waiting().factors == after.factors
   }
 
   prove every at in 0..table.pending.size {
@@ -503,13 +422,5 @@ proof fn collapse_is_added(table: Striped, before: Striped, collapse: Collapse) 
     )
   }
 
-  prove every at in 0..before.pending.size { before.pending[at].pivot != collapse.pivot } by {
-    collapse_is_recorded(before, at)
-  }
-
-  prove are_nested(before.pending)
-  prove are_nested(table.pending)
   prove are_indexed(before.pending, before.pending_at)
-  prove are_indexed(table.pending, table.pending_at)
-  prove are_recorded(table.pending, table.waiting(), table.is_swapped)
 }

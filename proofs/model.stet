@@ -28,9 +28,6 @@ pub proof fn is_the_product(product: Pauli, a: Pauli, b: Pauli, turns: Int) {
 
   claim product == a.times(b).turned(turns)
   claim if turns == 0 { product == a.times(b) }
-
-  product_parts(a, b)
-  prove product.cells == a.times(b).cells
 }
 
 proof fn flips_are_linear_up_to(sum: [Cell], a: [Cell], b: [Cell], other: [Cell], end: Int) {
@@ -53,7 +50,6 @@ pub proof fn flips_are_linear_on_left(a: Pauli, b: Pauli, other: [Cell]) {
 
   claim flips(a.times(b).cells, other) == (flips(a.cells, other) != flips(b.cells, other))
 
-  product_parts(a, b)
   flips_are_linear_up_to(a.times(b).cells, a.cells, b.cells, other, a.cells.size)
 }
 
@@ -64,7 +60,6 @@ pub proof fn flips_are_linear_on_right(a: Pauli, b: Pauli, other: [Cell]) {
 
   claim flips(other, a.times(b).cells) == (flips(other, a.cells) != flips(other, b.cells))
 
-  product_parts(a, b)
   flips_are_linear_up_to(a.times(b).cells, a.cells, b.cells, other, other.size)
 }
 
@@ -81,9 +76,6 @@ pub proof fn product_has_x(a: Pauli, b: Pauli, column: Int) {
   about a.times(b).has_x(column)
 
   claim a.times(b).has_x(column) == (a.has_x(column) != b.has_x(column))
-
-  product_parts(a, b)
-  cell.no_bits_are_set()
 }
 
 pub proof fn product_has_z(a: Pauli, b: Pauli, column: Int) {
@@ -92,9 +84,6 @@ pub proof fn product_has_z(a: Pauli, b: Pauli, column: Int) {
   about a.times(b).has_z(column)
 
   claim a.times(b).has_z(column) == (a.has_z(column) != b.has_z(column))
-
-  product_parts(a, b)
-  cell.no_bits_are_set()
 }
 
 pub proof fn product_fits(a: Pauli, b: Pauli, qubit_count: Int) {
@@ -105,25 +94,10 @@ pub proof fn product_fits(a: Pauli, b: Pauli, qubit_count: Int) {
   claim a.times(b).acts_within(qubit_count)
 }
 
-pub proof fn turn_keeps_bits(a: Pauli, turns: Int) {
-  claim every column: Int {
-    a.turned(turns).has_x(column) == a.has_x(column)
-      and a.turned(turns).has_z(column) == a.has_z(column)
-  }
-
-  claim a.turned(turns).has_no_xs() == a.has_no_xs()
-}
-
 pub proof fn turn_fits(a: Pauli, turns: Int, qubit_count: Int) {
   require a.fits(qubit_count)
 
   claim a.turned(turns).fits(qubit_count)
-
-  prove every column in qubit_count..cell_width * a.cells.size {
-    not a.turned(turns).has_x(column) and not a.turned(turns).has_z(column)
-  } by {
-    prove not a.has_x(column) and not a.has_z(column)
-  }
 }
 
 pub proof fn products_regroup(a: Pauli, b: Pauli, c: Pauli) {
@@ -140,22 +114,12 @@ pub proof fn products_regroup(a: Pauli, b: Pauli, c: Pauli) {
   } by {
     cell.sums_regroup(a.cells[at], b.cells[at], c.cells[at])
   }
-
-  prove a.times(b).times(c).cells == a.times(b.times(c)).cells
 }
 
 pub proof fn products_commute(a: Pauli, b: Pauli) {
   require a.cells.size == b.cells.size, not anticommute(a, b)
 
   claim a.times(b) == b.times(a)
-
-  product_parts(a, b)
-  product_parts(b, a)
-  prove every at in 0..a.cells.size { a.times(b).cells[at] == b.times(a).cells[at] } by {
-    cell.sums_commute(a.cells[at], b.cells[at])
-  }
-
-  prove a.times(b).cells == b.times(a).cells
 }
 
 pub proof fn turn_moves_out(a: Pauli, b: Pauli, turns: Int) {
@@ -163,12 +127,6 @@ pub proof fn turn_moves_out(a: Pauli, b: Pauli, turns: Int) {
 
   claim a.turned(turns).times(b) == a.times(b).turned(turns)
   claim a.times(b.turned(turns)) == a.times(b).turned(turns)
-
-  product_parts(a, b)
-  product_parts(a.turned(turns), b)
-  product_parts(a, b.turned(turns))
-  prove a.turned(turns).times(b).cells == a.times(b).cells
-  prove a.times(b.turned(turns)).cells == a.times(b).cells
 }
 
 // Only a Z on the left and an X on the right can flip a sign.
@@ -179,10 +137,7 @@ pub proof fn quiet_cells_flip_nothing(left: [Cell], right: [Cell], from: Int, en
 
   claim flips_up_to(left, right, end) == flips_up_to(left, right, from)
 
-  if end > from {
-    quiet_cells_flip_nothing(left, right, from, end - 1)
-    cell.flip_needs_bits(left[end - 1], right[end - 1])
-  }
+  if end > from { quiet_cells_flip_nothing(left, right, from, end - 1) }
 }
 
 pub proof fn no_xs_flip_nothing(left: Pauli, right: Pauli) {
@@ -206,34 +161,13 @@ pub proof fn identity_is_neutral(a: Pauli, width: Int) {
   product_parts(one, a)
   prove every at in 0..width {
     a.times(one).cells[at] == a.cells[at] and one.times(a).cells[at] == a.cells[at]
-  } by {
-    cell.blank_adds_nothing(a.cells[at])
   }
-
-  prove a.times(one).cells == a.cells and one.times(a).cells == a.cells
 }
 
 pub proof fn identity_has_no_x(width: Int, column: Int) {
   about identity(width).has_x(column)
 
   claim not identity(width).has_x(column) and not identity(width).has_z(column)
-
-  cell.no_bits_are_set()
-}
-
-pub proof fn identity_is_plain(qubit_count: Int) {
-  require qubit_count >= 0
-
-  spec one = identity(width_for(qubit_count))
-
-  claim one.fits(qubit_count) and one.is_hermitian() and one.has_no_xs()
-
-  identity_is_neutral(one, width_for(qubit_count))
-  prove every column in qubit_count..cell_width * one.cells.size {
-    not one.has_x(column) and not one.has_z(column)
-  } by {
-    identity_has_no_x(width_for(qubit_count), column)
-  }
 }
 
 // A row with a real sign is its own inverse.
@@ -244,12 +178,8 @@ pub proof fn second_product_cancels(a: Pauli, factor: Pauli, width: Int) {
   claim a.times(factor).times(factor) == a
 
   product_parts(factor, factor)
-  prove every at in 0..width { factor.times(factor).cells[at] == identity(width).cells[at] } by {
-    cell.blank_adds_nothing(factor.cells[at])
-  }
+  prove every at in 0..width { factor.times(factor).cells[at] == identity(width).cells[at] }
 
-  prove factor.times(factor).cells == identity(width).cells
-  prove factor.times(factor) == identity(width)
   products_regroup(a, factor, factor)
   identity_is_neutral(a, width)
 }
@@ -258,14 +188,11 @@ pub proof fn product_is_hermitian(a: Pauli, b: Pauli, width: Int) {
   require a.has_width(width), b.has_width(width)
 
   claim a.times(b).is_hermitian() == ((a.is_hermitian() == b.is_hermitian()) != anticommute(a, b))
-
-  product_parts(a, b)
 }
 
 pub proof fn xs_by_column(a: Pauli) {
   claim a.has_no_xs() == every column in 0..cell_width * a.cells.size { not a.has_x(column) }
 
-  cell.no_bits_are_set()
   if every column in 0..cell_width * a.cells.size { not a.has_x(column) } {
     prove every at in 0..a.cells.size { a.cells[at].x == no_bits } by {
       prove every bit in 0..cell_width { has(a.cells[at].x, bit) == has(no_bits, bit) } by {
@@ -281,8 +208,6 @@ pub proof fn x_is_inside(a: Pauli, column: Int) {
   require a.has_x(column)
 
   claim 0 <= column < cell_width * a.cells.size and not a.has_no_xs()
-
-  cell.no_bits_are_set()
 }
 
 pub proof fn lone_cell_flips(bits: Cell, place: Int, width: Int, other: Pauli) {
@@ -297,8 +222,6 @@ pub proof fn lone_cell_flips(bits: Cell, place: Int, width: Int, other: Pauli) {
   quiet_cells_flip_nothing(lone.cells, other.cells, place + 1, width)
   quiet_cells_flip_nothing(other.cells, lone.cells, 0, place)
   quiet_cells_flip_nothing(other.cells, lone.cells, place + 1, width)
-  prove flips_up_to(lone.cells, other.cells, place + 1) == bits.flips(other.cells[place])
-  prove flips_up_to(other.cells, lone.cells, place + 1) == other.cells[place].flips(bits)
 }
 
 pub proof fn single_flips(column: Int, width: Int, other: Pauli) {
@@ -315,7 +238,6 @@ pub proof fn single_flips(column: Int, width: Int, other: Pauli) {
   cell.single_reads_one_bit(column, other.cells[column / cell_width].x)
   cell.single_is_read(column, other.cells[column / cell_width].z)
   cell.flip_needs_bits(x, other.cells[column / cell_width])
-  cell.flip_needs_bits(other.cells[column / cell_width], z)
 }
 
 pub proof fn single_bits(column: Int, width: Int, at: Int) {
@@ -323,40 +245,16 @@ pub proof fn single_bits(column: Int, width: Int, at: Int) {
 
   claim x_on(column, width).has_x(at) == (at == column) and not x_on(column, width).has_z(at)
   claim z_on(column, width).has_z(at) == (at == column) and not z_on(column, width).has_x(at)
-
-  cell.no_bits_are_set()
-}
-
-pub proof fn single_fits(column: Int, qubit_count: Int) {
-  require 0 <= column < qubit_count
-
-  spec width = width_for(qubit_count)
-
-  claim x_on(column, width).fits(qubit_count) and z_on(column, width).fits(qubit_count)
-  claim z_on(column, width).has_no_xs()
-
-  prove every at in qubit_count..cell_width * width {
-    not x_on(column, width).has_x(at)
-      and not x_on(column, width).has_z(at)
-      and not z_on(column, width).has_x(at)
-      and not z_on(column, width).has_z(at)
-  } by {
-    single_bits(column, width, at)
-  }
 }
 
 pub proof fn start_is_tableau(qubit_count: Size) {
   spec rows = start(qubit_count)
 
   claim is_tableau(rows)
-  claim every qubit in 0..qubit_count { rows[2 * qubit + 1].outcome() == 0 } by {
-    single_fits(qubit, qubit_count)
-  }
+  claim every qubit in 0..qubit_count { rows[2 * qubit + 1].outcome() == 0 }
 
   width = width_for(qubit_count)
-  prove every i in 0..rows.size { rows[i].fits(qubit_count) and rows[i].phase == 0 } by {
-    single_fits(i / 2, qubit_count)
-  }
+  prove every i in 0..rows.size { rows[i].fits(qubit_count) and rows[i].phase == 0 }
 
   prove every i in 0..rows.size {
     every j in 0..rows.size {
@@ -376,16 +274,6 @@ pub proof fn tableau_rows(rows: [Pauli], i: Int, j: Int) {
   claim anticommute(rows[i], rows[j]) == (j == partner_of(i))
 }
 
-pub proof fn rows_make_tableau(rows: [Pauli]) {
-  require rows.size % 2 == 0
-  require every i in 0..rows.size { rows[i].fits(rows.size / 2) and rows[i].is_hermitian() }
-  require every i in 0..rows.size {
-    every j in 0..rows.size { anticommute(rows[i], rows[j]) == (j == partner_of(i)) }
-  }
-
-  claim is_tableau(rows)
-}
-
 // Where a row is, once some qubits have had their two rows exchanged.
 pub spec fn place_of(row: Int, is_swapped: [Bool]) -> Int {
   opaque
@@ -403,34 +291,6 @@ pub proof fn places_pair_up(i: Int, j: Int, is_swapped: [Bool]) {
   claim place_of(place_of(i, is_swapped), is_swapped) == i
 }
 
-pub proof fn swaps_keep_tableau(after: [Pauli], rows: [Pauli], is_swapped: [Bool]) {
-  require is_tableau(rows), rows.size == 2 * is_swapped.size, after.size == rows.size
-  require every i in 0..rows.size { after[i] == rows[place_of(i, is_swapped)] }
-
-  claim is_tableau(after)
-
-  prove every i in 0..rows.size {
-    every j in 0..rows.size { anticommute(after[i], after[j]) == (j == partner_of(i)) }
-  } by {
-    tableau_rows(rows, place_of(i, is_swapped), place_of(j, is_swapped))
-    places_pair_up(i, j, is_swapped)
-  }
-
-  rows_make_tableau(after)
-}
-
-proof fn exchange_keeps_tableau(rows: [Pauli], qubit: Int) {
-  require is_tableau(rows), 0 <= qubit < rows.size / 2
-
-  spec after = after_gate(rows, :hadamard(qubit))
-
-  claim is_tableau(after)
-
-  is_swapped = range_list(0, rows.size / 2).map(each => each == qubit)
-  tableau_rows(rows, 0, 0)
-  swaps_keep_tableau(after, rows, is_swapped)
-}
-
 proof fn turn_keeps_tableau(rows: [Pauli], qubit: Int, turns: Int) {
   require is_tableau(rows), 0 <= qubit < rows.size / 2, turns == 1 or turns == 3
 
@@ -442,27 +302,13 @@ proof fn turn_keeps_tableau(rows: [Pauli], qubit: Int, turns: Int) {
   tableau_rows(rows, 2 * qubit, 2 * qubit + 1)
   product_is_hermitian(x, z, x.cells.size)
   turn_fits(x.times(z), turns, rows.size / 2)
-  prove every i in 0..rows.size {
-    after[i].cells == if i == 2 * qubit { x.times(z).cells } else { rows[i].cells }
-  }
 
   prove every i in 0..rows.size {
     every j in 0..rows.size { anticommute(after[i], after[j]) == (j == partner_of(i)) }
   } by {
-    tableau_rows(rows, i, j)
-    tableau_rows(rows, i, 2 * qubit + 1)
-    tableau_rows(rows, 2 * qubit + 1, j)
     product_anticommutes(x, z, rows[i])
     product_anticommutes(x, z, rows[j])
-    cases i == 2 * qubit, j == 2 * qubit
   }
-
-  prove every i in 0..rows.size { after[i].fits(rows.size / 2) and after[i].is_hermitian() } by {
-    tableau_rows(rows, i, i)
-    cases i == 2 * qubit
-  }
-
-  rows_make_tableau(after)
 }
 
 proof fn cnot_keeps_tableau(rows: [Pauli], control: Int, target: Int) {
@@ -476,8 +322,6 @@ proof fn cnot_keeps_tableau(rows: [Pauli], control: Int, target: Int) {
   claim is_tableau(after)
 
   (xc, zc, xt, zt) = (2 * control, 2 * control + 1, 2 * target, 2 * target + 1)
-  tableau_rows(rows, xc, xt)
-  tableau_rows(rows, zt, zc)
   product_is_hermitian(rows[xc], rows[xt], rows[xc].cells.size)
   product_is_hermitian(rows[zt], rows[zc], rows[xc].cells.size)
   prove every i in 0..rows.size {
@@ -500,28 +344,20 @@ proof fn cnot_keeps_tableau(rows: [Pauli], control: Int, target: Int) {
     tableau_rows(rows, xt, j)
     tableau_rows(rows, zc, j)
     tableau_rows(rows, xt, zc)
-    tableau_rows(rows, xc, zt)
     tableau_rows(rows, xc, zc)
-    tableau_rows(rows, xt, zt)
     product_anticommutes(rows[xc], rows[xt], rows[i])
     product_anticommutes(rows[xc], rows[xt], after[j])
     product_anticommutes(rows[zt], rows[zc], rows[i])
     product_anticommutes(rows[zt], rows[zc], after[j])
     product_anticommutes(rows[xc], rows[xt], rows[zt])
     product_anticommutes(rows[xc], rows[xt], rows[zc])
-    product_anticommutes(rows[zt], rows[zc], rows[xc])
     product_anticommutes(rows[zt], rows[zc], rows[xt])
-    cases i == xc, i == zt, j == xc, j == zt
   }
 
   prove every i in 0..rows.size { after[i].fits(rows.size / 2) and after[i].is_hermitian() } by {
-    tableau_rows(rows, i, i)
     product_fits(rows[xc], rows[xt], rows.size / 2)
     product_fits(rows[zt], rows[zc], rows.size / 2)
-    cases i == xc, i == zt
   }
-
-  rows_make_tableau(after)
 }
 
 pub proof fn gate_keeps_tableau(rows: [Pauli], gate: Gate) {
@@ -530,7 +366,6 @@ pub proof fn gate_keeps_tableau(rows: [Pauli], gate: Gate) {
   claim is_tableau(after_gate(rows, gate))
 
   if gate.fits(rows.size / 2) {
-    if gate is :hadamard(qubit) { exchange_keeps_tableau(rows, qubit) }
     if gate is :phase(qubit) { turn_keeps_tableau(rows, qubit, 3) }
     if gate is :inverse_phase(qubit) { turn_keeps_tableau(rows, qubit, 1) }
     if gate is :cnot(control, target) { cnot_keeps_tableau(rows, control, target) }
@@ -547,10 +382,6 @@ pub proof fn gates_keep_tableau(rows: [Pauli], circuit: [Gate], count: Int) {
   if 0 < count <= circuit.size {
     gates_keep_tableau(rows, circuit, count - 1)
     gate_keeps_tableau(after_gates(rows, circuit, count - 1), circuit[count - 1])
-    gate_keeps_tableau(
-      after_inverses(rows, circuit, count - 1),
-      circuit[circuit.size - count].inverse(),
-    )
   }
 }
 
@@ -560,7 +391,6 @@ proof fn opposite_turns_cancel(a: Pauli, factor: Pauli, turns: Int, back: Int) {
 
   claim a.times(factor).turned(turns).times(factor).turned(back) == a
 
-  turn_moves_out(a.times(factor), factor, turns)
   second_product_cancels(a, factor, a.cells.size)
 }
 
@@ -573,19 +403,16 @@ pub proof fn inverse_cancels(rows: [Pauli], gate: Gate) {
 
   if gate.fits(rows.size / 2) {
     if gate is :phase(qubit) | :inverse_phase(qubit) {
-      tableau_rows(rows, 2 * qubit, 2 * qubit + 1)
       opposite_turns_cancel(rows[2 * qubit], rows[2 * qubit + 1], 3, 1)
       opposite_turns_cancel(rows[2 * qubit], rows[2 * qubit + 1], 1, 3)
     }
 
     if gate is :cnot(control, target) {
-      tableau_rows(rows, 2 * control, 2 * target)
-      tableau_rows(rows, 2 * target + 1, 2 * control + 1)
       opposite_turns_cancel(rows[2 * control], rows[2 * target], 0, 0)
       opposite_turns_cancel(rows[2 * target + 1], rows[2 * control + 1], 0, 0)
     }
 
-    prove every i in 0..rows.size { end[i] == rows[i] } by { cases gate }
+    prove every i in 0..rows.size { end[i] == rows[i] }
   }
 }
 

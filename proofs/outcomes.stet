@@ -2,15 +2,6 @@
 
 part of model
 
-pub proof fn other_outcomes_stay(rows: [Pauli], gate: Gate, qubit: Int) {
-  require is_tableau(rows), gate.fits(rows.size / 2), 0 <= qubit < rows.size / 2
-  require gate is not :hadamard(changed) | :cnot(_, changed) or changed != qubit
-
-  claim outcome_of(after_gate(rows, gate), qubit) == outcome_of(rows, qubit)
-
-  if gate is :cnot(control, target) { cnot_rows(rows, control, target) }
-}
-
 // A qubit's two rows anticommute, so they can't both be made of Zs.
 pub proof fn hadamard_unsettles(rows: [Pauli], qubit: Int) {
   require is_tableau(rows), 0 <= qubit < rows.size / 2
@@ -19,21 +10,7 @@ pub proof fn hadamard_unsettles(rows: [Pauli], qubit: Int) {
     or outcome_of(after_gate(rows, :hadamard(qubit)), qubit) is none
 
   (x, z) = (rows[2 * qubit], rows[2 * qubit + 1])
-  tableau_rows(rows, 2 * qubit, 2 * qubit + 1)
-  if x.has_no_xs() and z.has_no_xs() {
-    no_xs_flip_nothing(x, z)
-    no_xs_flip_nothing(z, x)
-  }
-}
-
-// A row of Zs with a real sign is + or -.
-proof fn certain_phase(rows: [Pauli], row: Int) {
-  require is_tableau(rows), 0 <= row < rows.size
-
-  claim if rows[row].has_no_xs() { rows[row].phase is 0 | 2 }
-
-  tableau_rows(rows, row, row)
-  if rows[row].has_no_xs() { no_xs_flip_nothing(rows[row], rows[row]) }
+  if x.has_no_xs() and z.has_no_xs() { no_xs_flip_nothing(x, z) }
 }
 
 pub proof fn cnot_adds(rows: [Pauli], control: Int, target: Int) {
@@ -52,11 +29,8 @@ pub proof fn cnot_adds(rows: [Pauli], control: Int, target: Int) {
   (zc, zt) = (rows[2 * control + 1], rows[2 * target + 1])
   cnot_rows(rows, control, target)
   tableau_rows(rows, 2 * target + 1, 2 * control + 1)
-  certain_phase(rows, 2 * control + 1)
-  certain_phase(rows, 2 * target + 1)
   products_commute(zt, zc)
   if zc.has_no_xs() { certain_product(zt, zc, zt.cells.size) }
-  if zt.has_no_xs() { certain_product(zc, zt, zt.cells.size) }
 }
 
 // H S S H is a not gate, so it negates the qubit's Z row.
@@ -74,7 +48,6 @@ pub proof fn not_gate_flips(rows: [Pauli], qubit: Int) {
   turn_moves_out(z.times(x), x, 3)
   second_product_cancels(z, x, x.cells.size)
   prove turned[2 * qubit] == z.turned(2)
-  turn_keeps_bits(z, 2)
 }
 
 pub proof fn certain_outcome_is_kept(after: [Pauli], before: [Pauli], measured: Int, qubit: Int) {
@@ -85,7 +58,6 @@ pub proof fn certain_outcome_is_kept(after: [Pauli], before: [Pauli], measured: 
 
   row_is_image(after, 2 * qubit + 1)
   row_is_image(before, 2 * qubit + 1)
-  certainty_is_kept(after, before, measured, only(2 * qubit + 1, after.size))
 }
 
 proof fn certainty_is_kept(after: [Pauli], before: [Pauli], measured: Int, observable: [Bool]) {
@@ -100,9 +72,7 @@ pub proof fn same_states_have_same_outcome(a: [Pauli], b: [Pauli], qubit: Int) {
 
   claim outcome_of(a, qubit) == outcome_of(b, qubit)
 
-  sameness_starts_with_rows(a, b)
   if 0 <= qubit < a.size / 2 {
-    row_is_image(a, 2 * qubit + 1)
     row_is_image(b, 2 * qubit + 1)
     same_states_read_alike(a, b, only(2 * qubit + 1, a.size))
   }
@@ -143,14 +113,10 @@ pub proof fn target_follows_control(after: [Pauli], rows: [Pauli], control: Int,
   joined = after_gate(rows, :cnot(control, target))
   gate_keeps_tableau(rows, :cnot(control, target))
   cnot_rows(rows, control, target)
-  tableau_rows(rows, zc, zt)
   tableau_rows(after, zc, zt)
   second_product_cancels(rows[zt], rows[zc], width)
   both_zs_multiply(joined, control, target)
   both_zs_multiply(after, control, target)
   certainty_is_kept(after, joined, control, both_zs(control, target, rows.size))
-  certain_phase(rows, zt)
-  certain_phase(after, zc)
-  certain_phase(after, zt)
   if after[zc].has_no_xs() { certain_product(after[zt], after[zc], width) }
 }

@@ -79,8 +79,6 @@ pub proof fn pending_shape(pending: Pending) {
   require pending.is_sound()
 
   claim is_tableau(pending.rows) and pending.has_sizes() and pending.rows.size % 2 == 0
-
-  tableau_has_width(pending.rows)
 }
 
 pub proof fn collapse_facts(pending: Pending, i: Int, j: Int) {
@@ -103,7 +101,6 @@ pub proof fn measured_anticommutes(pending: Pending, at: Int, row: Int) {
   pending_shape(pending)
   collapse_facts(pending, at, at)
   tableau_rows(pending.rows, 2 * pending.qubits[at] + 1, row)
-  turn_fits(pending.rows[2 * pending.qubits[at] + 1], 2, pending.rows.size / 2)
 }
 
 pub proof fn measured_commute(pending: Pending) {
@@ -120,13 +117,6 @@ pub proof fn measured_commute(pending: Pending) {
     collapse_facts(pending, at, at)
     measured_anticommutes(pending, at, 0)
   }
-
-  prove every i in 0..pending.count() {
-    every j in 0..pending.count() { not anticommute(pending.measured[i], pending.measured[j]) }
-  } by {
-    collapse_facts(pending, i, j)
-    measured_anticommutes(pending, i, 2 * pending.qubits[j] + 1)
-  }
 }
 
 pub proof fn part_is_anticommuting(pending: Pending, product: Pauli, at: Int) {
@@ -134,8 +124,6 @@ pub proof fn part_is_anticommuting(pending: Pending, product: Pauli, at: Int) {
 
   claim 0 <= 2 * pending.qubits[at] < pending.rows.size
   claim pending.parts(product)[at] == anticommute(product, pending.rows[2 * pending.qubits[at]])
-
-  collapse_facts(pending, at, at)
 }
 
 pub proof fn choice_is_spanned(pending: Pending, picks: [Bool], count: Int) {
@@ -150,33 +138,13 @@ pub proof fn choice_is_spanned(pending: Pending, picks: [Bool], count: Int) {
   claim pending.spans(product, count)
 
   pending_shape(pending)
-  measured_commute(pending)
-  tableau_has_width(pending.rows)
   prove every at in 0..pending.count() {
     pending.parts(product)[at] == (at < count and is_picked(picks, at))
   } by {
-    part_is_anticommuting(pending, product, at)
     row = 2 * pending.qubits[at]
-    prove every other in 0..count {
-      anticommute(pending.measured[other], pending.rows[row]) == (other == at)
-    } by {
-      measured_anticommutes(pending, other, row)
-      collapse_facts(pending, at, other)
-    }
 
     choice_anticommutes(pending.measured, picks, 0, count, pending.rows[row], at, pending.width())
   }
-
-  same_choice(
-    pending.measured,
-    picks,
-    0,
-    count,
-    pending.measured,
-    pending.parts(product),
-    0,
-    pending.width(),
-  )
 }
 
 pub proof fn span_facts(pending: Pending, product: Pauli, count: Int, more: Int) {
@@ -187,12 +155,10 @@ pub proof fn span_facts(pending: Pending, product: Pauli, count: Int, more: Int)
     and pending.spans(product, more)
   claim every at in count..pending.count() { not pending.parts(product)[at] }
 
-  pending_shape(pending)
   measured_commute(pending)
   choice_is_spanned(pending, pending.parts(product), count)
   choice_fits(pending.measured, pending.parts(product), count, pending.rows.size / 2)
   commuting_choice(pending.measured, pending.parts(product), count, pending.width())
-  none_picked(pending.measured, pending.parts(product), 0, count, more, pending.width())
 }
 
 pub proof fn parts_add(pending: Pending, a: Pauli, b: Pauli) {
@@ -200,11 +166,6 @@ pub proof fn parts_add(pending: Pending, a: Pauli, b: Pauli) {
 
   claim every at in 0..pending.count() {
     pending.parts(a.times(b))[at] == (pending.parts(a)[at] != pending.parts(b)[at])
-  } by {
-    part_is_anticommuting(pending, a, at)
-    part_is_anticommuting(pending, b, at)
-    part_is_anticommuting(pending, a.times(b), at)
-    product_anticommutes(a, b, pending.rows[2 * pending.qubits[at]])
   }
 }
 
@@ -217,11 +178,9 @@ pub proof fn span_is_closed(pending: Pending, a: Pauli, b: Pauli, count: Int) {
   claim pending.spans(a.times(b), count) and not anticommute(a, b)
   claim a.has_width(pending.width()) and b.has_width(pending.width())
 
-  pending_shape(pending)
   measured_commute(pending)
   span_facts(pending, a, count, count)
   span_facts(pending, b, count, count)
-  parts_add(pending, a, b)
   choices_add(
     pending.measured,
     pending.parts(a),
@@ -230,9 +189,7 @@ pub proof fn span_is_closed(pending: Pending, a: Pauli, b: Pauli, count: Int) {
     count,
     pending.width(),
   )
-  prove pending.spans(a.times(b), count)
   span_facts(pending, a.times(b), count, count)
-  product_is_hermitian(a, b, pending.width())
 }
 
 pub proof fn identity_is_spanned(pending: Pending, count: Int) {
@@ -241,7 +198,6 @@ pub proof fn identity_is_spanned(pending: Pending, count: Int) {
   claim pending.spans(identity(pending.width()), count)
 
   choice_is_spanned(pending, [], 0)
-  span_facts(pending, identity(pending.width()), 0, count)
 }
 
 pub proof fn factor_is_spanned(pending: Pending, at: Int, count: Int) {
@@ -251,7 +207,6 @@ pub proof fn factor_is_spanned(pending: Pending, at: Int, count: Int) {
     and pending.factors[at].fits(pending.rows.size / 2)
     and pending.factors[at].is_hermitian()
 
-  collapse_facts(pending, at, at)
   span_facts(pending, pending.factors[at], at + 1, count)
 }
 
@@ -264,7 +219,6 @@ pub proof fn measured_is_spanned(pending: Pending, at: Int) {
   }
 
   picks = only(at, pending.count())
-  measured_commute(pending)
   none_picked(pending.measured, picks, 0, 0, at, pending.width())
   identity_is_neutral(pending.measured[at], pending.width())
   prove chosen(pending.measured, picks, 0, at + 1, pending.width()) == pending.measured[at]
@@ -277,7 +231,6 @@ pub proof fn factors_commute(pending: Pending) {
   claim are_commuting(pending.factors, pending.width())
     and have_width(pending.factors, pending.width())
 
-  pending_shape(pending)
   prove every at in 0..pending.count() {
     pending.spans(pending.factors[at], pending.count())
       and pending.factors[at].has_width(pending.width())
@@ -299,14 +252,10 @@ pub proof fn factors_span(pending: Pending, picks: [Bool], count: Int) {
 
   claim pending.spans(chosen(pending.factors, picks, 0, count, pending.width()), count)
 
-  pending_shape(pending)
-  if count == 0 {
-    identity_is_spanned(pending, 0)
-  } else {
+  if count > 0 {
     before = chosen(pending.factors, picks, 0, count - 1, pending.width())
     factors_span(pending, picks, count - 1)
     span_facts(pending, before, count - 1, count)
-    factor_is_spanned(pending, count - 1, count)
     span_is_closed(pending, before, pending.factors[count - 1], count)
   }
 }
@@ -329,9 +278,6 @@ proof fn lower_start_wins(a: Pauli, b: Pauli, a_start: Int, b_start: Int) {
     a_start != b_start
 
   claim a.times(b).starts_at(min(a_start, b_start))
-
-  x_is_inside(a, a_start)
-  x_is_inside(b, b_start)
 }
 
 proof fn span_starts_on_pivot(pending: Pending, product: Pauli, count: Int) {
@@ -350,7 +296,6 @@ proof fn span_starts_on_pivot(pending: Pending, product: Pauli, count: Int) {
   }
 
   if count > 0 and not pending.parts(product)[count - 1] {
-    prove pending.spans(product, count - 1)
     span_starts_on_pivot(pending, product, count - 1)
   } else if count > 0 {
     last = pending.factors[count - 1]
@@ -359,8 +304,6 @@ proof fn span_starts_on_pivot(pending: Pending, product: Pauli, count: Int) {
     collapse_facts(pending, count - 1, max(earlier, 0))
     factor_is_spanned(pending, count - 1, count)
     span_is_closed(pending, product, last, count)
-    parts_add(pending, product, last)
-    prove pending.spans(rest, count - 1)
     span_starts_on_pivot(pending, rest, count - 1)
     second_product_cancels(product, last, pending.width())
     if earlier < 0 {
@@ -406,12 +349,8 @@ proof fn clearing_clears_up_to(pending: Pending, row: Pauli, limit: Int) {
 
   claim pending.clears(row, product, limit)
 
-  pending_shape(pending)
   if limit <= 0 {
     identity_is_spanned(pending, pending.count())
-    prove every at in 0..pending.count() { pending.pivots[at] >= 0 } by {
-      collapse_facts(pending, at, at)
-    }
   } else {
     before = pending.clearing_up_to(row, limit - 1)
     clearing_clears_up_to(pending, row, limit - 1)
@@ -423,7 +362,6 @@ proof fn clearing_clears_up_to(pending: Pending, row: Pauli, limit: Int) {
           or (row.has_x(pending.pivots[at]) != product.has_x(pending.pivots[at]))
             == anticommute(row, pending.measured[at])
       } by {
-        collapse_facts(pending, at, found)
         product_has_x(before, pending.factors[found], pending.pivots[at])
       }
     }
@@ -441,8 +379,6 @@ pub proof fn clearing_clears(pending: Pending, row: Pauli) {
   claim every at in 0..pending.count() {
     (row.has_x(pending.pivots[at]) != product.has_x(pending.pivots[at]))
       == anticommute(row, pending.measured[at])
-  } by {
-    collapse_facts(pending, at, at)
   }
 
   clearing_clears_up_to(pending, row, pending.rows.size / 2)
@@ -462,9 +398,6 @@ pub proof fn clearing_is_unique(pending: Pending, row: Pauli, product: Pauli) {
   clearing_clears(pending, row)
   span_is_closed(pending, product, other, pending.count())
   span_starts_on_pivot(pending, product.times(other), pending.count())
-  leader = pending.leader(product.times(other), pending.count())
-  if leader >= 0 { product_has_x(product, other, pending.pivots[leader]) }
-  prove leader < 0
   second_product_cancels(product, other, pending.width())
   identity_is_neutral(other, pending.width())
 }
@@ -511,14 +444,6 @@ pub proof fn zs_commute(pending: Pending) {
       and zs[at].has_no_xs()
   }
 
-  pending_shape(pending)
-  prove every at in 0..zs.size {
-    zs[at].fits(pending.rows.size / 2) and zs[at].has_no_xs() and zs[at].phase == 0
-  } by {
-    collapse_facts(pending, at, at)
-    single_fits(pending.pivots[at], pending.rows.size / 2)
-  }
-
   prove every i in 0..zs.size {
     every j in 0..zs.size { not flips(zs[i].cells, zs[j].cells) }
   } by {
@@ -532,11 +457,8 @@ pub proof fn zs_change_no_sign(left: Pauli, zs: Pauli, width: Int) {
   claim left.times(zs).phase == left.phase and left.times(zs).has_no_xs() == left.has_no_xs()
 
   no_xs_flip_nothing(left, zs)
-  product_parts(left, zs)
   xs_by_column(left)
   xs_by_column(zs)
-  xs_by_column(left.times(zs))
-  prove every column in 0..cell_width * width { left.times(zs).has_x(column) == left.has_x(column) }
 }
 
 pub proof fn chosen_zs_are_plain(pending: Pending, picks: [Bool], count: Int) {
@@ -547,13 +469,10 @@ pub proof fn chosen_zs_are_plain(pending: Pending, picks: [Bool], count: Int) {
 
   claim zs.has_no_xs() and zs.phase == 0 and zs.fits(pending.rows.size / 2) and zs.is_hermitian()
 
-  pending_shape(pending)
   zs_commute(pending)
   choice_fits(pending.pivot_zs(), picks, count, pending.rows.size / 2)
   commuting_choice(pending.pivot_zs(), picks, count, pending.width())
-  if count <= 0 {
-    identity_is_plain(pending.rows.size / 2)
-  } else {
+  if count > 0 {
     chosen_zs_are_plain(pending, picks, count - 1)
     zs_change_no_sign(
       chosen(pending.pivot_zs(), picks, 0, count - 1, pending.width()),
@@ -574,15 +493,11 @@ proof fn zs_mirror_product(pending: Pending, product: Pauli, row: Pauli) {
   claim anticommute(pending.zs_for(product), cleared) == anticommute(product, row)
 
   pending_shape(pending)
-  measured_commute(pending)
-  zs_commute(pending)
   clearing_clears(pending, row)
   prove every at in 0..pending.count() {
     anticommute(pending.pivot_zs()[at], cleared) == anticommute(pending.measured[at], row)
   } by {
-    collapse_facts(pending, at, at)
     single_flips(pending.pivots[at], pending.width(), cleared)
-    product_has_x(row, pending.clearing(row), pending.pivots[at])
   }
 
   choices_anticommute_alike(
@@ -603,13 +518,10 @@ proof fn settled_is_sound(pending: Pending, row: Pauli) {
     and pending.settled(row).is_hermitian() == row.is_hermitian()
 
   product = pending.clearing(row)
-  pending_shape(pending)
   clearing_clears(pending, row)
   chosen_zs_are_plain(pending, pending.parts(product), pending.count())
   zs_mirror_product(pending, product, row)
-  product_fits(row, product, pending.rows.size / 2)
   product_fits(row.times(product), pending.zs_for(product), pending.rows.size / 2)
-  product_is_hermitian(row, product, pending.width())
   product_is_hermitian(row.times(product), pending.zs_for(product), pending.width())
 }
 
@@ -636,11 +548,9 @@ proof fn triples_multiply(
 
   claim apart == together
 
-  turns = if anticommute(ap, b) { 2 } else { 0 }
   (left, right) = (a.times(ap), b.times(bp))
   middles_exchange(left, az, right, bz, width)
   middles_exchange(a, ap, b, bp, width)
-  turn_moves_out(a.times(b).times(ap.times(bp)), az.times(bz), turns)
 }
 
 proof fn factors_exchange(a: Pauli, b: Pauli) {
@@ -650,11 +560,6 @@ proof fn factors_exchange(a: Pauli, b: Pauli) {
 
   product_parts(a, b)
   product_parts(b, a)
-  prove every at in 0..a.cells.size { a.times(b).cells[at] == b.times(a).cells[at] } by {
-    cell.sums_commute(a.cells[at], b.cells[at])
-  }
-
-  prove a.times(b).cells == b.times(a).cells
 }
 
 proof fn middles_exchange(a: Pauli, b: Pauli, c: Pauli, d: Pauli, width: Int) {
@@ -668,9 +573,6 @@ proof fn middles_exchange(a: Pauli, b: Pauli, c: Pauli, d: Pauli, width: Int) {
   products_regroup(a, b, c)
   products_regroup(a, c, b)
   turn_moves_out(a, c.times(b), turns)
-  prove a.times(b).times(c) == a.times(c).times(b).turned(turns)
-  products_regroup(a.times(b), c, d)
-  products_regroup(a.times(c), b, d)
   turn_moves_out(a.times(c).times(b), d, turns)
 }
 
@@ -680,18 +582,8 @@ proof fn settling_respects_products(pending: Pending, a: Pauli, b: Pauli) {
   claim pending.settled(a.times(b)) == pending.settled(a).times(pending.settled(b))
 
   (ap, bp) = (pending.clearing(a), pending.clearing(b))
-  pending_shape(pending)
   clearing_clears(pending, a)
-  clearing_clears(pending, b)
   span_is_closed(pending, ap, bp, pending.count())
-  prove every at in 0..pending.count() {
-    (a.times(b).has_x(pending.pivots[at]) != ap.times(bp).has_x(pending.pivots[at]))
-      == anticommute(a.times(b), pending.measured[at])
-  } by {
-    product_anticommutes(a, b, pending.measured[at])
-    product_has_x(a, b, pending.pivots[at])
-    product_has_x(ap, bp, pending.pivots[at])
-  }
 
   clearing_is_unique(pending, a.times(b), ap.times(bp))
   zs_commute(pending)
@@ -716,25 +608,17 @@ pub proof fn settling_keeps_tableau(pending: Pending) {
   claim is_tableau(rows)
 
   pending_shape(pending)
-  prove every i in 0..rows.size { rows[i].fits(rows.size / 2) and rows[i].is_hermitian() } by {
-    tableau_rows(pending.rows, i, i)
-    settled_is_sound(pending, pending.rows[i])
-  }
 
   // Two rows with real signs commute exactly when their product has a real sign too.
   prove every i in 0..rows.size {
     every j in 0..rows.size { anticommute(rows[i], rows[j]) == (j == partner_of(i)) }
   } by {
     (a, b) = (pending.rows[i], pending.rows[j])
-    tableau_rows(pending.rows, i, j)
     settling_respects_products(pending, a, b)
-    product_fits(a, b, rows.size / 2)
     settled_is_sound(pending, a.times(b))
     product_is_hermitian(a, b, pending.width())
     product_is_hermitian(rows[i], rows[j], pending.width())
   }
-
-  rows_make_tableau(rows)
 }
 
 // A row that commutes with what's measured is certain if a product in the span takes all of its Xs.
@@ -785,7 +669,6 @@ pub proof fn settled_is_open(pending: Pending, row: Pauli, product: Pauli, colum
 
   other = pending.clearing(row)
   (cleared, gap) = (row.times(other), product.times(other))
-  pending_shape(pending)
   clearing_clears(pending, row)
   settled_keeps_xs(pending, row)
   span_is_closed(pending, product, other, pending.count())
@@ -794,7 +677,6 @@ pub proof fn settled_is_open(pending: Pending, row: Pauli, product: Pauli, colum
   products_regroup(row.times(product), product, other)
   span_facts(pending, product, pending.count(), pending.count())
   second_product_cancels(row, product, pending.width())
-  prove cleared == row.times(product).times(gap)
   if leader < 0 {
     identity_is_neutral(row.times(product), pending.width())
     x_is_inside(cleared, column)
@@ -815,27 +697,11 @@ pub proof fn measured_row_is_certain(pending: Pending, at: Int) {
   claim pending.settled(row).has_no_xs()
     and pending.settled(row).phase == if pending.measured[at] == row { 0 } else { 2 }
 
-  pending_shape(pending)
   collapse_facts(pending, at, at)
-  tableau_rows(pending.rows, 2 * pending.qubits[at] + 1, 0)
   measured_is_spanned(pending, at)
   span_facts(pending, pending.measured[at], at + 1, pending.count())
-  z_row_commutes(pending, pending.qubits[at])
   second_product_cancels(row, row, pending.width())
-  turn_moves_out(row, row, 2)
-  identity_is_plain(pending.rows.size / 2)
-  turn_keeps_bits(identity(pending.width()), 2)
   settled_is_certain(pending, row, pending.measured[at])
-}
-
-pub proof fn z_row_commutes(pending: Pending, qubit: Int) {
-  require pending.is_sound(), pending.has_sizes(), 0 <= qubit < pending.rows.size / 2
-
-  claim every at in 0..pending.count() {
-    not anticommute(pending.rows[2 * qubit + 1], pending.measured[at])
-  } by {
-    measured_anticommutes(pending, at, 2 * qubit + 1)
-  }
 }
 
 proof fn identity_stays(pending: Pending) {
@@ -845,8 +711,6 @@ proof fn identity_stays(pending: Pending) {
 
   claim pending.settled(one) == one
 
-  pending_shape(pending)
-  identity_is_plain(pending.rows.size / 2)
   identity_is_neutral(one, pending.width())
   settling_respects_products(pending, one, one)
   settled_is_sound(pending, one)
@@ -860,8 +724,6 @@ proof fn settling_keeps_images(pending: Pending, picks: [Bool], count: Int) {
   claim chosen(pending.model(), picks, 0, count, pending.width())
     == pending.settled(chosen(pending.rows, picks, 0, count, pending.width()))
 
-  pending_shape(pending)
-  tableau_has_width(pending.rows)
   if count <= 0 {
     identity_stays(pending)
   } else {
@@ -881,11 +743,8 @@ pub proof fn nothing_to_settle(rows: [Pauli]) {
 
   claim pending.is_sound() and pending.model() == rows
 
-  tableau_has_width(rows)
-  prove pending.is_sound()
   prove every at in 0..rows.size { pending.model()[at] == rows[at] } by {
     clearing_clears(pending, rows[at])
-    prove pending.clearing(rows[at]) == identity(pending.width())
     identity_is_neutral(rows[at], pending.width())
   }
 }
@@ -929,8 +788,6 @@ proof fn span_stays(after: Pending, before: Pending, product: Pauli, count: Int)
   claim after.spans(product, count)
   claim every at in 0..before.count() { after.parts(product)[at] == before.parts(product)[at] }
 
-  prove every at in 0..before.count() { after.parts(product)[at] == before.parts(product)[at] }
-
   same_choice(
     before.measured,
     before.parts(product),
@@ -950,10 +807,7 @@ pub proof fn open_pivot_is_inside(pending: Pending, qubit: Int, pivot: Int, prod
 
   row = pending.rows[2 * qubit + 1]
   pending_shape(pending)
-  tableau_rows(pending.rows, 2 * qubit + 1, 0)
   span_facts(pending, product, pending.count(), pending.count())
-  product_fits(row, product, pending.rows.size / 2)
-  x_is_inside(row.times(product), pivot)
   settled_is_open(pending, row, product, pivot)
   if pending.qubits.find(qubit) is some(at) { measured_row_is_certain(pending, at) }
 }
@@ -975,12 +829,9 @@ proof fn new_factor_is_spanned(
   measured = row.turned(2 * outcome)
   factor = measured.times(product)
   pending_shape(before)
-  measured_commute(before)
   tableau_rows(before.rows, 2 * qubit + 1, 2 * qubit)
-  span_facts(before, product, count, count)
   open_pivot_is_inside(before, qubit, pivot, product)
   turn_moves_out(row, product, 2 * outcome)
-  turn_keeps_bits(row.times(product), 2 * outcome)
   prove factor.starts_at(pivot)
   prove every at in 0..count {
     not anticommute(before.measured[at], row)
@@ -1034,20 +885,10 @@ pub proof fn collapse_is_sound(
 
   claim after.is_sound()
 
-  pending_shape(before)
   open_pivot_is_inside(before, qubit, pivot, product)
   new_factor_is_spanned(before, qubit, outcome, pivot, product)
   prove every at in 0..before.count() { after.is_sound_at(at) } by {
-    collapse_facts(before, at, at)
     span_stays(after, before, before.factors[at], at + 1)
-  }
-
-  prove every i in 0..after.count() {
-    every j in 0..after.count() {
-      i == j or (after.qubits[i] != after.qubits[j] and after.pivots[i] != after.pivots[j])
-    }
-  } by {
-    if i < before.count() and j < before.count() { collapse_facts(before, i, j) }
   }
 }
 
@@ -1067,14 +908,12 @@ proof fn collapse_keeps_certainty(
   claim is_kept(after.settled(row), before.settled(row))
 
   clearing = before.clearing(row)
-  pending_shape(before)
   collapse_is_sound(before, qubit, outcome, pivot, product)
   clearing_clears(before, row)
   settled_keeps_xs(before, row)
   span_stays(after, before, clearing, before.count())
   span_facts(after, clearing, before.count(), after.count())
   prove every at in 0..before.count() { not anticommute(row, before.measured[at]) } by {
-    product_has_x(row, clearing, before.pivots[at])
     if row.times(clearing).has_x(before.pivots[at]) {
       x_is_inside(row.times(clearing), before.pivots[at])
     }
@@ -1097,7 +936,6 @@ pub proof fn collapse_follows_model(
   claim after.is_sound() and after.model()[2 * qubit + 1].outcome() == outcome
   claim keeps_certainties(after.model(), before.model(), qubit)
 
-  pending_shape(before)
   tableau_rows(before.rows, 2 * qubit + 1, 0)
   collapse_is_sound(before, qubit, outcome, pivot, product)
   measured_row_is_certain(after, before.count())
@@ -1132,22 +970,15 @@ pub proof fn lone_collapse(pending: Pending, row: Pauli) {
     }
 
   one = identity(pending.width())
-  collapse_facts(pending, 0, 0)
-  factor_is_spanned(pending, 0, 1)
-  zs_commute(pending)
   if row.has_x(pivot) != anticommute(row, pending.measured[0]) {
     clearing_is_unique(pending, row, factor)
     identity_is_neutral(z_on(pivot, pending.width()), pending.width())
-    prove pending.zs_for(factor) == z_on(pivot, pending.width()) by {
-      unfold chosen(pending.pivot_zs(), pending.parts(factor), 0, 1, pending.width()) 2
-    }
+    prove pending.zs_for(factor) == z_on(pivot, pending.width())
 
     products_regroup(row, factor, z_on(pivot, pending.width()))
   } else {
     identity_is_spanned(pending, 1)
-    identity_has_no_x(pending.width(), pivot)
     clearing_is_unique(pending, row, one)
-    choice_is_spanned(pending, [], 0)
     none_picked(pending.pivot_zs(), pending.parts(one), 0, 0, 1, pending.width())
     identity_is_neutral(row, pending.width())
   }

@@ -186,11 +186,6 @@ proof fn same_cells_are_done(
   require is_done_in(other, flips, old_other, old_flips, first, takers, factors, is_dense)
 
   claim is_done_in(cells, flips, old_cells, old_flips, first, takers, factors, is_dense)
-
-  prove every row in 0..band_size {
-    cell_at(cells, first + row) == cell_at(other, first + row)
-      and cell_at(old_cells, first + row) == cell_at(old_other, first + row)
-  }
 }
 
 proof fn band_is_done(
@@ -239,38 +234,7 @@ proof fn band_is_done(
     }
   } by {
     first = at * band_size
-    if at == done {
-      same_cells_are_done(
-        cells,
-        old_cells,
-        cells,
-        before,
-        flips[at],
-        old_flips[at],
-        first,
-        bands[at].takers,
-        factors,
-        is_dense,
-      )
-    } else {
-      prove is_same_in(cells, before, first)
-      if at < done and (bands[at].plan is :dense(_)) == is_dense {
-        same_cells_are_done(
-          cells,
-          old_cells,
-          before,
-          old_cells,
-          flips[at],
-          old_flips[at],
-          first,
-          bands[at].takers,
-          factors,
-          is_dense,
-        )
-      } else {
-        prove is_same_in(cells, old_cells, first)
-      }
-    }
+    if at != done { prove is_same_in(cells, before, first) }
   }
 }
 
@@ -315,19 +279,6 @@ proof fn passes_add_up(
         bands[at].takers,
         factors,
         true,
-      )
-    } else {
-      same_cells_are_done(
-        cells,
-        old_cells,
-        middle,
-        old_cells,
-        flips[at],
-        old_flips[at],
-        at * band_size,
-        bands[at].takers,
-        factors,
-        false,
       )
     }
   }
@@ -427,15 +378,6 @@ spec fn is_plan_for(plan: Plan, takers: [Bits]) -> Bool {
   }
 }
 
-proof fn idle_keys_are_listed(picks: [Pick], takers: [Bits], done: Int, next: Int) {
-  require are_listed(picks, takers, done), none_taken(takers, done, next)
-
-  claim are_listed(picks, takers, next)
-
-  prove none_taken(takers, key_after(picks, picks.size), done)
-  prove none_taken(takers, key_after(picks, picks.size), next)
-}
-
 proof fn key_is_taken(takers: [Bits], factor: Int, row: Int) {
   require 0 <= factor < takers.size, 0 <= row < band_size
 
@@ -449,15 +391,6 @@ proof fn idle_lanes_are_listed(picks: [Pick], takers: [Bits], factor: Int, done:
   require are_listed(picks, takers, factor * band_size + 64 * done)
 
   claim are_listed(picks, takers, factor * band_size + 64 * next)
-
-  first = factor * band_size
-  prove every key in first + 64 * done..first + 64 * next { not is_taken(takers, key) } by {
-    key_is_taken(takers, factor, key - first)
-    cell.lane_has(takers[factor], (key - first) / 64, (key - first) % 64)
-    prove takers[factor][(key - first) / 64] == 0
-  }
-
-  idle_keys_are_listed(picks, takers, first + 64 * done, first + 64 * next)
 }
 
 proof fn idle_bits_are_listed(
@@ -477,13 +410,6 @@ proof fn idle_bits_are_listed(
   require are_listed(picks, takers, first + done)
 
   claim are_listed(picks, takers, first + next)
-
-  prove every key in first + done..first + next { not is_taken(takers, key) } by {
-    key_is_taken(takers, factor, 64 * lane + key - first)
-    cell.lane_has(takers[factor], lane, key - first)
-  }
-
-  idle_keys_are_listed(picks, takers, first + done, first + next)
 }
 
 proof fn pick_is_listed(picks: [Pick], takers: [Bits], pick: Pick) {
@@ -495,13 +421,6 @@ proof fn pick_is_listed(picks: [Pick], takers: [Bits], pick: Pick) {
   spec longer = picks + [pick]
 
   claim are_listed(longer, takers, pick.key() + 1)
-
-  prove every at in 0..longer.size { is_next_pick(longer, takers, at) } by {
-    prove key_after(longer, at) == key_after(picks, at)
-    if at < picks.size { prove is_next_pick(picks, takers, at) }
-  }
-
-  prove none_taken(takers, pick.key() + 1, pick.key() + 1)
 }
 
 // How many of the factors a row has been through, once the picks before that key are done.
@@ -534,20 +453,6 @@ spec fn is_picked_up_to(
 
 proof fn picking_starts(cells: [Cell], flips: Bits, first: Int, takers: [Bits], factors: [Cell]) {
   claim is_picked_up_to(0, cells, flips, cells, flips, first, takers, factors)
-
-  prove every row in 0..band_size {
-    is_row_done(
-      cell_at(cells, first + row),
-      false,
-      cell_at(cells, first + row),
-      picks_of(takers, row),
-      factors,
-      factors_done(0, row),
-      false,
-    )
-  } by {
-    cell.blank_adds_nothing(cell_at(cells, first + row))
-  }
 }
 
 proof fn idle_keys_are_picked(
@@ -567,7 +472,6 @@ proof fn idle_keys_are_picked(
 
   claim is_picked_up_to(next, cells, flips, old_cells, old_flips, first, takers, factors)
 
-  prove done <= next
   prove every row in 0..band_size {
     is_row_done(
       cell_at(cells, first + row),
@@ -583,7 +487,6 @@ proof fn idle_keys_are_picked(
       not model.is_picked(picks_of(takers, row), factor)
     } by {
       prove not is_taken(takers, factor * band_size + row)
-      if factor < takers.size { key_is_taken(takers, factor, row) }
     }
 
     unpicked_add_nothing(
@@ -622,8 +525,6 @@ proof fn next_pick(
 
   claim is_next_pick(picks, takers, at) and first + picks[at].row < cells.size
   claim is_picked_up_to(picks[at].key(), cells, flips, old_cells, old_flips, first, takers, factors)
-
-  prove is_next_pick(picks, takers, at)
 
   idle_keys_are_picked(
     key_after(picks, at),
@@ -676,7 +577,6 @@ proof fn pick_is_done(
 
   claim is_picked_up_to(pick.key() + 1, cells, flips, old_cells, old_flips, first, takers, factors)
 
-  prove is_same_outside(cells, old_cells, first)
   prove every row in 0..band_size {
     is_row_done(
       cell_at(cells, first + row),
@@ -699,17 +599,11 @@ proof fn pick_is_done(
       false,
     )
     if row == pick.row {
-      prove factors_done(pick.key(), row) == pick.factor
-        and factors_done(pick.key() + 1, row) == pick.factor + 1
       sum = sum_up_to(factors, picks, pick.factor)
       prove sum_up_to(factors, picks, pick.factor + 1) == sum.plus(right)
-      prove flips_among(factors, picks, pick.factor + 1)
-        == (flips_among(factors, picks, pick.factor) != sum.flips(right))
       cell.sums_regroup(start, sum, right)
       cell.flip_is_linear(start, sum, right)
       cell.flip_is_linear(sum, right, start)
-    } else {
-      prove factors_done(pick.key() + 1, row) == factors_done(pick.key(), row)
     }
   }
 }
@@ -749,7 +643,6 @@ proof fn picking_ends(
     takers,
     factors,
   )
-  prove every row in 0..band_size { factors_done(takers.size * band_size, row) == factors.size }
 }
 
 proof fn sparse_bands_are_empty(cells: [Cell], flips: [Bits], bands: [Choices], factors: [Cell]) {
@@ -791,9 +684,7 @@ pub proof fn empty_band_picks_nothing(band: Choices, row: Int) {
   require band.is_empty(), 0 <= row < band_size
 
   claim every factor in 0..band.takers.size { not has(band.takers[factor], row) } by {
-    prove none_taken(band.takers, 0, band.takers.size * band_size)
     key_is_taken(band.takers, factor, row)
-    prove not is_taken(band.takers, factor * band_size + row)
   }
 }
 
@@ -819,19 +710,6 @@ proof fn transposed_is_group(
   }
 
   claim is_group(group, takers, lane)
-
-  prove every bit in 0..64 {
-    is_mask_of(group.of_row[bit], picks_of(takers, 64 * lane + bit))
-      and has_bit(group.rows, bit) == takes_any(takers, 64 * lane + bit, takers.size)
-  } by {
-    cell.lane_has(rows, lane, bit)
-    prove every factor in 0..64 {
-      has_bit(group.of_row[bit], factor)
-        == model.is_picked(picks_of(takers, 64 * lane + bit), factor)
-    } by {
-      if factor < takers.size { cell.lane_has(takers[factor], lane, bit) }
-    }
-  }
 }
 
 spec fn entry_at(tables: Tables, entry: Int) -> Bits {
@@ -890,14 +768,6 @@ spec fn are_tabled(xs: Tables, zs: Tables, factors: [Cell], count: Int) -> Bool 
   }
 }
 
-proof fn tables_start(xs: Tables, zs: Tables, factors: [Cell]) {
-  require every at in 0..table_words { xs[at] == 0 and zs[at] == 0 }
-
-  claim are_tabled(xs, zs, factors, 0)
-
-  prove every entry in 0..table_count * table_size { entry_in(xs, zs, entry) == blank }
-}
-
 spec fn are_extended(
   xs: Tables,
   zs: Tables,
@@ -940,19 +810,7 @@ proof fn tables_grow(
     }
   } by {
     if table == own and digit >= known {
-      prove digit < 2 * known and known == two_to(at - factors_per_table * table)
-      prove entry_in(old_xs, old_zs, table * table_size + (digit - known))
-        == digit_sum(factors, table, digit - known)
-      prove digit_sum(factors, table, digit)
-          == digit_sum(factors, table, digit - known).plus(factors[at]) by {
-        cases at % factors_per_table
-      }
-
       cell.sums_commute(digit_sum(factors, table, digit - known), factors[at])
-    } else {
-      prove digit < two_to(at - factors_per_table * table)
-      prove entry_in(xs, zs, table * table_size + digit)
-        == entry_in(old_xs, old_zs, table * table_size + digit)
     }
   }
 }
@@ -998,16 +856,6 @@ proof fn digit_extends_sum(factors: [Cell], picks: [Bool], choice: u64, table: I
     (earlier, last) = (low_digit(choice, table, count - 1), cell_at(factors, first + count - 1))
     digit_extends_sum(factors, picks, choice, table, count - 1)
     prove has_bit(choice, first + count - 1) == model.is_picked(picks, first + count - 1)
-    prove 0 <= earlier < two_to(count - 1)
-        and digit
-          == earlier + (if has_bit(choice, first + count - 1) { two_to(count - 1) } else { 0 }) by {
-      cases count
-    }
-
-    prove digit_sum(factors, table, earlier + two_to(count - 1))
-        == digit_sum(factors, table, earlier).plus(last) by {
-      cases count
-    }
 
     cell.sums_regroup(sum_up_to(factors, picks, first), digit_sum(factors, table, earlier), last)
   }
@@ -1031,10 +879,6 @@ proof fn entry_extends_sum(
       .plus(entry_in(xs, zs, table * table_size + digit_of(choice, table)))
 
   digit_extends_sum(factors, picks, choice, table, factors_per_table)
-  prove every bit in factors.size..64 { not has_bit(choice, bit) }
-  prove low_digit(choice, table, 4) < two_to(factors.size - factors_per_table * table)
-  prove entry_in(xs, zs, table * table_size + digit_of(choice, table))
-    == digit_sum(factors, table, digit_of(choice, table))
 }
 
 spec fn lack_xs(factors: [Cell]) -> Bool {
@@ -1052,8 +896,6 @@ proof fn sum_lacks_xs(left: Cell, factors: [Cell], picks: [Bool], count: Int) {
   if count > 0 { sum_lacks_xs(left, factors, picks, count - 1) }
   cell.blank_adds_nothing(blank)
   cell.blank_adds_nothing(left)
-  prove sum.x == no_bits
-  cell.flip_needs_bits(left, sum)
 }
 
 spec fn sum_for(takers: [Bits], factors: [Cell], row: Int) -> Cell {
@@ -1100,11 +942,6 @@ spec fn are_flipped(
   }
 }
 
-proof fn summing_starts(cells: [Cell], first: Int, takers: [Bits], factors: [Cell], from: Int) {
-  claim are_summed(cells, cells, first, takers, factors, from, from)
-    and are_flipped(0, cells, first, takers, factors, from, 0)
-}
-
 proof fn row_has_choice(group: Group, takers: [Bits], word: Int, bit: Int, row_count: Int) {
   require is_group(group, takers, word),
     0 <= word < lanes,
@@ -1146,20 +983,9 @@ proof fn idle_rows_are_summed(
         == cell_at(old_cells, first + row)
       and not cell_at(old_cells, first + row).flips(sum_for(takers, factors, row))
   } by {
-    prove not has_bit(group.rows, row - 64 * word)
-    prove not takes_any(takers, row, takers.size)
     takers_are_found(takers, row, takers.size)
     unpicked_add_nothing(factors, picks_of(takers, row), 0, factors.size)
     cell.blank_adds_nothing(cell_at(old_cells, first + row))
-  }
-}
-
-proof fn bit_is_added(mask: u64, bit: Int, value: u8) {
-  require 0 <= bit < 64, value <= 1
-
-  claim every other in 0..64 {
-    has_bit(mask | (u64(value) << bit), other)
-      == (has_bit(mask, other) or (other == bit and value == 1))
   }
 }
 
@@ -1187,7 +1013,6 @@ proof fn row_is_summed(
   claim are_flipped(flipped, old_cells, first, takers, factors, from, bit + 1)
 
   prove cell_at(before, first + (from + bit)) == cell_at(old_cells, first + (from + bit))
-  bit_is_added(flipped_before, bit, u8(Int(before[row].flips(sum))))
 }
 
 proof fn group_is_done(
@@ -1206,10 +1031,6 @@ proof fn group_is_done(
 
   claim are_summed(cells, old_cells, first, takers, factors, 0, 64 * word + 64)
   claim are_flipped(flipped, old_cells, first, takers, factors, 64 * word, 64)
-
-  prove every bit in 0..64 {
-    cell_at(before, first + (64 * word + bit)) == cell_at(old_cells, first + (64 * word + bit))
-  }
 }
 
 proof fn groups_are_done(
@@ -1240,17 +1061,6 @@ proof fn groups_are_done(
     )
   } by {
     (lane, bit) = (row / 64, row % 64)
-    cell.lane_has(flips, lane, bit)
-    cell.lane_has(old_flips, lane, bit)
-    prove are_flipped(
-      flips[lane] ^ old_flips[lane],
-      old_cells,
-      first,
-      takers,
-      factors,
-      64 * lane,
-      64,
-    )
     prove has_bit(flips[lane] ^ old_flips[lane], bit)
       == cell_at(old_cells, first + row).flips(sum_for(takers, factors, row))
   }
@@ -1300,8 +1110,6 @@ proof fn factor_is_crossed(
       has_bit(after[i], j)
         == (has_bit(start[i], j) != (at <= i < j < factors.size and factors[i].flips(factors[j])))
     }
-  } by {
-    cell.flip_needs_bits(factors[at], cell_at(factors, j))
   }
 }
 
@@ -1361,16 +1169,6 @@ pub proof fn stripe_is_crossed(
     are_crossed(after.crossings, before.crossings, cells, 0)
 
   claim after.has_crossings_of(factors, stripe + 1)
-
-  prove every i in 0..64 {
-    every j in 0..64 {
-      has_bit(after.crossings[i], j)
-        == (i < j < factors.size
-          and model.flips_up_to(factors[i].cells, factors[j].cells, stripe + 1))
-    }
-  } by {
-    prove is_crossing(before.crossings[i], factors, i, stripe)
-  }
 }
 
 pub proof fn blank_stripes_are_crossed(
@@ -1393,27 +1191,9 @@ pub proof fn blank_stripes_are_crossed(
         == (i < j < factors.size and model.flips_up_to(factors[i].cells, factors[j].cells, next))
     }
   } by {
-    prove is_crossing(signs.crossings[i], factors, i, done)
     if i < j < factors.size {
-      prove every stripe in done..next { factors[j].cells[stripe].x == no_bits } by {
-        prove are_blank_in(factors, stripe)
-      }
-
       model.quiet_cells_flip_nothing(factors[i].cells, factors[j].cells, done, next)
     }
-  }
-}
-
-proof fn lane_values(phases: Phases, lane: Int) {
-  require 0 <= lane < lanes
-
-  claim every row in 64 * lane..64 * lane + 64 {
-    phases.value(row)
-      == Int(has_bit(phases.ones[lane], row - 64 * lane))
-        + 2 * Int(has_bit(phases.twos[lane], row - 64 * lane))
-  } by {
-    cell.lane_has(phases.ones, lane, row - 64 * lane)
-    cell.lane_has(phases.twos, lane, row - 64 * lane)
   }
 }
 
@@ -1478,28 +1258,6 @@ spec fn has_row_turns(
   }
 }
 
-proof fn turns_start(phases: Phases, band: Choices, factors: [Pauli], width: Int) {
-  claim has_turns_before(phases, phases, band, factors, 0, width)
-}
-
-proof fn turns_end(phases: Phases, start: Phases, band: Choices, factors: [Pauli], width: Int) {
-  require has_turns_before(phases, start, band, factors, factors.size, width)
-
-  claim every row in 0..band_size {
-    phases.value(row) == (start.value(row) + band.own_turns(factors, row, width)) % 4
-  } by {
-    prove has_row_turns(
-      phases.value(row),
-      start.value(row),
-      picks_of(band.takers, row),
-      factors,
-      factors.size,
-      width,
-      band.plan is :dense(_),
-    )
-  }
-}
-
 // Whether the factor flips the sign of the product of a row's later factors, up to `end`.
 spec fn crosses_later(
   takers: [Bits],
@@ -1536,7 +1294,6 @@ proof fn crossing_starts(takers: [Bits], factors: [Pauli], factor: Int, width: I
 
   claim are_crossing(no_bits, takers, factors, factor, 0, width)
 
-  cell.no_bits_are_set()
   model.identity_is_neutral(factors[factor], width)
 }
 
@@ -1560,19 +1317,14 @@ proof fn next_crossing(
 
   claim are_crossing(after, takers, factors, factor, later + 1, width)
 
-  prove model.flips(factors[factor].cells, factors[later].cells)
-    == model.flips_up_to(factors[factor].cells, factors[later].cells, width)
   prove every row in 0..band_size {
     has(after, row) == crosses_later(takers, factors, factor, row, later + 1, width)
   } by {
-    prove has(crossed, row) == crosses_later(takers, factors, factor, row, later, width)
     model.flips_are_linear_on_right(
       model.chosen(factors, picks_of(takers, row), factor + 1, later, width),
       factors[later],
       factors[factor].cells,
     )
-    cell.xor_has(crossed, takers[later], row)
-    cases factor < later, has(takers[later], row)
   }
 }
 
@@ -1599,7 +1351,6 @@ proof fn crossing_goes_on(
 
   if next > done {
     crossing_goes_on(crossed, takers, crossings, factors, factor, done, next - 1, width)
-    prove not has_bit(crossings, next - 1)
     next_crossing(crossed, takers, factors, factor, next - 1, width)
   }
 }
@@ -1664,6 +1415,5 @@ proof fn factor_turns_are_added(
       factors[factor],
       model.chosen(factors, picks, factor + 1, factors.size, width),
     )
-    cases band.plan is :dense(_), has(band.takers[factor], row)
   }
 }

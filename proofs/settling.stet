@@ -25,17 +25,10 @@ proof fn settled_rows_are_valid(table: Striped, before: Striped) {
 
   claim table.is_valid() and table.model() == before.model()
 
-  valid_table_is_ready(before)
   ordered_rows(table.stored(), table.is_swapped)
-  ordered_rows(before.stored(), table.is_swapped)
-  prove every row in 0..table.turns.size { table.ordered()[row] == before.model()[row] } by {
-    prove table.stored()[model.place_of(row, table.is_swapped)]
-      == before.settled_row(model.place_of(row, table.is_swapped))
-  }
+  prove every row in 0..table.turns.size { table.ordered()[row] == before.model()[row] }
 
-  prove table.ordered() == before.model()
   model_is_tableau(before)
-  prove are_known(table.known_phases, table.ordered())
   settled_table_is_valid(table)
 }
 
@@ -83,19 +76,15 @@ proof fn pivot_z_is_added(factor: Factor, plain: Factor, pivot: Int) {
 
   claim factor.model() == plain.model().times(z) and covers(factor.reach, factor.cells)
 
-  model.x_is_inside(plain.model(), pivot)
   model.single_flips(pivot, width, plain.model())
   cell.no_bits_are_set()
   prove every stripe in 0..width {
     factor.cells[stripe] == plain.cells[stripe].plus(z.cells[stripe])
   } by {
-    cell.blank_adds_nothing(plain.cells[stripe])
     cell.bits_are_equal(factor.cells[stripe].z, cell.xor(plain.cells[stripe].z, z.cells[stripe].z))
   }
 
   model.is_the_product(factor.model(), plain.model(), z, 0)
-  cell.blank_adds_nothing(blank)
-  prove plain.cells[pivot / cell_width] != blank
 }
 
 spec fn are_takers_from(
@@ -135,16 +124,6 @@ proof fn takers_are_rotated(
 
   claim are_takers_from(takers, start, pivot, exception, 64 * group)
     and start.size == table.turns.size
-
-  prove start.size == table.turns.size
-  prove every at in 0..64 {
-    has_bit(takers, at) == is_taker(start, pivot, exception, 64 * group + at)
-  } by {
-    if 64 * group + at < start.size {
-      prove table.stored()[64 * group + at] == start[64 * group + at]
-      model.column_is_in_cell(start[64 * group + at], pivot / cell_width, pivot % cell_width)
-    }
-  }
 }
 
 proof fn idle_rows_are_rotated(
@@ -164,27 +143,6 @@ proof fn idle_rows_are_rotated(
     next <= 64
 
   claim are_rotated(rows, start, product, pivot, exception, first + next)
-
-  prove every row in first + done..first + next { not is_taker(start, pivot, exception, row) } by {
-    prove not has_bit(takers, row - first)
-  }
-}
-
-proof fn row_is_rotated(
-  rows: [Pauli],
-  before: [Pauli],
-  start: [Pauli],
-  product: Pauli,
-  pivot: Int,
-  exception: Int,
-  row: Int,
-) {
-  require are_rotated(before, start, product, pivot, exception, row),
-    is_taker(start, pivot, exception, row),
-    before.size == start.size
-  require rows == before.with_item_at(row, before[row].times(product))
-
-  claim are_rotated(rows, start, product, pivot, exception, row + 1)
 }
 
 proof fn factor_is_covered(rows: [Pauli], reaches: [Reach], width: Int, row: Int, factor: Factor) {
@@ -225,10 +183,7 @@ proof fn one_is_settled(table: Striped, before: Striped) {
     pivots_are_indexed(before, column)
   }
 
-  collapse_is_recorded(before, 0)
-  prove table.stored().size == before.turns.size
   prove every row in 0..before.turns.size { table.stored()[row] == before.settled_row(row) } by {
-    band_row_fits(before, 0, row)
     only_partner_anticommutes(before, 0, row)
     model.lone_collapse(before.waiting(), before.stored()[row])
   }
@@ -252,26 +207,6 @@ spec fn is_order(order: [Size], count: Int) -> Bool {
     and every at in 0..count { occurs_oddly(order, count, at) }
 }
 
-proof fn counting_is_order(order: [Size], count: Int) {
-  require 0 <= count <= order.size, every at in 0..order.size { order[at] == at }
-  decreases count
-
-  claim every at in 0..order.size { occurs_oddly(order, count, at) == (at < count) }
-
-  if count > 0 { counting_is_order(order, count - 1) }
-}
-
-proof fn sorting_keeps_order(order: [Size], unsorted: [Size]) {
-  require is_order(unsorted, unsorted.size), is_permutation(order, unsorted)
-
-  claim is_order(order, unsorted.size)
-
-  prove every at in 0..order.size { occurs_oddly(order, order.size, at) } by {
-    prove occurs_oddly(unsorted, unsorted.size, at)
-    prove order.count(each => each == at) == unsorted.count(each => each == at)
-  }
-}
-
 spec fn Striped.factors_at(self, listed: [Size]) -> [Pauli] {
   opaque
 
@@ -289,8 +224,6 @@ proof fn factors_are_listed(table: Striped, listed: [Size]) {
     factors[at] == table.pending[listed[at]].factor.model()
       and factors[at] == table.waiting().factors[listed[at]]
       and factors[at].has_width(table.stripes.size)
-  } by {
-    collapse_is_recorded(table, listed[at])
   }
 }
 
@@ -302,8 +235,6 @@ proof fn unreached_factors_are_blank(table: Striped, listed: [Size], stripe: Int
   claim every at in 0..listed.size {
     reaches_to(table.pending[listed[at]].factor.reach, stripe)
       or table.pending[listed[at]].factor.model().cell(stripe) == blank
-  } by {
-    collapse_is_recorded(table, listed[at])
   }
 }
 
@@ -405,8 +336,6 @@ proof fn order_is_free(
 
     if picks[order[count - 1]] {
       model.pick_toggles(factors, was, now, order[count - 1], factors.size, width)
-    } else {
-      prove was == now
     }
   }
 }
@@ -415,24 +344,6 @@ proof fn job_is_sound(pass: Pass) {
   require pass.has_parts()
 
   claim pass.job().is_sound()
-
-  (table, job) = (pass.table, pass.job())
-  prove every row in 0..table.turns.size { table.stored()[row].has_width(job.width) } by {
-    band_row_fits(table, 0, row)
-  }
-
-  prove every at in 0..pass.batches.size { job.has_batch(at) } by {
-    batch = pass.batches[at]
-    prove table.is_batch(batch, pass.takers)
-    factors_are_listed(table, batch.collapses)
-    prove every band in 0..batch.bands.size {
-      batch.bands[band].takers.size == batch.collapses.size
-        and products.stay_within(batch.bands[band].takers, table.rows_from(band))
-    } by {
-      prove is_choice_among(batch.bands[band], batch.collapses, pass.takers[band].of_factor)
-      prove products.stay_within(pass.takers[band].of_factor, table.rows_from(band))
-    }
-  }
 }
 
 spec fn Pass.follows(self, order: [Size]) -> Bool {
@@ -453,18 +364,8 @@ proof fn batch_is_piece(pass: Pass, order: [Size], at: Int, band: Int, row: Int)
 
   claim pass.job().is_piece(at, band, row, pass.table.factors_at(order), picks)
 
-  (table, batch, first) = (pass.table, pass.batches[at], at * max_factors)
+  (table, batch) = (pass.table, pass.batches[at])
   prove table.is_batch(batch, pass.takers)
-  prove is_choice_among(batch.bands[band], batch.collapses, pass.takers[band].of_factor)
-  prove batch.collapses == order[first..min(first + max_factors, order.size)]
-  factors_are_listed(table, batch.collapses)
-  factors_are_listed(table, order)
-  prove every each in 0..batch.collapses.size {
-    batch.signs.factors[each] == table.factors_at(order)[first + each]
-      and cell.has(batch.bands[band].takers[each], row) == model.is_picked(picks, first + each)
-  } by {
-    prove batch.collapses[each] == order[first + each]
-  }
 }
 
 proof fn pass_clears_row(pass: Pass, order: [Size], band: Int, row: Int) {
@@ -479,11 +380,9 @@ proof fn pass_clears_row(pass: Pass, order: [Size], band: Int, row: Int) {
   (table, pending) = (pass.table, pass.table.waiting())
   (picks, sorted) = (products.picks_of(pass.takers[band].of_factor, row), table.factors_at(order))
   job_is_sound(pass)
-  band_row_fits(table, band, row)
   factors_are_listed(table, order)
   model.factors_commute(pending)
   prove table.are_takers(pass.takers[band], band)
-  prove table.is_taken(pass.takers[band], band, row)
   prove every at in 0..pass.batches.size {
     pass.job().is_piece(at, band, row, sorted, in_turn(picks, order))
   } by {
@@ -516,29 +415,12 @@ proof fn pass_has_sizes(pass: Pass) {
     and pass.job().is_sound()
     and pass.takers.size == pass.job().band_count()
   claim every turns in pass.table.turns { turns < 4 }
-
-  prove every row in 0..pass.table.turns.size { pass.table.turns[row] < 4 } by {
-    band_row_fits(pass.table, 0, row)
-  }
 }
 
 proof fn pass_has_batch(pass: Pass, at: Int) {
   require pass.is_sound(), 0 <= at < pass.batches.size
 
   claim pass.table.is_batch(pass.batches[at], pass.takers) and pass.job().has_batch(at)
-
-  products.job_has_batch(pass.job(), at)
-}
-
-proof fn pass_has_takers(pass: Pass, band: Int) {
-  require pass.is_sound(), 0 <= band < pass.takers.size
-
-  claim pass.table.are_takers(pass.takers[band], band)
-  claim products.stay_within(
-    pass.takers[band].of_factor,
-    min(band_size, pass.table.rows_from(band)),
-  )
-  claim products.stay_within(pass.takers[band].of_z, min(band_size, pass.table.rows_from(band)))
 }
 
 spec fn Pass.has_tile(self, row_count: Int, band_count: Int, first: Int, stripe: Int) -> Bool {
@@ -653,58 +535,6 @@ spec fn covers_takers(rows: Bits, table: Striped, takers: [Bits], column: Int, e
   }
 }
 
-proof fn takers_are_covered(
-  rows: Bits,
-  table: Striped,
-  takers: [Bits],
-  column: Int,
-  done: Int,
-  pivot: Pivot,
-  row_count: Int,
-) {
-  require covers_takers(rows, table, takers, column, done),
-    table.has_no_pivots(column, done, pivot.bit),
-    table.owner(column + pivot.bit) == pivot.collapse
-  require pivot.collapse < takers.size,
-    products.stay_within(takers, row_count),
-    every row in row_count..band_size { not cell.has(rows, row) }
-
-  spec after = cell.either(rows, takers[pivot.collapse])
-
-  claim covers_takers(after, table, takers, column, pivot.bit + 1)
-    and every row in row_count..band_size { not cell.has(after, row) }
-
-  cell.no_bits_are_set()
-}
-
-proof fn transposed_are_row_zs(
-  square: Square,
-  by_pivot: Square,
-  table: Striped,
-  takers: [Bits],
-  group: Int,
-  column: Int,
-) {
-  require 0 <= group < lanes,
-    every bit in 0..64 {
-      by_pivot[bit] == table.owner_takers(takers, column + bit)[group]
-    }
-
-  require every row in 0..64 {
-    every bit in 0..64 { has_bit(square[row], bit) == has_bit(by_pivot[bit], row) }
-  }
-
-  claim every row in 0..64 {
-    are_row_zs(square[row], table, takers, 64 * group + row, column)
-  } by {
-    prove every bit in 0..64 {
-      has_bit(square[row], bit) == table.takes_z(takers, 64 * group + row, column + bit)
-    } by {
-      cell.lane_has(table.owner_takers(takers, column + bit), group, row)
-    }
-  }
-}
-
 proof fn group_has_zs(
   rows: [Cell],
   before: [Cell],
@@ -737,79 +567,8 @@ proof fn group_has_zs(
 
   claim have_word_zs(rows, start, table, takers, lane, column, 64 * group + 64)
 
-  prove before.size == start.size
   prove every row in 64 * group..min(rows.size, 64 * group + 64) {
     has_word_zs(rows[row], start[row], table, takers, row, lane, column)
-  } by {
-    bit = row - 64 * group
-    prove before[row] == start[row]
-    cell.lane_has(changed, group, bit)
-    if has_bit(changed[group], bit) {
-      prove are_row_zs(square[bit], table, takers, 64 * group + bit, column)
-      prove rows[row].z[lane] ^ start[row].z[lane] == square[bit]
-    } else {
-      prove are_row_zs(0, table, takers, row, column)
-      prove rows[row].z[lane] ^ start[row].z[lane] == 0
-    }
-  }
-}
-
-proof fn idle_word_has_no_zs(
-  rows: [Cell],
-  words: [PivotWord],
-  table: Striped,
-  takers: [Bits],
-  stripe: Int,
-  lane: Int,
-) {
-  spec (place, column) = (stripe * lanes + lane, stripe * cell_width + 64 * lane)
-
-  require table.are_words(words),
-    stripe >= 0,
-    0 <= lane < lanes,
-    place >= words.size or words[place].mask == 0
-
-  claim have_word_zs(rows, rows, table, takers, lane, column, rows.size)
-
-  if place < words.size { mask_has_pivots(table, words[place], 64 * place) }
-  prove table.has_no_pivots(column, 0, 64)
-  cell.no_bits_are_set()
-  prove every row in 0..rows.size {
-    has_word_zs(rows[row], rows[row], table, takers, row, lane, column)
-  } by {
-    prove are_row_zs(0, table, takers, row, column)
-    prove rows[row].z[lane] ^ rows[row].z[lane] == 0
-  }
-}
-
-proof fn lane_has_zs(
-  rows: [Cell],
-  before: [Cell],
-  start: [Cell],
-  table: Striped,
-  takers: [Bits],
-  stripe: Int,
-  lane: Int,
-) {
-  require have_zs(before, start, table, takers, stripe, lane),
-    have_word_zs(rows, before, table, takers, lane, stripe * cell_width + 64 * lane, before.size)
-
-  claim have_zs(rows, start, table, takers, stripe, lane + 1)
-
-  prove rows.size == before.size
-  prove every row in 0..rows.size {
-    has_zs(rows[row], start[row], table, takers, row, stripe, lane + 1)
-  } by {
-    prove has_zs(before[row], start[row], table, takers, row, stripe, lane)
-    prove has_word_zs(
-      rows[row],
-      before[row],
-      table,
-      takers,
-      row,
-      lane,
-      stripe * cell_width + 64 * lane,
-    )
   }
 }
 
@@ -822,13 +581,9 @@ proof fn chosen_zs_have(table: Striped, picks: [Bool], count: Int, column: Int) 
   claim model.chosen(pending.pivot_zs(), picks, 0, count, pending.width()).has_z(column)
     == (table.owner(column) < count and model.is_picked(picks, table.owner(column)))
 
-  band_row_fits(table, 0, 0)
-  if count <= 0 {
-    model.identity_has_no_x(pending.width(), column)
-  } else {
+  if count > 0 {
     chosen_zs_have(table, picks, count - 1, column)
     collapse_is_recorded(table, count - 1)
-    model.zs_commute(pending)
     if table.owner(column) >= 0 { pivots_are_indexed(table, column) }
     model.single_bits(pending.pivots[count - 1], pending.width(), column)
     model.product_has_z(
@@ -855,11 +610,9 @@ proof fn settled_row_parts(table: Striped, band: Int, row: Int) {
       and zs.cell(stripe).x == no_bits
   }
 
-  band_row_fits(table, band, row)
   model.chosen_zs_are_plain(pending, pending.parts(pending.clearing(start)), pending.count())
   model.zs_change_no_sign(cleared, zs, pending.width())
   model.product_parts(cleared, zs)
-  prove settled == cleared.times(zs)
 }
 
 proof fn row_zs_have(table: Striped, takers: Takers, band: Int, row: Int, stripe: Int, at: Int) {
@@ -875,10 +628,7 @@ proof fn row_zs_have(table: Striped, takers: Takers, band: Int, row: Int, stripe
   claim cell.has(pending.zs_for(product).cell(stripe).z, at)
     == table.takes_z(takers.of_z, row, cell_width * stripe + at)
 
-  prove table.is_taken(takers, band, row)
-  cell.no_bits_are_set()
   chosen_zs_have(table, pending.parts(product), table.pending.size, cell_width * stripe + at)
-  model.column_is_in_cell(pending.zs_for(product), stripe, at)
 }
 
 proof fn row_has_zs(pass: Pass, bits: Cell, before: Cell, band: Int, row: Int, stripe: Int) {
@@ -893,17 +643,13 @@ proof fn row_has_zs(pass: Pass, bits: Cell, before: Cell, band: Int, row: Int, s
 
   (table, pending) = (pass.table, pass.table.waiting())
   zs = pending.zs_for(pending.clearing(table.band_row(band, row))).cell(stripe)
-  pass_has_sizes(pass)
-  pass_has_takers(pass, band)
   prove pass.clears(band, row)
   settled_row_parts(table, band, row)
   prove every at in 0..cell_width {
     cell.has(bits.z, at) == cell.has(cell.xor(before.z, zs.z), at)
   } by {
-    (lane, bit) = (at / 64, at % 64)
+    lane = at / 64
     row_zs_have(table, pass.takers[band], band, row, stripe, at)
-    cell.lane_has(bits.z, lane, bit)
-    cell.lane_has(before.z, lane, bit)
     prove are_row_zs(
       bits.z[lane] ^ before.z[lane],
       table,
@@ -911,13 +657,10 @@ proof fn row_has_zs(pass: Pass, bits: Cell, before: Cell, band: Int, row: Int, s
       row,
       stripe * cell_width + 64 * lane,
     )
-    prove has_bit(bits.z[lane] ^ before.z[lane], bit)
-      == table.takes_z(pass.takers[band].of_z, row, stripe * cell_width + 64 * lane + bit)
   }
 
   cell.bits_are_equal(bits.z, cell.xor(before.z, zs.z))
   cell.blank_adds_nothing(before)
-  prove bits == before.plus(zs)
 }
 
 proof fn band_has_zs(
@@ -953,17 +696,6 @@ proof fn band_has_zs(
   claim every row in start..end {
     cells[row] == pass.table.settled_cell(first * band_size + row, stripe)
   } by {
-    prove products.cell_at(cleared, at * band_size + (row - start))
-      == pass.job().after(first + at, row - start, pass.batches.size).cell(stripe)
-    prove has_zs(
-      cells[start..end][row - start],
-      before[start..end][row - start],
-      pass.table,
-      pass.takers[first + at].of_z,
-      row - start,
-      stripe,
-      lanes,
-    )
     row_has_zs(pass, cells[row], before[row], first + at, row - start, stripe)
   }
 }
@@ -997,16 +729,6 @@ spec fn are_widened(
 ) -> Bool {
   reaches.size == before.size and every row in 0..reaches.size {
     is_widened(reaches[row], before[row], takers, factor_reaches, row, end)
-  }
-}
-
-proof fn common_part_is_included(common: Reach, reach: Reach) {
-  claim includes(reach, common & reach) and every other: Reach {
-    if includes(other, common) { includes(other, common & reach) }
-  }
-
-  prove every stripe in 0..64 {
-    has_bit(common & reach, stripe) == (has_bit(common, stripe) and has_bit(reach, stripe))
   }
 }
 
@@ -1055,20 +777,6 @@ spec fn are_gainers(
   }
 }
 
-proof fn gaining_starts(
-  gainers: [Bits; 64],
-  takers: [Bits],
-  factor_reaches: [Reach],
-  common: Reach,
-  row_count: Int,
-) {
-  require every stripe in 0..64 { gainers[stripe] == no_bits }
-
-  claim are_gainers(gainers, 0, takers, factor_reaches, common, 0, row_count)
-
-  cell.no_bits_are_set()
-}
-
 proof fn gainers_are_added(
   gainers: [Bits; 64],
   gained: Reach,
@@ -1102,8 +810,6 @@ proof fn gainers_are_added(
 
   claim are_gainers(gainers, gained, takers, factor_reaches, common, at + 1, row_count)
 
-  cell.no_bits_are_set()
-  union_has(gained_before, added)
   prove every stripe in 0..64 {
     every row in 0..band_size {
       is_gainer(
@@ -1118,28 +824,7 @@ proof fn gainers_are_added(
         row,
       )
     }
-  } by {
-    prove is_gainer(
-      before[stripe],
-      gained_before,
-      takers,
-      factor_reaches,
-      common,
-      at,
-      row_count,
-      stripe,
-      row,
-    )
-    prove has_bit(added, stripe)
-      == (has_bit(factor_reaches[at], stripe) and not has_bit(common, stripe))
-    prove row < row_count or not cell.has(takers[at], row)
-    prove cell.has(gainers[stripe], row)
-      == (cell.has(before[stripe], row) or (has_bit(added, stripe) and cell.has(takers[at], row)))
   }
-}
-
-proof fn widening_starts(reaches: [Reach], takers: [Bits], factor_reaches: [Reach]) {
-  claim are_widened(reaches, reaches, takers, factor_reaches, 0)
 }
 
 proof fn idle_stripes_are_widened(
@@ -1164,29 +849,6 @@ proof fn idle_stripes_are_widened(
   claim are_widened(reaches, start, takers, factor_reaches, next)
   claim if next < 64 {
     every row in start.size..band_size { not cell.has(gainers[next], row) }
-  }
-
-  prove every row in 0..reaches.size {
-    is_widened(reaches[row], start[row], takers, factor_reaches, row, next)
-  } by {
-    prove is_widened(reaches[row], start[row], takers, factor_reaches, row, done)
-      and includes(start[row], common)
-    prove every stripe in done..min(next, 64) {
-      has_bit(start[row], stripe)
-        or not gains(products.picks_of(takers, row), factor_reaches, stripe, factor_reaches.size)
-    } by {
-      prove is_gainer(
-        gainers[stripe],
-        gained,
-        takers,
-        factor_reaches,
-        common,
-        factor_reaches.size,
-        start.size,
-        stripe,
-        row,
-      )
-    }
   }
 }
 
@@ -1214,25 +876,6 @@ proof fn stripe_is_widened(
   }
 
   claim are_widened(reaches, start, takers, factor_reaches, stripe + 1)
-
-  prove every row in 0..reaches.size {
-    is_widened(reaches[row], start[row], takers, factor_reaches, row, stripe + 1)
-  } by {
-    prove is_widened(before[row], start[row], takers, factor_reaches, row, stripe)
-      and includes(start[row], common)
-    prove is_gainer(
-      gainers[stripe],
-      gained,
-      takers,
-      factor_reaches,
-      common,
-      factor_reaches.size,
-      start.size,
-      stripe,
-      row,
-    )
-    union_has(before[row], reach_of(stripe))
-  }
 }
 
 spec fn Striped.is_finished(self, row: Int, turns: Turns, reach: Reach) -> Bool {
@@ -1248,7 +891,6 @@ proof fn ungained_stripe_is_blank(table: Striped, picks: [Bool], count: Int, str
 
   claim factors_picked(table.waiting(), picks, count).cell(stripe) == blank
 
-  band_row_fits(table, 0, 0)
   if count > 0 {
     ungained_stripe_is_blank(table, picks, count - 1, stripe)
     collapse_is_recorded(table, count - 1)
@@ -1300,9 +942,7 @@ proof fn ungained_stripe_has_no_zs(
     if own >= 0 {
       pivots_are_indexed(table, column)
       collapse_is_recorded(table, own)
-      model.column_is_in_cell(pending.factors[own], stripe, at)
       prove pending.factors[own].has_x(column)
-      prove pending.factors[own].cells[stripe] != blank
       prove has_bit(table.factor_reaches()[own], stripe)
       prove not is_gained(table.factor_reaches()[own], picks, table.factor_reaches())
     }
@@ -1343,14 +983,9 @@ proof fn row_is_finished(
     products.picks_of(pass.takers[band].of_factor, row),
     table.settled_row(place),
   )
-  pass_has_sizes(pass)
-  pass_has_takers(pass, band)
   prove pass.clears(band, row) and table.is_taken(pass.takers[band], band, row)
   settled_row_parts(table, band, row)
   products.phases_are_done(pass.job(), phases, band, row)
-  prove turns == settled.phase
-  valid_table_is_ready(table)
-  band_row_fits(table, band, row)
   row_is_covered(table.stored(), table.reaches, table.stripes.size, place)
   model.product_parts(start, table.waiting().clearing(start))
   cell.blank_adds_nothing(blank)
@@ -1358,18 +993,13 @@ proof fn row_is_finished(
     reaches_to(reach, stripe) or settled.cells[stripe] == blank
   } by {
     if not reaches_to(reach, stripe) {
-      prove not has_bit(table.reaches[place], stripe)
-        and not gains(picks, table.factor_reaches(), stripe, table.pending.size)
-      prove start.cell(stripe) == blank
       ungained_stripe_is_blank(table, picks, table.pending.size, stripe)
       ungained_stripe_has_no_zs(table, pass.takers[band], band, row, stripe)
-      prove settled.cell(stripe) == blank
     }
   }
 
   prove every stripe in table.stripes.size..64 { not has_bit(reach, stripe) } by {
     gains_stay_inside(table, picks, table.pending.size, stripe)
-    prove not has_bit(table.reaches[place], stripe)
   }
 }
 
@@ -1387,7 +1017,6 @@ proof fn finished_rows_are_settled(table: Striped, pass: Pass, flips: [List<Bits
 
   claim table.is_covered() and are_settled(table.stored(), pass.table)
 
-  pass_has_sizes(pass)
   prove every row in 0..table.turns.size {
     table.stored()[row] == pass.table.settled_row(row)
       and table.stored()[row].has_width(table.stripes.size)
@@ -1398,7 +1027,5 @@ proof fn finished_rows_are_settled(table: Striped, pass: Pass, flips: [List<Bits
     } by {
       prove pass.has_stripe(table.stripes[stripe], flips[stripe], stripe)
     }
-
-    prove table.stored()[row].cells == pass.table.settled_row(row).cells
   }
 }

@@ -86,7 +86,6 @@ proof fn later_flips_are_ignored(
   claim flips_after(rows, longer, count, row, end) == flips_after(rows, steps, count, row, end)
 
   if count > 0 {
-    later_steps_are_ignored(rows, longer, steps, count - 1)
     later_flips_are_ignored(rows, longer, steps, count - 1, row, end)
     later_flips_are_ignored(rows, longer, steps, count - 1, steps[count - 1].factor, end)
   }
@@ -108,7 +107,6 @@ proof fn later_carries_are_ignored(
     == carried_after(rows, steps, count, stripe, at)
 
   if count > 0 {
-    later_steps_are_ignored(rows, longer, steps, count - 1)
     later_carries_are_ignored(rows, longer, steps, count - 1, stripe, at)
   }
 }
@@ -150,13 +148,7 @@ proof fn step_in_stripe(
     == (flips_in(rows, steps, count, row, stripe)
       != (is_changed and flips_in(rows, steps, count, step.factor, stripe) != left.flips(right)))
 
-  before = after_steps(rows, steps, count)
   steps_keep_width(rows, steps, count, width)
-  model.product_parts(before[row], before[step.factor])
-  prove after_steps(rows, steps, count + 1) == after_step(before, step)
-  prove model.flips_up_to(before[row].cells, before[step.factor].cells, stripe + 1)
-    == (model.flips_up_to(before[row].cells, before[step.factor].cells, stripe)
-      != left.flips(right))
 }
 
 // A step that a stripe skips has a factor with no bits there, and no flips to pass on.
@@ -235,33 +227,6 @@ spec fn Striped.is_planning(self, plan: Plan) -> Bool {
     and will_be_known(@known_phases, plan, @planned(plan))
 }
 
-proof fn planning_starts(table: Striped, plan: Plan) {
-  require table.is_ready(), plan.steps.is_empty(), plan.start == table.stored()
-
-  claim table.is_planning(plan) and table.planned(plan) == table.ordered()
-
-  prove plan.rows() == table.stored()
-  prove is_sound_plan(plan, table.stripes.size)
-  prove is_tracked(plan, table.turns, table.reaches, table.stripes.size)
-  prove have_cells(table.stripes, plan.start)
-  prove will_be_known(table.known_phases, plan, table.ordered())
-}
-
-proof fn padding_keeps_plan(padded: Plan, plan: Plan, width: Int) {
-  require padded.steps == plan.steps,
-    padded.start == plan.start,
-    plan.reaches.size <= padded.reaches.size
-  require every at in 0..plan.reaches.size { padded.reaches[at] == plan.reaches[at] }
-
-  claim every turns: List<Turns> {
-    every reaches: List<Reach> {
-      if is_tracked(plan, turns, reaches, width) { is_tracked(padded, turns, reaches, width) }
-    }
-  }
-
-  prove if is_sound_plan(plan, width) { is_sound_plan(padded, width) }
-}
-
 spec fn adds_step(plan: Plan, before: Plan, step: Step, reaches: [Reach]) -> Bool {
   step.fits(reaches.size)
     and before.reaches.size == before.steps.size
@@ -282,9 +247,6 @@ proof fn step_keeps_plan_sound(
 
   claim is_sound_plan(plan, width)
 
-  row_is_covered(before.rows(), reaches, width, step.factor)
-  prove is_row_tracked(before, step.factor, turns[step.factor], reaches[step.factor], width)
-  prove is_sound_plan(before, width)
   prove every at in 0..plan.steps.size {
     every stripe in 0..width {
       reaches_to(plan.reaches[at], stripe)
@@ -292,13 +254,10 @@ proof fn step_keeps_plan_sound(
     }
   } by {
     factor = plan.steps[at].factor
-    later_steps_are_ignored(plan.start, plan.steps, before.steps, at)
     later_flips_are_ignored(plan.start, plan.steps, before.steps, at, factor, stripe)
     later_flips_are_ignored(plan.start, plan.steps, before.steps, at, factor, stripe + 1)
     prove reaches_to(plan.reaches[at], stripe)
-        or is_idle(plan.start, before.steps, at, factor, stripe) by {
-      cases at < before.steps.size
-    }
+      or is_idle(plan.start, before.steps, at, factor, stripe)
   }
 }
 
@@ -329,7 +288,6 @@ proof fn step_keeps_row_tracked(
   (count, rows, factor) = (before.steps.size, before.rows(), Int(step.factor))
   prove is_row_tracked(before, row, turns[row], reaches[row], width)
     and is_row_tracked(before, factor, turns[factor], reaches[factor], width)
-  prove is_sound_plan(before, width)
   row_is_covered(rows, reaches, width, row)
   row_is_covered(rows, reaches, width, factor)
   later_steps_are_ignored(plan.start, plan.steps, before.steps, count)
@@ -341,7 +299,6 @@ proof fn step_keeps_row_tracked(
     model.product_parts(rows[row], rows[factor])
     prove model.flips(rows[row].cells, rows[factor].cells)
       == model.flips_up_to(rows[row].cells, rows[factor].cells, width)
-    cases step.action is not :hadamard and step.row == row
   }
 
   prove every stripe in 0..width {
@@ -352,9 +309,7 @@ proof fn step_keeps_row_tracked(
     later_flips_are_ignored(plan.start, plan.steps, before.steps, count, row, stripe + 1)
     later_flips_are_ignored(plan.start, plan.steps, before.steps, count, factor, stripe)
     later_flips_are_ignored(plan.start, plan.steps, before.steps, count, factor, stripe + 1)
-    union_has(reaches[row], reaches[factor])
     cell.blank_adds_nothing(rows[row].cell(stripe))
-    prove reaches_to(reaches[factor], stripe) or rows[factor].cell(stripe) == blank
   }
 }
 
@@ -386,7 +341,6 @@ proof fn step_is_tracked(
 
   step_keeps_plan_sound(plan, before, old_turns, old_reaches, step, width)
   later_steps_are_ignored(plan.start, plan.steps, before.steps, before.steps.size)
-  prove plan.rows() == after_step(before.rows(), step)
   product_is_covered(before.rows(), old_reaches, width, step.row, step.factor, step.action.turns)
   prove every row in 0..turns.size {
     turns[row] < 4 and is_row_tracked(plan, row, turns[row], reaches[row], width)
@@ -450,7 +404,6 @@ proof fn gate_is_planned(
   later_steps_are_ignored(plan.start, plan.steps, before.steps, count)
   prove plan.rows() == after_actions(before.rows(), is_swapped, gate) by {
     unfold after_steps(plan.start, plan.steps, plan.steps.size) 2
-    cases gate
   }
 
   actions_make_gate(before.rows(), is_swapped, gate)
@@ -472,11 +425,8 @@ proof fn gate_is_planned(
       prove carried_after(plan.start, plan.steps, plan.steps.size, stripe, at)
           == earlier + gate_carried(before.rows(), is_swapped, gate, stripe, at) by {
         unfold carried_after(plan.start, plan.steps, plan.steps.size, stripe, at) 2
-        cases gate
       }
     }
-  } else {
-    prove has_only_products(plan.steps)
   }
 }
 
@@ -487,9 +437,6 @@ proof fn unreached_cells_are_blank(table: Striped) {
     every row in 0..table.turns.size {
       reaches_to(table.reaches[row], stripe) or table.stripes[stripe][row] == blank
     }
-  } by {
-    row_is_covered(table.stored(), table.reaches, table.stripes.size, row)
-    prove table.stored()[row].cells[stripe] == table.stripes[stripe][row]
   }
 }
 
@@ -538,24 +485,8 @@ spec fn has_carried_steps(
   }
 }
 
-proof fn following_starts(cells: [Cell], flips: [u8], known: Phases, stripe: Int, plan: Plan) {
-  require can_follow(cells, stripe, plan),
-    flips.size == cells.size,
-    every flip in flips { flip == 0 }
-
-  claim is_followed(cells, flips, stripe, plan, 0)
-    and has_carried_steps(known, known, plan, stripe, 0)
-  claim every step in plan.steps { step.fits(cells.size) }
-}
-
 proof fn has_all_of_reach(reach: Reach, stripe: Size) {
   claim ((reach & reach_of(stripe)) == reach_of(stripe)) == reaches_to(reach, stripe) by bits
-}
-
-proof fn low_bits_stay(mask: u64, dropped: masks.Lane64) {
-  claim every bit in 0..64 {
-    has_bit(mask & (u64.max_value() >> dropped), bit) == (has_bit(mask, bit) and bit + dropped < 64)
-  } by bits
 }
 
 proof fn idle_steps_change_nothing(
@@ -589,12 +520,6 @@ proof fn idle_steps_change_nothing(
     } by {
       step_in_stripe(plan.start, plan.steps, next - 1, row, stripe, plan.width())
       cell.blank_adds_nothing(cells[row])
-    }
-
-    cell.no_bits_are_set()
-    prove every at in 0..cell_width {
-      carried_after(plan.start, plan.steps, next, stripe, at)
-        == carried_after(plan.start, plan.steps, next - 1, stripe, at)
     }
   }
 }
@@ -647,7 +572,6 @@ proof fn step_is_followed(
     step_in_stripe(plan.start, plan.steps, at, row, stripe, plan.width())
     prove old_cells[row] == cell_after(plan.start, plan.steps, at, row, stripe)
       and old_flips[row] == Int(flips_in(plan.start, plan.steps, at, row, stripe))
-    cases old_flips[row] == 0, old_flips[factor] == 0, old_cells[row].flips(old_cells[factor])
   }
 }
 
@@ -674,20 +598,6 @@ proof fn step_is_carried(
   )
 
   claim has_carried_steps(known, start, plan, stripe, at + 1)
-
-  step = plan.steps[at]
-  prove cells[step.row] == cell_after(plan.start, plan.steps, at, step.row, stripe)
-    and cells[step.factor] == cell_after(plan.start, plan.steps, at, step.factor, stripe)
-  prove every bit in 0..cell_width {
-    known.value(bit)
-      == (start.value(bit) + carried_after(plan.start, plan.steps, at + 1, stripe, bit)) % 4
-  } by {
-    prove before.value(bit)
-      == (start.value(bit) + carried_after(plan.start, plan.steps, at, stripe, bit)) % 4
-    prove known.value(bit)
-      == (before.value(bit) + carried_turns(step.action, cells[step.row], cells[step.factor], bit))
-        % 4
-  }
 }
 
 spec fn are_followed_up_to(
@@ -752,19 +662,13 @@ proof fn plan_is_carried_out(table: Striped, before: Striped, plan: Plan, flips:
   width = table.stripes.size
   prove are_covered(plan.rows(), table.reaches, width)
   prove every row in 0..table.turns.size { table.stored()[row] == plan.rows()[row] } by {
-    row_is_covered(plan.rows(), table.reaches, width, row)
     prove is_row_tracked(plan, row, before.turns[row], before.reaches[row], width)
     prove every stripe in 0..width {
       table.stored()[row].cells[stripe] == plan.rows()[row].cells[stripe]
     } by {
       prove is_followed(table.stripes[stripe], flips[stripe], stripe, plan, plan.steps.size)
     }
-
-    prove table.stored()[row].cells == plan.rows()[row].cells
   }
-
-  prove table.stored() == plan.rows()
-  prove are_known(table.known_phases, table.ordered())
 }
 
 proof fn plan_can_be_followed(table: Striped, plan: Plan) {
@@ -772,7 +676,4 @@ proof fn plan_can_be_followed(table: Striped, plan: Plan) {
 
   claim every stripe in 0..table.stripes.size { can_follow(table.stripes[stripe], stripe, plan) }
   claim table.known_phases is not none or has_only_products(plan.steps)
-
-  table_has_shape(table)
-  prove is_sound_plan(plan, plan.width())
 }

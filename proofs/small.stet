@@ -10,21 +10,12 @@ spec fn is_product(product: Row, left: Row, right: Row) -> Bool {
       == (left.phase() + right.phase() + 2 * Int(flips_sign(left.bits, right.bits))) % 4
 }
 
-proof fn parity_of_xor(a: u32, b: u32) {
-  claim ((a ^ b).count_ones() % 2 == 1)
-    == ((a.count_ones() % 2 == 1) != (b.count_ones() % 2 == 1)) by bits
-}
-
 proof fn sign_is_linear(a: u32, b: u32, other: u32) {
   claim flips_sign(a ^ b, other) == (flips_sign(a, other) != flips_sign(b, other))
   claim flips_sign(other, a ^ b) == (flips_sign(other, a) != flips_sign(other, b))
 
-  prove ((a ^ b) >> capacity) & other
-    == ((a >> capacity) & other) ^ ((b >> capacity) & other) by bits
   prove (other >> capacity) & (a ^ b)
     == ((other >> capacity) & a) ^ ((other >> capacity) & b) by bits
-
-  parity_of_xor((a >> capacity) & other, (b >> capacity) & other)
 }
 
 proof fn product_anticommutes(product: Row, left: Row, right: Row) {

@@ -7,10 +7,6 @@ proof fn flips_are_modeled(left: Row, right: Row) {
 
   (a, b) = (left.bits, right.bits)
   cell.parity_of_first_lane(cell_of(a), cell_of(b))
-  prove (u64(a >> capacity) & u64(b & x_mask)).count_ones() % 2
-    == ((a >> capacity) & b).count_ones() % 2 by bits
-  prove cell_of(a).flips(cell_of(b)) == flips_sign(a, b)
-  unfold model.flips_up_to([cell_of(a)], [cell_of(b)], 1) 2
 }
 
 proof fn product_is_modeled(product: Row, left: Row, right: Row) {
@@ -23,25 +19,15 @@ proof fn product_is_modeled(product: Row, left: Row, right: Row) {
   prove u64((a ^ b) & x_mask) == u64(a & x_mask) ^ u64(b & x_mask) by bits
   prove u64((a ^ b) >> capacity) == u64(a >> capacity) ^ u64(b >> capacity) by bits
   prove cell_of(a ^ b) == cell_of(a).plus(cell_of(b))
-  model.is_the_product(product.model(), left.model(), right.model(), 0)
 }
 
-proof fn xs_are_modeled(row: Row) {
-  claim row.model().has_no_xs() == not row.has(x_mask)
-
-  prove (row.model().cells[0].x == cell.no_bits) == not row.has(x_mask)
-}
+proof fn xs_are_modeled(row: Row) { claim row.model().has_no_xs() == not row.has(x_mask) }
 
 proof fn column_is_modeled(row: Row, column: Int) {
   claim row.model().has_x(column) == (0 <= column < capacity and row.has(x_on(column)))
   claim row.model().has_z(column) == (0 <= column < capacity and row.has(z_on(column)))
 
-  cell.no_bits_are_set()
-  if 0 <= column < cell.cell_width {
-    cell.lane_has(cell_of(row.bits).x, column / 64, column % 64)
-    cell.lane_has(cell_of(row.bits).z, column / 64, column % 64)
-    halves_have(row.bits, column % 64)
-  }
+  if 0 <= column < cell.cell_width { halves_have(row.bits, column % 64) }
 }
 
 proof fn halves_have(bits: u32, at: Int) {
@@ -54,11 +40,6 @@ proof fn halves_have(bits: u32, at: Int) {
 proof fn singles_are_modeled(qubit: Qubit) {
   claim Row { bits: x_on(qubit) }.model() == model.x_on(qubit, 1)
   claim Row { bits: z_on(qubit) }.model() == model.z_on(qubit, 1)
-
-  prove cell_of(x_on(qubit)) == Cell { x: cell.single(qubit), z: cell.no_bits } by { cases qubit }
-  prove cell_of(z_on(qubit)) == Cell { x: cell.no_bits, z: cell.single(qubit) } by { cases qubit }
-  prove model.x_on(qubit, 1).cells == [cell_of(x_on(qubit))]
-  prove model.z_on(qubit, 1).cells == [cell_of(z_on(qubit))]
 }
 
 proof fn start_is_modeled(all: [Rows]) {
@@ -67,20 +48,7 @@ proof fn start_is_modeled(all: [Rows]) {
 
   claim model_of(all) == model.start(all.size)
 
-  prove every row in 0..2 * all.size { model_of(all)[row] == model.start(all.size)[row] } by {
-    singles_are_modeled(row / 2)
-  }
-}
-
-proof fn hadamard_is_modeled(after: [Rows], before: [Rows], qubit: Qubit) {
-  require qubit < before.size
-  require after == before.with_item_at(qubit, Rows { x: before[qubit].z, z: before[qubit].x })
-
-  spec expected = model.after_gate(model_of(before), :hadamard(qubit))
-
-  claim model_of(after) == expected
-
-  prove every row in 0..expected.size { model_of(after)[row] == expected[row] }
+  prove every row in 0..2 * all.size { model_of(all)[row] == model.start(all.size)[row] }
 }
 
 proof fn turn_is_modeled(after: [Rows], before: [Rows], qubit: Qubit, phase: Phase, factor: Row) {
@@ -122,23 +90,10 @@ proof fn cnot_is_modeled(after: [Rows], before: [Rows], control: Qubit, target: 
   }
 }
 
-proof fn unused_bits_are_clear(bits: u32, count: Count, column: Qubit) {
-  require is_within(bits, count), column >= count
-
-  claim (bits & x_on(column)) == 0 and (bits & z_on(column)) == 0 by bits
-}
-
 proof fn row_fits(row: Row, count: Count) {
   require is_within(row.bits, count), count > 0
 
   claim row.model().fits(count)
-
-  prove every column in count..cell.cell_width {
-    not row.model().has_x(column) and not row.model().has_z(column)
-  } by {
-    column_is_modeled(row, column)
-    if column < capacity { unused_bits_are_clear(row.bits, count, column) }
-  }
 }
 
 proof fn rows_are_modeled(all: [Rows]) {
@@ -149,7 +104,6 @@ proof fn rows_are_modeled(all: [Rows]) {
   claim model.is_tableau(rows)
 
   prove every i in 0..rows.size { rows[i].fits(all.size) and rows[i].is_hermitian() } by {
-    prove is_sound(all[i / 2], all.size)
     row_fits(row_at(all, i), all.size)
     flips_are_modeled(row_at(all, i), row_at(all, i))
   }
@@ -159,13 +113,9 @@ proof fn rows_are_modeled(all: [Rows]) {
       model.anticommute(rows[i], rows[j]) == (j == model.partner_of(i))
     }
   } by {
-    prove commute_properly(all[i / 2], all[j / 2], i / 2 == j / 2)
-    prove commute_properly(all[j / 2], all[i / 2], i / 2 == j / 2)
     flips_are_modeled(row_at(all, i), row_at(all, j))
     flips_are_modeled(row_at(all, j), row_at(all, i))
   }
-
-  model.rows_make_tableau(rows)
 }
 
 pub proof fn model_is_tableau(table: Small) {
@@ -215,12 +165,10 @@ proof fn collapse_is_modeled(
     lowest_x_is_pivot(z.bits, column)
   }
 
-  prove start.is_open(qubit, pivot, one)
   model.collapse_follows_model(start, qubit, outcome, pivot, one)
   prove factor.model() == pending.factors[0].times(model.z_on(pivot, 1)) by {
     signed = Row { bits: z.bits, turns: u32(factor.phase()) }
     singles_are_modeled(pivot)
-    sign_with_z(z.bits, pivot, capacity)
     product_is_modeled(factor, signed, Row { bits: z_on(pivot) })
     prove signed.model() == z.model().turned(2 * outcome)
   }
@@ -235,8 +183,6 @@ proof fn collapse_is_modeled(
       and anticommute(was, factor) == (was.has(x_on(pivot)) != (row == 2 * qubit))
     if anticommute(was, factor) { product_is_modeled(now, was, factor) }
   }
-
-  prove model_of(after) == pending.model()
 }
 
 spec fn observable_of(bits: u32, count: Count) -> [Bool] {
@@ -252,12 +198,6 @@ spec fn observable_of(bits: u32, count: Count) -> [Bool] {
     at => 0 <= at < 2 * capacity
       and (bits & if at % 2 == 0 { x_on(at / 2) } else { z_on(at / 2) }) != 0
   )
-}
-
-proof fn empty_row_is_identity() {
-  claim Row { bits: 0 }.model() == model.identity(1)
-
-  prove model.identity(1).cells == [cell_of(0)]
 }
 
 proof fn qubit_joins_image(
@@ -288,7 +228,6 @@ proof fn qubit_joins_image(
   claim end.model() == model.chosen(rows, observable, 0, 2 * qubit + 2, 1)
 
   if (bits & x_on(qubit)) != 0 { product_is_modeled(middle, start, all[qubit].x) }
-  if (bits & z_on(qubit)) != 0 { product_is_modeled(end, middle, all[qubit].z) }
   prove middle.model() == model.chosen(rows, observable, 0, 2 * qubit + 1, 1)
 }
 
@@ -322,11 +261,8 @@ proof fn stabilizer_is_modeled(all: [Rows], bits: u32, column: Qubit) {
   claim observable_of(bits, all.size) == expected and is_within(bits, all.size)
 
   clear_bits_are_unused(bits, all.size)
-  model.stabilizer_picks(model_of(all), column)
   prove every row in 0..2 * all.size { observable_of(bits, all.size)[row] == expected[row] } by {
     column_is_modeled(row_at(all, model.partner_of(row)), column)
-    prove row == 2 * (row / 2) or row == 2 * (row / 2) + 1
-    cases row % 2 == 0
   }
 }
 

@@ -58,20 +58,6 @@ proof fn block_is_covered(
 
   claim model.have_width(factors, table.stripes.size)
     and is_blank_outside(factors, reach, table.stripes.size)
-
-  prove every at in 0..rows.size {
-    factors[at].has_width(table.stripes.size) and covers(reaches[at], factors[at].cells)
-  } by {
-    row_is_covered(table.stored(), table.reaches, table.stripes.size, rows[at])
-  }
-
-  prove every stripe in 0..table.stripes.size {
-    every at in 0..rows.size {
-      reaches_to(reach, stripe) or factors[at].cell(stripe) == blank
-    }
-  } by {
-    prove covers(reaches[at], factors[at].cells) and includes(reach, reaches[at])
-  }
 }
 
 spec fn Striped.has_source(self, source: Source, band_count: Int) -> Bool {
@@ -180,10 +166,6 @@ proof fn mask_is_column(table: Striped, factor: Int, stripe: Int, row: Int) {
   other = model.partner_of(factor)
   ordered_rows(table.stored(), table.is_swapped)
   model.places_pair_up(factor, other, table.is_swapped)
-  model.stabilizer_picks(table.ordered(), column)
-  model.column_is_in_cell(table.ordered()[other], stripe, row)
-  prove table.ordered()[other].cell(stripe).x == mask
-  model.stabilizer_is_certain(table.ordered(), column)
 }
 
 proof fn operators_suit(table: Striped, operators: Operators, source: Source) {
@@ -195,15 +177,12 @@ proof fn operators_suit(table: Striped, operators: Operators, source: Source) {
   claim if source is :stripes_from(first) { are_columns(operators, table.ordered(), first) }
 
   (size, count) = (table.turns.size, operators.image_count(table.turns.size))
-  table_has_shape(table)
-  prove operators.band_count == (count + band_size - 1) / band_size
   prove every block in 0..operators.blocks.size {
     every band in 0..operators.band_count {
       products.stay_within(operators.blocks[block][band].takers, count - band * band_size)
     }
   } by {
     takers = operators.blocks[block][band].takers
-    prove table.are_choices(operators.blocks[block][band], block, band, source)
     prove every at in 0..takers.size {
       every row in count - band * band_size..band_size { not cell.has(takers[at], row) }
     } by {
@@ -224,14 +203,6 @@ proof fn operators_suit(table: Striped, operators: Operators, source: Source) {
         operators.observable(band, row, size)[factor]
           == model.stabilizer(table.ordered(), cell_width * (first + band) + row)[factor]
       } by {
-        block = factor / max_factors
-        prove table.are_choices(operators.blocks[block][band], block, band, source)
-        prove operators.blocks[block][band].takers[factor % max_factors]
-          == cell_in(
-            table.stripes,
-            first + band,
-            model.partner_of(model.place_of(factor, table.is_swapped)),
-          ).x
         mask_is_column(table, factor, first + band, row)
       }
     }
@@ -264,25 +235,6 @@ proof fn image_job_has_batch(table: Striped, operators: Operators, blocks: [Bloc
     and table.image_job(operators, blocks).has_batch(at)
     and operators.blocks[at].size == operators.band_count
   claim every band in operators.blocks[at] { blocks[at].signs.suit(band) }
-
-  prove table.is_block(blocks[at], at)
-  prove products.can_multiply(
-    operators.blocks[at],
-    operators.image_count(table.turns.size),
-    blocks[at].rows.size,
-  )
-}
-
-proof fn image_job_is_sound(table: Striped, operators: Operators, blocks: [Block]) {
-  require table.are_blocks(blocks), operators.suit(table.turns.size)
-
-  spec job = table.image_job(operators, blocks)
-
-  claim job.is_sound() and job.band_count() == operators.band_count
-
-  prove every at in 0..blocks.size { job.has_batch(at) } by {
-    image_job_has_batch(table, operators, blocks, at)
-  }
 }
 
 proof fn job_makes_image(
@@ -305,23 +257,11 @@ proof fn job_makes_image(
 
   (rows, picks) = (table.ordered(), operators.observable(band, row, table.turns.size))
   table_has_shape(table)
-  image_job_is_sound(table, operators, blocks)
   model.tableau_has_width(rows)
   ordered_rows(table.stored(), table.is_swapped)
-  prove every at in 0..blocks.size { job.is_piece(at, band, row, rows, picks) } by {
-    image_job_has_batch(table, operators, blocks, at)
-    prove every each in 0..blocks[at].rows.size {
-      job.factors[at][each] == rows[at * max_factors + each]
-        and cell.has(operators.blocks[at][band].takers[each], row)
-          == model.is_picked(picks, at * max_factors + each)
-    } by {
-      prove (at * max_factors + each) / max_factors == at
-        and (at * max_factors + each) % max_factors == each
-    }
-  }
+  prove every at in 0..blocks.size { job.is_piece(at, band, row, rows, picks) }
 
   products.pieces_add_up(job, band, row, rows, picks, blocks.size)
-  prove job.start(band, row) == model.identity(job.width)
   model.identity_is_neutral(model.image(rows, picks), job.width)
 }
 
@@ -347,20 +287,9 @@ proof fn images_show_xs(job: Job, images: [Cell], flips: [Bits], stripe: Int) {
 
   claim lacks_xs_in(job, stripe) == every image in images { image.x == no_bits }
 
-  prove every band in 0..flips.size {
-    every row in 0..band_size {
-      products.cell_at(images, band * band_size + row)
-        == job.after(band, row, job.batch_count()).cell(stripe)
-    }
-  } by {
-    prove job.has_cells(images, band, band, stripe, job.batch_count())
-  }
-
   if lacks_xs_in(job, stripe) {
     prove every at in 0..images.size { images[at].x == no_bits } by {
       prove job.after(at / band_size, at % band_size, job.batch_count()).cell(stripe).x == no_bits
-      prove products.cell_at(images, at / band_size * band_size + at % band_size)
-        == job.after(at / band_size, at % band_size, job.batch_count()).cell(stripe)
     }
   }
 }
@@ -398,7 +327,6 @@ proof fn stripe_has_xs(table: Striped, operators: Operators, blocks: [Block], st
 
   claim are_read_off(none, table.ordered(), operators)
 
-  image_job_is_sound(table, operators, blocks)
   if are_all_certain(table.ordered(), operators) {
     prove every band in 0..job.band_count() {
       every row in 0..band_size {
@@ -431,7 +359,6 @@ proof fn images_are_read_off(
 
   claim are_read_off(phases, table.ordered(), operators)
 
-  image_job_is_sound(table, operators, blocks)
   prove every band in 0..phases.size {
     every row in 0..band_size {
       operators.image(table.ordered(), band, row).has_no_xs()
@@ -446,21 +373,12 @@ proof fn images_are_read_off(
       prove lacks_xs_in(job, stripe)
     }
   }
-
-  prove are_all_certain(table.ordered(), operators)
 }
 
 proof fn phases_are_equal(a: Phases, b: Phases) {
   require every row in 0..band_size { a.value(row) == b.value(row) }
 
   claim a == b
-
-  prove every row in 0..band_size {
-    cell.has(a.ones, row) == cell.has(b.ones, row)
-      and cell.has(a.twos, row) == cell.has(b.twos, row)
-  } by {
-    prove a.value(row) == b.value(row)
-  }
 
   cell.bits_are_equal(a.ones, b.ones)
   cell.bits_are_equal(a.twos, b.twos)
@@ -481,26 +399,10 @@ proof fn same_states_read_off_alike(
   claim if model.is_same_state(a, b) { ours == theirs }
 
   if model.is_same_state(a, b) {
-    prove every band in 0..operators.band_count {
-      every row in 0..band_size {
-        model.read_alike(operators.image(a, band, row), operators.image(b, band, row))
-      }
-    } by {
-      model.same_states_read_alike(a, b, operators.observable(band, row, a.size))
-    }
-
-    prove are_all_certain(a, operators) == are_all_certain(b, operators)
     if ours is some(left) and theirs is some(right) {
       prove every band in 0..left.size { left[band] == right[band] } by {
-        prove every row in 0..band_size { left[band].value(row) == right[band].value(row) } by {
-          prove operators.image(a, band, row).has_no_xs()
-            and model.read_alike(operators.image(a, band, row), operators.image(b, band, row))
-        }
-
         phases_are_equal(left[band], right[band])
       }
-
-      prove left == right
     }
   }
 }
@@ -510,18 +412,6 @@ spec fn are_phases_from(phases: [Phases], rows: [Pauli], first: Int) -> Bool {
   every band in 0..phases.size {
     every row in 0..band_size {
       phases[band].value(row) == model.stabilizer_phase(rows, cell_width * (first + band) + row)
-    }
-  }
-}
-
-proof fn phases_join(phases: [Phases], more: [Phases], rows: [Pauli]) {
-  require are_phases_from(phases, rows, 0), are_phases_from(more, rows, phases.size)
-
-  claim are_phases_from(phases + more, rows, 0)
-
-  prove every band in phases.size..phases.size + more.size {
-    every row in 0..band_size {
-      more[band - phases.size].value(row) == model.stabilizer_phase(rows, cell_width * band + row)
     }
   }
 }
@@ -540,8 +430,6 @@ proof fn stabilizers_are_all_certain(table: Striped, operators: Operators, first
   prove every band in 0..operators.band_count {
     every row in 0..band_size { operators.image(table.ordered(), band, row).has_no_xs() }
   } by {
-    prove operators.observable(band, row, table.turns.size)
-      == model.stabilizer(table.ordered(), cell_width * (first + band) + row)
     model.stabilizer_is_certain(table.ordered(), cell_width * (first + band) + row)
   }
 }
@@ -588,18 +476,13 @@ proof fn round_decides(
   }
 
   stabilizers_are_all_certain(table, operators, first)
-  prove are_read_off(expected, rows, operators)
   same_states_read_off_alike(expected, found, rows, other, operators)
   if found == expected {
-    prove are_all_certain(other, operators)
     prove every column in cell_width * first..cell_width * (first + operators.band_count) {
       model.shares_stabilizer(rows, other, column)
     } by {
       (band, row) = (column / cell_width - first, column % cell_width)
       prove operators.observable(band, row, rows.size) == model.stabilizer(rows, column)
-      prove operators.image(other, band, row).has_no_xs()
-        and expected[band].value(row) == operators.image(other, band, row).phase
-      prove expected[band].value(row) == operators.image(rows, band, row).phase
     }
   }
 }
@@ -615,12 +498,6 @@ spec fn observable_in(xs: [u8], zs: [u8], bit: u8) -> [Bool] {
 
   range_list(0, 2 * xs.size)
     .map(at => (((if at % 2 == 0 { xs } else { zs }).get(at / 2) else 0) & bit) != 0)
-}
-
-proof fn byte_has_bit(word: u64, first: masks.Lane64, at: masks.Lane64) {
-  require first <= at < first + 8
-
-  claim ((u8.wrap(word >> first) & (u8(1) << (at - first))) != 0) == has_bit(word, at) by bits
 }
 
 spec fn Striped.x_byte(self, row: Int, word: Int, first: masks.Lane64) -> u8 {
@@ -663,16 +540,10 @@ proof fn bytes_hold_stabilizer(
       == model.stabilizer_phase(table.ordered(), column)
 
   ordered_rows(table.stored(), table.is_swapped)
-  model.stabilizer_picks(table.ordered(), column)
   prove every row in 0..table.turns.size { found[row] == expected[row] } by {
     other = table.ordered()[model.partner_of(row)]
-    x_is_in_word(other, word, at)
-    byte_has_bit(other.cell(word / lanes).x[word % lanes], first, at)
     prove table.x_byte(model.partner_of(row), word, first)
       == u8.wrap(other.cell(word / lanes).x[word % lanes] >> first)
     prove row == 2 * (row / 2) or row == 2 * (row / 2) + 1
-    cases row % 2 == 0
   }
-
-  prove column == cell_width * (0 + column / band_size) + column % band_size
 }

@@ -19,22 +19,6 @@ spec fn Striped.row_has_x(self, row: Int, column: Int) -> Bool {
   0 <= row < @turns.size and @stored()[row].has_x(column)
 }
 
-proof fn all_pivots_are_indexed(table: Striped) {
-  require table.is_valid()
-
-  claim every at in 0..table.pending.size {
-    table.owner(table.pivot(at)) == at and table.pivot(at) < table.qubit_count()
-  } by {
-    collapse_is_recorded(table, at)
-  }
-
-  claim every column in 0..table.qubit_count() {
-    table.owner(column) < 0 or table.pivot(table.owner(column)) == column
-  } by {
-    pivots_are_indexed(table, column)
-  }
-}
-
 proof fn band_row_fits(table: Striped, band: Int, row: Int) {
   require table.is_valid()
 
@@ -43,12 +27,6 @@ proof fn band_row_fits(table: Striped, band: Int, row: Int) {
   claim table.waiting().is_sound()
     and table.waiting().has_sizes()
     and table.waiting().count() == table.pending.size
-
-  table_has_shape(table)
-  valid_table_is_ready(table)
-  if 0 <= band * band_size + row < table.turns.size {
-    row_is_covered(table.stored(), table.reaches, table.stripes.size, band * band_size + row)
-  }
 }
 
 proof fn only_partner_anticommutes(table: Striped, at: Int, row: Int) {
@@ -60,18 +38,10 @@ proof fn only_partner_anticommutes(table: Striped, at: Int, row: Int) {
     == (row == model.partner_of(table.pending[at].row))
   claim 0 <= model.partner_of(table.pending[at].row) < table.turns.size
 
-  qubit = table.pending[at].row / 2
-  table_has_shape(table)
   valid_table_is_ready(table)
-  collapse_is_recorded(table, at)
   ordered_rows(table.stored(), table.is_swapped)
-  model.measured_anticommutes(table.waiting(), at, 0)
   if 0 <= row < table.turns.size {
-    place = model.place_of(row, table.is_swapped)
     model.places_pair_up(row, 0, table.is_swapped)
-    model.places_pair_up(2 * qubit + 1, place, table.is_swapped)
-    prove table.ordered()[place] == stored
-    model.measured_anticommutes(table.waiting(), at, place)
   } else {
     model.identity_is_neutral(table.waiting().measured[at], table.stripes.size)
   }
@@ -132,26 +102,6 @@ proof fn word_grows(
   }
 
   claim table.is_word_up_to(word, column, bit + 1)
-
-  pivots_are_indexed(table, column + bit)
-  prove table.has_no_pivots(column, before.bit_after(before.pivots.size), bit)
-  prove every at in 0..word.pivots.size { table.is_next_pivot(word, column, at) } by {
-    prove word.bit_after(at) == before.bit_after(at)
-    if at < before.pivots.size { prove table.is_next_pivot(before, column, at) }
-  }
-
-  prove every each in 0..64 {
-    has_bit(word.mask, each)
-      == (has_bit(before.mask, each) or (each == bit and table.owner(column + bit) >= 0))
-  }
-}
-
-proof fn word_ends(table: Striped, word: PivotWord, column: Int, end: Int) {
-  require table.is_word_up_to(word, column, end),
-    column >= 0,
-    end == min(64, table.qubit_count() - column)
-
-  claim table.is_word(word, column)
 }
 
 proof fn next_pivot(table: Striped, word: PivotWord, column: Int, at: Int) {
@@ -160,31 +110,10 @@ proof fn next_pivot(table: Striped, word: PivotWord, column: Int, at: Int) {
   claim table.is_next_pivot(word, column, at)
 }
 
-proof fn last_pivot(table: Striped, word: PivotWord, column: Int) {
-  require table.is_word(word, column)
-
-  claim table.has_no_pivots(column, word.bit_after(word.pivots.size), 64)
-}
-
-proof fn mask_has_pivots(table: Striped, word: PivotWord, column: Int) {
-  require table.is_word(word, column)
-
-  claim every bit in 0..64 { has_bit(word.mask, bit) == (table.owner(column + bit) >= 0) }
-  claim if word.mask == 0 { table.has_no_pivots(column, 0, 64) } by {
-    prove every each in column..column + 64 { table.owner(each) < 0 } by {
-      prove not has_bit(word.mask, each - column)
-    }
-  }
-}
-
 proof fn no_pivots_between(table: Striped, column: Int, from: Int, to: Int) {
   require table.is_valid(), table.has_no_pivots(column, from, to)
 
-  claim every at in 0..table.pending.size {
-    not column + from <= table.pivot(at) < column + to
-  } by {
-    collapse_is_recorded(table, at)
-  }
+  claim every at in 0..table.pending.size { not column + from <= table.pivot(at) < column + to }
 }
 
 // The later pivots.
@@ -223,25 +152,6 @@ spec fn Striped.toggles_later_pivots(self, listed: [u32], at: Int, end: Int) -> 
   }
 }
 
-proof fn later_pivots_start(table: Striped, at: Int) { claim table.are_later_pivots([], at, 0) }
-
-proof fn later_pivots_end(table: Striped, listed: [u32], at: Int, end: Int) {
-  require table.is_valid(), table.are_later_pivots(listed, at, end), end >= table.qubit_count()
-
-  claim table.are_later_pivots(listed, at, table.qubit_count())
-
-  all_pivots_are_indexed(table)
-}
-
-proof fn x_is_in_word(row: Pauli, word: Int, bit: Int) {
-  require word >= 0, 0 <= bit < 64
-
-  claim row.has_x(64 * word + bit) == has_bit(row.cell(word / lanes).x[word % lanes], bit)
-
-  model.column_is_in_cell(row, word / lanes, 64 * (word % lanes) + bit)
-  cell.lane_has(row.cell(word / lanes).x, word % lanes, bit)
-}
-
 spec fn Striped.are_pivot_xs(self, xs: u64, at: Int, column: Int) -> Bool {
   every bit in 0..64 {
     has_bit(xs, bit) == (@owner(column + bit) >= 0 and @factor_has_x(at, column + bit))
@@ -256,14 +166,6 @@ proof fn factor_xs_are_masked(table: Striped, at: Int, pivots: PivotWord, word: 
   spec xs = table.pending[at].factor.cells[word / lanes].x[word % lanes] & pivots.mask
 
   claim table.are_pivot_xs(xs, at, 64 * word)
-
-  mask_has_pivots(table, pivots, 64 * word)
-  prove every bit in 0..64 {
-    has_bit(xs, bit)
-      == (table.owner(64 * word + bit) >= 0 and table.factor_has_x(at, 64 * word + bit))
-  } by {
-    x_is_in_word(table.pending[at].factor.model(), word, bit)
-  }
 }
 
 proof fn idle_pivots_are_listed(
@@ -282,16 +184,6 @@ proof fn idle_pivots_are_listed(
     next <= 64
 
   claim table.are_later_pivots(listed, at, column + next)
-
-  prove every other in 0..table.pending.size {
-    not (column + done <= table.pivot(other) < column + next
-      and table.factor_has_x(at, table.pivot(other)))
-  } by {
-    collapse_is_recorded(table, other)
-    if column + done <= table.pivot(other) < column + next {
-      prove not has_bit(xs, table.pivot(other) - column)
-    }
-  }
 }
 
 proof fn later_pivot_is_listed(table: Striped, listed: [u32], before: [u32], at: Int, column: Int) {
@@ -309,20 +201,13 @@ proof fn later_pivot_is_listed(table: Striped, listed: [u32], before: [u32], at:
 
   claim table.are_later_pivots(listed, at, column + 1)
 
-  pivots_are_indexed(table, column)
-  collapse_is_recorded(table, at)
   prove every other in 0..table.pending.size {
     toggles(listed, listed.size, other)
       == (other != at
         and table.pivot(other) < column + 1
         and table.factor_has_x(at, table.pivot(other)))
   } by {
-    collapse_is_recorded(table, other)
     later_toggles_are_ignored(listed, before, before.size, other)
-    prove toggles(before, before.size, other)
-      == (other != at
-        and table.pivot(other) < column
-        and table.factor_has_x(at, table.pivot(other)))
   }
 }
 
@@ -371,12 +256,6 @@ spec fn Striped.are_all_read(self, found: [Bits], band: Int, lane: Int, end: Int
   }
 }
 
-proof fn reading_starts(table: Striped, found: [Bits], band: Int) {
-  require found.size == table.pending.size, every rows in found { rows == no_bits }
-
-  claim table.are_read(found, band, 0, 0)
-}
-
 proof fn square_has_xs(table: Striped, square: Square, group: Int, word: Int) {
   require group >= 0, word >= 0, word / lanes < table.stripes.size
   require every row in 0..64 {
@@ -386,10 +265,6 @@ proof fn square_has_xs(table: Striped, square: Square, group: Int, word: Int) {
   claim every row in 0..64 {
     every bit in 0..64 {
       has_bit(square[row], bit) == table.row_has_x(64 * group + row, 64 * word + bit)
-    }
-  } by {
-    if 64 * group + row < table.turns.size {
-      x_is_in_word(table.stored()[64 * group + row], word, bit)
     }
   }
 }
@@ -440,14 +315,6 @@ proof fn pivot_is_scattered(
   }
 
   claim table.are_scattered(found, start, square, lane, column, pivot.bit + 1)
-
-  no_pivots_between(table, column, done, pivot.bit)
-  pivots_are_indexed(table, column + pivot.bit)
-  prove every at in 0..found.size {
-    (table.pivot(at) == column + pivot.bit) == (at == pivot.collapse)
-  } by {
-    collapse_is_recorded(table, at)
-  }
 }
 
 proof fn word_is_read(
@@ -466,21 +333,6 @@ proof fn word_is_read(
   }
 
   claim table.are_read(found, band, lane, column + 64)
-
-  prove every at in 0..found.size {
-    every each in 0..lanes {
-      table.is_lane_read(found[at][each], at, band, each, lane, column + 64)
-    }
-  } by {
-    prove table.is_lane_read(before[at][each], at, band, each, lane, column)
-    if column <= table.pivot(at) < column + 64 {
-      prove table.is_column(
-        square[table.pivot(at) - column],
-        band * lanes + lane,
-        column + (table.pivot(at) - column),
-      )
-    }
-  }
 }
 
 proof fn unreached_rows_lack_xs(table: Striped, reach: Reach, group: Int, word: Int, bit: Int) {
@@ -495,17 +347,6 @@ proof fn unreached_rows_lack_xs(table: Striped, reach: Reach, group: Int, word: 
   }
 
   claim table.is_column(0, group, 64 * word + bit)
-
-  prove every row in 0..64 { not table.row_has_x(64 * group + row, 64 * word + bit) } by {
-    at = 64 * group + row
-    if at < table.turns.size {
-      row_is_covered(table.stored(), table.reaches, table.stripes.size, at)
-      prove includes(reach, table.reaches[at])
-      prove not reaches_to(table.reaches[at], word / lanes)
-      prove table.stored()[at].cell(word / lanes) == blank
-      x_is_in_word(table.stored()[at], word, bit)
-    }
-  }
 }
 
 proof fn idle_word_is_read(
@@ -534,37 +375,17 @@ proof fn idle_word_is_read(
 
   claim table.are_read(found, band, lane, column + 64)
 
-  valid_table_is_ready(table)
-  mask_has_pivots(table, word, column)
   if word.mask == 0 { no_pivots_between(table, column, 0, 64) }
   prove every at in 0..found.size {
     every each in 0..lanes {
       table.is_lane_read(found[at][each], at, band, each, lane, column + 64)
     }
   } by {
-    prove table.is_lane_read(found[at][each], at, band, each, lane, column)
     if column <= table.pivot(at) < column + 64 {
       if not reaches_to(reach, place / lanes) {
         unreached_rows_lack_xs(table, reach, group, place, table.pivot(at) - column)
       }
-
-      prove table.is_column(0, group, column + (table.pivot(at) - column))
     }
-  }
-}
-
-proof fn lane_is_read(table: Striped, found: [Bits], band: Int, lane: Int, end: Int) {
-  require table.is_valid(), table.are_read(found, band, lane, end), end >= table.qubit_count()
-
-  claim table.are_read(found, band, lane + 1, 0)
-
-  all_pivots_are_indexed(table)
-  prove every at in 0..found.size {
-    every each in 0..lanes {
-      table.is_lane_read(found[at][each], at, band, each, lane + 1, 0)
-    }
-  } by {
-    prove table.is_lane_read(found[at][each], at, band, each, lane, end)
   }
 }
 
@@ -572,17 +393,7 @@ proof fn reading_ends(table: Striped, found: [Bits], band: Int, lane_count: Int)
   require table.are_read(found, band, lane_count, 0),
     lane_count == lanes or band * band_size + 64 * lane_count >= table.turns.size
 
-  claim every at in 0..found.size { table.are_xs(found[at], at, band) } by {
-    prove every row in 0..band_size {
-      cell.has(found[at], row) == table.row_has_x(band * band_size + row, table.pivot(at))
-    } by {
-      (lane, bit) = (row / 64, row % 64)
-      cell.lane_has(found[at], lane, bit)
-      prove table.is_lane_read(found[at][lane], at, band, lane, lane_count, 0)
-      prove has_bit(found[at][lane], bit)
-        == table.row_has_x(64 * (band * lanes + lane) + bit, table.pivot(at))
-    }
-  }
+  claim every at in 0..found.size { table.are_xs(found[at], at, band) }
 }
 
 // Passing a collapse's takers on to others.
@@ -604,77 +415,10 @@ spec fn are_toggled(takers: [Bits], before: [Bits], rows: Bits, others: [u32], c
   }
 }
 
-proof fn passing_starts(takers: [Bits], from: Int, others: [u32]) {
-  require 0 <= from < takers.size
-
-  claim is_passed_on(takers, takers, from, others, 0)
-  claim if takers[from] == no_bits { is_passed_on(takers, takers, from, others, others.size) }
-
-  cell.no_bits_are_set()
-}
-
-proof fn other_is_toggled(
-  takers: [Bits],
-  before: [Bits],
-  start: [Bits],
-  from: Int,
-  others: [u32],
-  done: Int,
-) {
-  require is_passed_on(before, start, from, others, done),
-    0 <= done < others.size,
-    others[done] < before.size
-  require takers == before.with_item_at(others[done], cell.xor(before[others[done]], start[from]))
-
-  claim is_passed_on(takers, start, from, others, done + 1)
-
-  prove every at in 0..takers.size {
-    every row in 0..band_size {
-      cell.has(takers[at], row)
-        == (cell.has(start[at], row)
-          != (cell.has(start[from], row) and toggles(others, done + 1, at)))
-    }
-  } by {
-    prove cell.has(before[at], row)
-      == (cell.has(start[at], row) != (cell.has(start[from], row) and toggles(others, done, at)))
-    cell.xor_has(before[at], start[from], row)
-  }
-}
-
 spec fn is_row_passed_on(picks: [Bool], before: [Bool], from: Int, others: [u32]) -> Bool {
   picks.size == before.size and every at in 0..picks.size {
     picks[at]
       == (before[at] != (model.is_picked(before, from) and toggles(others, others.size, at)))
-  }
-}
-
-proof fn row_is_passed_on(takers: [Bits], before: [Bits], from: Int, others: [u32], row: Int) {
-  require is_passed_on(takers, before, from, others, others.size), 0 <= row < band_size
-
-  claim is_row_passed_on(
-    products.picks_of(takers, row),
-    products.picks_of(before, row),
-    from,
-    others,
-  )
-}
-
-proof fn passing_stays_within(
-  takers: [Bits],
-  before: [Bits],
-  from: Int,
-  others: [u32],
-  row_count: Int,
-) {
-  require is_passed_on(takers, before, from, others, others.size),
-    products.stay_within(before, row_count)
-
-  claim products.stay_within(takers, row_count)
-
-  prove every at in 0..takers.size {
-    every row in row_count..band_size { not cell.has(takers[at], row) }
-  } by {
-    prove not cell.has(before[at], row) and not cell.has(before[from], row)
   }
 }
 
@@ -746,12 +490,8 @@ proof fn clearing_starts(table: Striped, takers: [Bits], xs: [Bits], band: Int) 
   pending = table.waiting()
   prove every at in 0..takers.size {
     every row in table.rows_from(band)..band_size { not cell.has(takers[at], row) }
-  } by {
-    only_partner_anticommutes(table, at, 0)
-    prove table.are_xs(xs[at], at, band) and table.has_exception(takers[at], xs[at], at, band)
   }
 
-  pending_parts(table.ordered(), table.pending)
   prove every row in 0..band_size {
     is_row_cleared(pending, table.band_row(band, row), products.picks_of(takers, row), 0)
   } by {
@@ -766,16 +506,13 @@ proof fn clearing_starts(table: Striped, takers: [Bits], xs: [Bits], band: Int) 
       pending.count(),
       pending.width(),
     )
-    prove factors_picked(pending, picks_before(pending, picks, 0), pending.count()) == one
     prove every at in 0..pending.count() {
       not one.has_x(pending.pivots[at])
         and (start.has_x(pending.pivots[at]) != model.anticommute(start, pending.measured[at]))
           == picks[at]
     } by {
       only_partner_anticommutes(table, at, band * band_size + row)
-      model.identity_has_no_x(pending.width(), pending.pivots[at])
       prove table.are_xs(xs[at], at, band) and table.has_exception(takers[at], xs[at], at, band)
-      prove cell.has(xs[at], row) == start.has_x(pending.pivots[at])
     }
   }
 }
@@ -795,12 +532,8 @@ proof fn idle_columns_are_cleared(
   claim table.are_cleared(takers, band, column + next)
 
   pending = table.waiting()
-  no_pivots_between(table, column, done, next)
-  pending_parts(table.ordered(), table.pending)
   prove every at in 0..pending.count() {
     (pending.pivots[at] < column + next) == (pending.pivots[at] < column + done)
-  } by {
-    prove pending.pivots[at] == table.pivot(at)
   }
 
   prove every row in 0..band_size {
@@ -813,7 +546,6 @@ proof fn idle_columns_are_cleared(
   } by {
     picks = products.picks_of(takers, row)
     prove is_row_cleared(pending, table.band_row(band, row), picks, column + done)
-    prove picks_before(pending, picks, column + next) == picks_before(pending, picks, column + done)
   }
 }
 
@@ -843,18 +575,10 @@ proof fn row_pivot_is_cleared(
   (old_product, product) =
     (factors_picked(pending, was, pending.count()), factors_picked(pending, now, pending.count()))
   model.factors_commute(pending)
-  prove every at in 0..pending.count() {
-    (pending.pivots[at] == column) == (at == own)
-      and (pending.pivots[at] > column or factor.has_x(pending.pivots[at]) == (at == own))
-  } by {
-    model.collapse_facts(pending, at, own)
-  }
 
   prove every at in 0..pending.count() { (was[at] != now[at]) == (at == own and before[own]) }
   if before[own] {
     model.pick_toggles(pending.factors, was, now, own, pending.count(), pending.width())
-  } else {
-    prove was == now
   }
 
   prove every at in 0..pending.count() {
@@ -862,9 +586,6 @@ proof fn row_pivot_is_cleared(
         != model.anticommute(row, pending.measured[at]))
       == (pending.pivots[at] >= column + 1 and model.is_picked(picks, at))
   } by {
-    prove ((row.has_x(pending.pivots[at]) != old_product.has_x(pending.pivots[at]))
-        != model.anticommute(row, pending.measured[at]))
-      == (pending.pivots[at] >= column and model.is_picked(before, at))
     model.product_has_x(old_product, factor, pending.pivots[at])
   }
 }
@@ -888,20 +609,11 @@ proof fn pivot_is_cleared(
   claim table.are_cleared(takers, band, column + 1)
 
   pending = table.waiting()
-  band_row_fits(table, band, 0)
   pivots_are_indexed(table, column)
-  collapse_is_recorded(table, own)
-  passing_stays_within(takers, before, own, later, table.rows_from(band))
-  prove every at in 0..pending.count() {
-    toggles(later, later.size, at) == (at != own and pending.factors[own].has_x(pending.pivots[at]))
-  } by {
-    collapse_is_recorded(table, at)
-  }
 
   prove every row in 0..band_size {
     is_row_cleared(pending, table.band_row(band, row), products.picks_of(takers, row), column + 1)
   } by {
-    row_is_passed_on(takers, before, own, later, row)
     row_pivot_is_cleared(
       pending,
       table.band_row(band, row),
@@ -924,16 +636,6 @@ spec fn gains(picks: [Bool], reaches: [Reach], stripe: Int, count: Int) -> Bool 
   0 < count <= reaches.size
     and (gains(picks, reaches, stripe, count - 1)
       or (model.is_picked(picks, count - 1) and has_bit(reaches[count - 1], stripe)))
-}
-
-proof fn gain_is_found(picks: [Bool], reaches: [Reach], stripe: Int, count: Int) {
-  require count <= reaches.size
-  decreases count
-
-  claim gains(picks, reaches, stripe, count)
-    == any at in 0..count { model.is_picked(picks, at) and has_bit(reaches[at], stripe) }
-
-  if count > 0 { gain_is_found(picks, reaches, stripe, count - 1) }
 }
 
 spec fn is_gained(reach: Reach, picks: [Bool], reaches: [Reach]) -> Bool {
@@ -983,16 +685,6 @@ spec fn Striped.are_all_split(self, of_z: [Bits], of_factor: [Bits], first: Int)
 
 proof fn picked_are_gained(picks: [Bool], reaches: [Reach]) {
   claim are_gained(picks, picks, reaches)
-
-  prove every at in 0..reaches.size {
-    every stripe in 0..64 {
-      if model.is_picked(picks, at) and has_bit(reaches[at], stripe) {
-        gains(picks, reaches, stripe, reaches.size)
-      }
-    }
-  } by {
-    gain_is_found(picks, reaches, stripe, reaches.size)
-  }
 }
 
 proof fn splitting_starts(table: Striped, takers: [Bits], band: Int, end: Int) {
@@ -1031,7 +723,6 @@ proof fn listed_are_picked(pending: model.Pending, listed: [u32], count: Int, en
   claim product_of(pending, listed, count)
     == factors_picked(pending, toggled(listed, count, end), end)
 
-  model.pending_shape(pending)
   model.factors_commute(pending)
   if count == 0 {
     model.none_picked(pending.factors, toggled(listed, 0, end), 0, 0, end, pending.width())
@@ -1082,7 +773,6 @@ proof fn row_factor_is_split(
     pending.measured[own],
   )
   model.factors_commute(pending)
-  model.measured_commute(pending)
   prove every at in own..pending.count() { zs[at] == before[at] } by {
     if toggles(used, used.size, at) { toggled_are_listed(used, used.size, at) }
   }
@@ -1104,9 +794,6 @@ proof fn row_factor_is_split(
     model.parts_add(pending, rest, listed)
     model.parts_add(pending, measured, listed)
     model.parts_add(pending, rest, measured.times(listed))
-  } else {
-    prove zs == before
-    prove factors_picked(pending, before, own + 1) == rest
   }
 }
 
@@ -1119,15 +806,11 @@ proof fn used_are_gained(table: Striped, zs: [Bool], before: [Bool], picks: [Boo
 
   claim are_gained(zs, picks, reaches)
 
-  prove are_nested(table.pending)
   prove includes_all(reaches[own], table.pending, used, used.size)
   prove every at in 0..reaches.size {
     not model.is_picked(zs, at) or is_gained(reaches[at], picks, reaches)
   } by {
-    if zs[at] and not before[at] {
-      toggled_are_listed(used, used.size, at)
-      prove includes(reaches[own], reaches[at]) and is_gained(reaches[own], picks, reaches)
-    }
+    if zs[at] and not before[at] { toggled_are_listed(used, used.size, at) }
   }
 }
 
@@ -1149,9 +832,6 @@ proof fn factor_is_split(
 
   claim table.are_split(of_z, of_factor, band, own)
 
-  band_row_fits(table, band, 0)
-  collapse_is_recorded(table, own)
-  passing_stays_within(of_z, before, own, used, table.rows_from(band))
   prove every row in 0..band_size {
     is_row_split(
       table.waiting(),
@@ -1170,9 +850,6 @@ proof fn factor_is_split(
       products.picks_of(before, row),
       products.picks_of(of_factor, row),
     )
-    prove is_row_split(table.waiting(), was, picks, own + 1)
-      and are_gained(was, picks, table.factor_reaches())
-    row_is_passed_on(of_z, before, own, used, row)
     row_factor_is_split(table.waiting(), zs, was, picks, used, own)
     used_are_gained(table, zs, was, picks, own)
   }
@@ -1210,9 +887,7 @@ proof fn splitting_ends(table: Striped, takers: Takers, band: Int, end: Int) {
 
   pending = table.waiting()
   band_row_fits(table, band, 0)
-  prove every at in 0..pending.count() { pending.pivots[at] < end } by {
-    collapse_is_recorded(table, at)
-  }
+  prove every at in 0..pending.count() { pending.pivots[at] < end }
 
   model.choice_is_spanned(pending, [], 0)
   prove every row in 0..band_size { table.is_taken(takers, band, row) } by {
@@ -1222,12 +897,9 @@ proof fn splitting_ends(table: Striped, takers: Takers, band: Int, end: Int) {
       table.band_row(band, row),
     )
     product = factors_picked(pending, picks, pending.count())
-    prove is_row_cleared(pending, start, picks, end)
     prove is_row_split(pending, zs, picks, 0) and are_gained(zs, picks, table.factor_reaches())
     prove picks_before(pending, picks, end) == picks
     model.factors_span(pending, picks, pending.count())
     model.clearing_is_unique(pending, start, product)
-    prove factors_picked(pending, zs, 0) == model.identity(pending.width())
-    prove zs == pending.parts(product)
   }
 }

@@ -190,8 +190,6 @@ proof fn settled_table_is_valid(table: Striped) {
 
   claim table.is_valid() and table.model() == table.ordered()
 
-  prove table.waiting() == model.nothing_pending(table.ordered())
-
   model.nothing_to_settle(table.ordered())
 }
 
@@ -201,7 +199,6 @@ proof fn valid_table_is_ready(table: Striped) {
   claim table.is_ready() and table.waiting().is_sound()
   claim if table.pending.is_empty() { table.is_settled() and table.model() == table.ordered() }
 
-  model.pending_shape(table.waiting())
   if table.pending.is_empty() { settled_table_is_valid(table) }
 }
 
@@ -254,13 +251,9 @@ proof fn new_table_is_valid(table: Striped) {
     prove table.stored()[row].cells == start[row].cells
   }
 
-  prove every row in 0..start.size { table.ordered()[row] == start[row] } by {
-    prove model.place_of(row, table.is_swapped) == row
-  }
+  prove every row in 0..start.size { table.ordered()[row] == start[row] }
 
-  prove table.ordered() == start
   model.start_is_tableau(table.qubit_count())
-  cell.no_bits_are_set()
   prove every stripe in 0..table.stripes.size {
     every at in 0..cell_width { model.stabilizer_phase(start, cell_width * stripe + at) == 0 }
   } by {

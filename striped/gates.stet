@@ -64,10 +64,8 @@ inline fn Striped.apply_each(edit self, circuit: [Gate], direction: Direction) {
     @share_among_cores(circuit, direction)
   } else {
     for at in 0..circuit.size {
-      invariant @is_ready() and @qubit_count() == (old self).qubit_count()
       invariant @ordered() == after_some(start, circuit, direction, at)
 
-      proof next_gate(start, circuit, direction, at, @qubit_count())
       @apply_settled(gate_at(circuit, direction, at))
     }
   }
@@ -80,7 +78,6 @@ inline fn Striped.apply_settled(edit self, gate: Gate) {
   claim @is_ready() and @qubit_count() == (old self).qubit_count()
   claim @ordered() == model.after_gate((old self).ordered(), gate)
 
-  proof gate_rows_differ(@is_swapped, gate)
   @break_down(gate, (edit table, action, row, factor) => {
     if action is not :product { table.carry_known(action, row, factor) }
     if action is not :hadamard { table.multiply(row, factor, action.turns) }
@@ -134,7 +131,6 @@ inline fn Striped.multiply(edit self, row: Size, factor: Size, turns: Turns) {
 
   spec left = row_in(@stripes, @turns, row)
   spec right = row_in(@stripes, @turns, factor)
-  proof row_is_covered(@stored(), @reaches, @stripes.size, factor)
   flip = multiply_cells(
     edit @stripes,
     @turns.size,
@@ -168,7 +164,6 @@ inline fn multiply_cells(
 
   var swaps = no_bits
   spec var done = 0
-  proof cell.no_bits_are_set()
   each_stripe(reach, stripes.size, stripe => {
     invariant skips(reach, done, stripe) and done <= stripes.size
     invariant is_multiplied_up_to(done, stripes, old stripes, row, right.cells)

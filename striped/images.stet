@@ -41,7 +41,6 @@ fn Striped.block(self, block: Size) -> Block {
   proof block_is_covered(self, rows, reaches, reach, block)
   var signs =
     Signs.new(rows.map(row => @turns[row]), proof_only(factors), proof_only(@stripes.size))
-  proof products.signs_start(signs, factors)
   for stripe, cells in @stripes {
     invariant signs.factors == factors
       and signs.width == @stripes.size
@@ -113,8 +112,6 @@ fn Striped.image_phases(self, operators: Operators, blocks: [Block]) -> List<Pha
   proved require @is_ready(), @are_blocks(blocks), operators.suit(@turns.size)
   claim are_read_off(result, @ordered(), operators)
 
-  spec job = @image_job(operators, blocks)
-  proof image_job_is_sound(self, operators, blocks)
   of_stripe = parallel.filled_by(@stripes.size, stripe => @image_flips(operators, blocks, stripe))
   for stripe, found in of_stripe {
     invariant every done in 0..stripe { of_stripe[done] is not none }
@@ -151,21 +148,14 @@ fn Striped.band_phases(
 
   claim job.has_phases(result, band, @stripes.size, blocks.size)
 
-  proof image_job_is_sound(self, operators, blocks)
-  proof products.phases_start(job, band)
   var sum = Phases {}
   for at, block in blocks {
     invariant job.has_phases(sum, band, 0, at)
 
-    spec before = sum
-    proof image_job_has_batch(self, operators, blocks, at)
     sum.add_chosen(operators.blocks[at][band], block.signs)
-    proof products.turns_are_added(job, sum, before, band, 0, at)
   }
 
   for stripe, found in of_stripe {
-    invariant job.has_phases(sum, band, stripe, blocks.size)
-
     spec before = sum
     flips = found else never
     sum.add(flips[band], 2)
@@ -188,13 +178,7 @@ fn Striped.image_flips(self, operators: Operators, blocks: [Block], stripe: Size
 
   var images = List.filled(min(operators.band_count * band_size, @qubit_count()), blank)
   var flips = List.filled(operators.band_count, no_bits)
-  proof image_job_is_sound(self, operators, blocks)
-  proof products.job_starts(job, images, flips, 0, stripe)
   for at, block in blocks {
-    invariant job.has_tile(images.size, flips.size, 0, stripe)
-      and flips.size == operators.band_count
-      and job.is_done(images, flips, 0, stripe, at)
-
     bands = operators.blocks[at]
     proof image_job_has_batch(self, operators, blocks, at)
     proof products.batch_may_be_idle(job, images, flips, bands, 0, stripe, at)

@@ -80,7 +80,6 @@ simd fn Striped.has_xs(self, row: Size) -> Bool {
     spec done = stripe + 1
   })
 
-  proof skipped_cells_add_nothing(cells, cells, @reaches[row], done, @stripes.size)
   has_any(seen)
 }
 
@@ -93,10 +92,8 @@ simd fn Striped.eliminate(self, row: Size) -> Reading {
 
   spec (start, factors) = (@stored()[row], @waiting().factors)
   var used = List<u32>(), reach = @reaches[row], turns = @turns[row], swaps = no_bits
-  proof elimination_starts(self, row)
   for stripe, cells in @stripes {
     invariant is_eliminated(start, factors, used, turns, reach, stripe)
-    invariant cell.is_odd(swaps) == each_flips(start, factors, used, used.size, stripe)
 
     if not is_within(reach, stripe) {
       proof unreached_stripe_is_done(start, factors, used, turns, reach, stripe)
@@ -107,7 +104,6 @@ simd fn Striped.eliminate(self, row: Size) -> Reading {
     while cell.first_set(product.x) is some(offset) {
       invariant is_eliminated(start, factors, used, turns, reach, stripe)
       invariant product == times_each(start, factors, used, used.size).cell(stripe)
-      invariant cell.is_odd(swaps) == each_flips(start, factors, used, used.size, stripe + 1)
       decreases cell_width - (cell.first_set(product.x) else cell_width)
 
       column = stripe * cell_width + offset
@@ -123,8 +119,6 @@ simd fn Striped.eliminate(self, row: Size) -> Reading {
       turns +%= earlier.factor.turns
       reach |= earlier.factor.reach
     }
-
-    proof clear_stripe_is_done(start, factors, used, turns, reach, stripe)
   }
 
   proof elimination_ends(self, row, used, turns, reach)
@@ -175,14 +169,9 @@ simd fn Striped.factor_of(self, row: Size, outcome: Bit, used: [u32]) -> Factor 
     and covers(result.reach, result.cells)
   claim includes_all(result.reach, @pending, used, used.size)
 
-  proof valid_table_is_ready(self)
   var cells = @cells_of(row), swaps = no_bits
   var reach = @reaches[row], turns = @turns[row] +% u8(2 * outcome)
-  proof row_is_covered(@stored(), @reaches, @stripes.size, row)
-  proof cell.no_bits_are_set()
   for done, at in used {
-    invariant cells.size == @stripes.size and covers(reach, cells)
-    invariant includes_all(reach, @pending, used, done)
     invariant Pauli { cells, phase: (turns + 2 * Int(cell.is_odd(swaps))) % 4 }
       == times_each(measured, factors, used, done)
 
@@ -193,7 +182,6 @@ simd fn Striped.factor_of(self, row: Size, outcome: Bit, used: [u32]) -> Factor 
     proof union_covers_product(before, earlier.model(), reach, earlier.reach)
     proof union_includes(reach, earlier.reach)
     multiply_by_factor(edit cells, earlier, edit swaps)
-    prove cells == before.times(earlier.model()).cells
     turns +%= earlier.turns
     reach |= earlier.reach
   }
@@ -206,7 +194,6 @@ inline fn Striped.cells_of(self, row: Size) -> List<Cell> {
   claim result == @stored()[row].cells
 
   spec wanted = @stored()[row].cells
-  proof row_is_covered(@stored(), @reaches, @stripes.size, row)
   var cells = List.filled(@stripes.size, blank)
   spec var done = 0
   each_stripe(@reaches[row], @stripes.size, stripe => {
@@ -222,7 +209,6 @@ inline fn Striped.cells_of(self, row: Size) -> List<Cell> {
     spec done = stripe + 1
   })
 
-  proof skipped_cells_add_nothing(wanted, wanted, @reaches[row], done, @stripes.size)
   cells
 }
 

@@ -27,16 +27,13 @@ fn Striped.settle(edit self) {
 
   if @pending.size == 1 and @stripes.size <= max_stripes_for_one_core {
     proof collapse_is_recorded(self, 0)
-    proof valid_table_is_ready(self)
     Collapse { row, pivot, factor, .. } = @pending.remove(0)
     @pending_at[pivot] = none
     @settle_one(pivot, partner(row), factor)
     proof one_is_settled(self, old self)
   } else {
     @settle_many()
-    proof all_pivots_are_indexed(old self)
     for done, collapse in @pending {
-      invariant @pending_at.size == @qubit_count()
       invariant every column in 0..@pending_at.size {
         @pending_at[column] is none
           or (@pending_at[column] == (old @pending_at)[column] and (old self).owner(column) >= done)
@@ -92,21 +89,8 @@ simd fn Striped.settle_one(edit self, pivot: Size, exception: Size, take factor:
         at,
       )
       @multiply_row(64 * group + at, factor)
-      proof row_is_rotated(@stored(), before, start, product, pivot, exception, 64 * group + at)
       spec done = at + 1
     }
-
-    proof idle_rows_are_rotated(
-      @stored(),
-      start,
-      product,
-      pivot,
-      exception,
-      takers,
-      64 * group,
-      done,
-      64,
-    )
   }
 }
 
@@ -124,7 +108,6 @@ inline fn xs_in_column(cells: [Cell], column: Size) -> u64 {
       has_bit(found, done) == (done < at and cell.has(cells[done].x, column % cell_width))
     }
 
-    proof cell.column_is_in_lane(bits.x, column)
     found |= ((bits.x[lane_of(column)] >> (column % 64)) % 2) << at
   }
 
@@ -163,7 +146,6 @@ inline fn multiply_stripes(
 
   var swaps = no_bits
   spec var done = 0
-  proof cell.no_bits_are_set()
   each_stripe(factor.reach, factor.cells.size, stripe => {
     invariant skips(factor.reach, done, stripe) and done <= stripes.size
     invariant is_multiplied_up_to(done, stripes, old stripes, row, factor.cells)
@@ -186,7 +168,6 @@ fn Striped.settle_many(edit self) {
   var flips = List.filled(@stripes.size, List<Bits>())
   edit stripes = @stripes[..]
   parallel.each_index(stripes.size, stripe => {
-    invariant stripes.size == pass.table.stripes.size and flips.size == stripes.size
     invariant every at in 0..stripes.size {
       if at < stripe {
         pass.has_stripe(stripes[at], flips[at], at)
@@ -229,27 +210,8 @@ fn settle_stripe(edit cells: [Cell], stripe: Size, pass: Pass, pending: [Collaps
     cells == pass.table.stripes[stripe]
   claim pass.has_stripe(cells, result, stripe)
 
-  proof pass_has_sizes(pass)
   var flips = List.filled(pass.takers.size, no_bits)
   parallel.each_index(flips.size.ceil_div(bands_per_tile), tile => {
-    invariant flips.size == pass.takers.size
-    invariant every row in 0..cells.size {
-      cells[row]
-        == if row < tile * bands_per_tile * band_size {
-          pass.table.settled_cell(row, stripe)
-        } else {
-          (old cells)[row]
-        }
-    }
-
-    invariant every band in 0..flips.size {
-      if band < tile * bands_per_tile {
-        pass.has_flips(flips[band], band, stripe)
-      } else {
-        flips[band] == no_bits
-      }
-    }
-
     edit tile_cells = cells.chunk_up_to(tile, bands_per_tile * band_size)
     edit tile_flips = flips.chunk_up_to(tile, bands_per_tile)
     settle_tile(edit tile_cells, edit tile_flips, stripe, tile * bands_per_tile, pass, pending)
@@ -284,12 +246,11 @@ fn settle_tile(
   }
 
   spec job = pass.job()
-  proof pass_has_sizes(pass)
   proof products.job_starts(job, cells, flips, first, stripe)
   for done, batch in pass.batches {
+    // Each row of the tile has taken its factors from the earlier batches.
     invariant job.is_done(cells, flips, first, stripe, done)
 
-    proof pass_has_batch(pass, done)
     bands = batch.bands[first..first + flips.size]
     proof products.batch_may_be_idle(job, cells, flips, bands, first, stripe, done)
     if bands.all(band => band.is_empty()) { continue }
@@ -315,7 +276,6 @@ fn settle_tile(
     }
 
     spec before = cells
-    proof pass_has_takers(pass, first + at)
     add_pivot_zs(
       edit cells.chunk_up_to(at, band_size),
       stripe,
@@ -337,9 +297,7 @@ fn Striped.settle_bands(edit self, pass: Pass, flips: [List<Bits>]) {
     every stripe in 0..flips.size { pass.has_stripe(@stripes[stripe], flips[stripe], stripe) }
   claim @is_covered() and are_settled(@stored(), pass.table)
 
-  proof pass_has_sizes(pass)
   factor_reaches = @pending.map(collapse => collapse.factor.reach)
-  prove factor_reaches == pass.table.factor_reaches()
   edit turns = @turns[..]
   edit reaches = @reaches[..]
   parallel.each_index(pass.takers.size, band => {
@@ -394,11 +352,8 @@ fn settle_band(
 
   spec job = pass.job()
   proof pass_has_sizes(pass)
-  proof products.phases_start(job, band)
   var phases = Phases {}
   for stripe, of_stripe in flips {
-    invariant job.has_phases(phases, band, stripe, 0)
-
     spec before = phases
     phases.add(of_stripe[band], 2)
     proof products.flips_are_added(job, phases, before, of_stripe[band], band, stripe, 0)
@@ -407,13 +362,10 @@ fn settle_band(
   for done, batch in pass.batches {
     invariant job.has_phases(phases, band, flips.size, done)
 
-    spec before = phases
     proof pass_has_batch(pass, done)
     phases.add_chosen(batch.bands[band], batch.signs)
-    proof products.turns_are_added(job, phases, before, band, flips.size, done)
   }
 
-  proof pass_has_takers(pass, band)
   phases.add_to(edit turns)
   widen(edit reaches, pass.takers[band].of_factor, factor_reaches)
   prove every row in first..first + turns.size {
@@ -429,13 +381,10 @@ simd fn Striped.batch_order(self, takers: [Takers]) -> List<Size> {
   claim is_order(result, @pending.size)
 
   var order: List<Size> = List.filled_by(@pending.size, at => at)
-  proof counting_is_order(order, order.size)
   if @pending.size > max_factors {
     counts =
       List.filled_by(@pending.size, at => takers.sum(band => cell.count_set(band.of_factor[at])))
-    spec unsorted = order
     order.sort_by_int(at => -counts[at])
-    proof sorting_keeps_order(order, unsorted)
   }
 
   order
@@ -500,7 +449,6 @@ simd fn factors_in(
     products.are_blank_in(factors, stripe)
   }
 
-  proof factors_are_listed(table, chosen)
   proof unreached_factors_are_blank(table, chosen, stripe)
   if not chosen.any(at => is_within(pending[at].factor.reach, stripe)) { return none }
   chosen.map(at => pending[at].factor.cells[stripe])
@@ -524,14 +472,9 @@ simd fn add_pivot_zs(
   for lane in 0..lanes {
     invariant have_zs(rows, old rows, table, takers, stripe, lane)
 
-    spec before = rows
     if words.get(stripe * lanes + lane) is some(word) and word.mask != 0 {
       add_word_zs(edit rows, lane, stripe * cell_width + 64 * lane, word, takers, table)
-    } else {
-      proof idle_word_has_no_zs(rows, words, table, takers, stripe, lane)
     }
-
-    proof lane_has_zs(rows, before, old rows, table, takers, stripe, lane)
   }
 }
 
@@ -552,12 +495,9 @@ inline fn add_word_zs(
 
   changed = word.takers_of_any(takers, column, rows.size, table)
   for group in 0..rows.size.ceil_div(64) {
-    invariant have_word_zs(rows, old rows, table, takers, lane, column, 64 * group)
-
     spec before = rows
     if changed[group] != 0 {
       square = word.zs_by_row(takers, group, column, table)
-      proof cell.lane_is_within(changed, group, rows.size)
       each_set_bit(changed[group], row => {
         invariant every at in 0..rows.size {
           rows[at]
@@ -569,7 +509,6 @@ inline fn add_word_zs(
         }
 
         rows[64 * group + row].z[lane] ^= square[row]
-        prove rows[64 * group + row] == with_zs(before[64 * group + row], lane, square[row])
       })
 
       proof group_has_zs(
@@ -621,12 +560,9 @@ inline fn PivotWord.takers_of_any(
     invariant covers_takers(rows, table, takers, _column, @bit_after(done))
       and every row in _row_count..band_size { not cell.has(rows, row) }
 
-    proof next_pivot(table, self, _column, done)
-    proof takers_are_covered(rows, table, takers, _column, @bit_after(done), pivot, _row_count)
     cell.or_into(edit rows, takers[pivot.collapse])
   }
 
-  proof last_pivot(table, self, _column)
   rows
 }
 
@@ -654,10 +590,7 @@ inline fn PivotWord.zs_by_row(
     square[pivot.bit] = takers[pivot.collapse][group]
   }
 
-  proof last_pivot(table, self, _column)
-  spec by_pivot = square
   cell.transpose(edit square)
-  proof transposed_are_row_zs(square, by_pivot, table, takers, group, _column)
   square
 }
 
@@ -671,17 +604,9 @@ simd fn widen(edit reaches: [Reach], takers: [Bits], factor_reaches: [Reach]) {
   }
 
   var common = Reach.max_value(), gained: Reach = 0, gainers = [no_bits; 64]
-  for done, reach in reaches {
-    invariant every row in 0..done { includes(reaches[row], common) }
+  for reach in reaches { common &= reach }
 
-    proof common_part_is_included(common, reach)
-    common &= reach
-  }
-
-  proof gaining_starts(gainers, takers, factor_reaches, common, reaches.size)
   for at, rows in takers {
-    invariant are_gainers(gainers, gained, takers, factor_reaches, common, at, reaches.size)
-
     added = factor_reaches[at] & ~common
     spec (gainers_before, gained_before) = (gainers, gained)
     if added != 0 and has_any(rows) {
@@ -696,7 +621,6 @@ simd fn widen(edit reaches: [Reach], takers: [Bits], factor_reaches: [Reach]) {
   }
 
   spec var done = 0
-  proof widening_starts(reaches, takers, factor_reaches)
   var left = gained
   while left != 0 {
     invariant cell.are_left(left, gained, done)

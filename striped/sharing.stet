@@ -47,7 +47,6 @@ inline fn Striped.share_among_cores(edit self, circuit: [Gate], direction: Direc
   plan.steps.reserve(2 * min(circuit.size, gates_per_plan))
   plan.reaches.reserve(2 * min(circuit.size, gates_per_plan))
   for piece in 0..circuit.size.ceil_div(gates_per_plan) {
-    invariant @is_ready() and @qubit_count() == (old self).qubit_count()
     invariant @ordered()
       == after_some(start, circuit, direction, min(piece * gates_per_plan, circuit.size))
 
@@ -80,18 +79,12 @@ inline fn Striped.run_piece(
   plan.steps.clear()
   plan.reaches.clear()
   plan.start = proof_only(@stored())
-  proof planning_starts(self, plan)
   for at in first..end {
-    invariant @is_planning(plan) and @qubit_count() == (old self).qubit_count()
-    invariant @planned(plan) == after_some(start, circuit, direction, at)
-
     proof next_gate(start, circuit, direction, at, @qubit_count())
     @plan_gate(edit plan, gate_at(circuit, direction, at))
   }
 
-  spec unpadded = plan
   plan.reaches.grow_to(plan.steps.size.round_up(64), 0)
-  proof padding_keeps_plan(plan, unpadded, @stripes.size)
   @carry_out(plan)
 }
 
@@ -102,7 +95,6 @@ inline fn Striped.plan_gate(edit self, edit plan: Plan, gate: Gate) {
     and @qubit_count() == (old self).qubit_count()
   claim @planned(plan) == model.after_gate((old self).planned(old plan), gate)
 
-  proof gate_rows_differ(@is_swapped, gate)
   @break_down(gate, (edit table, action, row, factor) => {
     if action is :hadamard and table.known_phases is none { return }
     table.plan_step(edit plan, Step { action, row: u32(row), factor: u32(factor) })
@@ -141,11 +133,7 @@ fn Striped.touch_pages(edit self) {
 
   reaches = @reaches[..]
   proof unreached_cells_are_blank(self)
-  @stripes.parallel_each((stripe, edit cells) => {
-    invariant @stripes == old @stripes
-
-    touch_stripe(edit cells, stripe, reaches)
-  })
+  @stripes.parallel_each((stripe, edit cells) => { touch_stripe(edit cells, stripe, reaches) })
 }
 
 fn touch_stripe(edit cells: [Cell], stripe: Size, reaches: [Reach]) {
@@ -155,8 +143,6 @@ fn touch_stripe(edit cells: [Cell], stripe: Size, reaches: [Reach]) {
 
   cells_per_page = 32
   for row in 0..cells.size by cells_per_page {
-    invariant cells == old cells
-
     if not is_within(reaches[row], stripe) { cells[row] = blank }
   }
 }
@@ -252,7 +238,6 @@ inline fn follow_steps(
 
   var flips = List.filled(cells.size, u8(0))
   spec var done = 0
-  proof following_starts(cells, flips, known, stripe, plan)
   for group in 0..plan.steps.size.ceil_div(64) {
     invariant done == min(64 * group, plan.steps.size)
       and is_followed(cells, flips, stripe, plan, done)
@@ -264,7 +249,6 @@ inline fn follow_steps(
       invariant skips_bits(needed, done - first, at)
         and done <= plan.steps.size
         and is_followed(cells, flips, stripe, plan, done)
-      invariant if is_carrying { has_carried_steps(known, old known, plan, stripe, done) }
 
       if plan.steps.get(first + at + steps_prefetched) is some(ahead) {
         cells[ahead.row].prefetch()
@@ -336,7 +320,6 @@ inline fn needed_steps(plan: Plan, stripe: Size, first: Size) -> u64 {
     has_all_of_reach(reaches[at], stripe)
   }
 
-  proof low_bits_stay(within, max(0, first + 64 - plan.steps.size))
   within & (u64.max_value() >> max(0, first + 64 - plan.steps.size))
 }
 

@@ -12,7 +12,6 @@ pub fn Striped.is_same_state(self, other: Striped) -> Bool {
   proved require @is_valid(), other.is_valid()
   claim result == model.is_same_state(@model(), other.model())
 
-  proof model.sameness_starts_with_rows(@model(), other.model())
   if @qubit_count() != other.qubit_count() { return false }
   @when_settled(ours => other.when_settled(theirs => ours.has_same_stabilizers(theirs)))
 }
@@ -27,7 +26,6 @@ fn Striped.has_same_stabilizers(self, other: Striped) -> Bool {
 
   proof valid_table_is_ready(self)
   proof valid_table_is_ready(other)
-  proof model.sameness_starts_with_rows(@model(), other.model())
   if @has_same_rows(other) { return true }
 
   (ours, theirs) = (@blocks(), other.blocks())
@@ -36,7 +34,6 @@ fn Striped.has_same_stabilizers(self, other: Striped) -> Bool {
   // try.
   if @stripes.size > 1 {
     probes = @operators(:probes, 1)
-    proof operators_suit(self, probes, :probes)
     (found, expected) = (other.image_phases(probes, theirs), @image_phases(probes, ours))
     proof same_states_read_off_alike(expected, found, @ordered(), other.ordered(), probes)
     if found != expected { return false }
@@ -91,7 +88,6 @@ fn Striped.x_word(self, row: Size, word: Size) -> u64 {
 fn Striped.folded_xs(self, row: Size) -> Bits {
   proved require @is_covered(), row < @turns.size
 
-  proof row_is_covered(@stored(), @reaches, @stripes.size, row)
   var sum = no_bits
   each_stripe(@reaches[row], @stripes.size, stripe => {
     cell.xor_into(edit sum, @stripes[stripe][row].x)
@@ -151,7 +147,6 @@ fn Striped.spell_all(self) -> List<Text> {
 
   proof valid_table_is_ready(self)
   phases = @known_phases else @work_out_phases()
-  prove are_phases_from(phases, @ordered(), 0)
   var lines = List.filled(@qubit_count(), Text())
   lines.parallel_chunks(64, (first, edit chunk) => {
     invariant every column in 0..min(first, lines.size) {
@@ -176,7 +171,6 @@ fn Striped.work_out_phases(self) -> List<Phases> {
 
     first = round * stripes_per_round
     found = @stabilizer_phases(@unsigned_stabilizers(first), blocks, first)
-    proof phases_join(phases, found, @ordered())
     phases.extend(found)
   }
 
@@ -232,7 +226,6 @@ simd fn spell_one(xs: [u8], zs: [u8], bit: u8, image_phase: Turns) -> Text {
   for qubit in 0..xs.size {
     invariant line.size == 1 + xs.size
       and turns % 4 == (image_phase + model.y_count(observable, qubit)) % 4
-    invariant every done in 0..qubit { line[1 + done] == model.letter_for(observable, done) }
 
     (has_x, has_z) = ((xs[qubit] & bit) != 0, (zs[qubit] & bit) != 0)
     line[1 + qubit] = if has_x {
@@ -247,7 +240,5 @@ simd fn spell_one(xs: [u8], zs: [u8], bit: u8, image_phase: Turns) -> Text {
   }
 
   line[0] = if turns % 4 == 0 { '+' } else { '-' }
-  prove every at in 1..line.size { line[at] == model.letter_for(observable, at - 1) }
-  prove every byte in line { byte < 128 }
   line.into_text() else never
 }

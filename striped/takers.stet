@@ -27,7 +27,6 @@ fn Striped.pivot_word(self, word: Size) -> PivotWord {
     proof word_grows(self, found, before, 64 * word, bit)
   }
 
-  proof word_ends(self, found, 64 * word, min(64, @qubit_count() - 64 * word))
   found
 }
 
@@ -37,20 +36,12 @@ fn Striped.later_pivots(self, at: Size, words: [PivotWord]) -> List<u32> {
   claim @are_later_pivots(result, at, @qubit_count())
 
   collapse = @pending[at]
-  proof collapse_is_recorded(self, at)
-  proof later_pivots_start(self, at)
   var found = List<u32>()
   for word, pivots in words {
-    invariant @are_later_pivots(found, at, 64 * word)
-
     xs = collapse.factor.cells[word / lanes].x[word % lanes] & pivots.mask
     proof factor_xs_are_masked(self, at, pivots, word)
     spec var done = 0
     each_set_bit(xs, bit => {
-      invariant skips_bits(xs, done, bit)
-        and done <= 64
-        and @are_later_pivots(found, at, 64 * word + done)
-
       column = 64 * word + bit
       proof idle_pivots_are_listed(self, found, at, xs, 64 * word, done, bit)
       spec before = found
@@ -62,7 +53,6 @@ fn Striped.later_pivots(self, at: Size, words: [PivotWord]) -> List<u32> {
     proof idle_pivots_are_listed(self, found, at, xs, 64 * word, done, 64)
   }
 
-  proof later_pivots_end(self, found, at, 64 * words.size)
   found
 }
 
@@ -102,8 +92,6 @@ simd fn Striped.takers_in(
 
   proof clearing_starts(self, of_factor, xs, band)
   for at, word in words {
-    invariant @are_cleared(of_factor, band, 64 * at)
-
     @clear_word(edit of_factor, band, 64 * at, word, later_pivots)
   }
 
@@ -111,10 +99,7 @@ simd fn Striped.takers_in(
   var of_z = copy of_factor
   proof splitting_starts(self, of_factor, band, 64 * words.size)
   for at, collapse in reverse @pending {
-    invariant @are_split(of_z, of_factor, band, at)
-
     spec before = of_z
-    proof collapse_is_recorded(self, at)
     pass_on(edit of_z, at, collapse.used)
     proof factor_is_split(self, of_z, before, of_factor, band, at)
   }
@@ -143,9 +128,6 @@ inline fn Striped.clear_word(
   claim @are_cleared(takers, _band, _column + 64)
 
   for done, pivot in word.pivots {
-    invariant @are_cleared(takers, _band, _column + word.bit_after(done))
-
-    proof next_pivot(self, word, _column, done)
     proof idle_columns_are_cleared(self, takers, _band, _column, word.bit_after(done), pivot.bit)
     spec before = takers
     pass_on(edit takers, pivot.collapse, later_pivots[pivot.collapse])
@@ -160,7 +142,6 @@ inline fn Striped.clear_word(
     )
   }
 
-  proof last_pivot(self, word, _column)
   proof idle_columns_are_cleared(self, takers, _band, _column, word.bit_after(word.pivots.size), 64)
 }
 
@@ -170,14 +151,11 @@ inline fn pass_on(edit takers: [Bits], from: Size, others: [u32]) {
   claim is_passed_on(takers, old takers, from, others, others.size)
 
   rows = takers[from]
-  proof passing_starts(takers, from, others)
   if not has_any(rows) { return }
   for done, other in others {
     invariant is_passed_on(takers, old takers, from, others, done)
 
-    spec before = takers
     cell.xor_into(edit takers[other], rows)
-    proof other_is_toggled(takers, before, old takers, from, others, done)
   }
 }
 
@@ -189,10 +167,7 @@ simd fn Striped.xs_on_pivots(self, band: Size, words: [PivotWord]) -> List<Bits>
 
   var found = List.filled(@pending.size, no_bits)
   lane_count = min(lanes, @turns.size.ceil_div(64) - band * lanes)
-  proof reading_starts(self, found, band)
   for lane in 0..lane_count {
-    invariant @are_read(found, band, lane, 0)
-
     group = band * lanes + lane
     reach = union_of(@reaches.chunk_up_to(group, 64))
     for at, word in words {
@@ -208,8 +183,6 @@ simd fn Striped.xs_on_pivots(self, band: Size, words: [PivotWord]) -> List<Bits>
         proof idle_word_is_read(self, found, word, reach, band, lane, at)
       }
     }
-
-    proof lane_is_read(self, found, band, lane, 64 * words.size)
   }
 
   proof reading_ends(self, found, band, lane_count)
@@ -220,12 +193,7 @@ inline fn union_of(reaches: [Reach]) -> Reach {
   claim every reach in reaches { includes(result, reach) }
 
   var union: Reach = 0
-  for done, reach in reaches {
-    invariant every at in 0..done { includes(union, reaches[at]) }
-
-    proof union_includes(union, reach)
-    union |= reach
-  }
+  for reach in reaches { union |= reach }
 
   union
 }
@@ -275,7 +243,6 @@ inline fn PivotWord.scatter(
   for done, pivot in @pivots {
     invariant table.are_scattered(found, old found, square, lane, _column, @bit_after(done))
 
-    proof next_pivot(table, self, _column, done)
     spec before = found
     found[pivot.collapse][lane] = square[pivot.bit]
     proof pivot_is_scattered(
@@ -290,7 +257,4 @@ inline fn PivotWord.scatter(
       pivot,
     )
   }
-
-  proof last_pivot(table, self, _column)
-  proof no_pivots_between(table, _column, @bit_after(@pivots.size), 64)
 }
