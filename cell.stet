@@ -56,7 +56,7 @@ pub inline fn or_into(edit bits: Bits, other: Bits) {
   for lane in 0..lanes { bits[lane] |= other[lane] }
 }
 
-pub inline fn toggle_if(edit bits: Bits, at: Size, is_toggled: u8) {
+internal inline fn toggle_if(edit bits: Bits, at: Size, is_toggled: u8) {
   proved require is_toggled <= 1
   claim every other in 0..cell_width {
     has(bits, other) == (has(old bits, other) != (is_toggled == 1 and other == at % cell_width))

@@ -118,7 +118,12 @@ pub fn Choices.is_empty(self) -> Bool { @plan is :sparse(picks) and picks.is_emp
 
 // Does the products in one stripe, and toggles the flip of each row whose sign this stripe changes.
 // The factors' own turns are left to `Phases.add_chosen`.
-pub fn multiply_chosen(edit cells: [Cell], bands: [Choices], factors: [Cell], edit flips: [Bits]) {
+internal fn multiply_chosen(
+  edit cells: [Cell],
+  bands: [Choices],
+  factors: [Cell],
+  edit flips: [Bits],
+) {
   require factors.size <= max_factors, flips.size == bands.size
 
   proved require can_multiply(bands, cells.size, factors.size)
@@ -574,7 +579,7 @@ pub fn Phases.at(self, row: Size) -> Turns {
   u8((@ones[lane_of(row)] >> (row % 64)) % 2 + 2 * ((@twos[lane_of(row)] >> (row % 64)) % 2))
 }
 
-pub simd fn Phases.add_to(self, edit turns: [Turns]) {
+internal simd fn Phases.add_to(self, edit turns: [Turns]) {
   require turns.size <= band_size
 
   proved require every each in turns { each < 4 }
@@ -606,7 +611,7 @@ pub inline fn Phases.add(edit self, rows: Bits, turns: Turns) {
   for lane in 0..lanes { @ones[lane] ^= rows[lane] & one }
 }
 
-pub simd fn Phases.add_chosen(edit self, band: Choices, signs: Signs) {
+internal simd fn Phases.add_chosen(edit self, band: Choices, signs: Signs) {
   spec factors = signs.factors
   spec width = signs.width
 

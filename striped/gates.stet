@@ -13,7 +13,7 @@ table Action    | turns: Turns {
   inverse_phase | 1
 }
 
-pub simd fn Striped.apply(edit self, gate: Gate) {
+internal simd fn Striped.apply(edit self, gate: Gate) {
   proved require @is_valid(), gate.fits(@qubit_count())
   claim @is_valid() and @qubit_count() == (old self).qubit_count()
   claim @model() == model.after_gate((old self).model(), gate)
@@ -24,7 +24,7 @@ pub simd fn Striped.apply(edit self, gate: Gate) {
   proof settled_table_is_valid(self)
 }
 
-pub simd fn Striped.run(edit self, circuit: [Gate]) {
+internal simd fn Striped.run(edit self, circuit: [Gate]) {
   proved require @is_valid(), every gate in circuit { gate.fits(@qubit_count()) }
   claim @is_valid() and @qubit_count() == (old self).qubit_count()
   claim @model() == model.after_gates((old self).model(), circuit, circuit.size)
@@ -32,7 +32,7 @@ pub simd fn Striped.run(edit self, circuit: [Gate]) {
   @apply_each(circuit, :forward)
 }
 
-pub simd fn Striped.undo(edit self, circuit: [Gate]) {
+internal simd fn Striped.undo(edit self, circuit: [Gate]) {
   proved require @is_valid(), every gate in circuit { gate.fits(@qubit_count()) }
   claim @is_valid() and @qubit_count() == (old self).qubit_count()
   claim @model() == model.after_inverses((old self).model(), circuit, circuit.size)

@@ -21,7 +21,7 @@ type Factor { cells: List<Cell>, turns: Turns, reach: Reach }
 // An open outcome has its pivot, and the collapses that clear its row's Xs from the columns before.
 type Reading = certain(Bit) | open(Size, List<u32>)
 
-pub fn Striped.certain_outcome(self, qubit: Size) -> Bit? {
+internal fn Striped.certain_outcome(self, qubit: Size) -> Bit? {
   proved require @is_valid(), qubit < @qubit_count()
   claim result == @outcome(qubit)
 
@@ -31,7 +31,8 @@ pub fn Striped.certain_outcome(self, qubit: Size) -> Bit? {
   if @eliminate(row) is :certain(outcome) { outcome } else { none }
 }
 
-pub fn Striped.measure<E>(edit self, qubit: Size, flip_coin: fn() -> Bit fails E) -> Bit fails E {
+internal fn Striped.measure<E>(edit self, qubit: Size, flip_coin: fn() -> Bit fails E) -> Bit
+    fails E {
   require qubit < @qubit_count()
   proved require @is_valid()
   claim @is_valid() and @qubit_count() == (old self).qubit_count()

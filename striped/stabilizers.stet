@@ -8,7 +8,7 @@ part of striped
 
 // A state has many tableaus, so this asks whether each of its stabilizers is just as certain in the
 // other state, and has the same sign there.
-pub fn Striped.is_same_state(self, other: Striped) -> Bool {
+internal fn Striped.is_same_state(self, other: Striped) -> Bool {
   proved require @is_valid(), other.is_valid()
   claim result == model.is_same_state(@model(), other.model())
 
@@ -128,7 +128,7 @@ fn Striped.stabilizer_phases(
   found else never
 }
 
-pub fn Striped.stabilizers(self) -> List<Text> {
+internal fn Striped.stabilizers(self) -> List<Text> {
   proved require @is_valid()
   claim result.size == @qubit_count()
   claim every column in 0..result.size {
