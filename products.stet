@@ -35,7 +35,10 @@ pub simd fn Choices.new(take takers: List<Bits>) -> Choices {
   claim result.takers == takers
 
   var rows = no_bits, pick_count = 0
-  for bits in takers {
+  for factor, bits in takers {
+    // These are the rows that take any of the earlier factors.
+    invariant every row in 0..band_size { has(rows, row) == takes_any(takers, row, factor) }
+
     cell.or_into(edit rows, bits)
     pick_count += cell.count_set(bits)
   }

@@ -222,7 +222,7 @@ proof fn next_gate(
   at: Size,
   qubit_count: Int,
 ) {
-  require at < circuit.size, all_fit(circuit, qubit_count)
+  require at < circuit.size <= 1 << 48, all_fit(circuit, qubit_count)
 
   spec gate = gate_at(circuit, direction, at)
 
@@ -356,7 +356,7 @@ proof fn gate_keeps_known(
   is_swapped: [Bool],
   gate: Gate,
 ) {
-  require rows.size == 2 * is_swapped.size, gate.fits(is_swapped.size)
+  require rows.size == 2 * is_swapped.size, rows.size <= 1 << 48, gate.fits(is_swapped.size)
 
   spec ordered = in_order(rows, is_swapped)
 
@@ -385,6 +385,7 @@ proof fn gate_keeps_known(
       }
     } by {
       carrying_follows_gate(rows, is_swapped, gate, stripe, at)
+      prove known[stripe].value(at) == model.stabilizer_phase(ordered, cell_width * stripe + at)
       prove now[stripe].value(at)
         == (known[stripe].value(at) + gate_carried(rows, is_swapped, gate, stripe, at)) % 4
     }

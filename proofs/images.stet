@@ -141,7 +141,7 @@ pub proof fn last_factors_anticommute(a: Pauli, b: Pauli, c: Pauli) {
 }
 
 proof fn hadamard_carries(rows: [Pauli], qubit: Int, column: Int) {
-  require is_tableau(rows), 0 <= qubit < rows.size / 2
+  require is_tableau(rows), 0 <= qubit < rows.size / 2, qubit <= Int.max_value()
 
   spec after = after_gate(rows, :hadamard(qubit))
 

@@ -316,6 +316,7 @@ proof fn cnot_keeps_tableau(rows: [Pauli], control: Int, target: Int) {
     0 <= control < rows.size / 2,
     0 <= target < rows.size / 2,
     control != target
+  require max(control, target) <= Int.max_value()
 
   spec after = after_gate(rows, :cnot(control, target))
 

@@ -397,6 +397,7 @@ proof fn gate_is_planned(
   require count <= plan.steps.size, every at in 0..count { plan.steps[at] == before.steps[at] }
   require are_steps_of(plan.steps[count..], gate, is_swapped, known_phases is not none)
   require model.is_tableau(ordered), will_be_known(known_phases, before, ordered)
+  require if known_phases is some(known) { known.size <= 1 << 48 }
 
   claim in_order(plan.rows(), swaps_after(is_swapped, gate)) == after
   claim model.is_tableau(after) and will_be_known(known_phases, plan, after)
@@ -425,6 +426,7 @@ proof fn gate_is_planned(
       prove carried_after(plan.start, plan.steps, plan.steps.size, stripe, at)
           == earlier + gate_carried(before.rows(), is_swapped, gate, stripe, at) by {
         unfold carried_after(plan.start, plan.steps, plan.steps.size, stripe, at) 2
+        cases gate
       }
     }
   }
@@ -572,6 +574,9 @@ proof fn step_is_followed(
     step_in_stripe(plan.start, plan.steps, at, row, stripe, plan.width())
     prove old_cells[row] == cell_after(plan.start, plan.steps, at, row, stripe)
       and old_flips[row] == Int(flips_in(plan.start, plan.steps, at, row, stripe))
+
+    // The new flip is the sum of these three.
+    cases old_flips[row] == 0, old_flips[factor] == 0, old_cells[row].flips(old_cells[factor])
   }
 }
 
