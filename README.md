@@ -120,6 +120,8 @@ These are stated without the model, so they check it too.
 - A build doesn't use these proofs, so it still checks many indexes at run time, and `stet add`
   still counts about 125 guards that could panic, and one loop that may not end. `stet prove` rules
   those out.
+- If your own claims rely on these, your release proves them again, for your coins. That takes about
+  two minutes the first time.
 
 ## What's only tested
 That the model is quantum mechanics is only tested, beyond the facts above. So is which error a
