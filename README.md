@@ -81,7 +81,8 @@ bench/experiments/main.stet runs four whole experiments, and peaks at 175 MiB.
 These hold for any number of qubits and any circuit, whether or not collapses are waiting.
 - Measuring a qubit twice in succession gives the same answer, and `peek` then gives it too.
 - If `peek` says that an outcome is certain, `measure` returns it, flips no coin and changes nothing.
-  Otherwise it flips the coin once, and returns what that gave.
+  Otherwise it flips the coin once, and returns what that gave, or passes on its failure. A refused
+  measurement flips no coin.
 - Running gates and then undoing them restores the same rows, signs included, and so an equal state.
 - A gate or a qubit is refused exactly when it's invalid. A call that fails, even for a circuit's
   last gate or because the coin failed, leaves the state as it was.

@@ -14,29 +14,32 @@ pub fn measure_twice(edit state: State, qubit: Int, coins: (Bit, Bit)) -> (Bit, 
   (first, state.measure(qubit, () => coins.1))
 }
 
+pub data BrokenCoin {}
+
 // The coin is flipped once if the outcome is undetermined, and then it decides. Otherwise it's left
-// alone.
-pub fn count_flips(edit state: State, qubit: Int, coin: Bit) -> Int {
-  claim if succeeds { result == Int((old state).peek(qubit) is none) }
-  claim if succeeds and result == 1 { state.peek(qubit) == coin }
+// alone, even by a call that's refused. With none, the coin fails, and isn't tried again.
+pub fn count_flips(edit state: State, qubit: Int, coin: Bit?) -> Int {
+  claim result == Int(is_undetermined(old state, qubit))
+  claim if result == 1 { state.peek(qubit) == coin }
 
   var flips = 0
   _ = state.measure(qubit, () => {
     flips += 1
-    coin
-  })
+    coin else fail BrokenCoin {}
+  }) catch _ {}
 
   flips
 }
 
-pub data BrokenCoin {}
-
-// A measurement is proved for the coins that this package gives it, so here is one that fails.
+// A coin's failure reaches the caller as it is, and changes nothing.
 pub fn measure_with_broken_coin(edit state: State, qubit: Int) -> Bit {
+  claim (fails BrokenCoin {}) == is_undetermined(old state, qubit)
   claim identical(state, old state)
 
   state.measure(qubit, () => fail BrokenCoin {})
 }
+
+spec fn is_undetermined(state: State, qubit: Int) -> Bool { state.peek(qubit) returns none }
 
 // Measuring one qubit never disturbs an outcome that was certain.
 pub fn measure_beside(edit state: State, measured: Int, coin: Bit, qubit: Int) -> (Bit?, Bit?) {

@@ -14,7 +14,12 @@ fn expect_rules(edit state: State, edit rng: random.Rng) {
     expect measure_with_broken_coin(edit state, qubit) == certain
   }
 
-  expect count_flips(edit state, qubit, rng.below(2)) == Int(certain is none)
+  for coin in [none, Bit.of(rng.below(2))] {
+    for missing in [-1, Int(qubit_count)] { expect count_flips(edit state, missing, coin) == 0 }
+    expect count_flips(edit state, qubit, coin) == Int(certain is none)
+    expect state.peek(qubit) == (certain else coin)
+  }
+
   expect run_and_undo(edit state, [:hadamard(0), :phase(qubit_count)]) fails :no_such_qubit(_)
   expect run_and_undo(edit state, random_circuit(qubit_count, 30, edit rng))
 }
