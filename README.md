@@ -86,6 +86,8 @@ These hold for any number of qubits and any circuit, whether or not collapses ar
 - Running gates and then undoing them restores the same rows, signs included, and so an equal state.
 - A gate or a qubit is refused exactly when it's invalid. A call that fails, even for a circuit's
   last gate or because the coin failed, leaves the state as it was.
+- A refusal's error names a qubit that's at fault, and says truly why. For a circuit, it's about the
+  first bad gate as written.
 - Every call ends, and none can panic, unless memory runs out.
 
 model.stet describes a state as a plain list of operators, with no stripes, tables or waiting. Both
@@ -125,8 +127,7 @@ These are stated without the model, so they check it too.
   two minutes the first time.
 
 ## What's only tested
-That the model is quantum mechanics is only tested, beyond the facts above. So is which error a
-refused call reports, such as the first of two bad gates. The tests compare:
+That the model is quantum mechanics is only tested, beyond the facts above. The tests compare:
 - each gate and measurement, `peek`, `stabilizers()` and `==` with a full list of exact amplitudes,
   on up to 5 qubits
 - measurements and stabilizers with Aaronson and Gottesman's algorithm, written a bit at a time, on

@@ -33,6 +33,13 @@ pub spec fn Gate.fits(self, qubit_count: Int) -> Bool {
   }
 }
 
+spec fn Gate.names(self, qubit: Int) -> Bool {
+  match self {
+    :hadamard(named) | :phase(named) | :inverse_phase(named) => qubit == named
+    :cnot(control, target) => qubit == control or qubit == target
+  }
+}
+
 pub type QubitError = no_such_qubit(Int) | controls_itself(Int)
 
 QubitError is Shown {
@@ -42,6 +49,19 @@ QubitError is Shown {
       :controls_itself(qubit) => "qubit {qubit} can't be both the control and the target"
     }
   }
+}
+
+// Whether the error is true of the gate, on a state of that many qubits.
+pub spec fn QubitError.describes(self, gate: Gate, qubit_count: Int) -> Bool {
+  match self {
+    :no_such_qubit(qubit) => gate.names(qubit) and not 0 <= qubit < qubit_count
+    :controls_itself(qubit) => gate == :cnot(qubit, qubit)
+  }
+}
+
+pub spec fn QubitError.describes_first_bad(self, circuit: [Gate], qubit_count: Int) -> Bool {
+  circuit.find_where(gate => not gate.fits(qubit_count)) is some(first)
+    and @describes(circuit[first], qubit_count)
 }
 
 // The joint state of some qubits. For n of them it takes about n²/2 bytes.
@@ -83,6 +103,7 @@ pub fn State.qubit_count(self) -> Size {
 
 pub inline fn State.apply(edit self, gate: Gate) fails QubitError {
   claim succeeds == gate.fits((old self).qubit_count())
+  claim if fails error { error.describes(gate, @qubit_count()) }
   claim if fails {
     identical(self, old self)
   } else {
@@ -114,6 +135,7 @@ inline fn apply_small(edit rows: Small, gate: Gate) {
 // Applies the gates in order. If any of them is refused, none is applied.
 pub inline fn State.run(edit self, circuit: [Gate]) fails QubitError {
   claim succeeds == every gate in circuit { gate.fits((old self).qubit_count()) }
+  claim if fails error { error.describes_first_bad(circuit, @qubit_count()) }
   claim if fails { identical(self, old self) }
   claim if succeeds { @follows_gates(old self, circuit, circuit.size) }
   claim @qubit_count() == (old self).qubit_count()
@@ -133,6 +155,7 @@ pub inline fn State.run(edit self, circuit: [Gate]) fails QubitError {
 // Runs the circuit backward, with each gate inverted. If any gate is refused, none is applied.
 pub inline fn State.undo(edit self, circuit: [Gate]) fails QubitError {
   claim succeeds == every gate in circuit { gate.fits((old self).qubit_count()) }
+  claim if fails error { error.describes_first_bad(circuit, @qubit_count()) }
   claim if fails { identical(self, old self) }
   claim if succeeds {
     @model() == model.after_inverses((old self).model(), circuit, circuit.size)
@@ -156,6 +179,7 @@ pub inline fn State.undo(edit self, circuit: [Gate]) fails QubitError {
 // is the only other possibility. It doesn't disturb the state.
 pub inline fn State.peek(self, qubit: Int) -> Bit? fails QubitError {
   claim succeeds == (0 <= qubit < @qubit_count())
+  claim if fails error { error == :no_such_qubit(qubit) }
   claim if succeeds { result == model.outcome_of(@model(), qubit) }
 
   @check_qubit(qubit)
@@ -170,6 +194,7 @@ pub inline fn State.peek(self, qubit: Int) -> Bit? fails QubitError {
 // fails, the state is unchanged.
 pub inline fn State.measure<E>(edit self, qubit: Int, flip_coin: fn() -> Bit fails E) -> Bit
     fails QubitError | E {
+  claim if not 0 <= qubit < (old self).qubit_count() { fails :no_such_qubit(qubit) }
   claim if fails { identical(self, old self) }
   claim if succeeds {
     @peek(qubit) == result and model.outcome_of(@model(), qubit) == result
@@ -214,6 +239,7 @@ inline fn State.check_qubit(self, qubit: Int) fails QubitError {
 
 inline fn State.check_circuit(self, circuit: [Gate]) fails QubitError {
   claim succeeds == every gate in circuit { gate.fits(@qubit_count()) }
+  claim if fails error { error.describes_first_bad(circuit, @qubit_count()) }
 
   for gate in circuit { @check_gate(gate) }
 }
