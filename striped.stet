@@ -41,8 +41,11 @@ type Stripe = List<Cell>
 // those are never skipped.
 type Reach = u64
 
-// A row's number fits in a u32. No machine has the 2^61 bytes that this many would take.
+// A row's number fits in a u32.
 const max_qubits = 1 << 31
+
+// `never panics` doesn't count `out_of_memory()`, so the limit has to be past any machine's memory.
+claim max_qubits * max_qubits / 2 >= 1 << 61
 
 // Qubit q has the rows 2q and 2q + 1. Its X row is the first of them, unless they're swapped.
 pub type Striped {

@@ -372,6 +372,17 @@ proof fn elimination_ends(table: Striped, row: Int, used: [u32], turns: Turns, r
   model.settled_is_certain(pending, start, product_of(pending, used, used.size))
 }
 
+// No two pending collapses have the same pivot.
+proof fn pending_are_few(table: Striped) {
+  require table.is_valid()
+
+  claim table.pending.size <= table.qubit_count()
+
+  prove are_indexed(table.pending, table.pending_at)
+
+  pigeonhole_in_range(table.pending, collapse => collapse.pivot, 0, table.qubit_count())
+}
+
 proof fn collapse_is_added(table: Striped, before: Striped, collapse: Collapse) {
   require before.is_valid(),
     before.can_add(collapse),

@@ -251,7 +251,8 @@ fn Striped.add_collapse(edit self, take collapse: Collapse) {
   claim model.keeps_certainties(@model(), (old self).model(), collapse.row / 2)
 
   spec added = collapse
-  @pending_at[collapse.pivot] = u32.of(@pending.size) else out_of_memory()
+  proof pending_are_few(self)
+  @pending_at[collapse.pivot] = u32(@pending.size)
   @pending.push(collapse)
   @known_phases = none
   proof collapse_is_added(self, old self, added)
