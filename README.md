@@ -112,6 +112,7 @@ These are stated without the model, so they check it too.
   measuring the control decides it.
 - Measuring one qubit never disturbs an outcome that was certain.
 - States that differ in any qubit's outcome are unequal.
+- S S, which changes only signs, leaves an equal state exactly when its qubit's outcome is certain.
 
 ### Where the proofs stop
 - The claims to read are in stabilizer.stet and proved.stet, with the definitions in model.stet and

@@ -72,7 +72,7 @@ pub fn run_and_undo(edit state: State, circuit: [Gate]) -> Bool {
   state == start
 }
 
-// The next six are facts of physics. Their claims don't mention the model, so they check its
+// The next seven are facts of physics. Their claims don't mention the model, so they check its
 // definitions too.
 
 // A new state's qubits are all certain to be 0.
@@ -174,6 +174,20 @@ pub fn compare_and_peek(a: State, b: State, qubit: Int) -> (Bool, Bit?, Bit?) {
   }
 
   (is_equal, a.peek(qubit), b.peek(qubit))
+}
+
+// S S is a Z gate, which changes only signs, and no qubit's outcome. It makes a different state
+// exactly when its qubit is undetermined.
+pub fn compare_around_z(edit state: State, qubit: Int) -> Bool {
+  claim succeeds == (0 <= qubit < (old state).qubit_count())
+  claim if succeeds { result == not is_undetermined(old state, qubit) }
+
+  start = state
+  state.apply(:phase(qubit))
+  state.apply(:phase(qubit))
+  proof stabilizer.model_is_tableau(start)
+  proof model.z_gate_shows(start.model(), qubit)
+  state == start
 }
 
 pub type Call =

@@ -39,6 +39,9 @@ fn expect_physics(edit state: State, edit rng: random.Rng) {
   expect compare_and_peek(before, state, target) == (false, start, 1 - start)
   expect peek_around_gate(edit state, :hadamard(control), control).1 is none
 
+  expect compare_around_z(edit state, target)
+  expect not compare_around_z(edit state, control)
+
   var joined = copy state
   expect peek_around_cnot(edit joined, control, target) == (none, 1 - start, none)
   coin = rng.below(2)

@@ -78,6 +78,62 @@ pub proof fn same_states_have_same_outcome(a: [Pauli], b: [Pauli], qubit: Int) {
   }
 }
 
+proof fn sign_moves_out(rows: [Pauli], row: Int, picks: [Bool], to: Int, width: Int) {
+  require have_width(rows, width), 0 <= row < rows.size, 0 <= to <= rows.size
+  decreases to
+
+  spec after = rows.with_item_at(row, rows[row].turned(2))
+
+  claim chosen(after, picks, 0, to, width) == chosen(rows, picks, 0, to, width)
+    .turned(if row < to and is_picked(picks, row) { 2 } else { 0 })
+
+  if to > 0 {
+    sign_moves_out(rows, row, picks, to - 1, width)
+    turn_moves_out(chosen(rows, picks, 0, to - 1, width), rows[to - 1], 2)
+  }
+}
+
+// S S negates the observables that have an X on the qubit. One of those is certain exactly when the
+// qubit's own Z isn't.
+pub proof fn z_gate_shows(rows: [Pauli], qubit: Int) {
+  require is_tableau(rows), rows.size <= 1 << 48, 0 <= qubit < rows.size / 2
+
+  spec after = after_gate(after_gate(rows, :phase(qubit)), :phase(qubit))
+
+  claim is_same_state(after, rows) == (outcome_of(rows, qubit) is not none)
+
+  (x, z, width) = (rows[2 * qubit], rows[2 * qubit + 1], width_for(rows.size / 2))
+  tableau_has_width(rows)
+  tableau_rows(rows, 2 * qubit, 2 * qubit + 1)
+  prove after == rows.with_item_at(2 * qubit, x.turned(2)) by {
+    turn_moves_out(x.times(z), z, 3)
+    second_product_cancels(x, z, width)
+    prove after[2 * qubit] == x.turned(2)
+  }
+
+  xs_by_column(z)
+  if z.has_no_xs() {
+    prove every observable: List<Bool> {
+      read_alike(image(after, observable), image(rows, observable))
+    } by {
+      sign_moves_out(rows, 2 * qubit, observable, rows.size, width)
+      image_anticommutes(rows, observable, 2 * qubit + 1)
+      no_xs_flip_nothing(image(rows, observable), z)
+      if image(rows, observable).has_no_xs() { no_xs_flip_nothing(z, image(rows, observable)) }
+    }
+  } else {
+    prove every column in 0..cell_width * width {
+      not z.has_x(column) or not is_same_state(after, rows)
+    } by {
+      picks = stabilizer(rows, column)
+      stabilizer_picks(rows, column)
+      stabilizer_is_certain(rows, column)
+      sign_moves_out(rows, 2 * qubit, picks, rows.size, width)
+      if is_same_state(after, rows) { same_states_read_alike(after, rows, picks) }
+    }
+  }
+}
+
 // The observable ZZ on two qubits.
 spec fn both_zs(first: Int, second: Int, row_count: Int) -> [Bool] {
   range_list(0, row_count).map(at => at == 2 * first + 1 or at == 2 * second + 1)
