@@ -6,6 +6,15 @@
   tableau of the circuit's inverse, and a row's sign is stored as a power of i. That makes gates and
   certain measurements work on 64 qubits at a time too. No answer depends on it, and callers who ask
   for the stabilizers get the textbook's rows, with a plain + or -.
+- **Should a certain measurement always be quick?** We have it change nothing, so it may take a row
+  product for each collapse that's waiting, until the next gate. If 1,111 of 10,000 qubits have been
+  measured, and the rest each hold their parity, reading them all takes 170 ms, against 0.5 ms after
+  any gate. `measure` could apply the collapses instead, but it would then only promise an equal
+  state, and `peek` would stay slow.
+- **Should `State.new` refuse a state that won't fit in memory?** We set no limit, and memory is only
+  taken as it's used. So a million qubits can be made and lightly used in 400 MB, but a copy or a
+  long circuit then needs 500 GB, and the system may kill the program. The alternative is a limit
+  that the caller can raise.
 
 ## Rules that must always hold
 1. My circuit gives the results that quantum mechanics predicts, with five qubits or five thousand.

@@ -48,13 +48,15 @@ takes three xors and a mask for each 64 qubits, and then one bit count for its s
 tableau is kept for the circuit's inverse, so that a gate is at most two such products.
 - Up to 16 qubits fit in a tableau that allocates nothing (small.stet).
 - A larger one is stored in stripes of 512 columns (striped.stet). Sparse rows skip most stripes.
-- An undetermined measurement answers at once, but its collapse waits for the next gate, so that
-  hundreds can share one pass over the table (striped/measuring.stet).
+- An undetermined measurement answers at once. From 128 qubits, its collapse may wait for the next
+  gate, so that hundreds can share one pass over the table (striped/measuring.stet).
 - Those passes and `==` multiply by 64 rows at a time, from tables of their sums (products.stet).
 
 Large circuits, collapses and comparisons use all of the cores. So it's fastest to give `run` a whole
-circuit, and to take measurements together. While collapses wait, `peek` and `measure` may take a row
-product for each, and `==` and `stabilizers()` need memory for a copy of the state.
+circuit, and to take measurements together: on 10,000 scrambled qubits, an undetermined one between
+gates takes about 1 ms. While collapses wait, `peek` and `measure` may take a row product for each,
+even if the outcome is certain, and `==` and `stabilizers()` need memory for a copy of each state
+whose collapses are waiting.
 
 These times are from bench/main.stet, on thoroughly scrambled states and four cores with AVX-512.
 
@@ -120,7 +122,10 @@ These are stated without the model, so they check it too.
 - `measure` is proved for the coins that proved.stet gives it, which return either bit, count their
   calls or fail. A coin of yours that panics or never returns is outside the proof.
 - The proofs take Stet's standard library at its word, including that parallel work has a plain
-  loop's result. They say nothing of time or memory.
+  loop's result. They say nothing of time or memory, and nor do the tests, so only the benchmarks
+  would notice a product that stopped taking 64 qubits at a time.
+- `State.new` stops the program as out of memory if it's asked for more than 2³¹ qubits, which would
+  take over 2⁶¹ bytes. Your release lists that stop under "Risks".
 - A build doesn't use these proofs, so it still checks many indexes at run time, and `stet add`
   still counts about 125 guards that could panic, and one loop that may not end. `stet prove` rules
   those out.
@@ -128,7 +133,9 @@ These are stated without the model, so they check it too.
   two minutes the first time.
 
 ## What's only tested
-That the model is quantum mechanics is only tested, beyond the facts above. The tests compare:
+That the model is quantum mechanics is only tested, beyond the facts above. For example, those would
+all hold if S and its inverse were exchanged, which shows only in the signs of the Ys that
+`stabilizers()` lists. The tests compare:
 - each gate and measurement, `peek`, `stabilizers()` and `==` with a full list of exact amplitudes,
   on up to 5 qubits
 - measurements and stabilizers with Aaronson and Gottesman's algorithm, written a bit at a time, on
@@ -140,3 +147,5 @@ That the model is quantum mechanics is only tested, beyond the facts above. The 
 - long circuits, measurements, stabilizers and `==` on 33,281 qubits, which is past the 64 stripes
   that a row can skip, with a state of just the qubits that they use
 - the four experiments' answers with those that the plain tableau gave
+
+A script also adds the package to a new program, and releases and runs the example above.

@@ -340,6 +340,7 @@ inline fn multiply_groups(
     invariant are_summed(cells, old cells, first, takers, factors, 0, 64 * word)
 
     spec before = cells
+    groups.prefetch(word + 1)
     flipped = if has_xs {
       multiply_group(edit cells, first, word, group, takers, factors, xs, zs, with_xs: true)
     } else {
