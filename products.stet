@@ -339,7 +339,6 @@ inline fn multiply_groups(
   for word, group in groups {
     invariant are_summed(cells, old cells, first, takers, factors, 0, 64 * word)
 
-    spec before = cells
     groups.prefetch(word + 1)
     flipped = if has_xs {
       multiply_group(edit cells, first, word, group, takers, factors, xs, zs, with_xs: true)
@@ -347,8 +346,6 @@ inline fn multiply_groups(
       multiply_group(edit cells, first, word, group, takers, factors, xs, zs, with_xs: false)
     }
 
-    proof group_is_done(cells, before, old cells, flipped, first, takers, factors, word)
-    prove (flips[word] ^ flipped) ^ (old flips)[word] == flipped
     flips[word] ^= flipped
   }
 
@@ -404,7 +401,6 @@ inline fn multiply_group(
     if with_xs {
       cells.prefetch(row + rows_prefetched)
       var swaps = no_bits
-      proof cell.no_bits_are_set()
       cells[row].multiply(
         look_up(xs, zs, group.of_row[bit], factors, takers, 64 * word + bit),
         edit swaps,

@@ -215,22 +215,6 @@ spec fn after_some(rows: [Pauli], circuit: [Gate], direction: Direction, count: 
   }
 }
 
-proof fn next_gate(
-  rows: [Pauli],
-  circuit: [Gate],
-  direction: Direction,
-  at: Size,
-  qubit_count: Int,
-) {
-  require at < circuit.size <= 1 << 48, all_fit(circuit, qubit_count)
-
-  spec gate = gate_at(circuit, direction, at)
-
-  claim gate.fits(qubit_count)
-  claim after_some(rows, circuit, direction, at + 1)
-    == model.after_gate(after_some(rows, circuit, direction, at), gate)
-}
-
 // What an action adds to the known phase of one of a stripe's stabilizers.
 spec fn carried_turns(action: Action, x_row: Cell, z_row: Cell, at: Int) -> Int {
   if not cell.has(z_row.x, at) { return 0 }

@@ -148,7 +148,6 @@ proof fn hadamard_carries(rows: [Pauli], qubit: Int, column: Int) {
   claim stabilizer_phase(after, column)
     == (stabilizer_phase(rows, column) + gate_turns(rows, :hadamard(qubit), column)) % 4
 
-  gate_keeps_tableau(rows, :hadamard(qubit))
   qubit_splits_off(after, rows, qubit, column)
   last_factors_anticommute(
     image(rows, without_qubit(stabilizer(rows, column), qubit)),

@@ -378,8 +378,6 @@ proof fn pending_are_few(table: Striped) {
 
   claim table.pending.size <= table.qubit_count()
 
-  prove are_indexed(table.pending, table.pending_at)
-
   pigeonhole_in_range(table.pending, collapse => collapse.pivot, 0, table.qubit_count())
 }
 

@@ -219,7 +219,6 @@ pub proof fn lone_cell_flips(bits: Cell, place: Int, width: Int, other: Pauli) {
   claim flips(other.cells, lone.cells) == other.cells[place].flips(bits)
 
   quiet_cells_flip_nothing(lone.cells, other.cells, 0, place)
-  quiet_cells_flip_nothing(lone.cells, other.cells, place + 1, width)
   quiet_cells_flip_nothing(other.cells, lone.cells, 0, place)
   quiet_cells_flip_nothing(other.cells, lone.cells, place + 1, width)
 }
@@ -345,12 +344,10 @@ proof fn cnot_keeps_tableau(rows: [Pauli], control: Int, target: Int) {
     tableau_rows(rows, xt, j)
     tableau_rows(rows, zc, j)
     tableau_rows(rows, xt, zc)
-    tableau_rows(rows, xc, zc)
     product_anticommutes(rows[xc], rows[xt], rows[i])
     product_anticommutes(rows[xc], rows[xt], after[j])
     product_anticommutes(rows[zt], rows[zc], rows[i])
     product_anticommutes(rows[zt], rows[zc], after[j])
-    product_anticommutes(rows[xc], rows[xt], rows[zt])
     product_anticommutes(rows[xc], rows[xt], rows[zc])
     product_anticommutes(rows[zt], rows[zc], rows[xt])
   }

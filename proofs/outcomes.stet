@@ -87,10 +87,7 @@ proof fn sign_moves_out(rows: [Pauli], row: Int, picks: [Bool], to: Int, width: 
   claim chosen(after, picks, 0, to, width) == chosen(rows, picks, 0, to, width)
     .turned(if row < to and is_picked(picks, row) { 2 } else { 0 })
 
-  if to > 0 {
-    sign_moves_out(rows, row, picks, to - 1, width)
-    turn_moves_out(chosen(rows, picks, 0, to - 1, width), rows[to - 1], 2)
-  }
+  if to > 0 { sign_moves_out(rows, row, picks, to - 1, width) }
 }
 
 // S S negates the observables that have an X on the qubit. One of those is certain exactly when the

@@ -98,7 +98,6 @@ pub proof fn measured_anticommutes(pending: Pending, at: Int, row: Int) {
   claim anticommute(pending.measured[at], pending.rows[row]) == (row == 2 * pending.qubits[at])
   claim pending.measured[at].fits(pending.rows.size / 2) and pending.measured[at].is_hermitian()
 
-  pending_shape(pending)
   collapse_facts(pending, at, at)
   tableau_rows(pending.rows, 2 * pending.qubits[at] + 1, row)
 }
@@ -115,7 +114,6 @@ pub proof fn measured_commute(pending: Pending) {
     pending.measured[at].fits(pending.rows.size / 2) and pending.measured[at].is_hermitian()
   } by {
     collapse_facts(pending, at, at)
-    measured_anticommutes(pending, at, 0)
   }
 }
 
@@ -221,7 +219,6 @@ pub proof fn measured_is_spanned(pending: Pending, at: Int) {
   picks = only(at, pending.count())
   none_picked(pending.measured, picks, 0, 0, at, pending.width())
   identity_is_neutral(pending.measured[at], pending.width())
-  prove chosen(pending.measured, picks, 0, at + 1, pending.width()) == pending.measured[at]
   choice_is_spanned(pending, picks, at + 1)
 }
 
@@ -831,17 +828,12 @@ proof fn new_factor_is_spanned(
   pending_shape(before)
   tableau_rows(before.rows, 2 * qubit + 1, 2 * qubit)
   open_pivot_is_inside(before, qubit, pivot, product)
-  turn_moves_out(row, product, 2 * outcome)
   prove factor.starts_at(pivot)
   prove every at in 0..count {
     not anticommute(before.measured[at], row)
       and not anticommute(before.measured[at], before.rows[2 * qubit])
       and after.parts(factor)[at] == before.parts(product)[at]
   } by {
-    measured_anticommutes(before, at, 2 * qubit + 1)
-    measured_anticommutes(before, at, 2 * qubit)
-    part_is_anticommuting(before, product, at)
-    tableau_rows(before.rows, 2 * qubit + 1, 2 * before.qubits[at])
     product_anticommutes(measured, product, before.rows[2 * before.qubits[at]])
   }
 
@@ -856,7 +848,6 @@ proof fn new_factor_is_spanned(
     width,
   )
   product_anticommutes(measured, product, before.rows[2 * qubit])
-  prove after.parts(factor)[count]
   same_choice(
     before.measured,
     before.parts(product),
@@ -867,7 +858,6 @@ proof fn new_factor_is_spanned(
     0,
     width,
   )
-  prove chosen(after.measured, after.parts(factor), 0, count, width) == product
   products_commute(measured, product)
   prove after.spans(factor, count + 1)
 }

@@ -808,10 +808,6 @@ proof fn tables_grow(
     every digit in 0..two_to(at + 1 - factors_per_table * table) {
       entry_in(xs, zs, table * table_size + digit) == digit_sum(factors, table, digit)
     }
-  } by {
-    if table == own and digit >= known {
-      cell.sums_commute(digit_sum(factors, table, digit - known), factors[at])
-    }
   }
 }
 
@@ -1013,24 +1009,6 @@ proof fn row_is_summed(
   claim are_flipped(flipped, old_cells, first, takers, factors, from, bit + 1)
 
   prove cell_at(before, first + (from + bit)) == cell_at(old_cells, first + (from + bit))
-}
-
-proof fn group_is_done(
-  cells: [Cell],
-  before: [Cell],
-  old_cells: [Cell],
-  flipped: u64,
-  first: Int,
-  takers: [Bits],
-  factors: [Cell],
-  word: Int,
-) {
-  require 0 <= word < lanes, are_summed(before, old_cells, first, takers, factors, 0, 64 * word)
-  require are_summed(cells, before, first, takers, factors, 64 * word, 64 * word + 64)
-  require are_flipped(flipped, before, first, takers, factors, 64 * word, 64)
-
-  claim are_summed(cells, old_cells, first, takers, factors, 0, 64 * word + 64)
-  claim are_flipped(flipped, old_cells, first, takers, factors, 64 * word, 64)
 }
 
 proof fn groups_are_done(

@@ -407,22 +407,6 @@ proof fn pass_is_sound(pass: Pass, order: [Size]) {
   }
 }
 
-proof fn pass_has_sizes(pass: Pass) {
-  require pass.is_sound()
-
-  claim pass.table.is_valid()
-    and pass.table.are_words(pass.words)
-    and pass.job().is_sound()
-    and pass.takers.size == pass.job().band_count()
-  claim every turns in pass.table.turns { turns < 4 }
-}
-
-proof fn pass_has_batch(pass: Pass, at: Int) {
-  require pass.is_sound(), 0 <= at < pass.batches.size
-
-  claim pass.table.is_batch(pass.batches[at], pass.takers) and pass.job().has_batch(at)
-}
-
 spec fn Pass.has_tile(self, row_count: Int, band_count: Int, first: Int, stripe: Int) -> Bool {
   stripe < @table.stripes.size
     and first + band_count <= @takers.size

@@ -255,7 +255,6 @@ proof fn step_keeps_plan_sound(
   } by {
     factor = plan.steps[at].factor
     later_flips_are_ignored(plan.start, plan.steps, before.steps, at, factor, stripe)
-    later_flips_are_ignored(plan.start, plan.steps, before.steps, at, factor, stripe + 1)
     prove reaches_to(plan.reaches[at], stripe)
       or is_idle(plan.start, before.steps, at, factor, stripe)
   }
@@ -403,9 +402,7 @@ proof fn gate_is_planned(
   claim model.is_tableau(after) and will_be_known(known_phases, plan, after)
 
   later_steps_are_ignored(plan.start, plan.steps, before.steps, count)
-  prove plan.rows() == after_actions(before.rows(), is_swapped, gate) by {
-    unfold after_steps(plan.start, plan.steps, plan.steps.size) 2
-  }
+  prove plan.rows() == after_actions(before.rows(), is_swapped, gate)
 
   actions_make_gate(before.rows(), is_swapped, gate)
   model.gate_keeps_tableau(ordered, gate)
@@ -426,7 +423,6 @@ proof fn gate_is_planned(
       prove carried_after(plan.start, plan.steps, plan.steps.size, stripe, at)
           == earlier + gate_carried(before.rows(), is_swapped, gate, stripe, at) by {
         unfold carried_after(plan.start, plan.steps, plan.steps.size, stripe, at) 2
-        cases gate
       }
     }
   }
@@ -562,9 +558,6 @@ proof fn step_is_followed(
   claim is_followed(cells, flips, stripe, plan, at + 1)
 
   factor = plan.steps[at].factor
-  prove cells.size == old_cells.size
-    and flips.size == cells.size
-    and plan.steps[at].fits(cells.size)
   prove old_cells[factor] == cell_after(plan.start, plan.steps, at, factor, stripe)
     and old_flips[factor] == Int(flips_in(plan.start, plan.steps, at, factor, stripe))
   prove every row in 0..cells.size {
@@ -667,11 +660,8 @@ proof fn plan_is_carried_out(table: Striped, before: Striped, plan: Plan, flips:
   width = table.stripes.size
   prove are_covered(plan.rows(), table.reaches, width)
   prove every row in 0..table.turns.size { table.stored()[row] == plan.rows()[row] } by {
-    prove is_row_tracked(plan, row, before.turns[row], before.reaches[row], width)
     prove every stripe in 0..width {
       table.stored()[row].cells[stripe] == plan.rows()[row].cells[stripe]
-    } by {
-      prove is_followed(table.stripes[stripe], flips[stripe], stripe, plan, plan.steps.size)
     }
   }
 }

@@ -13,9 +13,6 @@ spec fn is_product(product: Row, left: Row, right: Row) -> Bool {
 proof fn sign_is_linear(a: u32, b: u32, other: u32) {
   claim flips_sign(a ^ b, other) == (flips_sign(a, other) != flips_sign(b, other))
   claim flips_sign(other, a ^ b) == (flips_sign(other, a) != flips_sign(other, b))
-
-  prove (other >> capacity) & (a ^ b)
-    == ((other >> capacity) & a) ^ ((other >> capacity) & b) by bits
 }
 
 proof fn product_anticommutes(product: Row, left: Row, right: Row) {

@@ -26,15 +26,6 @@ proof fn xs_are_modeled(row: Row) { claim row.model().has_no_xs() == not row.has
 proof fn column_is_modeled(row: Row, column: Int) {
   claim row.model().has_x(column) == (0 <= column < capacity and row.has(x_on(column)))
   claim row.model().has_z(column) == (0 <= column < capacity and row.has(z_on(column)))
-
-  if 0 <= column < cell.cell_width { halves_have(row.bits, column % 64) }
-}
-
-proof fn halves_have(bits: u32, at: Int) {
-  require 0 <= at < 64
-
-  claim has_bit(u64(bits & x_mask), at) == (at < capacity and (bits & x_on(at)) != 0) by bits
-  claim has_bit(u64(bits >> capacity), at) == (at < capacity and (bits & z_on(at)) != 0) by bits
 }
 
 proof fn singles_are_modeled(qubit: Qubit) {

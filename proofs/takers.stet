@@ -83,37 +83,10 @@ spec fn Striped.are_words(self, words: [PivotWord]) -> Bool {
     and every at in 0..words.size { @is_word(words[at], 64 * at) }
 }
 
-proof fn word_grows(
-  table: Striped,
-  word: PivotWord,
-  before: PivotWord,
-  column: Int,
-  bit: masks.Lane64,
-) {
-  require table.is_valid(),
-    table.is_word_up_to(before, column, bit),
-    column >= 0,
-    column + bit < table.qubit_count()
-  require if table.pending_at[column + bit] is some(collapse) {
-    word.mask == before.mask | (u64(1) << bit)
-      and word.pivots == before.pivots + [Pivot { collapse, bit }]
-  } else {
-    word == before
-  }
-
-  claim table.is_word_up_to(word, column, bit + 1)
-}
-
 proof fn next_pivot(table: Striped, word: PivotWord, column: Int, at: Int) {
   require table.is_word(word, column), 0 <= at < word.pivots.size
 
   claim table.is_next_pivot(word, column, at)
-}
-
-proof fn no_pivots_between(table: Striped, column: Int, from: Int, to: Int) {
-  require table.is_valid(), table.has_no_pivots(column, from, to)
-
-  claim every at in 0..table.pending.size { not column + from <= table.pivot(at) < column + to }
 }
 
 // The later pivots.
@@ -375,7 +348,6 @@ proof fn idle_word_is_read(
 
   claim table.are_read(found, band, lane, column + 64)
 
-  if word.mask == 0 { no_pivots_between(table, column, 0, 64) }
   prove every at in 0..found.size {
     every each in 0..lanes {
       table.is_lane_read(found[at][each], at, band, each, lane, column + 64)
@@ -488,9 +460,6 @@ proof fn clearing_starts(table: Striped, takers: [Bits], xs: [Bits], band: Int) 
   claim table.are_cleared(takers, band, 0)
 
   pending = table.waiting()
-  prove every at in 0..takers.size {
-    every row in table.rows_from(band)..band_size { not cell.has(takers[at], row) }
-  }
 
   prove every row in 0..band_size {
     is_row_cleared(pending, table.band_row(band, row), products.picks_of(takers, row), 0)
@@ -886,8 +855,6 @@ proof fn splitting_ends(table: Striped, takers: Takers, band: Int, end: Int) {
   claim table.are_takers(takers, band)
 
   pending = table.waiting()
-  band_row_fits(table, band, 0)
-  prove every at in 0..pending.count() { pending.pivots[at] < end }
 
   model.choice_is_spanned(pending, [], 0)
   prove every row in 0..band_size { table.is_taken(takers, band, row) } by {

@@ -51,6 +51,8 @@ fn Striped.block(self, block: Size) -> Block {
     if is_within(reach, stripe) {
       gathered = gather(cells, rows)
       signs.add_stripe(gathered)
+
+      // The crossings now count this stripe too.
       proof products.stripe_is_crossed(signs, before, gathered, factors, stripe, @stripes.size)
     } else {
       proof products.blank_stripes_are_crossed(signs, factors, stripe, stripe + 1, @stripes.size)

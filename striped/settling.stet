@@ -351,7 +351,6 @@ fn settle_band(
   }
 
   spec job = pass.job()
-  proof pass_has_sizes(pass)
   var phases = Phases {}
   for stripe, of_stripe in flips {
     spec before = phases
@@ -362,7 +361,6 @@ fn settle_band(
   for done, batch in pass.batches {
     invariant job.has_phases(phases, band, flips.size, done)
 
-    proof pass_has_batch(pass, done)
     phases.add_chosen(batch.bands[band], batch.signs)
   }
 

@@ -79,10 +79,7 @@ inline fn Striped.run_piece(
   plan.steps.clear()
   plan.reaches.clear()
   plan.start = proof_only(@stored())
-  for at in first..end {
-    proof next_gate(start, circuit, direction, at, @qubit_count())
-    @plan_gate(edit plan, gate_at(circuit, direction, at))
-  }
+  for at in first..end { @plan_gate(edit plan, gate_at(circuit, direction, at)) }
 
   plan.reaches.grow_to(plan.steps.size.round_up(64), 0)
   @carry_out(plan)

@@ -18,13 +18,10 @@ fn Striped.pivot_word(self, word: Size) -> PivotWord {
   for bit, pending in @pending_at.chunk_up_to(word, 64) {
     invariant @is_word_up_to(found, 64 * word, bit)
 
-    spec before = found
     if pending is some(collapse) {
       found.mask |= u64(1) << bit
       found.pivots.push(Pivot { collapse, bit })
     }
-
-    proof word_grows(self, found, before, 64 * word, bit)
   }
 
   found
@@ -153,6 +150,7 @@ inline fn pass_on(edit takers: [Bits], from: Size, others: [u32]) {
   rows = takers[from]
   if not has_any(rows) { return }
   for done, other in others {
+    // The others so far have been toggled, once for each time that they're listed.
     invariant is_passed_on(takers, old takers, from, others, done)
 
     cell.xor_into(edit takers[other], rows)
