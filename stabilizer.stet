@@ -3,6 +3,7 @@
 pub module
 
 import ./model { Pauli }
+import ./operators
 import ./small { Small }
 import ./striped { Striped }
 
@@ -63,6 +64,11 @@ pub spec fn QubitError.describes_first_bad(self, circuit: [Gate], qubit_count: I
   circuit.find_where(gate => not gate.fits(qubit_count)) is some(first)
     and @describes(circuit[first], qubit_count)
 }
+
+// A product of Xs, Ys and Zs with a sign, such as -XZZX. `Operator.parse` reads one.
+pub type Operator = operators.Operator
+pub type ParseError = operators.ParseError
+pub type ParseProblem = operators.ParseProblem
 
 // The joint state of some qubits. For n of them it takes about n²/2 bytes.
 pub type State { table: Table }

@@ -1,0 +1,101 @@
+// Reads products of Xs, Ys and Zs, such as "-XZZX" and "X3 Z4000", from text.
+
+import ./stabilizer { Bit }
+
+pub type Letter = x | y | z
+
+pub data Term { letter: Letter, qubit: Int }
+
+pub type Operator {
+  written: Text,  // It always has its sign.
+  internal readonly is_negative: Bool,
+  internal readonly letter_count: Size?,  // Only the full form has one.
+
+  // They're in the order written. Is have none, so that they cost nothing to use.
+  internal readonly terms: List<Term>,
+}
+
+pub Operator is Shown {
+  fn text(self) -> Text { @written }
+}
+
+// The text's first fault. Its position counts from 0, and is the text's size if it ended too soon.
+pub data ParseError { problem: ParseProblem, position: Size }
+
+pub table ParseProblem | message: Str {
+  empty                | "expected an operator"
+  expected_letter      | "expected I, X, Y or Z"
+  expected_term        | "expected X, Y or Z"
+  expected_number      | "expected a qubit's number"
+  expected_space       | "expected a space"
+  number_too_large     | "a qubit's number is too large"
+  repeated_qubit       | "a qubit is named for the second time"
+}
+
+pub ParseError is Shown {
+  fn text(self) -> Text { "{@problem.message} at position {@position}" }
+}
+
+// Reads an optional + or -, and then either a letter for every qubit, as in "-XZZXI", or terms with
+// single spaces between them, as in "-X3 Z4000 Y17".
+pub fn Operator.parse(text: Str) -> Operator fails ParseError {
+  if text.is_empty() { fail ParseError { problem: :empty, position: 0 } }
+
+  start = Int(text[0] is '+' | '-')
+  is_short = text.get(start + 1) is some(second) and second.is_digit()
+  terms = if is_short { read_short(text.bytes, start) } else { read_full(text.bytes, start) }
+  Operator {
+    written: if start == 0 { "+{text}" } else { text },
+    is_negative: text[0] == '-',
+    letter_count: if is_short { none } else { text.size - start },
+    terms,
+  }
+}
+
+table letter_of(byte: u8) -> Letter? {
+  'X'  => :x
+  'Y'  => :y
+  'Z'  => :z
+  else => none
+}
+
+fn read_full(text: [u8], start: Size) -> List<Term> fails ParseError {
+  var terms = List<Term>()
+  for position in start..text.size {
+    if text[position] == 'I' { continue }
+    letter = letter_of(text[position]) else fail ParseError { problem: :expected_letter, position }
+    terms.push(Term { letter, qubit: position - start })
+  }
+
+  terms
+}
+
+fn read_short(text: [u8], start: Size) -> List<Term> fails ParseError {
+  var terms = List<Term>(), named = Set<Int>(), position = start
+  loop {
+    (term, end) = read_term(text, position)
+    if not named.add(term.qubit) {
+      fail ParseError { problem: :repeated_qubit, position: position + 1 }
+    }
+
+    terms.push(term)
+    if end == text.size { return terms }
+    if text[end] != ' ' { fail ParseError { problem: :expected_space, position: end } }
+    position = end + 1
+  }
+}
+
+const digits = ascii_set("0123456789")
+
+// Returns the term that starts there, and where it ends.
+fn read_term(text: [u8], start: Size) -> (Term, Size) fails ParseError {
+  letter = (if start < text.size { letter_of(text[start]) } else { none })
+    else fail ParseError { problem: :expected_term, position: start }
+
+  position = start + 1
+  end = text.skip(position, digits)
+  if end == position { fail ParseError { problem: :expected_number, position } }
+  qubit = text[position..end].parse_digits(10)
+    else fail ParseError { problem: :number_too_large, position }
+  (Term { letter, qubit }, end)
+}
