@@ -1,8 +1,11 @@
 // Reads products of Xs, Ys and Zs, such as "-XZZX" and "X3 Z4000", from text.
 
-import ./stabilizer { Bit }
-
-pub type Letter = x | y | z
+// Each letter is i^turns X^has_x Z^has_z.
+pub table Letter | has_x: Bool | has_z: Bool | turns: u8 {
+  x              | true        | false       | 0
+  y              | true        | true        | 1
+  z              | false       | true        | 0
+}
 
 pub data Term { letter: Letter, qubit: Int }
 

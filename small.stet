@@ -1,6 +1,7 @@
 // The tableau of a few qubits, whose rows are one word each. It allocates nothing.
 import ./cell { Cell }
 import ./model { Pauli }
+import ./operators { Term }
 import ./stabilizer { Bit }
 
 part proofs/small
@@ -91,6 +92,17 @@ pub inline fn Small.certain_outcome(self, qubit: Qubit) -> Bit? {
   row = @rows[qubit].z
   proof xs_are_modeled(row)
   if row.has(x_mask) { none } else { row.phase() / 2 }
+}
+
+internal fn Small.operator_outcome(self, terms: [Term]) -> Bit? {
+  var product = Row { bits: 0 }
+  for term in terms {
+    if term.letter.has_x { product.multiply(@rows[term.qubit].x) }
+    if term.letter.has_z { product.multiply(@rows[term.qubit].z) }
+    product.turns +%= u32(term.letter.turns)
+  }
+
+  if product.has(x_mask) { none } else { product.phase() / 2 }
 }
 
 // Leaves the state that follows a measurement whose outcome wasn't certain.

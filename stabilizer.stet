@@ -70,6 +70,16 @@ pub type Operator = operators.Operator
 pub type ParseError = operators.ParseError
 pub type ParseProblem = operators.ParseProblem
 
+// An operator in the full form has to have a letter for each of the state's qubits.
+pub data WrongSize { letter_count: Size, qubit_count: Size }
+
+WrongSize is Shown {
+  fn text(self) -> Text {
+    letters = @letter_count.with_noun("letter", "letters")
+    "the operator has {letters} for {@qubit_count.with_noun("qubit", "qubits")}"
+  }
+}
+
 // The joint state of some qubits. For n of them it takes about n²/2 bytes.
 pub type State { table: Table }
   claim (@table is :small(_)) == (@qubit_count() <= small.capacity)
@@ -224,6 +234,22 @@ pub inline fn State.measure<E>(edit self, qubit: Int, flip_coin: fn() -> Bit fai
   }
 }
 
+// Returns 0 if the operator, with its sign, is certain to be +1, and 1 if it's certain to be -1.
+// Otherwise the two are equally likely, and it returns none. It doesn't disturb the state.
+pub fn State.peek_operator(self, operator: Operator) -> Bit? fails WrongSize | QubitError {
+  @check_operator(operator)
+  unsigned = match @table {
+    :small(rows) => rows.operator_outcome(operator.terms)
+    :large(rows) => rows.operator_outcome(operator.terms)
+  }
+
+  flip_if(try unsigned, operator.is_negative)
+}
+
+fn flip_if(bit: Bit, is_flipped: Bool) -> Bit {
+  if is_flipped { 1 - bit } else { bit }
+}
+
 // Returns as many operators as there are qubits, which together leave only this state unchanged.
 // Each is a sign and then a letter for each qubit, from qubit 0, as in "+XX" and "+ZZ". Equal
 // states can give different lists, so compare the states themselves.
@@ -259,6 +285,14 @@ inline fn State.check_gate(self, gate: Gate) fails QubitError {
       if control == target { fail :controls_itself(control) }
     }
   }
+}
+
+fn State.check_operator(self, operator: Operator) fails WrongSize | QubitError {
+  if operator.letter_count is some(letter_count) and letter_count != @qubit_count() {
+    fail WrongSize { letter_count, qubit_count: @qubit_count() }
+  }
+
+  for term in operator.terms { @check_qubit(term.qubit) }
 }
 
 // The tableau that the state stands for, as model.stet describes it.

@@ -16,12 +16,14 @@ import ./cell {
   no_bits, parity, skips_bits,
 }
 import ./model { Pauli }
+import ./operators { Term }
 import ./products { Choices, Job, Phases, Signs, band_size, max_factors }
 import ./stabilizer { Bit, Gate }
 
 part striped/gates
 part striped/images
 part striped/measuring
+part striped/operators
 part striped/settling
 part striped/sharing
 part striped/stabilizers
@@ -55,6 +57,7 @@ pub type Striped {
   is_swapped: List<Bool>,
   pending: List<Collapse> = [],
   pending_at: List<u32?>,  // For each column, the pending collapse whose pivot it is.
+  is_pending: List<Bool>,  // For each qubit, whether it has a pending collapse.
 
   // For each stripe, the phases of its unsigned stabilizers' images (stabilizers.stet). They take
   // cubic time to work out, but little to carry through gates. So they're kept until a collapse.
@@ -79,6 +82,7 @@ pub fn Striped.new(qubit_count: Size) -> Striped {
     reaches: List.filled_by(2 * qubit_count, row => reach_of(row / 2 / cell_width)),
     is_swapped: List.filled(qubit_count, false),
     pending_at: List.filled(qubit_count, none),
+    is_pending: List.filled(qubit_count, false),
     known_phases: List.filled(qubit_count.ceil_div(cell_width), Phases {}),
   }
 

@@ -6,6 +6,31 @@ spec fn Striped.is_z_row(self, row: Int) -> Bool {
   0 <= row < @turns.size and row == model.place_of(2 * (row / 2) + 1, @is_swapped)
 }
 
+spec fn Striped.subject_row(self, subject: Subject) -> Pauli {
+  match subject {
+    :stored(row) => row_in(@stripes, @turns, row)
+    :outside(factor) => factor.model()
+  }
+}
+
+spec fn Striped.subject_outcome(self, subject: Subject) -> Bit? {
+  @waiting().settled(@subject_row(subject)).outcome()
+}
+
+spec fn Striped.can_eliminate(self, subject: Subject) -> Bool {
+  match subject {
+    :stored(row) => @is_z_row(row)
+    :outside(factor) =>
+      covers(factor.reach, factor.cells) and is_compatible(factor.model(), @waiting())
+  }
+}
+
+// Whether the row commutes with all that was measured.
+spec fn is_compatible(row: Pauli, pending: model.Pending) -> Bool {
+  row.fits(pending.rows.size / 2)
+    and every at in 0..pending.measured.size { not model.anticommute(row, pending.measured[at]) }
+}
+
 spec fn are_below(listed: [u32], count: Int) -> Bool {
   every at in 0..listed.size { listed[at] < count }
 }
@@ -85,6 +110,27 @@ proof fn z_row_is_stored(table: Striped, row: Int) {
   claim pending.is_sound() and model.have_width(pending.factors, table.stripes.size)
 
   valid_table_is_ready(table)
+}
+
+proof fn subject_is_compatible(table: Striped, subject: Subject) {
+  require table.is_valid(), table.can_eliminate(subject)
+
+  spec pending = table.waiting()
+
+  claim is_compatible(table.subject_row(subject), pending) and pending.width() == table.stripes.size
+  claim pending.is_sound() and model.have_width(pending.factors, table.stripes.size)
+
+  valid_table_is_ready(table)
+  table_has_shape(table)
+  model.factors_commute(pending)
+  if subject is :stored(row) {
+    z_row_is_stored(table, row)
+    prove every at in 0..pending.count() {
+      not model.anticommute(table.stored()[row], pending.measured[at])
+    } by {
+      model.measured_anticommutes(pending, at, 2 * (row / 2) + 1)
+    }
+  }
 }
 
 proof fn z_row_is_read(table: Striped, qubit: Size) {
@@ -271,16 +317,16 @@ proof fn start_is_in_cell(row: Pauli, stripe: Int, offset: Int) {
 
 proof fn first_x_is_found(
   table: Striped,
-  row: Int,
+  subject: Subject,
   used: [u32],
   turns: Turns,
   reach: Reach,
   stripe: Int,
   offset: Int,
 ) {
-  require table.is_valid(), table.is_z_row(row), 0 <= stripe < table.stripes.size
+  require table.is_valid(), table.can_eliminate(subject), 0 <= stripe < table.stripes.size
 
-  spec (start, pending) = (table.stored()[row], table.waiting())
+  spec (start, pending) = (table.subject_row(subject), table.waiting())
   spec column = cell_width * stripe + offset
 
   require is_eliminated(start, pending.factors, used, turns, reach, stripe)
@@ -290,11 +336,12 @@ proof fn first_x_is_found(
   claim if table.pending_at[column] is some(at) {
     at < table.pending.size and table.pending[at].pivot == column
   } else {
-    table.is_open(row, column, used) and table.outcome(row / 2) is none
+    table.subject_outcome(subject) is none
+      and if subject is :stored(row) { table.is_open(row, column, used) }
   }
 
   product = product_of(pending, used, used.size)
-  z_row_is_stored(table, row)
+  subject_is_compatible(table, subject)
   listed_factors_regroup(pending, start, used, used.size)
   start_is_in_cell(start.times(product), stripe, offset)
   model.span_facts(pending, product, pending.count(), pending.count())
@@ -357,17 +404,23 @@ proof fn factor_clears_column(
   }
 }
 
-proof fn elimination_ends(table: Striped, row: Int, used: [u32], turns: Turns, reach: Reach) {
-  require table.is_valid(), table.is_z_row(row)
+proof fn elimination_ends(
+  table: Striped,
+  subject: Subject,
+  used: [u32],
+  turns: Turns,
+  reach: Reach,
+) {
+  require table.is_valid(), table.can_eliminate(subject)
 
-  spec (start, pending, width) = (table.stored()[row], table.waiting(), table.stripes.size)
+  spec (start, pending, width) = (table.subject_row(subject), table.waiting(), table.stripes.size)
 
   require is_eliminated(start, pending.factors, used, turns, reach, width)
 
-  claim table.outcome(row / 2)
+  claim table.subject_outcome(subject)
     == sign_of(turns +% u8(2 * Int(each_flips(start, pending.factors, used, used.size, width))))
 
-  z_row_is_stored(table, row)
+  subject_is_compatible(table, subject)
   listed_factors_regroup(pending, start, used, used.size)
   model.settled_is_certain(pending, start, product_of(pending, used, used.size))
 }

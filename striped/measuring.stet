@@ -18,6 +18,9 @@ type Collapse { row: Size, outcome: Bit, pivot: Size, used: List<u32>, factor: F
 // A row that's outside the table, with a cell for each stripe.
 type Factor { cells: List<Cell>, turns: Turns, reach: Reach }
 
+// What elimination starts from: a qubit's Z row, or the product of an operator's rows.
+type Subject = stored(Size) | outside(Factor)
+
 // An open outcome has its pivot, and the collapses that clear its row's Xs from the columns before.
 type Reading = certain(Bit) | open(Size, List<u32>)
 
@@ -28,7 +31,7 @@ internal fn Striped.certain_outcome(self, qubit: Size) -> Bit? {
   row = @z_row(qubit)
   proof z_row_is_read(self, qubit)
   if not @has_xs(row) { return sign_of(@turns[row]) }
-  if @eliminate(row) is :certain(outcome) { outcome } else { none }
+  if @eliminate(:stored(row)) is :certain(outcome) { outcome } else { none }
 }
 
 internal fn Striped.measure<E>(edit self, qubit: Size, flip_coin: fn() -> Bit fails E) -> Bit
@@ -48,7 +51,7 @@ internal fn Striped.measure<E>(edit self, qubit: Size, flip_coin: fn() -> Bit fa
   row = @z_row(qubit)
   proof z_row_is_read(self, qubit)
   if not @has_xs(row) { return sign_of(@turns[row]) }
-  match @eliminate(row) {
+  match @eliminate(:stored(row)) {
     :certain(outcome) => outcome
     :open(pivot, used) => {
       outcome = flip_coin()
@@ -84,15 +87,21 @@ simd fn Striped.has_xs(self, row: Size) -> Bool {
   has_any(seen)
 }
 
-simd fn Striped.eliminate(self, row: Size) -> Reading {
-  proved require @is_valid(), @is_z_row(row)
+simd fn Striped.eliminate(self, subject: Subject) -> Reading {
+  proved require @is_valid(), @can_eliminate(subject)
   claim match result {
-    :certain(outcome) => @outcome(row / 2) == outcome
-    :open(pivot, used) => @outcome(row / 2) is none and @is_open(row, pivot, used)
+    :certain(outcome) => @subject_outcome(subject) == outcome
+    :open(pivot, used) => @subject_outcome(subject) is none
+      and if subject is :stored(row) { @is_open(row, pivot, used) }
   }
 
-  spec (start, factors) = (@stored()[row], @waiting().factors)
-  var used = List<u32>(), reach = @reaches[row], turns = @turns[row], swaps = no_bits
+  spec (start, factors) = (@subject_row(subject), @waiting().factors)
+  var used = List<u32>(), swaps = no_bits
+  var (reach, turns) = match subject {
+    :stored(row) => (@reaches[row], @turns[row])
+    :outside(factor) => (factor.reach, factor.turns)
+  }
+
   for stripe, cells in @stripes {
     invariant is_eliminated(start, factors, used, turns, reach, stripe)
 
@@ -101,18 +110,24 @@ simd fn Striped.eliminate(self, row: Size) -> Reading {
       continue
     }
 
-    var product = @multiply_used(cells[row], used, stripe, edit swaps, proof_only(start))
+    bits = match subject {
+      :stored(row) => cells[row]
+      :outside(factor) => factor.cells[stripe]
+    }
+
+    var product = @multiply_used(bits, used, stripe, edit swaps, proof_only(start))
     while cell.first_set(product.x) is some(offset) {
       invariant is_eliminated(start, factors, used, turns, reach, stripe)
       invariant product == times_each(start, factors, used, used.size).cell(stripe)
       decreases cell_width - (cell.first_set(product.x) else cell_width)
 
       column = stripe * cell_width + offset
-      proof first_x_is_found(self, row, used, turns, reach, stripe, offset)
+      proof first_x_is_found(self, subject, used, turns, reach, stripe, offset)
       at = @pending_at[column] else return :open(column, used)
       earlier = @pending[at]
-      proof if earlier.row == row { measured_qubit_is_certain(self, at) }
-      if earlier.row == row { return :certain(earlier.outcome) }
+      was_measured = subject is :stored(row) and earlier.row == row
+      proof if was_measured { measured_qubit_is_certain(self, at) }
+      if was_measured { return :certain(earlier.outcome) }
 
       proof factor_clears_column(self, start, used, turns, reach, stripe, offset, at)
       used.push(at)
@@ -122,7 +137,7 @@ simd fn Striped.eliminate(self, row: Size) -> Reading {
     }
   }
 
-  proof elimination_ends(self, row, used, turns, reach)
+  proof elimination_ends(self, subject, used, turns, reach)
   :certain(sign_of(turns +% 2 * parity(swaps)))
 }
 
@@ -253,6 +268,7 @@ fn Striped.add_collapse(edit self, take collapse: Collapse) {
   spec added = collapse
   proof pending_are_few(self)
   @pending_at[collapse.pivot] = u32(@pending.size)
+  @is_pending[collapse.row / 2] = true
   @pending.push(collapse)
   @known_phases = none
   proof collapse_is_added(self, old self, added)

@@ -29,6 +29,7 @@ fn Striped.settle(edit self) {
     proof collapse_is_recorded(self, 0)
     Collapse { row, pivot, factor, .. } = @pending.remove(0)
     @pending_at[pivot] = none
+    @is_pending[row / 2] = false
     @settle_one(pivot, partner(row), factor)
     proof one_is_settled(self, old self)
   } else {
@@ -40,6 +41,7 @@ fn Striped.settle(edit self) {
       }
 
       @pending_at[collapse.pivot] = none
+      @is_pending[collapse.row / 2] = false
     }
 
     @pending.clear()

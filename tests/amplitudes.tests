@@ -2,7 +2,7 @@
 // nothing of tableaus. It's never normalized, so its numbers stay whole and the tests are exact.
 import random
 import stabilizer { Bit, Gate, State }
-import ./circuits { random_gate }
+import ./circuits { in_either_form, random_gate, random_operator }
 
 data Complex { re: Int, im: Int }
 
@@ -164,5 +164,33 @@ test "each stabilizer leaves the amplitudes unchanged" (qubit_count: FewQubits, 
     for operator in operators {
       expect operator.size == 1 + qubit_count and wave.after_operator(operator) == wave
     }
+  }
+}
+
+// The part of the wave in which the operator gives that outcome, doubled.
+fn Wave.projected(self, operator: Str, outcome: Bit) -> Wave {
+  other = @after_operator(operator).amplitudes
+  Wave {
+    amplitudes: List.filled_by(other.size, at => {
+      if outcome == 0 { @amplitudes[at].plus(other[at]) } else { @amplitudes[at].minus(other[at]) }
+    }),
+  }
+}
+
+fn Wave.certain_outcome(self, operator: Str) -> Bit? {
+  for outcome in 0..2 {
+    if @projected(operator, 1 - outcome).amplitudes.all(item => item == zero) { return outcome }
+  }
+
+  none
+}
+
+test "operators agree with the amplitudes" (qubit_count: FewQubits, seed: Int) {
+  var rng = random.new(seed), state = State.new(qubit_count), wave = Wave.new(qubit_count)
+  for _ in 0..60 {
+    take_random_step(edit state, edit wave, edit rng)
+    text = random_operator(qubit_count, rng.below(8), edit rng)
+    operator = in_either_form(text, edit rng)
+    expect state.peek_operator(operator) == wave.certain_outcome(text)
   }
 }

@@ -1,0 +1,32 @@
+// Peeks at operators, from the rows of just the qubits that they act on.
+
+part of striped
+
+internal fn Striped.operator_outcome(self, terms: [Term]) -> Bit? {
+  // A measured qubit is now 0 or 1, so an X or a Y on it is undetermined, whatever its stored rows
+  // say. Elimination is only right for an operator that commutes with all that was measured.
+  if terms.any(term => term.letter.has_x and @is_pending[term.qubit]) { return none }
+  if @eliminate(:outside(@product_of(terms))) is :certain(outcome) { outcome } else { none }
+}
+
+// Returns U†PU, where U is the stored rows' circuit and P is the product of the terms.
+simd fn Striped.product_of(self, terms: [Term]) -> Factor {
+  var product = Factor { cells: List.filled(@stripes.size, blank), turns: 0, reach: 0 }
+  for term in terms {
+    if term.letter.has_x { @multiply_into(edit product, @x_row(term.qubit)) }
+    if term.letter.has_z { @multiply_into(edit product, @z_row(term.qubit)) }
+    product.turns +%= term.letter.turns
+  }
+
+  product
+}
+
+inline fn Striped.multiply_into(self, edit product: Factor, row: Size) {
+  var swaps = no_bits
+  each_stripe(@reaches[row], @stripes.size, stripe => {
+    product.cells[stripe].multiply(@stripes[stripe][row], edit swaps)
+  })
+
+  product.turns +%= @turns[row] +% 2 * parity(swaps)
+  product.reach |= @reaches[row]
+}
