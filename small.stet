@@ -86,6 +86,12 @@ pub inline fn Small.cnot(edit self, control: Qubit, target: Qubit) {
   proof cnot_is_modeled(@rows[..@qubit_count], (old @rows)[..@qubit_count], control, target)
 }
 
+// A letter negates those of its qubit's X and Z that it anticommutes with.
+internal fn Small.apply_term(edit self, term: Term) {
+  if term.letter.has_z { @rows[term.qubit].x.turns +%= 2 }
+  if term.letter.has_x { @rows[term.qubit].z.turns +%= 2 }
+}
+
 pub inline fn Small.certain_outcome(self, qubit: Qubit) -> Bit? {
   claim if qubit < @qubit_count { result == @model()[2 * qubit + 1].outcome() }
 

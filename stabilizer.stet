@@ -234,6 +234,18 @@ pub inline fn State.measure<E>(edit self, qubit: Int, flip_coin: fn() -> Bit fai
   }
 }
 
+// Acts with each letter on its qubit, as an error or a correction would. The sign makes no
+// difference.
+pub fn State.apply_operator(edit self, operator: Operator) fails WrongSize | QubitError {
+  @check_operator(operator)
+  for term in operator.terms {
+    match edit @table {
+      :small(rows) => rows.apply_term(term)
+      :large(rows) => rows.apply_term(term)
+    }
+  }
+}
+
 // Returns 0 if the operator, with its sign, is certain to be +1, and 1 if it's certain to be -1.
 // Otherwise the two are equally likely, and it returns none. It doesn't disturb the state.
 pub fn State.peek_operator(self, operator: Operator) -> Bit? fails WrongSize | QubitError {

@@ -1,4 +1,4 @@
-// Peeks at operators, from the rows of just the qubits that they act on.
+// Peeks at operators and applies them, by the rows of just the qubits that they act on.
 
 part of striped
 
@@ -29,4 +29,18 @@ inline fn Striped.multiply_into(self, edit product: Factor, row: Size) {
 
   product.turns +%= @turns[row] +% 2 * parity(swaps)
   product.reach |= @reaches[row]
+}
+
+// A letter negates those of its qubit's X and Z that it anticommutes with.
+internal simd fn Striped.apply_term(edit self, term: Term) {
+  if not @pending.is_empty() { @settle() }
+  if term.letter.has_z { @negate(@x_row(term.qubit)) }
+  if term.letter.has_x { @negate(@z_row(term.qubit)) }
+}
+
+// S S negates an X row, so this is two such actions, without their products, which would cancel.
+inline fn Striped.negate(edit self, row: Size) {
+  @carry_known(:phase, row, partner(row))
+  @carry_known(:phase, row, partner(row))
+  cell.add_turns(edit @turns[row], 2)
 }

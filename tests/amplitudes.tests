@@ -192,5 +192,11 @@ test "operators agree with the amplitudes" (qubit_count: FewQubits, seed: Int) {
     text = random_operator(qubit_count, rng.below(8), edit rng)
     operator = in_either_form(text, edit rng)
     expect state.peek_operator(operator) == wave.certain_outcome(text)
+    if rng.below(2) == 0 {
+      state.apply_operator(operator)
+      wave = wave.after_operator(text)
+    }
+
+    for line in state.stabilizers() { expect wave.after_operator(line) == wave }
   }
 }
