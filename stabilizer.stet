@@ -3,7 +3,7 @@
 pub module
 
 import ./model { Pauli }
-import ./operators
+import ./operators { Term }
 import ./small { Small }
 import ./striped { Striped }
 
@@ -256,6 +256,39 @@ pub fn State.peek_operator(self, operator: Operator) -> Bit? fails WrongSize | Q
   }
 
   flip_if(try unsigned, operator.is_negative)
+}
+
+// Measures an operator, which gives 0 for +1 and 1 for -1, and collapses the state to match. It
+// uses the coin just as `measure` does.
+pub fn State.measure_operator<E>(
+  edit self,
+  operator: Operator,
+  flip_coin: fn() -> Bit fails E,
+) -> Bit fails WrongSize | QubitError | E {
+  if @peek_operator(operator) is some(outcome) { return outcome }
+  outcome = flip_coin()
+  @collapse(operator.terms, flip_if(outcome, operator.is_negative))
+  outcome
+}
+
+// Leaves the state in which the terms' product, which was undetermined, has that outcome.
+fn State.collapse(edit self, terms: [Term], outcome: Bit) fails QubitError {
+  circuit = gathering_circuit(terms)
+  @run(circuit)
+  _ = @measure(terms[0].qubit, () => outcome)
+  @undo(circuit)
+}
+
+// Returns gates that turn the terms' product into a Z on the first term's qubit.
+fn gathering_circuit(terms: [Term]) -> List<Gate> {
+  var circuit = List<Gate>()
+  for at, term in terms {
+    if term.letter is :y { circuit.push(:inverse_phase(term.qubit)) }
+    if term.letter.has_x { circuit.push(:hadamard(term.qubit)) }
+    if at > 0 { circuit.push(:cnot(term.qubit, terms[0].qubit)) }
+  }
+
+  circuit
 }
 
 fn flip_if(bit: Bit, is_flipped: Bool) -> Bit {

@@ -1,7 +1,7 @@
 // Compares the package with quantum mechanics itself: a list of all 2^n amplitudes, which knows
 // nothing of tableaus. It's never normalized, so its numbers stay whole and the tests are exact.
 import random
-import stabilizer { Bit, Gate, State }
+import stabilizer { Bit, Gate, Operator, State }
 import ./circuits { in_either_form, random_gate, random_operator }
 
 data Complex { re: Int, im: Int }
@@ -46,8 +46,11 @@ fn Wave.amplitude_after(self, gate: Gate, at: Size) -> Complex {
 
 fn Wave.apply(edit self, gate: Gate) {
   @amplitudes = List.filled_by(@amplitudes.size, at => @amplitude_after(gate, at))
+  @shrink()
+}
 
-  // This keeps a long circuit's numbers small.
+// This keeps a long circuit's numbers small.
+fn Wave.shrink(edit self) {
   if @amplitudes.all(item => item.re % 2 == 0 and item.im % 2 == 0) {
     @amplitudes = @amplitudes.map(item => Complex { re: item.re / 2, im: item.im / 2 })
   }
@@ -185,6 +188,28 @@ fn Wave.certain_outcome(self, operator: Str) -> Bit? {
   none
 }
 
+fn measure_operator_in_both(
+  edit state: State,
+  edit wave: Wave,
+  text: Str,
+  operator: Operator,
+  coin: Bit,
+) {
+  certain = wave.certain_outcome(text)
+  var flips = 0
+  for _ in 0..2 {
+    outcome = state.measure_operator(operator, () => {
+      flips += 1
+      coin
+    })
+
+    expect outcome == (certain else coin) and flips == Int(certain is none)
+  }
+
+  wave = wave.projected(text, certain else coin)
+  wave.shrink()
+}
+
 test "operators agree with the amplitudes" (qubit_count: FewQubits, seed: Int) {
   var rng = random.new(seed), state = State.new(qubit_count), wave = Wave.new(qubit_count)
   for _ in 0..60 {
@@ -195,6 +220,8 @@ test "operators agree with the amplitudes" (qubit_count: FewQubits, seed: Int) {
     if rng.below(2) == 0 {
       state.apply_operator(operator)
       wave = wave.after_operator(text)
+    } else {
+      measure_operator_in_both(edit state, edit wave, text, operator, rng.below(2))
     }
 
     for line in state.stabilizers() { expect wave.after_operator(line) == wave }

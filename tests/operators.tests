@@ -15,6 +15,21 @@ fn peek(state: State, text: Str) -> Bit? { state.peek_operator(Operator.parse(te
 
 fn apply(edit state: State, text: Str) { state.apply_operator(Operator.parse(text)) }
 
+// Returns the outcome, and how often the coin was flipped.
+fn measure(edit state: State, text: Str, coin: Bit) -> (Bit, Int) {
+  var flips = 0
+  outcome = state.measure_operator(Operator.parse(text), () => {
+    flips += 1
+    coin
+  })
+
+  (outcome, flips)
+}
+
+fn measure_without_coin(edit state: State, text: Str) -> Bit {
+  state.measure_operator(Operator.parse(text), () => panic("the coin was flipped"))
+}
+
 expect peek(bell(), each("XX", "+ZZ", "-YY", "Z1 Z0", "II")) == 0
 expect peek(bell(), each("YY", "-II")) == 1
 expect peek(bell(), each("ZI", "X1", "XY")) is none
@@ -32,6 +47,7 @@ test "a full operator of the wrong size is refused" {
   (text, letter_count) = each(("XX", 2), ("XXII", 4), ("-", 0))
   expected = WrongSize { letter_count, qubit_count: 3 }
   expect peek(state, text) fails WrongSize(error) and error == expected
+  expect measure_without_coin(edit state, text) fails WrongSize(error) and error == expected
   expect apply(edit state, text) fails WrongSize(error) and error == expected
   expect state.stabilizers() == ["+ZII", "+IZI", "+IIZ"]
 }
@@ -41,18 +57,80 @@ test "a short operator is refused for its first missing qubit" {
   (text, missing) =
     each(("X0 Z7 Y3", 7), ("X0 Y3 Z7", 3), ("X9223372036854775807", Int.max_value()))
   expect peek(state, text) fails :no_such_qubit(qubit) and qubit == missing
+  expect measure_without_coin(edit state, text) fails :no_such_qubit(qubit) and qubit == missing
   expect apply(edit state, text) fails :no_such_qubit(qubit) and qubit == missing
   expect state.stabilizers() == ["+ZII", "+IZI", "+IIZ"]
+}
+
+data OutOfCoins {}
+
+test "a coin's failure is passed on, and changes nothing" {
+  var state = State.new(3)
+  expect state.measure_operator(Operator.parse("XYZ"), () => fail OutOfCoins {}) fails OutOfCoins {}
+  expect state.stabilizers() == ["+ZII", "+IZI", "+IIZ"]
+}
+
+test "measuring XX makes a Bell pair" {
+  var state = State.new(2)
+  expect measure(edit state, "XX", 0) == (0, 1)
+  expect state == bell()
+  expect measure_without_coin(edit state, "XX") == 0
+  expect measure_without_coin(edit state, "-XX") == 1
+}
+
+test "the coin's bit is the answer, whatever the sign" {
+  var state = State.new(2)
+  expect measure(edit state, "-XX", 0) == (0, 1)
+  expect peek(state, "XX") == 1 and peek(state, "ZZ") == 0 and state != bell()
+  apply(edit state, "-Z1")
+  expect state == bell()
+}
+
+test "a Y that measures 1 leaves what a Hadamard and an inverse phase make" {
+  var state = State.new(1)
+  expect measure(edit state, "Y", 1) == (1, 1)
+  expect state == prepared(1, [:hadamard(0), :inverse_phase(0)])
+}
+
+test "the five-qubit code finds an error" {
+  checks = ["XZZXI", "IXZZX", "XIXZZ", "ZXIXZ"]
+  var state = State.new(5)
+  for check in checks { expect measure(edit state, check, 0) == (0, 1) }
+  expect peek(state, "ZZZZZ") == 0
+
+  encoded = state
+  apply(edit state, "Y2")
+  expect checks.map(check => measure_without_coin(edit state, check)) == [1, 1, 1, 0]
+  expect state != encoded
+  apply(edit state, "IIYII")
+  expect state == encoded
+}
+
+test "measuring Z on one qubit is the same as measuring that qubit" {
+  qubit_count = each(16, 17, 200)
+  var rng = random.new(1)
+  var state = prepared(qubit_count, random_circuit(qubit_count, 10 * qubit_count, edit rng))
+  var twin = copy state
+  for _ in 0..qubit_count {
+    (qubit, coin) = (rng.below(qubit_count), rng.below(2))
+    expect peek(state, "Z{qubit}") == twin.peek(qubit)
+    expect measure(edit state, "Z{qubit}", coin).0 == twin.measure(qubit, () => coin)
+  }
+
+  expect state.stabilizers() == twin.stabilizers()
 }
 
 test "operators see a collapse that's still waiting, on 5,000 qubits" {
   var state = prepared(5000, [:hadamard(0)])
   for qubit in 1..5000 { state.apply(:cnot(qubit - 1, qubit)) }
+  start = state
   all_xs = "X".repeat(5000)
   expect peek(state, all_xs) == 0 and peek(state, "YY" + "X".repeat(4998)) == 1
 
   expect state.measure(2500, () => 1) == 1
   expect peek(state, "Z0") == 1 and peek(state, "Z4999 Z0") == 0 and peek(state, all_xs) is none
+  expect measure(edit state, all_xs, 0) == (0, 1)
+  expect state == start
 }
 
 test "each listed stabilizer can be read back, and peeks as 0" {

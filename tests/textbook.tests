@@ -2,8 +2,8 @@
 // stabilizer circuits" (2004), written a bit at a time. Unlike a list of amplitudes, it can hold
 // enough qubits to fill several words.
 import random
-import stabilizer { Bit, Gate, State }
-import ./circuits { random_circuit }
+import stabilizer { Bit, Gate, Operator, State }
+import ./circuits { in_either_form, random_circuit, random_operator }
 
 data Row { x: List<Bit>, z: List<Bit>, sign: Bit = 0 }
 
@@ -85,6 +85,47 @@ fn Textbook.measure(edit self, qubit: Int, coin: Bit) -> (Bit, Bool) {
   (coin, true)
 }
 
+// Reads the full form, with its sign.
+fn Row.of(operator: Str) -> Row {
+  letters = operator.bytes[1..]
+  Row {
+    x: letters.map(letter => Bit(Int(letter is 'X' | 'Y'))),
+    z: letters.map(letter => Bit(Int(letter is 'Z' | 'Y'))),
+    sign: Int(operator[0] == '-'),
+  }
+}
+
+fn Row.anticommutes(self, other: Row) -> Bool {
+  var count = 0
+  for at in 0..@x.size { count += @x[at] * other.z[at] + @z[at] * other.x[at] }
+  count % 2 == 1
+}
+
+fn Textbook.apply_operator(edit self, operator: Row) {
+  for edit row in @rows { row.sign ^= Int(row.anticommutes(operator)) }
+}
+
+// The paper's measurement, with any operator in place of one qubit's Z.
+fn Textbook.measure_operator(edit self, operator: Row, coin: Bit) -> (Bit, Bool) {
+  pivot = @rows[@qubit_count..].find_where(row => row.anticommutes(operator)) else {
+    var product = Row.new(@qubit_count)
+    for at in 0..@qubit_count {
+      if @rows[at].anticommutes(operator) { product.add(@rows[@qubit_count + at]) }
+    }
+
+    return (product.sign ^ operator.sign, false)
+  }
+
+  replaced =
+    replace(edit @rows[@qubit_count + pivot], Row { ..operator, sign: operator.sign ^ coin })
+  for edit row in @rows {
+    if row.anticommutes(operator) { row.add(replaced) }
+  }
+
+  @rows[pivot] = replaced
+  (coin, true)
+}
+
 fn Textbook.stabilizers(self) -> List<Text> {
   @rows[@qubit_count..].map(row => {
     letters = List.filled_by(@qubit_count, at => ["I", "X", "Z", "Y"][row.x[at] + 2 * row.z[at]])
@@ -130,4 +171,61 @@ test "it agrees with the textbook on each side of a word's edge" {
 test "it agrees with the textbook on random circuits" (seed: Int) {
   var rng = random.new(seed)
   expect_agreement(1 + rng.below(100), edit rng)
+}
+
+fn measure_operator_in_both(
+  edit state: State,
+  edit textbook: Textbook,
+  text: Str,
+  edit rng: random.Rng,
+) {
+  (operator, coin) = (in_either_form(text, edit rng), rng.below(2))
+  (expected, was_open) = textbook.measure_operator(Row.of(text), coin)
+  expect state.peek_operator(operator) == if was_open { none } else { expected }
+
+  var flips = 0
+  outcome = state.measure_operator(operator, () => {
+    flips += 1
+    coin
+  })
+
+  expect outcome == expected and flips == Int(was_open)
+}
+
+// A random operator is seldom certain, so it also measures stabilizers from a few steps before.
+fn expect_operators_agree(qubit_count: Size, round_count: Size, edit rng: random.Rng) {
+  var state = State.new(qubit_count), textbook = Textbook.new(qubit_count)
+  for _ in 0..round_count {
+    run_both(edit state, edit textbook, random_circuit(qubit_count, qubit_count, edit rng))
+    earlier = textbook.stabilizers()
+    for _ in 0..16 {
+      text = random_operator(qubit_count, 1 << rng.below(10), edit rng)
+      match rng.below(8) {
+        0 => {
+          state.apply_operator(in_either_form(text, edit rng))
+          textbook.apply_operator(Row.of(text))
+        }
+        1 => measure_operator_in_both(edit state, edit textbook, text, edit rng)
+        2..=4 => measure_both(edit state, edit textbook, rng.below(qubit_count), rng.below(2))
+        else => measure_operator_in_both(
+          edit state,
+          edit textbook,
+          earlier[rng.below(qubit_count)],
+          edit rng,
+        )
+      }
+    }
+
+    for line in textbook.stabilizers() { expect state.peek_operator(Operator.parse(line)) == 0 }
+  }
+}
+
+test "operators agree with the textbook, among gates and waiting collapses" {
+  var rng = random.new(1)
+  expect_operators_agree(each(16, 17, 127, 128, 520), 8, edit rng)
+}
+
+test "operators agree with the textbook in random mixes" (seed: Int) {
+  var rng = random.new(seed)
+  expect_operators_agree(1 + rng.below(160), 4, edit rng)
 }
