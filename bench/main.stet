@@ -1,6 +1,6 @@
 // Times each operation on a thoroughly scrambled state, whose dense rows are the slowest case.
 import random
-import stabilizer { Gate, State }
+import stabilizer { Gate, Operator, State }
 
 // Entanglement at least doubles with each layer or two, so this many fill every row.
 const layer_count = 40
@@ -22,6 +22,23 @@ fn time<E>(work: fn() -> Text fails E) fails E {
   start = Clock.monotonic()
   description = work()
   Console.print("  {description}: {Clock.monotonic() - start}")
+}
+
+// The first round of measurements is undetermined, and the second is certain.
+fn time_operators(edit state: State) {
+  checks =
+    List.filled_by(200, at => Operator.parse("X{4 * at} Z{4 * at + 1} Z{4 * at + 2} X{4 * at + 3}"))
+  for _ in 0..2 {
+    time(() => {
+      for check in checks { _ = state.measure_operator(check, () => 0) }
+      "{checks.size} measurements of XZZX"
+    })
+  }
+
+  time(() => {
+    for check in checks { state.apply_operator(check) }
+    "{checks.size} applications of XZZX"
+  })
 }
 
 fn time_operations(qubit_count: Size) {
@@ -53,6 +70,8 @@ fn time_operations(qubit_count: Size) {
       "{qubit_count} measurements, {flips} of them random"
     })
   }
+
+  time_operators(edit twin)
 }
 
 fn main() {

@@ -1,7 +1,7 @@
 // A row only notes which of the first 64 stripes it reaches, so later ones take other paths. This
 // scrambles qubits on each side of that edge, and compares them with a state of just those qubits.
 import random
-import stabilizer { Gate, State }
+import stabilizer { Gate, Operator, State }
 
 const qubit_count = 33_281
 const first_late_qubit = 64 * 512
@@ -50,6 +50,30 @@ fn Pair.measure(edit self, count: Size, seed: Int) {
   }
 }
 
+// Returns an operator in the full form as each state takes it.
+fn Pair.both_ways(self, full: Str) -> (Operator, Operator) {
+  var letters = List.filled(qubit_count, "I")
+  for qubit, place in @places { letters[place] = full[1 + qubit..2 + qubit] }
+  (Operator.parse(full), Operator.parse("{full[..1]}{letters.join("")}"))
+}
+
+// The state's own stabilizers start out certain. Errors flip some, and collapses unsettle others.
+fn Pair.use_operators(edit self, count: Size, seed: Int) {
+  var rng = random.new(seed)
+  for line in @alone.stabilizers().last_items(count) {
+    (qubit, letter) = (rng.below(@places.size), ["X", "Y", "Z"][rng.below(3)])
+    @alone.apply_operator(Operator.parse("{letter}{qubit}"))
+    @spread.apply_operator(Operator.parse("{letter}{@places[qubit]}"))
+    if rng.below(8) == 0 { @measure(1, rng.below(1000)) }
+
+    (near, far) = @both_ways(line)
+    coin = rng.below(2)
+    check(@spread.peek_operator(far) == @alone.peek_operator(near), "idle qubits change no odds")
+    outcome = @alone.measure_operator(near, () => coin)
+    check(@spread.measure_operator(far, () => coin) == outcome, "idle qubits change no outcome")
+  }
+}
+
 fn Pair.check_stabilizers(self) {
   (near, far) = (@alone.stabilizers(), @spread.stabilizers())
   check(far.size == qubit_count, "each qubit has a stabilizer")
@@ -73,6 +97,7 @@ fn try_listing_and_undo() {
   var pair = Pair.new()
   _ = pair.scramble(long_circuit, 1)
   pair.check_stabilizers()
+  pair.use_operators(40, 6)
   pair.measure(150, 2)
   pair.check_stabilizers()
 

@@ -1,6 +1,6 @@
 // Tries the spec's three promises at full size, on dense rows and real threads.
 import random
-import stabilizer { Bit, Gate, State }
+import stabilizer { Bit, Gate, Operator, State }
 
 const qubit_count = 5000
 
@@ -92,6 +92,27 @@ fn try_equality_after_measuring(edit rng: random.Rng) {
   check(states[2] != states[0], "a few measurements don't hide two flipped qubits")
 }
 
+// A stabilizer commutes with YY…Y if it has an even number of Xs and Zs. Gathering that many
+// letters takes enough gates for the cores to share them.
+fn try_operators(edit rng: random.Rng) {
+  var state = State.new(qubit_count)
+  state.run(scrambling_circuit(edit rng))
+  for qubit in 0..100 { _ = state.measure(qubit, () => rng.below(2)) }
+  lines = state.stabilizers()
+  for at in 0..qubit_count by 7 {
+    check(state.peek_operator(Operator.parse(lines[at])) == 0, "a stabilizer peeks as 0")
+  }
+
+  all_ys = Operator.parse("-" + "Y".repeat(qubit_count))
+  check(state.measure_operator(all_ys, () => 1) == 1, "an undetermined outcome is the coin's")
+  check(state.measure_operator(all_ys, no_coin) == 1, "a second measurement gives the same answer")
+  for at in 0..qubit_count by 7 {
+    commutes = lines[at].bytes.count(letter => letter is 'X' | 'Z') % 2 == 0
+    found = state.peek_operator(Operator.parse(lines[at]))
+    check(if commutes { found == 0 } else { found is none }, "just what commutes keeps its value")
+  }
+}
+
 // A row only notes which of the first 64 stripes it reaches, so these qubits lie around their end.
 fn try_many_stripes(edit rng: random.Rng) {
   places = [0, 32_767, 32_768, 33_279, 33_280]
@@ -119,4 +140,5 @@ fn main() {
   try_measuring(edit rng)
   try_equality_after_measuring(edit rng)
   try_many_stripes(edit rng)
+  try_operators(edit rng)
 }
