@@ -5,6 +5,7 @@
 // U†XU at 2q and U†ZU at 2q + 1.
 
 import ./cell { Cell, blank, cell_width, has, no_bits, single }
+import ./operators { Operator, Term, are_distinct, terms_fit }
 import ./stabilizer { Bit, Gate }
 
 part proofs/choices
@@ -13,6 +14,7 @@ part proofs/images
 part proofs/outcomes
 part proofs/pending
 part proofs/model
+part proofs/terms
 
 // The operator i^phase X^x Z^z, with a cell for each 512 columns.
 pub spec data Pauli { cells: List<Cell>, phase: Int }
@@ -298,4 +300,28 @@ pub spec fn spells_stabilizer(line: [u8], rows: [Pauli], column: Int) -> Bool {
   line[0] is '+' | '-'
     and (every at in 1..line.size { line[at] is 'I' | 'X' | 'Y' | 'Z' })
     and image(rows, observable_in(line)).turned(turns) == z_on(column, width_for(rows.size / 2))
+}
+
+// U†PU for one letter P. Y is iXZ.
+pub spec fn term_image(rows: [Pauli], term: Term) -> Pauli {
+  if not term.fits(rows.size / 2) { return identity(0) }
+  (x, z) = (rows[2 * term.qubit], rows[2 * term.qubit + 1])
+  match term.letter {
+    :x => x
+    :y => x.times(z).turned(1)
+    :z => z
+  }
+}
+
+// U†PU for the product P of the first `count` terms.
+pub spec fn terms_image(rows: [Pauli], terms: [Term], count: Int) -> Pauli {
+  claim result.has_width(width_for(rows.size / 2))
+
+  if not 0 < count <= terms.size { return identity(width_for(rows.size / 2)) }
+  terms_image(rows, terms, count - 1).times(term_image(rows, terms[count - 1]))
+}
+
+pub spec fn operator_outcome(rows: [Pauli], operator: Operator) -> Bit? {
+  unsigned = terms_image(rows, operator.terms, operator.terms.size)
+  unsigned.turned(if operator.is_negative { 2 } else { 0 }).outcome()
 }

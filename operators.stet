@@ -17,6 +17,7 @@ pub type Operator {
   // They're in the order written. Is have none, so that they cost nothing to use.
   internal readonly terms: List<Term>,
 }
+  claim are_distinct(@terms)
 
 pub Operator is Shown {
   fn text(self) -> Text { @written }
@@ -63,8 +64,12 @@ table letter_of(byte: u8) -> Letter? {
 }
 
 fn read_full(text: [u8], start: Size) -> List<Term> fails ParseError {
+  claim if succeeds { are_distinct(result) }
+
   var terms = List<Term>()
   for position in start..text.size {
+    invariant are_distinct(terms) and terms_fit(terms, position - start)
+
     if text[position] == 'I' { continue }
     letter = letter_of(text[position]) else fail ParseError { problem: :expected_letter, position }
     terms.push(Term { letter, qubit: position - start })
@@ -74,8 +79,13 @@ fn read_full(text: [u8], start: Size) -> List<Term> fails ParseError {
 }
 
 fn read_short(text: [u8], start: Size) -> List<Term> fails ParseError {
+  claim if succeeds { are_distinct(result) }
+
   var terms = List<Term>(), named = Set<Int>(), position = start
   loop {
+    invariant are_distinct(terms) and every earlier in terms { named.has(earlier.qubit) }
+    decreases text.size - position
+
     (term, end) = read_term(text, position)
     if not named.add(term.qubit) {
       fail ParseError { problem: :repeated_qubit, position: position + 1 }
@@ -92,6 +102,8 @@ const digits = ascii_set("0123456789")
 
 // Returns the term that starts there, and where it ends.
 fn read_term(text: [u8], start: Size) -> (Term, Size) fails ParseError {
+  claim if succeeds { start < result.1 <= text.size }
+
   letter = (if start < text.size { letter_of(text[start]) } else { none })
     else fail ParseError { problem: :expected_term, position: start }
 
@@ -101,4 +113,33 @@ fn read_term(text: [u8], start: Size) -> (Term, Size) fails ParseError {
   qubit = text[position..end].parse_digits(10)
     else fail ParseError { problem: :number_too_large, position }
   (Term { letter, qubit }, end)
+}
+
+// The claims are written in these terms.
+
+// Whether a state of that many qubits accepts the operator.
+pub spec fn Operator.fits(self, qubit_count: Int) -> Bool {
+  (@letter_count else qubit_count) == qubit_count and terms_fit(@terms, qubit_count)
+}
+
+pub spec fn terms_fit(terms: [Term], qubit_count: Int) -> Bool {
+  every at in 0..terms.size { terms[at].fits(qubit_count) }
+}
+
+pub spec fn Term.fits(self, qubit_count: Int) -> Bool { 0 <= @qubit < qubit_count }
+
+pub spec fn are_distinct(terms: [Term]) -> Bool {
+  every later in 0..terms.size {
+    every at in 0..later { terms[at].qubit != terms[later].qubit }
+  }
+}
+
+// Different letters on the same qubit anticommute.
+pub spec fn Term.clashes_with(self, other: Term) -> Bool {
+  @qubit == other.qubit and @letter != other.letter
+}
+
+// Whether it clashes with an odd number of the first `count` terms.
+pub spec fn Term.clashes_oddly(self, terms: [Term], count: Int) -> Bool {
+  0 < count <= terms.size and @clashes_oddly(terms, count - 1) != @clashes_with(terms[count - 1])
 }

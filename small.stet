@@ -1,7 +1,7 @@
 // The tableau of a few qubits, whose rows are one word each. It allocates nothing.
 import ./cell { Cell }
 import ./model { Pauli }
-import ./operators { Term }
+import ./operators { Term, terms_fit }
 import ./stabilizer { Bit }
 
 part proofs/small
@@ -101,13 +101,23 @@ pub inline fn Small.certain_outcome(self, qubit: Qubit) -> Bit? {
 }
 
 internal fn Small.operator_outcome(self, terms: [Term]) -> Bit? {
+  proved require terms_fit(terms, @qubit_count)
+  claim result == model.terms_image(@model(), terms, terms.size).outcome()
+
   var product = Row { bits: 0 }
-  for term in terms {
+  for done, term in terms {
+    invariant done > 0 or product == Row { bits: 0 }
+    invariant @qubit_count == 0 or product.model() == model.terms_image(@model(), terms, done)
+
+    spec start = product
     if term.letter.has_x { product.multiply(@rows[term.qubit].x) }
+    spec middle = product
     if term.letter.has_z { product.multiply(@rows[term.qubit].z) }
+    proof term_joins_product(product, middle, start, self, terms, done)
     product.turns +%= u32(term.letter.turns)
   }
 
+  proof xs_are_modeled(product)
   if product.has(x_mask) { none } else { product.phase() / 2 }
 }
 

@@ -249,6 +249,9 @@ pub fn State.apply_operator(edit self, operator: Operator) fails WrongSize | Qub
 // Returns 0 if the operator, with its sign, is certain to be +1, and 1 if it's certain to be -1.
 // Otherwise the two are equally likely, and it returns none. It doesn't disturb the state.
 pub fn State.peek_operator(self, operator: Operator) -> Bit? fails WrongSize | QubitError {
+  claim succeeds == operator.fits(@qubit_count())
+  claim if succeeds { result == model.operator_outcome(@model(), operator) }
+
   @check_operator(operator)
   unsigned = match @table {
     :small(rows) => rows.operator_outcome(operator.terms)

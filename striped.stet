@@ -16,7 +16,7 @@ import ./cell {
   no_bits, parity, skips_bits,
 }
 import ./model { Pauli }
-import ./operators { Term }
+import ./operators { Term, are_distinct, terms_fit }
 import ./products { Choices, Job, Phases, Signs, band_size, max_factors }
 import ./stabilizer { Bit, Gate }
 
@@ -30,6 +30,7 @@ part striped/stabilizers
 part striped/takers
 part proofs/gates
 part proofs/measuring
+part proofs/operators
 part proofs/stabilizers
 part proofs/settling
 part proofs/sharing
@@ -66,6 +67,7 @@ pub type Striped {
   claim @stripes.size == @is_swapped.size.ceil_div(cell_width)
   claim every stripe in @stripes { stripe.size == @turns.size }
   claim @pending_at.size == @is_swapped.size and @is_swapped.size <= max_qubits
+  claim @is_pending.size == @is_swapped.size
   claim if @known_phases is some(known) { known.size == @stripes.size }
 
 pub fn Striped.new(qubit_count: Size) -> Striped {
@@ -160,6 +162,7 @@ pub spec fn Striped.is_valid(self) -> Bool {
     and @waiting().is_sound()
     and are_recorded(@pending, @waiting(), @is_swapped)
     and are_indexed(@pending, @pending_at)
+    and are_marked(@pending, @is_pending)
     and are_nested(@pending)
     and (@known_phases is none or @pending.is_empty())
     and are_known(@known_phases, @ordered())

@@ -67,7 +67,7 @@ pub proof fn image_anticommutes(rows: [Pauli], picks: [Bool], row: Int) {
   )
 }
 
-spec fn times_if(a: Pauli, b: Pauli, is_taken: Bool) -> Pauli {
+pub spec fn times_if(a: Pauli, b: Pauli, is_taken: Bool) -> Pauli {
   if is_taken { a.times(b) } else { a }
 }
 

@@ -443,6 +443,10 @@ proof fn collapse_is_added(table: Striped, before: Striped, collapse: Collapse) 
     table.turns == before.turns,
     table.reaches == before.reaches,
     table.is_swapped == before.is_swapped
+  require every qubit in 0..table.qubit_count() {
+    table.is_pending[qubit] == (before.is_pending[qubit] or qubit == collapse.row / 2)
+  }
+
   require every column in 0..table.qubit_count() {
     if column == collapse.pivot {
       table.pending_at[column] is some(at) and at == before.pending.size
@@ -485,4 +489,23 @@ proof fn collapse_is_added(table: Striped, before: Striped, collapse: Collapse) 
   }
 
   prove are_indexed(before.pending, before.pending_at)
+  collapse_is_marked(table.is_pending, before.is_pending, before.pending, collapse)
+}
+
+proof fn collapse_is_marked(
+  after: [Bool],
+  before: [Bool],
+  earlier: [Collapse],
+  collapse: Collapse,
+) {
+  require are_marked(earlier, before), after.size == before.size
+  require every qubit in 0..after.size {
+    after[qubit] == (before[qubit] or qubit == collapse.row / 2)
+  }
+
+  claim are_marked(earlier + [collapse], after)
+
+  all = earlier + [collapse]
+  prove all[earlier.size].row == collapse.row
+  prove every at in 0..earlier.size { all[at].row == earlier[at].row }
 }

@@ -222,6 +222,32 @@ proof fn qubit_joins_image(
   prove middle.model() == model.chosen(rows, observable, 0, 2 * qubit + 1, 1)
 }
 
+proof fn term_joins_product(
+  end: Row,
+  middle: Row,
+  start: Row,
+  table: Small,
+  terms: [Term],
+  done: Int,
+) {
+  require 0 <= done < terms.size, terms[done].fits(table.qubit_count)
+
+  spec (letter, own) = (terms[done].letter, table.rows[terms[done].qubit])
+
+  require start.model() == model.terms_image(table.model(), terms, done)
+  require if letter.has_x { is_product(middle, start, own.x) } else { middle == start }
+  require if letter.has_z { is_product(end, middle, own.z) } else { end == middle }
+
+  claim end.model().turned(letter.turns) == model.terms_image(table.model(), terms, done + 1)
+
+  qubit = terms[done].qubit
+  model_is_tableau(table)
+  prove table.model()[2 * qubit] == own.x.model() and table.model()[2 * qubit + 1] == own.z.model()
+  if letter.has_x { product_is_modeled(middle, start, own.x) }
+  if letter.has_z { product_is_modeled(end, middle, own.z) }
+  model.term_joins_image(table.model(), terms, done)
+}
+
 proof fn qubit_bits_are_set(bits: u32, qubit: Qubit, has_x: Bool, has_z: Bool) {
   spec with_x = if has_x { bits | x_on(qubit) } else { bits }
   spec after = if has_z { with_x | z_on(qubit) } else { with_x }

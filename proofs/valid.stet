@@ -140,6 +140,16 @@ spec fn are_indexed(collapses: [Collapse], pending_at: [u32?]) -> Bool {
     }
 }
 
+spec fn are_marked(collapses: [Collapse], is_pending: [Bool]) -> Bool {
+  opaque
+
+  every qubit in 0..is_pending.size { is_pending[qubit] == is_measured_from(0, collapses, qubit) }
+}
+
+spec fn is_measured_from(first: Int, collapses: [Collapse], qubit: Int) -> Bool {
+  first >= 0 and any at in first..collapses.size { collapses[at].row / 2 == qubit }
+}
+
 spec fn includes(reach: Reach, part: Reach) -> Bool {
   opaque
 
@@ -177,7 +187,9 @@ spec fn Striped.is_ready(self) -> Bool {
   @is_covered() and model.is_tableau(@ordered()) and are_known(@known_phases, @ordered())
 }
 
-spec fn Striped.is_settled(self) -> Bool { @pending.is_empty() and are_indexed([], @pending_at) }
+spec fn Striped.is_settled(self) -> Bool {
+  @pending.is_empty() and are_indexed([], @pending_at) and are_marked([], @is_pending)
+}
 
 proof fn table_has_shape(table: Striped) {
   claim has_shape(table.stripes, table.turns.size) and table.turns.size == 2 * table.qubit_count()
@@ -234,7 +246,9 @@ proof fn new_table_is_valid(table: Striped) {
 
   require table.pending.is_empty(),
     every qubit in 0..table.qubit_count() {
-      not table.is_swapped[qubit] and table.pending_at[qubit] is none
+      not table.is_swapped[qubit]
+        and table.pending_at[qubit] is none
+        and not table.is_pending[qubit]
     }
 
   require table.known_phases is some(known) and every phases in known { phases == Phases {} }

@@ -3,6 +3,11 @@
 part of striped
 
 internal fn Striped.operator_outcome(self, terms: [Term]) -> Bit? {
+  proved require @is_valid(), terms_fit(terms, @qubit_count()), are_distinct(terms)
+  claim result == model.terms_image(@model(), terms, terms.size).outcome()
+
+  proof stored_product_decides(self, terms)
+
   // A measured qubit is now 0 or 1, so an X or a Y on it is undetermined, whatever its stored rows
   // say. Elimination is only right for an operator that commutes with all that was measured.
   if terms.any(term => term.letter.has_x and @is_pending[term.qubit]) { return none }
@@ -11,8 +16,19 @@ internal fn Striped.operator_outcome(self, terms: [Term]) -> Bit? {
 
 // Returns U†PU, where U is the stored rows' circuit and P is the product of the terms.
 simd fn Striped.product_of(self, terms: [Term]) -> Factor {
+  proved require @is_ready(), terms_fit(terms, @qubit_count())
+  claim result.model() == model.terms_image(@ordered(), terms, terms.size)
+    and covers(result.reach, result.cells)
+
+  proof table_has_shape(self)
+  proof ordered_rows(@stored(), @is_swapped)
   var product = Factor { cells: List.filled(@stripes.size, blank), turns: 0, reach: 0 }
-  for term in terms {
+  prove product.cells == model.identity(@stripes.size).cells
+  for done, term in terms {
+    invariant product.model() == model.terms_image(@ordered(), terms, done)
+      and covers(product.reach, product.cells)
+
+    proof model.term_joins_image(@ordered(), terms, done)
     if term.letter.has_x { @multiply_into(edit product, @x_row(term.qubit)) }
     if term.letter.has_z { @multiply_into(edit product, @z_row(term.qubit)) }
     product.turns +%= term.letter.turns
@@ -22,13 +38,36 @@ simd fn Striped.product_of(self, terms: [Term]) -> Factor {
 }
 
 inline fn Striped.multiply_into(self, edit product: Factor, row: Size) {
+  proved require @is_covered(),
+    row < @turns.size,
+    product.cells.size == @stripes.size,
+    covers(product.reach, product.cells)
+  claim product.model() == (old product).model().times(@stored()[row])
+    and covers(product.reach, product.cells)
+
+  spec (left, right) = (product.cells, @stored()[row].cells)
+  proof row_is_covered(@stored(), @reaches, @stripes.size, row)
   var swaps = no_bits
+  spec var done = 0
   each_stripe(@reaches[row], @stripes.size, stripe => {
+    invariant skips(@reaches[row], done, stripe)
+      and done <= left.size
+      and product.cells.size == left.size
+    invariant every at in 0..left.size {
+      product.cells[at] == if at < done { left[at].plus(right[at]) } else { left[at] }
+    }
+
+    invariant cell.is_odd(swaps) == model.flips_up_to(left, right, done)
+
+    proof skipped_cells_add_nothing(left, right, @reaches[row], done, stripe)
     product.cells[stripe].multiply(@stripes[stripe][row], edit swaps)
+    spec done = stripe + 1
   })
 
+  proof skipped_cells_add_nothing(left, right, @reaches[row], done, left.size)
   product.turns +%= @turns[row] +% 2 * parity(swaps)
   product.reach |= @reaches[row]
+  proof row_joins_product(product, old product, @stored()[row], @reaches[row])
 }
 
 // A letter negates those of its qubit's X and Z that it anticommutes with.

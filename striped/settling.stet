@@ -25,6 +25,7 @@ fn Striped.settle(edit self) {
   claim @is_valid() and @pending.is_empty() and @qubit_count() == (old self).qubit_count()
   claim @model() == (old self).model()
 
+  prove are_marked(@pending, @is_pending)
   if @pending.size == 1 and @stripes.size <= max_stripes_for_one_core {
     proof collapse_is_recorded(self, 0)
     Collapse { row, pivot, factor, .. } = @pending.remove(0)
@@ -38,6 +39,10 @@ fn Striped.settle(edit self) {
       invariant every column in 0..@pending_at.size {
         @pending_at[column] is none
           or (@pending_at[column] == (old @pending_at)[column] and (old self).owner(column) >= done)
+      }
+
+      invariant every qubit in 0..@is_pending.size {
+        not @is_pending[qubit] or is_measured_from(done, @pending, qubit)
       }
 
       @pending_at[collapse.pivot] = none
