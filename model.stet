@@ -5,9 +5,10 @@
 // U†XU at 2q and U†ZU at 2q + 1.
 
 import ./cell { Cell, blank, cell_width, has, no_bits, single }
-import ./operators { Operator, Term, are_distinct, terms_fit }
+import ./operators { Operator, Term, are_distinct, clash_oddly, terms_fit }
 import ./stabilizer { Bit, Gate }
 
+part proofs/applying
 part proofs/choices
 part proofs/equality
 part proofs/images
@@ -72,6 +73,10 @@ pub spec fn alone(bits: Cell, place: Int, width: Int) -> Pauli {
 // Multiplies by a power of i.
 pub spec fn Pauli.turned(self, turns: Int) -> Pauli {
   Pauli { cells: @cells, phase: (@phase + turns).floor_mod(4) }
+}
+
+pub spec fn Pauli.negated_if(self, is_negated: Bool) -> Pauli {
+  if is_negated { @turned(2) } else { self }
 }
 
 // Each X on the right moves past any Z that its qubit has on the left, which flips the sign.
@@ -322,6 +327,31 @@ pub spec fn terms_image(rows: [Pauli], terms: [Term], count: Int) -> Pauli {
 }
 
 pub spec fn operator_outcome(rows: [Pauli], operator: Operator) -> Bit? {
-  unsigned = terms_image(rows, operator.terms, operator.terms.size)
-  unsigned.turned(if operator.is_negative { 2 } else { 0 }).outcome()
+  terms_image(rows, operator.terms, operator.terms.size).negated_if(operator.is_negative).outcome()
+}
+
+// XZX is -Z, ZXZ is -X, and a Y does both.
+pub spec fn after_term(rows: [Pauli], term: Term) -> [Pauli] {
+  claim result.size == rows.size
+
+  (x_row, z_row) = (2 * term.qubit, 2 * term.qubit + 1)
+  match term.letter {
+    :x => negated(rows, z_row)
+    :y => negated(negated(rows, x_row), z_row)
+    :z => negated(rows, x_row)
+  }
+}
+
+pub spec fn negated(rows: [Pauli], row: Int) -> [Pauli] {
+  claim result.size == rows.size
+
+  if 0 <= row < rows.size { rows.with_item_at(row, rows[row].turned(2)) } else { rows }
+}
+
+// Applies the first `count` terms one at a time.
+pub spec fn after_terms(rows: [Pauli], terms: [Term], count: Int) -> [Pauli] {
+  claim result.size == rows.size
+
+  if not 0 < count <= terms.size { return rows }
+  after_term(after_terms(rows, terms, count - 1), terms[count - 1])
 }

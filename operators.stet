@@ -143,3 +143,13 @@ pub spec fn Term.clashes_with(self, other: Term) -> Bool {
 pub spec fn Term.clashes_oddly(self, terms: [Term], count: Int) -> Bool {
   0 < count <= terms.size and @clashes_oddly(terms, count - 1) != @clashes_with(terms[count - 1])
 }
+
+// Whether the first `count` terms have an odd number of clashes with the others.
+pub spec fn clash_oddly(terms: [Term], count: Int, others: [Term]) -> Bool {
+  0 < count <= terms.size
+    and clash_oddly(terms, count - 1, others) != terms[count - 1].clashes_oddly(others, others.size)
+}
+
+pub spec fn Operator.commutes_with(self, other: Operator) -> Bool {
+  not clash_oddly(@terms, @terms.size, other.terms)
+}

@@ -2,7 +2,7 @@
 // import it.
 
 import ./model
-import ./stabilizer { Bit, Gate, State }
+import ./stabilizer { Bit, Gate, Operator, State }
 
 // Measuring a qubit twice in succession gives the same answer, however the two coins fall.
 pub fn measure_twice(edit state: State, qubit: Int, coins: (Bit, Bit)) -> (Bit, Bit) {
@@ -188,6 +188,43 @@ pub fn compare_around_z(edit state: State, qubit: Int) -> Bool {
   proof stabilizer.model_is_tableau(start)
   proof model.z_gate_shows(start.model(), qubit)
   state == start
+}
+
+// Applying an operator twice restores an equal state.
+pub fn apply_twice(edit state: State, operator: Operator) -> Bool {
+  claim succeeds == operator.fits((old state).qubit_count())
+  claim if succeeds { result }
+
+  start = state
+  state.apply_operator(operator)
+  state.apply_operator(operator)
+  proof stabilizer.model_is_tableau(start)
+  proof model.second_application_cancels(start.model(), operator.terms)
+  state == start
+}
+
+// An error flips just the checks that it doesn't commute with, and makes none more or less certain.
+pub fn peek_around_error(edit state: State, error: Operator, check: Operator) -> (Bit?, Bit?) {
+  claim succeeds
+    == (error.fits((old state).qubit_count()) and check.fits((old state).qubit_count()))
+  claim if succeeds {
+    if result.0 is some(before) and not check.commutes_with(error) {
+      result.1 == 1 - before
+    } else {
+      result.1 == result.0
+    }
+  }
+
+  before = state.peek_operator(check)
+  state.apply_operator(error)
+  proof stabilizer.model_is_tableau(old state)
+  proof model.terms_negate_anticommuting(
+    (old state).model(),
+    error.terms,
+    check.terms,
+    check.terms.size,
+  )
+  (before, state.peek_operator(check))
 }
 
 pub type Call =

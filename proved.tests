@@ -102,3 +102,13 @@ test "every call returns or is refused, whatever it's given" (seed: Int) {
     for qubit in 0..qubit_count by 7 { make_call(edit state, :measure(qubit, rng.below(2))) }
   }
 }
+
+test "the rules for applying operators hold on real states" {
+  var state = State.new(each(2, 17, 130))
+  state.run([:hadamard(0), :cnot(0, 1)])
+  (error, check) = (Operator.parse("Y1"), Operator.parse("X1 X0"))
+  expect apply_twice(edit state, error)
+  expect peek_around_error(edit state, error, check) == (0, 1)
+  expect peek_around_error(edit state, Operator.parse("Z0 Y1"), check) == (1, 1)
+  expect peek_around_error(edit state, error, Operator.parse("Z1")) == (none, none)
+}

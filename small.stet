@@ -88,8 +88,12 @@ pub inline fn Small.cnot(edit self, control: Qubit, target: Qubit) {
 
 // A letter negates those of its qubit's X and Z that it anticommutes with.
 internal fn Small.apply_term(edit self, term: Term) {
+  proved require term.fits(@qubit_count)
+  claim @model() == model.after_term((old self).model(), term)
+
   if term.letter.has_z { @rows[term.qubit].x.turns +%= 2 }
   if term.letter.has_x { @rows[term.qubit].z.turns +%= 2 }
+  proof term_is_modeled(@rows[..@qubit_count], (old @rows)[..@qubit_count], term)
 }
 
 pub inline fn Small.certain_outcome(self, qubit: Qubit) -> Bit? {

@@ -237,8 +237,20 @@ pub inline fn State.measure<E>(edit self, qubit: Int, flip_coin: fn() -> Bit fai
 // Acts with each letter on its qubit, as an error or a correction would. The sign makes no
 // difference.
 pub fn State.apply_operator(edit self, operator: Operator) fails WrongSize | QubitError {
+  claim succeeds == operator.fits((old self).qubit_count())
+  claim if fails {
+    identical(self, old self)
+  } else {
+    @model() == model.after_terms((old self).model(), operator.terms, operator.terms.size)
+  }
+
+  claim @qubit_count() == (old self).qubit_count()
+
   @check_operator(operator)
-  for term in operator.terms {
+  for done, term in operator.terms {
+    invariant @qubit_count() == (old self).qubit_count()
+    invariant @model() == model.after_terms((old self).model(), operator.terms, done)
+
     match edit @table {
       :small(rows) => rows.apply_term(term)
       :large(rows) => rows.apply_term(term)
@@ -336,6 +348,8 @@ inline fn State.check_gate(self, gate: Gate) fails QubitError {
 }
 
 fn State.check_operator(self, operator: Operator) fails WrongSize | QubitError {
+  claim succeeds == operator.fits(@qubit_count())
+
   if operator.letter_count is some(letter_count) and letter_count != @qubit_count() {
     fail WrongSize { letter_count, qubit_count: @qubit_count() }
   }

@@ -56,3 +56,70 @@ proof fn stored_product_decides(table: Striped, terms: [Term]) {
     }
   }
 }
+
+proof fn row_is_negated(table: Striped, before: Striped, row: Int) {
+  require before.is_ready(), 0 <= row < before.turns.size
+  require table.stripes == before.stripes,
+    table.reaches == before.reaches,
+    table.is_swapped == before.is_swapped
+  require every at in 0..table.turns.size {
+    table.turns[at] == if at == row { (before.turns[at] + 2) % 4 } else { before.turns[at] }
+  }
+
+  spec expected = model.negated(before.ordered(), model.place_of(row, before.is_swapped))
+
+  claim table.is_covered() and table.ordered() == expected and model.is_tableau(expected)
+
+  prove every at in 0..table.turns.size {
+    table.stored()[at] == before.stored()[at].negated_if(at == row)
+  } by {
+    prove table.stored()[at].cells == before.stored()[at].cells
+  }
+
+  ordered_rows(table.stored(), table.is_swapped)
+  ordered_rows(before.stored(), before.is_swapped)
+  prove every at in 0..expected.size { table.ordered()[at] == expected[at] } by {
+    model.places_pair_up(at, row, table.is_swapped)
+    model.places_pair_up(row, at, table.is_swapped)
+  }
+
+  model.negation_keeps_tableau(before.ordered(), model.place_of(row, before.is_swapped))
+}
+
+proof fn negation_keeps_known(
+  after: List<Phases>?,
+  halfway: List<Phases>?,
+  before: Striped,
+  row: Int,
+) {
+  require before.is_ready(), 0 <= row < before.turns.size
+
+  spec (own, other) = (before.stored()[row], before.stored()[model.partner_of(row)])
+  spec (rows, place) = (before.ordered(), model.place_of(row, before.is_swapped))
+
+  require is_carried(halfway, before.known_phases, :phase, own, other),
+    is_carried(after, halfway, :phase, own, other)
+
+  claim are_known(after, model.negated(rows, place))
+
+  ordered_rows(before.stored(), before.is_swapped)
+  model.places_pair_up(row, model.partner_of(row), before.is_swapped)
+  model.places_pair_up(model.partner_of(row), row, before.is_swapped)
+  prove rows[model.partner_of(place)] == other
+  if after is some(now) and halfway is some(middle) and before.known_phases is some(known) {
+    prove every stripe in 0..now.size {
+      every at in 0..cell_width {
+        now[stripe].value(at)
+          == model.stabilizer_phase(model.negated(rows, place), cell_width * stripe + at)
+      }
+    } by {
+      column = cell_width * stripe + at
+      turns = if other.has_x(column) { 3 } else { 0 }
+      model.negation_carries(rows, place, column)
+      model.column_is_in_cell(other, stripe, at)
+      prove known[stripe].value(at) == model.stabilizer_phase(rows, column)
+      prove middle[stripe].value(at) == (known[stripe].value(at) + turns) % 4
+      prove now[stripe].value(at) == (middle[stripe].value(at) + turns) % 4
+    }
+  }
+}

@@ -81,6 +81,27 @@ proof fn cnot_is_modeled(after: [Rows], before: [Rows], control: Qubit, target: 
   }
 }
 
+spec fn is_negated_if(after: Row, before: Row, is_negated: Bool) -> Bool {
+  after.bits == before.bits and after.phase() == (before.phase() + 2 * Int(is_negated)) % 4
+}
+
+proof fn term_is_modeled(after: [Rows], before: [Rows], term: Term) {
+  require before.size <= capacity,
+    is_tableau(before),
+    after.size == before.size,
+    term.fits(before.size)
+  require every i in 0..after.size {
+    is_negated_if(after[i].x, before[i].x, i == term.qubit and term.letter.has_z)
+      and is_negated_if(after[i].z, before[i].z, i == term.qubit and term.letter.has_x)
+  }
+
+  spec expected = model.after_term(model_of(before), term)
+
+  claim is_tableau(after) and model_of(after) == expected
+
+  prove every row in 0..expected.size { model_of(after)[row] == expected[row] }
+}
+
 proof fn row_fits(row: Row, count: Count) {
   require is_within(row.bits, count), count > 0
 

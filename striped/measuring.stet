@@ -267,6 +267,15 @@ fn Striped.add_collapse(edit self, take collapse: Collapse) {
 
   spec added = collapse
   proof pending_are_few(self)
+  prove collapse.pivot < @pending_at.size by {
+    model.open_pivot_is_inside(
+      @waiting(),
+      collapse.row / 2,
+      collapse.pivot,
+      product_of(@waiting(), collapse.used, collapse.used.size),
+    )
+  }
+
   @pending_at[collapse.pivot] = u32(@pending.size)
   @is_pending[collapse.row / 2] = true
   @pending.push(collapse)

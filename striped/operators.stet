@@ -72,14 +72,29 @@ inline fn Striped.multiply_into(self, edit product: Factor, row: Size) {
 
 // A letter negates those of its qubit's X and Z that it anticommutes with.
 internal simd fn Striped.apply_term(edit self, term: Term) {
+  proved require @is_valid(), term.fits(@qubit_count())
+  claim @is_valid() and @qubit_count() == (old self).qubit_count()
+  claim @model() == model.after_term((old self).model(), term)
+
   if not @pending.is_empty() { @settle() }
+  proof valid_table_is_ready(self)
   if term.letter.has_z { @negate(@x_row(term.qubit)) }
   if term.letter.has_x { @negate(@z_row(term.qubit)) }
+  proof model.places_pair_up(2 * term.qubit, 0, @is_swapped)
+  proof model.places_pair_up(2 * term.qubit + 1, 0, @is_swapped)
+  proof settled_table_is_valid(self)
 }
 
 // S S negates an X row, so this is two such actions, without their products, which would cancel.
 inline fn Striped.negate(edit self, row: Size) {
+  proved require @is_ready(), row < @turns.size
+  claim @is_ready()
+    and @ordered() == model.negated((old self).ordered(), model.place_of(row, @is_swapped))
+
   @carry_known(:phase, row, partner(row))
+  spec halfway = @known_phases
   @carry_known(:phase, row, partner(row))
   cell.add_turns(edit @turns[row], 2)
+  proof row_is_negated(self, old self, row)
+  proof negation_keeps_known(@known_phases, halfway, old self, row)
 }

@@ -45,6 +45,8 @@ fn Striped.settle(edit self) {
         not @is_pending[qubit] or is_measured_from(done, @pending, qubit)
       }
 
+      proof collapse_is_recorded(old self, done)
+      prove collapse.pivot < @pending_at.size and collapse.row / 2 < @is_pending.size
       @pending_at[collapse.pivot] = none
       @is_pending[collapse.row / 2] = false
     }
