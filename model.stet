@@ -11,6 +11,7 @@ import ./stabilizer { Bit, Gate }
 part proofs/applying
 part proofs/choices
 part proofs/equality
+part proofs/gathering
 part proofs/images
 part proofs/outcomes
 part proofs/pending
@@ -354,4 +355,16 @@ pub spec fn after_terms(rows: [Pauli], terms: [Term], count: Int) -> [Pauli] {
 
   if not 0 < count <= terms.size { return rows }
   after_term(after_terms(rows, terms, count - 1), terms[count - 1])
+}
+
+// Whether every product of terms that commutes with the measured ones, and was certain, is still
+// certain and has the same value.
+pub spec fn keeps_commuting(after: [Pauli], before: [Pauli], measured: [Term]) -> Bool {
+  opaque
+
+  every other: List<Term> {
+    if terms_fit(other, before.size / 2) and not clash_oddly(other, other.size, measured) {
+      is_kept(terms_image(after, other, other.size), terms_image(before, other, other.size))
+    }
+  }
 }

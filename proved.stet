@@ -190,6 +190,60 @@ pub fn compare_around_z(edit state: State, qubit: Int) -> Bool {
   state == start
 }
 
+// Measuring an operator twice in succession gives the same answer, however the two coins fall.
+pub fn measure_operator_twice(
+  edit state: State,
+  operator: Operator,
+  coins: (Bit, Bit),
+) -> (Bit, Bit) {
+  claim succeeds == operator.fits((old state).qubit_count())
+  claim if succeeds {
+    result.0 == ((old state).peek_operator(operator) else coins.0)
+  }
+
+  claim if succeeds { result.0 == result.1 }
+
+  first = state.measure_operator(operator, () => coins.0)
+  (first, state.measure_operator(operator, () => coins.1))
+}
+
+// The coin is used for an operator just as it is for a qubit.
+pub fn count_operator_flips(edit state: State, operator: Operator, coin: Bit?) -> Int {
+  claim result == Int((old state).peek_operator(operator) returns none)
+  claim if result == 1 { model.operator_outcome(state.model(), operator) == coin }
+
+  var flips = 0
+  _ = state.measure_operator(operator, () => {
+    flips += 1
+    coin else fail BrokenCoin {}
+  }) catch _ {}
+
+  flips
+}
+
+pub fn measure_operator_with_broken_coin(edit state: State, operator: Operator) -> Bit {
+  claim (fails BrokenCoin {}) == ((old state).peek_operator(operator) returns none)
+  claim identical(state, old state)
+
+  state.measure_operator(operator, () => fail BrokenCoin {})
+}
+
+// Every operator that commutes with a measured one, and was certain, keeps its value.
+pub fn peek_around_measurement(
+  edit state: State,
+  measured: Operator,
+  coin: Bit,
+  other: Operator,
+) -> (Bit?, Bit?) {
+  claim succeeds
+    == (measured.fits((old state).qubit_count()) and other.fits((old state).qubit_count()))
+  claim if succeeds and other.commutes_with(measured) { result.0 is none or result.1 == result.0 }
+
+  before = state.peek_operator(other)
+  _ = state.measure_operator(measured, () => coin)
+  (before, state.peek_operator(other))
+}
+
 // Applying an operator twice restores an equal state.
 pub fn apply_twice(edit state: State, operator: Operator) -> Bool {
   claim succeeds == operator.fits((old state).qubit_count())

@@ -112,3 +112,14 @@ test "the rules for applying operators hold on real states" {
   expect peek_around_error(edit state, Operator.parse("Z0 Y1"), check) == (1, 1)
   expect peek_around_error(edit state, error, Operator.parse("Z1")) == (none, none)
 }
+
+test "the rules for measuring operators hold on real states" {
+  var state = State.new(each(2, 17, 130))
+  (xx, zz, coin) = (Operator.parse("-X1 X0"), Operator.parse("Z0 Z1"), each(0, 1))
+  expect measure_operator_with_broken_coin(edit state, xx) fails BrokenCoin {}
+  expect count_operator_flips(edit state, Operator.parse("X"), coin) == 0
+  expect count_operator_flips(edit state, xx, none) == 1
+  expect peek_around_measurement(edit state, xx, coin, zz) == (0, 0)
+  expect count_operator_flips(edit state, xx, coin) == 0
+  expect measure_operator_twice(edit state, Operator.parse("-Y0"), (coin, 1 - coin)) == (coin, coin)
+}

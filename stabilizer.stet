@@ -3,7 +3,7 @@
 pub module
 
 import ./model { Pauli }
-import ./operators { Term }
+import ./operators { Term, are_distinct, terms_fit }
 import ./small { Small }
 import ./striped { Striped }
 
@@ -280,6 +280,18 @@ pub fn State.measure_operator<E>(
   operator: Operator,
   flip_coin: fn() -> Bit fails E,
 ) -> Bit fails WrongSize | QubitError | E {
+  claim if not operator.fits((old self).qubit_count()) { fails }
+  claim if fails { identical(self, old self) }
+  claim @qubit_count() == (old self).qubit_count()
+  claim if succeeds { model.operator_outcome(@model(), operator) == result }
+  claim if succeeds {
+    model.keeps_commuting(@model(), (old self).model(), operator.terms)
+  }
+
+  claim if (old self).peek_operator(operator) returns some(certain) {
+    succeeds and result == certain and identical(self, old self)
+  }
+
   if @peek_operator(operator) is some(outcome) { return outcome }
   outcome = flip_coin()
   @collapse(operator.terms, flip_if(outcome, operator.is_negative))
@@ -288,18 +300,51 @@ pub fn State.measure_operator<E>(
 
 // Leaves the state in which the terms' product, which was undetermined, has that outcome.
 fn State.collapse(edit self, terms: [Term], outcome: Bit) fails QubitError {
-  circuit = gathering_circuit(terms)
+  proved require terms_fit(terms, @qubit_count()), are_distinct(terms)
+  proved require model.terms_image(@model(), terms, terms.size).outcome() is none
+  claim succeeds and @qubit_count() == (old self).qubit_count()
+  claim model.terms_image(@model(), terms, terms.size).outcome() == outcome
+  claim model.keeps_commuting(@model(), (old self).model(), terms)
+
+  proof model_is_tableau(self)
+
+  // The identity is always certain.
+  prove terms.size > 0
+  circuit = gathering_circuit(terms, proof_only(@model()))
   @run(circuit)
-  _ = @measure(terms[0].qubit, () => outcome)
+  prove @model()[2 * terms[0].qubit + 1] == model.terms_image((old self).model(), terms, terms.size)
+  @collapse_qubit(terms[0].qubit, outcome)
+  proof model_is_tableau(self)
+  proof model.undoing_spreads_collapse((old self).model(), @model(), circuit, terms)
   @undo(circuit)
 }
 
+fn State.collapse_qubit(edit self, qubit: Int, outcome: Bit) fails QubitError {
+  proved require 0 <= qubit < @qubit_count(), model.outcome_of(@model(), qubit) is none
+  claim succeeds and @qubit_count() == (old self).qubit_count()
+  claim model.outcome_of(@model(), qubit) == outcome
+  claim model.keeps_certainties(@model(), (old self).model(), qubit)
+
+  _ = @measure(qubit, () => outcome)
+}
+
 // Returns gates that turn the terms' product into a Z on the first term's qubit.
-fn gathering_circuit(terms: [Term]) -> List<Gate> {
+fn gathering_circuit(terms: [Term], rows: ProofOnly<List<Pauli>>) -> List<Gate> {
+  proved require model.is_tableau(rows), terms_fit(terms, rows.size / 2), are_distinct(terms)
+  claim every gate in result { gate.fits(rows.size / 2) }
+  claim model.is_gathered(model.after_all(rows, result), rows, terms, terms.size)
+
   var circuit = List<Gate>()
   for at, term in terms {
+    invariant every gate in circuit { gate.fits(rows.size / 2) }
+    invariant model.is_gathered(model.after_all(rows, circuit), rows, terms, at)
+
+    proof model.term_is_gathered(model.after_all(rows, circuit), rows, terms, at)
+    proof model.gate_is_added(rows, circuit, :inverse_phase(term.qubit))
     if term.letter is :y { circuit.push(:inverse_phase(term.qubit)) }
+    proof model.gate_is_added(rows, circuit, :hadamard(term.qubit))
     if term.letter.has_x { circuit.push(:hadamard(term.qubit)) }
+    proof model.gate_is_added(rows, circuit, :cnot(term.qubit, terms[0].qubit))
     if at > 0 { circuit.push(:cnot(term.qubit, terms[0].qubit)) }
   }
 
