@@ -14,7 +14,7 @@ pub type Operator {
   internal readonly is_negative: Bool,
   internal readonly letter_count: Size?,  // Only the full form has one.
 
-  // They're in the order written. Is have none, so that they cost nothing to use.
+  // They're in the order written. An I has no term, so that it costs nothing to use.
   internal readonly terms: List<Term>,
 }
   claim are_distinct(@terms)
@@ -43,6 +43,13 @@ pub ParseError is Shown {
 // Reads an optional + or -, and then either a letter for every qubit, as in "-XZZXI", or terms with
 // single spaces between them, as in "-X3 Z4000 Y17".
 pub fn Operator.parse(text: Str) -> Operator fails ParseError {
+  claim if is_sign_and_letters(text.bytes) {
+    succeeds
+      and result.is_negative == (text[0] == '-')
+      and result.letter_count == text.size - 1
+      and result.terms == terms_in(text.bytes, 1, text.size)
+  }
+
   if text.is_empty() { fail ParseError { problem: :empty, position: 0 } }
 
   start = Int(text[0] is '+' | '-')
@@ -64,11 +71,15 @@ table letter_of(byte: u8) -> Letter? {
 }
 
 fn read_full(text: [u8], start: Size) -> List<Term> fails ParseError {
-  claim if succeeds { are_distinct(result) }
+  claim succeeds == every at in start..text.size { text[at] is 'I' | 'X' | 'Y' | 'Z' }
+  claim if succeeds {
+    are_distinct(result) and result == terms_in(text, start, text.size)
+  }
 
   var terms = List<Term>()
   for position in start..text.size {
     invariant are_distinct(terms) and terms_fit(terms, position - start)
+    invariant terms == terms_in(text, start, position)
 
     if text[position] == 'I' { continue }
     letter = letter_of(text[position]) else fail ParseError { problem: :expected_letter, position }
@@ -131,6 +142,24 @@ pub spec fn Term.fits(self, qubit_count: Int) -> Bool { 0 <= @qubit < qubit_coun
 pub spec fn are_distinct(terms: [Term]) -> Bool {
   every later in 0..terms.size {
     every at in 0..later { terms[at].qubit != terms[later].qubit }
+  }
+}
+
+pub spec fn is_sign_and_letters(text: [u8]) -> Bool {
+  text.size > 0
+    and text[0] is '+' | '-'
+    and every at in 1..text.size { text[at] is 'I' | 'X' | 'Y' | 'Z' }
+}
+
+// The terms that the letters in `start..end` stand for.
+pub spec fn terms_in(text: [u8], start: Size, end: Size) -> [Term] {
+  if not start < end <= text.size { return [] }
+  (earlier, qubit) = (terms_in(text, start, end - 1), end - 1 - start)
+  match text[end - 1] {
+    'X' => earlier + [Term { letter: :x, qubit }]
+    'Y' => earlier + [Term { letter: :y, qubit }]
+    'Z' => earlier + [Term { letter: :z, qubit }]
+    else => earlier
   }
 }
 

@@ -2,7 +2,8 @@
 // import it.
 
 import ./model
-import ./stabilizer { Bit, Gate, Operator, State }
+import ./operators { Term }
+import ./stabilizer { Bit, Gate, Operator, State, WrongSize }
 
 // Measuring a qubit twice in succession gives the same answer, however the two coins fall.
 pub fn measure_twice(edit state: State, qubit: Int, coins: (Bit, Bit)) -> (Bit, Bit) {
@@ -244,6 +245,33 @@ pub fn peek_around_measurement(
   (before, state.peek_operator(other))
 }
 
+// Every stabilizer that a state lists can be read back, and peeks as 0.
+pub fn peek_at_stabilizer(state: State, at: Size) -> Bit? {
+  require at < state.qubit_count()
+
+  claim succeeds and result == 0
+
+  lines = state.stabilizers()
+  proof stabilizer.model_is_tableau(state)
+  proof model.stabilizer_reads_as_zero(state.model(), lines[at].bytes, at)
+  state.peek_operator(Operator.parse(lines[at]))
+}
+
+// A Z on one qubit peeks as that qubit does.
+pub fn peek_both_ways(state: State, operator: Operator, qubit: Int) -> (Bit?, Bit?) {
+  claim succeeds == (operator.fits(state.qubit_count()) and 0 <= qubit < state.qubit_count())
+  claim if succeeds
+      and operator.terms == [Term { letter: :z, qubit }]
+      and not operator.is_negative {
+    result.0 == result.1
+  }
+
+  outcomes = (state.peek_operator(operator), state.peek(qubit))
+  proof stabilizer.model_is_tableau(state)
+  proof model.lone_term_is_image(state.model(), Term { letter: :z, qubit })
+  outcomes
+}
+
 // Applying an operator twice restores an equal state.
 pub fn apply_twice(edit state: State, operator: Operator) -> Bool {
   claim succeeds == operator.fits((old state).qubit_count())
@@ -281,6 +309,25 @@ pub fn peek_around_error(edit state: State, error: Operator, check: Operator) ->
   (before, state.peek_operator(check))
 }
 
+pub type OperatorCall = peek | measure(Bit?) | apply
+
+// A refusal gives both sizes, or else the first missing qubit as written.
+pub fn use_operator(edit state: State, operator: Operator, call: OperatorCall) {
+  spec qubit_count = (old state).qubit_count()
+
+  claim if operator.letter_count is some(letter_count) and letter_count != qubit_count {
+    fails WrongSize { letter_count, qubit_count }
+  } else if operator.terms.find_where(term => not term.fits(qubit_count)) is some(first) {
+    fails :no_such_qubit(named) and named == operator.terms[first].qubit
+  }
+
+  match call {
+    :peek => _ = state.peek_operator(operator)
+    :measure(coin) => _ = state.measure_operator(operator, () => coin else fail BrokenCoin {})
+    :apply => state.apply_operator(operator)
+  }
+}
+
 pub type Call =
   | new(Size)
   | apply(Gate)
@@ -290,6 +337,8 @@ pub type Call =
   | measure(Int, Bit?)  // With none, the coin fails.
   | compare(State)
   | list_stabilizers
+  | read_operator(Text)
+  | use_operator(Operator, OperatorCall)
 
 // Every call ends, on any state, and none can panic.
 pub fn make_call(edit state: State, call: Call) {
@@ -305,5 +354,7 @@ pub fn make_call(edit state: State, call: Call) {
     :measure(qubit, coin) => _ = state.measure(qubit, () => coin else fail BrokenCoin {})
     :compare(other) => _ = state == other
     :list_stabilizers => _ = state.stabilizers()
+    :read_operator(text) => _ = "{Operator.parse(text)}"
+    :use_operator(operator, how) => use_operator(edit state, operator, how)
   }
 }

@@ -8,6 +8,8 @@ fn expect_rules(edit state: State, edit rng: random.Rng) {
 
   qubit = rng.below(qubit_count)
   certain = state.peek(qubit)
+  expect peek_both_ways(state, Operator.parse("Z{qubit}"), qubit) == (certain, certain)
+  expect peek_at_stabilizer(state, qubit) == 0
   if certain is none {
     expect measure_with_broken_coin(edit state, qubit) fails BrokenCoin {}
   } else {
@@ -82,9 +84,14 @@ test "every call returns or is refused, whatever it's given" (seed: Int) {
   qubit_count = each(0, 1, 16, 17, 130)
   var state = State.new(qubit_count)
   circuit = if qubit_count == 0 { [] } else { random_circuit(qubit_count, 300, edit rng) }
+  all_ys = Operator.parse("-" + "Y".repeat(qubit_count))
   calls: List<Call> = [
     :run(circuit),
     :list_stabilizers,
+    :read_operator("-X3 Z4000"),
+    :use_operator(all_ys, :peek),
+    :use_operator(all_ys, :measure(1)),
+    :use_operator(all_ys, :apply),
     :compare(State.new(qubit_count)),
     :undo(circuit),
     :compare(State.new(600)),

@@ -175,3 +175,74 @@ pub proof fn settling_keeps_terms_image(pending: Pending, terms: [Term], count: 
     settling_respects_products(pending, terms_image(rows, terms, count - 1), term_image(rows, last))
   }
 }
+
+// Reading a stabilizer back.
+
+proof fn later_term_is_ignored(rows: [Pauli], terms: [Term], term: Term, count: Int) {
+  require 0 <= count <= terms.size
+  decreases count
+
+  claim terms_image(rows, terms + [term], count) == terms_image(rows, terms, count)
+
+  if count > 0 { later_term_is_ignored(rows, terms, term, count - 1) }
+}
+
+proof fn letters_make_image(rows: [Pauli], line: [u8], count: Int) {
+  require is_tableau(rows), line.size == 1 + rows.size / 2, 0 <= count < line.size <= 1 << 48
+  decreases count
+
+  spec (terms, observable) = (operators.terms_in(line, 1, 1 + count), observable_in(line))
+  spec width = width_for(rows.size / 2)
+
+  claim terms_fit(terms, count)
+  claim terms_image(rows, terms, terms.size)
+    == chosen(rows, observable, 0, 2 * count, width).turned(y_count(observable, count))
+
+  if count > 0 {
+    (qubit, earlier) = (count - 1, operators.terms_in(line, 1, count))
+    (x, z) = (rows[2 * qubit], rows[2 * qubit + 1])
+    (has_x, has_z) = (has_part(line[count], true), has_part(line[count], false))
+    (before, turns) = (chosen(rows, observable, 0, 2 * qubit, width), y_count(observable, qubit))
+    letters_make_image(rows, line, qubit)
+    prove is_picked(observable, 2 * qubit) == has_x
+      and is_picked(observable, 2 * qubit + 1) == has_z
+    prove chosen(rows, observable, 0, 2 * qubit + 1, width) == times_if(before, x, has_x)
+    prove chosen(rows, observable, 0, 2 * count, width)
+      == times_if(times_if(before, x, has_x), z, has_z)
+    if has_x or has_z {
+      term = Term { letter: if not has_z { :x } else if has_x { :y } else { :z }, qubit }
+      prove terms == earlier + [term]
+      later_term_is_ignored(rows, earlier, term, earlier.size)
+      term_joins_image(rows, terms, earlier.size)
+      tableau_rows(rows, 2 * qubit, 2 * qubit + 1)
+      turn_moves_out(before, x, turns)
+      turn_moves_out(times_if(before, x, has_x), z, turns)
+      turns_add(chosen(rows, observable, 0, 2 * count, width), turns, term.letter.turns)
+    }
+  }
+}
+
+pub proof fn stabilizer_reads_as_zero(rows: [Pauli], line: [u8], column: Int) {
+  require is_tableau(rows), spells_stabilizer(line, rows, column), line.size <= 1 << 48
+
+  spec terms = operators.terms_in(line, 1, line.size)
+
+  claim operators.is_sign_and_letters(line) and line.size == 1 + rows.size / 2
+  claim terms_fit(terms, rows.size / 2)
+  claim terms_image(rows, terms, terms.size).negated_if(line[0] == '-').outcome() == 0
+
+  (observable, qubit_count) = (observable_in(line), rows.size / 2)
+  letters_make_image(rows, line, qubit_count)
+  turns_add(image(rows, observable), y_count(observable, qubit_count), 2)
+  prove terms_image(rows, terms, terms.size).negated_if(line[0] == '-')
+    == z_on(column, width_for(qubit_count))
+}
+
+pub proof fn lone_term_is_image(rows: [Pauli], term: Term) {
+  require is_tableau(rows), term.fits(rows.size / 2)
+
+  claim terms_image(rows, [term], 1) == term_image(rows, term)
+
+  term_image_fits(rows, term)
+  identity_is_neutral(term_image(rows, term), width_for(rows.size / 2))
+}
