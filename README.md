@@ -1,6 +1,6 @@
 # stabilizer
 A Stet package that simulates quantum circuits exactly, on thousands of qubits, as long as they keep
-to Hadamard, phase and controlled-not gates, and measurements.
+to Hadamard, phase and controlled-not gates, products of Xs, Ys and Zs, and measurements.
 
 Add it to your program with `stet add DIR quantum/stabilizer`, where DIR is this folder.
 
@@ -42,6 +42,64 @@ demo/main.stet goes on to teleportation and 5,000 entangled qubits. To try it, r
 A call fails with a `QubitError` if it names a qubit that doesn't exist, or a controlled-not whose
 control is its target.
 
+## Operators
+An operator is a product of Xs, Ys and Zs, with a sign. Read it from text once, and use it on any
+state that it fits, among any other calls. Here the five-qubit code finds an error and corrects it.
+
+```stet
+import quantum/stabilizer { Bit, Operator, State }
+
+fn measure_all(edit state: State, checks: [Operator]) -> List<Bit> {
+  checks.map(check => state.measure_operator(check, () => 0))
+}
+
+fn main() {
+  // These first outcomes are undetermined, so a coin that gives 0 puts the qubits in the code.
+  checks = ["XZZXI", "IXZZX", "XIXZZ", "ZXIXZ"].map(text => Operator.parse(text))
+  var encoded = State.new(5)
+  _ = measure_all(edit encoded, checks)
+
+  // Each error on one qubit sets off different checks, and is its own correction.
+  var corrections = Map<List<Bit>, Operator>()
+  for qubit in 0..5 {
+    for letter in ["X", "Y", "Z"] {
+      error = Operator.parse("{letter}{qubit}")
+      var trial = copy encoded
+      trial.apply_operator(error)
+      corrections[measure_all(edit trial, checks)] = error
+    }
+  }
+
+  var state = copy encoded
+  state.apply_operator(Operator.parse("IIYII"))
+  syndrome = measure_all(edit state, checks)
+  if corrections.get(syndrome) is some(correction) {
+    Console.print("{syndrome} needs {correction}")  // [1, 1, 1, 0] needs +Y2
+    state.apply_operator(correction)
+  }
+
+  Console.print("{state == encoded}")  // true
+}
+```
+
+The text has an optional + or -, and then one of two forms.
+- **Full:** a letter I, X, Y or Z for every qubit, qubit 0 first, as `stabilizers()` lists them. It
+  fits only states of exactly that many qubits. A sign alone is the full form for no qubits.
+- **Short:** terms in any order, with single spaces between them, as in `-X3 Z4000 Y17`. Other qubits
+  get I, and none may be named twice. It fits any state that has those qubits.
+
+| Call | What it does |
+|-|-|
+| `Operator.parse(text)` | Reads either form. Other text fails with a `ParseError`, which has the first `problem` and its `position`, counted from 0. |
+| `"{operator}"` | Prints it as it was written, always with its sign. |
+| `peek_operator(operator)` | Returns 0 if it's certain to be +1, sign included, 1 if it's certain to be -1, and otherwise none. It changes nothing. |
+| `measure_operator(operator, flip_coin)` | Returns a certain outcome with no flip and no change. Otherwise it flips the coin once, returns its bit whatever the sign, and collapses the state to match. |
+| `apply_operator(operator)` | Acts with each letter on its qubit. The sign makes no difference. |
+
+The last three refuse an operator that doesn't fit. The full form fails with a `WrongSize`, which has
+its `letter_count` and the state's `qubit_count`. The short form fails with a `QubitError` for its
+first missing qubit as written.
+
 ## How it works
 Each row of the tableau has an X bit and a Z bit for every qubit, and a sign. A product of two rows
 takes three xors and a mask for each 64 qubits, and then one bit count for its sign (cell.stet). The
@@ -51,12 +109,18 @@ tableau is kept for the circuit's inverse, so that a gate is at most two such pr
 - An undetermined measurement answers at once. From 128 qubits, its collapse may wait for the next
   gate, so that hundreds can share one pass over the table (striped/measuring.stet).
 - Those passes and `==` multiply by 64 rows at a time, from tables of their sums (products.stet).
+- Peeking at an operator multiplies its qubits' rows into a spare row, and applying one negates them
+  (striped/operators.stet). If its outcome is undetermined, measuring it runs gates that gather it
+  onto one qubit, collapses that, and undoes the gates. None of them copies the state.
 
 Large circuits, collapses and comparisons use all of the cores. So it's fastest to give `run` a whole
 circuit, and to take measurements together: on 10,000 scrambled qubits, an undetermined one between
 gates takes about 1 ms. While collapses wait, `peek` and `measure` may take a row product for each,
 even if the outcome is certain, and `==` and `stabilizers()` need memory for a copy of each state
 whose collapses are waiting.
+
+Peeking at an operator and measuring it cost the same way. Applying one counts as a gate, so it
+ends the wait, and an undetermined one counts as a measurement between gates, unless it's a lone Z.
 
 These times are from bench/main.stet, on thoroughly scrambled states and four cores with AVX-512.
 
@@ -69,6 +133,15 @@ These times are from bench/main.stet, on thoroughly scrambled states and four co
 | `stabilizers()` | n² | 0.2 ms | 5 ms | 16 ms |
 
 Once a state has collapsed, the last two each take longer by about the time shown for `==`.
+
+An operator's Is cost nothing. These times are for XZZX on four of the qubits, and are from a
+machine on which the calls above take about 40% longer.
+
+| | Word operations for k letters | 1,000 qubits | 5,000 | 10,000 |
+|-|-|-:|-:|-:|
+| Applying it | kn/64 | 20 ns | 25 ns | 55 ns |
+| A certain measurement | kn/64 | 60 ns | 380 ns | 650 ns |
+| An undetermined measurement | n²/64 | 10 µs | 220 µs | 650 µs |
 
 bench/experiments/main.stet runs four whole experiments, and peaks at 175 MiB.
 
@@ -90,7 +163,19 @@ These hold for any number of qubits and any circuit, whether or not collapses ar
   last gate or because the coin failed, leaves the state as it was.
 - A refusal's error names a qubit that's at fault, and says truly why. For a circuit, it's about the
   first bad gate as written.
-- Every call ends, and none can panic, unless memory runs out.
+- Every call ends, and none can panic, unless memory runs out. That includes reading any text.
+
+So do these, for every operator. Two operators commute if there's an even number of qubits on which
+they have different letters, neither of them I.
+- Measuring an operator twice in succession gives the same answer. It uses the coin just as `measure`
+  does, going by `peek_operator`.
+- Measuring an operator keeps the value of every operator that commutes with it and was certain.
+- Every stabilizer that a state lists can be read back, and peeks as 0 on that state.
+- Applying an operator flips the certain operators that don't commute with it, and changes no other
+  answer of `peek_operator`. Applying it twice restores an equal state.
+- A Z on one qubit peeks as that qubit does.
+- An operator is refused exactly when it doesn't fit, with both sizes or else its first missing
+  qubit. A refusal or a failed coin leaves the state as it was.
 
 model.stet describes a state as a plain list of operators, with no stripes, tables or waiting. Both
 the small tableau and the striped one are proved to do what it says.
@@ -99,6 +184,7 @@ the small tableau and the striped one are proved to do what it says.
 - Each gate changes the rows by the textbook's rule, and `run` does what its gates would do one at a
   time. `undo` does the same with their inverses, from the last.
 - `peek` calls an outcome certain exactly when the qubit's Z row has no X, and reads the row's sign.
+- `peek_operator` does the same with the product of its letters' rows and its sign.
 - A collapse keeps the value of every product of Xs, Ys and Zs that was certain, unless it has an X
   or a Y on the measured qubit.
 - `==` is true exactly when the states have as many qubits, and each such product is either
@@ -118,16 +204,21 @@ These are stated without the model, so they check it too.
 
 ### Where the proofs stop
 - The claims to read are in stabilizer.stet and proved.stet, with the definitions in model.stet and
-  the few at the end of cell.stet that those use. The rest are steps toward them.
-- `measure` is proved for the coins that proved.stet gives it, which return either bit, count their
-  calls or fail. A coin of yours that panics or never returns is outside the proof.
+  the few at the ends of cell.stet and operators.stet that those use. The rest are steps toward them.
+- `measure` and `measure_operator` are proved for the coins that proved.stet gives them, which return
+  either bit, count their calls or fail. A coin of yours that panics or never returns is outside the
+  proof.
+- The rules for operators start from one that has been read. Reading is proved to give the right
+  operator only for the full form with a sign. Reading other text, the order of its terms, its
+  errors and printing are only tested. So is that measuring Z on one qubit leaves the same state as
+  measuring that qubit.
 - The proofs take Stet's standard library at its word, including that parallel work has a plain
   loop's result. They say nothing of time or memory, and nor do the tests, so only the benchmarks
   would notice a product that stopped taking 64 qubits at a time.
 - `State.new` stops the program as out of memory if it's asked for more than 2³¹ qubits, which would
   take over 2⁶¹ bytes. Your release lists that stop under "Risks".
 - A build doesn't use these proofs, so it still checks many indexes at run time, and `stet add`
-  still counts about 125 guards that could panic, and one loop that may not end. `stet prove` rules
+  still counts about 140 guards that could panic, and one loop that may not end. `stet prove` rules
   those out.
 - If your own claims rely on these, your release proves them again, for your coins. That takes about
   two minutes the first time.
@@ -140,12 +231,13 @@ all hold if S and its inverse were exchanged, which shows only in the signs of t
   on up to 5 qubits
 - measurements and stabilizers with Aaronson and Gottesman's algorithm, written a bit at a time, on
   up to 257 qubits
+- peeking at, measuring and applying operators with both of those, on up to 5 and 520 qubits
 - rows, measurements, stabilizers and `==` with the tableau in plain/, which works a row at a time
   and is proved to stay valid, on up to 1,540 qubits
 - that tableau's row products with the Pauli multiplication table, on up to 1,500 qubits
-- measurements and `==` with known answers, on 5,000 qubits and real threads
-- long circuits, measurements, stabilizers and `==` on 33,281 qubits, which is past the 64 stripes
-  that a row can skip, with a state of just the qubits that they use
+- measurements, operators and `==` with known answers, on 5,000 qubits and real threads
+- long circuits, measurements, operators, stabilizers and `==` on 33,281 qubits, which is past the 64
+  stripes that a row can skip, with a state of just the qubits that they use
 - the four experiments' answers with those that the plain tableau gave
 
-A script also adds the package to a new program, and releases and runs the example above.
+A script also adds the package to a new program, and releases and runs the two examples above.
