@@ -79,7 +79,6 @@ fn read_full(text: [u8], start: Size) -> List<Term> fails ParseError {
   var terms = List<Term>()
   for position in start..text.size {
     invariant are_distinct(terms) and terms_fit(terms, position - start)
-    invariant terms == terms_in(text, start, position)
 
     if text[position] == 'I' { continue }
     letter = letter_of(text[position]) else fail ParseError { problem: :expected_letter, position }

@@ -121,7 +121,6 @@ internal fn Small.operator_outcome(self, terms: [Term]) -> Bit? {
     product.turns +%= u32(term.letter.turns)
   }
 
-  proof xs_are_modeled(product)
   if product.has(x_mask) { none } else { product.phase() / 2 }
 }
 

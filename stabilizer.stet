@@ -248,8 +248,9 @@ pub fn State.apply_operator(edit self, operator: Operator) fails WrongSize | Qub
 
   @check_operator(operator)
   for done, term in operator.terms {
-    invariant @qubit_count() == (old self).qubit_count()
+    // The rows are what the terms so far have made of them.
     invariant @model() == model.after_terms((old self).model(), operator.terms, done)
+    invariant @qubit_count() == (old self).qubit_count()
 
     match edit @table {
       :small(rows) => rows.apply_term(term)
@@ -312,9 +313,7 @@ fn State.collapse(edit self, terms: [Term], outcome: Bit) fails QubitError {
   prove terms.size > 0
   circuit = gathering_circuit(terms, proof_only(@model()))
   @run(circuit)
-  prove @model()[2 * terms[0].qubit + 1] == model.terms_image((old self).model(), terms, terms.size)
   @collapse_qubit(terms[0].qubit, outcome)
-  proof model_is_tableau(self)
   proof model.undoing_spreads_collapse((old self).model(), @model(), circuit, terms)
   @undo(circuit)
 }
@@ -336,7 +335,6 @@ fn gathering_circuit(terms: [Term], rows: ProofOnly<List<Pauli>>) -> List<Gate> 
 
   var circuit = List<Gate>()
   for at, term in terms {
-    invariant every gate in circuit { gate.fits(rows.size / 2) }
     invariant model.is_gathered(model.after_all(rows, circuit), rows, terms, at)
 
     proof model.term_is_gathered(model.after_all(rows, circuit), rows, terms, at)
@@ -344,6 +342,8 @@ fn gathering_circuit(terms: [Term], rows: ProofOnly<List<Pauli>>) -> List<Gate> 
     if term.letter is :y { circuit.push(:inverse_phase(term.qubit)) }
     proof model.gate_is_added(rows, circuit, :hadamard(term.qubit))
     if term.letter.has_x { circuit.push(:hadamard(term.qubit)) }
+
+    // The term is now a Z, which a controlled-not adds to the first qubit's.
     proof model.gate_is_added(rows, circuit, :cnot(term.qubit, terms[0].qubit))
     if at > 0 { circuit.push(:cnot(term.qubit, terms[0].qubit)) }
   }

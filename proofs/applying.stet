@@ -8,10 +8,6 @@ pub proof fn negation_keeps_tableau(rows: [Pauli], row: Int) {
   spec after = negated(rows, row)
 
   claim is_tableau(after)
-
-  tableau_rows(rows, row, row)
-  turn_fits(rows[row], 2, rows.size / 2)
-  prove every at in 0..rows.size { after[at].cells == rows[at].cells }
 }
 
 pub proof fn negation_carries(rows: [Pauli], row: Int, column: Int) {
@@ -23,10 +19,7 @@ pub proof fn negation_carries(rows: [Pauli], row: Int, column: Int) {
     == (stabilizer_phase(rows, column) + if rows[partner_of(row)].has_x(column) { 2 } else { 0 })
       % 4
 
-  tableau_has_width(rows)
   stabilizer_picks(rows, column)
-  stabilizer_picks(after, column)
-  prove every at in 0..rows.size { after[at].has_x(column) == rows[at].has_x(column) }
   prove stabilizer(after, column) == stabilizer(rows, column)
   sign_moves_out(rows, row, stabilizer(rows, column), rows.size, width_for(rows.size / 2))
 }
@@ -79,10 +72,8 @@ pub proof fn terms_negate_anticommuting(rows: [Pauli], applied: [Term], terms: [
 
   if count > 0 {
     (earlier, last) = (terms_image(rows, terms, count - 1), term_image(rows, terms[count - 1]))
-    tableau_has_width(rows)
     terms_negate_anticommuting(rows, applied, terms, count - 1)
     terms_negate_clashing(rows, applied, applied.size, terms[count - 1])
-    term_image_fits(rows, terms[count - 1])
     turn_moves_out(earlier, last, 2)
     turn_moves_out(earlier.turned(2), last, 2)
   }
@@ -96,7 +87,6 @@ pub proof fn second_application_cancels(rows: [Pauli], terms: [Term]) {
 
   claim twice == rows
 
-  tableau_has_width(rows)
   prove every row in 0..rows.size { twice[row] == rows[row] } by {
     term = Term { letter: if row % 2 == 0 { :x } else { :z }, qubit: row / 2 }
     terms_negate_clashing(rows, terms, terms.size, term)

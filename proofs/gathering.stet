@@ -20,19 +20,8 @@ pub spec fn after_all(rows: [Pauli], circuit: [Gate]) -> [Pauli] {
   after_gates(rows, circuit, circuit.size)
 }
 
-proof fn later_gate_is_ignored(rows: [Pauli], circuit: [Gate], gate: Gate, count: Int) {
-  require 0 <= count <= circuit.size
-  decreases count
-
-  claim after_gates(rows, circuit + [gate], count) == after_gates(rows, circuit, count)
-
-  if count > 0 { later_gate_is_ignored(rows, circuit, gate, count - 1) }
-}
-
 pub proof fn gate_is_added(rows: [Pauli], circuit: [Gate], gate: Gate) {
   claim after_all(rows, circuit + [gate]) == after_gate(after_all(rows, circuit), gate)
-
-  later_gate_is_ignored(rows, circuit, gate, circuit.size)
 }
 
 pub spec fn after_gate_if(rows: [Pauli], gate: Gate, is_applied: Bool) -> [Pauli] {
@@ -73,14 +62,10 @@ pub proof fn term_is_gathered(now: [Pauli], start: [Pauli], terms: [Term], count
   if count > 0 {
     cnot_rows(turned, term.qubit, target)
   } else {
-    term_image_fits(start, term)
     identity_is_neutral(term_image(start, term), width_for(start.size / 2))
   }
 
   prove after[2 * target + 1] == terms_image(start, terms, count + 1)
-  prove every row in 0..now.size {
-    row / 2 == term.qubit or row / 2 == target or after[row] == now[row]
-  }
 }
 
 // Two tableaus: the gathered one, before and after its qubit's collapse.
@@ -117,13 +102,9 @@ proof fn change_takes_images(change: Change, picks: [Bool], turns: Int) {
   claim change.takes(was, image(change.after, picks).turned(turns))
 
   (found, width) = (source_of(was, rows), width_for(rows.size / 2))
-  tableau_has_width(rows)
   prove every at in 0..rows.size { is_picked(found, at) == is_picked(picks, at) } by {
     image_anticommutes(rows, picks, partner_of(at))
   }
-
-  same_choice(rows, picks, 0, rows.size, rows, found, 0, width)
-  same_choice(change.after, picks, 0, rows.size, change.after, found, 0, width)
 }
 
 proof fn change_takes_products(
@@ -169,11 +150,6 @@ proof fn turned_images_multiply(
     == product.turned(own + a_turns + b_turns + turns)
 
   images_multiply(rows, a, b, rows.size)
-  turn_moves_out(left, right, a_turns)
-  turn_moves_out(left.turned(a_turns), right, b_turns)
-  turns_add(product, own, a_turns)
-  turns_add(product, own + a_turns, b_turns)
-  turns_add(product, own + a_turns + b_turns, turns)
 }
 
 spec fn Change.takes_rows(self, was: [Pauli], now: [Pauli]) -> Bool {
@@ -190,7 +166,6 @@ proof fn change_takes_own_rows(change: Change) {
   claim change.takes_rows(before, after)
 
   prove every row in 0..before.size { change.takes(before[row], after[row]) } by {
-    row_is_image(before, row)
     row_is_image(after, row)
     change_takes_images(change, only(row, before.size), 0)
   }
@@ -310,7 +285,6 @@ proof fn clashing_images_anticommute(rows: [Pauli], terms: [Term], count: Int, o
     last = terms[count - 1]
     clashing_images_anticommute(rows, terms, count - 1, others)
     image_anticommutes_with_term(rows, others, others.size, last)
-    term_image_fits(rows, last)
     product_anticommutes(terms_image(rows, terms, count - 1), term_image(rows, last), other)
   }
 }
@@ -320,11 +294,6 @@ proof fn change_keeps_certainty(change: Change, qubit: Int, was: Pauli, now: Pau
   require keeps_certainties(change.after, change.before, qubit), change.takes(was, now)
 
   claim anticommute(was, change.before[2 * qubit + 1]) or is_kept(now, was)
-
-  picks = source_of(was, change.before)
-  if not anticommute(was, change.before[2 * qubit + 1]) {
-    certainty_is_kept(change.after, change.before, qubit, picks)
-  }
 }
 
 pub proof fn undoing_spreads_collapse(
@@ -361,6 +330,7 @@ pub proof fn undoing_spreads_collapse(
       is_kept(terms_image(end, other, other.size), terms_image(start, other, other.size))
     }
   } by {
+    // The gates turn it into an observable with no X on the qubit, which the collapse keeps.
     change_takes_terms(change, start, end, other, other.size)
     clashing_images_anticommute(start, other, other.size, terms)
     change_keeps_certainty(

@@ -120,17 +120,7 @@ proof fn subject_is_compatible(table: Striped, subject: Subject) {
   claim is_compatible(table.subject_row(subject), pending) and pending.width() == table.stripes.size
   claim pending.is_sound() and model.have_width(pending.factors, table.stripes.size)
 
-  valid_table_is_ready(table)
-  table_has_shape(table)
-  model.factors_commute(pending)
-  if subject is :stored(row) {
-    z_row_is_stored(table, row)
-    prove every at in 0..pending.count() {
-      not model.anticommute(table.stored()[row], pending.measured[at])
-    } by {
-      model.measured_anticommutes(pending, at, 2 * (row / 2) + 1)
-    }
-  }
+  if subject is :stored(row) { z_row_is_stored(table, row) }
 }
 
 proof fn z_row_is_read(table: Striped, qubit: Size) {
@@ -345,7 +335,6 @@ proof fn first_x_is_found(
   listed_factors_regroup(pending, start, used, used.size)
   start_is_in_cell(start.times(product), stripe, offset)
   model.span_facts(pending, product, pending.count(), pending.count())
-  pivots_are_indexed(table, column)
   if table.pending_at[column] is none { model.settled_is_open(pending, start, product, column) }
 }
 
@@ -504,8 +493,4 @@ proof fn collapse_is_marked(
   }
 
   claim are_marked(earlier + [collapse], after)
-
-  all = earlier + [collapse]
-  prove all[earlier.size].row == collapse.row
-  prove every at in 0..earlier.size { all[at].row == earlier[at].row }
 }

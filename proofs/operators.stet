@@ -35,23 +35,18 @@ proof fn stored_product_decides(table: Striped, terms: [Term]) {
     is_compatible(row, pending)
   }
 
-  valid_table_is_ready(table)
   pending_parts(table.ordered(), table.pending)
   model.settling_keeps_terms_image(pending, terms, terms.size)
   model.terms_image_fits(table.ordered(), terms, terms.size)
   prove are_marked(table.pending, table.is_pending)
   if terms.find_where(term => term.letter.has_x and table.is_pending[term.qubit]) is some(found) {
     qubit = terms[found].qubit
-    prove model.has_x_on(terms, qubit)
     prove any at in 0..table.pending.size { table.pending[at].row / 2 == qubit }
     if table.pending.find_where(collapse => collapse.row / 2 == qubit) is some(at) {
       model.xs_disturb_measured(pending, terms, at)
     }
   } else {
     prove every at in 0..pending.count() { not model.anticommute(row, pending.measured[at]) } by {
-      collapse_is_recorded(table, at)
-      prove table.is_pending[pending.qubits[at]]
-      prove not model.has_x_on(terms, pending.qubits[at])
       model.xs_disturb_measured(pending, terms, at)
     }
   }
@@ -72,16 +67,10 @@ proof fn row_is_negated(table: Striped, before: Striped, row: Int) {
 
   prove every at in 0..table.turns.size {
     table.stored()[at] == before.stored()[at].negated_if(at == row)
-  } by {
-    prove table.stored()[at].cells == before.stored()[at].cells
   }
 
   ordered_rows(table.stored(), table.is_swapped)
   ordered_rows(before.stored(), before.is_swapped)
-  prove every at in 0..expected.size { table.ordered()[at] == expected[at] } by {
-    model.places_pair_up(at, row, table.is_swapped)
-    model.places_pair_up(row, at, table.is_swapped)
-  }
 
   model.negation_keeps_tableau(before.ordered(), model.place_of(row, before.is_swapped))
 }
@@ -102,9 +91,6 @@ proof fn negation_keeps_known(
 
   claim are_known(after, model.negated(rows, place))
 
-  ordered_rows(before.stored(), before.is_swapped)
-  model.places_pair_up(row, model.partner_of(row), before.is_swapped)
-  model.places_pair_up(model.partner_of(row), row, before.is_swapped)
   prove rows[model.partner_of(place)] == other
   if after is some(now) and halfway is some(middle) and before.known_phases is some(known) {
     prove every stripe in 0..now.size {

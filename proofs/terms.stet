@@ -8,9 +8,7 @@ pub proof fn term_image_fits(rows: [Pauli], term: Term) {
   claim term_image(rows, term).fits(rows.size / 2)
 
   (x, z) = (rows[2 * term.qubit], rows[2 * term.qubit + 1])
-  tableau_rows(rows, 2 * term.qubit, 2 * term.qubit + 1)
   product_fits(x, z, rows.size / 2)
-  turn_fits(x.times(z), 1, rows.size / 2)
 }
 
 pub proof fn terms_image_fits(rows: [Pauli], terms: [Term], count: Int) {
@@ -42,7 +40,6 @@ pub proof fn term_joins_image(rows: [Pauli], terms: [Term], count: Int) {
       .turned(letter.turns)
 
   (x, z) = (rows[2 * qubit], rows[2 * qubit + 1])
-  tableau_rows(rows, 2 * qubit, 2 * qubit + 1)
   turn_moves_out(before, x.times(z), 1)
   products_regroup(before, x, z)
 }
@@ -54,8 +51,6 @@ proof fn term_anticommutes_with_row(rows: [Pauli], term: Term, row: Int) {
     == ((row == 2 * term.qubit and term.letter is not :x)
       or (row == 2 * term.qubit + 1 and term.letter is not :z))
 
-  tableau_rows(rows, 2 * term.qubit, row)
-  tableau_rows(rows, 2 * term.qubit + 1, row)
   product_anticommutes(rows[2 * term.qubit], rows[2 * term.qubit + 1], rows[row])
 }
 
@@ -64,9 +59,7 @@ proof fn clashing_terms_anticommute(rows: [Pauli], a: Term, b: Term) {
 
   claim anticommute(term_image(rows, a), term_image(rows, b)) == a.clashes_with(b)
 
-  tableau_rows(rows, 2 * b.qubit, 2 * b.qubit + 1)
   term_anticommutes_with_row(rows, a, 2 * b.qubit)
-  term_anticommutes_with_row(rows, a, 2 * b.qubit + 1)
   product_anticommutes(rows[2 * b.qubit], rows[2 * b.qubit + 1], term_image(rows, a))
 }
 
@@ -80,7 +73,6 @@ proof fn image_anticommutes_with_term(rows: [Pauli], terms: [Term], count: Int, 
   claim anticommute(terms_image(rows, terms, count), term_image(rows, term))
     == term.clashes_oddly(terms, count)
 
-  term_image_fits(rows, term)
   if count == 0 {
     identity_is_neutral(term_image(rows, term), width_for(rows.size / 2))
   } else {
@@ -121,14 +113,12 @@ pub proof fn xs_disturb_measured(pending: Pending, terms: [Term], at: Int) {
   claim anticommute(row, pending.measured[at]) == has_x_on(terms, pending.qubits[at])
   claim if anticommute(row, pending.measured[at]) { not pending.settled(row).has_no_xs() }
 
-  pending_shape(pending)
   collapse_facts(pending, at, at)
   z = Term { letter: :z, qubit: pending.qubits[at] }
   image_anticommutes_with_term(pending.rows, terms, terms.size, z)
   distinct_terms_clash_once(terms, terms.size, z)
   clearing_clears(pending, row)
   settled_keeps_xs(pending, row)
-  product_has_x(row, pending.clearing(row), pending.pivots[at])
   if anticommute(row, pending.measured[at]) {
     x_is_inside(row.times(pending.clearing(row)), pending.pivots[at])
   }
@@ -140,15 +130,9 @@ proof fn settling_respects_turns(pending: Pending, row: Pauli, turns: Int) {
   claim pending.settled(row.turned(turns)) == pending.settled(row).turned(turns)
 
   product = pending.clearing(row)
-  pending_shape(pending)
   clearing_clears(pending, row)
-  prove every at in 0..pending.count() {
-    row.turned(turns).has_x(pending.pivots[at]) == row.has_x(pending.pivots[at])
-  }
 
-  clearing_is_unique(pending, row.turned(turns), product)
   turn_moves_out(row, product, turns)
-  turn_moves_out(row.times(product), pending.zs_for(product), turns)
 }
 
 pub proof fn settling_keeps_terms_image(pending: Pending, terms: [Term], count: Int) {
@@ -163,15 +147,12 @@ pub proof fn settling_keeps_terms_image(pending: Pending, terms: [Term], count: 
   } else {
     (rows, last) = (pending.rows, terms[count - 1])
     (x, z) = (rows[2 * last.qubit], rows[2 * last.qubit + 1])
-    pending_shape(pending)
     prove term_image(pending.model(), last) == pending.settled(term_image(rows, last)) by {
-      tableau_rows(rows, 2 * last.qubit, 2 * last.qubit + 1)
       settling_respects_products(pending, x, z)
       settling_respects_turns(pending, x.times(z), 1)
     }
 
     settling_keeps_terms_image(pending, terms, count - 1)
-    term_image_fits(rows, last)
     settling_respects_products(pending, terms_image(rows, terms, count - 1), term_image(rows, last))
   }
 }
@@ -207,14 +188,10 @@ proof fn letters_make_image(rows: [Pauli], line: [u8], count: Int) {
     prove is_picked(observable, 2 * qubit) == has_x
       and is_picked(observable, 2 * qubit + 1) == has_z
     prove chosen(rows, observable, 0, 2 * qubit + 1, width) == times_if(before, x, has_x)
-    prove chosen(rows, observable, 0, 2 * count, width)
-      == times_if(times_if(before, x, has_x), z, has_z)
     if has_x or has_z {
       term = Term { letter: if not has_z { :x } else if has_x { :y } else { :z }, qubit }
-      prove terms == earlier + [term]
       later_term_is_ignored(rows, earlier, term, earlier.size)
       term_joins_image(rows, terms, earlier.size)
-      tableau_rows(rows, 2 * qubit, 2 * qubit + 1)
       turn_moves_out(before, x, turns)
       turn_moves_out(times_if(before, x, has_x), z, turns)
       turns_add(chosen(rows, observable, 0, 2 * count, width), turns, term.letter.turns)
@@ -233,9 +210,6 @@ pub proof fn stabilizer_reads_as_zero(rows: [Pauli], line: [u8], column: Int) {
 
   (observable, qubit_count) = (observable_in(line), rows.size / 2)
   letters_make_image(rows, line, qubit_count)
-  turns_add(image(rows, observable), y_count(observable, qubit_count), 2)
-  prove terms_image(rows, terms, terms.size).negated_if(line[0] == '-')
-    == z_on(column, width_for(qubit_count))
 }
 
 pub proof fn lone_term_is_image(rows: [Pauli], term: Term) {
@@ -243,6 +217,5 @@ pub proof fn lone_term_is_image(rows: [Pauli], term: Term) {
 
   claim terms_image(rows, [term], 1) == term_image(rows, term)
 
-  term_image_fits(rows, term)
   identity_is_neutral(term_image(rows, term), width_for(rows.size / 2))
 }

@@ -20,10 +20,8 @@ simd fn Striped.product_of(self, terms: [Term]) -> Factor {
   claim result.model() == model.terms_image(@ordered(), terms, terms.size)
     and covers(result.reach, result.cells)
 
-  proof table_has_shape(self)
   proof ordered_rows(@stored(), @is_swapped)
   var product = Factor { cells: List.filled(@stripes.size, blank), turns: 0, reach: 0 }
-  prove product.cells == model.identity(@stripes.size).cells
   for done, term in terms {
     invariant product.model() == model.terms_image(@ordered(), terms, done)
       and covers(product.reach, product.cells)
@@ -80,7 +78,6 @@ internal simd fn Striped.apply_term(edit self, term: Term) {
   proof valid_table_is_ready(self)
   if term.letter.has_z { @negate(@x_row(term.qubit)) }
   if term.letter.has_x { @negate(@z_row(term.qubit)) }
-  proof model.places_pair_up(2 * term.qubit, 0, @is_swapped)
   proof model.places_pair_up(2 * term.qubit + 1, 0, @is_swapped)
   proof settled_table_is_valid(self)
 }
