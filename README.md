@@ -85,8 +85,8 @@ fn main() {
 The text has an optional + or -, and then one of two forms.
 - **Full:** a letter I, X, Y or Z for every qubit, qubit 0 first, as `stabilizers()` lists them. It
   fits only states of exactly that many qubits. A sign alone is the full form for no qubits.
-- **Short:** terms in any order, with single spaces between them, as in `-X3 Z4000 Y17`. Other qubits
-  get I, and none may be named twice. It fits any state that has those qubits.
+- **Short:** terms in any order, with single spaces between them, as in `-X3 Z4000 Y17`. Other
+  qubits get I, and none may be named twice. It fits any state that has those qubits.
 
 | Call | What it does |
 |-|-|
@@ -96,9 +96,9 @@ The text has an optional + or -, and then one of two forms.
 | `measure_operator(operator, flip_coin)` | Returns a certain outcome with no flip and no change. Otherwise it flips the coin once, returns its bit whatever the sign, and collapses the state to match. |
 | `apply_operator(operator)` | Acts with each letter on its qubit. The sign makes no difference. |
 
-The last three refuse an operator that doesn't fit. The full form fails with a `WrongSize`, which has
-its `letter_count` and the state's `qubit_count`. The short form fails with a `QubitError` for its
-first missing qubit as written.
+The last three refuse an operator that doesn't fit. The full form fails with a `WrongSize`, which
+has its `letter_count` and the state's `qubit_count`. The short form fails with a `QubitError` for
+its first missing qubit as written.
 
 ## How it works
 Each row of the tableau has an X bit and a Z bit for every qubit, and a sign. A product of two rows
@@ -113,14 +113,15 @@ tableau is kept for the circuit's inverse, so that a gate is at most two such pr
   (striped/operators.stet). If its outcome is undetermined, measuring it runs gates that gather it
   onto one qubit, collapses that, and undoes the gates. None of them copies the state.
 
-Large circuits, collapses and comparisons use all of the cores. So it's fastest to give `run` a whole
-circuit, and to take measurements together: on 10,000 scrambled qubits, an undetermined one between
-gates takes about 1 ms. While collapses wait, `peek` and `measure` may take a row product for each,
-even if the outcome is certain, and `==` and `stabilizers()` need memory for a copy of each state
-whose collapses are waiting.
+Large circuits, collapses and comparisons use all of the cores. So it's fastest to give `run` a
+whole circuit, and to take measurements together: on 10,000 scrambled qubits, an undetermined one
+between gates takes about 1 ms. While collapses wait, `peek` and `measure` may take a row product
+for each, even if the outcome is certain, and `==` and `stabilizers()` need memory for a copy of
+each state whose collapses are waiting.
 
-Peeking at an operator and measuring it cost the same way. Applying one counts as a gate, so it
-ends the wait, and an undetermined one counts as a measurement between gates, unless it's a lone Z.
+`peek_operator` and `measure_operator` may take those row products too. `apply_operator` ends the
+wait, as a gate does. Measuring an undetermined operator costs as much as a measurement between
+gates, unless it's a lone Z.
 
 These times are from bench/main.stet, on thoroughly scrambled states and four cores with AVX-512.
 
@@ -155,9 +156,9 @@ bench/experiments/main.stet runs four whole experiments, and peaks at 175 MiB.
 ## What's proved
 These hold for any number of qubits and any circuit, whether or not collapses are waiting.
 - Measuring a qubit twice in succession gives the same answer, and `peek` then gives it too.
-- If `peek` says that an outcome is certain, `measure` returns it, flips no coin and changes nothing.
-  Otherwise it flips the coin once, and returns what that gave, or passes on its failure. A refused
-  measurement flips no coin.
+- If `peek` says that an outcome is certain, `measure` returns it, flips no coin and changes
+  nothing. Otherwise it flips the coin once, and returns what that gave, or passes on its failure. A
+  refused measurement flips no coin.
 - Running gates and then undoing them restores the same rows, signs included, and so an equal state.
 - A gate or a qubit is refused exactly when it's invalid. A call that fails, even for a circuit's
   last gate or because the coin failed, leaves the state as it was.
@@ -167,8 +168,8 @@ These hold for any number of qubits and any circuit, whether or not collapses ar
 
 So do these, for every operator. Two operators commute if there's an even number of qubits on which
 they have different letters, neither of them I.
-- Measuring an operator twice in succession gives the same answer. It uses the coin just as `measure`
-  does, going by `peek_operator`.
+- Measuring an operator twice in succession gives the same answer. It uses the coin just as
+  `measure` does, going by `peek_operator`.
 - Measuring an operator keeps the value of every operator that commutes with it and was certain.
 - Every stabilizer that a state lists can be read back, and peeks as 0 on that state.
 - Applying an operator flips the certain operators that don't commute with it, and changes no other
@@ -204,10 +205,11 @@ These are stated without the model, so they check it too.
 
 ### Where the proofs stop
 - The claims to read are in stabilizer.stet and proved.stet, with the definitions in model.stet and
-  the few at the ends of cell.stet and operators.stet that those use. The rest are steps toward them.
-- `measure` and `measure_operator` are proved for the coins that proved.stet gives them, which return
-  either bit, count their calls or fail. A coin of yours that panics or never returns is outside the
-  proof.
+  the few at the ends of cell.stet and operators.stet that those use. The rest are steps toward
+  them.
+- `measure` and `measure_operator` are proved for the coins that proved.stet gives them, which
+  return either bit, count their calls or fail. A coin of yours that panics or never returns is
+  outside the proof.
 - The rules for operators start from one that has been read. Reading is proved to give the right
   operator only for the full form with a sign. Reading other text, the order of its terms, its
   errors and printing are only tested. So is that measuring Z on one qubit leaves the same state as
@@ -236,8 +238,8 @@ all hold if S and its inverse were exchanged, which shows only in the signs of t
   and is proved to stay valid, on up to 1,540 qubits
 - that tableau's row products with the Pauli multiplication table, on up to 1,500 qubits
 - measurements, operators and `==` with known answers, on 5,000 qubits and real threads
-- long circuits, measurements, operators, stabilizers and `==` on 33,281 qubits, which is past the 64
-  stripes that a row can skip, with a state of just the qubits that they use
+- long circuits, measurements, operators, stabilizers and `==` on 33,281 qubits, which is past the
+  64 stripes that a row can skip, with a state of just the qubits that they use
 - the four experiments' answers with those that the plain tableau gave
 
 A script also adds the package to a new program, and releases and runs the two examples above.
