@@ -1,7 +1,10 @@
 # Notes
 
 ## Open questions
-None.
+- What should a reset do to the qubits that its qubit is entangled with? The ticket doesn't say.
+  Choosing a branch for the caller would skew their odds, against rule 1. So a reset takes a coin,
+  measures the qubit and returns the outcome. It flips the coin whenever that outcome is
+  undetermined, even for a qubit that's entangled with nothing.
 
 ## Rules that must always hold
 1. My circuit gives the results that quantum mechanics predicts, with five qubits or five thousand.
@@ -13,6 +16,8 @@ None.
 7. Measuring an operator reveals that operator and nothing more: every operator that commutes with
    it, and was certain, keeps its value.
 8. Every stabilizer that a state lists can be read back, and peeking at it on that state gives 0.
+9. After I reset a qubit, it's certain to be 0.
+10. Resetting one qubit never changes another qubit's outcome that was certain.
 
 ## Other rules
 - A state may have no qubits. There's no upper limit but memory, which is only taken as it's used.
