@@ -34,6 +34,7 @@ demo/main.stet goes on to teleportation and 5,000 entangled qubits. To try it, r
 | `run(gates)` | Applies the gates in order. |
 | `undo(gates)` | Applies each `gate.inverse()`, from the last gate to the first. |
 | `measure(q, flip_coin)` | Returns 0 or 1, and collapses the state. The coin is any function that returns 0 or 1, so it can be seeded, or fixed to choose a branch. |
+| `reset(q, flip_coin)` | Makes the qubit 0, so that it can be used again. It measures it just as `measure` does, which collapses any qubits that it's entangled with, flips it if it was 1, and returns what it measured. Write `_ = state.reset(…)` if you don't need that. |
 | `peek(q)` | Returns the outcome if it's certain, or none if the odds are even, and changes nothing. |
 | `a == b` | Says whether two states are the same, however each was made. Signs count, but a phase on the whole state doesn't. |
 | `stabilizers()` | Lists the state's stabilizers as text, with qubit 0 first. Equal states can give different lists. |

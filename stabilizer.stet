@@ -234,6 +234,23 @@ pub inline fn State.measure<E>(edit self, qubit: Int, flip_coin: fn() -> Bit fai
   }
 }
 
+// Makes a qubit 0, by measuring it and then flipping it if it was 1. Returns what was measured.
+//
+// It uses the coin just as `measure` does. Always choosing 0 would skew the odds of any qubits that
+// are entangled with this one.
+pub inline fn State.reset<E>(edit self, qubit: Int, flip_coin: fn() -> Bit fails E) -> Bit
+    fails QubitError | E {
+  outcome = @measure(qubit, flip_coin)
+  if outcome == 1 {
+    match edit @table {
+      :small(rows) => rows.apply_term(Term { letter: :x, qubit })
+      :large(rows) => rows.apply_term(Term { letter: :x, qubit })
+    }
+  }
+
+  outcome
+}
+
 // Acts with each letter on its qubit, as an error or a correction would. The sign makes no
 // difference.
 pub fn State.apply_operator(edit self, operator: Operator) fails WrongSize | QubitError {

@@ -1,6 +1,12 @@
-// Random circuits and operators for the other tests.
+// States, random circuits and random operators for the other tests.
 import random
-import stabilizer { Gate, Operator }
+import stabilizer { Gate, Operator, State }
+
+pub fn prepared(qubit_count: Size, circuit: [Gate]) -> State {
+  var state = State.new(qubit_count)
+  state.run(circuit)
+  state
+}
 
 pub fn random_gate(qubit_count: Size, edit rng: random.Rng) -> Gate {
   qubit = rng.below(qubit_count)

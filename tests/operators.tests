@@ -1,13 +1,7 @@
 // Operators on states whose answers are known.
 import random
 import stabilizer { Bit, Gate, Operator, State, WrongSize }
-import ./circuits { in_either_form, random_circuit, random_operator }
-
-fn prepared(qubit_count: Size, circuit: [Gate]) -> State {
-  var state = State.new(qubit_count)
-  state.run(circuit)
-  state
-}
+import ./circuits { in_either_form, prepared, random_circuit, random_operator }
 
 fn bell() -> State { prepared(2, [:hadamard(0), :cnot(0, 1)]) }
 
