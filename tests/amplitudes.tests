@@ -227,3 +227,23 @@ test "operators agree with the amplitudes" (qubit_count: FewQubits, seed: Int) {
     for line in state.stabilizers() { expect wave.after_operator(line) == wave }
   }
 }
+
+// Keeps the amplitudes in which the qubit has that value, and moves them to where it's 0.
+fn Wave.reset(edit self, qubit: Int, outcome: Bit) {
+  @amplitudes = List.filled_by(@amplitudes.size, at => {
+    if value_of(qubit, at) == 0 { @amplitudes[at | (outcome << qubit)] } else { zero }
+  })
+}
+
+test "resets agree with the amplitudes" (qubit_count: FewQubits, seed: Int) {
+  var rng = random.new(seed), state = State.new(qubit_count), wave = Wave.new(qubit_count)
+  for _ in 0..20 {
+    for _ in 0..rng.below(16) { take_random_step(edit state, edit wave, edit rng) }
+    (qubit, coin) = (rng.below(qubit_count), rng.below(2))
+    outcome = if wave.weight(qubit, coin) > 0 { coin } else { 1 - coin }
+    expect state.reset(qubit, () => coin) == outcome
+    wave.reset(qubit, outcome)
+    expect_same_odds(state, wave)
+    for line in state.stabilizers() { expect wave.after_operator(line) == wave }
+  }
+}

@@ -1,6 +1,7 @@
 // Resets on states whose answers are known.
+import random
 import stabilizer { Bit, Operator, State }
-import ./circuits { prepared }
+import ./circuits { prepared, random_circuit }
 
 fn no_coin() -> Bit { panic("the coin was flipped") }
 
@@ -90,4 +91,28 @@ test "a reset passes on its coin's failure, and changes nothing" {
   listed = state.stabilizers()
   expect state.reset(0, () => fail OutOfCoins {}) fails OutOfCoins {}
   expect state.stabilizers() == listed
+}
+
+// Until its first collapse, a large state carries its stabilizers' signs along. So the first round
+// resets only qubits that are certain.
+test "resets leave the stabilizers that measuring and applying Xs would" {
+  (qubit_count, gates_per_qubit) = (each(16, 17, 128, 1100), each(1, 12))
+  var rng = random.new(1)
+  var state =
+    prepared(qubit_count, random_circuit(qubit_count, gates_per_qubit * qubit_count, edit rng))
+  state.apply_operator(Operator.parse("X".repeat(qubit_count)))
+  var twin = copy state
+  for open_limit in [0, 1, 40, qubit_count] {
+    for qubit in 0..qubit_count {
+      if qubit >= open_limit and twin.peek(qubit) is none { continue }
+      coin = rng.below(2)
+      outcome = twin.measure(qubit, () => coin)
+      if outcome == 1 { twin.apply_operator(Operator.parse("X{qubit}")) }
+      expect state.reset(qubit, () => coin) == outcome
+    }
+
+    expect state == twin and state.stabilizers() == twin.stabilizers()
+  }
+
+  expect state == State.new(qubit_count)
 }

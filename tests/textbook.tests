@@ -229,3 +229,45 @@ test "operators agree with the textbook in random mixes" (seed: Int) {
   var rng = random.new(seed)
   expect_operators_agree(1 + rng.below(160), 4, edit rng)
 }
+
+fn reset_both(edit state: State, edit textbook: Textbook, qubit: Int, coin: Bit) {
+  var flips = 0
+  outcome = state.reset(qubit, () => {
+    flips += 1
+    coin
+  })
+
+  (expected, was_open) = textbook.measure(qubit, coin)
+  for edit row in textbook.rows { row.sign ^= expected & row.z[qubit] }
+  expect outcome == expected and flips == Int(was_open)
+}
+
+// Most calls go to a few qubits, so that those are used again while their collapses wait.
+fn expect_resets_agree(qubit_count: Size, round_count: Size, edit rng: random.Rng) {
+  var state = State.new(qubit_count), textbook = Textbook.new(qubit_count)
+  for _ in 0..round_count {
+    gate_count = qubit_count << rng.below(4)
+    run_both(edit state, edit textbook, random_circuit(qubit_count, gate_count, edit rng))
+    earlier = textbook.stabilizers()
+    for _ in 0..2 << rng.below(8) {
+      qubit = rng.below(min(qubit_count, 2 << rng.below(10)))
+      match rng.below(32) {
+        0 => measure_operator_in_both(edit state, edit textbook, earlier[qubit], edit rng)
+        1..=12 => measure_both(edit state, edit textbook, qubit, rng.below(2))
+        else => reset_both(edit state, edit textbook, qubit, rng.below(2))
+      }
+    }
+
+    for line in textbook.stabilizers() { expect state.peek_operator(Operator.parse(line)) == 0 }
+  }
+}
+
+test "resets agree with the textbook, among gates, operators and waiting collapses" {
+  var rng = random.new(1)
+  expect_resets_agree(each(16, 17, 127, 128, 520), 8, edit rng)
+}
+
+test "resets agree with the textbook in random mixes" (seed: Int) {
+  var rng = random.new(seed)
+  expect_resets_agree(1 + rng.below(160), 3, edit rng)
+}
