@@ -244,7 +244,7 @@ pub inline fn State.reset<E>(edit self, qubit: Int, flip_coin: fn() -> Bit fails
   if outcome == 1 {
     match edit @table {
       :small(rows) => rows.apply_term(Term { letter: :x, qubit })
-      :large(rows) => rows.apply_term(Term { letter: :x, qubit })
+      :large(rows) => rows.flip(qubit)
     }
   }
 

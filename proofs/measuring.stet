@@ -50,11 +50,12 @@ spec fn Striped.is_open(self, row: Int, pivot: Int, used: [u32]) -> Bool {
 
 spec fn Striped.can_add(self, collapse: Collapse) -> Bool {
   @is_z_row(collapse.row)
+    and collapse.turns == (@turns[collapse.row] + 2 * @outcome_after(collapse)) % 4
     and @is_open(collapse.row, collapse.pivot, collapse.used)
     and covers(collapse.factor.reach, collapse.factor.cells)
     and includes_all(collapse.factor.reach, @pending, collapse.used, collapse.used.size)
     and collapse.factor.model() == times_each(
-      row_in(@stripes, @turns, collapse.row).turned(2 * collapse.outcome),
+      row_in(@stripes, @turns, collapse.row).turned(2 * @outcome_after(collapse)),
       @waiting().factors,
       collapse.used,
       collapse.used.size,
@@ -143,7 +144,7 @@ proof fn z_row_is_read(table: Striped, qubit: Size) {
 proof fn measured_qubit_is_certain(table: Striped, at: Int) {
   require table.is_valid(), 0 <= at < table.pending.size
 
-  claim table.outcome(table.pending[at].row / 2) == table.pending[at].outcome
+  claim table.outcome(table.pending[at].row / 2) == table.outcome_after(table.pending[at])
 
   model.measured_row_is_certain(table.waiting(), at)
 }
@@ -444,17 +445,17 @@ proof fn collapse_is_added(table: Striped, before: Striped, collapse: Collapse) 
     }
   }
 
-  claim table.is_valid() and table.outcome(collapse.row / 2) == collapse.outcome
+  claim table.is_valid() and table.outcome(collapse.row / 2) == before.outcome_after(collapse)
   claim model.keeps_certainties(table.model(), before.model(), collapse.row / 2)
 
   (pending, qubit, used) = (before.waiting(), collapse.row / 2, collapse.used)
   product = product_of(pending, used, used.size)
-  after = pending.and_collapse(qubit, collapse.outcome, collapse.pivot, product)
+  outcome = before.outcome_after(collapse)
+  after = pending.and_collapse(qubit, outcome, collapse.pivot, product)
   z_row_is_stored(before, collapse.row)
-  prove measured_by(collapse, pending.rows)
-    == before.stored()[collapse.row].turned(2 * collapse.outcome)
+  prove measured_by(collapse, pending.rows) == before.stored()[collapse.row].turned(2 * outcome)
   listed_factors_regroup(pending, measured_by(collapse, pending.rows), used, used.size)
-  model.collapse_follows_model(pending, qubit, collapse.outcome, collapse.pivot, product)
+  model.collapse_follows_model(pending, qubit, outcome, collapse.pivot, product)
   model.open_pivot_is_inside(pending, qubit, collapse.pivot, product)
   prove table.waiting() == after by {
     pending_parts(before.ordered(), table.pending)

@@ -77,7 +77,8 @@ spec fn Factor.model(self) -> Pauli { Pauli { cells: @cells, phase: @turns % 4 }
 spec fn Striped.waiting(self) -> model.Pending { pending_of(@ordered(), @pending) }
 
 spec fn measured_by(collapse: Collapse, rows: [Pauli]) -> Pauli {
-  (rows.get(2 * (collapse.row / 2) + 1) else model.identity(0)).turned(2 * collapse.outcome)
+  row = rows.get(2 * (collapse.row / 2) + 1) else model.identity(0)
+  Pauli { cells: row.cells, phase: collapse.turns }
 }
 
 spec fn pending_of(rows: [Pauli], collapses: [Collapse]) -> model.Pending {

@@ -13,7 +13,10 @@ part of striped
 
 // Its factor is the measured row, negated if the outcome is 1, times the factors of the earlier
 // collapses in `used`. The factor's lowest X is on the pivot, and all factors commute.
-type Collapse { row: Size, outcome: Bit, pivot: Size, used: List<u32>, factor: Factor }
+//
+// `turns` are the measured row's, after that negation. They're kept in place of the outcome, since
+// they stay true when a reset negates the stored row.
+type Collapse { row: Size, turns: Turns, pivot: Size, used: List<u32>, factor: Factor }
 
 // A row that's outside the table, with a cell for each stripe.
 type Factor { cells: List<Cell>, turns: Turns, reach: Reach }
@@ -56,7 +59,8 @@ internal fn Striped.measure<E>(edit self, qubit: Size, flip_coin: fn() -> Bit fa
     :open(pivot, used) => {
       outcome = flip_coin()
       factor = @factor_of(row, outcome, used)
-      @add_collapse(Collapse { row, outcome, pivot, used, factor })
+      turns = (@turns[row] +% u8(2 * outcome)) % 4
+      @add_collapse(Collapse { row, turns, pivot, used, factor })
       outcome
     }
   }
@@ -65,6 +69,13 @@ internal fn Striped.measure<E>(edit self, qubit: Size, flip_coin: fn() -> Bit fa
 // Every Z is +1 on |0…0⟩, so a row of Zs alone gives its own sign. With an X in it, it gives either
 // answer half of the time.
 fn sign_of(turns: Turns) -> Bit { turns / 2 % 2 }
+
+// Returns what the collapse's qubit now holds.
+fn Striped.outcome_after(self, collapse: Collapse) -> Bit {
+  require collapse.row < @turns.size
+
+  Int(@turns[collapse.row] != collapse.turns)
+}
 
 simd fn Striped.has_xs(self, row: Size) -> Bool {
   proved require @is_covered(), row < @turns.size
@@ -127,7 +138,7 @@ simd fn Striped.eliminate(self, subject: Subject) -> Reading {
       earlier = @pending[at]
       was_measured = subject is :stored(row) and earlier.row == row
       proof if was_measured { measured_qubit_is_certain(self, at) }
-      if was_measured { return :certain(earlier.outcome) }
+      if was_measured { return :certain(@outcome_after(earlier)) }
 
       proof factor_clears_column(self, start, used, turns, reach, stripe, offset, at)
       used.push(at)
@@ -262,7 +273,7 @@ const min_qubits_to_wait = 128
 fn Striped.add_collapse(edit self, take collapse: Collapse) {
   proved require @is_valid(), @can_add(collapse)
   claim @is_valid() and @qubit_count() == (old self).qubit_count()
-  claim @outcome(collapse.row / 2) == collapse.outcome
+  claim @outcome(collapse.row / 2) == (old self).outcome_after(collapse)
   claim model.keeps_certainties(@model(), (old self).model(), collapse.row / 2)
 
   spec added = collapse

@@ -82,6 +82,9 @@ internal simd fn Striped.apply_term(edit self, term: Term) {
   proof settled_table_is_valid(self)
 }
 
+// Applies an X, but leaves any collapses pending, so that many resets can share a pass.
+internal simd fn Striped.flip(edit self, qubit: Size) { @negate(@z_row(qubit)) }
+
 // S S negates an X row, so this is two such actions, without their products, which would cancel.
 inline fn Striped.negate(edit self, row: Size) {
   proved require @is_ready(), row < @turns.size
