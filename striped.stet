@@ -57,8 +57,9 @@ pub type Striped {
   reaches: List<Reach>,
   is_swapped: List<Bool>,
   pending: List<Collapse> = [],
-  pending_at: List<u32?>,  // For each column, the pending collapse whose pivot it is.
-  is_pending: List<Bool>,  // For each qubit, whether it has a pending collapse.
+  pending_at: List<u32?>,      // For each column, the pending collapse whose pivot it is.
+  is_pending: List<Bool>,      // For each qubit, whether it has a pending collapse.
+  slow_reset_count: Size = 0,  // The resets that the pending collapses have slowed down.
 
   // For each stripe, the phases of its unsigned stabilizers' images (stabilizers.stet). They take
   // cubic time to work out, but little to carry through gates. So they're kept until a collapse.

@@ -94,3 +94,25 @@ test "a shared circuit leaves the very table that its gates leave one at a time"
   for gate in circuit { singly.apply(gate) }
   expect whole == singly
 }
+
+// Each of the first ten qubits decides every tenth one after it.
+test "resets leave collapses waiting, until many have had to eliminate" {
+  var table = Striped.new(1000)
+  table.run(List.filled_by(1000, at => if at < 10 {
+    Gate.hadamard(at)
+  } else {
+    Gate.cnot(at - 10, at)
+  }))
+
+  for qubit in 0..1000 {
+    expect table.measure(qubit, () => 1) == 1
+    table.flip(qubit)
+    expect table.certain_outcome(qubit) == 0
+    if qubit == 100 { expect table.pending.size == 10 }
+    if qubit == 200 {
+      expect table.pending.is_empty() and table.slow_reset_count == 0
+    }
+  }
+
+  expect table.is_same_state(Striped.new(1000))
+}

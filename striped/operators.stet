@@ -82,8 +82,23 @@ internal simd fn Striped.apply_term(edit self, term: Term) {
   proof settled_table_is_valid(self)
 }
 
-// Applies an X, but leaves any collapses pending, so that many resets can share a pass.
-internal simd fn Striped.flip(edit self, qubit: Size) { @negate(@z_row(qubit)) }
+// Resets may eliminate for this share of the qubits before they pay for a pass over the table. It
+// was chosen with bench/resets/main.stet.
+const qubits_per_slow_reset = 8
+
+// Applies a reset's X. Collapses stay pending, so that many resets can share a pass.
+//
+// But a qubit that they've decided takes an elimination to read, which settling would have saved.
+// So the wait ends once such resets far outnumber the collapses.
+internal simd fn Striped.flip(edit self, qubit: Size) {
+  row = @z_row(qubit)
+  if not @pending.is_empty() and not @is_pending[qubit] and @has_xs(row) {
+    limit = @pending.size + @qubit_count() / qubits_per_slow_reset
+    if @slow_reset_count < limit { @slow_reset_count += 1 } else { @settle() }
+  }
+
+  @negate(row)
+}
 
 // S S negates an X row, so this is two such actions, without their products, which would cancel.
 inline fn Striped.negate(edit self, row: Size) {
