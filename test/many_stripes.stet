@@ -50,6 +50,16 @@ fn Pair.measure(edit self, count: Size, seed: Int) {
   }
 }
 
+fn Pair.reset(edit self, count: Size, seed: Int) {
+  var rng = random.new(seed)
+  for _ in 0..count {
+    (qubit, coin) = (rng.below(@places.size), rng.below(2))
+    outcome = @alone.reset(qubit, () => coin)
+    check(@spread.reset(@places[qubit], () => coin) == outcome, "idle qubits change no reset")
+    check(@spread.peek(@places[qubit]) == 0, "a reset qubit is 0")
+  }
+}
+
 // Returns an operator in the full form as each state takes it.
 fn Pair.both_ways(self, full: Str) -> (Operator, Operator) {
   var letters = List.filled(qubit_count, "I")
@@ -99,6 +109,7 @@ fn try_listing_and_undo() {
   pair.check_stabilizers()
   pair.use_operators(40, 6)
   pair.measure(150, 2)
+  pair.reset(150, 7)
   pair.check_stabilizers()
 
   before = pair.spread

@@ -113,6 +113,20 @@ fn try_operators(edit rng: random.Rng) {
   }
 }
 
+fn try_resets(edit rng: random.Rng) {
+  var state = State.new(qubit_count)
+  state.run(scrambling_circuit(edit rng))
+  var measured = copy state
+  for qubit in 0..qubit_count {
+    coin = rng.below(2)
+    outcome = measured.measure(qubit, () => coin)
+    check(state.reset(qubit, () => coin) == outcome, "a reset finds what a measurement would")
+    check(state.reset(qubit, no_coin) == 0, "a reset qubit is 0")
+  }
+
+  check(state == State.new(qubit_count), "resetting every qubit leaves a new state")
+}
+
 // A row only notes which of the first 64 stripes it reaches, so these qubits lie around their end.
 fn try_many_stripes(edit rng: random.Rng) {
   places = [0, 32_767, 32_768, 33_279, 33_280]
@@ -141,4 +155,5 @@ fn main() {
   try_equality_after_measuring(edit rng)
   try_many_stripes(edit rng)
   try_operators(edit rng)
+  try_resets(edit rng)
 }
