@@ -16,6 +16,7 @@ part proofs/images
 part proofs/outcomes
 part proofs/pending
 part proofs/model
+part proofs/resetting
 part proofs/terms
 
 // The operator i^phase X^x Z^z, with a cell for each 512 columns.
@@ -258,6 +259,12 @@ pub spec fn keeps_certainties(after: [Pauli], before: [Pauli], qubit: Int) -> Bo
   every observable: List<Bool> {
     is_picked(observable, 2 * qubit) or is_kept(image(after, observable), image(before, observable))
   }
+}
+
+// Whether it's the state after a collapse with that outcome, and then an X if the outcome was 1.
+pub spec fn is_reset(after: [Pauli], before: [Pauli], qubit: Int, outcome: Bit) -> Bool {
+  collapsed = if outcome == 1 { negated(after, 2 * qubit + 1) } else { after }
+  outcome_of(after, qubit) == 0 and keeps_certainties(collapsed, before, qubit)
 }
 
 pub spec fn is_kept(after: Pauli, before: Pauli) -> Bool {

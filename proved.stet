@@ -309,6 +309,54 @@ pub fn peek_around_error(edit state: State, error: Operator, check: Operator) ->
   (before, state.peek_operator(check))
 }
 
+// A reset finds what a measurement would, and then its qubit is certain to be 0.
+pub fn reset_and_peek(edit state: State, qubit: Int, coin: Bit) -> (Bit, Bit?) {
+  claim succeeds == (0 <= qubit < (old state).qubit_count())
+  claim if succeeds {
+    result.0 == ((old state).peek(qubit) else coin) and result.1 == 0
+  }
+
+  found = state.reset(qubit, () => coin)
+  (found, state.peek(qubit))
+}
+
+// Resetting one qubit never changes another qubit's outcome that was certain.
+pub fn reset_beside(edit state: State, reset: Int, coin: Bit, qubit: Int) -> (Bit?, Bit?) {
+  claim succeeds
+    == (0 <= reset < (old state).qubit_count() and 0 <= qubit < (old state).qubit_count())
+  claim if succeeds and qubit != reset { result.0 is none or result.1 == result.0 }
+
+  before = state.peek(qubit)
+  found = state.reset(reset, () => coin)
+  proof {
+    stabilizer.model_is_tableau(old state)
+    stabilizer.model_is_tableau(state)
+    model.other_outcome_is_kept(state.model(), (old state).model(), reset, found, qubit)
+  }
+
+  (before, state.peek(qubit))
+}
+
+// The coin is used for a reset just as it is for a measurement.
+pub fn count_reset_flips(edit state: State, qubit: Int, coin: Bit?) -> Int {
+  claim result == Int(is_undetermined(old state, qubit))
+
+  var flips = 0
+  _ = state.reset(qubit, () => {
+    flips += 1
+    coin else fail BrokenCoin {}
+  }) catch _ {}
+
+  flips
+}
+
+pub fn reset_with_broken_coin(edit state: State, qubit: Int) -> Bit {
+  claim (fails BrokenCoin {}) == is_undetermined(old state, qubit)
+  claim if fails { identical(state, old state) }
+
+  state.reset(qubit, () => fail BrokenCoin {})
+}
+
 pub type OperatorCall = peek | measure(Bit?) | apply
 
 // A refusal gives both sizes, or else the first missing qubit as written.
@@ -335,6 +383,7 @@ pub type Call =
   | undo(List<Gate>)
   | peek(Int)
   | measure(Int, Bit?)  // With none, the coin fails.
+  | reset(Int, Bit?)
   | compare(State)
   | list_stabilizers
   | read_operator(Text)
@@ -352,6 +401,7 @@ pub fn make_call(edit state: State, call: Call) {
     :undo(circuit) => state.undo(circuit)
     :peek(qubit) => _ = state.peek(qubit)
     :measure(qubit, coin) => _ = state.measure(qubit, () => coin else fail BrokenCoin {})
+    :reset(qubit, coin) => _ = state.reset(qubit, () => coin else fail BrokenCoin {})
     :compare(other) => _ = state == other
     :list_stabilizers => _ = state.stabilizers()
     :read_operator(text) => _ = "{Operator.parse(text)}"

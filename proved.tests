@@ -103,10 +103,12 @@ test "every call returns or is refused, whatever it's given" (seed: Int) {
     for qubit in [Int.min_value(), -1, qubit_count, Int.max_value()] {
       expect make_call(edit state, :peek(qubit)) fails :no_such_qubit(_)
       expect make_call(edit state, :measure(qubit, none)) fails :no_such_qubit(_)
+      expect make_call(edit state, :reset(qubit, none)) fails :no_such_qubit(_)
       expect make_call(edit state, :apply(:cnot(0, qubit))) fails :no_such_qubit(_)
     }
 
     for qubit in 0..qubit_count by 7 { make_call(edit state, :measure(qubit, rng.below(2))) }
+    for qubit in 0..qubit_count by 5 { make_call(edit state, :reset(qubit, rng.below(2))) }
   }
 }
 
@@ -129,4 +131,18 @@ test "the rules for measuring operators hold on real states" {
   expect peek_around_measurement(edit state, xx, coin, zz) == (0, 0)
   expect count_operator_flips(edit state, xx, coin) == 0
   expect measure_operator_twice(edit state, Operator.parse("-Y0"), (coin, 1 - coin)) == (coin, coin)
+}
+
+test "the rules for resets hold on real states" {
+  var state = State.new(each(2, 17, 130))
+  state.run([:hadamard(0), :cnot(0, 1)])
+  coin = each(0, 1)
+  expect reset_with_broken_coin(edit state, 0) fails BrokenCoin {}
+  expect count_reset_flips(edit state, -1, coin) == 0
+  expect count_reset_flips(edit state, 0, coin) == 1
+  expect count_reset_flips(edit state, 0, coin) == 0
+
+  state.apply(:cnot(1, 0))
+  expect reset_beside(edit state, 0, 1 - coin, 1) == (coin, coin)
+  expect reset_and_peek(edit state, 1, 1 - coin) == (coin, 0)
 }

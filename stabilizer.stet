@@ -240,8 +240,18 @@ pub inline fn State.measure<E>(edit self, qubit: Int, flip_coin: fn() -> Bit fai
 // are entangled with this one.
 pub inline fn State.reset<E>(edit self, qubit: Int, flip_coin: fn() -> Bit fails E) -> Bit
     fails QubitError | E {
+  claim if not 0 <= qubit < (old self).qubit_count() { fails :no_such_qubit(qubit) }
+  claim if fails { identical(self, old self) }
+  claim if succeeds { model.is_reset(@model(), (old self).model(), qubit, result) }
+  claim @qubit_count() == (old self).qubit_count()
+  claim if (old self).peek(qubit) returns some(certain) {
+    succeeds and result == certain and (certain == 1 or identical(self, old self))
+  }
+
   outcome = @measure(qubit, flip_coin)
   if outcome == 1 {
+    proof model_is_tableau(self)
+    proof model.flip_finishes_reset(@model(), (old self).model(), qubit)
     match edit @table {
       :small(rows) => rows.apply_term(Term { letter: :x, qubit })
       :large(rows) => rows.flip(qubit)

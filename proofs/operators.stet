@@ -109,3 +109,33 @@ proof fn negation_keeps_known(
     }
   }
 }
+
+proof fn negation_keeps_collapses(table: Striped, before: Striped, row: Int) {
+  require before.is_valid(), table.is_ready(), 0 <= row < before.turns.size
+  require table.ordered() == model.negated(before.ordered(), row)
+  require table.pending == before.pending,
+    table.pending_at == before.pending_at,
+    table.is_pending == before.is_pending,
+    table.is_swapped == before.is_swapped,
+    (table.known_phases is none) == (before.known_phases is none)
+
+  claim table.is_valid() and table.model() == model.negated(before.model(), row)
+
+  after = before.waiting().with_negated(row)
+  valid_table_is_ready(before)
+  pending_parts(before.ordered(), before.pending)
+  pending_parts(table.ordered(), table.pending)
+  prove table.waiting() == after by {
+    prove table.waiting().qubits == after.qubits
+    prove table.waiting().pivots == after.pivots
+    prove table.waiting().measured == after.measured
+    prove table.waiting().factors == after.factors
+  }
+
+  model.settling_respects_negation(before.waiting(), row)
+  prove every at in 0..table.pending.size {
+    is_recorded(table.pending[at], at, after, table.is_swapped)
+  } by {
+    collapse_is_recorded(before, at)
+  }
+}

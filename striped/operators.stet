@@ -91,13 +91,22 @@ const qubits_per_slow_reset = 8
 // But a qubit that they've decided takes an elimination to read, which settling would have saved.
 // So the wait ends once such resets far outnumber the collapses.
 internal simd fn Striped.flip(edit self, qubit: Size) {
+  proved require @is_valid(), qubit < @qubit_count()
+  claim @is_valid() and @qubit_count() == (old self).qubit_count()
+  claim @model() == model.negated((old self).model(), 2 * qubit + 1)
+
   row = @z_row(qubit)
+  proof z_row_is_read(self, qubit)
   if not @pending.is_empty() and not @is_pending[qubit] and @has_xs(row) {
     limit = @pending.size + @qubit_count() / qubits_per_slow_reset
     if @slow_reset_count < limit { @slow_reset_count += 1 } else { @settle() }
   }
 
+  spec before = self
+  proof valid_table_is_ready(self)
   @negate(row)
+  proof model.places_pair_up(2 * qubit + 1, 0, @is_swapped)
+  proof negation_keeps_collapses(self, before, 2 * qubit + 1)
 }
 
 // S S negates an X row, so this is two such actions, without their products, which would cancel.
@@ -105,6 +114,7 @@ inline fn Striped.negate(edit self, row: Size) {
   proved require @is_ready(), row < @turns.size
   claim @is_ready()
     and @ordered() == model.negated((old self).ordered(), model.place_of(row, @is_swapped))
+  claim (@known_phases is none) == (old @known_phases is none)
 
   @carry_known(:phase, row, partner(row))
   spec halfway = @known_phases
