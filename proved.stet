@@ -330,7 +330,6 @@ pub fn reset_beside(edit state: State, reset: Int, coin: Bit, qubit: Int) -> (Bi
   found = state.reset(reset, () => coin)
   proof {
     stabilizer.model_is_tableau(old state)
-    stabilizer.model_is_tableau(state)
     model.other_outcome_is_kept(state.model(), (old state).model(), reset, found, qubit)
   }
 

@@ -122,20 +122,10 @@ proof fn negation_keeps_collapses(table: Striped, before: Striped, row: Int) {
   claim table.is_valid() and table.model() == model.negated(before.model(), row)
 
   after = before.waiting().with_negated(row)
-  valid_table_is_ready(before)
-  pending_parts(before.ordered(), before.pending)
-  pending_parts(table.ordered(), table.pending)
-  prove table.waiting() == after by {
-    prove table.waiting().qubits == after.qubits
-    prove table.waiting().pivots == after.pivots
-    prove table.waiting().measured == after.measured
-    prove table.waiting().factors == after.factors
-  }
+  prove table.waiting() == after
 
   model.settling_respects_negation(before.waiting(), row)
   prove every at in 0..table.pending.size {
     is_recorded(table.pending[at], at, after, table.is_swapped)
-  } by {
-    collapse_is_recorded(before, at)
   }
 }

@@ -11,8 +11,6 @@ proof fn negation_keeps_span(before: Pending, row: Int, product: Pauli, count: I
 
   claim after.parts(product) == before.parts(product)
   claim after.spans(product, count) == before.spans(product, count)
-
-  prove every at in 0..before.count() { after.parts(product)[at] == before.parts(product)[at] }
 }
 
 proof fn negation_is_sound(before: Pending, row: Int) {
@@ -25,8 +23,6 @@ proof fn negation_is_sound(before: Pending, row: Int) {
   pending_shape(before)
   negation_keeps_tableau(before.rows, row)
   prove every at in 0..before.count() { after.is_sound_at(at) } by {
-    collapse_facts(before, at, at)
-    tableau_rows(before.rows, row, row)
     negation_keeps_span(before, row, before.factors[at], at + 1)
   }
 }
@@ -38,14 +34,12 @@ pub proof fn settling_respects_negation(before: Pending, row: Int) {
 
   claim after.is_sound() and after.model() == negated(before.model(), row)
 
-  pending_shape(before)
   negation_is_sound(before, row)
   prove after.pivot_zs() == before.pivot_zs()
   prove every at in 0..before.rows.size {
     after.model()[at] == negated(before.model(), row)[at]
   } by {
     stored = before.rows[at]
-    tableau_rows(before.rows, at, at)
     clearing_clears(before, stored)
     negation_keeps_span(before, row, before.clearing(stored), before.count())
     clearing_is_unique(after, stored, before.clearing(stored))
@@ -61,10 +55,6 @@ pub proof fn flip_finishes_reset(collapsed: [Pauli], before: [Pauli], qubit: Int
   spec flipped = negated(collapsed, 2 * qubit + 1)
 
   claim is_reset(flipped, before, qubit, 1)
-
-  tableau_has_width(collapsed)
-  prove every row in 0..collapsed.size { negated(flipped, 2 * qubit + 1)[row] == collapsed[row] }
-  prove negated(flipped, 2 * qubit + 1) == collapsed
 }
 
 pub proof fn other_outcome_is_kept(

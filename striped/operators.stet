@@ -96,16 +96,13 @@ internal simd fn Striped.flip(edit self, qubit: Size) {
   claim @model() == model.negated((old self).model(), 2 * qubit + 1)
 
   row = @z_row(qubit)
-  proof z_row_is_read(self, qubit)
   if not @pending.is_empty() and not @is_pending[qubit] and @has_xs(row) {
     limit = @pending.size + @qubit_count() / qubits_per_slow_reset
     if @slow_reset_count < limit { @slow_reset_count += 1 } else { @settle() }
   }
 
   spec before = self
-  proof valid_table_is_ready(self)
   @negate(row)
-  proof model.places_pair_up(2 * qubit + 1, 0, @is_swapped)
   proof negation_keeps_collapses(self, before, 2 * qubit + 1)
 }
 
