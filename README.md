@@ -124,6 +124,11 @@ each state whose collapses are waiting.
 wait, as a gate does. Measuring an undetermined operator costs as much as a measurement between
 gates, unless it's a lone Z.
 
+A reset costs about as much as a measurement, and doesn't copy the state. Its flip negates one row
+and leaves collapses waiting, so resets and measurements with no gate between them share passes. It
+only ends the wait after many flips of qubits that the waiting collapses had decided.
+bench/resets/main.stet compares it with measuring and applying Xs by hand.
+
 These times are from bench/main.stet, on thoroughly scrambled states and four cores with AVX-512.
 
 | | Word operations | 1,000 qubits | 5,000 | 10,000 |
@@ -179,6 +184,12 @@ they have different letters, neither of them I.
 - An operator is refused exactly when it doesn't fit, with both sizes or else its first missing
   qubit. A refusal or a failed coin leaves the state as it was.
 
+And so do these, for resets.
+- After a reset, the qubit is certain to be 0, and every other qubit whose outcome was certain still
+  has it. Resetting a qubit that's certain to be 0 changes nothing.
+- A reset returns what `measure` would, uses the coin as it does, and is refused as it is. A refusal
+  or a failed coin leaves the state as it was.
+
 model.stet describes a state as a plain list of operators, with no stripes, tables or waiting. Both
 the small tableau and the striped one are proved to do what it says.
 - The rows always form a valid tableau. Each has a real sign, and anticommutes with just the other
@@ -189,6 +200,7 @@ the small tableau and the striped one are proved to do what it says.
 - `peek_operator` does the same with the product of its letters' rows and its sign.
 - A collapse keeps the value of every product of Xs, Ys and Zs that was certain, unless it has an X
   or a Y on the measured qubit.
+- A reset is such a collapse to the outcome that it returns, and then an X if that was 1.
 - `==` is true exactly when the states have as many qubits, and each such product is either
   undetermined in both or certain in both, with the same value.
 - `stabilizers()` lists an operator for each qubit. Each is certain to give +1, and none is a
@@ -208,9 +220,9 @@ These are stated without the model, so they check it too.
 - The claims to read are in stabilizer.stet and proved.stet, with the definitions in model.stet and
   the few at the ends of cell.stet and operators.stet that those use. The rest are steps toward
   them.
-- `measure` and `measure_operator` are proved for the coins that proved.stet gives them, which
-  return either bit, count their calls or fail. A coin of yours that panics or never returns is
-  outside the proof.
+- `measure`, `measure_operator` and `reset` are proved for the coins that proved.stet gives them,
+  which return either bit, count their calls or fail. A coin of yours that panics or never returns
+  is outside the proof.
 - The rules for operators start from one that has been read. Reading is proved to give the right
   operator only for the full form with a sign. Reading other text, the order of its terms, its
   errors and printing are only tested. So is that measuring Z on one qubit leaves the same state as
@@ -234,13 +246,14 @@ all hold if S and its inverse were exchanged, which shows only in the signs of t
   on up to 5 qubits
 - measurements and stabilizers with Aaronson and Gottesman's algorithm, written a bit at a time, on
   up to 257 qubits
-- peeking at, measuring and applying operators with both of those, on up to 5 and 520 qubits
+- resets, and peeking at, measuring and applying operators, with both of those, on up to 5 and 520
+  qubits
 - rows, measurements, stabilizers and `==` with the tableau in plain/, which works a row at a time
   and is proved to stay valid, on up to 1,540 qubits
 - that tableau's row products with the Pauli multiplication table, on up to 1,500 qubits
-- measurements, operators and `==` with known answers, on 5,000 qubits and real threads
-- long circuits, measurements, operators, stabilizers and `==` on 33,281 qubits, which is past the
-  64 stripes that a row can skip, with a state of just the qubits that they use
+- measurements, resets, operators and `==` with known answers, on 5,000 qubits and real threads
+- long circuits, measurements, resets, operators, stabilizers and `==` on 33,281 qubits, which is
+  past the 64 stripes that a row can skip, with a state of just the qubits that they use
 - the four experiments' answers with those that the plain tableau gave
 
 A script also adds the package to a new program, and releases and runs the two examples above.
