@@ -168,21 +168,21 @@ These hold for any number of qubits and any circuit, whether or not collapses ar
 - Running gates and then undoing them restores the same rows, signs included, and so an equal state.
 - A gate or a qubit is refused exactly when it's invalid. A call that fails, even for a circuit's
   last gate or because the coin failed, leaves the state as it was.
-- A refusal's error names a qubit that's at fault, and says truly why. For a circuit, it's about the
-  first bad gate as written.
+- A refusal's error names a qubit that's at fault, and gives the right reason. For a circuit, it's
+  about the first bad gate as written.
 - Every call ends, and none can panic, unless memory runs out. That includes reading any text.
 
 So do these, for every operator. Two operators commute if there's an even number of qubits on which
 they have different letters, neither of them I.
 - Measuring an operator twice in succession gives the same answer. It uses the coin just as
-  `measure` does, going by `peek_operator`.
+  `measure` does, and so only if `peek_operator` says that the outcome is undetermined.
 - Measuring an operator keeps the value of every operator that commutes with it and was certain.
 - Every stabilizer that a state lists can be read back, and peeks as 0 on that state.
 - Applying an operator flips the certain operators that don't commute with it, and changes no other
   answer of `peek_operator`. Applying it twice restores an equal state.
 - A Z on one qubit peeks as that qubit does.
-- An operator is refused exactly when it doesn't fit, with both sizes or else its first missing
-  qubit. A refusal or a failed coin leaves the state as it was.
+- An operator is refused exactly when it doesn't fit. The error gives the operator's size and the
+  state's, or else the first missing qubit. A refusal or a failed coin leaves the state as it was.
 
 And so do these, for resets.
 - After a reset, the qubit is certain to be 0, and every other qubit whose outcome was certain still
@@ -190,26 +190,27 @@ And so do these, for resets.
 - A reset returns what `measure` would, uses the coin as it does, and is refused as it is. A refusal
   or a failed coin leaves the state as it was.
 
-model.stet describes a state as a plain list of operators, with no stripes, tables or waiting. Both
-the small tableau and the striped one are proved to do what it says.
+model.stet describes a state as a plain list of rows, with no stripes, tables or waiting. Each row
+is an operator, and each qubit has two of them, its X row and its Z row. Both the small tableau and
+the striped one are proved to do what this model says.
 - The rows always form a valid tableau. Each has a real sign, and anticommutes with just the other
   row of its own qubit.
-- Each gate changes the rows by the textbook's rule, and `run` does what its gates would do one at a
+- Each gate changes the rows by the model's rule, and `run` does what its gates would do one at a
   time. `undo` does the same with their inverses, from the last.
 - `peek` calls an outcome certain exactly when the qubit's Z row has no X, and reads the row's sign.
 - `peek_operator` does the same with the product of its letters' rows and its sign.
 - A collapse keeps the value of every product of Xs, Ys and Zs that was certain, unless it has an X
   or a Y on the measured qubit.
 - A reset is such a collapse to the outcome that it returns, and then an X if that was 1.
-- `==` is true exactly when the states have as many qubits, and each such product is either
-  undetermined in both or certain in both, with the same value.
+- `==` is true exactly when the states have as many qubits, and every product of Xs, Ys and Zs is
+  either undetermined in both or certain in both, with the same value.
 - `stabilizers()` lists an operator for each qubit. Each is certain to give +1, and none is a
   product of the others.
 
-These are stated without the model, so they check it too.
+These are stated without the model, so they check it too. H is a Hadamard, and S is a phase gate.
 - A new state's qubits are all 0, and H S S H is a not gate.
-- A Hadamard makes a certain outcome undetermined. No gate changes an outcome but that of a
-  Hadamard's qubit or a controlled-not's target.
+- A Hadamard makes its qubit's outcome undetermined if it was certain, and changes no other qubit's.
+  A controlled-not can change only its target's outcome, and a phase gate changes none.
 - A controlled-not adds a certain control to a certain target. If only the target was certain, then
   measuring the control decides it.
 - Measuring one qubit never disturbs an outcome that was certain.
@@ -223,10 +224,12 @@ These are stated without the model, so they check it too.
 - `measure`, `measure_operator` and `reset` are proved for the coins that proved.stet gives them,
   which return either bit, count their calls or fail. A coin of yours that panics or never returns
   is outside the proof.
-- The rules for operators start from one that has been read. Reading is proved to give the right
-  operator only for the full form with a sign. Reading other text, the order of its terms, its
-  errors and printing are only tested. So is that measuring Z on one qubit leaves the same state as
-  measuring that qubit.
+- A negative size for `State.new`, or a coin that gives anything but 0 or 1, isn't refused with an
+  error. It panics in your own code, so check such numbers if they come from input.
+- `Operator.parse` is proved to give the right operator only for the full form with a sign, such as
+  `+XZZX`. Reading other text, such as `XZZX` or `X3 Z4`, is only tested. So are its errors, keeping
+  the terms in the order written, and printing.
+- It's only tested that measuring Z on one qubit leaves the same state as measuring that qubit.
 - The proofs take Stet's standard library at its word, including that parallel work has a plain
   loop's result. They say nothing of time or memory, and nor do the tests, so only the benchmarks
   would notice a product that stopped taking 64 qubits at a time.
@@ -240,8 +243,8 @@ These are stated without the model, so they check it too.
 
 ## What's only tested
 That the model is quantum mechanics is only tested, beyond the facts above. For example, those would
-all hold if S and its inverse were exchanged, which shows only in the signs of the Ys that
-`stabilizers()` lists. The tests compare:
+all hold if `:phase` and `:inverse_phase` were exchanged, though an operator with a Y in it could
+then have the wrong sign when it's peeked at, measured or listed. The tests compare:
 - each gate and measurement, `peek`, `stabilizers()` and `==` with a full list of exact amplitudes,
   on up to 5 qubits
 - measurements and stabilizers with Aaronson and Gottesman's algorithm, written a bit at a time, on
