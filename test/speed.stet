@@ -1,5 +1,5 @@
 // The plain way to do a job takes at most twice as long as a roundabout one.
-import stabilizer { Bit, State }
+import stabilizer { Bit, Operator, State }
 
 type Broken { rule: Text }
 
@@ -67,6 +67,51 @@ fn measure_parities(has_gates: Bool) -> Duration {
   })
 }
 
+// The first few qubits are random, and each qubit holds the parity of those so far.
+fn chain_state(qubit_count: Size, random_count: Size) -> State {
+  var state = State.new(qubit_count)
+  for qubit in 0..random_count { state.apply(:hadamard(qubit)) }
+  for qubit in 1..qubit_count { state.apply(:cnot(qubit - 1, qubit)) }
+  state
+}
+
+fn no_coin() -> Bit { panic("the coin was flipped for a certain outcome") }
+
+fn reset(edit state: State, qubit: Size, is_by_hand: Bool) -> Bit {
+  if not is_by_hand { return state.reset(qubit, no_coin) }
+
+  outcome = state.measure(qubit, no_coin)
+  if outcome == 1 { state.apply_operator(Operator.parse("X{qubit}")) }
+  outcome
+}
+
+fn reset_parities(is_by_hand: Bool) -> Duration {
+  var state = parity_state(30_000, 10)
+  for qubit in 0..30_000 by 10 { _ = state.measure(qubit, () => 1) }
+  time_resets(edit state, is_by_hand, parity_outcome)
+}
+
+fn reset_chain(is_by_hand: Bool) -> Duration {
+  var state = chain_state(5000, 500)
+  for qubit in 0..500 { _ = state.measure(qubit, () => 1 - qubit % 2) }
+  time_resets(edit state, is_by_hand, qubit => Int(qubit < 500 and qubit % 2 == 0))
+}
+
+fn time_resets(edit measured: State, is_by_hand: Bool, outcome_of: fn(Size) -> Bit) -> Duration {
+  qubit_count = measured.qubit_count()
+  time = time_on(edit measured, (edit state) => {
+    for qubit in 0..qubit_count {
+      outcome = reset(edit state, qubit, is_by_hand)
+      check(outcome == outcome_of(qubit), "a reset returns what its qubit held")
+    }
+  })
+
+  check(measured == State.new(qubit_count), "resetting every qubit leaves a new state")
+  time
+}
+
 fn main() {
   check_speed("measuring parities", () => measure_parities(false), () => measure_parities(true))
+  check_speed("resetting parities", () => reset_parities(false), () => reset_parities(true))
+  check_speed("resetting a chain", () => reset_chain(false), () => reset_chain(true))
 }
