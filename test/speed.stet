@@ -1,5 +1,6 @@
 // The plain way to do a job takes at most twice as long as a roundabout one.
-import stabilizer { Bit, Operator, State }
+import random
+import stabilizer { Bit, Gate, Operator, State }
 
 type Broken { rule: Text }
 
@@ -110,8 +111,82 @@ fn time_resets(edit measured: State, is_by_hand: Bool, outcome_of: fn(Size) -> B
   time
 }
 
+// The rest are drawn from seeds, so that a way to be slow needn't have been thought of.
+
+fn random_cnots(qubit_count: Size, edit rng: random.Rng) -> List<Gate> {
+  List.filled_by(20 * qubit_count, _ => {
+    control = rng.below(qubit_count)
+    Gate.cnot(control, (control + 1 + rng.below(qubit_count - 1)) % qubit_count)
+  })
+}
+
+// From none to nearly all of its qubits are decided by the others, a few at a time or all at once.
+fn draw_state(edit rng: random.Rng) -> State {
+  qubit_count = 8000 + rng.below(4000)
+  count = 2 + rng.below(2 << rng.below(10))
+  match rng.below(4) {
+    0 => parity_state(qubit_count, count)
+    1 => chain_state(qubit_count, count)
+    2 => {
+      var state = chain_state(qubit_count, count)
+      state.run(random_cnots(qubit_count, edit rng))
+      state
+    }
+    else => {
+      var state = State.new(qubit_count)
+      for qubit in 0..qubit_count {
+        state.apply(if qubit % count == 0 { :hadamard(qubit) } else { :cnot(qubit - 1, qubit) })
+      }
+
+      state
+    }
+  }
+}
+
+// A way to go through all of the qubits.
+type Way = measure | measure_with_gates | reset | reset_by_hand
+
+fn time_drawn(seed: Int, way: Way) -> Duration {
+  var rng = random.new(seed), drawn = draw_state(edit rng)
+  var order: List<Size> = List.filled_by(drawn.qubit_count(), qubit => qubit)
+  if rng.below(2) == 0 { order.reverse() }
+  if rng.below(3) == 0 { rng.shuffle(edit order) }
+  odds = [1, 2, 50][rng.below(3)]
+  coins: List<Bit> = order.map(_ => Int(rng.below(odds) == 0))
+
+  // Resets have the least to gain over doing it by hand when there's nothing left to collapse.
+  if way is :reset | :reset_by_hand {
+    for qubit in order { _ = drawn.measure(qubit, () => coins[qubit]) }
+  }
+
+  time_on(edit drawn, (edit state) => {
+    for done, qubit in order {
+      _ = match way {
+        :measure | :measure_with_gates => state.measure(qubit, () => coins[qubit])
+        :reset | :reset_by_hand => reset(edit state, qubit, way is :reset_by_hand)
+      }
+
+      if way is :measure_with_gates and (done + 1) % measurements_per_gate == 0 {
+        state.apply(:phase(0))
+      }
+    }
+  })
+}
+
+fn check_drawn(plain: Way, other: Way) {
+  for seed in 0..40 {
+    check_speed(
+      "{plain.name} on state {seed}",
+      () => time_drawn(seed, plain),
+      () => time_drawn(seed, other),
+    )
+  }
+}
+
 fn main() {
   check_speed("measuring parities", () => measure_parities(false), () => measure_parities(true))
   check_speed("resetting parities", () => reset_parities(false), () => reset_parities(true))
   check_speed("resetting a chain", () => reset_chain(false), () => reset_chain(true))
+  check_drawn(:measure, :measure_with_gates)
+  check_drawn(:reset, :reset_by_hand)
 }
