@@ -58,7 +58,7 @@ pub type Striped {
   is_swapped: List<Bool>,
   pending: List<Collapse> = [],
   pending_at: List<u32?>,      // For each column, the pending collapse whose pivot it is.
-  is_pending: List<Bool>,      // For each qubit, whether it has a pending collapse.
+  collapse_of: List<u32?>,     // For each qubit, its pending collapse.
   slow_reset_count: Size = 0,  // The resets that the pending collapses have slowed down.
 
   // For each stripe, the phases of its unsigned stabilizers' images (stabilizers.stet). They take
@@ -68,7 +68,7 @@ pub type Striped {
   claim @stripes.size == @is_swapped.size.ceil_div(cell_width)
   claim every stripe in @stripes { stripe.size == @turns.size }
   claim @pending_at.size == @is_swapped.size and @is_swapped.size <= max_qubits
-  claim @is_pending.size == @is_swapped.size
+  claim @collapse_of.size == @is_swapped.size
   claim if @known_phases is some(known) { known.size == @stripes.size }
 
 pub fn Striped.new(qubit_count: Size) -> Striped {
@@ -85,7 +85,7 @@ pub fn Striped.new(qubit_count: Size) -> Striped {
     reaches: List.filled_by(2 * qubit_count, row => reach_of(row / 2 / cell_width)),
     is_swapped: List.filled(qubit_count, false),
     pending_at: List.filled(qubit_count, none),
-    is_pending: List.filled(qubit_count, false),
+    collapse_of: List.filled(qubit_count, none),
     known_phases: List.filled(qubit_count.ceil_div(cell_width), Phases {}),
   }
 
@@ -163,7 +163,7 @@ pub spec fn Striped.is_valid(self) -> Bool {
     and @waiting().is_sound()
     and are_recorded(@pending, @waiting(), @is_swapped)
     and are_indexed(@pending, @pending_at)
-    and are_marked(@pending, @is_pending)
+    and are_marked(@pending, @collapse_of)
     and are_nested(@pending)
     and (@known_phases is none or @pending.is_empty())
     and are_known(@known_phases, @ordered())

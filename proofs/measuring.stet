@@ -131,9 +131,15 @@ proof fn z_row_is_read(table: Striped, qubit: Size) {
 
   claim table.is_covered() and table.is_z_row(row) and row / 2 == qubit
   claim if table.stored()[row].has_no_xs() { table.outcome(qubit) == sign_of(table.turns[row]) }
+  claim if table.collapse_of[qubit] is some(at) {
+    at < table.pending.size
+      and table.pending[at].row == row
+      and table.outcome(qubit) == table.outcome_after(table.pending[at])
+  }
 
   (stored, pending) = (table.stored()[row], table.waiting())
   z_row_is_stored(table, row)
+  if table.collapse_of[qubit] is some(at) { measured_qubit_is_certain(table, at) }
   if stored.has_no_xs() {
     model.identity_is_spanned(pending, pending.count())
     model.identity_is_neutral(stored, pending.width())
@@ -434,7 +440,11 @@ proof fn collapse_is_added(table: Striped, before: Striped, collapse: Collapse) 
     table.reaches == before.reaches,
     table.is_swapped == before.is_swapped
   require every qubit in 0..table.qubit_count() {
-    table.is_pending[qubit] == (before.is_pending[qubit] or qubit == collapse.row / 2)
+    if qubit == collapse.row / 2 {
+      table.collapse_of[qubit] is some(at) and at == before.pending.size
+    } else {
+      table.collapse_of[qubit] == before.collapse_of[qubit]
+    }
   }
 
   require every column in 0..table.qubit_count() {
@@ -479,18 +489,22 @@ proof fn collapse_is_added(table: Striped, before: Striped, collapse: Collapse) 
   }
 
   prove are_indexed(before.pending, before.pending_at)
-  collapse_is_marked(table.is_pending, before.is_pending, before.pending, collapse)
+  collapse_is_marked(table.collapse_of, before.collapse_of, before.pending, collapse)
 }
 
 proof fn collapse_is_marked(
-  after: [Bool],
-  before: [Bool],
+  after: [u32?],
+  before: [u32?],
   earlier: [Collapse],
   collapse: Collapse,
 ) {
   require are_marked(earlier, before), after.size == before.size
   require every qubit in 0..after.size {
-    after[qubit] == (before[qubit] or qubit == collapse.row / 2)
+    if qubit == collapse.row / 2 {
+      after[qubit] is some(at) and at == earlier.size
+    } else {
+      after[qubit] == before[qubit]
+    }
   }
 
   claim are_marked(earlier + [collapse], after)

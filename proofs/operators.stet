@@ -29,7 +29,7 @@ proof fn stored_product_decides(table: Striped, terms: [Term]) {
 
   claim table.is_ready()
     and model.terms_image(table.model(), terms, terms.size) == pending.settled(row)
-  claim if terms.any(term => term.letter.has_x and table.is_pending[term.qubit]) {
+  claim if terms.any(term => term.letter.has_x and table.collapse_of[term.qubit] is not none) {
     not pending.settled(row).has_no_xs()
   } else {
     is_compatible(row, pending)
@@ -38,8 +38,9 @@ proof fn stored_product_decides(table: Striped, terms: [Term]) {
   pending_parts(table.ordered(), table.pending)
   model.settling_keeps_terms_image(pending, terms, terms.size)
   model.terms_image_fits(table.ordered(), terms, terms.size)
-  prove are_marked(table.pending, table.is_pending)
-  if terms.find_where(term => term.letter.has_x and table.is_pending[term.qubit]) is some(found) {
+  prove are_marked(table.pending, table.collapse_of)
+  if terms.find_where(term => term.letter.has_x and table.collapse_of[term.qubit] is not none)
+      is some(found) {
     qubit = terms[found].qubit
     prove any at in 0..table.pending.size { table.pending[at].row / 2 == qubit }
     if table.pending.find_where(collapse => collapse.row / 2 == qubit) is some(at) {
@@ -115,7 +116,7 @@ proof fn negation_keeps_collapses(table: Striped, before: Striped, row: Int) {
   require table.ordered() == model.negated(before.ordered(), row)
   require table.pending == before.pending,
     table.pending_at == before.pending_at,
-    table.is_pending == before.is_pending,
+    table.collapse_of == before.collapse_of,
     table.is_swapped == before.is_swapped,
     (table.known_phases is none) == (before.known_phases is none)
 

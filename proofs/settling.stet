@@ -22,7 +22,7 @@ proof fn settled_rows_are_valid(table: Striped, before: Striped) {
     table.pending.is_empty()
   require table.is_swapped == before.is_swapped, table.known_phases == before.known_phases
   require every column in 0..table.pending_at.size { table.pending_at[column] is none }
-  require every qubit in 0..table.is_pending.size { not table.is_pending[qubit] }
+  require every qubit in 0..table.collapse_of.size { table.collapse_of[qubit] is none }
 
   claim table.is_valid() and table.model() == before.model()
 

@@ -141,10 +141,16 @@ spec fn are_indexed(collapses: [Collapse], pending_at: [u32?]) -> Bool {
     }
 }
 
-spec fn are_marked(collapses: [Collapse], is_pending: [Bool]) -> Bool {
+spec fn are_marked(collapses: [Collapse], collapse_of: [u32?]) -> Bool {
   opaque
 
-  every qubit in 0..is_pending.size { is_pending[qubit] == is_measured_from(0, collapses, qubit) }
+  every qubit in 0..collapse_of.size {
+    if collapse_of[qubit] is some(at) {
+      at < collapses.size and collapses[at].row / 2 == qubit
+    } else {
+      not is_measured_from(0, collapses, qubit)
+    }
+  }
 }
 
 spec fn is_measured_from(first: Int, collapses: [Collapse], qubit: Int) -> Bool {
@@ -189,7 +195,7 @@ spec fn Striped.is_ready(self) -> Bool {
 }
 
 spec fn Striped.is_settled(self) -> Bool {
-  @pending.is_empty() and are_indexed([], @pending_at) and are_marked([], @is_pending)
+  @pending.is_empty() and are_indexed([], @pending_at) and are_marked([], @collapse_of)
 }
 
 proof fn table_has_shape(table: Striped) {
@@ -249,7 +255,7 @@ proof fn new_table_is_valid(table: Striped) {
     every qubit in 0..table.qubit_count() {
       not table.is_swapped[qubit]
         and table.pending_at[qubit] is none
-        and not table.is_pending[qubit]
+        and table.collapse_of[qubit] is none
     }
 
   require table.known_phases is some(known) and every phases in known { phases == Phases {} }

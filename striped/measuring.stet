@@ -33,6 +33,7 @@ internal fn Striped.certain_outcome(self, qubit: Size) -> Bit? {
 
   row = @z_row(qubit)
   proof z_row_is_read(self, qubit)
+  if @collapse_of[qubit] is some(at) { return @outcome_after(@pending[at]) }
   if not @has_xs(row) { return sign_of(@turns[row]) }
   if @eliminate(:stored(row)) is :certain(outcome) { outcome } else { none }
 }
@@ -53,6 +54,7 @@ internal fn Striped.measure<E>(edit self, qubit: Size, flip_coin: fn() -> Bit fa
 
   row = @z_row(qubit)
   proof z_row_is_read(self, qubit)
+  if @collapse_of[qubit] is some(at) { return @outcome_after(@pending[at]) }
   if not @has_xs(row) { return sign_of(@turns[row]) }
   match @eliminate(:stored(row)) {
     :certain(outcome) => outcome
@@ -136,10 +138,6 @@ simd fn Striped.eliminate(self, subject: Subject) -> Reading {
       proof first_x_is_found(self, subject, used, turns, reach, stripe, offset)
       at = @pending_at[column] else return :open(column, used)
       earlier = @pending[at]
-      was_measured = subject is :stored(row) and earlier.row == row
-      proof if was_measured { measured_qubit_is_certain(self, at) }
-      if was_measured { return :certain(@outcome_after(earlier)) }
-
       proof factor_clears_column(self, start, used, turns, reach, stripe, offset, at)
       used.push(at)
       product.multiply(earlier.factor.cells[stripe], edit swaps)
@@ -288,7 +286,7 @@ fn Striped.add_collapse(edit self, take collapse: Collapse) {
   }
 
   @pending_at[collapse.pivot] = u32(@pending.size)
-  @is_pending[collapse.row / 2] = true
+  @collapse_of[collapse.row / 2] = u32(@pending.size)
   @pending.push(collapse)
   @known_phases = none
   proof collapse_is_added(self, old self, added)

@@ -10,7 +10,7 @@ internal fn Striped.operator_outcome(self, terms: [Term]) -> Bit? {
 
   // A measured qubit is now 0 or 1, so an X or a Y on it is undetermined, whatever its stored rows
   // say. Elimination is only right for an operator that commutes with all that was measured.
-  if terms.any(term => term.letter.has_x and @is_pending[term.qubit]) { return none }
+  if terms.any(term => term.letter.has_x and @collapse_of[term.qubit] is not none) { return none }
   if @eliminate(:outside(@product_of(terms))) is :certain(outcome) { outcome } else { none }
 }
 
@@ -96,7 +96,7 @@ internal simd fn Striped.flip(edit self, qubit: Size) {
   claim @model() == model.negated((old self).model(), 2 * qubit + 1)
 
   row = @z_row(qubit)
-  if not @pending.is_empty() and not @is_pending[qubit] and @has_xs(row) {
+  if not @pending.is_empty() and @collapse_of[qubit] is none and @has_xs(row) {
     limit = @pending.size + @qubit_count() / qubits_per_slow_reset
     if @slow_reset_count < limit { @slow_reset_count += 1 } else { @settle() }
   }

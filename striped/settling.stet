@@ -25,12 +25,12 @@ fn Striped.settle(edit self) {
   claim @is_valid() and @pending.is_empty() and @qubit_count() == (old self).qubit_count()
   claim @model() == (old self).model()
 
-  prove are_marked(@pending, @is_pending)
+  prove are_marked(@pending, @collapse_of)
   if @pending.size == 1 and @stripes.size <= max_stripes_for_one_core {
     proof collapse_is_recorded(self, 0)
     Collapse { row, pivot, factor, .. } = @pending.remove(0)
     @pending_at[pivot] = none
-    @is_pending[row / 2] = false
+    @collapse_of[row / 2] = none
     @settle_one(pivot, partner(row), factor)
     proof one_is_settled(self, old self)
   } else {
@@ -41,14 +41,14 @@ fn Striped.settle(edit self) {
           or (@pending_at[column] == (old @pending_at)[column] and (old self).owner(column) >= done)
       }
 
-      invariant every qubit in 0..@is_pending.size {
-        not @is_pending[qubit] or is_measured_from(done, @pending, qubit)
+      invariant every qubit in 0..@collapse_of.size {
+        @collapse_of[qubit] is none or is_measured_from(done, @pending, qubit)
       }
 
       proof collapse_is_recorded(old self, done)
-      prove collapse.pivot < @pending_at.size and collapse.row / 2 < @is_pending.size
+      prove collapse.pivot < @pending_at.size and collapse.row / 2 < @collapse_of.size
       @pending_at[collapse.pivot] = none
-      @is_pending[collapse.row / 2] = false
+      @collapse_of[collapse.row / 2] = none
     }
 
     @pending.clear()
