@@ -265,6 +265,9 @@ inline fn multiply_by_factor(edit cells: [Cell], factor: Factor, edit swaps: Bit
 const min_qubits_per_pending = 8
 const max_mean_used = 40
 
+// Past this many, a pass takes no less time for each of them, and can take twice as long.
+const max_pending = 1024
+
 // A pass over a smaller table takes less time than setting up a shared one.
 const min_qubits_to_wait = 128
 
@@ -296,6 +299,7 @@ fn Striped.add_collapse(edit self, take collapse: Collapse) {
 fn Striped.can_wait(self) -> Bool {
   if @qubit_count() < min_qubits_to_wait { return false }
   if @pending.size % max_factors != 0 { return true }
-  @pending.size * min_qubits_per_pending < @qubit_count()
+  @pending.size < max_pending
+    and @pending.size * min_qubits_per_pending < @qubit_count()
     and @pending.sum(collapse => i128(collapse.used.size)) <= max_mean_used * @pending.size
 }

@@ -441,7 +441,7 @@ fn choices_among(collapses: [Size], takers: [Bits]) -> Choices {
   Choices.new(collapses.map(at => takers[at]))
 }
 
-// Returns none if none of the chosen collapses' factors reaches the stripe.
+// Returns none if none of the chosen collapses' factors has a bit in the stripe.
 simd fn factors_in(
   stripe: Size,
   pending: [Collapse],
@@ -459,7 +459,10 @@ simd fn factors_in(
 
   proof unreached_factors_are_blank(table, chosen, stripe)
   if not chosen.any(at => is_within(pending[at].factor.reach, stripe)) { return none }
-  chosen.map(at => pending[at].factor.cells[stripe])
+
+  // A reach can't rule out the stripes past the 64th.
+  cells = chosen.map(at => pending[at].factor.cells[stripe])
+  if cells.any(bits => has_any(bits.x) or has_any(bits.z)) { cells } else { none }
 }
 
 // These come last in each row's product, so they don't change its sign.
