@@ -24,6 +24,7 @@ part striped/gates
 part striped/images
 part striped/measuring
 part striped/operators
+part striped/sampling
 part striped/settling
 part striped/sharing
 part striped/stabilizers
@@ -31,6 +32,7 @@ part striped/takers
 part proofs/gates
 part proofs/measuring
 part proofs/operators
+part proofs/sampling
 part proofs/stabilizers
 part proofs/settling
 part proofs/sharing
@@ -59,6 +61,7 @@ pub type Striped {
   pending: List<Collapse> = [],
   pending_at: List<u32?>,      // For each column, the pending collapse whose pivot it is.
   collapse_of: List<u32?>,     // For each qubit, its pending collapse.
+  samples: List<Sample> = [],  // They show when the pending collapses would slow down reads.
   slow_reset_count: Size = 0,  // The resets that the pending collapses have slowed down.
 
   // For each stripe, the phases of its unsigned stabilizers' images (stabilizers.stet). They take
@@ -69,6 +72,7 @@ pub type Striped {
   claim every stripe in @stripes { stripe.size == @turns.size }
   claim @pending_at.size == @is_swapped.size and @is_swapped.size <= max_qubits
   claim @collapse_of.size == @is_swapped.size
+  claim samples_fit(@samples, @is_swapped.size, @pending.size)
   claim if @known_phases is some(known) { known.size == @stripes.size }
 
 pub fn Striped.new(qubit_count: Size) -> Striped {

@@ -95,8 +95,59 @@ test "a shared circuit leaves the very table that its gates leave one at a time"
   expect whole == singly
 }
 
+test "each sample is where its row's elimination would stop" (seed: Int) {
+  var rng = random.new(seed)
+  qubit_count = 128 + rng.below(1500)
+  var table = Striped.new(qubit_count)
+  table.run(random_circuit(qubit_count, qubit_count << rng.below(4), edit rng))
+  for _ in 0..200 {
+    _ = table.measure(rng.below(qubit_count), () => 1)
+    for sample in table.samples {
+      reading = table.eliminate(:stored(sample.row))
+      if sample.pivot is some(pivot) {
+        expect reading == :open(pivot, sample.used)
+      } else {
+        expect reading is :certain(_)
+      }
+    }
+  }
+}
+
+// The first qubits are random, and those up to the chain's end hold the parity of those so far.
+fn chained(qubit_count: Size, random_count: Size, chain_end: Size) -> Striped {
+  var table = Striped.new(qubit_count)
+  for qubit in 0..random_count { table.apply(:hadamard(qubit)) }
+  for qubit in 1..chain_end { table.apply(:cnot(qubit - 1, qubit)) }
+  table
+}
+
+test "collapses wait until one of them decides most of the qubits" {
+  random_count = each(1, 3, 50, 100)
+  var table = chained(2000, random_count, 2000)
+  for qubit in 0..random_count {
+    expect table.pending.size == qubit
+    _ = table.measure(qubit, () => 1)
+  }
+
+  expect table.pending.is_empty() and table.samples.is_empty()
+}
+
+test "Bell pairs that are measured or reset in turn share their passes" {
+  is_reset = each(false, true)
+  var table = Striped.new(2000), pass_count = 0
+  for qubit in 0..2000 by 2 { table.run([:hadamard(qubit), :cnot(qubit, qubit + 1)]) }
+  for qubit in 0..2000 {
+    before = table.pending.size
+    expect table.measure(qubit, () => 1) == 1
+    if is_reset { table.flip(qubit) }
+    if table.pending.size != before + 1 - qubit % 2 { pass_count += 1 }
+  }
+
+  expect pass_count <= 5
+}
+
 // Each of the first ten qubits decides every tenth one after it.
-test "resets leave collapses waiting, until many have had to eliminate" {
+test "resets end the wait when their collapses have decided many qubits" {
   var table = Striped.new(1000)
   table.run(List.filled_by(1000, at => if at < 10 {
     Gate.hadamard(at)
@@ -108,10 +159,8 @@ test "resets leave collapses waiting, until many have had to eliminate" {
     expect table.measure(qubit, () => 1) == 1
     table.flip(qubit)
     expect table.certain_outcome(qubit) == 0
-    if qubit == 100 { expect table.pending.size == 10 }
-    if qubit == 200 {
-      expect table.pending.is_empty() and table.slow_reset_count == 0
-    }
+    if qubit == 2 { expect table.pending.size == 3 }
+    if qubit == 9 { expect table.pending.size < 5 }
   }
 
   expect table.is_same_state(Striped.new(1000))

@@ -278,26 +278,30 @@ fn Striped.add_collapse(edit self, take collapse: Collapse) {
   claim model.keeps_certainties(@model(), (old self).model(), collapse.row / 2)
 
   spec added = collapse
+  pivot = collapse.pivot
   proof pending_are_few(self)
-  prove collapse.pivot < @pending_at.size by {
+  prove pivot < @pending_at.size by {
     model.open_pivot_is_inside(
       @waiting(),
       collapse.row / 2,
-      collapse.pivot,
+      pivot,
       product_of(@waiting(), collapse.used, collapse.used.size),
     )
   }
 
-  @pending_at[collapse.pivot] = u32(@pending.size)
+  @pending_at[pivot] = u32(@pending.size)
   @collapse_of[collapse.row / 2] = u32(@pending.size)
   @pending.push(collapse)
   @known_phases = none
   proof collapse_is_added(self, old self, added)
+  if @qubit_count() < min_qubits_to_wait { return @settle() }
+
+  @update_samples(pivot)
   if not @can_wait() { @settle() }
 }
 
 fn Striped.can_wait(self) -> Bool {
-  if @qubit_count() < min_qubits_to_wait { return false }
+  if @has_slow_reads() { return false }
   if @pending.size % max_factors != 0 { return true }
   @pending.size < max_pending
     and @pending.size * min_qubits_per_pending < @qubit_count()

@@ -26,6 +26,7 @@ fn Striped.settle(edit self) {
   claim @model() == (old self).model()
 
   prove are_marked(@pending, @collapse_of)
+  @samples.clear()
   if @pending.size == 1 and @stripes.size <= max_stripes_for_one_core {
     proof collapse_is_recorded(self, 0)
     Collapse { row, pivot, factor, .. } = @pending.remove(0)
