@@ -62,7 +62,7 @@ pub type Striped {
   pending_at: List<u32?>,      // For each column, the pending collapse whose pivot it is.
   collapse_of: List<u32?>,     // For each qubit, its pending collapse.
   samples: List<Sample> = [],  // They show when the pending collapses would slow down reads.
-  slow_reset_count: Size = 0,  // The resets that the pending collapses have slowed down.
+  flip_products: Size = 0,     // The most that resets of 1s have taken, since the last collapse.
 
   // For each stripe, the phases of its unsigned stabilizers' images (stabilizers.stet). They take
   // cubic time to work out, but little to carry through gates. So they're kept until a collapse.

@@ -165,3 +165,18 @@ test "resets end the wait when their collapses have decided many qubits" {
 
   expect table.is_same_state(Striped.new(1000))
 }
+
+test "a few costly resets end a wait that the samples have let go on" {
+  var table = chained(2000, 100, 120)
+  for qubit in 0..100 { _ = table.measure(qubit, () => 1) }
+
+  // Reading them changes nothing, however slow it is.
+  before = table
+  for qubit in 0..120 { expect table.measure(qubit, () => 0) == 1 }
+  expect table == before
+
+  for qubit in 0..105 { table.flip(qubit) }
+  expect table.pending.size == 100
+  for qubit in 105..120 { table.flip(qubit) }
+  expect table.pending.is_empty() and table.is_same_state(Striped.new(2000))
+}

@@ -293,6 +293,7 @@ fn Striped.add_collapse(edit self, take collapse: Collapse) {
   @collapse_of[collapse.row / 2] = u32(@pending.size)
   @pending.push(collapse)
   @known_phases = none
+  @flip_products = 0
   proof collapse_is_added(self, old self, added)
   if @qubit_count() < min_qubits_to_wait { return @settle() }
 

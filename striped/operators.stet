@@ -82,14 +82,13 @@ internal simd fn Striped.apply_term(edit self, term: Term) {
   proof settled_table_is_valid(self)
 }
 
-// Resets may eliminate for this share of the qubits before they pay for a pass over the table. It
-// was chosen with bench/resets/main.stet.
-const qubits_per_slow_reset = 8
+// A pass over the table costs about a product for each qubit, and only about half of resets flip.
+const qubits_per_flip_product = 2
 
 // Applies a reset's X. Collapses stay pending, so that many resets can share a pass.
 //
-// But a qubit that they've decided takes an elimination to read, which settling would have saved.
-// So the wait ends once such resets far outnumber the collapses.
+// But a qubit that they've decided may have taken a product for each of them, and the samples can
+// overlook such qubits. So if no new collapse comes to end the wait, those products end it.
 internal simd fn Striped.flip(edit self, qubit: Size) {
   proved require @is_valid(), qubit < @qubit_count()
   claim @is_valid() and @qubit_count() == (old self).qubit_count()
@@ -97,8 +96,8 @@ internal simd fn Striped.flip(edit self, qubit: Size) {
 
   row = @z_row(qubit)
   if not @pending.is_empty() and @collapse_of[qubit] is none and @has_xs(row) {
-    limit = @pending.size + @qubit_count() / qubits_per_slow_reset
-    if @slow_reset_count < limit { @slow_reset_count += 1 } else { @settle() }
+    limit = @qubit_count() / qubits_per_flip_product
+    if @flip_products < limit { @flip_products += @pending.size } else { @settle() }
   }
 
   spec before = self

@@ -55,7 +55,6 @@ fn Striped.settle(edit self) {
     @pending.clear()
   }
 
-  @slow_reset_count = 0
   proof settled_rows_are_valid(self, old self)
 }
 
