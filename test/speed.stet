@@ -111,6 +111,30 @@ fn time_resets(edit measured: State, is_by_hand: Bool, outcome_of: fn(Size) -> B
   time
 }
 
+fn time_comparison(left: State, right: State, is_equal: Bool) -> Duration {
+  began = Clock.monotonic()
+  check((left == right) == is_equal, "states are equal just if they're the same, signs included")
+  Clock.monotonic() - began
+}
+
+fn check_both_orders(job: Str, a: State, b: State, is_equal: Bool) {
+  check_speed(job, () => time_comparison(a, b, is_equal), () => time_comparison(b, a, is_equal))
+  check_speed(job, () => time_comparison(b, a, is_equal), () => time_comparison(a, b, is_equal))
+}
+
+fn measure_all_xs(edit state: State, coin: Bit) {
+  _ = state.measure_operator(Operator.parse("X".repeat(state.qubit_count())), () => coin)
+}
+
+fn compare_cats() {
+  built = chain_state(30_000, 1)
+  for coin in 0..2 {
+    var measured = State.new(30_000)
+    measure_all_xs(edit measured, coin)
+    check_both_orders("comparing cats", measured, built, is_equal: coin == 0)
+  }
+}
+
 // The rest are drawn from seeds, so that a way to be slow needn't have been thought of.
 
 fn random_cnots(qubit_count: Size, edit rng: random.Rng) -> List<Gate> {
@@ -187,6 +211,7 @@ fn main() {
   check_speed("measuring parities", () => measure_parities(false), () => measure_parities(true))
   check_speed("resetting parities", () => reset_parities(false), () => reset_parities(true))
   check_speed("resetting a chain", () => reset_chain(false), () => reset_chain(true))
+  compare_cats()
   check_drawn(:measure, :measure_with_gates)
   check_drawn(:reset, :reset_by_hand)
 }
