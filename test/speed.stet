@@ -207,6 +207,45 @@ fn check_drawn(plain: Way, other: Way) {
   }
 }
 
+// Its rows may be sparse or dense, and it may or may not have collapsed.
+fn draw_cat(qubit_count: Size, edit rng: random.Rng) -> State {
+  var state = State.new(qubit_count)
+  if rng.below(4) == 0 { state.run(random_cnots(qubit_count, edit rng)) }
+  if rng.below(2) == 0 {
+    state.apply(:hadamard(1))
+    _ = state.measure(1, () => 0)
+  }
+
+  if rng.below(2) == 0 {
+    measure_all_xs(edit state, 0)
+  } else {
+    span = 1 << rng.below(13)
+    state.apply(:hadamard(0))
+    for qubit in 1..qubit_count {
+      state.apply(:cnot(qubit - 1 - rng.below(min(qubit, span)), qubit))
+    }
+  }
+
+  state
+}
+
+fn compare_drawn() {
+  for seed in 0..20 {
+    var rng = random.new(seed)
+    qubit_count = 4000 + rng.below(2000)
+    var a = draw_cat(qubit_count, edit rng), b = draw_cat(qubit_count, edit rng)
+    hadamards = List.filled_by(rng.below(qubit_count), qubit => Gate.hadamard(qubit))
+    is_equal = rng.below(4) != 0
+    if not is_equal {
+      b.apply_operator(Operator.parse("Z{rng.below(qubit_count)}"))
+    }
+
+    a.run(hadamards)
+    b.run(hadamards)
+    check_both_orders("comparing pair {seed}", a, b, is_equal)
+  }
+}
+
 fn main() {
   check_speed("measuring parities", () => measure_parities(false), () => measure_parities(true))
   check_speed("resetting parities", () => reset_parities(false), () => reset_parities(true))
@@ -214,4 +253,5 @@ fn main() {
   compare_cats()
   check_drawn(:measure, :measure_with_gates)
   check_drawn(:reset, :reset_by_hand)
+  compare_drawn()
 }
