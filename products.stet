@@ -55,6 +55,21 @@ pub simd fn Choices.new(take takers: List<Bits>) -> Choices {
   Choices { takers, plan: :dense(groups) }
 }
 
+// Returns about how many single products a band costs, if its takers are these cells' Xs.
+pub simd fn work_for(cells: [Cell]) -> Size {
+  require cells.size <= max_factors
+
+  claim result <= max_factors * band_size
+
+  var rows = no_bits, pick_count = 0
+  for bits in cells {
+    cell.or_into(edit rows, bits.x)
+    pick_count += cell.count_set(bits.x)
+  }
+
+  min(pick_count, picks_per_trip * cell.count_set(rows) + max_factors)
+}
+
 inline fn list_takers(edit picks: List<Pick>, takers: [Bits], factor: Size) {
   proved require factor < takers.size <= max_factors, are_listed(picks, takers, factor * band_size)
   claim are_listed(picks, takers, (factor + 1) * band_size)

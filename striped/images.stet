@@ -21,7 +21,8 @@ fn Striped.block_rows(self, block: Size) -> List<Size> {
   })
 }
 
-type Block { rows: List<Size>, reach: Reach, signs: Signs }
+// `work` is about how many products its own table's stabilizers take from it, in one stripe.
+type Block { rows: List<Size>, reach: Reach, signs: Signs, work: Size }
 
 fn Striped.blocks(self) -> List<Block> {
   proved require @is_covered()
@@ -41,6 +42,7 @@ fn Striped.block(self, block: Size) -> Block {
   proof block_is_covered(self, rows, reaches, reach, block)
   var signs =
     Signs.new(rows.map(row => @turns[row]), proof_only(factors), proof_only(@stripes.size))
+  var work = 0
   for stripe, cells in @stripes {
     invariant signs.factors == factors
       and signs.width == @stripes.size
@@ -51,6 +53,7 @@ fn Striped.block(self, block: Size) -> Block {
     if is_within(reach, stripe) {
       gathered = gather(cells, rows)
       signs.add_stripe(gathered)
+      work += products.work_for(gathered)
 
       // The crossings now count this stripe too.
       proof products.stripe_is_crossed(signs, before, gathered, factors, stripe, @stripes.size)
@@ -59,7 +62,7 @@ fn Striped.block(self, block: Size) -> Block {
     }
   }
 
-  Block { rows, reach, signs }
+  Block { rows, reach, signs, work }
 }
 
 simd fn gather(cells: [Cell], rows: [Size]) -> List<Cell> {

@@ -28,16 +28,43 @@ fn Striped.has_same_stabilizers(self, other: Striped) -> Bool {
   proof valid_table_is_ready(other)
   if @has_same_rows(other) { return true }
 
+  // Either state's stabilizers will do, but one's may take a hundred times as long as the other's.
   (ours, theirs) = (@blocks(), other.blocks())
-
-  // Unequal states nearly always differ on these 64 products of stabilizers, which are quick to
-  // try.
-  if @stripes.size > 1 {
-    probes = @operators(:probes, 1)
-    (found, expected) = (other.image_phases(probes, theirs), @image_phases(probes, ours))
-    proof same_states_read_off_alike(expected, found, @ordered(), other.ordered(), probes)
-    if found != expected { return false }
+  if @work_to_try(ours, theirs) <= other.work_to_try(theirs, ours) {
+    @try_stabilizers(other, ours, theirs)
+  } else {
+    other.try_stabilizers(self, theirs, ours)
   }
+}
+
+// Returns about how many products of cells `try_stabilizers` would take.
+fn Striped.work_to_try(self, ours: [Block], theirs: [Block]) -> F64 {
+  require ours.size == theirs.size
+
+  var work = 0.0
+  for at, block in ours {
+    var stripe_count = @stripes_within(theirs[at].reach)
+    if @known_phases is none { stripe_count += @stripes_within(block.reach) }
+    work += F64(block.work) * F64(stripe_count)
+  }
+
+  work
+}
+
+fn Striped.stripes_within(self, reach: Reach) -> Int {
+  reach.count_ones() + max(@stripes.size - 64, 0)
+}
+
+// Whether each of this table's stabilizers is certain in the other, with the same sign.
+fn Striped.try_stabilizers(self, other: Striped, ours: [Block], theirs: [Block]) -> Bool {
+  proved require @is_ready(),
+    other.is_ready(),
+    @qubit_count() == other.qubit_count(),
+    @are_blocks(ours),
+    other.are_blocks(theirs)
+  claim result == model.is_same_state(@ordered(), other.ordered())
+
+  if @probes_differ(other, ours, theirs) { return false }
 
   for round in 0..@stripes.size.ceil_div(stripes_per_round) {
     invariant model.shares_stabilizers(
@@ -56,6 +83,19 @@ fn Striped.has_same_stabilizers(self, other: Striped) -> Bool {
 
   proof model.stabilizers_decide(@ordered(), other.ordered())
   true
+}
+
+// Unequal states nearly always differ on these 64 products of stabilizers, which are quick to try.
+fn Striped.probes_differ(self, other: Striped, ours: [Block], theirs: [Block]) -> Bool {
+  proved require @is_ready(), other.is_ready(), @qubit_count() == other.qubit_count()
+  proved require @are_blocks(ours), other.are_blocks(theirs)
+  claim if result { not model.is_same_state(@ordered(), other.ordered()) }
+
+  if @stripes.size <= 1 { return false }
+  probes = @operators(:probes, 1)
+  (found, expected) = (other.image_phases(probes, theirs), @image_phases(probes, ours))
+  proof same_states_read_off_alike(expected, found, @ordered(), other.ordered(), probes)
+  found != expected
 }
 
 // Undoing a circuit restores the very same rows, so that common case needs no products.
