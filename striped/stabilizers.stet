@@ -55,6 +55,9 @@ fn Striped.stripes_within(self, reach: Reach) -> Int {
   reach.count_ones() + max(@stripes.size - 64, 0)
 }
 
+// With this much work in each block, as on 15,000 scrambled qubits, more probes add only 3%.
+const min_work_to_probe_both = 48_000
+
 // Whether each of this table's stabilizers is certain in the other, with the same sign.
 fn Striped.try_stabilizers(self, other: Striped, ours: [Block], theirs: [Block]) -> Bool {
   proved require @is_ready(),
@@ -65,6 +68,10 @@ fn Striped.try_stabilizers(self, other: Striped, ours: [Block], theirs: [Block])
   claim result == model.is_same_state(@ordered(), other.ordered())
 
   if @probes_differ(other, ours, theirs) { return false }
+
+  // Signs can cancel in one table's probes, and not in the other's.
+  is_long = ours.sum(block => i128(block.work)) >= min_work_to_probe_both * ours.size
+  if is_long and other.probes_differ(self, theirs, ours) { return false }
 
   for round in 0..@stripes.size.ceil_div(stripes_per_round) {
     invariant model.shares_stabilizers(

@@ -246,6 +246,22 @@ fn compare_drawn() {
   }
 }
 
+// The flipped qubits are 64 apart, so their signs cancel in just one state's probes.
+fn compare_canceling_signs() {
+  qubit_count = 20_000
+  var rng = random.new(1), flipped = State.new(qubit_count), zeros = State.new(qubit_count)
+  flipped.apply_operator(Operator.parse("X{qubit_count - 65} X{qubit_count - 1}"))
+  zeros.run(random_cnots(qubit_count, edit rng))
+  for _ in 0..2 {
+    circuit = List.filled_by(qubit_count / 2, qubit => Gate.hadamard(qubit))
+      + random_cnots(qubit_count, edit rng)
+    flipped.run(circuit)
+    zeros.run(circuit)
+  }
+
+  check_both_orders("comparing signs that cancel", flipped, zeros, is_equal: false)
+}
+
 fn main() {
   check_speed("measuring parities", () => measure_parities(false), () => measure_parities(true))
   check_speed("resetting parities", () => reset_parities(false), () => reset_parities(true))
@@ -254,4 +270,5 @@ fn main() {
   check_drawn(:measure, :measure_with_gates)
   check_drawn(:reset, :reset_by_hand)
   compare_drawn()
+  compare_canceling_signs()
 }
