@@ -20,7 +20,8 @@
 10. Resetting one qubit never changes another qubit's outcome that was certain.
 
 ## Other rules
-- A state may have no qubits. There's no upper limit but memory, which is only taken as it's used.
+- A state may have no qubits. There's no upper limit but memory. Allow the whole n²/2 bytes for n
+  qubits, however simple the state.
 - The table may be that of the inverse circuit. No answer depends on it.
 - A certain measurement changes nothing, even where that's slower.
 - States with different numbers of qubits are unequal, and comparing them isn't an error.

@@ -29,7 +29,7 @@ demo/main.stet goes on to teleportation and 5,000 entangled qubits. To try it, r
 ## Calls
 | Call | What it does |
 |-|-|
-| `State.new(n)` | Makes n qubits, numbered from 0, that are all 0. It takes about n²/2 bytes. |
+| `State.new(n)` | Makes n qubits, numbered from 0, that are all 0. Allow n²/2 bytes for it. |
 | `apply(gate)` | Applies `:hadamard(q)`, `:phase(q)`, `:inverse_phase(q)` or `:cnot(control, target)`. |
 | `run(gates)` | Applies the gates in order. |
 | `undo(gates)` | Applies each `gate.inverse()`, from the last gate to the first. |
@@ -42,6 +42,10 @@ demo/main.stet goes on to teleportation and 5,000 entangled qubits. To try it, r
 
 A call fails with a `QubitError` if it names a qubit that doesn't exist, or a controlled-not whose
 control is its target.
+
+A state may take all of its n²/2 bytes, however simple it is, and so may each copy. On 100,000
+qubits that's 4.7 GiB. A new state starts with far less, but just a Bell pair of each two neighbors
+takes 3.3 GiB, and a circuit of eight Hadamards on every qubit takes it all.
 
 ## Operators
 An operator is a product of Xs, Ys and Zs, with a sign. Read it from text once, and use it on any
