@@ -1,10 +1,7 @@
 # Notes
 
 ## Open questions
-- What should a reset do to the qubits that its qubit is entangled with? The ticket doesn't say.
-  Choosing a branch for the caller would skew their odds, against rule 1. So a reset takes a coin,
-  measures the qubit and returns the outcome. It flips the coin whenever that outcome is
-  undetermined, even for a qubit that's entangled with nothing.
+None.
 
 ## Rules that must always hold
 1. My circuit gives the results that quantum mechanics predicts, with five qubits or five thousand.
@@ -23,7 +20,12 @@
 - A state may have no qubits. There's no upper limit but memory. Allow the whole n²/2 bytes for n
   qubits, however simple the state.
 - The table may be that of the inverse circuit. No answer depends on it.
-- A certain measurement changes nothing, even where that's slower.
+- A certain measurement, a reset of a qubit that's certain to be 0, and a call that fails change
+  nothing, even where that's slower.
+- A reset flips the coin whenever its qubit's outcome is undetermined, entangled or not.
+- Measuring every qubit takes at most twice as long as it would with needless gates among the
+  measurements, and resetting them at most twice as long as by hand. Neither order of `==` takes
+  over twice as long as the other. README.md lists the exceptions.
 - States with different numbers of qubits are unequal, and comparing them isn't an error.
 - A refused circuit reports its first bad gate, in the order written, even when it's being undone.
 - An operator's text is in the short form if a digit follows its first letter.

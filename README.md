@@ -112,8 +112,11 @@ tableau is kept for the circuit's inverse, so that a gate is at most two such pr
 - Up to 16 qubits fit in a tableau that allocates nothing (small.stet).
 - A larger one is stored in stripes of 512 columns (striped.stet). Sparse rows skip most stripes.
 - An undetermined measurement answers at once. From 128 qubits, its collapse may wait for the next
-  gate, so that hundreds can share one pass over the table (striped/measuring.stet).
+  gate, so that hundreds can share one pass over the table (striped/measuring.stet). The wait ends
+  sooner if a sample of the other qubits shows that it has made them slow to read
+  (striped/sampling.stet).
 - Those passes and `==` multiply by 64 rows at a time, from tables of their sums (products.stet).
+- `==` tries one state's stabilizers on the other, and picks the state that makes less work.
 - Peeking at an operator multiplies its qubits' rows into a spare row, and applying one negates them
   (striped/operators.stet). If its outcome is undetermined, measuring it runs gates that gather it
   onto one qubit, collapses that, and undoes the gates. None of them copies the state.
@@ -126,12 +129,23 @@ each state whose collapses are waiting.
 
 `peek_operator` and `measure_operator` may take those row products too. `apply_operator` ends the
 wait, as a gate does. Measuring an undetermined operator costs as much as a measurement between
-gates, unless it's a lone Z.
+gates, unless it's a lone Z. So the quick way to measure X on each of many qubits is to apply
+Hadamards to them all, `measure` each, and apply the Hadamards again.
 
 A reset costs about as much as a measurement, and doesn't copy the state. Its flip negates one row
-and leaves collapses waiting, so resets and measurements with no gate between them share passes. It
-only ends the wait after many flips of qubits that the waiting collapses had decided.
+and leaves collapses waiting, so resets and measurements with no gate between them share passes.
 bench/resets/main.stet compares it with measuring and applying Xs by hand.
+
+Measuring or resetting every qubit in a plain loop takes at most twice as long as it would with
+needless gates or Xs by hand, and the order of `==` matters as little. These gaps remain:
+- The sample has at most one qubit in 256, and supposes that each is read once. So certain outcomes
+  can still take up to 1,024 row products each, if only a small share of the qubits depend on the
+  waiting collapses, if you read the same ones over and over, or if you read operators. A peek, a
+  certain measurement and a reset of a 0 change nothing, so they can't end the wait. To end it
+  yourself, call `run([:hadamard(0), :hadamard(0)])` after the last undetermined measurement.
+- `==` stops at the first difference that it finds. If two scrambled states differ in only a few
+  stabilizers, one order may find that several times sooner, and you can't tell which. Allow the
+  time that equal states would take.
 
 These times are from bench/main.stet, on thoroughly scrambled states and four cores with AVX-512.
 
@@ -235,8 +249,8 @@ These are stated without the model, so they check it too. H is a Hadamard, and S
   the terms in the order written, and printing.
 - It's only tested that measuring Z on one qubit leaves the same state as measuring that qubit.
 - The proofs take Stet's standard library at its word, including that parallel work has a plain
-  loop's result. They say nothing of time or memory, and nor do the tests, so only the benchmarks
-  would notice a product that stopped taking 64 qubits at a time.
+  loop's result. They say nothing of time or memory, and the tests only compare one way's time with
+  another's. So only the benchmarks would notice a product that stopped taking 64 qubits at a time.
 - `State.new` stops the program as out of memory if it's asked for more than 2³¹ qubits, which would
   take over 2⁶¹ bytes. Your release lists that stop under "Risks".
 - A build doesn't use these proofs, so it still checks many indexes at run time, and `stet add`
@@ -262,5 +276,7 @@ then have the wrong sign when it's peeked at, measured or listed. The tests comp
 - long circuits, measurements, resets, operators, stabilizers and `==` on 33,281 qubits, which is
   past the 64 stripes that a row can skip, with a state of just the qubits that they use
 - the four experiments' answers with those that the plain tableau gave
+- the times of measuring, resetting and `==` with those of the roundabout ways, on up to 30,000
+  qubits
 
 A script also adds the package to a new program, and releases and runs the two examples above.
