@@ -254,7 +254,7 @@ These are stated without the model, so they check it too. H is a Hadamard, and S
 - `State.new` stops the program as out of memory if it's asked for more than 2³¹ qubits, which would
   take over 2⁶¹ bytes. Your release lists that stop under "Risks".
 - A build doesn't use these proofs, so it still checks many indexes at run time, and `stet add`
-  still counts about 140 guards that could panic, and one loop that may not end. `stet prove` rules
+  still counts about 160 guards that could panic, and two loops that may not end. `stet prove` rules
   those out.
 - If your own claims rely on these, your release proves them again, for your coins. That takes about
   two minutes the first time.
