@@ -40,7 +40,6 @@ proof fn row_is_inside(table: Striped, row: Int, stripe: Int) {
 
   claim are_inside(table.stripes[stripe][row].x, stripe, table.qubit_count())
 
-  valid_table_is_ready(table)
   ordered_rows(table.stored(), table.is_swapped)
   model.tableau_rows(table.ordered(), model.place_of(row, table.is_swapped), 0)
   xs_are_inside(table.stored()[row], stripe, table.qubit_count())
@@ -54,8 +53,6 @@ proof fn factor_is_inside(table: Striped, at: Int, stripe: Int) {
   claim stripe < factor.cells.size
     and are_inside(factor.cells[stripe].x, stripe, table.qubit_count())
 
-  valid_table_is_ready(table)
-  collapse_is_recorded(table, at)
   model.factor_is_spanned(table.waiting(), at, table.pending.size)
   xs_are_inside(factor.model(), stripe, table.qubit_count())
 }
@@ -70,9 +67,7 @@ proof fn factor_starts_on_pivot(table: Striped, stripe: Int, offset: Int) {
       and is_first_set(table.pending[at].factor.cells[stripe].x, offset)
   }
 
-  pivots_are_indexed(table, stripe * cell_width + offset)
   if table.pending_at[stripe * cell_width + offset] is some(at) {
-    collapse_is_recorded(table, at)
     start_is_in_cell(table.pending[at].factor.model(), stripe, offset)
   }
 }

@@ -86,8 +86,6 @@ inline fn Striped.xs_left(self, sample: Sample, stripe: Size) -> Bits {
   proof row_is_inside(self, sample.row, stripe)
   var xs = @stripes[stripe][sample.row].x
   for at in sample.used {
-    invariant are_inside(xs, stripe, @qubit_count())
-
     proof factor_is_inside(self, at, stripe)
     cell.xor_into(edit xs, @pending[at].factor.cells[stripe].x)
   }
