@@ -1,0 +1,8 @@
+#!/bin/sh
+# The plain way to measure, reset or compare is about as fast as the roundabout one. A .stet script
+# wouldn't be optimized, so this builds one.
+set -e
+folder=$(mktemp -d)
+trap 'rm -rf "$folder"' EXIT
+stet build bench/speed/main.stet -o "$folder/speed" --quiet
+"$folder/speed"
