@@ -29,19 +29,19 @@ demo/main.stet goes on to teleportation and 5,000 entangled qubits. To try it, r
 ## Calls
 | Call | What it does |
 |-|-|
-| `State.new(n)` | Makes n qubits, numbered from 0, that are all 0. Allow n²/2 bytes for it. |
+| `State.new(n)` | Makes n qubits, numbered from 0, that are all 0. n may be 0, and only memory limits it. |
 | `apply(gate)` | Applies `:hadamard(q)`, `:phase(q)`, `:inverse_phase(q)` or `:cnot(control, target)`. |
 | `run(gates)` | Applies the gates in order. |
 | `undo(gates)` | Applies each `gate.inverse()`, from the last gate to the first. |
 | `measure(q, flip_coin)` | Returns 0 or 1, and collapses the state. The coin is any function that returns 0 or 1, so it can be seeded, or fixed to choose a branch. |
 | `reset(q, flip_coin)` | Makes the qubit 0, so that it can be used again. It measures it just as `measure` does, which collapses any qubits that it's entangled with, flips it if it was 1, and returns what it measured. Write `_ = state.reset(…)` if you don't need that. |
 | `peek(q)` | Returns the outcome if it's certain, or none if the odds are even, and changes nothing. |
-| `a == b` | Says whether two states are the same, however each was made. Signs count, but a phase on the whole state doesn't. |
+| `a == b` | Says whether two states are the same, however each was made. Signs count, but a phase on the whole state doesn't. States of different sizes are simply unequal. |
 | `stabilizers()` | Lists the state's stabilizers as text, with qubit 0 first. Equal states can give different lists. |
 | `qubit_count()` | Returns n. |
 
 A call fails with a `QubitError` if it names a qubit that doesn't exist, or a controlled-not whose
-control is its target.
+control is its target. A circuit reports its first bad gate as written, even when it's being undone.
 
 A state may take all of its n²/2 bytes, however simple it is, and so may each copy. On 100,000
 qubits that's 4.7 GiB. A new state starts with far less, but just a Bell pair of each two neighbors
