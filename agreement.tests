@@ -4,6 +4,7 @@ import random
 import ./stabilizer { Bit, Gate, State }
 import ./plain/tableau { Tableau }
 import ./tests/circuits { random_circuit }
+import ./support/coins { OutOfCoins }
 
 type Both { fast: State, plain: Tableau }
 
@@ -65,8 +66,6 @@ test "circuits agree whether or not they're long enough to share among the cores
 
   both.expect_same_stabilizers()
 }
-
-data OutOfCoins {}
 
 fn Both.expect_refusals(edit self, edit rng: random.Rng) {
   qubit_count = @plain.qubit_count()

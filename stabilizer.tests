@@ -1,13 +1,12 @@
 import random
 import ./tests/circuits { random_circuit }
+import ./support/coins { CountingCoin, OutOfCoins, no_coin }
 
 fn prepared(qubit_count: Size, circuit: [Gate]) -> State {
   var state = State.new(qubit_count)
   state.run(circuit)
   state
 }
-
-fn no_coin() -> Bit { panic("the coin was flipped for a certain outcome") }
 
 expect State.new(0).qubit_count() == 0
 expect State.new(65).peek(64) == 0
@@ -56,24 +55,17 @@ test "a circuit with two bad gates reports the first as it's written, even when 
 }
 
 test "one flip settles both halves of a Bell pair" {
-  coin: Bit = each(0, 1)
-  var state = prepared(130, [:hadamard(3), :cnot(3, 129)]), flips = 0
-  outcome = state.measure(129, () => {
-    flips += 1
-    coin
-  })
-
-  expect outcome == coin and flips == 1
-  expect state.measure(129, no_coin) == coin
-  expect state.measure(3, no_coin) == coin
+  side: Bit = each(0, 1)
+  var state = prepared(130, [:hadamard(3), :cnot(3, 129)]), coin = CountingCoin.new()
+  expect state.measure(129, () => coin.flip(side)) == side and coin.flip_count == 1
+  expect state.measure(129, no_coin) == side
+  expect state.measure(3, no_coin) == side
   expect state.measure(4, no_coin) == 0
 }
 
-data OutOfCoins {}
-
 test "a coin that fails changes nothing" {
-  var state = prepared(1, [:hadamard(0)]), coins = List<Bit>()
-  expect state.measure(0, () => coins.pop() else fail OutOfCoins {}) fails OutOfCoins {}
+  var state = prepared(1, [:hadamard(0)]), sides = List<Bit>()
+  expect state.measure(0, () => sides.pop() else fail OutOfCoins {}) fails OutOfCoins {}
   expect state == prepared(1, [:hadamard(0)])
 }
 

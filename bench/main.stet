@@ -1,6 +1,7 @@
 // Times each operation on a thoroughly scrambled state, whose dense rows are the slowest case.
 import random
 import stabilizer { Gate, Operator, State }
+import ../support/coins { CountingCoin }
 
 // Entanglement at least doubles with each layer or two, so this many fill every row.
 const layer_count = 40
@@ -59,15 +60,9 @@ fn time_operations(qubit_count: Size) {
 
   for _ in 0..2 {
     time(() => {
-      var flips = 0
-      for qubit in 0..qubit_count {
-        _ = state.measure(qubit, () => {
-          flips += 1
-          rng.below(2)
-        })
-      }
-
-      "{qubit_count} measurements, {flips} of them random"
+      var coin = CountingCoin.new()
+      for qubit in 0..qubit_count { _ = state.measure(qubit, () => coin.flip(rng.below(2))) }
+      "{qubit_count} measurements, {coin.flip_count} of them random"
     })
   }
 

@@ -2,13 +2,10 @@
 // scrambles qubits on each side of that edge, and compares them with a state of just those qubits.
 import random
 import stabilizer { Gate, Operator, State }
+import ../support/checks { check }
 
 const qubit_count = 33_281
 const first_late_qubit = 64 * 512
-
-fn check(holds: Bool, rule: Str) {
-  if not holds { panic("broken: {rule}") }
-}
 
 // They're in order, so that both states choose the same pivots and list the same stabilizers.
 fn busy_places() -> List<Int> {

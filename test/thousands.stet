@@ -1,14 +1,10 @@
 // Tries the spec's three promises at full size, on dense rows and real threads.
 import random
-import stabilizer { Bit, Gate, Operator, State }
+import stabilizer { Gate, Operator, State }
+import ../support/checks { check }
+import ../support/coins { no_coin }
 
 const qubit_count = 5000
-
-fn check(holds: Bool, rule: Str) {
-  if not holds { panic("broken: {rule}") }
-}
-
-fn no_coin() -> Bit { panic("the coin was flipped for a certain outcome") }
 
 fn other_qubit(qubit: Int, edit rng: random.Rng) -> Int {
   (qubit + 1 + rng.below(qubit_count - 1)) % qubit_count

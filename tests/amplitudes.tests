@@ -3,6 +3,7 @@
 import random
 import stabilizer { Bit, Gate, Operator, State }
 import ./circuits { in_either_form, random_gate, random_operator }
+import ../support/coins { CountingCoin, no_coin }
 
 data Complex { re: Int, im: Int }
 
@@ -82,17 +83,13 @@ fn expect_same_odds(state: State, wave: Wave) {
   }
 }
 
-fn measure_both(edit state: State, edit wave: Wave, qubit: Int, coin: Bit) {
+fn measure_both(edit state: State, edit wave: Wave, qubit: Int, side: Bit) {
   is_undetermined = wave.weight(qubit, 0) > 0 and wave.weight(qubit, 1) > 0
-  var flips = 0
-  outcome = state.measure(qubit, () => {
-    flips += 1
-    coin
-  })
-
-  expect flips == Int(is_undetermined)
-  expect if is_undetermined { outcome == coin } else { wave.weight(qubit, outcome) > 0 }
-  expect state.measure(qubit, () => panic("a second measurement flipped the coin")) == outcome
+  var coin = CountingCoin.new()
+  outcome = state.measure(qubit, () => coin.flip(side))
+  expect coin.flip_count == Int(is_undetermined)
+  expect if is_undetermined { outcome == side } else { wave.weight(qubit, outcome) > 0 }
+  expect state.measure(qubit, no_coin) == outcome
   wave.collapse(qubit, outcome)
 }
 
@@ -193,20 +190,16 @@ fn measure_operator_in_both(
   edit wave: Wave,
   text: Str,
   operator: Operator,
-  coin: Bit,
+  side: Bit,
 ) {
   certain = wave.certain_outcome(text)
-  var flips = 0
+  var coin = CountingCoin.new()
   for _ in 0..2 {
-    outcome = state.measure_operator(operator, () => {
-      flips += 1
-      coin
-    })
-
-    expect outcome == (certain else coin) and flips == Int(certain is none)
+    outcome = state.measure_operator(operator, () => coin.flip(side))
+    expect outcome == (certain else side) and coin.flip_count == Int(certain is none)
   }
 
-  wave = wave.projected(text, certain else coin)
+  wave = wave.projected(text, certain else side)
   wave.shrink()
 }
 

@@ -2,6 +2,7 @@
 import random
 import stabilizer { Bit, Gate, Operator, State, WrongSize }
 import ./circuits { in_either_form, prepared, random_circuit, random_operator }
+import ../support/coins { CountingCoin, OutOfCoins, no_coin }
 
 fn bell() -> State { prepared(2, [:hadamard(0), :cnot(0, 1)]) }
 
@@ -10,18 +11,14 @@ fn peek(state: State, text: Str) -> Bit? { state.peek_operator(Operator.parse(te
 fn apply(edit state: State, text: Str) { state.apply_operator(Operator.parse(text)) }
 
 // Returns the outcome, and how often the coin was flipped.
-fn measure(edit state: State, text: Str, coin: Bit) -> (Bit, Int) {
-  var flips = 0
-  outcome = state.measure_operator(Operator.parse(text), () => {
-    flips += 1
-    coin
-  })
-
-  (outcome, flips)
+fn measure(edit state: State, text: Str, side: Bit) -> (Bit, Int) {
+  var coin = CountingCoin.new()
+  outcome = state.measure_operator(Operator.parse(text), () => coin.flip(side))
+  (outcome, coin.flip_count)
 }
 
 fn measure_without_coin(edit state: State, text: Str) -> Bit {
-  state.measure_operator(Operator.parse(text), () => panic("the coin was flipped"))
+  state.measure_operator(Operator.parse(text), no_coin)
 }
 
 expect peek(bell(), each("XX", "+ZZ", "-YY", "Z1 Z0", "II")) == 0
@@ -55,8 +52,6 @@ test "a short operator is refused for its first missing qubit" {
   expect apply(edit state, text) fails :no_such_qubit(qubit) and qubit == missing
   expect state.stabilizers() == ["+ZII", "+IZI", "+IIZ"]
 }
-
-data OutOfCoins {}
 
 test "a coin's failure is passed on, and changes nothing" {
   var state = State.new(3)

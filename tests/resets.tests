@@ -2,8 +2,7 @@
 import random
 import stabilizer { Bit, Operator, State }
 import ./circuits { prepared, random_circuit }
-
-fn no_coin() -> Bit { panic("the coin was flipped") }
+import ../support/coins { OutOfCoins, no_coin }
 
 fn peek_all(state: State) -> List<Bit?> {
   List.filled_by(state.qubit_count(), qubit => state.peek(qubit))
@@ -83,8 +82,6 @@ test "a qubit that doesn't exist is refused" {
   expect peek_all(state) == [1, 1, 1]
   expect empty.reset(0, no_coin) fails :no_such_qubit(0)
 }
-
-data OutOfCoins {}
 
 test "a reset passes on its coin's failure, and changes nothing" {
   var state = prepared(each(2, 17, 128), [:hadamard(0), :cnot(0, 1)])

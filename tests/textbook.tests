@@ -4,6 +4,7 @@
 import random
 import stabilizer { Bit, Gate, Operator, State }
 import ./circuits { in_either_form, random_circuit, random_operator }
+import ../support/coins { CountingCoin }
 
 data Row { x: List<Bit>, z: List<Bit>, sign: Bit = 0 }
 
@@ -138,14 +139,11 @@ fn run_both(edit state: State, edit textbook: Textbook, circuit: [Gate]) {
   for gate in circuit { textbook.apply(gate) }
 }
 
-fn measure_both(edit state: State, edit textbook: Textbook, qubit: Int, coin: Bit) {
-  var was_flipped = false
-  outcome = state.measure(qubit, () => {
-    was_flipped = true
-    coin
-  })
-
-  expect (outcome, was_flipped) == textbook.measure(qubit, coin)
+fn measure_both(edit state: State, edit textbook: Textbook, qubit: Int, side: Bit) {
+  var coin = CountingCoin.new()
+  outcome = state.measure(qubit, () => coin.flip(side))
+  (expected, was_open) = textbook.measure(qubit, side)
+  expect outcome == expected and coin.flip_count == Int(was_open)
 }
 
 fn expect_agreement(qubit_count: Size, edit rng: random.Rng) {
@@ -179,17 +177,13 @@ fn measure_operator_in_both(
   text: Str,
   edit rng: random.Rng,
 ) {
-  (operator, coin) = (in_either_form(text, edit rng), rng.below(2))
-  (expected, was_open) = textbook.measure_operator(Row.of(text), coin)
+  (operator, side) = (in_either_form(text, edit rng), rng.below(2))
+  (expected, was_open) = textbook.measure_operator(Row.of(text), side)
   expect state.peek_operator(operator) == if was_open { none } else { expected }
 
-  var flips = 0
-  outcome = state.measure_operator(operator, () => {
-    flips += 1
-    coin
-  })
-
-  expect outcome == expected and flips == Int(was_open)
+  var coin = CountingCoin.new()
+  outcome = state.measure_operator(operator, () => coin.flip(side))
+  expect outcome == expected and coin.flip_count == Int(was_open)
 }
 
 // A random operator is seldom certain, so it also measures stabilizers from a few steps before.
@@ -230,16 +224,12 @@ test "operators agree with the textbook in random mixes" (seed: Int) {
   expect_operators_agree(1 + rng.below(160), 4, edit rng)
 }
 
-fn reset_both(edit state: State, edit textbook: Textbook, qubit: Int, coin: Bit) {
-  var flips = 0
-  outcome = state.reset(qubit, () => {
-    flips += 1
-    coin
-  })
-
-  (expected, was_open) = textbook.measure(qubit, coin)
+fn reset_both(edit state: State, edit textbook: Textbook, qubit: Int, side: Bit) {
+  var coin = CountingCoin.new()
+  outcome = state.reset(qubit, () => coin.flip(side))
+  (expected, was_open) = textbook.measure(qubit, side)
   for edit row in textbook.rows { row.sign ^= expected & row.z[qubit] }
-  expect outcome == expected and flips == Int(was_open)
+  expect outcome == expected and coin.flip_count == Int(was_open)
 }
 
 // Most calls go to a few qubits, so that those are used again while their collapses wait.

@@ -1,9 +1,6 @@
 // Long runs of measurements and resets, on states in which most qubits depend on many others.
 import stabilizer { Bit, State }
-
-fn no_coin() -> Bit { panic("the coin was flipped") }
-
-data OutOfCoins {}
+import ../support/coins { OutOfCoins, no_coin }
 
 // Every tenth qubit is random, and the others hold the parity of those so far.
 fn parity_state(qubit_count: Size) -> State {

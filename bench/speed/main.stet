@@ -1,16 +1,8 @@
 // The plain way to do a job takes at most twice as long as a roundabout one.
 import random
 import stabilizer { Bit, Gate, Operator, State }
-
-type Broken { rule: Text }
-
-Broken is Shown {
-  fn text(self) -> Text { "broken: {@rule}" }
-}
-
-fn check(holds: Bool, rule: Str) {
-  if not holds { fail Broken { rule } }
-}
+import ../../support/checks { check }
+import ../../support/coins { CountingCoin, no_coin }
 
 // Other scripts share the cores, so the two ways take turns for up to this long, and only their
 // best times count.
@@ -54,15 +46,11 @@ const measurements_per_gate = 640
 fn measure_parities(has_gates: Bool) -> Duration {
   var parities = parity_state(30_000, 10)
   time_on(edit parities, (edit state) => {
-    var flips = 0
+    var coin = CountingCoin.new()
     for qubit in 0..30_000 {
-      outcome = state.measure(qubit, () => {
-        flips += 1
-        1
-      })
-
+      outcome = state.measure(qubit, () => coin.flip(1))
       check(outcome == parity_outcome(qubit), "each qubit gives the parity so far")
-      check(flips == qubit / 10 + 1, "just the multiples of 10 flip the coin")
+      check(coin.flip_count == qubit / 10 + 1, "just the multiples of 10 flip the coin")
       if has_gates and (qubit + 1) % measurements_per_gate == 0 { state.apply(:phase(0)) }
     }
   })
@@ -75,8 +63,6 @@ fn chain_state(qubit_count: Size, random_count: Size) -> State {
   for qubit in 1..qubit_count { state.apply(:cnot(qubit - 1, qubit)) }
   state
 }
-
-fn no_coin() -> Bit { panic("the coin was flipped for a certain outcome") }
 
 fn reset(edit state: State, qubit: Size, is_by_hand: Bool) -> Bit {
   if not is_by_hand { return state.reset(qubit, no_coin) }
