@@ -3,8 +3,8 @@
 import random
 import ./stabilizer { Bit, Gate, State }
 import ./plain/tableau { Tableau }
-import ./tests/circuits { random_circuit }
 import ./support/coins { OutOfCoins }
+import ./support/drawn { random_circuit }
 
 type Both { fast: State, plain: Tableau }
 

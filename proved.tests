@@ -1,5 +1,5 @@
 import random
-import ./tests/circuits { random_circuit }
+import ./support/drawn { random_circuit, random_pair }
 
 fn expect_rules(edit state: State, edit rng: random.Rng) {
   qubit_count = state.qubit_count()
@@ -28,8 +28,7 @@ fn expect_rules(edit state: State, edit rng: random.Rng) {
 
 fn expect_physics(edit state: State, edit rng: random.Rng) {
   qubit_count = state.qubit_count()
-  control = rng.below(qubit_count)
-  target = (control + 1 + rng.below(qubit_count - 1)) % qubit_count
+  (control, target) = random_pair(qubit_count, edit rng)
   expect peek_at_new(qubit_count, target) == 0
 
   start = state.measure(target, () => rng.below(2))

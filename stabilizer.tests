@@ -1,12 +1,7 @@
 import random
-import ./tests/circuits { random_circuit }
 import ./support/coins { CountingCoin, OutOfCoins, no_coin }
-
-fn prepared(qubit_count: Size, circuit: [Gate]) -> State {
-  var state = State.new(qubit_count)
-  state.run(circuit)
-  state
-}
+import ./support/drawn { random_circuit }
+import ./support/states { pauli_x, prepared }
 
 expect State.new(0).qubit_count() == 0
 expect State.new(65).peek(64) == 0
@@ -163,10 +158,7 @@ test "qubits behave the same in a state that threads share as they do alone" (se
 test "flipped signs that cancel in the quick probes still make states differ" {
   (qubit_count, is_measured) = (600, each(false, true))
   var rng = random.new(1), flipped = State.new(qubit_count)
-  for qubit in [530, 594] {
-    flipped.run([:hadamard(qubit), :phase(qubit), :phase(qubit), :hadamard(qubit)])
-  }
-
+  for qubit in [530, 594] { flipped.run(pauli_x(qubit)) }
   circuit = random_circuit(qubit_count, 10 * qubit_count, edit rng)
   var states = [State.new(qubit_count), flipped]
   for edit state in states {

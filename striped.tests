@@ -2,7 +2,7 @@ import random
 import ./plain/pauli { Word }
 import ./plain/tableau { Tableau }
 import ./agreement { apply_plainly }
-import ./tests/circuits { random_circuit }
+import ./support/drawn { random_circuit }
 
 fn Striped.plain_row(self, row: Size) -> pauli.Pauli {
   words = List.filled_by(@qubit_count().ceil_div(64), at => {

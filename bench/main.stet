@@ -1,22 +1,11 @@
 // Times each operation on a thoroughly scrambled state, whose dense rows are the slowest case.
 import random
-import stabilizer { Gate, Operator, State }
+import stabilizer { Operator, State }
 import ../support/coins { CountingCoin }
+import ../support/drawn { scrambling_circuit }
 
-// Entanglement at least doubles with each layer or two, so this many fill every row.
+// This many layers fill every row.
 const layer_count = 40
-
-fn scrambling_circuit(qubit_count: Size, edit rng: random.Rng) -> List<Gate> {
-  var circuit = List<Gate>()
-  for _ in 0..layer_count {
-    for qubit in 0..qubit_count {
-      circuit.push(if rng.below(2) == 0 { :hadamard(qubit) } else { :phase(qubit) })
-      circuit.push(:cnot(qubit, (qubit + 1 + rng.below(qubit_count - 1)) % qubit_count))
-    }
-  }
-
-  circuit
-}
 
 // The work returns a description of what it did.
 fn time<E>(work: fn() -> Text fails E) fails E {
@@ -45,7 +34,7 @@ fn time_operators(edit state: State) {
 fn time_operations(qubit_count: Size) {
   Console.print("{qubit_count} qubits")
   var rng = random.new(1), state = State.new(qubit_count)
-  circuit = scrambling_circuit(qubit_count, edit rng)
+  circuit = scrambling_circuit(qubit_count, layer_count, edit rng)
   time(() => {
     state.run(circuit)
     "{circuit.size} gates"

@@ -3,6 +3,8 @@
 import random
 import stabilizer { Gate, Operator, State }
 import ../support/checks { check }
+import ../support/drawn { random_pair }
+import ../support/states { pauli_x }
 
 const qubit_count = 33_281
 const first_late_qubit = 64 * 512
@@ -26,8 +28,7 @@ fn Pair.new() -> Pair {
 fn Pair.scramble(edit self, gate_count: Size, seed: Int) -> List<Gate> {
   var rng = random.new(seed), near = List<Gate>(), far = List<Gate>()
   for _ in 0..gate_count.ceil_div(3) {
-    a = rng.below(@places.size)
-    b = (a + 1 + rng.below(@places.size - 1)) % @places.size
+    (a, b) = random_pair(@places.size, edit rng)
     near.extend([:hadamard(a), :phase(b), :cnot(a, b)])
     far.extend([:hadamard(@places[a]), :phase(@places[b]), :cnot(@places[a], @places[b])])
   }
@@ -118,7 +119,7 @@ fn try_listing_and_undo() {
   pair.measure(1000, 4)
 }
 
-fn prepared(prelude: [Gate], measurement_count: Size) -> State {
+fn scrambled_after(prelude: [Gate], measurement_count: Size) -> State {
   var pair = Pair.new()
   pair.spread.run(prelude)
   _ = pair.scramble(5000, 5)
@@ -126,18 +127,14 @@ fn prepared(prelude: [Gate], measurement_count: Size) -> State {
   pair.spread
 }
 
-fn flip(qubit: Int) -> List<Gate> {
-  [:hadamard(qubit), :phase(qubit), :phase(qubit), :hadamard(qubit)]
-}
-
 // The flipped qubits are 64 apart, so that their signs cancel in the products that `==` tries
 // first.
 fn try_equality(measurement_count: Size) {
   last = qubit_count - 1
-  state = prepared([], measurement_count)
-  same = prepared([:cnot(last, 0), :cnot(first_late_qubit, last)], measurement_count)
+  state = scrambled_after([], measurement_count)
+  same = scrambled_after([:cnot(last, 0), :cnot(first_late_qubit, last)], measurement_count)
   check(state == same, "the same state is equal, however it was made")
-  flipped = prepared(flip(last - 64) + flip(last), measurement_count)
+  flipped = scrambled_after(pauli_x(last - 64)[..] + pauli_x(last), measurement_count)
   check(state != flipped, "two flipped qubits make a different state")
 }
 

@@ -1,42 +1,31 @@
 // Tries the spec's three promises at full size, on dense rows and real threads.
 import random
-import stabilizer { Gate, Operator, State }
+import stabilizer { Operator, State }
 import ../support/checks { check }
 import ../support/coins { no_coin }
+import ../support/drawn { other_qubit, random_pair, scrambling_circuit }
+import ../support/states { pauli_x }
 
 const qubit_count = 5000
-
-fn other_qubit(qubit: Int, edit rng: random.Rng) -> Int {
-  (qubit + 1 + rng.below(qubit_count - 1)) % qubit_count
-}
+const layer_count = 30
 
 // This is still |0…0⟩, but each of its rows reaches about half of the qubits.
 fn dense_zeros(edit rng: random.Rng) -> State {
   var state = State.new(qubit_count)
   for _ in 0..20 {
-    for qubit in 0..qubit_count { state.apply(:cnot(qubit, other_qubit(qubit, edit rng))) }
+    for qubit in 0..qubit_count {
+      state.apply(:cnot(qubit, other_qubit(qubit, qubit_count, edit rng)))
+    }
   }
 
   state
 }
 
-fn scrambling_circuit(edit rng: random.Rng) -> List<Gate> {
-  var circuit = List<Gate>()
-  for _ in 0..30 {
-    for qubit in 0..qubit_count {
-      circuit.push(if rng.below(2) == 0 { :hadamard(qubit) } else { :phase(qubit) })
-      circuit.push(:cnot(qubit, other_qubit(qubit, edit rng)))
-    }
-  }
-
-  circuit
-}
-
 fn try_equality_and_undo(edit rng: random.Rng) {
-  circuit = scrambling_circuit(edit rng)
+  circuit = scrambling_circuit(qubit_count, layer_count, edit rng)
   last = qubit_count - 1
   var state = dense_zeros(edit rng), twin = State.new(qubit_count), flipped = State.new(qubit_count)
-  flipped.run([:hadamard(last), :phase(last), :phase(last), :hadamard(last)])
+  flipped.run(pauli_x(last))
   state.run(circuit)
   twin.run(circuit)
   flipped.run(circuit)
@@ -71,11 +60,8 @@ fn try_measuring(edit rng: random.Rng) {
 // apart, so that their signs cancel in the products that `==` tries first.
 fn try_equality_after_measuring(edit rng: random.Rng) {
   var flipped = State.new(qubit_count)
-  for qubit in [qubit_count - 65, qubit_count - 1] {
-    flipped.run([:hadamard(qubit), :phase(qubit), :phase(qubit), :hadamard(qubit)])
-  }
-
-  circuit = scrambling_circuit(edit rng)
+  for qubit in [qubit_count - 65, qubit_count - 1] { flipped.run(pauli_x(qubit)) }
+  circuit = scrambling_circuit(qubit_count, layer_count, edit rng)
   var states = [dense_zeros(edit rng), State.new(qubit_count), flipped]
   for edit each in states { each.run(circuit) }
   check(states[2] != states[0], "two flipped qubits make a different state")
@@ -92,7 +78,7 @@ fn try_equality_after_measuring(edit rng: random.Rng) {
 // letters takes enough gates for the cores to share them.
 fn try_operators(edit rng: random.Rng) {
   var state = State.new(qubit_count)
-  state.run(scrambling_circuit(edit rng))
+  state.run(scrambling_circuit(qubit_count, layer_count, edit rng))
   for qubit in 0..100 { _ = state.measure(qubit, () => rng.below(2)) }
   lines = state.stabilizers()
   for at in 0..qubit_count by 7 {
@@ -111,7 +97,7 @@ fn try_operators(edit rng: random.Rng) {
 
 fn try_resets(edit rng: random.Rng) {
   var state = State.new(qubit_count)
-  state.run(scrambling_circuit(edit rng))
+  state.run(scrambling_circuit(qubit_count, layer_count, edit rng))
   var measured = copy state
   for qubit in 0..qubit_count {
     coin = rng.below(2)
@@ -129,8 +115,7 @@ fn try_many_stripes(edit rng: random.Rng) {
   var small = State.new(places.size), large = State.new(33_281)
   for _ in 0..200 {
     for _ in 0..rng.below(3) {
-      a = rng.below(places.size)
-      b = (a + 1 + rng.below(places.size - 1)) % places.size
+      (a, b) = random_pair(places.size, edit rng)
       small.run([:hadamard(a), :phase(b), :cnot(a, b)])
       large.run([:hadamard(places[a]), :phase(places[b]), :cnot(places[a], places[b])])
     }

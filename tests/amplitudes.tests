@@ -2,8 +2,8 @@
 // nothing of tableaus. It's never normalized, so its numbers stay whole and the tests are exact.
 import random
 import stabilizer { Bit, Gate, Operator, State }
-import ./circuits { in_either_form, random_gate, random_operator }
 import ../support/coins { CountingCoin, no_coin }
+import ../support/drawn { in_either_form, random_gate, random_operator }
 
 data Complex { re: Int, im: Int }
 

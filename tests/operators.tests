@@ -1,8 +1,9 @@
 // Operators on states whose answers are known.
 import random
 import stabilizer { Bit, Gate, Operator, State, WrongSize }
-import ./circuits { in_either_form, prepared, random_circuit, random_operator }
 import ../support/coins { CountingCoin, OutOfCoins, no_coin }
+import ../support/drawn { in_either_form, random_circuit, random_operator }
+import ../support/states { cat_state, prepared }
 
 fn bell() -> State { prepared(2, [:hadamard(0), :cnot(0, 1)]) }
 
@@ -110,8 +111,7 @@ test "measuring Z on one qubit is the same as measuring that qubit" {
 }
 
 test "operators see a collapse that's still waiting, on 5,000 qubits" {
-  var state = prepared(5000, [:hadamard(0)])
-  for qubit in 1..5000 { state.apply(:cnot(qubit - 1, qubit)) }
+  var state = cat_state(5000)
   start = state
   all_xs = "X".repeat(5000)
   expect peek(state, all_xs) == 0 and peek(state, "YY" + "X".repeat(4998)) == 1

@@ -1,8 +1,9 @@
 // Resets on states whose answers are known.
 import random
 import stabilizer { Bit, Operator, State }
-import ./circuits { prepared, random_circuit }
 import ../support/coins { OutOfCoins, no_coin }
+import ../support/drawn { random_circuit }
+import ../support/states { cat_state, prepared }
 
 fn peek_all(state: State) -> List<Bit?> {
   List.filled_by(state.qubit_count(), qubit => state.peek(qubit))
@@ -61,8 +62,7 @@ test "resetting the sender's qubits leaves a teleported one intact" {
 }
 
 test "resets see a collapse that's still waiting, on 5,000 qubits" {
-  var state = prepared(5000, [:hadamard(0)])
-  for qubit in 1..5000 { state.apply(:cnot(qubit - 1, qubit)) }
+  var state = cat_state(5000)
   expect state.measure(2500, () => 1) == 1
   for qubit in [0, 2500] { expect state.reset(qubit, no_coin) == 1 }
   expect [0, 2500, 1, 4999].map(qubit => state.peek(qubit)) == [0, 0, 1, 1]

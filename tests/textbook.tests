@@ -3,8 +3,8 @@
 // enough qubits to fill several words.
 import random
 import stabilizer { Bit, Gate, Operator, State }
-import ./circuits { in_either_form, random_circuit, random_operator }
 import ../support/coins { CountingCoin }
+import ../support/drawn { in_either_form, random_circuit, random_operator }
 
 data Row { x: List<Bit>, z: List<Bit>, sign: Bit = 0 }
 

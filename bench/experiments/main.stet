@@ -5,6 +5,8 @@
 // to standard error.
 import random
 import stabilizer { Gate, State }
+import ../../support/drawn { scrambling_circuit }
+import ../../support/states { pauli_x }
 
 type Experiment = surface | monitored | scrambled | teleport
 
@@ -66,31 +68,15 @@ fn Lab.correct_errors(edit self) {
   }
 }
 
-fn Lab.random_layers(edit self, qubit_count: Size, layer_count: Size) -> List<Gate> {
-  var circuit = List<Gate>()
-  for _ in 0..layer_count {
-    for qubit in 0..qubit_count {
-      circuit.push(if @rng.below(2) == 0 { :hadamard(qubit) } else { :phase(qubit) })
-      circuit.push(:cnot(qubit, (qubit + 1 + @rng.below(qubit_count - 1)) % qubit_count))
-    }
-  }
-
-  circuit
-}
-
 fn Lab.monitor(edit self) {
   qubit_count = 5000
   var state = State.new(qubit_count), qubits = List.filled_by(qubit_count, qubit => qubit)
   for _ in 0..200 {
-    layer = @random_layers(qubit_count, 1)
+    layer = scrambling_circuit(qubit_count, 1, edit @rng)
     @run(edit state, layer)
     @rng.shuffle(edit qubits)
     for qubit in qubits[..qubit_count / 10] { @measure(edit state, qubit) }
   }
-}
-
-fn pauli_x(qubit: Int) -> [Gate; 4] {
-  [:hadamard(qubit), :phase(qubit), :phase(qubit), :hadamard(qubit)]
 }
 
 fn Lab.prepare(self, qubit_count: Size, prelude: [Gate], circuit: [Gate]) -> State {
@@ -102,7 +88,7 @@ fn Lab.prepare(self, qubit_count: Size, prelude: [Gate], circuit: [Gate]) -> Sta
 
 fn Lab.scramble(edit self) {
   qubit_count = 10_000
-  circuit = @random_layers(qubit_count, 40)
+  circuit = scrambling_circuit(qubit_count, 40, edit @rng)
   var state = timed("  gates", () => @prepare(qubit_count, [], circuit))
 
   // A CNOT does nothing to |0…0⟩, so these lead to the same state with other rows.

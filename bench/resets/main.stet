@@ -1,6 +1,7 @@
 // Times resetting every qubit of a state, against the two ways of doing that by hand.
 import random
 import stabilizer { Bit, Gate, Operator, State }
+import ../../support/drawn { random_pair }
 
 // By hand, each X can follow its own measurement, or they can all follow the last one.
 type Way = reset | singly | together
@@ -16,10 +17,7 @@ fn blocks(qubit_count: Size, block_size: Size) -> List<Gate> {
 
 fn random_pairs(qubit_count: Size) -> List<(Int, Int)> {
   var rng = random.new(1)
-  List.filled_by(40 * qubit_count, _ => {
-    first = rng.below(qubit_count)
-    (first, (first + 1 + rng.below(qubit_count - 1)) % qubit_count)
-  })
+  List.filled_by(40 * qubit_count, _ => random_pair(qubit_count, edit rng))
 }
 
 fn Start.prepare(self, qubit_count: Size) -> State {

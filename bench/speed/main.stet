@@ -3,6 +3,8 @@ import random
 import stabilizer { Bit, Gate, Operator, State }
 import ../../support/checks { check }
 import ../../support/coins { CountingCoin, no_coin }
+import ../../support/drawn { random_pair }
+import ../../support/states { cat_state, chain_state, parity_outcome, parity_state }
 
 // Other scripts share the cores, so the two ways take turns for up to this long, and only their
 // best times count.
@@ -27,20 +29,6 @@ fn time_on<E>(edit state: State, work: fn(edit State) fails E) -> Duration {
   Clock.monotonic() - began
 }
 
-// One qubit in each period is random, and the others hold the parity of those so far.
-fn parity_state(qubit_count: Size, period: Size) -> State {
-  var state = State.new(qubit_count)
-  for qubit in 0..qubit_count {
-    state.apply(if qubit % period == 0 { :hadamard(qubit) } else { :cnot(qubit - 1, qubit) })
-    if qubit % period == 1 and qubit > 1 { state.apply(:cnot(qubit - 2, qubit)) }
-  }
-
-  state
-}
-
-// With a period of 10, and a coin that gives 1.
-fn parity_outcome(qubit: Size) -> Bit { Int(qubit % 10 == 0 or qubit / 10 % 2 == 0) }
-
 const measurements_per_gate = 640
 
 fn measure_parities(has_gates: Bool) -> Duration {
@@ -54,14 +42,6 @@ fn measure_parities(has_gates: Bool) -> Duration {
       if has_gates and (qubit + 1) % measurements_per_gate == 0 { state.apply(:phase(0)) }
     }
   })
-}
-
-// The first few qubits are random, and each qubit holds the parity of those so far.
-fn chain_state(qubit_count: Size, random_count: Size) -> State {
-  var state = State.new(qubit_count)
-  for qubit in 0..random_count { state.apply(:hadamard(qubit)) }
-  for qubit in 1..qubit_count { state.apply(:cnot(qubit - 1, qubit)) }
-  state
 }
 
 fn reset(edit state: State, qubit: Size, is_by_hand: Bool) -> Bit {
@@ -113,7 +93,7 @@ fn measure_all_xs(edit state: State, coin: Bit) {
 }
 
 fn compare_cats() {
-  built = chain_state(30_000, 1)
+  built = cat_state(30_000)
   for coin in 0..2 {
     var measured = State.new(30_000)
     measure_all_xs(edit measured, coin)
@@ -125,8 +105,8 @@ fn compare_cats() {
 
 fn random_cnots(qubit_count: Size, edit rng: random.Rng) -> List<Gate> {
   List.filled_by(20 * qubit_count, _ => {
-    control = rng.below(qubit_count)
-    Gate.cnot(control, (control + 1 + rng.below(qubit_count - 1)) % qubit_count)
+    (control, target) = random_pair(qubit_count, edit rng)
+    Gate.cnot(control, target)
   })
 }
 
