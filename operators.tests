@@ -1,3 +1,4 @@
+// Reading operators from text, and printing them.
 import random
 
 fn reprint(text: Str) -> Text {

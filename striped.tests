@@ -1,8 +1,8 @@
 import random
 import ./plain/pauli { Word }
 import ./plain/tableau { Tableau }
-import ./agreement { apply_plainly }
 import ./support/drawn { random_circuit }
+import ./tests/against_plain { apply_plainly }
 
 fn Striped.plain_row(self, row: Size) -> pauli.Pauli {
   words = List.filled_by(@qubit_count().ceil_div(64), at => {

@@ -1,10 +1,10 @@
 // Compares the package with the plain tableau, which does everything a row at a time. They have to
 // agree even on which rows `stabilizers()` lists.
 import random
-import ./stabilizer { Bit, Gate, State }
-import ./plain/tableau { Tableau }
-import ./support/coins { OutOfCoins }
-import ./support/drawn { random_circuit }
+import stabilizer { Bit, Gate, State }
+import ../plain/tableau { Tableau }
+import ../support/coins { OutOfCoins }
+import ../support/drawn { random_circuit }
 
 type Both { fast: State, plain: Tableau }
 
