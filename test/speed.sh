@@ -4,5 +4,5 @@
 set -e
 folder=$(mktemp -d)
 trap 'rm -rf "$folder"' EXIT
-stet build bench/speed/main.stet -o "$folder/speed" --quiet
+stet build tests/long_runs/speed.stet -o "$folder/speed" --quiet
 "$folder/speed"
