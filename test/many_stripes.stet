@@ -138,7 +138,28 @@ fn try_equality(measurement_count: Size) {
   check(state != flipped, "two flipped qubits make a different state")
 }
 
+// With so few busy qubits, every one of them can be peeked at after each measurement.
+fn try_five_qubits() {
+  places = [0, first_late_qubit - 1, first_late_qubit, qubit_count - 2, qubit_count - 1]
+  var rng = random.new(1), small = State.new(places.size), large = State.new(qubit_count)
+  for _ in 0..200 {
+    for _ in 0..rng.below(3) {
+      (a, b) = random_pair(places.size, edit rng)
+      small.run([:hadamard(a), :phase(b), :cnot(a, b)])
+      large.run([:hadamard(places[a]), :phase(places[b]), :cnot(places[a], places[b])])
+    }
+
+    (measured, coin) = (rng.below(places.size), rng.below(2))
+    outcome = small.measure(measured, () => coin)
+    check(large.measure(places[measured], () => coin) == outcome, "idle qubits change no outcome")
+    for qubit, place in places {
+      check(large.peek(place) == small.peek(qubit), "idle qubits change no odds")
+    }
+  }
+}
+
 fn main() {
+  try_five_qubits()
   try_listing_and_undo()
   try_equality(0)
   try_equality(3)

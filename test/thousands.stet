@@ -1,9 +1,10 @@
-// Tries the spec's three promises at full size, on dense rows and real threads.
+// Tries undoing, `==`, measurements, operators and resets against known answers, on 5,000 qubits
+// with dense rows, and on real threads.
 import random
 import stabilizer { Operator, State }
 import ../support/checks { check }
 import ../support/coins { no_coin }
-import ../support/drawn { other_qubit, random_pair, scrambling_circuit }
+import ../support/drawn { other_qubit, scrambling_circuit }
 import ../support/states { pauli_x }
 
 const qubit_count = 5000
@@ -109,32 +110,11 @@ fn try_resets(edit rng: random.Rng) {
   check(state == State.new(qubit_count), "resetting every qubit leaves a new state")
 }
 
-// A row only notes which of the first 64 stripes it reaches, so these qubits lie around their end.
-fn try_many_stripes(edit rng: random.Rng) {
-  places = [0, 32_767, 32_768, 33_279, 33_280]
-  var small = State.new(places.size), large = State.new(33_281)
-  for _ in 0..200 {
-    for _ in 0..rng.below(3) {
-      (a, b) = random_pair(places.size, edit rng)
-      small.run([:hadamard(a), :phase(b), :cnot(a, b)])
-      large.run([:hadamard(places[a]), :phase(places[b]), :cnot(places[a], places[b])])
-    }
-
-    (measured, coin) = (rng.below(places.size), rng.below(2))
-    outcome = small.measure(measured, () => coin)
-    check(large.measure(places[measured], () => coin) == outcome, "idle qubits change no outcome")
-    for qubit, place in places {
-      check(large.peek(place) == small.peek(qubit), "idle qubits change no odds")
-    }
-  }
-}
-
 fn main() {
   var rng = random.new(1)
   try_equality_and_undo(edit rng)
   try_measuring(edit rng)
   try_equality_after_measuring(edit rng)
-  try_many_stripes(edit rng)
   try_operators(edit rng)
   try_resets(edit rng)
 }
