@@ -34,6 +34,12 @@ test "a qubit that doesn't exist is refused, even if its word has room for it" {
   expect state == State.new(3)
 }
 
+test "a controlled-not is refused for its missing control before any other fault" {
+  var state = State.new(3)
+  expect state.apply(:cnot(5, 5)) fails QubitError(error) and "{error}" == "there's no qubit 5"
+  expect state.apply(:cnot(7, 9)) fails QubitError(error) and "{error}" == "there's no qubit 7"
+}
+
 test "a circuit with a bad gate changes nothing" {
   var state = State.new(2)
   expect state.run([:hadamard(0), :cnot(1, 1)]) fails :controls_itself(1)

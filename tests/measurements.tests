@@ -1,6 +1,6 @@
 // Measurements of qubits, on states whose answers are known.
 import random
-import stabilizer { Bit, Gate, State }
+import stabilizer { Bit, Gate, Operator, State }
 import ../support/coins { CountingCoin, OutOfCoins, no_coin }
 import ../support/drawn { random_circuit }
 import ../support/states { parity_outcome, parity_state, prepared }
@@ -18,6 +18,30 @@ test "a coin that fails changes nothing" {
   var state = prepared(1, [:hadamard(0)]), sides = List<Bit>()
   expect state.measure(0, () => sides.pop() else fail OutOfCoins {}) fails OutOfCoins {}
   expect state == prepared(1, [:hadamard(0)])
+}
+
+test "a copy that's made while a collapse waits goes its own way" {
+  var original = prepared(200, [:hadamard(0), :cnot(0, 199), :hadamard(1), :cnot(1, 198)])
+  expect original.measure(0, () => 1) == 1
+  var copied = copy original
+  expect original.measure(1, () => 0) == 0
+  expect copied.measure(1, () => 1) == 1
+  expect original.peek(199) == 1 and copied.peek(199) == 1
+  expect original.peek(198) == 0 and copied.peek(198) == 1
+  expect original != copied
+
+  copied.apply_operator(Operator.parse("X1 X198"))
+  expect original == copied
+}
+
+test "undoing a circuit doesn't undo a measurement" {
+  qubit_count = each(2, 17, 200)
+  bell: List<Gate> = [:hadamard(0), :cnot(0, 1)]
+  var state = prepared(qubit_count, bell)
+  expect state.measure(0, () => 1) == 1
+  state.undo(bell)
+  expect state.peek_operator(Operator.parse("X0")) == 1 and state.peek(1) == 0
+  expect state != State.new(qubit_count)
 }
 
 fn Gate.moved_to(self, places: [Int]) -> Gate {

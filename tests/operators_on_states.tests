@@ -76,6 +76,36 @@ test "the coin's bit is the answer, whatever the sign" {
   expect state == bell()
 }
 
+test "measuring one half of each of two Bell pairs entangles their other halves" {
+  var state = prepared(each(4, 17, 200), [:hadamard(0), :cnot(0, 1), :hadamard(2), :cnot(2, 3)])
+  expect measure(edit state, "X1 X2", 1) == (1, 1)
+  expect measure(edit state, "Z1 Z2", 0) == (0, 1)
+  expect ["X0 X3", "Z0 Z3", "Y0 Y3"].map(text => peek(state, text)) == [1, 0, 0]
+  expect state.peek(0) is none
+}
+
+test "measuring each X is the same as measuring each qubit between Hadamards" {
+  var state = cat_state(200), twin = copy state, coin = CountingCoin.new()
+  hadamards = List.filled_by(200, qubit => Gate.hadamard(qubit))
+  twin.run(hadamards)
+  for qubit in 0..200 {
+    expect measure(edit state, "X{qubit}", 1) == (1, Int(qubit < 199))
+    expect twin.measure(qubit, () => coin.flip(1)) == 1 and coin.flip_count == min(qubit + 1, 199)
+  }
+
+  twin.run(hadamards)
+  expect state == twin
+}
+
+test "a state of no qubits takes an empty circuit, and measures a sign alone" {
+  var state = State.new(0)
+  expect state.run([]) succeeds
+  expect state.undo([]) succeeds
+  expect measure_without_coin(edit state, "-") == 1
+  expect measure_without_coin(edit state, "+") == 0
+  expect state == State.new(0)
+}
+
 test "a Y that measures 1 leaves what a Hadamard and an inverse phase make" {
   var state = State.new(1)
   expect measure(edit state, "Y", 1) == (1, 1)
