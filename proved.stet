@@ -19,17 +19,17 @@ pub data BrokenCoin {}
 
 // The coin is flipped once if the outcome is undetermined, and then it decides. Otherwise it's left
 // alone, even by a call that's refused. With none, the coin fails, and isn't tried again.
-pub fn count_flips(edit state: State, qubit: Int, coin: Bit?) -> Int {
+pub fn count_coin_flips(edit state: State, qubit: Int, coin: Bit?) -> Int {
   claim result == Int(is_undetermined(old state, qubit))
   claim if result == 1 { state.peek(qubit) == coin }
 
-  var flips = 0
+  var coin_flips = 0
   _ = state.measure(qubit, () => {
-    flips += 1
+    coin_flips += 1
     coin else fail BrokenCoin {}
   }) catch _ {}
 
-  flips
+  coin_flips
 }
 
 // A coin's failure reaches the caller as it is, and changes nothing.
@@ -209,17 +209,17 @@ pub fn measure_operator_twice(
 }
 
 // The coin is used for an operator just as it is for a qubit.
-pub fn count_operator_flips(edit state: State, operator: Operator, coin: Bit?) -> Int {
+pub fn count_operator_coin_flips(edit state: State, operator: Operator, coin: Bit?) -> Int {
   claim result == Int((old state).peek_operator(operator) returns none)
   claim if result == 1 { model.operator_outcome(state.model(), operator) == coin }
 
-  var flips = 0
+  var coin_flips = 0
   _ = state.measure_operator(operator, () => {
-    flips += 1
+    coin_flips += 1
     coin else fail BrokenCoin {}
   }) catch _ {}
 
-  flips
+  coin_flips
 }
 
 pub fn measure_operator_with_broken_coin(edit state: State, operator: Operator) -> Bit {
@@ -337,16 +337,16 @@ pub fn reset_beside(edit state: State, reset: Int, coin: Bit, qubit: Int) -> (Bi
 }
 
 // The coin is used for a reset just as it is for a measurement.
-pub fn count_reset_flips(edit state: State, qubit: Int, coin: Bit?) -> Int {
+pub fn count_reset_coin_flips(edit state: State, qubit: Int, coin: Bit?) -> Int {
   claim result == Int(is_undetermined(old state, qubit))
 
-  var flips = 0
+  var coin_flips = 0
   _ = state.reset(qubit, () => {
-    flips += 1
+    coin_flips += 1
     coin else fail BrokenCoin {}
   }) catch _ {}
 
-  flips
+  coin_flips
 }
 
 pub fn reset_with_broken_coin(edit state: State, qubit: Int) -> Bit {

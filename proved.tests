@@ -17,8 +17,11 @@ fn expect_rules(edit state: State, edit rng: random.Rng) {
   }
 
   for coin in [none, Bit.of(rng.below(2))] {
-    for missing in [-1, Int(qubit_count)] { expect count_flips(edit state, missing, coin) == 0 }
-    expect count_flips(edit state, qubit, coin) == Int(certain is none)
+    for missing in [-1, Int(qubit_count)] {
+      expect count_coin_flips(edit state, missing, coin) == 0
+    }
+
+    expect count_coin_flips(edit state, qubit, coin) == Int(certain is none)
     expect state.peek(qubit) == (certain else coin)
   }
 
@@ -71,7 +74,7 @@ test "the rules hold while collapses wait, and as they're applied" {
   var rng = random.new(collapse_count), state = State.new(qubit_count), flips = 0
   state.run(random_circuit(qubit_count, 10 * qubit_count, edit rng))
   for qubit in 0..qubit_count {
-    if flips < collapse_count { flips += count_flips(edit state, qubit, rng.below(2)) }
+    if flips < collapse_count { flips += count_coin_flips(edit state, qubit, rng.below(2)) }
   }
 
   expect flips == collapse_count
@@ -125,10 +128,10 @@ test "the rules for measuring operators hold on real states" {
   var state = State.new(each(2, 17, 130))
   (xx, zz, coin) = (Operator.parse("-X1 X0"), Operator.parse("Z0 Z1"), each(0, 1))
   expect measure_operator_with_broken_coin(edit state, xx) fails BrokenCoin {}
-  expect count_operator_flips(edit state, Operator.parse("X"), coin) == 0
-  expect count_operator_flips(edit state, xx, none) == 1
+  expect count_operator_coin_flips(edit state, Operator.parse("X"), coin) == 0
+  expect count_operator_coin_flips(edit state, xx, none) == 1
   expect peek_around_measurement(edit state, xx, coin, zz) == (0, 0)
-  expect count_operator_flips(edit state, xx, coin) == 0
+  expect count_operator_coin_flips(edit state, xx, coin) == 0
   expect measure_operator_twice(edit state, Operator.parse("-Y0"), (coin, 1 - coin)) == (coin, coin)
 }
 
@@ -137,9 +140,9 @@ test "the rules for resets hold on real states" {
   state.run([:hadamard(0), :cnot(0, 1)])
   coin = each(0, 1)
   expect reset_with_broken_coin(edit state, 0) fails BrokenCoin {}
-  expect count_reset_flips(edit state, -1, coin) == 0
-  expect count_reset_flips(edit state, 0, coin) == 1
-  expect count_reset_flips(edit state, 0, coin) == 0
+  expect count_reset_coin_flips(edit state, -1, coin) == 0
+  expect count_reset_coin_flips(edit state, 0, coin) == 1
+  expect count_reset_coin_flips(edit state, 0, coin) == 0
 
   state.apply(:cnot(1, 0))
   expect reset_beside(edit state, 0, 1 - coin, 1) == (coin, coin)

@@ -234,7 +234,7 @@ pub inline fn State.measure<E>(edit self, qubit: Int, flip_coin: fn() -> Bit fai
   }
 }
 
-// Makes a qubit 0, by measuring it and then flipping it if it was 1. Returns what was measured.
+// Makes a qubit 0, by measuring it and then applying an X if it was 1. Returns what was measured.
 //
 // It uses the coin just as `measure` does. Always choosing 0 would skew the odds of any qubits that
 // are entangled with this one.
@@ -251,10 +251,10 @@ pub inline fn State.reset<E>(edit self, qubit: Int, flip_coin: fn() -> Bit fails
   outcome = @measure(qubit, flip_coin)
   if outcome == 1 {
     proof model_is_tableau(self)
-    proof model.flip_finishes_reset(@model(), (old self).model(), qubit)
+    proof model.x_finishes_reset(@model(), (old self).model(), qubit)
     match edit @table {
       :small(rows) => rows.apply_term(Term { letter: :x, qubit })
-      :large(rows) => rows.flip(qubit)
+      :large(rows) => rows.apply_reset_x(qubit)
     }
   }
 
@@ -298,7 +298,7 @@ pub fn State.peek_operator(self, operator: Operator) -> Bit? fails WrongSize | Q
     :large(rows) => rows.operator_outcome(operator.terms)
   }
 
-  flip_if(try unsigned, operator.is_negative)
+  with_sign(try unsigned, operator.is_negative)
 }
 
 // Measures an operator, which gives 0 for +1 and 1 for -1, and collapses the state to match. It
@@ -322,7 +322,7 @@ pub fn State.measure_operator<E>(
 
   if @peek_operator(operator) is some(outcome) { return outcome }
   outcome = flip_coin()
-  @collapse(operator.terms, flip_if(outcome, operator.is_negative))
+  @collapse(operator.terms, with_sign(outcome, operator.is_negative))
   outcome
 }
 
@@ -378,8 +378,9 @@ fn gathering_circuit(terms: [Term], rows: ProofOnly<List<Pauli>>) -> List<Gate> 
   circuit
 }
 
-fn flip_if(bit: Bit, is_flipped: Bool) -> Bit {
-  if is_flipped { 1 - bit } else { bit }
+// Turns an operator's outcome into that of its unsigned letters, or back.
+fn with_sign(outcome: Bit, is_negative: Bool) -> Bit {
+  if is_negative { 1 - outcome } else { outcome }
 }
 
 // Returns as many operators as there are qubits, which together leave only this state unchanged.

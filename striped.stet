@@ -58,11 +58,16 @@ pub type Striped {
   turns: List<Turns>,
   reaches: List<Reach>,
   is_swapped: List<Bool>,
+
+  // The collapses that are waiting, and the place in that list of the one that each column is the
+  // pivot of, and of the one that measured each qubit.
   pending: List<Collapse> = [],
-  pending_at: List<u32?>,      // For each column, the pending collapse whose pivot it is.
-  collapse_of: List<u32?>,     // For each qubit, its pending collapse.
+  pending_by_pivot: List<u32?>,
+  pending_by_qubit: List<u32?>,
+
+  // These only help to decide when the wait ends.
   samples: List<Sample> = [],  // They show when the pending collapses would slow down reads.
-  flip_products: Size = 0,     // The most that resets of 1s have taken, since the last collapse.
+  reset_products: Size = 0,    // The most that resets of 1s have taken, since the last collapse.
 
   // For each stripe, the phases of its unsigned stabilizers' images (stabilizers.stet). They take
   // cubic time to work out, but little to carry through gates. So they're kept until a collapse.
@@ -70,8 +75,8 @@ pub type Striped {
 } where turns.size == 2 * is_swapped.size and reaches.size == turns.size
   claim @stripes.size == @is_swapped.size.ceil_div(cell_width)
   claim every stripe in @stripes { stripe.size == @turns.size }
-  claim @pending_at.size == @is_swapped.size and @is_swapped.size <= max_qubits
-  claim @collapse_of.size == @is_swapped.size
+  claim @pending_by_pivot.size == @is_swapped.size and @is_swapped.size <= max_qubits
+  claim @pending_by_qubit.size == @is_swapped.size
   claim samples_fit(@samples, @is_swapped.size, @pending.size)
   claim if @known_phases is some(known) { known.size == @stripes.size }
 
@@ -88,8 +93,8 @@ pub fn Striped.new(qubit_count: Size) -> Striped {
     turns: List.filled(2 * qubit_count, Turns(0)),
     reaches: List.filled_by(2 * qubit_count, row => reach_of(row / 2 / cell_width)),
     is_swapped: List.filled(qubit_count, false),
-    pending_at: List.filled(qubit_count, none),
-    collapse_of: List.filled(qubit_count, none),
+    pending_by_pivot: List.filled(qubit_count, none),
+    pending_by_qubit: List.filled(qubit_count, none),
     known_phases: List.filled(qubit_count.ceil_div(cell_width), Phases {}),
   }
 
@@ -166,8 +171,8 @@ pub spec fn Striped.is_valid(self) -> Bool {
   @is_covered()
     and @waiting().is_sound()
     and are_recorded(@pending, @waiting(), @is_swapped)
-    and are_indexed(@pending, @pending_at)
-    and are_marked(@pending, @collapse_of)
+    and are_indexed_by_pivot(@pending, @pending_by_pivot)
+    and are_indexed_by_qubit(@pending, @pending_by_qubit)
     and are_nested(@pending)
     and (@known_phases is none or @pending.is_empty())
     and are_known(@known_phases, @ordered())

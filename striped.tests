@@ -139,7 +139,7 @@ test "Bell pairs that are measured or reset in turn share their passes" {
   for qubit in 0..2000 {
     before = table.pending.size
     expect table.measure(qubit, () => 1) == 1
-    if is_reset { table.flip(qubit) }
+    if is_reset { table.apply_reset_x(qubit) }
     if table.pending.size != before + 1 - qubit % 2 { pass_count += 1 }
   }
 
@@ -157,7 +157,7 @@ test "resets end the wait when their collapses have decided many qubits" {
 
   for qubit in 0..1000 {
     expect table.measure(qubit, () => 1) == 1
-    table.flip(qubit)
+    table.apply_reset_x(qubit)
     expect table.certain_outcome(qubit) == 0
     if qubit == 2 { expect table.pending.size == 3 }
     if qubit == 9 { expect table.pending.size < 5 }
@@ -175,8 +175,8 @@ test "a few costly resets end a wait that the samples have let go on" {
   for qubit in 0..120 { expect table.measure(qubit, () => 0) == 1 }
   expect table == before
 
-  for qubit in 0..105 { table.flip(qubit) }
+  for qubit in 0..105 { table.apply_reset_x(qubit) }
   expect table.pending.size == 100
-  for qubit in 105..120 { table.flip(qubit) }
+  for qubit in 105..120 { table.apply_reset_x(qubit) }
   expect table.pending.is_empty() and table.is_same_state(Striped.new(2000))
 }

@@ -85,14 +85,14 @@ proof fn collapse_is_recorded(table: Striped, at: Int) {
   claim collapse.factor.cells.size == table.stripes.size
     and pending.factors[at].starts_at(collapse.pivot)
   claim collapse.pivot < table.qubit_count()
-    and table.pending_at[collapse.pivot] is some(found)
+    and table.pending_by_pivot[collapse.pivot] is some(found)
     and found == at
 }
 
 proof fn pivots_are_indexed(table: Striped, column: Int) {
   require table.is_valid(), 0 <= column < table.qubit_count()
 
-  claim if table.pending_at[column] is some(at) {
+  claim if table.pending_by_pivot[column] is some(at) {
     at < table.pending.size and table.pending[at].pivot == column
   } else {
     not table.waiting().pivots.has(column)
@@ -131,7 +131,7 @@ proof fn z_row_is_read(table: Striped, qubit: Size) {
 
   claim table.is_covered() and table.is_z_row(row) and row / 2 == qubit
   claim if table.stored()[row].has_no_xs() { table.outcome(qubit) == sign_of(table.turns[row]) }
-  claim if table.collapse_of[qubit] is some(at) {
+  claim if table.pending_by_qubit[qubit] is some(at) {
     at < table.pending.size
       and table.pending[at].row == row
       and table.outcome(qubit) == table.outcome_after(table.pending[at])
@@ -139,7 +139,7 @@ proof fn z_row_is_read(table: Striped, qubit: Size) {
 
   (stored, pending) = (table.stored()[row], table.waiting())
   z_row_is_stored(table, row)
-  if table.collapse_of[qubit] is some(at) { measured_qubit_is_certain(table, at) }
+  if table.pending_by_qubit[qubit] is some(at) { measured_qubit_is_certain(table, at) }
   if stored.has_no_xs() {
     model.identity_is_spanned(pending, pending.count())
     model.identity_is_neutral(stored, pending.width())
@@ -330,7 +330,7 @@ proof fn first_x_is_found(
   require is_first_set(times_each(start, pending.factors, used, used.size).cell(stripe).x, offset)
 
   claim column < table.qubit_count()
-  claim if table.pending_at[column] is some(at) {
+  claim if table.pending_by_pivot[column] is some(at) {
     at < table.pending.size and table.pending[at].pivot == column
   } else {
     table.subject_outcome(subject) is none
@@ -342,7 +342,9 @@ proof fn first_x_is_found(
   listed_factors_regroup(pending, start, used, used.size)
   start_is_in_cell(start.times(product), stripe, offset)
   model.span_facts(pending, product, pending.count(), pending.count())
-  if table.pending_at[column] is none { model.settled_is_open(pending, start, product, column) }
+  if table.pending_by_pivot[column] is none {
+    model.settled_is_open(pending, start, product, column)
+  }
 }
 
 proof fn factor_clears_column(
@@ -441,17 +443,17 @@ proof fn collapse_is_added(table: Striped, before: Striped, collapse: Collapse) 
     table.is_swapped == before.is_swapped
   require every qubit in 0..table.qubit_count() {
     if qubit == collapse.row / 2 {
-      table.collapse_of[qubit] is some(at) and at == before.pending.size
+      table.pending_by_qubit[qubit] is some(at) and at == before.pending.size
     } else {
-      table.collapse_of[qubit] == before.collapse_of[qubit]
+      table.pending_by_qubit[qubit] == before.pending_by_qubit[qubit]
     }
   }
 
   require every column in 0..table.qubit_count() {
     if column == collapse.pivot {
-      table.pending_at[column] is some(at) and at == before.pending.size
+      table.pending_by_pivot[column] is some(at) and at == before.pending.size
     } else {
-      table.pending_at[column] == before.pending_at[column]
+      table.pending_by_pivot[column] == before.pending_by_pivot[column]
     }
   }
 
@@ -488,17 +490,19 @@ proof fn collapse_is_added(table: Striped, before: Striped, collapse: Collapse) 
     )
   }
 
-  prove are_indexed(before.pending, before.pending_at)
-  collapse_is_marked(table.collapse_of, before.collapse_of, before.pending, collapse)
+  prove are_indexed_by_pivot(before.pending, before.pending_by_pivot)
+  collapse_is_indexed_by_qubit(
+    table.pending_by_qubit, before.pending_by_qubit, before.pending, collapse,
+  )
 }
 
-proof fn collapse_is_marked(
+proof fn collapse_is_indexed_by_qubit(
   after: [u32?],
   before: [u32?],
   earlier: [Collapse],
   collapse: Collapse,
 ) {
-  require are_marked(earlier, before), after.size == before.size
+  require are_indexed_by_qubit(earlier, before), after.size == before.size
   require every qubit in 0..after.size {
     if qubit == collapse.row / 2 {
       after[qubit] is some(at) and at == earlier.size
@@ -507,5 +511,5 @@ proof fn collapse_is_marked(
     }
   }
 
-  claim are_marked(earlier + [collapse], after)
+  claim are_indexed_by_qubit(earlier + [collapse], after)
 }

@@ -29,7 +29,7 @@ proof fn stored_product_decides(table: Striped, terms: [Term]) {
 
   claim table.is_ready()
     and model.terms_image(table.model(), terms, terms.size) == pending.settled(row)
-  claim if terms.any(term => term.letter.has_x and table.collapse_of[term.qubit] is not none) {
+  claim if terms.any(term => term.letter.has_x and table.pending_by_qubit[term.qubit] is not none) {
     not pending.settled(row).has_no_xs()
   } else {
     is_compatible(row, pending)
@@ -38,8 +38,8 @@ proof fn stored_product_decides(table: Striped, terms: [Term]) {
   pending_parts(table.ordered(), table.pending)
   model.settling_keeps_terms_image(pending, terms, terms.size)
   model.terms_image_fits(table.ordered(), terms, terms.size)
-  prove are_marked(table.pending, table.collapse_of)
-  if terms.find_where(term => term.letter.has_x and table.collapse_of[term.qubit] is not none)
+  prove are_indexed_by_qubit(table.pending, table.pending_by_qubit)
+  if terms.find_where(term => term.letter.has_x and table.pending_by_qubit[term.qubit] is not none)
       is some(found) {
     qubit = terms[found].qubit
     prove any at in 0..table.pending.size { table.pending[at].row / 2 == qubit }
@@ -115,8 +115,8 @@ proof fn negation_keeps_collapses(table: Striped, before: Striped, row: Int) {
   require before.is_valid(), table.is_ready(), 0 <= row < before.turns.size
   require table.ordered() == model.negated(before.ordered(), row)
   require table.pending == before.pending,
-    table.pending_at == before.pending_at,
-    table.collapse_of == before.collapse_of,
+    table.pending_by_pivot == before.pending_by_pivot,
+    table.pending_by_qubit == before.pending_by_qubit,
     table.is_swapped == before.is_swapped,
     (table.known_phases is none) == (before.known_phases is none)
 

@@ -48,13 +48,13 @@ pub proof fn settling_respects_negation(before: Pending, row: Int) {
   }
 }
 
-pub proof fn flip_finishes_reset(collapsed: [Pauli], before: [Pauli], qubit: Int) {
+pub proof fn x_finishes_reset(collapsed: [Pauli], before: [Pauli], qubit: Int) {
   require is_tableau(collapsed), keeps_certainties(collapsed, before, qubit)
   require outcome_of(collapsed, qubit) == 1
 
-  spec flipped = negated(collapsed, 2 * qubit + 1)
+  spec after_x = negated(collapsed, 2 * qubit + 1)
 
-  claim is_reset(flipped, before, qubit, 1)
+  claim is_reset(after_x, before, qubit, 1)
 }
 
 pub proof fn other_outcome_is_kept(

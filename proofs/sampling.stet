@@ -61,13 +61,13 @@ proof fn factor_starts_on_pivot(table: Striped, stripe: Int, offset: Int) {
   require table.is_valid(), 0 <= stripe < table.stripes.size, 0 <= offset < cell_width
   require stripe * cell_width + offset < table.qubit_count()
 
-  claim if table.pending_at[stripe * cell_width + offset] is some(at) {
+  claim if table.pending_by_pivot[stripe * cell_width + offset] is some(at) {
     at < table.pending.size
       and stripe < table.pending[at].factor.cells.size
       and is_first_set(table.pending[at].factor.cells[stripe].x, offset)
   }
 
-  if table.pending_at[stripe * cell_width + offset] is some(at) {
+  if table.pending_by_pivot[stripe * cell_width + offset] is some(at) {
     start_is_in_cell(table.pending[at].factor.model(), stripe, offset)
   }
 }

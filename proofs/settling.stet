@@ -21,8 +21,8 @@ proof fn settled_rows_are_valid(table: Striped, before: Striped) {
     table.is_covered(),
     table.pending.is_empty()
   require table.is_swapped == before.is_swapped, table.known_phases == before.known_phases
-  require every column in 0..table.pending_at.size { table.pending_at[column] is none }
-  require every qubit in 0..table.collapse_of.size { table.collapse_of[qubit] is none }
+  require every column in 0..table.pending_by_pivot.size { table.pending_by_pivot[column] is none }
+  require every qubit in 0..table.pending_by_qubit.size { table.pending_by_qubit[qubit] is none }
 
   claim table.is_valid() and table.model() == before.model()
 
@@ -179,7 +179,7 @@ proof fn one_is_settled(table: Striped, before: Striped) {
 
   claim are_settled(table.stored(), before)
   claim every column in 0..before.qubit_count() {
-    column == collapse.pivot or before.pending_at[column] is none
+    column == collapse.pivot or before.pending_by_pivot[column] is none
   } by {
     pivots_are_indexed(before, column)
   }

@@ -4,7 +4,11 @@ part of striped
 
 // The pending collapse whose pivot is that column, or -1.
 spec fn Striped.owner(self, column: Int) -> Int {
-  if 0 <= column < @pending_at.size and @pending_at[column] is some(at) { Int(at) } else { -1 }
+  if 0 <= column < @pending_by_pivot.size and @pending_by_pivot[column] is some(at) {
+    Int(at)
+  } else {
+    -1
+  }
 }
 
 spec fn Striped.pivot(self, at: Int) -> Int {
@@ -166,7 +170,7 @@ proof fn later_pivot_is_listed(table: Striped, listed: [u32], before: [u32], at:
     table.owner(column) >= 0,
     table.factor_has_x(at, column)
   require listed
-    == if column != table.pivot(at) and table.pending_at[column] is some(other) {
+    == if column != table.pivot(at) and table.pending_by_pivot[column] is some(other) {
       before + [other]
     } else {
       before

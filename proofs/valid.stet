@@ -128,24 +128,24 @@ spec fn are_recorded(collapses: [Collapse], pending: model.Pending, is_swapped: 
   every at in 0..collapses.size { is_recorded(collapses[at], at, pending, is_swapped) }
 }
 
-spec fn are_indexed(collapses: [Collapse], pending_at: [u32?]) -> Bool {
+spec fn are_indexed_by_pivot(collapses: [Collapse], by_pivot: [u32?]) -> Bool {
   opaque
 
   (every at in 0..collapses.size {
-    collapses[at].pivot < pending_at.size
-      and pending_at[collapses[at].pivot] is some(found)
+    collapses[at].pivot < by_pivot.size
+      and by_pivot[collapses[at].pivot] is some(found)
       and found == at
   })
-    and every column in 0..pending_at.size {
-      if pending_at[column] is some(at) { at < collapses.size and collapses[at].pivot == column }
+    and every column in 0..by_pivot.size {
+      if by_pivot[column] is some(at) { at < collapses.size and collapses[at].pivot == column }
     }
 }
 
-spec fn are_marked(collapses: [Collapse], collapse_of: [u32?]) -> Bool {
+spec fn are_indexed_by_qubit(collapses: [Collapse], by_qubit: [u32?]) -> Bool {
   opaque
 
-  every qubit in 0..collapse_of.size {
-    if collapse_of[qubit] is some(at) {
+  every qubit in 0..by_qubit.size {
+    if by_qubit[qubit] is some(at) {
       at < collapses.size and collapses[at].row / 2 == qubit
     } else {
       not is_measured_from(0, collapses, qubit)
@@ -195,7 +195,9 @@ spec fn Striped.is_ready(self) -> Bool {
 }
 
 spec fn Striped.is_settled(self) -> Bool {
-  @pending.is_empty() and are_indexed([], @pending_at) and are_marked([], @collapse_of)
+  @pending.is_empty()
+    and are_indexed_by_pivot([], @pending_by_pivot)
+    and are_indexed_by_qubit([], @pending_by_qubit)
 }
 
 proof fn table_has_shape(table: Striped) {
@@ -254,8 +256,8 @@ proof fn new_table_is_valid(table: Striped) {
   require table.pending.is_empty(),
     every qubit in 0..table.qubit_count() {
       not table.is_swapped[qubit]
-        and table.pending_at[qubit] is none
-        and table.collapse_of[qubit] is none
+        and table.pending_by_pivot[qubit] is none
+        and table.pending_by_qubit[qubit] is none
     }
 
   require table.known_phases is some(known) and every phases in known { phases == Phases {} }

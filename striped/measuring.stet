@@ -33,7 +33,7 @@ internal fn Striped.certain_outcome(self, qubit: Size) -> Bit? {
 
   row = @z_row(qubit)
   proof z_row_is_read(self, qubit)
-  if @collapse_of[qubit] is some(at) { return @outcome_after(@pending[at]) }
+  if @pending_by_qubit[qubit] is some(at) { return @outcome_after(@pending[at]) }
   if not @has_xs(row) { return sign_of(@turns[row]) }
   if @eliminate(:stored(row)) is :certain(outcome) { outcome } else { none }
 }
@@ -54,7 +54,7 @@ internal fn Striped.measure<E>(edit self, qubit: Size, flip_coin: fn() -> Bit fa
 
   row = @z_row(qubit)
   proof z_row_is_read(self, qubit)
-  if @collapse_of[qubit] is some(at) { return @outcome_after(@pending[at]) }
+  if @pending_by_qubit[qubit] is some(at) { return @outcome_after(@pending[at]) }
   if not @has_xs(row) { return sign_of(@turns[row]) }
   match @eliminate(:stored(row)) {
     :certain(outcome) => outcome
@@ -136,7 +136,7 @@ simd fn Striped.eliminate(self, subject: Subject) -> Reading {
 
       column = stripe * cell_width + offset
       proof first_x_is_found(self, subject, used, turns, reach, stripe, offset)
-      at = @pending_at[column] else return :open(column, used)
+      at = @pending_by_pivot[column] else return :open(column, used)
       earlier = @pending[at]
       proof factor_clears_column(self, start, used, turns, reach, stripe, offset, at)
       used.push(at)
@@ -280,7 +280,7 @@ fn Striped.add_collapse(edit self, take collapse: Collapse) {
   spec added = collapse
   pivot = collapse.pivot
   proof pending_are_few(self)
-  prove pivot < @pending_at.size by {
+  prove pivot < @pending_by_pivot.size by {
     model.open_pivot_is_inside(
       @waiting(),
       collapse.row / 2,
@@ -289,11 +289,11 @@ fn Striped.add_collapse(edit self, take collapse: Collapse) {
     )
   }
 
-  @pending_at[pivot] = u32(@pending.size)
-  @collapse_of[collapse.row / 2] = u32(@pending.size)
+  @pending_by_pivot[pivot] = u32(@pending.size)
+  @pending_by_qubit[collapse.row / 2] = u32(@pending.size)
   @pending.push(collapse)
   @known_phases = none
-  @flip_products = 0
+  @reset_products = 0
   proof collapse_is_added(self, old self, added)
   if @qubit_count() < min_qubits_to_wait { return @settle() }
 

@@ -10,7 +10,10 @@ internal fn Striped.operator_outcome(self, terms: [Term]) -> Bit? {
 
   // A measured qubit is now 0 or 1, so an X or a Y on it is undetermined, whatever its stored rows
   // say. Elimination is only right for an operator that commutes with all that was measured.
-  if terms.any(term => term.letter.has_x and @collapse_of[term.qubit] is not none) { return none }
+  if terms.any(term => term.letter.has_x and @pending_by_qubit[term.qubit] is not none) {
+    return none
+  }
+
   if @eliminate(:outside(@product_of(terms))) is :certain(outcome) { outcome } else { none }
 }
 
@@ -82,22 +85,23 @@ internal simd fn Striped.apply_term(edit self, term: Term) {
   proof settled_table_is_valid(self)
 }
 
-// A pass over the table costs about a product for each qubit, and only about half of resets flip.
-const qubits_per_flip_product = 2
+// A pass over the table costs about a product for each qubit, and only about half of resets find
+// a 1.
+const qubits_per_reset_product = 2
 
 // Applies a reset's X. Collapses stay pending, so that many resets can share a pass.
 //
 // But a qubit that they've decided may have taken a product for each of them, and the samples can
 // overlook such qubits. So if no new collapse comes to end the wait, those products end it.
-internal simd fn Striped.flip(edit self, qubit: Size) {
+internal simd fn Striped.apply_reset_x(edit self, qubit: Size) {
   proved require @is_valid(), qubit < @qubit_count()
   claim @is_valid() and @qubit_count() == (old self).qubit_count()
   claim @model() == model.negated((old self).model(), 2 * qubit + 1)
 
   row = @z_row(qubit)
-  if not @pending.is_empty() and @collapse_of[qubit] is none and @has_xs(row) {
-    limit = @qubit_count() / qubits_per_flip_product
-    if @flip_products < limit { @flip_products += @pending.size } else { @settle() }
+  if not @pending.is_empty() and @pending_by_qubit[qubit] is none and @has_xs(row) {
+    limit = @qubit_count() / qubits_per_reset_product
+    if @reset_products < limit { @reset_products += @pending.size } else { @settle() }
   }
 
   spec before = self

@@ -62,7 +62,7 @@ inline fn Striped.resume(self, edit sample: Sample, first: Size) {
 
       proof factor_starts_on_pivot(self, stripe, offset)
       column = stripe * cell_width + offset
-      at = @pending_at[column] else {
+      at = @pending_by_pivot[column] else {
         sample.pivot = column
         return
       }
@@ -104,7 +104,7 @@ fn Striped.products_to_read(self, sample: Sample) -> Int {
   require sample.row < @turns.size
 
   if sample.pivot is not none or sample.used.is_empty() { return 0 }
-  if @collapse_of[sample.row / 2] is not none { return 0 }
+  if @pending_by_qubit[sample.row / 2] is not none { return 0 }
 
   // Starting an elimination takes about as long as a product.
   1 + sample.used.size

@@ -25,31 +25,32 @@ fn Striped.settle(edit self) {
   claim @is_valid() and @pending.is_empty() and @qubit_count() == (old self).qubit_count()
   claim @model() == (old self).model()
 
-  prove are_marked(@pending, @collapse_of)
+  prove are_indexed_by_qubit(@pending, @pending_by_qubit)
   @samples.clear()
   if @pending.size == 1 and @stripes.size <= max_stripes_for_one_core {
     proof collapse_is_recorded(self, 0)
     Collapse { row, pivot, factor, .. } = @pending.remove(0)
-    @pending_at[pivot] = none
-    @collapse_of[row / 2] = none
+    @pending_by_pivot[pivot] = none
+    @pending_by_qubit[row / 2] = none
     @settle_one(pivot, partner(row), factor)
     proof one_is_settled(self, old self)
   } else {
     @settle_many()
     for done, collapse in @pending {
-      invariant every column in 0..@pending_at.size {
-        @pending_at[column] is none
-          or (@pending_at[column] == (old @pending_at)[column] and (old self).owner(column) >= done)
+      invariant every column in 0..@pending_by_pivot.size {
+        @pending_by_pivot[column] is none
+          or (@pending_by_pivot[column] == (old @pending_by_pivot)[column]
+            and (old self).owner(column) >= done)
       }
 
-      invariant every qubit in 0..@collapse_of.size {
-        @collapse_of[qubit] is none or is_measured_from(done, @pending, qubit)
+      invariant every qubit in 0..@pending_by_qubit.size {
+        @pending_by_qubit[qubit] is none or is_measured_from(done, @pending, qubit)
       }
 
       proof collapse_is_recorded(old self, done)
-      prove collapse.pivot < @pending_at.size and collapse.row / 2 < @collapse_of.size
-      @pending_at[collapse.pivot] = none
-      @collapse_of[collapse.row / 2] = none
+      prove collapse.pivot < @pending_by_pivot.size and collapse.row / 2 < @pending_by_qubit.size
+      @pending_by_pivot[collapse.pivot] = none
+      @pending_by_qubit[collapse.row / 2] = none
     }
 
     @pending.clear()

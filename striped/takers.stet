@@ -15,7 +15,7 @@ fn Striped.pivot_word(self, word: Size) -> PivotWord {
   claim @is_word(result, 64 * word)
 
   var found = PivotWord { mask: 0, pivots: [] }
-  for bit, pending in @pending_at.chunk_up_to(word, 64) {
+  for bit, pending in @pending_by_pivot.chunk_up_to(word, 64) {
     invariant @is_word_up_to(found, 64 * word, bit)
 
     if pending is some(collapse) {
@@ -42,7 +42,7 @@ fn Striped.later_pivots(self, at: Size, words: [PivotWord]) -> List<u32> {
       column = 64 * word + bit
       proof idle_pivots_are_listed(self, found, at, xs, 64 * word, done, bit)
       spec before = found
-      if column != collapse.pivot and @pending_at[column] is some(other) { found.push(other) }
+      if column != collapse.pivot and @pending_by_pivot[column] is some(other) { found.push(other) }
       proof later_pivot_is_listed(self, found, before, at, column)
       spec done = bit + 1
     })
