@@ -29,6 +29,7 @@ part striped/settling
 part striped/sharing
 part striped/stabilizers
 part striped/takers
+part striped/waiting
 part proofs/gates
 part proofs/measuring
 part proofs/operators
@@ -65,7 +66,7 @@ pub type Striped {
   pending_by_pivot: List<u32?>,
   pending_by_qubit: List<u32?>,
 
-  // These only help to decide when the wait ends.
+  // These only help to decide when the wait ends (striped/waiting.stet).
   samples: List<Sample> = [],  // They show when the pending collapses would slow down reads.
   reset_products: Size = 0,    // The most that resets of 1s have taken, since the last collapse.
 

@@ -18,7 +18,7 @@ internal simd fn Striped.apply(edit self, gate: Gate) {
   claim @is_valid() and @qubit_count() == (old self).qubit_count()
   claim @model() == model.after_gate((old self).model(), gate)
 
-  if not @pending.is_empty() { @settle() }
+  @settle_before_gate()
   proof valid_table_is_ready(self)
   @apply_settled(gate)
   proof settled_table_is_valid(self)
@@ -57,7 +57,7 @@ inline fn Striped.apply_each(edit self, circuit: [Gate], direction: Direction) {
   claim @model() == after_some((old self).model(), circuit, direction, circuit.size)
 
   if circuit.is_empty() { return }
-  if not @pending.is_empty() { @settle() }
+  @settle_before_gate()
   proof valid_table_is_ready(self)
   spec start = @ordered()
   if @is_worth_sharing(circuit.size) {

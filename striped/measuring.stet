@@ -1,4 +1,5 @@
 // Measures qubits, and leaves their collapses pending so that many can share a pass over the table.
+// waiting.stet says how long they wait.
 //
 // A collapse takes the measured qubit's Z row P, negated if the outcome is 1, and the lowest column
 // in which P has an X, its pivot. It multiplies by P, and then by the pivot's Z, each row that has
@@ -260,17 +261,6 @@ inline fn multiply_by_factor(edit cells: [Cell], factor: Factor, edit swaps: Bit
   proof skipped_cells_add_nothing(old cells, factor.cells, factor.reach, done, cells.size)
 }
 
-// More pending collapses save passes over the table, but they take memory, and make elimination
-// slower. These keep both costs to a small share of the table's own.
-const min_qubits_per_pending = 8
-const max_mean_used = 40
-
-// Past this many, a pass takes no less time for each of them, and can take twice as long.
-const max_pending = 1024
-
-// A pass over a smaller table takes less time than setting up a shared one.
-const min_qubits_to_wait = 128
-
 fn Striped.add_collapse(edit self, take collapse: Collapse) {
   proved require @is_valid(), @can_add(collapse)
   claim @is_valid() and @qubit_count() == (old self).qubit_count()
@@ -293,18 +283,6 @@ fn Striped.add_collapse(edit self, take collapse: Collapse) {
   @pending_by_qubit[collapse.row / 2] = u32(@pending.size)
   @pending.push(collapse)
   @known_phases = none
-  @reset_products = 0
   proof collapse_is_added(self, old self, added)
-  if @qubit_count() < min_qubits_to_wait { return @settle() }
-
-  @update_samples(pivot)
-  if not @can_wait() { @settle() }
-}
-
-fn Striped.can_wait(self) -> Bool {
-  if @has_slow_reads() { return false }
-  if @pending.size % max_factors != 0 { return true }
-  @pending.size < max_pending
-    and @pending.size * min_qubits_per_pending < @qubit_count()
-    and @pending.sum(collapse => i128(collapse.used.size)) <= max_mean_used * @pending.size
+  @settle_or_wait_after_collapse(pivot)
 }

@@ -1,4 +1,4 @@
-// Peeks at operators and applies them, by the rows of just the qubits that they act on.
+// Peeks at operators, and applies them or a reset's X, by the rows of just the qubits they act on.
 
 part of striped
 
@@ -77,7 +77,7 @@ internal simd fn Striped.apply_term(edit self, term: Term) {
   claim @is_valid() and @qubit_count() == (old self).qubit_count()
   claim @model() == model.after_term((old self).model(), term)
 
-  if not @pending.is_empty() { @settle() }
+  @settle_before_gate()
   proof valid_table_is_ready(self)
   if term.letter.has_z { @negate(@x_row(term.qubit)) }
   if term.letter.has_x { @negate(@z_row(term.qubit)) }
@@ -85,27 +85,15 @@ internal simd fn Striped.apply_term(edit self, term: Term) {
   proof settled_table_is_valid(self)
 }
 
-// A pass over the table costs about a product for each qubit, and only about half of resets find
-// a 1.
-const qubits_per_reset_product = 2
-
-// Applies a reset's X. Collapses stay pending, so that many resets can share a pass.
-//
-// But a qubit that they've decided may have taken a product for each of them, and the samples can
-// overlook such qubits. So if no new collapse comes to end the wait, those products end it.
+// Unlike an operator's X, this can leave collapses pending, so that many resets share a pass.
 internal simd fn Striped.apply_reset_x(edit self, qubit: Size) {
   proved require @is_valid(), qubit < @qubit_count()
   claim @is_valid() and @qubit_count() == (old self).qubit_count()
   claim @model() == model.negated((old self).model(), 2 * qubit + 1)
 
-  row = @z_row(qubit)
-  if not @pending.is_empty() and @pending_by_qubit[qubit] is none and @has_xs(row) {
-    limit = @qubit_count() / qubits_per_reset_product
-    if @reset_products < limit { @reset_products += @pending.size } else { @settle() }
-  }
-
+  @settle_or_wait_before_reset_x(qubit)
   spec before = self
-  @negate(row)
+  @negate(@z_row(qubit))
   proof negation_keeps_collapses(self, before, 2 * qubit + 1)
 }
 

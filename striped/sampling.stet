@@ -3,6 +3,7 @@
 // Such a read takes a product for each collapse that its qubit depends on, where a settled table
 // takes none. It mustn't change anything, so it can't end the wait, or even count its products.
 // Instead each collapse looks ahead, by keeping up the elimination of a few other qubits' Z rows.
+// waiting.stet acts on what they show.
 
 part of striped
 
@@ -91,12 +92,6 @@ inline fn Striped.xs_left(self, sample: Sample, stripe: Size) -> Bits {
   }
 
   xs
-}
-
-// Whether reading every decided qubit would cost more than a pass over the table, which takes about
-// as long as one product for each qubit.
-fn Striped.has_slow_reads(self) -> Bool {
-  @samples.sum(sample => i128(@products_to_read(sample))) >= @samples.size
 }
 
 // Only a certain measurement counts, since any other gets its own chance to end the wait.
