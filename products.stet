@@ -29,29 +29,41 @@ type Group { of_row: Square, rows: u64 }
 // A trip through the tables costs about as much as this many single products.
 const picks_per_trip = 3
 
+// Counts what a band's rows take, to weigh single products against the tables. `Choices.new` takes
+// the cheaper way, and `work_for` predicts what that will cost.
+type Tally { rows: Bits = no_bits, pick_count: Int = 0 }
+
+// Counts the takers of one more factor.
+inline fn Tally.add(edit self, takers: Bits) {
+  cell.or_into(edit @rows, takers)
+  @pick_count += cell.count_set(takers)
+}
+
+// Returns what the tables would cost, in single products: a trip for each row, and filling them.
+inline fn Tally.dense_work(self) -> Int { picks_per_trip * cell.count_set(@rows) + max_factors }
+
 pub simd fn Choices.new(take takers: List<Bits>) -> Choices {
   require takers.size <= max_factors
 
   claim result.takers == takers
 
-  var rows = no_bits, pick_count = 0
+  var tally = Tally {}
   for factor, bits in takers {
     // These are the rows that take any of the earlier factors.
-    invariant every row in 0..band_size { has(rows, row) == takes_any(takers, row, factor) }
+    invariant every row in 0..band_size { has(tally.rows, row) == takes_any(takers, row, factor) }
 
-    cell.or_into(edit rows, bits)
-    pick_count += cell.count_set(bits)
+    tally.add(bits)
   }
 
-  if pick_count <= picks_per_trip * cell.count_set(rows) + max_factors {
+  if tally.pick_count <= tally.dense_work() {
     var picks = List<Pick>()
-    picks.reserve(pick_count)
+    picks.reserve(tally.pick_count)
     for factor in 0..takers.size { list_takers(edit picks, takers, factor) }
 
     return Choices { takers, plan: :sparse(picks) }
   }
 
-  groups = List.filled_by(lanes, lane => group_of(takers, rows, lane))
+  groups = List.filled_by(lanes, lane => group_of(takers, tally.rows, lane))
   Choices { takers, plan: :dense(groups) }
 }
 
@@ -61,13 +73,9 @@ pub simd fn work_for(cells: [Cell]) -> Size {
 
   claim result <= max_factors * band_size
 
-  var rows = no_bits, pick_count = 0
-  for bits in cells {
-    cell.or_into(edit rows, bits.x)
-    pick_count += cell.count_set(bits.x)
-  }
-
-  min(pick_count, picks_per_trip * cell.count_set(rows) + max_factors)
+  var tally = Tally {}
+  for bits in cells { tally.add(bits.x) }
+  min(tally.pick_count, tally.dense_work())
 }
 
 inline fn list_takers(edit picks: List<Pick>, takers: [Bits], factor: Size) {

@@ -32,11 +32,7 @@ internal fn Striped.certain_outcome(self, qubit: Size) -> Bit? {
   proved require @is_valid(), qubit < @qubit_count()
   claim result == @outcome(qubit)
 
-  row = @z_row(qubit)
-  proof z_row_is_read(self, qubit)
-  if @pending_by_qubit[qubit] is some(at) { return @outcome_after(@pending[at]) }
-  if not @has_xs(row) { return sign_of(@turns[row]) }
-  if @eliminate(:stored(row)) is :certain(outcome) { outcome } else { none }
+  if @read_qubit(qubit) is :certain(outcome) { outcome } else { none }
 }
 
 internal fn Striped.measure<E>(edit self, qubit: Size, flip_coin: fn() -> Bit fails E) -> Bit
@@ -53,20 +49,32 @@ internal fn Striped.measure<E>(edit self, qubit: Size, flip_coin: fn() -> Bit fa
     @outcome(qubit) == result and model.keeps_certainties(@model(), (old self).model(), qubit)
   }
 
-  row = @z_row(qubit)
-  proof z_row_is_read(self, qubit)
-  if @pending_by_qubit[qubit] is some(at) { return @outcome_after(@pending[at]) }
-  if not @has_xs(row) { return sign_of(@turns[row]) }
-  match @eliminate(:stored(row)) {
+  match @read_qubit(qubit) {
     :certain(outcome) => outcome
     :open(pivot, used) => {
       outcome = flip_coin()
+      row = @z_row(qubit)
       factor = @factor_of(row, outcome, used)
       turns = (@turns[row] +% u8(2 * outcome)) % 4
       @add_collapse(Collapse { row, turns, pivot, used, factor })
       outcome
     }
   }
+}
+
+// Elimination is the slow way, so it's left until the two quick ones have failed.
+inline fn Striped.read_qubit(self, qubit: Size) -> Reading {
+  proved require @is_valid(), qubit < @qubit_count()
+  claim match result {
+    :certain(outcome) => @outcome(qubit) == outcome
+    :open(pivot, used) => @outcome(qubit) is none and @is_open(@z_row(qubit), pivot, used)
+  }
+
+  row = @z_row(qubit)
+  proof z_row_is_read(self, qubit)
+  if @pending_by_qubit[qubit] is some(at) { return :certain(@outcome_after(@pending[at])) }
+  if not @has_xs(row) { return :certain(sign_of(@turns[row])) }
+  @eliminate(:stored(row))
 }
 
 // Every Z is +1 on |0…0⟩, so a row of Zs alone gives its own sign. With an X in it, it gives either
