@@ -23,6 +23,7 @@ import ./stabilizer { Bit, Gate }
 part striped/gates
 part striped/images
 part striped/measuring
+part striped/multiplying
 part striped/operators
 part striped/sampling
 part striped/settling

@@ -11,6 +11,13 @@ spec fn is_row(cells: [Cell], stripes: [Stripe], row: Int) -> Bool {
     and every stripe in 0..stripes.size { cells[stripe] == cell_in(stripes, stripe, row) }
 }
 
+spec fn RightSource.has_cells(self, cells: [Cell], stripes: [Stripe]) -> Bool {
+  match self {
+    :stored(row) => is_row(cells, stripes, row) and every stripe in stripes { row < stripe.size }
+    :outside(own) => own == cells and cells.size == stripes.size
+  }
+}
+
 spec fn is_multiplied_up_to(
   end: Int,
   after: [Stripe],

@@ -80,7 +80,7 @@ inline fn Striped.apply_settled(edit self, gate: Gate) {
 
   @break_down(gate, (edit table, action, row, factor) => {
     if action is not :product { table.carry_known(action, row, factor) }
-    if action is not :hadamard { table.multiply(row, factor, action.turns) }
+    if action is not :hadamard { table.multiply_row_by_row(row, factor, action.turns) }
   })
 
   proof actions_make_gate((old self).stored(), old @is_swapped, gate)
@@ -124,18 +124,18 @@ inline fn Striped.carry_known(edit self, action: Action, x_row: Size, z_row: Siz
   }
 }
 
-inline fn Striped.multiply(edit self, row: Size, factor: Size, turns: Turns) {
+inline fn Striped.multiply_row_by_row(edit self, row: Size, factor: Size, turns: Turns) {
   proved require @is_covered(), row < @turns.size, factor < @turns.size, row != factor, turns < 4
   claim @is_covered()
   claim @stored() == model.multiplied((old self).stored(), row, factor, turns)
 
   spec left = row_in(@stripes, @turns, row)
   spec right = row_in(@stripes, @turns, factor)
-  flip = multiply_cells(
+  flip = multiply_in_table(
     edit @stripes,
     @turns.size,
     row,
-    factor,
+    :stored(factor),
     @reaches[factor],
     proof_only(left),
     proof_only(right),
@@ -143,41 +143,6 @@ inline fn Striped.multiply(edit self, row: Size, factor: Size, turns: Turns) {
   @note_product(row, factor, turns + 2 * flip)
   proof one_row_is_multiplied(@stripes, @turns, old @stripes, old @turns, row, right, turns)
   proof product_is_covered((old self).stored(), old @reaches, @stripes.size, row, factor, turns)
-}
-
-// Returns 1 if the product's sign flips.
-inline fn multiply_cells(
-  edit stripes: [Stripe],
-  row_count: Size,
-  row: Size,
-  factor: Size,
-  reach: Reach,
-  left: ProofOnly<Pauli>,
-  right: ProofOnly<Pauli>,
-) -> u8 {
-  proved require has_shape(stripes, row_count), row < row_count, factor < row_count, row != factor
-  proved require is_row(left.cells, stripes, row),
-    is_row(right.cells, stripes, factor),
-    covers(reach, right.cells)
-  claim is_multiplied_up_to(stripes.size, stripes, old stripes, row, right.cells)
-  claim result == Int(model.flips_up_to(left.cells, right.cells, stripes.size))
-
-  var swaps = no_bits
-  spec var done = 0
-  each_stripe(reach, stripes.size, stripe => {
-    invariant skips(reach, done, stripe) and done <= stripes.size
-    invariant is_multiplied_up_to(done, stripes, old stripes, row, right.cells)
-    invariant cell.is_odd(swaps) == model.flips_up_to(left.cells, right.cells, done)
-
-    proof skipped_cells_add_nothing(left.cells, right.cells, reach, done, stripe)
-    edit cells = stripes[stripe][..row_count]
-    bits = cells[factor]
-    cells[row].multiply(bits, edit swaps)
-    spec done = stripe + 1
-  })
-
-  proof skipped_cells_add_nothing(left.cells, right.cells, reach, done, stripes.size)
-  parity(swaps)
 }
 
 inline fn Striped.break_down(edit self, gate: Gate, act: fn(edit Striped, Action, Size, Size)) {

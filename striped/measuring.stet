@@ -215,7 +215,14 @@ simd fn Striped.factor_of(self, row: Size, outcome: Bit, used: [u32]) -> Factor 
     proof model.product_parts(before, earlier.model())
     proof union_covers_product(before, earlier.model(), reach, earlier.reach)
     proof union_includes(reach, earlier.reach)
-    multiply_by_factor(edit cells, earlier, edit swaps)
+    multiply_outside_table(
+      edit cells,
+      @stripes,
+      :outside(earlier.cells),
+      earlier.reach,
+      edit swaps,
+      proof_only(earlier.cells),
+    )
     turns +%= earlier.turns
     reach |= earlier.reach
   }
@@ -244,29 +251,6 @@ inline fn Striped.cells_of(self, row: Size) -> List<Cell> {
   })
 
   cells
-}
-
-inline fn multiply_by_factor(edit cells: [Cell], factor: Factor, edit swaps: Bits) {
-  proved require factor.cells.size == cells.size, covers(factor.reach, factor.cells)
-  claim every at in 0..cells.size { cells[at] == (old cells)[at].plus(factor.cells[at]) }
-  claim cell.is_odd(swaps) == (cell.is_odd(old swaps) != model.flips(old cells, factor.cells))
-
-  spec var done = 0
-  each_stripe(factor.reach, cells.size, stripe => {
-    invariant skips(factor.reach, done, stripe) and done <= cells.size
-    invariant every at in 0..cells.size {
-      cells[at] == if at < done { (old cells)[at].plus(factor.cells[at]) } else { (old cells)[at] }
-    }
-
-    invariant cell.is_odd(swaps)
-      == (cell.is_odd(old swaps) != model.flips_up_to(old cells, factor.cells, done))
-
-    proof skipped_cells_add_nothing(old cells, factor.cells, factor.reach, done, stripe)
-    cells[stripe].multiply(factor.cells[stripe], edit swaps)
-    spec done = stripe + 1
-  })
-
-  proof skipped_cells_add_nothing(old cells, factor.cells, factor.reach, done, cells.size)
 }
 
 fn Striped.add_collapse(edit self, take collapse: Collapse) {

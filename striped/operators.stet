@@ -30,15 +30,15 @@ simd fn Striped.product_of(self, terms: [Term]) -> Factor {
       and covers(product.reach, product.cells)
 
     proof model.term_joins_image(@ordered(), terms, done)
-    if term.letter.has_x { @multiply_into(edit product, @x_row(term.qubit)) }
-    if term.letter.has_z { @multiply_into(edit product, @z_row(term.qubit)) }
+    if term.letter.has_x { @multiply_factor_by_row(edit product, @x_row(term.qubit)) }
+    if term.letter.has_z { @multiply_factor_by_row(edit product, @z_row(term.qubit)) }
     product.turns +%= term.letter.turns
   }
 
   product
 }
 
-inline fn Striped.multiply_into(self, edit product: Factor, row: Size) {
+inline fn Striped.multiply_factor_by_row(self, edit product: Factor, row: Size) {
   proved require @is_covered(),
     row < @turns.size,
     product.cells.size == @stripes.size,
@@ -46,26 +46,16 @@ inline fn Striped.multiply_into(self, edit product: Factor, row: Size) {
   claim product.model() == (old product).model().times(@stored()[row])
     and covers(product.reach, product.cells)
 
-  spec (left, right) = (product.cells, @stored()[row].cells)
   proof row_is_covered(@stored(), @reaches, @stripes.size, row)
   var swaps = no_bits
-  spec var done = 0
-  each_stripe(@reaches[row], @stripes.size, stripe => {
-    invariant skips(@reaches[row], done, stripe)
-      and done <= left.size
-      and product.cells.size == left.size
-    invariant every at in 0..left.size {
-      product.cells[at] == if at < done { left[at].plus(right[at]) } else { left[at] }
-    }
-
-    invariant cell.is_odd(swaps) == model.flips_up_to(left, right, done)
-
-    proof skipped_cells_add_nothing(left, right, @reaches[row], done, stripe)
-    product.cells[stripe].multiply(@stripes[stripe][row], edit swaps)
-    spec done = stripe + 1
-  })
-
-  proof skipped_cells_add_nothing(left, right, @reaches[row], done, left.size)
+  multiply_outside_table(
+    edit product.cells,
+    @stripes,
+    :stored(row),
+    @reaches[row],
+    edit swaps,
+    proof_only(@stored()[row].cells),
+  )
   product.turns +%= @turns[row] +% 2 * parity(swaps)
   product.reach |= @reaches[row]
   proof row_joins_product(product, old product, @stored()[row], @reaches[row])

@@ -99,7 +99,7 @@ simd fn Striped.settle_one(edit self, pivot: Size, exception: Size, take factor:
         done,
         at,
       )
-      @multiply_row(64 * group + at, factor)
+      @multiply_row_by_factor(64 * group + at, factor)
       spec done = at + 1
     }
   }
@@ -125,7 +125,7 @@ inline fn xs_in_column(cells: [Cell], column: Size) -> u64 {
   found
 }
 
-inline fn Striped.multiply_row(edit self, row: Size, factor: Factor) {
+inline fn Striped.multiply_row_by_factor(edit self, row: Size, factor: Factor) {
   proved require @is_covered(),
     row < @turns.size,
     factor.cells.size == @stripes.size,
@@ -135,40 +135,19 @@ inline fn Striped.multiply_row(edit self, row: Size, factor: Factor) {
       == (old self).stored().with_item_at(row, (old self).stored()[row].times(factor.model()))
 
   spec left = row_in(@stripes, @turns, row)
-  flip = multiply_stripes(edit @stripes, row, factor, proof_only(left), proof_only(@turns.size))
+  flip = multiply_in_table(
+    edit @stripes,
+    @turns.size,
+    row,
+    :outside(factor.cells),
+    factor.reach,
+    proof_only(left),
+    proof_only(factor.model()),
+  )
   cell.add_turns(edit @turns[row], factor.turns +% 2 * flip)
   @reaches[row] |= factor.reach
   proof one_row_is_multiplied(@stripes, @turns, old @stripes, old @turns, row, factor.model(), 0)
   proof factor_is_covered((old self).stored(), old @reaches, @stripes.size, row, factor)
-}
-
-// Returns 1 if the product's sign flips.
-inline fn multiply_stripes(
-  edit stripes: [Stripe],
-  row: Size,
-  factor: Factor,
-  left: ProofOnly<Pauli>,
-  row_count: ProofOnly<Size>,
-) -> u8 {
-  proved require has_shape(stripes, row_count), row < row_count, is_row(left.cells, stripes, row)
-  proved require factor.cells.size == stripes.size, covers(factor.reach, factor.cells)
-  claim is_multiplied_up_to(stripes.size, stripes, old stripes, row, factor.cells)
-  claim result == Int(model.flips_up_to(left.cells, factor.cells, stripes.size))
-
-  var swaps = no_bits
-  spec var done = 0
-  each_stripe(factor.reach, factor.cells.size, stripe => {
-    invariant skips(factor.reach, done, stripe) and done <= stripes.size
-    invariant is_multiplied_up_to(done, stripes, old stripes, row, factor.cells)
-    invariant cell.is_odd(swaps) == model.flips_up_to(left.cells, factor.cells, done)
-
-    proof skipped_cells_add_nothing(left.cells, factor.cells, factor.reach, done, stripe)
-    stripes[stripe][row].multiply(factor.cells[stripe], edit swaps)
-    spec done = stripe + 1
-  })
-
-  proof skipped_cells_add_nothing(left.cells, factor.cells, factor.reach, done, stripes.size)
-  parity(swaps)
 }
 
 fn Striped.settle_many(edit self) {
