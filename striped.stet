@@ -27,9 +27,15 @@ part striped/multiplying
 part striped/operators
 part striped/sampling
 part striped/settling
+part striped/settling/lone
+part striped/settling/planning
+part striped/settling/takers
+part striped/settling/tiles
+part striped/settling/pivot_zs
+part striped/settling/bands
+part striped/settling/reaches
 part striped/sharing
 part striped/stabilizers
-part striped/takers
 part striped/waiting
 part proofs/gates
 part proofs/measuring

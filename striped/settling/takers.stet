@@ -1,5 +1,5 @@
-// Works out which rows take each pending collapse. It's the elimination in measuring.stet, done for
-// a band of 512 rows at once, with a mask of the band's rows for each collapse.
+// Works out which rows take each pending collapse. It's the elimination in ../measuring.stet, done
+// for a band of 512 rows at once, with a mask of the band's rows for each collapse.
 
 part of striped
 
