@@ -53,24 +53,12 @@ fn Striped.settle(edit self) {
   proof settled_rows_are_valid(self, old self)
 }
 
+// This is the pass. Steps 2 and 3 change the cells, and steps 4 and 5 the rest of each row.
 fn Striped.settle_many(edit self) {
   proved require @is_valid()
   claim @is_covered() and are_settled(@stored(), old self)
 
   pass = @plan_pass()
-  var flips = List.filled(@stripes.size, List<Bits>())
-  edit stripes = @stripes[..]
-  parallel.each_index(stripes.size, stripe => {
-    invariant every at in 0..stripes.size {
-      if at < stripe {
-        pass.has_stripe(stripes[at], flips[at], at)
-      } else {
-        stripes[at] == pass.table.stripes[at]
-      }
-    }
-
-    flips[stripe] = settle_stripe(edit stripes[stripe], stripe, pass, @pending)
-  })
-
+  flips = @settle_cells(pass)
   @settle_bands(pass, flips)
 }

@@ -2,6 +2,39 @@
 
 part of striped
 
+inline fn add_tile_zs(edit cells: [Cell], stripe: Size, first: Size, band_count: Size, pass: Pass) {
+  proved require pass.is_sound(), pass.has_tile(cells.size, band_count, first, stripe)
+  proved require every at in 0..band_count {
+    pass.job().has_cells(cells, at, first + at, stripe, pass.batches.size)
+  }
+
+  claim every row in first * band_size..first * band_size + cells.size {
+    cells[row - first * band_size] == pass.table.settled_cell(row, stripe)
+  }
+
+  spec cleared = cells
+  for at in 0..band_count {
+    invariant every row in 0..cells.size {
+      cells[row]
+        == if row < at * band_size {
+          pass.table.settled_cell(first * band_size + row, stripe)
+        } else {
+          cleared[row]
+        }
+    }
+
+    spec before = cells
+    add_pivot_zs(
+      edit cells.chunk_up_to(at, band_size),
+      stripe,
+      pass.takers[first + at].of_z,
+      pass.words,
+      pass.table,
+    )
+    proof band_has_zs(pass, cells, before, cleared, at, first, stripe)
+  }
+}
+
 // These come last in each row's product, so they don't change its sign.
 simd fn add_pivot_zs(
   edit rows: [Cell],

@@ -6,6 +6,29 @@ part of striped
 // A core takes this many bands of a stripe through all of the batches, while they're in its cache.
 const bands_per_tile = 5
 
+// Returns, for each stripe and band, the rows whose signs it flips.
+fn Striped.settle_cells(edit self, pass: Pass) -> List<List<Bits>> {
+  proved require pass.is_sound(), identical(pass.table, self)
+  claim result.size == @stripes.size and @stripes.size == (old @stripes).size
+  claim every stripe in 0..result.size { pass.has_stripe(@stripes[stripe], result[stripe], stripe) }
+
+  var flips = List.filled(@stripes.size, List<Bits>())
+  edit stripes = @stripes[..]
+  parallel.each_index(stripes.size, stripe => {
+    invariant every at in 0..stripes.size {
+      if at < stripe {
+        pass.has_stripe(stripes[at], flips[at], at)
+      } else {
+        stripes[at] == pass.table.stripes[at]
+      }
+    }
+
+    flips[stripe] = settle_stripe(edit stripes[stripe], stripe, pass, @pending)
+  })
+
+  flips
+}
+
 // Returns, for each band, the rows whose signs this stripe flips.
 fn settle_stripe(edit cells: [Cell], stripe: Size, pass: Pass, pending: [Collapse]) -> List<Bits> {
   proved require pass.is_sound(),
@@ -24,7 +47,7 @@ fn settle_stripe(edit cells: [Cell], stripe: Size, pass: Pass, pending: [Collaps
   flips
 }
 
-// Takes one stripe of the bands from `first` through all of the batches.
+// The tile is one stripe of the bands from `first`.
 fn settle_tile(
   edit cells: [Cell],
   edit flips: [Bits],
@@ -49,6 +72,29 @@ fn settle_tile(
     pass.has_flips(flips[band - first], band, stripe)
   }
 
+  multiply_tile(edit cells, edit flips, stripe, first, pass, pending)
+  add_tile_zs(edit cells, stripe, first, flips.size, pass)
+}
+
+// Takes the tile through all of the batches.
+inline fn multiply_tile(
+  edit cells: [Cell],
+  edit flips: [Bits],
+  stripe: Size,
+  first: Size,
+  pass: Pass,
+  pending: [Collapse],
+) {
+  proved require pass.is_sound(),
+    pending == pass.table.pending,
+    pass.has_tile(cells.size, flips.size, first, stripe)
+  proved require every row in 0..cells.size {
+    cells[row] == cell_in(pass.table.stripes, stripe, first * band_size + row)
+  }
+
+  proved require every each in flips { each == no_bits }
+  claim pass.job().is_done(cells, flips, first, stripe, pass.batches.size)
+
   spec job = pass.job()
   proof products.job_starts(job, cells, flips, first, stripe)
   for done, batch in pass.batches {
@@ -66,27 +112,5 @@ fn settle_tile(
     proof products.batch_is_done(
       job, cells, flips, cells_before, flips_before, bands, factors, first, stripe, done,
     )
-  }
-
-  spec cleared = cells
-  for at in 0..flips.size {
-    invariant every row in 0..cells.size {
-      cells[row]
-        == if row < at * band_size {
-          pass.table.settled_cell(first * band_size + row, stripe)
-        } else {
-          cleared[row]
-        }
-    }
-
-    spec before = cells
-    add_pivot_zs(
-      edit cells.chunk_up_to(at, band_size),
-      stripe,
-      pass.takers[first + at].of_z,
-      pass.words,
-      pass.table,
-    )
-    proof band_has_zs(pass, cells, before, cleared, at, first, stripe)
   }
 }
