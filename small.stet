@@ -289,8 +289,6 @@ spec fn cell_of(bits: u32) -> Cell {
   }
 }
 
-pub spec fn Small.is_valid(self) -> Bool { is_tableau(@rows[..@qubit_count]) }
-
 // Each row has a real sign, and anticommutes with its own qubit's other row and no others.
 spec fn is_tableau(all: [Rows]) -> Bool {
   require all.size <= capacity

@@ -1,4 +1,6 @@
-// Simulates circuits of Hadamard, phase and controlled-not gates exactly, on thousands of qubits.
+// Simulates quantum circuits exactly, on thousands of qubits. A state takes Hadamard, phase and
+// controlled-not gates, measurements and resets. It can also apply or measure an operator, which is
+// a product of Xs, Ys and Zs.
 
 pub module
 
@@ -85,8 +87,8 @@ pub type State { table: Table }
   claim (@table is :small(_)) == (@qubit_count() <= small.capacity)
   claim if @table is :large(rows) { rows.is_valid() }
 
-// State's methods are inline, so that on a small table a circuit that's written out in the caller
-// compiles to straight-line code.
+// `State.new` and the methods that take gates or a single qubit are inline, so that on a small
+// table a circuit that's written out in the caller compiles to straight-line code.
 type Table = small(Small) | large(Striped)
 
 // Two states are equal if no experiment could tell them apart, however each was made. So signs

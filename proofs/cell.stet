@@ -175,8 +175,6 @@ pub proof fn sums_regroup(a: Cell, b: Cell, c: Cell) {
   claim a.plus(b).plus(c) == a.plus(b.plus(c))
 }
 
-pub proof fn sums_commute(a: Cell, b: Cell) { claim a.plus(b) == b.plus(a) }
-
 pub proof fn blank_adds_nothing(a: Cell) {
   claim a.plus(blank) == a and blank.plus(a) == a and a.plus(a) == blank
   claim not a.flips(blank) and not blank.flips(a)

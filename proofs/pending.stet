@@ -117,13 +117,6 @@ pub proof fn measured_commute(pending: Pending) {
   }
 }
 
-pub proof fn part_is_anticommuting(pending: Pending, product: Pauli, at: Int) {
-  require pending.is_sound(), 0 <= at < pending.count()
-
-  claim 0 <= 2 * pending.qubits[at] < pending.rows.size
-  claim pending.parts(product)[at] == anticommute(product, pending.rows[2 * pending.qubits[at]])
-}
-
 pub proof fn choice_is_spanned(pending: Pending, picks: [Bool], count: Int) {
   require pending.is_sound(), 0 <= count <= pending.count()
 

@@ -29,6 +29,8 @@ fn Striped.is_long(self, gate_count: Size) -> Bool { gate_count >= 8 * @qubit_co
 fn Striped.mean_reach(self) -> Int {
   require @reaches.size > 0
 
+  // One row in about 64 is quick to count. Each qubit has two rows, so the gap is odd to take in
+  // both, and to stay out of step with a circuit whose pattern repeats at a power of two.
   gap = 63
   var total = 0
   for row in 0..@reaches.size by gap { total += @reaches[row].count_ones() }
