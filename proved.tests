@@ -1,3 +1,4 @@
+// Runs the functions in proved.stet, to show that their claims are about calls that really happen.
 import random
 import ./support/drawn { random_circuit, random_pair }
 
@@ -29,36 +30,6 @@ fn expect_rules(edit state: State, edit rng: random.Rng) {
   expect run_and_undo(edit state, random_circuit(qubit_count, 30, edit rng))
 }
 
-fn expect_physics(edit state: State, edit rng: random.Rng) {
-  qubit_count = state.qubit_count()
-  (control, target) = random_pair(qubit_count, edit rng)
-  expect peek_at_new(qubit_count, target) == 0
-
-  start = state.measure(target, () => rng.below(2))
-  expect measure_beside(edit state, control, rng.below(2), target) == (start, start)
-  expect peek_around_gate(edit state, :phase(target), target) == (start, start)
-
-  before = state
-  expect peek_around_not(edit state, target) == (start, 1 - start)
-  expect compare_and_peek(before, state, target) == (false, start, 1 - start)
-  expect peek_around_gate(edit state, :hadamard(control), control).1 is none
-
-  expect compare_around_z(edit state, target)
-  expect not compare_around_z(edit state, control)
-
-  var joined = copy state
-  expect peek_around_cnot(edit joined, control, target) == (none, 1 - start, none)
-  coin = rng.below(2)
-  expect measure_entangled(edit state, control, target, coin)
-    == (1 - start, coin, (1 - start + coin) % 2)
-}
-
-test "the facts of physics hold on real states" (seed: Int) {
-  var rng = random.new(seed), state = State.new(each(2, 16, 17, 130))
-  state.run(random_circuit(state.qubit_count(), 4 * state.qubit_count(), edit rng))
-  expect_physics(edit state, edit rng)
-}
-
 test "the rules hold on real states, both small and large" (seed: Int) {
   var rng = random.new(seed)
   qubit_count = 1 + rng.below(32)
@@ -79,6 +50,41 @@ test "the rules hold while collapses wait, and as they're applied" {
 
   expect flips == collapse_count
   expect_rules(edit state, edit rng)
+}
+
+test "the rules for resets hold on real states" {
+  var state = State.new(each(2, 17, 130))
+  state.run([:hadamard(0), :cnot(0, 1)])
+  coin = each(0, 1)
+  expect reset_with_broken_coin(edit state, 0) fails BrokenCoin {}
+  expect count_reset_coin_flips(edit state, -1, coin) == 0
+  expect count_reset_coin_flips(edit state, 0, coin) == 1
+  expect count_reset_coin_flips(edit state, 0, coin) == 0
+
+  state.apply(:cnot(1, 0))
+  expect reset_beside(edit state, 0, 1 - coin, 1) == (coin, coin)
+  expect reset_and_peek(edit state, 1, 1 - coin) == (coin, 0)
+}
+
+test "the rules for measuring operators hold on real states" {
+  var state = State.new(each(2, 17, 130))
+  (xx, zz, coin) = (Operator.parse("-X1 X0"), Operator.parse("Z0 Z1"), each(0, 1))
+  expect measure_operator_with_broken_coin(edit state, xx) fails BrokenCoin {}
+  expect count_operator_coin_flips(edit state, Operator.parse("X"), coin) == 0
+  expect count_operator_coin_flips(edit state, xx, none) == 1
+  expect peek_around_measurement(edit state, xx, coin, zz) == (0, 0)
+  expect count_operator_coin_flips(edit state, xx, coin) == 0
+  expect measure_operator_twice(edit state, Operator.parse("-Y0"), (coin, 1 - coin)) == (coin, coin)
+}
+
+test "the rules for applying operators hold on real states" {
+  var state = State.new(each(2, 17, 130))
+  state.run([:hadamard(0), :cnot(0, 1)])
+  (error, check) = (Operator.parse("Y1"), Operator.parse("X1 X0"))
+  expect apply_twice(edit state, error)
+  expect peek_around_error(edit state, error, check) == (0, 1)
+  expect peek_around_error(edit state, Operator.parse("Z0 Y1"), check) == (1, 1)
+  expect peek_around_error(edit state, error, Operator.parse("Z1")) == (none, none)
 }
 
 test "every call returns or is refused, whatever it's given" (seed: Int) {
@@ -114,37 +120,32 @@ test "every call returns or is refused, whatever it's given" (seed: Int) {
   }
 }
 
-test "the rules for applying operators hold on real states" {
-  var state = State.new(each(2, 17, 130))
-  state.run([:hadamard(0), :cnot(0, 1)])
-  (error, check) = (Operator.parse("Y1"), Operator.parse("X1 X0"))
-  expect apply_twice(edit state, error)
-  expect peek_around_error(edit state, error, check) == (0, 1)
-  expect peek_around_error(edit state, Operator.parse("Z0 Y1"), check) == (1, 1)
-  expect peek_around_error(edit state, error, Operator.parse("Z1")) == (none, none)
+fn expect_physics(edit state: State, edit rng: random.Rng) {
+  qubit_count = state.qubit_count()
+  (control, target) = random_pair(qubit_count, edit rng)
+  expect peek_at_new(qubit_count, target) == 0
+
+  start = state.measure(target, () => rng.below(2))
+  expect measure_beside(edit state, control, rng.below(2), target) == (start, start)
+  expect peek_around_gate(edit state, :phase(target), target) == (start, start)
+
+  before = state
+  expect peek_around_not(edit state, target) == (start, 1 - start)
+  expect compare_and_peek(before, state, target) == (false, start, 1 - start)
+  expect peek_around_gate(edit state, :hadamard(control), control).1 is none
+
+  expect compare_around_z(edit state, target)
+  expect not compare_around_z(edit state, control)
+
+  var joined = copy state
+  expect peek_around_cnot(edit joined, control, target) == (none, 1 - start, none)
+  coin = rng.below(2)
+  expect measure_entangled(edit state, control, target, coin)
+    == (1 - start, coin, (1 - start + coin) % 2)
 }
 
-test "the rules for measuring operators hold on real states" {
-  var state = State.new(each(2, 17, 130))
-  (xx, zz, coin) = (Operator.parse("-X1 X0"), Operator.parse("Z0 Z1"), each(0, 1))
-  expect measure_operator_with_broken_coin(edit state, xx) fails BrokenCoin {}
-  expect count_operator_coin_flips(edit state, Operator.parse("X"), coin) == 0
-  expect count_operator_coin_flips(edit state, xx, none) == 1
-  expect peek_around_measurement(edit state, xx, coin, zz) == (0, 0)
-  expect count_operator_coin_flips(edit state, xx, coin) == 0
-  expect measure_operator_twice(edit state, Operator.parse("-Y0"), (coin, 1 - coin)) == (coin, coin)
-}
-
-test "the rules for resets hold on real states" {
-  var state = State.new(each(2, 17, 130))
-  state.run([:hadamard(0), :cnot(0, 1)])
-  coin = each(0, 1)
-  expect reset_with_broken_coin(edit state, 0) fails BrokenCoin {}
-  expect count_reset_coin_flips(edit state, -1, coin) == 0
-  expect count_reset_coin_flips(edit state, 0, coin) == 1
-  expect count_reset_coin_flips(edit state, 0, coin) == 0
-
-  state.apply(:cnot(1, 0))
-  expect reset_beside(edit state, 0, 1 - coin, 1) == (coin, coin)
-  expect reset_and_peek(edit state, 1, 1 - coin) == (coin, 0)
+test "the facts of physics hold on real states" (seed: Int) {
+  var rng = random.new(seed), state = State.new(each(2, 16, 17, 130))
+  state.run(random_circuit(state.qubit_count(), 4 * state.qubit_count(), edit rng))
+  expect_physics(edit state, edit rng)
 }
