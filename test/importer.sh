@@ -26,5 +26,5 @@ try_example() {
   fi
 }
 
-try_example 1 '\+XX \+ZZ true (00|11) '
+try_example 1 '(00|11) \+XX \+ZZ true '
 try_example 2 '\[1, 1, 1, 0\] needs \+Y2 true '
