@@ -1,12 +1,12 @@
 // Coins for the tests and benchmarks to measure with.
 import stabilizer { Bit }
 
-// The coin for a call that mustn't flip one.
-pub fn no_coin() -> Bit {
-  panic("the coin was flipped, though no outcome was undetermined")
-}
+pub data NeedlessFlip {}
 
-// What a coin that fails fails with.
+// The coin for a call that mustn't flip one. No test catches its failure.
+pub fn no_coin() -> Bit { fail NeedlessFlip {} }
+
+// The failure of a coin that's meant to fail.
 pub data OutOfCoins {}
 
 // Counts a coin's flips, as in `state.measure(qubit, () => coin.flip(1))`.

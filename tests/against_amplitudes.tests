@@ -3,7 +3,8 @@
 import random
 import stabilizer { Bit, Gate, Operator, State }
 import ../support/coins { CountingCoin, no_coin }
-import ../support/drawn { in_either_form, random_gate, random_operator }
+import ../support/drawn { random_gate }
+import ../support/drawn_operators { in_either_form, random_operator }
 
 data Complex { re: Int, im: Int }
 

@@ -4,7 +4,8 @@
 import random
 import stabilizer { Bit, Gate, Operator, State }
 import ../support/coins { CountingCoin }
-import ../support/drawn { in_either_form, random_circuit, random_operator }
+import ../support/drawn { random_circuit }
+import ../support/drawn_operators { in_either_form, random_operator }
 
 data Row { x: List<Bit>, z: List<Bit>, sign: Bit = 0 }
 

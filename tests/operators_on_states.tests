@@ -2,7 +2,8 @@
 import random
 import stabilizer { Bit, Gate, Operator, State, WrongSize }
 import ../support/coins { CountingCoin, OutOfCoins, no_coin }
-import ../support/drawn { in_either_form, random_circuit, random_operator }
+import ../support/drawn { random_circuit }
+import ../support/drawn_operators { in_either_form, random_operator }
 import ../support/states { cat_state, prepared }
 
 fn bell() -> State { prepared(2, [:hadamard(0), :cnot(0, 1)]) }

@@ -7,7 +7,13 @@ pub type Way = measure | measure_with_gates | reset | reset_by_hand
 const measurements_per_gate = 640
 
 // Measures or resets the next qubit, after `done` others. A reset's qubit has to be certain.
-pub fn Way.step(self, edit state: State, done: Size, qubit: Size, flip_coin: fn() -> Bit) -> Bit {
+pub fn Way.step<E>(
+  self,
+  edit state: State,
+  done: Size,
+  qubit: Size,
+  flip_coin: fn() -> Bit fails E,
+) -> Bit {
   match self {
     :measure => state.measure(qubit, flip_coin)
     :measure_with_gates => {
